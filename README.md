@@ -1,0 +1,3 @@
+# retrace
+
+Replays a trace of file calls on simulated storage devices.

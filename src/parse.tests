@@ -1,0 +1,44 @@
+import ./samples { parsed }
+import ./trace { BadLine }
+
+test "a trace has what existed, and then its calls" {
+  trace = parsed("# Comment\nfile /a/b 9\nfolder /c\n\n1.5 0.25 7/8 pread 3 10 20 = 4\n")
+  expect trace.existing
+    == [Existing { line: 2, path: 0, size: 9 }, Existing { line: 3, path: 1, size: none }]
+  expect trace.threads == [Thread { process: 7, number: 8 }]
+  expect trace.calls == [
+    Call {
+      line: 5,
+      start: 1_500_000_000,
+      end: 1_750_000_000,
+      thread: 0,
+      action: :read(3, 10, 20),
+      recorded: :value(4),
+    },
+  ]
+}
+
+test "two spellings of a path have the same names, and print safely" {
+  paths = parsed("0 0 1 rename /a%20b/c%1b //%61%20b/c%1B/\n0 0 1 stat /").paths
+  expect paths[0] == paths[1] and paths[0].text == "/a%20b/c%1B"
+  expect paths[2] == FilePath { names: [], text: "/" }
+}
+
+test "a malformed line is refused with its number" {
+  line = each(
+    "0 0 1 mmap 3",
+    "0 0 1 read 3",
+    "0 0 1 read 3 -1",
+    "0 0 1 read 3 1152921504606846977",
+    "0 0 1 read 3 1 2",
+    "0 0 1 read 3 1 = EIO",
+    "0 0 1 seek 3 1 up",
+    "0 0 1 stat a",
+    "0 0 1 stat /a/../b",
+    "0 0 1 stat /a%2Fb",
+    "0 0 x exit",
+    "9223372036 1 1 exit",
+    "file /late 1",
+  )
+  expect parsed("0 0 1 stat /\n{line}") fails BadLine { line: 2, .. }
+}

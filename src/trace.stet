@@ -1,0 +1,100 @@
+// A recording of file calls, as it was written down. README.md describes the text format.
+
+// The largest offset, count or size in a trace. It leaves room in an Int to add two and round up.
+pub const max_bytes = 1 << 60
+
+pub type ByteCount = Int where 0 <= it <= max_bytes
+pub type Nanos = Int where it >= 0
+
+pub type CallId = u32    // A position in `Trace.calls`, which is the original order.
+pub type PathId = u32    // A position in `Trace.paths`.
+pub type ThreadId = u32  // A position in `Trace.threads`.
+pub type Name = u32      // One part of a path. Parts that are spelled alike have the same number.
+pub type Process = u32
+pub type Descriptor = u32  // The number by which a process knows an open file.
+
+pub data Trace {
+  existing: List<Existing> = [],
+  calls: List<Call> = [],
+  paths: List<FilePath> = [],
+  threads: List<Thread> = [],
+}
+
+// Something that was there before the first call. It's a folder if it has no size.
+pub data Existing { line: Int, path: PathId, size: ByteCount? }
+
+// The root has no names. `text` is escaped, so it's safe to print.
+pub data FilePath { names: List<Name>, text: Text }
+
+// As on Linux, a process's first thread has the process's own number.
+pub data Thread { process: Process, number: u32 }
+
+pub data Call {
+  line: Int,
+  start: Nanos,
+  end: Nanos,
+  thread: ThreadId,
+  action: Action,
+  recorded: Answer?,  // None means that the call succeeded, and the trace doesn't say with what.
+}
+
+pub type Answer = value(Int) | error(Errno)
+
+pub Answer is Shown {
+  fn text(self) -> Text {
+    match self {
+      :value(value) => "{value}"
+      :error(errno) => errno.code
+    }
+  }
+}
+
+pub table Errno  | code: Str {
+  missing        | "ENOENT"
+  exists         | "EEXIST"
+  not_folder     | "ENOTDIR"
+  is_folder      | "EISDIR"
+  not_empty      | "ENOTEMPTY"
+  bad_descriptor | "EBADF"
+  invalid        | "EINVAL"
+  busy           | "EBUSY"
+}
+
+// A read or a write with no offset uses the descriptor's position, and moves it.
+pub type Action =
+  | open(PathId, Mode)
+  | close(Descriptor)
+  | dup(Descriptor)
+  | read(Descriptor, count: ByteCount, offset: ByteCount?)
+  | write(Descriptor, count: ByteCount, offset: ByteCount?)
+  | seek(Descriptor, distance: Int, Whence)
+  | fstat(Descriptor)
+  | ftruncate(Descriptor, size: ByteCount)
+  | fsync(Descriptor)
+  | named(NamedAction)
+  | fork(child: ThreadId)
+  | wait(ThreadId)
+  | exit
+
+// The calls that neither use a descriptor nor make one.
+pub type NamedAction =
+  | stat(PathId)
+  | list(PathId)
+  | mkdir(PathId)
+  | rmdir(PathId)
+  | unlink(PathId)
+  | rename(from: PathId, to: PathId)
+
+pub type Whence = set | cur | end
+
+pub data Mode {
+  reads: Bool = false,
+  writes: Bool = false,
+  appends: Bool = false,
+  creates: Bool = false,
+  is_exclusive: Bool = false,
+  truncates: Bool = false,
+}
+
+// Why a trace is refused.
+pub data BadLine { line: Int, problem: Text }
