@@ -1,0 +1,60 @@
+// A value for each range of positions. It holds a file's extents, a disk's contents, and who last
+// read or wrote each byte.
+import sorted { SortedMap }
+
+// The positions from `start` up to `end`, which isn't included.
+pub data Range { start: Int, end: Int }
+
+pub fn Range.size(self) -> Int { @end - @start }
+pub fn Range.is_empty(self) -> Bool { @end <= @start }
+
+pub fn Range.shifted(self, distance: Int) -> Range {
+  Range { start: @start + distance, end: @end + distance }
+}
+
+pub fn Range.onward_from(start: Int) -> Range { Range { start, end: Int.max_value() } }
+
+// Runs never overlap. Each is keyed by its end, so that one search finds the first in a range.
+pub type RangeMap<V: Plain> { runs: SortedMap<Int, Run<V>> }
+data Run<V> { start: Int, value: V }
+
+pub fn RangeMap.new<V: Plain>() -> RangeMap<V> { RangeMap { runs: SortedMap.new() } }
+
+pub fn RangeMap.set(edit self, range: Range, value: V) {
+  if range.is_empty() { return }
+  @clear(range)
+  _ = @runs.put(range.end, Run { start: range.start, value })
+}
+
+pub fn RangeMap.clear(edit self, range: Range) {
+  if range.is_empty() { return }
+
+  while @first_run_from(range.start) is some((run, value)) and run.start < range.end {
+    if run.start < range.start { _ = @runs.put(range.start, Run { start: run.start, value }) }
+    if run.end > range.end {
+      _ = @runs.put(run.end, Run { start: range.end, value })
+      return
+    }
+
+    _ = @runs.remove(run.end)
+  }
+}
+
+// Returns the whole of the run that has the position, or else the next one.
+pub fn RangeMap.first_run_from(self, position: Int) -> (Range, V)? {
+  var later = @runs.iter().greater_than(position)
+  entry = try later.next()
+  (Range { start: entry.value.start, end: entry.key }, entry.value.value)
+}
+
+// Visits the parts of the range that have values, in order.
+pub fn RangeMap.each(self, range: Range, visit: fn(Range, V)) {
+  if range.is_empty() { return }
+
+  for entry in @runs.iter().greater_than(range.start) {
+    run = entry.value
+    if run.start >= range.end { return }
+    visit(Range { start: max(run.start, range.start), end: min(entry.key, range.end) }, run.value)
+    if entry.key >= range.end { return }
+  }
+}
