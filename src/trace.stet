@@ -1,6 +1,6 @@
 // A recording of file calls, as it was written down. README.md describes the text format.
 
-// The largest offset, count or size in a trace. It leaves room in an Int to add two and round up.
+// The largest offset, count or file size. It leaves room in an Int to add two and round up.
 pub const max_bytes = 1 << 60
 
 pub type ByteCount = Int where 0 <= it <= max_bytes
@@ -58,6 +58,7 @@ pub table Errno  | code: Str {
   bad_descriptor | "EBADF"
   invalid        | "EINVAL"
   busy           | "EBUSY"
+  too_large      | "EFBIG"
 }
 
 // A read or a write with no offset uses the descriptor's position, and moves it.
