@@ -102,19 +102,17 @@ fn FileSystem.read(edit self, file: FileId, wanted: Range) -> Outcome {
 }
 
 fn FileSystem.write(edit self, author: Author, file: FileId, range: Range) -> Outcome {
-  if range.is_empty() { return done() }
   @store(author, file, range)
   @effects.touches.push(:wrote(file, range))
-  done(range.size())
+  done(range.end)
 }
 
 fn FileSystem.append(edit self, author: Author, file: FileId, count: ByteCount) -> Outcome {
-  if count == 0 { return done() }
   :file(data) = @inodes[file].content else fail Errno.is_folder
   range = Range { start: data.size, end: data.size + count }
   @store(author, file, range)
   @effects.touches.push(:appended(file, range))
-  done(count, mix(0, range.start))
+  done(range.end)
 }
 
 fn FileSystem.store(edit self, author: Author, file: FileId, range: Range) {

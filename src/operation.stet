@@ -10,6 +10,7 @@ pub type Handle = CallId
 pub type FileId = u32
 
 // A call with its descriptor and position worked out, so that it means the same in any order.
+// A write or an append has at least one byte, and answers with the offset at which its bytes end.
 pub type Operation =
   | open(PathId, Mode)
   | close(List<Handle>)
@@ -23,7 +24,7 @@ pub type Operation =
   | settled(Answer)  // The process's descriptors were enough to answer it.
 
 // `seen` is a fingerprint of what the caller learned besides the answer: the bytes that it read,
-// the names that it listed, which file it found, or where its bytes were appended.
+// the names that it listed or the file that it found.
 pub data Outcome { answer: Answer, seen: u64 = 0 }
 
 // A name in a folder, whether or not anything has it.
