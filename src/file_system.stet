@@ -97,7 +97,6 @@ fn FileSystem.read(edit self, file: FileId, wanted: Range) -> Outcome {
   if got.is_empty() { return done() }
 
   @effects.touches.push(:read(file, got))
-  @effects.touches.push(:saw_size_at_least(file, got.end))
   done(got.size(), data.read(@disk, got, edit @effects.work))
 }
 
@@ -110,7 +109,11 @@ fn FileSystem.write(edit self, author: Author, file: FileId, range: Range) -> Ou
 fn FileSystem.append(edit self, author: Author, file: FileId, count: ByteCount) -> Outcome {
   :file(data) = @inodes[file].content else fail Errno.is_folder
   range = Range { start: data.size, end: data.size + count }
-  @store(author, file, range)
+  @store(author, file, range) catch Errno(errno) {
+    _ = @measure(file)  // Whether an append fits depends on the size.
+    fail errno
+  }
+
   @effects.touches.push(:appended(file, range))
   done(range.end)
 }
@@ -118,11 +121,13 @@ fn FileSystem.append(edit self, author: Author, file: FileId, count: ByteCount) 
 fn FileSystem.store(edit self, author: Author, file: FileId, range: Range) {
   if range.end > trace.max_bytes { fail Errno.too_large }
   :file(data) = edit @inodes[file].content else fail Errno.is_folder
+  @effects.note_growth(file, data.size, range.end)
   data.write(edit @disk, range, author, edit @effects.work)
 }
 
 fn FileSystem.resize(edit self, file: FileId, size: ByteCount) -> Outcome {
   :file(data) = edit @inodes[file].content else fail Errno.is_folder
+  @effects.note_growth(file, data.size, size)
   data.resize(edit @disk, size)
   @effects.touches.push(:resized(file, size))
   @effects.work.add(metadata_block)

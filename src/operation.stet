@@ -43,6 +43,13 @@ pub type Touch =
   | wrote(FileId, Range)
   | appended(FileId, Range)
   | resized(FileId, Int)
+  | grew(FileId, Range)
   | synced(FileId)
 
 pub data Effects { touches: List<Touch> = [], work: Work = Work {} }
+
+pub fn Effects.note_growth(edit self, file: FileId, size: Int, new_end: Int) {
+  if new_end > size {
+    @touches.push(:grew(file, Range { start: size, end: new_end }))
+  }
+}

@@ -1,0 +1,95 @@
+// Which calls last changed each part of one file, and which have relied on it since.
+//
+// A file's size isn't one resource, or writes to different parts of a growing file would all wait
+// for each other. A call that sees where the file ends reads everything from there on, and a call
+// that sets where it ends writes everything from there on.
+import ./graph { Graph, Node, Reason }
+import ./range_map { Range, RangeMap }
+import ./trace { CallId }
+
+pub type ByteHistory {
+  writers: RangeMap<Writer>,
+  readers: RangeMap<Node>,
+  // Only a change puts these in `readers`, and most never see one.
+  unsorted_reads: List<Access> = [],
+  growth: List<Access> = [],  // The calls that took the size across each range, in order.
+}
+
+// Just after the call, the file has at least this size.
+pub data Writer { call: CallId, size: Int }
+data Access { call: CallId, range: Range }
+
+pub fn ByteHistory.new() -> ByteHistory {
+  ByteHistory { writers: RangeMap.new(), readers: RangeMap.new() }
+}
+
+pub fn ByteHistory.wait_to_read(self, edit graph: Graph, call: CallId, range: Range) {
+  var is_last_byte_written = false
+  @writers.each(range, (part, writer) => {
+    graph.add_edge(writer.call, call, :bytes)
+    is_last_byte_written = part.end == range.end and writer.size >= range.end
+  })
+
+  // A hole has no writer, but it's only there once the file has grown past it.
+  if not is_last_byte_written { @wait_for_size(edit graph, call, range.end, :size) }
+}
+
+// Waits for the call that made the file this large, unless it was from the start.
+pub fn ByteHistory.wait_for_size(self, edit graph: Graph, call: CallId, size: Int, reason: Reason) {
+  grower = @growth.get(@growth.partition_point(step => step.range.end < size)) else return
+  if grower.range.start < size { graph.add_edge(grower.call, call, reason) }
+}
+
+pub fn ByteHistory.wait_for_writers(
+  self,
+  edit graph: Graph,
+  call: CallId,
+  range: Range,
+  reason: Reason,
+) {
+  @writers.each(range, (_, writer) => graph.add_edge(writer.call, call, reason))
+}
+
+pub fn ByteHistory.wait_to_change(
+  edit self,
+  edit graph: Graph,
+  call: CallId,
+  range: Range,
+  reason: Reason,
+) {
+  @wait_for_writers(edit graph, call, range, reason)
+  @sort_reads(edit graph)
+  @readers.each(range, (_, group) => graph.add_edge(group, call, reason))
+}
+
+fn ByteHistory.sort_reads(edit self, edit graph: Graph) {
+  var overlaps = List<(Range, Node)>()
+  for access in @unsorted_reads {
+    overlaps.clear()
+    @readers.each(access.range, (part, group) => overlaps.push((part, group)))
+    @readers.set(access.range, access.call)
+    for (part, group) in overlaps { @readers.set(part, graph.join(group, access.call)) }
+  }
+
+  @unsorted_reads.clear()
+}
+
+pub fn ByteHistory.add_read(edit self, call: CallId, range: Range) {
+  @unsorted_reads.push(Access { call, range })
+}
+
+// The readers can be forgotten, since whatever waits for the writer waits for them too.
+pub fn ByteHistory.add_change(edit self, writer: Writer, range: Range) {
+  @writers.set(range, writer)
+  @readers.clear(range)
+}
+
+pub fn ByteHistory.add_growth(edit self, call: CallId, range: Range) {
+  @growth.push(Access { call, range })
+}
+
+pub fn ByteHistory.add_resize(edit self, call: CallId, size: Int) {
+  @add_change(Writer { call, size }, Range.onward_from(size))
+  @growth.truncate(@growth.partition_point(step => step.range.start < size))
+  if edit @growth.last() is some(step) { step.range.end = min(step.range.end, size) }
+}

@@ -1,0 +1,59 @@
+// Which calls have to wait for which.
+import ./trace { CallId }
+
+// A node below `call_count` is a call. Any other is a join, which is done when both its parts are.
+// With joins, m calls that each wait for the same n calls take m + n entries, and not m * n.
+pub type Node = u32
+
+pub table Reason | text: Str {
+  path           | "name"
+  handle         | "handle"
+  bytes          | "bytes"
+  size           | "size"
+  append         | "append"
+  sync           | "sync"
+}
+
+pub data Edge { before: Node, call: CallId, reason: Reason }
+
+pub type Graph {
+  pub readonly call_count: Size,
+  pub readonly joins: List<(Node, Node)> = [],
+  pub readonly edges: List<Edge> = [],
+}
+
+pub fn Graph.new(call_count: Size) -> Graph { Graph { call_count } }
+
+pub fn Graph.node_count(self) -> Int { @call_count + @joins.size }
+
+// Returns a node for a group with one more member. An empty group is none.
+pub fn Graph.join(edit self, group: Node?, member: Node) -> Node {
+  others = group else return member
+  @joins.push((others, member))
+  u32(@node_count() - 1)
+}
+
+pub fn Graph.add_edge(edit self, before: Node?, call: CallId, reason: Reason) {
+  node = before else return
+  if @edges.last() is some(last) and last.before == node and last.call == call { return }
+  @edges.push(Edge { before: node, call, reason })
+}
+
+// Visits each pair of calls that has an edge once, with joins spelled out as their calls. It relies
+// on each call's edges having been added together.
+pub fn Graph.each_pair<E>(self, visit: fn(Edge) fails E) {
+  var visited_for = List<CallId?>.filled(@node_count(), none), stack = List<Node>()
+  for edge in @edges {
+    stack.push(edge.before)
+    while stack.pop() is some(node) {
+      if visited_for[node] == edge.call { continue }
+      visited_for[node] = edge.call
+      if node < @call_count {
+        visit(Edge { ..edge, before: node })
+      } else {
+        (others, member) = @joins[node - @call_count]
+        stack.extend([member, others])
+      }
+    }
+  }
+}

@@ -1,0 +1,140 @@
+import random
+import ./graph { Edge }
+import ./samples { random_trace, untimed }
+
+fn Graph.pairs(self) -> List<Edge> {
+  var pairs = List<Edge>()
+  @each_pair(edge => pairs.push(edge))
+  pairs
+}
+
+// Returns the calls that the last one depends on. The first call is 0.
+fn last_waits_for(lines: Str) -> List<Int> {
+  found = analyze(untimed(lines)).graph
+  found.pairs()
+    .filter(edge => edge.call == found.call_count - 1)
+    .map(edge => Int(edge.before))
+    .sorted()
+}
+
+test "a read waits for the last writer of each of its bytes" {
+  writes = "open /f rwc = 3; write 3 10; write 3 10; write 3 10; pwrite 3 10 0"
+  expect last_waits_for("{writes}; pread 3 15 5") == [0, 2, 4]
+  expect last_waits_for("{writes}; pread 3 10 10") == [0, 2]
+}
+
+test "a write waits for the reads that it would spoil" {
+  reads = "file /f 30; open /f rw = 3; pread 3 20 0; pread 3 20 10; pread 3 5 25"
+  expect last_waits_for("{reads}; pwrite 3 10 15") == [0, 1, 2]
+}
+
+test "writes to different parts of a growing file are independent, in either order" {
+  expect last_waits_for("open /f wc = 3; write 3 10; write 3 10") == [0]
+  backward = "open /f rwc = 3; pwrite 3 10 90; pwrite 3 10 0"
+  expect last_waits_for(backward) == [0]
+  expect last_waits_for("{backward}; pread 3 10 0") == [0, 2]
+}
+
+test "a size is waited for, and kept until it has been seen" {
+  sparse = "open /f rwc = 3; pwrite 3 10 90"
+  expect last_waits_for("{sparse}; pread 3 10 0") == [0, 1]
+  expect last_waits_for("{sparse}; pwrite 3 10 90; fstat 3") == [0, 1]
+  expect last_waits_for("{sparse}; fstat 3; pwrite 3 1 500") == [0, 2]
+  expect last_waits_for("{sparse}; fstat 3; pwrite 3 1 50") == [0]
+  expect last_waits_for("file /f 99; open /f rw = 3; read 3 9; read 3 9; ftruncate 3 9") == [0, 2]
+}
+
+test "a hole where a truncated write was waits for the file to grow again" {
+  regrown = "open /f rwc = 3; write 3 30; ftruncate 3 10; pwrite 3 1 50"
+  expect last_waits_for("{regrown}; pread 3 20 0") == [0, 1, 2, 3]
+}
+
+test "an append that finds the file full waits for it to fill" {
+  expect last_waits_for("open /f wca = 3; ftruncate 3 {1 << 60}; write 3 1 = EFBIG") == [0, 1]
+}
+
+test "appends keep their order, and a sync waits for the file's changes" {
+  expect last_waits_for("open /f wca = 3; 2 open /f wa = 3; write 3 1; 2 write 3 1") == [1, 2]
+  expect last_waits_for("open /f rwc = 3; write 3 1; write 3 1; read 3 1; fsync 3") == [0, 1, 2]
+}
+
+test "bytes are followed through a rename of the file or its folder" {
+  written = "folder /d; open /d/f wc = 3; write 3 10"
+  expect last_waits_for("{written}; rename /d/f /g; open /g r = 4; read 4 5") == [1, 3]
+  expect last_waits_for("{written}; rename /d /e; open /e/f r = 4; read 4 5") == [1, 3]
+  expect last_waits_for("{written}; rename /d /e; open /e/f r = 4") == [0, 2]
+  expect last_waits_for("{written}; rename /d /e") == [0]
+}
+
+test "a reused name or descriptor doesn't tie two files together" {
+  written = "open /f wc = 3; write 3 10; close 3"
+  expect last_waits_for("{written}; open /g wc = 3") == []
+  expect last_waits_for("{written}; unlink /f; open /f wc = 3") == [3]
+  expect last_waits_for("{written}; unlink /f; open /f wc = 3; write 3 10") == [4]
+}
+
+test "a name stays missing until those who saw that are done" {
+  expect last_waits_for("stat /f = ENOENT; list /; mkdir /g; mkdir /f") == [0, 1]
+  expect last_waits_for("mkdir /f; mkdir /g; list /; list /") == [0, 1]
+}
+
+test "many polls followed by many writes make a graph of linear size" {
+  found =
+    analyze(untimed("open /f wc = 3{"; fstat 3".repeat(300)}{"; write 3 1".repeat(300)}")).graph
+  expect found.edges.size + found.joins.size < 5 * found.call_count
+}
+
+test "a read only waits for its open and for changes, and never for a read" (seed: Int) {
+  analysis = analyze(random_trace(seed, 100))
+  steps = analysis.original.steps
+  for edge in analysis.graph.pairs() {
+    expect edge.before < edge.call
+    if steps[edge.call].operation is :read(_, _) {
+      expect steps[edge.before].operation is :open(_, _)
+        | :write(_, _)
+        | :append(_, _)
+        | :resize(_, _)
+    }
+  }
+}
+
+fn expect_same_results(recording: Trace, first_run: Original, order: [Int]) {
+  var system = original.starting_files(recording)
+  for call in order {
+    step = first_run.steps[call]
+    expect system.apply(u32(call), step.operation, recording.paths) == step.outcome
+  }
+
+  expect system.snapshot() == first_run.final_files
+}
+
+// This swaps every pair of calls that the graph leaves unordered.
+test "each call can run straight after what it depends on, ahead of all the rest" (seed: Int) {
+  set_time_limit(120s)
+  recording = random_trace(seed, 30)
+  analysis = analyze(recording)
+  pairs = analysis.graph.pairs()
+  calls = List.filled_by(recording.calls.size, call => call)
+  for hurried in calls {
+    var is_needed = calls.map(call => call == hurried)
+    for edge in reverse pairs {
+      if is_needed[edge.call] { is_needed[edge.before] = true }
+    }
+
+    expect_same_results(recording, analysis.original, calls.sorted_by(call => not is_needed[call]))
+  }
+}
+
+test "a random order that the graph allows gives the same results and files" (seed: Int) {
+  set_time_limit(120s)
+  recording = random_trace(seed, 150)
+  analysis = analyze(recording)
+  var rng = random.new(seed)
+  var times = recording.calls.map(_ => rng.below(1 << rng.below(20)))
+  for edge in analysis.graph.pairs() {
+    times[edge.call] = max(times[edge.call], times[edge.before] + 1 + rng.below(1 << rng.below(20)))
+  }
+
+  calls = List.filled_by(recording.calls.size, call => call)
+  expect_same_results(recording, analysis.original, calls.sorted_by(call => times[call]))
+}
