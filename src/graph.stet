@@ -5,14 +5,8 @@ import ./trace { CallId }
 // With joins, m calls that each wait for the same n calls take m + n entries, and not m * n.
 pub type Node = u32
 
-pub table Reason | text: Str {
-  path           | "name"
-  handle         | "handle"
-  bytes          | "bytes"
-  size           | "size"
-  append         | "append"
-  sync           | "sync"
-}
+// The last two aren't dependencies. A schedule adds them, to keep each thread's calls in order.
+pub type Reason = path | handle | bytes | size | append | sync | thread | launch
 
 pub data Edge { before: Node, call: CallId, reason: Reason }
 
@@ -35,8 +29,8 @@ pub fn Graph.join(edit self, group: Node?, member: Node) -> Node {
 
 pub fn Graph.add_edge(edit self, before: Node?, call: CallId, reason: Reason) {
   node = before else return
-  if @edges.last() is some(last) and last.before == node and last.call == call { return }
-  @edges.push(Edge { before: node, call, reason })
+  edge = Edge { before: node, call, reason }
+  if @edges.last() != edge { @edges.push(edge) }
 }
 
 // Visits each pair of calls that has an edge once, with joins spelled out as their calls. It relies

@@ -1,0 +1,106 @@
+// What a replay follows: who each call releases when it finishes, and how long its thread computes
+// before making it. One schedule serves every device.
+import ./graph { Graph, Node, Reason }
+import ./trace { CallId, Nanos, Trace }
+
+// A join has no reason of its own.
+pub data Follower { node: Node, reason: Reason? }
+
+pub type Schedule {
+  pub readonly compute: List<Nanos>,  // For each call.
+  pub readonly wait_counts: List<u32>,  // For each node.
+  followers: List<Follower>,  // Those of all the nodes, in order.
+  offsets: List<u32>,  // Where each node's followers begin, and then where the last one's end.
+}
+
+pub fn Schedule.new(graph: Graph, take compute: List<Nanos>) -> Schedule {
+  require compute.size == graph.call_count
+
+  var wait_counts = List.filled(graph.node_count(), u32(0))
+  var offsets = List.filled(graph.node_count() + 1, u32(0))
+  each_follower(graph, (before, follower) => {
+    wait_counts[follower.node] += 1
+    offsets[before] += 1
+  })
+
+  // This is a counting sort. Each offset starts at its node's end, and is moved back as it fills.
+  for node in 1..offsets.size { offsets[node] += offsets[node - 1] }
+  var followers = List.filled(offsets[graph.node_count()], Follower { node: 0, reason: none })
+  each_follower(graph, (before, follower) => {
+    offsets[before] -= 1
+    followers[offsets[before]] = follower
+  })
+
+  Schedule { compute, wait_counts, followers, offsets }
+}
+
+fn each_follower(graph: Graph, visit: fn(Node, Follower)) {
+  for edge in reverse graph.edges {
+    visit(edge.before, Follower { node: edge.call, reason: edge.reason })
+  }
+
+  for at, (others, member) in graph.joins {
+    join = Follower { node: u32(graph.call_count + at), reason: none }
+    visit(others, join)
+    visit(member, join)
+  }
+}
+
+pub fn Schedule.followers_of(self, node: Node) -> [Follower] {
+  @followers[@offsets[node]..@offsets[node + 1]]
+}
+
+// Every call is made as soon as its dependencies allow.
+pub fn ignoring_threads(graph: Graph) -> Schedule {
+  Schedule(graph, List<Nanos>.filled(graph.call_count, 0))
+}
+
+// Each thread also makes one call at a time, and computes between them as it did in the trace.
+pub fn with_threads(recording: Trace, take graph: Graph) -> Schedule {
+  add_thread_order(recording, edit graph)
+  Schedule(graph, compute_times(recording, graph))
+}
+
+fn add_thread_order(recording: Trace, edit graph: Graph) {
+  var progress = List<Node?>.filled(recording.threads.size, none)
+
+  // The calls that ended before all the later ones so far, so their ends are in order.
+  var launchers = List<CallId>()
+  for position, call in recording.calls {
+    id = u32(position)
+    if progress[call.thread] is some(previous) {
+      graph.add_edge(previous, id, :thread)
+    } else {
+      // Nothing says who started this thread. If it kept its recorded start, a pipeline's later
+      // stages could never gain from faster storage, so it follows the last call that had ended.
+      ended = launchers.partition_point(other => recording.calls[other].end <= call.start)
+      graph.add_edge(launchers[..ended].last(), id, :launch)
+    }
+
+    progress[call.thread] = id
+    if call.action is :fork(child) { progress[child] = graph.join(progress[child], id) }
+    if call.action is :wait(other) { progress[call.thread] = graph.join(progress[other], id) }
+
+    while launchers.last() is some(other) and recording.calls[other].end >= call.end {
+      _ = launchers.pop()
+    }
+
+    launchers.push(id)
+  }
+}
+
+// The pause before a call counts as waiting until the last call that it follows has ended, and as
+// computing after that.
+fn compute_times(recording: Trace, graph: Graph) -> List<Nanos> {
+  first = recording.calls.min_by(call => call.start) else return []
+  var ends = recording.calls.map(call => call.end)
+  for (others, member) in graph.joins { ends.push(max(ends[others], ends[member])) }
+
+  var ready = List.filled(recording.calls.size, first.start)
+  for edge in graph.edges {
+    // Threads that append to one log land in some order, but they weren't waiting for each other.
+    if edge.reason is not :append { ready[edge.call] = max(ready[edge.call], ends[edge.before]) }
+  }
+
+  List.filled_by(ready.size, call => max(recording.calls[call].start - ready[call], 0))
+}
