@@ -1,0 +1,129 @@
+// Runs a schedule against a device, in simulated time.
+//
+// A call is made once all that it follows have finished and its compute time has passed. If it has
+// work for the device, it takes a place in the queue, sits out the device's delay there, and then
+// has the channel to itself for its transfer. Places and the channel are first come, first served.
+import ./device { Device }
+import ./disk { Work }
+import ./graph { Node }
+import ./schedule { Schedule }
+import ./timeline { Chain, Link, Timeline, later }
+import ./trace { CallId, Nanos }
+
+// Calls `perform` with each call at the moment that it's made, to learn what work it needs.
+pub fn run<E>(schedule: Schedule, device: Device, perform: fn(CallId) -> Work fails E) -> Chain {
+  var state = Simulation { wait_counts: schedule.wait_counts, free_places: device.depth }
+  for call, compute in schedule.compute {
+    if schedule.wait_counts[call] == 0 {
+      state.begin(Link { call: u32(call), wait: :nothing, compute }, none)
+    }
+  }
+
+  while state.events.pop(is_earlier) is some(event) {
+    state.now = event.time
+    match event.stage {
+      :made(flight) => state.submit(Request { flight, work: perform(event.call) }, device)
+      :delayed(flight) => state.transfer(flight)
+      :finished(entry, held_place) => {
+        if held_place { state.give_up_place(entry, device) }
+        state.release_followers(event.call, entry, schedule)
+      }
+    }
+  }
+
+  if state.wait_counts.any(count => count > 0) { panic("a call only waits for earlier ones") }
+  state.timeline.limiting_chain()
+}
+
+type Simulation {
+  now: Nanos = 0,
+  events: Heap<Event> = Heap(),
+  timeline: Timeline = Timeline(),
+  wait_counts: List<u32>,
+  done_nodes: List<Node> = [],  // Scratch space for `release_followers`.
+  free_places: Int,
+  backlog: Deque<Request> = Deque(),
+  head: Int = 0,                // The address at which the latest request ends.
+  last_transfer: Size? = none,  // The timeline's entry for it.
+}
+
+// A call that's under way: what it has done since its last wait, and the entry that ended that
+// wait.
+data Flight { link: Link, after: Size? }
+data Request { flight: Flight, work: Work }
+
+data Event { time: Nanos, call: CallId, stage: Stage }
+type Stage = made(Flight) | delayed(Flight) | finished(entry: Size, held_place: Bool)
+
+// A call has one event at a time, so the original order settles every tie.
+fn is_earlier(a: Event, b: Event) -> Bool { (a.time, a.call) < (b.time, b.call) }
+
+fn Simulation.add_event(edit self, time: Nanos, call: CallId, stage: Stage) {
+  @events.push(Event { time, call, stage }, is_earlier)
+}
+
+fn Simulation.begin(edit self, link: Link, after: Size?) {
+  @add_event(later(@now, link.compute), link.call, :made(Flight { link, after }))
+}
+
+fn Simulation.submit(edit self, request: Request, device: Device) {
+  if request.work.requests == 0 and not request.work.syncs {
+    _ = @complete(request.flight, held_place: false)
+  } else if @free_places > 0 {
+    @free_places -= 1
+    @serve(request.flight, request.work, device)
+  } else {
+    @backlog.push_back(request)
+  }
+}
+
+fn Simulation.give_up_place(edit self, entry: Size, device: Device) {
+  if @backlog.pop_front() is some(next) {
+    link = Link { call: next.flight.link.call, wait: :queue }
+    @serve(Flight { link, after: entry }, next.work, device)
+  } else {
+    @free_places += 1
+  }
+}
+
+fn Simulation.serve(edit self, flight: Flight, work: Work, device: Device) {
+  delay = device.delay_for(work, @head)
+  if work.requests > 0 { @head = work.end }
+  link = Link { ..flight.link, delay, transfer: device.transfer_for(work) }
+  @add_event(later(@now, delay), link.call, :delayed(Flight { ..flight, link }))
+}
+
+fn Simulation.transfer(edit self, flight: Flight) {
+  if flight.link.transfer == 0 {
+    _ = @complete(flight, held_place: true)
+  } else if @timeline.finish_of(@last_transfer) <= @now {
+    @last_transfer = @complete(flight, held_place: true)
+  } else {
+    link = Link { call: flight.link.call, wait: :channel, transfer: flight.link.transfer }
+    @last_transfer = @complete(Flight { link, after: @last_transfer }, held_place: true)
+  }
+}
+
+// Nothing else can hold the call up, so its finishing time is known.
+fn Simulation.complete(edit self, flight: Flight, held_place: Bool) -> Size {
+  entry = @timeline.add(flight.link, flight.after)
+  @add_event(@timeline.finish_of(entry), flight.link.call, :finished(entry, held_place))
+  entry
+}
+
+fn Simulation.release_followers(edit self, call: CallId, entry: Size, schedule: Schedule) {
+  @done_nodes.push(call)
+  while @done_nodes.pop() is some(node) {
+    for follower in schedule.followers_of(node) {
+      @wait_counts[follower.node] -= 1
+      if @wait_counts[follower.node] > 0 { continue }
+
+      if follower.reason is some(reason) {
+        compute = schedule.compute[follower.node]
+        @begin(Link { call: follower.node, wait: :edge(reason), compute }, entry)
+      } else {
+        @done_nodes.push(follower.node)
+      }
+    }
+  }
+}
