@@ -1,14 +1,31 @@
 // retrace: replays a trace of file calls on simulated storage devices.
 import cli
 import io
+import parallel
 import system
+import ./device { BadDevice, Device }
+import ./disk { DiskFull }
+import ./infer
 import ./parse { Parser }
+import ./replay { Diverged }
+import ./report { Calls, Run }
+import ./schedule
+import ./timeline { TooLong }
 import ./trace { BadLine, Trace }
 
-// Reads a trace of file calls.
-data Options { trace: cli.FileOrDash }
+// Replays a trace of file calls on simulated storage devices.
+type Command =
+  | run(trace: cli.FileOrDash, RunOptions)  // time the trace on each device
 
-Options is cli.Cli { trace as "TRACE" }
+data RunOptions {
+  // hdd, nas, ssd or nvme, or as in ssd,depth=4 or san,delay=1ms,rate=2G,depth=8
+  devices: List<Text>,
+  ignore_threads: Bool,  // make each call as soon as its dependencies allow, with no compute time
+  full: Bool,            // list every call of each limiting chain
+}
+
+Command is cli.Cli
+RunOptions is cli.Cli { devices as "-d --device DEVICE" }
 
 fn read_trace(file: cli.FileOrDash) -> Trace {
   var parser = Parser()
@@ -16,19 +33,63 @@ fn read_trace(file: cli.FileOrDash) -> Trace {
   parser.finish()
 }
 
+fn run(file: cli.FileOrDash, options: RunOptions) {
+  devices: List<Device> = if options.devices.is_empty() {
+    device.presets
+  } else {
+    options.devices.map(description => device.parse(description))
+  }
+
+  recording = read_trace(file)
+  infer.Analysis { original, graph } = infer.analyze(recording)
+  plan = if options.ignore_threads {
+    schedule.ignoring_threads(graph)
+  } else {
+    schedule.with_threads(recording, graph)
+  }
+
+  runs = parallel.map(devices, target => Run {
+    device: target.name,
+    chain: replay.run(recording, original, plan, target),
+  })
+
+  calls = Calls { recording, steps: original.steps }
+  io.with_stdout(write => {
+    write("{report.overview(recording)}\n{report.totals(runs)}")
+    for finished in runs {
+      write("\nThe chain of calls that limits {finished.device}:\n")
+      if options.full {
+        calls.write_chain(finished.chain, write)
+      } else {
+        write(calls.chain_summary(finished.chain))
+      }
+    }
+  })
+}
+
+fn execute(command: Command) {
+  match command {
+    :run(file, options) => run(file, options)
+  }
+}
+
 fn report_error(exit_code: u8, message: Str) -> u8 {
   io.report(exit_code, "retrace: {system.unquoted_line(message)}")
 }
 
 fn main() -> u8 {
-  options = cli.read<Options>("retrace") catch e { return cli.report(e) }
-  recording = read_trace(options.trace) catch failure {
+  command = cli.read<Command>("retrace") catch e { return cli.report(e) }
+  execute(command) catch failure {
     return match failure {
       BadLine(bad) => report_error(1, "line {bad.line}: {bad.problem}")
+      DiskFull(_) => report_error(1, "the files don't fit on the simulated disk of 2^62 bytes")
+      TooLong(_) => report_error(1, "a replay would take more than 292 years")
+      BadDevice(bad) => report_error(2, "--device: {bad.problem}")
       io.Error(e) => report_error(2, "{e}")
+      Diverged(:call(line)) => report_error(3, "bug: line {line} had another result in a replay")
+      Diverged(:final_files) => report_error(3, "bug: a replay left different files")
     }
   }
 
-  Console.print(recording.calls.size.with_noun("call", "calls"))
   0
 }

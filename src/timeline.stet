@@ -14,7 +14,9 @@ pub data Link {
   transfer: Nanos = 0,
 }
 
-pub spec fn total_duration(links: [Link]) -> Int {
+pub fn Link.duration(self) -> Nanos { @compute + @delay + @transfer }
+
+spec fn total_duration(links: [Link]) -> Int {
   links.sum(link => link.compute + link.delay + link.transfer)
 }
 

@@ -86,6 +86,32 @@ pub type NamedAction =
   | unlink(PathId)
   | rename(from: PathId, to: PathId)
 
+// Returns the word for the call in a trace.
+pub fn Action.verb(self) -> Literal {
+  match self {
+    :open(_, _) => "open"
+    :close(_) => "close"
+    :dup(_) => "dup"
+    :read(_, _, none) => "read"
+    :read(_, _, some(_)) => "pread"
+    :write(_, _, none) => "write"
+    :write(_, _, some(_)) => "pwrite"
+    :seek(_, _, _) => "seek"
+    :fstat(_) => "fstat"
+    :ftruncate(_, _) => "ftruncate"
+    :fsync(_) => "fsync"
+    :named(:stat(_)) => "stat"
+    :named(:list(_)) => "list"
+    :named(:mkdir(_)) => "mkdir"
+    :named(:rmdir(_)) => "rmdir"
+    :named(:unlink(_)) => "unlink"
+    :named(:rename(_, _)) => "rename"
+    :fork(_) => "fork"
+    :wait(_) => "wait"
+    :exit => "exit"
+  }
+}
+
 pub type Whence = set | cur | end
 
 pub data Mode {
