@@ -16,6 +16,7 @@ import ./trace { BadLine, Trace }
 // Replays a trace of file calls on simulated storage devices.
 type Command =
   | run(trace: cli.FileOrDash, RunOptions)  // time the trace on each device
+  | deps(trace: cli.FileOrDash)             // list which lines depend on which
 
 data RunOptions {
   // hdd, nas, ssd or nvme, or as in ssd,depth=4 or san,delay=1ms,rate=2G,depth=8
@@ -67,9 +68,19 @@ fn run(file: cli.FileOrDash, options: RunOptions) {
   })
 }
 
+fn list_dependencies(file: cli.FileOrDash) {
+  recording = read_trace(file)
+  graph = infer.analyze(recording).graph
+  calls = recording.calls
+  io.with_stdout(write => graph.each_pair(edge => {
+    write("{calls[edge.call].line} after {calls[edge.before].line} {edge.reason.name}\n")
+  }))
+}
+
 fn execute(command: Command) {
   match command {
     :run(file, options) => run(file, options)
+    :deps(file) => list_dependencies(file)
   }
 }
 

@@ -57,6 +57,13 @@ test "without their thread, two reads overlap" with scenarios {
   })
 }
 
+test "deps lists each line with those that it depends on" with scenarios {
+  with_tool(() => {
+    expect run_command("deps -", input: "{two_reads}\n6 1 1 unlink /f")
+      == CommandResult { stdout: "3 after 2 handle\n4 after 2 handle\n5 after 2 path\n" }
+  })
+}
+
 test "an empty trace takes no time" with scenarios {
   with_tool(() => {
     expect run_command("run -", input: "").stdout.ends_with("0.000000000      0  total\n")
