@@ -18,20 +18,22 @@ data OpenFile { handle: Handle, path: PathId, mode: Mode, position: Int = 0, ref
 
 pub fn Descriptors.new() -> Descriptors { Descriptors {} }
 
+// Returns the open file that the call's descriptor refers to.
+pub fn Descriptors.handle_of(self, process: Process, action: Action) -> Handle? {
+  match action {
+    :close(number) | :dup(number) | :fstat(number) | :fsync(number) => @handle(process, number)
+    :read(number, _, _) | :write(number, _, _) => @handle(process, number)
+    :seek(number, _, _) | :ftruncate(number, _) => @handle(process, number)
+    :open(_, _) | :named(_) | :fork(_) | :wait(_) | :exit => none
+  }
+}
+
 // Returns the path that the call names, or by which its descriptor was opened.
 pub fn Descriptors.path_of(self, process: Process, action: Action) -> PathId? {
   match action {
     :open(path, _) | :named(:stat(path) | :list(path) | :mkdir(path) | :rmdir(path)) => path
     :named(:unlink(path) | :rename(path, _)) => path
-    :close(number)
-      | :dup(number)
-      | :read(number, _, _)
-      | :write(number, _, _)
-      | :seek(number, _, _)
-      | :fstat(number)
-      | :ftruncate(number, _)
-      | :fsync(number) => @open_files[try @handle(process, number)].path
-    :fork(_) | :wait(_) | :exit => none
+    else => @open_files[try @handle_of(process, action)].path
   }
 }
 

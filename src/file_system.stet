@@ -52,8 +52,7 @@ fn FileSystem.attempt(edit self, call: CallId, operation: Operation, paths: [Fil
 
 fn done(value: Int = 0, seen: u64 = 0) -> Outcome { Outcome { answer: :value(value), seen } }
 
-fn FileSystem.file_of(edit self, handle: Handle) -> FileId {
-  @effects.touches.push(:used(handle))
+fn FileSystem.file_of(self, handle: Handle) -> FileId {
   @open_files.get(handle) else fail Errno.bad_descriptor
 }
 

@@ -73,6 +73,12 @@ test "a reused name or descriptor doesn't tie two files together" {
   expect last_waits_for("{written}; unlink /f; open /f wc = 3; write 3 10") == [4]
 }
 
+test "every call on a descriptor comes between its open and its last close" {
+  call = each("seek 3 0 set", "dup 3 = 3", "write 3 1 = EBADF", "ftruncate 3 0 = EINVAL")
+  expect last_waits_for("open /f rc = 3; {call}") == [0]
+  expect last_waits_for("open /f rc = 3; {call}; close 3") == [0, 1]
+}
+
 test "a name stays missing until those who saw that are done" {
   expect last_waits_for("stat /f = ENOENT; list /; mkdir /g; mkdir /f") == [0, 1]
   expect last_waits_for("mkdir /f; mkdir /g; list /; list /") == [0, 1]

@@ -1,21 +1,26 @@
 // Runs a trace in its original order, to learn what each call does and returns.
 import ./descriptors { Descriptors }
 import ./file_system { FileSystem, SnapshotEntry }
-import ./operation { Operation, Outcome, Touch }
+import ./operation { Handle, Operation, Outcome, Touch }
 import ./trace { Answer, BadLine, Call, CallId, Errno, PathId, Trace }
 
 // What every replay has to reproduce. There's a step for each call.
 pub data Original { steps: List<Step>, final_files: List<SnapshotEntry> }
-pub data Step { operation: Operation, outcome: Outcome, path: PathId? }
+pub data Step { operation: Operation, outcome: Outcome, path: PathId?, handle: Handle? }
 
 // Passes `observe` each call in turn, with all that it touched.
 pub fn run(recording: Trace, observe: fn(CallId, [Touch])) -> Original {
-  var machine = Machine(recording), steps = List<Step>()
+  var machine = Machine(recording), steps = List<Step>(), touches = List<Touch>()
   steps.reserve(recording.calls.size)
   for id, call in recording.calls {
     (step, answer) = machine.call(u32(id), call, recording)
     check_recorded(call, answer)
-    observe(u32(id), machine.system.effects.touches)
+
+    // A call needs its file to be open even if it never reaches the file system, as a seek doesn't.
+    touches.clear()
+    if step.handle is some(handle) { touches.push(:used(handle)) }
+    touches.extend(machine.system.effects.touches)
+    observe(u32(id), touches)
     steps.push(step)
   }
 
@@ -50,11 +55,13 @@ pub fn Machine.new(recording: Trace) -> Machine {
 
 // Returns the call's step, and the answer that its process gets.
 pub fn Machine.call(edit self, id: CallId, call: Call, recording: Trace) -> (Step, Answer) {
-  path = @descriptors.path_of(recording.threads[call.thread].process, call.action)
+  process = recording.threads[call.thread].process
+  path = @descriptors.path_of(process, call.action)
+  handle = @descriptors.handle_of(process, call.action)
   var performed: Step? = none
   answer = Answer.value(@descriptors.call(id, call, recording.threads, operation => {
     outcome = @system.apply(id, operation, recording.paths)
-    performed = Step { operation, outcome, path }
+    performed = Step { operation, outcome, path, handle }
     match outcome.answer {
       :value(value) => value
       :error(errno) => fail errno
@@ -65,5 +72,5 @@ pub fn Machine.call(edit self, id: CallId, call: Call, recording: Trace) -> (Ste
 
   if take performed is some(step) { return (step, answer) }
   operation = Operation.settled(answer)
-  (Step { operation, outcome: @system.apply(id, operation, recording.paths), path }, answer)
+  (Step { operation, outcome: @system.apply(id, operation, recording.paths), path, handle }, answer)
 }
