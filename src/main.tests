@@ -87,3 +87,23 @@ test "a bad device, and a trace that's too large or too slow, are refused" with 
       == CommandResult { exit_code, stderr: "retrace: {message}\n" }
   })
 }
+
+const example: [u8] = embed "../examples/pipeline.trace"
+
+test "a damaged trace is timed, or else refused with its line" (position: u16, new_byte: u8?)
+    with scenarios {
+  set_time_limit(120s)
+  var damaged = copy example
+  at = Int(position) % damaged.size
+  if new_byte is some(byte) { damaged[at] = byte } else { damaged.truncate(at) }
+  with_tool(() => {
+    scenarios.write_file("trace", damaged)
+    ended = run_command("run trace")
+    if ended.exit_code == 0 {
+      expect ended.stdout.ends_with("total\n") and ended.stderr == ""
+    } else {
+      expect ended.exit_code == 1 and ended.stdout == ""
+      expect ended.stderr.starts_with("retrace: line ")
+    }
+  })
+}
