@@ -5,7 +5,12 @@
   one call on each line and Linux's meaning for each call.
 - **Is a thread's order a dependency?** Taken as no, since one thread's reads would then depend on
   each other. But a replay isn't realistic if one thread makes all its calls at once, so the replay
-  makes a call wait for its thread, as it waits for a place in the device's queue.
+  makes a call wait for its thread, as it waits for a place in the device's queue. So a chain can
+  show one read after another, and `deps` never does.
+- **Was a thread computing or waiting during a pause?** A trace doesn't say. It counts as waiting
+  until the last call that the next one follows has ended, and as computing after that. The order of
+  appends doesn't count, so that a shared log doesn't hide compute time.
+- **Should there be a page cache?** SPEC.md names none, so every read and write reaches the device.
 
 ## Rules that must always hold
 1. Every replayed call returns what it returned in the original order.
@@ -14,4 +19,15 @@
 4. The limiting chain's durations add up exactly to its stated total, which is the run's time.
 5. Calls don't depend on each other just because they share a folder, a file or a handle's number.
 6. A device never serves more calls at once than its queue depth, or moves bytes faster than its rate.
-7. A trace that's damaged, or that contradicts itself, is refused with its line, and is never timed.
+7. A trace that's malformed, or that contradicts itself, is refused with its line, and is never timed.
+
+## Other rules
+- A call that takes a path, even one that fails, and an `ftruncate` each cost one request for a 4 KiB
+  block at the start of the disk. Other calls only use the device to read, write or sync.
+- Reading a hole costs nothing. A file that existed before the trace lies in one extent.
+- A growing file reserves as much space again as it has, up to 8 MiB.
+- A call's transfer is never split, so a very large read or write holds up other calls until it ends.
+- Calls that reach the queue or the channel at the same instant go in their original order.
+- Failed calls have dependencies too: a name that was missing stays missing until it has been seen.
+- A chain names an open file by the path that it was opened with.
+- A file holds at most 2^60 bytes, and the disk 2^62. A replay lasts less than 2^63 nanoseconds.

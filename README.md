@@ -1,3 +1,132 @@
 # retrace
 
-Replays a trace of file calls on simulated storage devices.
+Would faster storage help your pipeline? `retrace` reads a trace of its file calls, works out which
+calls truly depend on each other, and replays them on a small extent-based file system over
+simulated devices. It prints each device's total time and the chain of calls that limits it. It
+touches no real file but the trace.
+
+Build it with `stet build -o tmp/retrace`, and then:
+
+    $ tmp/retrace run examples/pipeline.trace
+    Recorded: 32 calls by 4 threads, in 31.000000000 seconds.
+    Replayed: every result, and the final files, matched the original order.
+
+    device       seconds  speedup       compute        delay      transfer
+    hdd     30.897483118    1.00x  10.210000000  0.131700000  20.555783118
+    nas     18.000036864    1.72x  15.180000000  0.020000000   2.800036864
+    ssd     20.782573728    1.49x  15.180000000  0.002500000   5.600073728
+    nvme    15.880409216    1.95x  15.180000000  0.000400000   0.700009216
+
+    The chain of calls that limits hdd:
+         seconds  calls  lines   waited for  call
+     0.018122756      1  13      thread      open /ref/genome.idx
+    10.008200000      2  15-16   queue       read /ref/genome.idx
+     3.401433334      1  19      thread      read /reads/lane1.fq
+     8.608122756      1  25      thread      open /scratch/1.part
+     5.550644445      2  26-38   thread      write /scratch/1.part
+     0.106245512      2  27-40   thread      rename /scratch/1.part
+     0.098122756      1  33      thread      open /scratch/lane1.bam
+     1.764766667      1  34      thread      read /scratch/lane1.bam
+     1.209211112      1  37      thread      read /scratch/lane2.bam
+     0.090000000      1  41      thread      exit
+     0.042613780      8  others
+    30.897483118     21  total
+    ...
+
+`compute`, `delay` and `transfer` split up the limiting chain. On nvme it's nearly all compute, so
+nothing faster is worth buying for this pipeline. A chain is shown as its ten longest groups of like
+calls, each with the compute time before it. `--full` lists every call, with tabs between columns.
+
+    tmp/retrace run examples/pipeline.trace -d ssd -d ssd,depth=1 --full
+    tmp/retrace run examples/pipeline.trace -d san,delay=300us,rate=2G,depth=64
+    tmp/retrace run examples/pipeline.trace --ignore-threads
+    tmp/retrace deps examples/pipeline.trace
+
+Normally each thread makes one call at a time, and computes between calls as it did in the trace.
+`--ignore-threads` makes every call as soon as its dependencies allow, which shows what the storage
+alone could do. `deps` prints the graph, in lines such as `34 after 26 bytes`. A trace named `-` is
+standard input.
+
+It exits with 1 for a trace that it refuses, 2 for a bad option or a failure to read or print, and 3
+if a replay differs from the original order, which would be a bug. Five million calls take about 6
+seconds on four devices and four cores, and 2.5 GB of memory, or 4.3 GB with `--ignore-threads`.
+
+## Traces
+
+A trace lists what existed, as `file PATH SIZE` and `folder PATH`, and then one call on each line,
+in the order in which they took effect. `#` starts a comment.
+
+    START SECONDS THREAD CALL ARGUMENTS = RESULT
+
+Times are in seconds, with up to nine decimal places. A thread is `PID` or `PID/TID`. Paths are
+absolute, with `%20` for a space and `%25` for `%`. The result is a number or an error such as
+`ENOENT`. Leave it out to say only that the call succeeded, except for `open` and `dup`.
+
+| Call | |
+|-|-|
+| `open PATH MODE` | `r`, `w` or `rw`, with `c` to create, `cx` to create only, `t` to truncate, `a` to append |
+| `close FD`, `dup FD` | `dup` closes the descriptor that it returns, if that was open, as `dup2` does |
+| `read FD COUNT`, `write FD COUNT` | For a short write, give the count that was written |
+| `pread FD COUNT OFFSET`, `pwrite FD COUNT OFFSET` | |
+| `seek FD DISTANCE FROM` | `FROM` is `set`, `cur` or `end` |
+| `stat PATH`, `fstat FD` | Return the size, which is 0 for a folder |
+| `ftruncate FD SIZE`, `fsync FD` | |
+| `list PATH` | Returns how many names the folder has |
+| `mkdir PATH`, `rmdir PATH`, `unlink PATH`, `rename FROM TO` | |
+| `fork THREAD` | Starts a thread, or a process that inherits the descriptors |
+| `wait THREAD` | Waits for all that thread's calls so far |
+| `exit` | Closes the process's descriptors |
+
+There are no links, permissions or mapped files. Leave out calls on pipes, sockets and terminals.
+Where one thread waited for another in a way that no file shows, add a `wait`, or the pause counts
+as compute time.
+
+## What a call waits for
+
+| Name | It waits for |
+|-|-|
+| `path` | The call that made or removed a name on its path, or the calls that saw a name that it changes |
+| `handle` | Its open. The last close waits for every use |
+| `bytes` | The last writers of its byte range. A write also waits for those bytes' readers |
+| `size` | The calls that made a size that it sees, or that saw or wrote what it truncates |
+| `append` | The calls that decide where the file ends, or that saw it end there |
+| `sync` | The earlier changes to the file that it syncs |
+| `thread` | Its thread's previous call, `fork` or `wait` |
+| `launch` | If its thread has no `fork`, the last call that had ended when the thread began |
+| `queue`, `channel` | The device |
+
+Only the first six are dependencies.
+
+## Devices
+
+A device serves up to `depth` calls at once. Each run of consecutive bytes on its disk costs a
+`delay`, and a `seek` too unless it follows on from the one before. Delays overlap, but transfers
+take turns on one channel, at `rate` bytes a second. An `fsync` costs `sync`.
+
+| | delay | seek | sync | rate | depth |
+|-|-|-|-|-|-|
+| hdd | 100us | 8ms | 10ms | 180M | 1 |
+| nas | 1ms | 0 | 5ms | 1G | 16 |
+| ssd | 100us | 0 | 1ms | 500M | 32 |
+| nvme | 20us | 0 | 100us | 4G | 256 |
+
+These are typical figures, and not measurements. There's no page cache, so a trace with many small
+or repeated reads and writes shows more gain from a fast device than a real machine would.
+
+## What's proved, checked and tested
+
+**Proved:** a limiting chain's durations add up exactly to its total, and that total is the latest
+finishing time that the replay recorded. Grouping and printing the chain are only tested.
+
+**Checked on every run:** each replayed call returns what it did in the original order, and the
+final files match. A trace has no data, so every written byte counts as different, and contents are
+compared by 64-bit fingerprints. Descriptors and positions are worked out once, in the original
+order, and the original order's results are checked against the trace's.
+
+**Only tested:**
+- Reads never depend on reads, and any order that the graph allows gives the same results and files.
+  Random traces try both, and test/kernel.py tries the second on real files.
+- Calls that only share a folder, a file or a descriptor's number stay independent.
+- The file system answers as Linux does, and never gives a block to two files.
+- A device keeps to its rate and depth, and its times agree with a clock that ticks each nanosecond.
+- A malformed trace is refused with its line.
