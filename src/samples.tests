@@ -27,9 +27,9 @@ pub fn untimed(lines: Str) -> Trace {
 // Three threads in two processes make calls on so few names, descriptors and offsets that they
 // keep meeting.
 pub fn random_trace(seed: Int, length: Int) -> Trace {
-  recording = untimed(
-    "file /a 6144; file /d/a 3072; stat /d; 1/3 stat /b = ENOENT; 2 stat /d/b = ENOENT; stat /b/a = ENOENT"
-  )
+  // These calls are never made. They only give the other paths and the threads their ids.
+  mentions = "stat /d; 1/3 stat /b; 2 stat /d/b; stat /b/a"
+  recording = untimed("file /a 6144; file /d/a 3072; {mentions}")
   var writer = RandomWriter { machine: Machine(recording), recording, rng: random.new(seed) }
   writer.recording.calls.clear()
   writer.add(0, :open(0, Mode { reads: true, writes: true }), descriptor: 0)
