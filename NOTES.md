@@ -1,16 +1,7 @@
 # Notes
 
 ## Open questions
-- **What does the lab's trace look like?** SPEC.md gives no format, so the program has its own, with
-  one call on each line and Linux's meaning for each call.
-- **Is a thread's order a dependency?** Taken as no, since one thread's reads would then depend on
-  each other. But a replay isn't realistic if one thread makes all its calls at once, so the replay
-  makes a call wait for its thread, as it waits for a place in the device's queue. So a chain can
-  show one read after another, and `deps` never does.
-- **Was a thread computing or waiting during a pause?** A trace doesn't say. It counts as waiting
-  until the last call that the next one follows has ended, and as computing after that. The order of
-  appends doesn't count, so that a shared log doesn't hide compute time.
-- **Should there be a page cache?** SPEC.md names none, so every read and write reaches the device.
+None.
 
 ## Rules that must always hold
 1. Every replayed call returns what it returned in the original order.
@@ -22,6 +13,12 @@
 7. A trace that's malformed, or that contradicts itself, is refused with its line, and is never timed.
 
 ## Other rules
+- The trace format is our own, with one call on each line and Linux's meaning for each call.
+- A thread's order is a wait, but no dependency. So a chain can show one read after another, and
+  `deps` never does.
+- The pause before a call counts as waiting until the last call that it follows has ended, and as
+  computing after that. `append` waits are left out, so that a shared log doesn't hide compute time.
+- There's no page cache, so every read and write reaches the device.
 - A call that takes a path, even one that fails, and an `ftruncate` each cost one request for a 4 KiB
   block at the start of the disk. Other calls only use the device to read, write or sync.
 - Reading a hole costs nothing. A file that existed before the trace lies in one extent.

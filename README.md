@@ -97,6 +97,12 @@ as compute time.
 
 Only the first six are dependencies.
 
+A trace doesn't say whether a thread was waiting or computing during a pause. The pause counts as
+waiting until all that the next call waits for has ended, leaving out `append` waits, and as
+computing after that. This has a limit: if an unrelated process, such as a monitor, looks at a file
+just before its writer's next write, the writer's pause counts as waiting. That doesn't happen if
+the file was opened to append, or if the write changes nothing that the monitor saw.
+
 ## Devices
 
 A device serves up to `depth` calls at once. Each run of consecutive bytes on its disk costs a

@@ -30,6 +30,17 @@ test "sharing a log doesn't turn computing into waiting" {
   expect schedule.compute_seconds() == [0, 0, 9, 12, 3]
 }
 
+test "a monitor's look turns a writer's pause into waiting, if the write has to follow it" {
+  (mode, size, compute) = each(("w", 0, 1), ("wa", 0, 10), ("w", 9, 10))
+  schedule = scheduled("""
+    file /out {size}
+    0 0 1 open /out {mode} = 3
+    9 0 2 stat /out
+    10 0 1 write 3 1
+    """)
+  expect schedule.compute_seconds() == [0, 9, compute]
+}
+
 test "waiting for a child isn't computing" {
   schedule = scheduled("""
     0 1 1 fork 2
