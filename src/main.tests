@@ -208,6 +208,14 @@ test "without their threads, appends still take turns" with scenarios {
   expect_report("-d {deep_device} --full --ignore-threads", input, stdout)
 }
 
+test "without threads there's no computing to win a tie with an append wait" with scenarios {
+  input = "file /log 0\n0 0 1 open /log wa = 3\n0 0 1 fstat 3\n0 0 1 write 3 4096"
+  with_tool(() => {
+    stdout = run_command("run - -d {deep_device} --full --ignore-threads", input: input).stdout
+    expect stdout.ends_with("0.002000000\t4\tappend\twrite /log\n0.004000000\ttotal\n")
+  })
+}
+
 test "a reader of the log only computes once it has been written" with scenarios {
   input = """
     file /log 0

@@ -1,3 +1,5 @@
+import random
+import ./disk { Work }
 import ./graph { Graph }
 import ./infer
 import ./samples { random_trace, untimed }
@@ -14,6 +16,36 @@ test "any trace replays with the same results on every device" (seed: Int, lengt
       expect run(recording, analysis.original, plan, preset).total > 0
     }
   }
+}
+
+fn recorded_time(recording: Trace) -> Int {
+  ends = recording.calls.map(call => call.end)
+  starts = recording.calls.map(call => call.start)
+  (ends.max() else 0) - (starts.min() else 0)
+}
+
+fn time_with_instant_storage(recording: Trace) -> Int {
+  plan = schedule.with_threads(recording, infer.analyze(recording).graph)
+  simulation.run(plan, device.presets[0], _ => Work {}).total
+}
+
+test "a pause is never counted twice" (seed: Int, length: u8) {
+  set_time_limit(120s)
+  var recording = random_trace(seed, length), rng = random.new(seed)
+
+  // The calls still take effect in the order of their lines, though some now begin out of order.
+  for edit call in recording.calls {
+    if rng.chance(0.2) { call.start = max(call.start - rng.below(20), 0) }
+  }
+
+  expect time_with_instant_storage(recording) <= recorded_time(recording)
+}
+
+test "a trace that was all pauses replays in exactly its recorded time" (seed: Int, length: u8) {
+  set_time_limit(120s)
+  var recording = random_trace(seed, length)
+  for edit call in recording.calls { call.end = call.start }
+  expect time_with_instant_storage(recording) == recorded_time(recording)
 }
 
 // Replays an open and then two calls in the wrong order.

@@ -4,9 +4,10 @@ import ./range_map { Range }
 type Small = Int where 0 <= it <= 9
 type Depth = Int where 1 <= it <= 4
 
-// `follows` has distances back to earlier jobs.
+// `follows` and `appends_after` have distances back to earlier jobs.
 data Job {
   follows: List<Small> = [],
+  appends_after: List<Small> = [],
   compute: Small = 0,
   start: Small = 0,
   bytes: Small = 0,
@@ -18,17 +19,20 @@ fn test_device(depth: Depth, delay: Small, seek: Small = 0) -> Device {
   Device { name: "test", delay, seek, sync: 7, rate: 1_000_000_000, depth }
 }
 
-fn earlier_jobs(jobs: [Job], at: Int) -> List<Int> {
-  jobs[at].follows.map(distance => at - 1 - distance).filter(other => other >= 0)
+fn earlier_jobs(at: Int, distances: [Small]) -> List<Int> {
+  distances.map(distance => at - 1 - distance).filter(other => other >= 0)
 }
 
 // Returns the chain, and the order in which the calls were made.
 fn run_jobs(jobs: [Job], device: Device) -> (Chain, List<Int>) {
   var graph = Graph(jobs.size), order = List<Int>()
-  for at in 0..jobs.size {
+  for at, job in jobs {
     var group: Node? = none
-    for other in earlier_jobs(jobs, at) { group = graph.join(group, u32(other)) }
+    for other in earlier_jobs(at, job.follows) { group = graph.join(group, u32(other)) }
     graph.add_edge(group, u32(at), :bytes)
+    for other in earlier_jobs(at, job.appends_after) {
+      graph.add_edge(u32(other), u32(at), :append)
+    }
   }
 
   chain = run(Schedule(graph, jobs.map(job => Nanos(job.compute))), device, call => {
@@ -61,8 +65,8 @@ test "no run beats its device's rate or depth" (jobs: List<Job>, depth: Depth, d
   expect total * depth >= jobs.sum(job => if job.bytes > 0 { delay + job.bytes } else { 0 })
 }
 
-// Each state but the first and the last two ends at the time that it holds.
-type State = blocked | computing(Int) | delaying(Int) | finishing(Int) | in_line | done
+// A state that holds a time ends then.
+type State = blocked | computing(Int) | computed | delaying(Int) | finishing(Int) | in_line | done
 
 // A clock that ticks each nanosecond, and looks at every job.
 type Model {
@@ -87,14 +91,21 @@ fn Model.take_place(edit self, at: Int, job: Job, device: Device) {
   @states[at] = :delaying(@now + delay)
 }
 
+fn Model.are_done(self, others: [Int]) -> Bool { others.all(other => @states[other] is :done) }
+
+fn Model.last_finish(self, others: [Int]) -> Int {
+  others.map(other => @finishes[other]).max() else 0
+}
+
 // Moves the earliest job that can move at this instant, and returns whether there was one.
 fn Model.step(edit self, jobs: [Job], device: Device) -> Bool {
   for at, job in jobs {
     match @states[at] {
-      :blocked if earlier_jobs(jobs, at).all(other => @states[other] is :done) => {
+      :blocked if @are_done(earlier_jobs(at, job.follows)) => {
         @states[at] = :computing(@now + job.compute)
       }
-      :computing(until) if until == @now => {
+      :computing(until) if until == @now => @states[at] = :computed
+      :computed if @are_done(earlier_jobs(at, job.appends_after)) => {
         @order.push(at)
         if job.bytes == 0 and not job.syncs {
           @states[at] = :finishing(@now)
@@ -142,8 +153,17 @@ test "agrees with a ticking clock" (jobs: List<Job>, depth: Depth, delay: Small,
     elapsed += link.compute + link.delay + link.transfer
     expect elapsed == model.finishes[link.call]
     expect (link.wait is :nothing) == (at == 0)
-    if link.wait is :edge(_) {
-      expect earlier_jobs(jobs, link.call).has(chain.links[at - 1].call)
+    if link.wait is :queue | :channel { continue }
+
+    job = jobs[link.call]
+    follows = earlier_jobs(link.call, job.follows)
+    appends_after = earlier_jobs(link.call, job.appends_after)
+    if model.last_finish(appends_after) > model.last_finish(follows) + job.compute {
+      expect link.wait == :edge(:append) and link.compute == 0
+      expect appends_after.has(chain.links[at - 1].call)
+    } else {
+      expect link.wait is not :edge(:append) and link.compute == job.compute
+      expect if at == 0 { follows.is_empty() } else { follows.has(chain.links[at - 1].call) }
     }
   }
 }
