@@ -11,6 +11,8 @@ None.
 5. Calls don't depend on each other just because they share a folder, a file or a handle's number.
 6. A device never serves more calls at once than its queue depth, or moves bytes faster than its rate.
 7. A trace that's malformed, or that contradicts itself, is refused with its line, and is never timed.
+8. A pause is never counted twice: if storage took no time at all, a trace whose times agree with the
+   order of its lines would replay in no more than its recorded time.
 
 ## Other rules
 - The trace format is our own, with one call on each line and Linux's meaning for each call.

@@ -103,6 +103,11 @@ computing after that. This has a limit: if an unrelated process, such as a monit
 just before its writer's next write, the writer's pause counts as waiting. That doesn't happen if
 the file was opened to append, or if the write changes nothing that the monitor saw.
 
+In a replay, a call goes on computing while its `append` waits are pending, and is made when both
+are over. So workers that share a log compute side by side, and their appends keep their order. If
+an `append` wait ends later than the computing, the chain shows the call as waiting for `append`,
+with no compute time. Otherwise it shows the compute time, after the wait that let it begin.
+
 ## Devices
 
 A device serves up to `depth` calls at once. Each run of consecutive bytes on its disk costs a
@@ -133,6 +138,8 @@ order, and the original order's results are checked against the trace's.
 - Reads never depend on reads, and any order that the graph allows gives the same results and files.
   Random traces try both, and test/kernel.py tries the second on real files.
 - Calls that only share a folder, a file or a descriptor's number stay independent.
+- A pause is never counted twice: with storage that takes no time, a random trace whose times agree
+  with the order of its lines replays in no more than its recorded time.
 - The file system answers as Linux does, and never gives a block to two files.
 - A device keeps to its rate and depth, and its times agree with a clock that ticks each nanosecond.
 - A malformed trace is refused with its line.

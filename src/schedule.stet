@@ -8,18 +8,26 @@ pub data Follower { node: Node, reason: Reason? }
 
 pub type Schedule {
   pub readonly compute: List<Nanos>,  // For each call.
-  pub readonly wait_counts: List<u32>,  // For each node.
+  pub readonly wait_counts: List<u32>,  // For each node, the waits that come before its computing.
+  pub readonly append_counts: List<u32>,  // For each call, the waits that it computes through.
+  has_threads: Bool,
   followers: List<Follower>,  // Those of all the nodes, in order.
   offsets: List<u32>,  // Where each node's followers begin, and then where the last one's end.
 }
 
-pub fn Schedule.new(graph: Graph, take compute: List<Nanos>) -> Schedule {
+pub fn Schedule.new(graph: Graph, take compute: List<Nanos>, has_threads: Bool = true) -> Schedule {
   require compute.size == graph.call_count
 
   var wait_counts = List.filled(graph.node_count(), u32(0))
+  var append_counts = List.filled(graph.call_count, u32(0))
   var offsets = List.filled(graph.node_count() + 1, u32(0))
   each_follower(graph, (before, follower) => {
-    wait_counts[follower.node] += 1
+    if has_threads and overlaps_computing(follower.reason) {
+      append_counts[follower.node] += 1
+    } else {
+      wait_counts[follower.node] += 1
+    }
+
     offsets[before] += 1
   })
 
@@ -31,7 +39,15 @@ pub fn Schedule.new(graph: Graph, take compute: List<Nanos>) -> Schedule {
     followers[offsets[before]] = follower
   })
 
-  Schedule { compute, wait_counts, followers, offsets }
+  Schedule { compute, wait_counts, append_counts, has_threads, followers, offsets }
+}
+
+// Threads that append to one log land in some order, but they weren't waiting for each other. The
+// trace's pauses and the replay both go by this, or a pause would be counted twice.
+fn overlaps_computing(reason: Reason?) -> Bool { reason == :append }
+
+pub fn Schedule.computes_through(self, follower: Follower) -> Bool {
+  @has_threads and overlaps_computing(follower.reason)
 }
 
 fn each_follower(graph: Graph, visit: fn(Node, Follower)) {
@@ -52,7 +68,7 @@ pub fn Schedule.followers_of(self, node: Node) -> [Follower] {
 
 // Every call is made as soon as its dependencies allow.
 pub fn ignoring_threads(graph: Graph) -> Schedule {
-  Schedule(graph, List<Nanos>.filled(graph.call_count, 0))
+  Schedule(graph, List<Nanos>.filled(graph.call_count, 0), has_threads: false)
 }
 
 // Each thread also makes one call at a time, and computes between them as it did in the trace.
@@ -98,8 +114,8 @@ fn compute_times(recording: Trace, graph: Graph) -> List<Nanos> {
 
   var ready = List.filled(recording.calls.size, first.start)
   for edge in graph.edges {
-    // Threads that append to one log land in some order, but they weren't waiting for each other.
-    if edge.reason is not :append { ready[edge.call] = max(ready[edge.call], ends[edge.before]) }
+    if overlaps_computing(edge.reason) { continue }
+    ready[edge.call] = max(ready[edge.call], ends[edge.before])
   }
 
   List.filled_by(ready.size, call => max(recording.calls[call].start - ready[call], 0))

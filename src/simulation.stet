@@ -1,8 +1,9 @@
 // Runs a schedule against a device, in simulated time.
 //
-// A call is made once all that it follows have finished and its compute time has passed. If it has
-// work for the device, it takes a place in the queue, sits out the device's delay there, and then
-// has the channel to itself for its transfer. Places and the channel are first come, first served.
+// A call computes once all that it follows have finished, apart from its append waits, and it's
+// made when its computing and those are over. If it has work for the device, it takes a place in
+// the queue, sits out the device's delay there, and then has the channel to itself for its
+// transfer. Places and the channel are first come, first served.
 import ./device { Device }
 import ./disk { Work }
 import ./graph { Node }
@@ -12,7 +13,12 @@ import ./trace { CallId, Nanos }
 
 // Calls `perform` with each call at the moment that it's made, to learn what work it needs.
 pub fn run<E>(schedule: Schedule, device: Device, perform: fn(CallId) -> Work fails E) -> Chain {
-  var state = Simulation { wait_counts: schedule.wait_counts, free_places: device.depth }
+  var state = Simulation {
+    wait_counts: schedule.wait_counts,
+    append_counts: schedule.append_counts,
+    free_places: device.depth,
+  }
+
   for call, compute in schedule.compute {
     if schedule.wait_counts[call] == 0 {
       state.begin(Link { call: u32(call), wait: :nothing, compute }, none)
@@ -31,7 +37,10 @@ pub fn run<E>(schedule: Schedule, device: Device, perform: fn(CallId) -> Work fa
     }
   }
 
-  if state.wait_counts.any(count => count > 0) { panic("a call only waits for earlier ones") }
+  if state.wait_counts.any(count => count > 0) or not state.held.is_empty() {
+    panic("a call only waits for earlier ones")
+  }
+
   state.timeline.limiting_chain()
 }
 
@@ -40,6 +49,9 @@ type Simulation {
   events: Heap<Event> = Heap(),
   timeline: Timeline = Timeline(),
   wait_counts: List<u32>,
+  append_counts: List<u32>,
+  // The calls that began computing, and still have append waits.
+  held: Map<CallId, Flight> = Map(),
   done_nodes: List<Node> = [],  // Scratch space for `release_followers`.
   free_places: Int,
   backlog: Deque<Request> = Deque(),
@@ -63,7 +75,28 @@ fn Simulation.add_event(edit self, time: Nanos, call: CallId, stage: Stage) {
 }
 
 fn Simulation.begin(edit self, link: Link, after: Size?) {
-  @add_event(later(@now, link.compute), link.call, :made(Flight { link, after }))
+  flight = Flight { link, after }
+  if @append_counts[link.call] > 0 { @held[link.call] = flight } else { @make(flight) }
+}
+
+fn Simulation.end_append_wait(edit self, call: CallId, entry: Size) {
+  @append_counts[call] -= 1
+  if @append_counts[call] > 0 { return }
+
+  computing = @held.swap_remove(call) else return
+  if @end_of_computing(computing) >= @now {
+    @make(computing)
+  } else {
+    @make(Flight { link: Link { call, wait: :edge(:append) }, after: entry })
+  }
+}
+
+fn Simulation.make(edit self, flight: Flight) {
+  @add_event(@end_of_computing(flight), flight.link.call, :made(flight))
+}
+
+fn Simulation.end_of_computing(self, flight: Flight) -> Nanos {
+  later(@timeline.finish_of(flight.after), flight.link.compute)
 }
 
 fn Simulation.submit(edit self, request: Request, device: Device) {
@@ -115,6 +148,11 @@ fn Simulation.release_followers(edit self, call: CallId, entry: Size, schedule: 
   @done_nodes.push(call)
   while @done_nodes.pop() is some(node) {
     for follower in schedule.followers_of(node) {
+      if schedule.computes_through(follower) {
+        @end_append_wait(follower.node, entry)
+        continue
+      }
+
       @wait_counts[follower.node] -= 1
       if @wait_counts[follower.node] > 0 { continue }
 
