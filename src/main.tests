@@ -242,6 +242,52 @@ test "a reader of the log only computes once it has been written" with scenarios
   expect_report("-d {deep_device} --full", input, stdout)
 }
 
+test "an open that truncates costs one request" with scenarios {
+  input = """
+    file /a 5
+    0 0 1 open /a wt = 3
+    """
+  stdout = """
+    Recorded: 1 call by 1 thread, in 0.000000000 seconds.
+    Replayed: every result, and the final files, matched the original order.
+
+    device      seconds  speedup      compute        delay     transfer
+    hdd     0.000122756    1.00x  0.000000000  0.000100000  0.000022756
+
+    The chain of calls that limits hdd:
+    seconds\tline\twaited for\tcall
+    0.000122756\t2\tnothing\topen /a
+    0.000122756\ttotal
+
+    """
+  expect_report("-d hdd --full{each("", " --ignore-threads")}", input, stdout)
+}
+
+test "an ftruncate costs a request of its own" with scenarios {
+  input = """
+    file /a 5
+    0 0 1 open /a wct = 3
+    0 0 1 ftruncate 3 0
+    0 0 1 stat /a = 0
+    """
+  stdout = """
+    Recorded: 3 calls by 1 thread, in 0.000000000 seconds.
+    Replayed: every result, and the final files, matched the original order.
+
+    device      seconds  speedup      compute        delay     transfer
+    d       0.006000000    1.00x  0.000000000  0.003000000  0.003000000
+
+    The chain of calls that limits d:
+        seconds  calls  lines  waited for  call
+    0.002000000      1  2      nothing     open /a
+    0.002000000      1  3      thread      ftruncate /a
+    0.002000000      1  4      thread      stat /a
+    0.006000000      3  total
+
+    """
+  expect_report("-d {deep_device}", input, stdout)
+}
+
 test "deps lists each line with those that it depends on" with scenarios {
   with_tool(() => {
     expect run_command("deps -", input: "{two_reads}\n6 1 1 unlink /f")
