@@ -1,3 +1,4 @@
+import ./disk { Work }
 import ./samples { random_trace, untimed }
 
 // Fails unless each call returns what its line says.
@@ -60,4 +61,23 @@ test "what existed can't clash" {
 test "any calls can be run" (seed: Int, length: u8) {
   recording = random_trace(seed, length)
   expect run(recording, (_, _) => {}).steps.size == recording.calls.size
+}
+
+test "each call asks the device for just what its kind costs" (seed: Int) {
+  set_time_limit(120s)
+  recording = random_trace(seed, 150)
+  first_block = Work { requests: 1, bytes: 4096, start: 0, end: 4096 }
+  var machine = Machine(recording)
+  for id, call in recording.calls {
+    (_, answer) = machine.call(u32(id), call, recording)
+    work = machine.system.effects.work
+    match (call.action, answer) {
+      (:open(_, _) | :named(_), _) | (:ftruncate(_, _), :value(_)) => expect work == first_block
+      (:fsync(_), :value(_)) => expect work == Work { syncs: true }
+      (:write(_, _, _), :value(count)) => expect work.bytes == count and not work.syncs
+      // A hole is free.
+      (:read(_, _, _), :value(count)) => expect work.bytes <= count and not work.syncs
+      else => expect work == Work {}
+    }
+  }
 }
