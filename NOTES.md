@@ -21,8 +21,9 @@ None.
 - The pause before a call counts as waiting until the last call that it follows has ended, and as
   computing after that. `append` waits are left out, so that a shared log doesn't hide compute time.
 - There's no page cache, so every read and write reaches the device.
-- A call that takes a path, even one that fails, and an `ftruncate` each cost one request for a 4 KiB
-  block at the start of the disk. Other calls only use the device to read, write or sync.
+- A call that takes a path, even one that fails or an `open` that truncates, costs one request for a
+  4 KiB block at the start of the disk. So does an `ftruncate` that succeeds. Other calls only use
+  the device to read, write or sync.
 - Reading a hole costs nothing. A file that existed before the trace lies in one extent.
 - A growing file reserves as much space again as it has, up to 8 MiB.
 - A call's transfer is never split, so a very large read or write holds up other calls until it ends.

@@ -141,5 +141,6 @@ order, and the original order's results are checked against the trace's.
 - A pause is never counted twice: with storage that takes no time, a random trace whose times agree
   with the order of its lines replays in no more than its recorded time.
 - The file system answers as Linux does, and never gives a block to two files.
+- A call that takes a path, and an `ftruncate` that succeeds, each cost one request for one block.
 - A device keeps to its rate and depth, and its times agree with a clock that ticks each nanosecond.
 - A malformed trace is refused with its line.

@@ -43,7 +43,10 @@ fn FileSystem.attempt(edit self, call: CallId, operation: Operation, paths: [Fil
     :write(handle, range) => @write(call, @file_of(handle), range)
     :append(handle, count) => @append(call, @file_of(handle), count)
     :measure(handle) => @measure(@file_of(handle))
-    :resize(handle, size) => @resize(@file_of(handle), size)
+    :resize(handle, size) => {
+      @effects.work.add(metadata_block)
+      @resize(@file_of(handle), size)
+    }
     :sync(handle) => @sync(@file_of(handle))
     :named(action) => @apply_named(call, action, paths)
     :settled(answer) => Outcome { answer }
@@ -129,7 +132,6 @@ fn FileSystem.resize(edit self, file: FileId, size: ByteCount) -> Outcome {
   @effects.note_growth(file, data.size, size)
   data.resize(edit @disk, size)
   @effects.touches.push(:resized(file, size))
-  @effects.work.add(metadata_block)
   done()
 }
 
