@@ -321,6 +321,18 @@ test "a bad device, and a trace that's too large or too slow, are refused" with 
 
 const example: [u8] = embed "../examples/pipeline.trace"
 
+test "the example's merge is only forked once its slower aligner has exited" with scenarios {
+  handover = """
+    0.090000000\t27\tthread\texit
+    0.000000000\t30\tthread\twait
+    0.000000000\t31\tthread\tfork
+    """
+  with_tool(() => {
+    scenarios.write_file("trace", example)
+    expect run_command("run trace -d nvme --full").stdout.contains(handover)
+  })
+}
+
 test "a damaged trace is timed, or else refused with its line" (position: u16, new_byte: u8?)
     with scenarios {
   set_time_limit(120s)
