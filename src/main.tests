@@ -1,5 +1,6 @@
 // These tests run the real main on a simulated machine.
 import server/scenarios { CommandResult, run_command }
+import ./samples { parsed }
 
 fn with_tool(scene: fn()) { scenarios.run(main, autostart: false, scene) }
 
@@ -330,6 +331,27 @@ test "the example's merge is only forked once its slower aligner has exited" wit
   with_tool(() => {
     scenarios.write_file("trace", example)
     expect run_command("run trace -d nvme --full").stdout.contains(handover)
+  })
+}
+
+test "each of the example's waits is listed below all the calls that it waited for" {
+  calls = parsed(example).calls
+  expect calls.any(call => call.action is :wait(_))
+  for waiter in calls {
+    :wait(thread) = waiter.action else continue
+    for call in calls {
+      if call.thread == thread and call.start <= waiter.end { expect call.line < waiter.line }
+    }
+  }
+}
+
+test "a wait only covers the calls above it" with scenarios {
+  wait = "0 10 1 wait 2\n"
+  first_stage = "10 0 2 exit\n"
+  (middle, total) = each((first_stage + wait, 20), (wait + first_stage, 10))
+  with_tool(() => {
+    stdout = run_command("run - --full", input: "0 0 1 fork 2\n{middle}20 0 1 exit").stdout
+    expect stdout.ends_with("\n{total}.000000000\ttotal\n")
   })
 }
 
