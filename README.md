@@ -12,25 +12,25 @@ Build it with `stet build -o tmp/retrace`, and then:
     Replayed: every result, and the final files, matched the original order.
 
     device       seconds  speedup       compute        delay      transfer
-    hdd     30.897483118    1.00x  10.210000000  0.131700000  20.555783118
-    nas     18.000036864    1.72x  15.180000000  0.020000000   2.800036864
-    ssd     20.782573728    1.49x  15.180000000  0.002500000   5.600073728
-    nvme    15.880409216    1.95x  15.180000000  0.000400000   0.700009216
+    hdd     30.987483118    1.00x  10.300000000  0.131700000  20.555783118
+    nas     18.090036864    1.71x  15.270000000  0.020000000   2.800036864
+    ssd     20.872573728    1.48x  15.270000000  0.002500000   5.600073728
+    nvme    15.970409216    1.94x  15.270000000  0.000400000   0.700009216
 
     The chain of calls that limits hdd:
          seconds  calls  lines   waited for  call
-     0.018122756      1  13      thread      open /ref/genome.idx
-    10.008200000      2  15-16   queue       read /ref/genome.idx
-     3.401433334      1  19      thread      read /reads/lane1.fq
-     8.608122756      1  25      thread      open /scratch/1.part
-     5.550644445      2  26-38   thread      write /scratch/1.part
-     0.106245512      2  27-40   thread      rename /scratch/1.part
+     0.018122756      1  12      thread      open /ref/genome.idx
+    10.008200000      2  14-15   queue       read /ref/genome.idx
+     3.401433334      1  18      thread      read /reads/lane1.fq
+     8.616245512      2  24-32   thread      open /scratch/1.part
+     5.550644445      2  25-38   thread      write /scratch/1.part
+     0.106245512      2  26-40   thread      rename /scratch/1.part
+     0.180000000      2  27-41   thread      exit
      0.098122756      1  33      thread      open /scratch/lane1.bam
      1.764766667      1  34      thread      read /scratch/lane1.bam
      1.209211112      1  37      thread      read /scratch/lane2.bam
-     0.090000000      1  41      thread      exit
-     0.042613780      8  others
-    30.897483118     21  total
+     0.034491024      9  others
+    30.987483118     24  total
     ...
 
 `compute`, `delay` and `transfer` split up the limiting chain. On nvme it's nearly all compute, so
@@ -44,7 +44,7 @@ calls, each with the compute time before it. `--full` lists every call, with tab
 
 Normally each thread makes one call at a time, and computes between calls as it did in the trace.
 `--ignore-threads` makes every call as soon as its dependencies allow, which shows what the storage
-alone could do. `deps` prints the graph, in lines such as `34 after 26 bytes`. A trace named `-` is
+alone could do. `deps` prints the graph, in lines such as `34 after 25 bytes`. A trace named `-` is
 standard input.
 
 It exits with 1 for a trace that it refuses, 2 for a bad option or a failure to read or print, and 3
@@ -74,12 +74,16 @@ absolute, with `%20` for a space and `%25` for `%`. The result is a number or an
 | `list PATH` | Returns how many names the folder has |
 | `mkdir PATH`, `rmdir PATH`, `unlink PATH`, `rename FROM TO` | |
 | `fork THREAD` | Starts a thread, or a process that inherits the descriptors |
-| `wait THREAD` | Waits for all that thread's calls so far |
+| `wait THREAD` | Waits for that thread's calls on the lines above |
 | `exit` | Closes the process's descriptors |
 
 There are no links, permissions or mapped files. Leave out calls on pipes, sockets and terminals.
 Where one thread waited for another in a way that no file shows, add a `wait`, or the pause counts
 as compute time.
+
+A `wait` belongs where it returned, below the calls that it waited for, however early it started. If
+it's listed earlier, it doesn't wait for the calls below it, and its own duration isn't replayed
+either. So stages that ran one after another can overlap, and the replay comes out too short.
 
 ## What a call waits for
 

@@ -8,7 +8,6 @@ folder /results
 0.00  0.01  100  mkdir /scratch
 0.01  0     100  fork 101
 0.01  0     100  fork 102
-0.01  23.89 100  wait 101
 
 0.02  0.01  101  open /ref/genome.idx r = 3
 0.02  0.01  102  open /ref/genome.idx r = 3
@@ -27,6 +26,7 @@ folder /results
 23.8  0.01  101  rename /scratch/1.part /scratch/lane1.bam
 23.9  0     101  exit
 
+0.01  23.89 100  wait 101                        # A wait is listed where it returned.
 23.9  0     100  wait 102
 23.9  0     100  fork 103
 23.9  0.01  103  open /scratch/1.part wct = 3    # The name is reused for a new file.
