@@ -49,7 +49,7 @@ standard input.
 
 It exits with 1 for a trace that it refuses, 2 for a bad option or a failure to read or print, and 3
 if a replay differs from the original order, which would be a bug. Five million calls take about 6
-seconds on four devices and four cores, and 2.5 GB of memory, or 4.3 GB with `--ignore-threads`.
+seconds on four devices and four cores, and 2.6 GB of memory, or 4.3 GB with `--ignore-threads`.
 
 ## Traces
 
