@@ -1,6 +1,6 @@
 import random
 import ./graph { Edge }
-import ./samples { random_trace, untimed }
+import ./samples { Shape, untimed }
 
 fn Graph.pairs(self) -> List<Edge> {
   var pairs = List<Edge>()
@@ -91,7 +91,7 @@ test "many polls followed by many writes make a graph of linear size" {
 }
 
 test "a read only waits for its open and for changes, and never for a read" (seed: Int) {
-  analysis = analyze(random_trace(seed, 100))
+  analysis = analyze(each(Shape.all).draw(seed, 100))
   steps = analysis.original.steps
   for edge in analysis.graph.pairs() {
     expect edge.before < edge.call
@@ -117,7 +117,7 @@ fn expect_same_results(recording: Trace, first_run: Original, order: [Int]) {
 // This swaps every pair of calls that the graph leaves unordered.
 test "each call can run straight after what it depends on, ahead of all the rest" (seed: Int) {
   set_time_limit(120s)
-  recording = random_trace(seed, 30)
+  recording = each(Shape.all).draw(seed, 30)
   analysis = analyze(recording)
   pairs = analysis.graph.pairs()
   calls = List.filled_by(recording.calls.size, call => call)
@@ -133,7 +133,7 @@ test "each call can run straight after what it depends on, ahead of all the rest
 
 test "a random order that the graph allows gives the same results and files" (seed: Int) {
   set_time_limit(120s)
-  recording = random_trace(seed, 150)
+  recording = each(Shape.all).draw(seed, 150)
   analysis = analyze(recording)
   var rng = random.new(seed)
   var times = recording.calls.map(_ => rng.below(1 << rng.below(20)))

@@ -1,5 +1,5 @@
 import ./disk { Work }
-import ./samples { random_trace, untimed }
+import ./samples { Shape, untimed }
 
 // Fails unless each call returns what its line says.
 fn check(lines: Str) {
@@ -59,13 +59,13 @@ test "what existed can't clash" {
 }
 
 test "any calls can be run" (seed: Int, length: u8) {
-  recording = random_trace(seed, length)
+  recording = each(Shape.all).draw(seed, length)
   expect run(recording, (_, _) => {}).steps.size == recording.calls.size
 }
 
 test "each call asks the device for just what its kind costs" (seed: Int) {
   set_time_limit(120s)
-  recording = random_trace(seed, 150)
+  recording = each(Shape.all).draw(seed, 150)
   first_block = Work { requests: 1, bytes: 4096, start: 0, end: 4096 }
   var machine = Machine(recording)
   for id, call in recording.calls {

@@ -2,11 +2,11 @@ import random
 import ./disk { Work }
 import ./graph { Graph }
 import ./infer
-import ./samples { random_trace, untimed }
+import ./samples { Shape, untimed }
 
 test "any trace replays with the same results on every device" (seed: Int, length: u8) {
   set_time_limit(120s)
-  recording = random_trace(seed, length)
+  recording = each(Shape.all).draw(seed, length)
   analysis = infer.analyze(recording)
   for plan in [
     schedule.ignoring_threads(analysis.graph),
@@ -31,10 +31,11 @@ fn time_with_instant_storage(recording: Trace) -> Int {
 
 test "a pause is never counted twice" (seed: Int, length: u8) {
   set_time_limit(120s)
-  var recording = random_trace(seed, length), rng = random.new(seed)
+  var recording = each(Shape.all).draw(seed, length), rng = random.new(seed)
 
   // The calls still take effect in the order of their lines, though some now begin out of order.
   for edit call in recording.calls {
+    if call.action is :wait(_) and rng.chance(0.7) { call.start = rng.below(call.start + 1) }
     if rng.chance(0.2) { call.start = max(call.start - rng.below(20), 0) }
   }
 
@@ -43,7 +44,7 @@ test "a pause is never counted twice" (seed: Int, length: u8) {
 
 test "a trace that was all pauses replays in exactly its recorded time" (seed: Int, length: u8) {
   set_time_limit(120s)
-  var recording = random_trace(seed, length)
+  var recording = each(Shape.all).draw(seed, length)
   for edit call in recording.calls { call.end = call.start }
   expect time_with_instant_storage(recording) == recorded_time(recording)
 }

@@ -1,7 +1,7 @@
 import ./device
 import ./infer
 import ./replay
-import ./samples { random_trace }
+import ./samples { Shape }
 import ./schedule
 
 expect seconds(0) == "0.000000000" and seconds(12_000_000_345) == "12.000000345"
@@ -14,7 +14,7 @@ fn expect_adds_up(printed: Str, total: Int) {
 
 test "a printed chain adds up to its printed total" (seed: Int, length: u8, max_groups: u8) {
   set_time_limit(120s)
-  recording = random_trace(seed, length)
+  recording = each(Shape.all).draw(seed, length)
   analysis = infer.analyze(recording)
   plan = schedule.with_threads(recording, analysis.graph)
   chain = replay.run(recording, analysis.original, plan, device.presets[seed.floor_mod(4)])

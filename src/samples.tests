@@ -2,7 +2,7 @@
 import random
 import ./original { Machine }
 import ./parse { Parser }
-import ./trace { Action, Call, Mode, Trace, Whence }
+import ./trace { Action, Call, Mode, ThreadId, Trace, Whence }
 
 pub fn parsed(text: [u8]) -> Trace {
   var parser = Parser()
@@ -24,16 +24,20 @@ pub fn untimed(lines: Str) -> Trace {
   )
 }
 
+pub type Shape = one_fork | pipeline
+
+pub fn Shape.draw(self, seed: Int, length: Int) -> Trace {
+  match self {
+    :one_fork => random_trace(seed, length)
+    :pipeline => random_pipeline(seed, length)
+  }
+}
+
 // Three threads in two processes make calls on so few names, descriptors and offsets that they
 // keep meeting.
 pub fn random_trace(seed: Int, length: Int) -> Trace {
-  // These calls are never made. They only give the other paths and the threads their ids.
-  mentions = "stat /d; 1/3 stat /b; 2 stat /d/b; stat /b/a"
-  recording = untimed("file /a 6144; file /d/a 3072; {mentions}")
-  var writer = RandomWriter { machine: Machine(recording), recording, rng: random.new(seed) }
-  writer.recording.calls.clear()
-  writer.add(0, :open(0, Mode { reads: true, writes: true }), descriptor: 0)
-  writer.add(0, :open(0, Mode { reads: true, writes: true, appends: true }), descriptor: 1)
+  var writer = RandomWriter(seed, threads: ["1", "1/3", "2"])
+  writer.open_shared_files(0)
   writer.add(0, :fork(2))
 
   share_on_names = writer.rng.float().powi(2)
@@ -52,7 +56,66 @@ pub fn random_trace(seed: Int, length: Int) -> Trace {
   take writer.recording
 }
 
+// Processes and threads keep starting, waiting for each other and ending, and their numbers are
+// reused. Most are forked, by any thread that's running, but some start with no `fork`.
+pub fn random_pipeline(seed: Int, length: Int) -> Trace {
+  var writer = RandomWriter(seed, threads: ["1", "2", "3", "4", "5", "6", "1/7", "2/8", "2/9"])
+  threads = copy writer.recording.threads
+  var running = List<ThreadId>(), ended = List<ThreadId>()
+  share_on_threads = 0.15 + 0.7 * writer.rng.float()
+  for _ in 0..length + 1 {
+    other = writer.pick(threads.size)
+    is_process_running = running.any(id => threads[id].process == threads[other].process)
+    if running.is_empty() or (not running.has(other) and writer.rng.chance(0.1)) {
+      running.push(other)
+      if not is_process_running { writer.open_shared_files(other) }
+      continue
+    }
+
+    thread = running[writer.pick(running.size)]
+    if not writer.rng.chance(share_on_threads) {
+      if writer.rng.chance(0.3) { writer.add_on_names(thread) } else { writer.add_on_bytes(thread) }
+      continue
+    }
+
+    process = threads[thread].process
+    match writer.rng.below(10) {
+      0..=3 => {
+        if running.has(other) { continue }
+        if is_process_running and threads[other].process != process { continue }
+        running.push(other)
+        writer.add(thread, :fork(other))
+      }
+      4 | 5 => {
+        ended.extend(running.filter(id => threads[id].process == process))
+        running.retain(id => threads[id].process != process)
+        writer.add(thread, :exit)
+      }
+      6..=8 => writer.add(thread, :wait(ended.pop() else other))
+      else => writer.add(thread, :close(writer.pick(3)))
+    }
+  }
+
+  take writer.recording
+}
+
 type RandomWriter { machine: Machine, recording: Trace, rng: random.Rng, now: Int = 0 }
+
+fn RandomWriter.new(seed: Int, threads: [Str]) -> RandomWriter {
+  // These calls are never made. They only give the threads and the other paths their ids.
+  exits = threads.map(thread => "{thread} exit").join("; ")
+  var recording =
+    untimed("file /a 6144; file /d/a 3072; {exits}; stat /d; stat /b; stat /d/b; stat /b/a")
+  recording.calls.clear()
+  RandomWriter { machine: Machine(recording), recording, rng: random.new(seed) }
+}
+
+// Descriptor 0 writes in place, and 1 appends, as to a log.
+fn RandomWriter.open_shared_files(edit self, thread: u32) {
+  for descriptor in u32(0)..2 {
+    @add(thread, :open(0, Mode { reads: true, writes: true, appends: descriptor == 1 }), descriptor)
+  }
+}
 
 fn RandomWriter.pick(edit self, count: Int) -> u32 { u32(@rng.below(count)) }
 fn RandomWriter.path(edit self) -> u32 { @pick(@recording.paths.size) }
@@ -115,4 +178,10 @@ fn RandomWriter.add(edit self, thread: u32, action: Action, descriptor: u32 = 0)
 
   call.recorded = @machine.call(u32(id), call, @recording).1
   @recording.calls.push(call)
+}
+
+test "the drawn pipelines are made of forks, waits and exits" {
+  calls = List.filled_by(10, seed => random_pipeline(seed, 200).calls).flat_map(drawn => drawn)
+  verb = each("fork", "wait", "exit", "read", "write")
+  expect calls.count(call => call.action.verb() == verb) >= 30
 }
