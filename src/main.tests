@@ -355,6 +355,27 @@ test "a wait only covers the calls above it" with scenarios {
   })
 }
 
+test "a stage with no fork that began after a wait follows what was waited for" with scenarios {
+  input = """
+    0 0 1 fork 2
+    10 0 2 exit
+    0 10 1 wait 2
+    11 0 3 fork 4
+    21 0 4 exit
+    """
+  chain = """
+    0.000000000\t1\tnothing\tfork
+    10.000000000\t2\tthread\texit
+    1.000000000\t4\tlaunch\tfork
+    10.000000000\t5\tthread\texit
+    21.000000000\ttotal
+
+    """
+  with_tool(() => {
+    expect run_command("run - --full", input: input).stdout.ends_with(chain)
+  })
+}
+
 test "a damaged trace is timed, or else refused with its line" (position: u16, new_byte: u8?)
     with scenarios {
   set_time_limit(120s)

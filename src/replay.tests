@@ -2,7 +2,7 @@ import random
 import ./disk { Work }
 import ./graph { Graph }
 import ./infer
-import ./samples { Shape, untimed }
+import ./samples { Shape, random_pipeline, untimed }
 
 test "any trace replays with the same results on every device" (seed: Int, length: u8) {
   set_time_limit(120s)
@@ -46,6 +46,24 @@ test "a trace that was all pauses replays in exactly its recorded time" (seed: I
   set_time_limit(120s)
   var recording = each(Shape.all).draw(seed, length)
   for edit call in recording.calls { call.end = call.start }
+  expect time_with_instant_storage(recording) == recorded_time(recording)
+}
+
+test "no pause is lost if a wait lasts until its thread is done" (seed: Int, length: u8) {
+  set_time_limit(120s)
+  var recording = random_pipeline(seed, length), rng = random.new(seed)
+  var reached = List<Int?>.filled(recording.threads.size, none)
+  for edit call in recording.calls {
+    call.end = call.start
+    if call.action is :wait(other) {
+      if rng.chance(0.7) { call.start = reached[call.thread] else call.start }
+      call.end = max(call.start, reached[other] else 0)
+    }
+
+    reached[call.thread] = call.end
+    if call.action is :fork(child) { reached[child] = max(call.end, reached[child] else 0) }
+  }
+
   expect time_with_instant_storage(recording) == recorded_time(recording)
 }
 

@@ -77,11 +77,15 @@ pub fn with_threads(recording: Trace, take graph: Graph) -> Schedule {
   Schedule(graph, compute_times(recording, graph))
 }
 
+// `done` is the node that stands for the call's end. A `wait` takes no time itself, so its node is
+// a join with the thread that it waited for.
+data Launcher { end: Nanos, done: Node }
+
 fn add_thread_order(recording: Trace, edit graph: Graph) {
   var progress = List<Node?>.filled(recording.threads.size, none)
 
   // The calls that ended before all the later ones so far, so their ends are in order.
-  var launchers = List<CallId>()
+  var launchers = List<Launcher>()
   for position, call in recording.calls {
     id = u32(position)
     if progress[call.thread] is some(previous) {
@@ -89,19 +93,16 @@ fn add_thread_order(recording: Trace, edit graph: Graph) {
     } else {
       // Nothing says who started this thread. If it kept its recorded start, a pipeline's later
       // stages could never gain from faster storage, so it follows the last call that had ended.
-      ended = launchers.partition_point(other => recording.calls[other].end <= call.start)
-      graph.add_edge(launchers[..ended].last(), id, :launch)
+      ended = launchers.partition_point(other => other.end <= call.start)
+      graph.add_edge(launchers[..ended].last()?.done, id, :launch)
     }
 
-    progress[call.thread] = id
+    done = if call.action is :wait(other) { graph.join(progress[other], id) } else { id }
+    progress[call.thread] = done
     if call.action is :fork(child) { progress[child] = graph.join(progress[child], id) }
-    if call.action is :wait(other) { progress[call.thread] = graph.join(progress[other], id) }
 
-    while launchers.last() is some(other) and recording.calls[other].end >= call.end {
-      _ = launchers.pop()
-    }
-
-    launchers.push(id)
+    while launchers.last() is some(other) and other.end >= call.end { _ = launchers.pop() }
+    launchers.push(Launcher { end: call.end, done })
   }
 }
 
