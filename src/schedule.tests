@@ -1,5 +1,10 @@
+import random
+import ./device
+import ./disk { Work }
 import ./infer
-import ./samples { parsed }
+import ./samples { Shape, parsed }
+import ./simulation
+import ./trace { Call }
 
 fn scheduled(text: Str) -> Schedule {
   recording = parsed(text)
@@ -68,3 +73,71 @@ test "a thread with no fork follows the last call that had ended" {
 }
 
 expect scheduled("").compute.is_empty()
+
+// A plain model of the `thread` and `launch` waits in README.md, which looks back from each call.
+// This returns the calls that have to end before the thread can go on from the given position.
+fn holding_up(calls: [Call], thread: u32, position: Int) -> List<Int> {
+  var found = List<Int>()
+  for at in reverse 0..position {
+    if calls[at].action == :fork(thread) { found.push(at) }
+    if calls[at].thread == thread { return found + ending_with(calls, at) }
+  }
+
+  found
+}
+
+fn ending_with(calls: [Call], at: Int) -> List<Int> {
+  var found: List<Int> = [at]
+  if calls[at].action is :wait(other) { found.extend(holding_up(calls, other, at)) }
+  found
+}
+
+fn followed_by(calls: [Call], at: Int) -> List<Int> {
+  found = holding_up(calls, calls[at].thread, at)
+  if not found.is_empty() { return found }
+  launcher = calls[..at].find_last_where(other => other.end <= calls[at].start) else return []
+  ending_with(calls, launcher)
+}
+
+test "each call computes for as long as a plain model says" (seed: Int, length: u8) {
+  set_time_limit(120s)
+  var recording = each(Shape.all).draw(seed, length), rng = random.new(seed)
+  for edit call in recording.calls {
+    if rng.chance(0.2) { call.start = rng.below(call.start + 1) }
+  }
+
+  calls = recording.calls
+  graph = infer.analyze(recording).graph
+  var follows = List.filled_by(calls.size, at => followed_by(calls, at))
+
+  // `each_pair` would only show the first of a pair's reasons.
+  for edge in graph.edges {
+    if edge.reason is not :append { follows[edge.call].extend(graph.calls_in(edge.before)) }
+  }
+
+  first_start = calls.map(call => call.start).min() else 0
+  for at, compute in with_threads(recording, graph).compute {
+    ready = follows[at].map(other => calls[other].end).max() else first_start
+    expect compute == max(calls[at].start - ready, 0)
+  }
+}
+
+fn Graph.calls_in(self, node: Node) -> List<Int> {
+  if node < @call_count { return [node] }
+  (others, member) = @joins[node - @call_count]
+  @calls_in(others) + @calls_in(member)
+}
+
+test "no call overtakes its thread, its fork or a wait" (seed: Int, length: u8) {
+  set_time_limit(120s)
+  recording = each(Shape.all).draw(seed, length)
+  plan = with_threads(recording, infer.analyze(recording).graph)
+  var rng = random.new(seed), is_made = recording.calls.map(_ => false)
+  _ = simulation.run(plan, device.presets[seed.floor_mod(4)], call => {
+    expect followed_by(recording.calls, call).all(other => is_made[other])
+    is_made[call] = true
+    Work { requests: rng.below(3) }
+  })
+
+  expect is_made.all(made => made)
+}
