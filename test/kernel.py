@@ -14,7 +14,16 @@ from pathlib import Path
 
 PATHS = ["/a", "/b", "/d", "/d/a", "/d/b", "/b/a"]
 MODES = ["r", "rw", "rwc", "rwc", "rwct", "rwca", "rwcx"]
-FLAGS = {"r": 0, "w": os.O_RDWR, "c": os.O_CREAT, "t": os.O_TRUNC, "a": os.O_APPEND, "x": os.O_EXCL}
+FLAGS = {"c": os.O_CREAT, "t": os.O_TRUNC, "a": os.O_APPEND, "x": os.O_EXCL}
+
+
+def open_flags(mode):
+    access = os.O_RDONLY if "w" not in mode else os.O_RDWR if "r" in mode else os.O_WRONLY
+    return access + sum(FLAGS.get(letter, 0) for letter in mode)
+
+
+def written_bytes(line, count):
+    return random.Random(line).randbytes(count)
 
 
 class RealFiles:
@@ -35,12 +44,12 @@ class RealFiles:
     def attempt(self, line, verb, target, *rest):
         real = self.root + target if isinstance(target, str) else self.descriptors[target]
         if verb == "open":
-            self.descriptors[line] = os.open(real, sum(FLAGS[letter] for letter in rest[0]))
+            self.descriptors[line] = os.open(real, open_flags(rest[0]))
             return line
         if verb == "close":
             return os.close(self.descriptors.pop(target))
         if verb == "pwrite":
-            return os.pwrite(real, random.Random(line).randbytes(rest[0]), rest[1])
+            return os.pwrite(real, written_bytes(line, rest[0]), rest[1])
         if verb == "rename":
             return os.rename(real, self.root + rest[0])
         if verb == "list":
@@ -99,5 +108,6 @@ def check(seed):
         assert files.finish() == final_files, f"different final files after:\n{trace}"
 
 
-for seed in range(150):
-    check(seed)
+if __name__ == "__main__":
+    for seed in range(150):
+        check(seed)
