@@ -1,6 +1,6 @@
 // Puts the results of the replays into words and tables.
 import unicode
-import ./timeline { Chain, Wait }
+import ./timeline { Chain, Link, Wait, total_duration }
 import ./trace { CallId, Nanos, PathId, Trace }
 import ./original { Step }
 
@@ -9,8 +9,29 @@ pub data Run { device: Text, chain: Chain }
 // What's needed to describe a call.
 pub data Calls { recording: read Trace, steps: [Step] }
 
+// The nanoseconds that a reader sees in a cell such as 12.000000345, or -1 if it has another form.
+spec fn nanos_in(cell: [u8]) -> Int {
+  point = cell.size - 10
+  if point < 1 or cell[point] != '.' { return -1 }
+  whole = parsed_int(cell[..point]) else return -1
+  fraction = parsed_int(cell[point + 1..]) else return -1
+  whole * 1_000_000_000 + fraction
+}
+
+spec fn nanos_at(row: [Text], column: Size) -> Int {
+  if column < row.size { nanos_in(row[column]) } else { -1 }
+}
+
 // Times are never rounded, so that a printed column adds up too.
 pub fn seconds(time: Nanos) -> Text {
+  claim nanos_in(result) == time
+
+  spec whole = time / 1_000_000_000
+  spec fraction = time % 1_000_000_000
+  proof int_reads_back(whole, 0)
+  proof int_reads_back(fraction, 9)
+  proof number_reads_back(fraction, 9)
+  prove zero_padded(fraction, 9).size == 9
   "{time / 1_000_000_000}.{(time % 1_000_000_000).zero_pad(9)}"
 }
 
@@ -29,20 +50,24 @@ pub fn overview(recording: Trace) -> Text {
 // The speedup is over the first run, and the last three columns split up the limiting chain.
 pub fn totals(runs: [Run]) -> Text {
   var rows: List<List<Text>> = [["device", "seconds", "speedup", "compute", "delay", "transfer"]]
-  for run in runs {
-    links = run.chain.links
-    total = run.chain.total
-    rows.push([
-      run.device,
-      seconds(total),
-      if total == 0 { "-" } else { "{(F64(runs[0].chain.total) / F64(total)).to_fixed(2)}x" },
-      seconds(links.sum(link => link.compute)),
-      seconds(links.sum(link => link.delay)),
-      seconds(links.sum(link => link.transfer)),
-    ])
-  }
-
+  for run in runs { rows.push(totals_row(run, runs[0].chain.total)) }
   unicode.format_table(rows, [:left, :right, :right, :right, :right, :right])
+}
+
+fn totals_row(run: Run, first_total: Nanos) -> List<Text> {
+  claim nanos_at(result, 1) == run.chain.total
+  claim nanos_at(result, 3) + nanos_at(result, 4) + nanos_at(result, 5) == run.chain.total
+
+  links = run.chain.links
+  total = run.chain.total
+  [
+    run.device,
+    seconds(total),
+    if total == 0 { "-" } else { "{(F64(first_total) / F64(total)).to_fixed(2)}x" },
+    seconds(links.sum(link => link.compute)),
+    seconds(links.sum(link => link.delay)),
+    seconds(links.sum(link => link.transfer)),
+  ]
 }
 
 // The links of a chain that make the same call on the same file, after the same kind of wait.
@@ -50,8 +75,14 @@ data Group { first: CallId, last: CallId, wait: Wait, count: Int = 0, duration: 
 
 // Returns the groups in the order in which the chain reaches them.
 fn Calls.groups(self, chain: Chain) -> List<Group> {
+  claim result.sum(group => group.duration) == chain.total
+  claim every group in result { group.count > 0 }
+
   var groups = Map<(Literal, PathId?, Wait), Group>()
-  for link in chain.links {
+  for at, link in chain.links {
+    invariant groups.values().sum(group => group.duration) == total_duration(chain.links[..at])
+    invariant every _, group in groups { group.count > 0 }
+
     key = (@recording.calls[link.call].action.verb(), @steps[link.call].path, link.wait)
     edit group =
       groups.get_or_insert(key, Group { first: link.call, last: link.call, wait: link.wait })
@@ -66,11 +97,23 @@ fn Calls.groups(self, chain: Chain) -> List<Group> {
 
 // Shows the chain's longest groups, and one more row for all the others.
 pub fn Calls.chain_summary(self, chain: Chain, max_groups: Size = 10) -> Text {
+  unicode.format_table(@summary_rows(chain, max_groups), [:right, :right, :left, :left, :left])
+}
+
+fn Calls.summary_rows(self, chain: Chain, max_groups: Size) -> List<List<Text>> {
+  // The last row has the total, and those between it and the heading add up to exactly that.
+  claim result.size >= 2 and nanos_at(result[result.size - 1], 0) == chain.total
+  claim result[1..result.size - 1].sum(row => nanos_at(row, 0)) == chain.total
+
   groups = @groups(chain)
   by_duration = List.filled_by(groups.size, at => at).sorted_by(at => -groups[at].duration)
   var rows: List<List<Text>> = [["seconds", "calls", "lines", "waited for", "call"]]
   var other_count = 0, other_duration: Nanos = 0
   for at, group in groups {
+    invariant rows.size >= 1 and other_count >= 0 and (other_count > 0 or other_duration == 0)
+    invariant rows[1..].sum(row => nanos_at(row, 0)) + other_duration
+      == groups[..at].sum(done => done.duration)
+
     if not by_duration.first_items(max_groups).has(at) {
       other_count += group.count
       other_duration += group.duration
@@ -93,19 +136,36 @@ pub fn Calls.chain_summary(self, chain: Chain, max_groups: Size = 10) -> Text {
   }
 
   rows.push([seconds(chain.total), "{chain.links.size}", "total"])
-  unicode.format_table(rows, [:right, :right, :left, :left, :left])
+  rows
 }
 
 // Lists every link, with tabs between the columns. There can be millions, so it writes as it goes.
 pub fn Calls.write_chain<E>(self, chain: Chain, write: fn([u8]) fails E) {
-  write("seconds\tline\twaited for\tcall\n")
-  for link in chain.links {
-    write("{seconds(link.duration())}\t{@line(link.call)}\t")
-    write("{wait_name(link.wait)}\t{@describe(link.call)}\n")
+  // After the heading, each link's exact duration is shown once, in order, and then their sum.
+  claim if succeeds { write_row.calls.size == chain.links.size + 2 }
+  claim before write_row(first, _, _) {
+    row = write_row.calls.size
+    if 1 <= row <= chain.links.size {
+      link = chain.links[row - 1]
+      nanos_in(first) == link.compute + link.delay + link.transfer
+    } else {
+      row == 0 or nanos_in(first) == total_duration(chain.links)
+    }
   }
 
-  write("{seconds(chain.total)}\ttotal\n")
+  write_row("seconds", "line\twaited for\tcall", write)
+  for at, link in chain.links {
+    invariant write_row.calls.size == at + 1
+
+    rest = "{@line(link.call)}\t{wait_name(link.wait)}\t{@describe(link.call)}"
+    write_row(seconds(link.duration()), rest, write)
+  }
+
+  write_row(seconds(chain.total), "total", write)
 }
+
+// The claims above only see the rows that go through here.
+fn write_row<E>(first: Str, rest: Str, write: fn([u8]) fails E) { write("{first}\t{rest}\n") }
 
 fn Calls.line(self, call: CallId) -> Int { @recording.calls[call].line }
 

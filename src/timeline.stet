@@ -16,7 +16,7 @@ pub data Link {
 
 pub fn Link.duration(self) -> Nanos { @compute + @delay + @transfer }
 
-spec fn total_duration(links: [Link]) -> Int {
+pub spec fn total_duration(links: [Link]) -> Int {
   links.sum(link => link.compute + link.delay + link.transfer)
 }
 
