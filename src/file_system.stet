@@ -30,6 +30,10 @@ pub fn FileSystem.apply(
   operation: Operation,
   paths: [FilePath],
 ) -> Outcome {
+  claim if succeeds and operation is :write(_, range) and result.answer is :value(end) {
+    end == range.end
+  }
+
   @effects.touches.clear()
   @effects.work = Work {}
   @attempt(call, operation, paths) catch Errno(errno) { Outcome { answer: :error(errno) } }

@@ -2,7 +2,7 @@
 import ./descriptors { Descriptors }
 import ./file_system { FileSystem, SnapshotEntry }
 import ./operation { Handle, Operation, Outcome, Touch }
-import ./trace { Answer, BadLine, Call, CallId, Errno, PathId, Trace }
+import ./trace { Action, Answer, BadLine, Call, CallId, Errno, PathId, Process, Trace }
 
 // What every replay has to reproduce. There's a step for each call.
 pub data Original { steps: List<Step>, final_files: List<SnapshotEntry> }
@@ -55,6 +55,26 @@ pub fn Machine.new(recording: Trace) -> Machine {
 
 // Returns the call's step, and the answer that its process gets.
 pub fn Machine.call(edit self, id: CallId, call: Call, recording: Trace) -> (Step, Answer) {
+  // Every replay reuses the step, so no replay could notice if it had the wrong file or bytes.
+  claim if succeeds and result.1 is :value(answer) {
+    follows_position(
+      old @descriptors,
+      @descriptors,
+      recording.threads[call.thread].process,
+      call.action,
+      result.0,
+      answer,
+    )
+  }
+
+  // The step closes just the files that have lost their last descriptor.
+  claim if succeeds and result.1 is :value(_) {
+    every handle: Handle {
+      (result.0.operation is :close(closed) and closed.has(handle))
+        == ((old @descriptors).is_open(handle) and not @descriptors.is_open(handle))
+    }
+  }
+
   process = recording.threads[call.thread].process
   path = @descriptors.path_of(process, call.action)
   handle = @descriptors.handle_of(process, call.action)
@@ -73,4 +93,46 @@ pub fn Machine.call(edit self, id: CallId, call: Call, recording: Trace) -> (Ste
   if take performed is some(step) { return (step, answer) }
   operation = Operation.settled(answer)
   (Step { operation, outcome: @system.apply(id, operation, recording.paths), path, handle }, answer)
+}
+
+// A transfer uses the file that its descriptor refers to. It begins at its offset, or else at that
+// file's position, which it then leaves just past the bytes that it moved. An append lands where
+// the file system says.
+spec fn follows_position(
+  was: Descriptors,
+  now: Descriptors,
+  process: Process,
+  action: Action,
+  step: Step,
+  answer: Int,
+) -> Bool {
+  :read(number, _, _) | :write(number, _, _) | :seek(number, _, _) = action else return true
+  handle = was.bound_to(process, number) else return false
+  before = was.position_of(handle) else return false
+  after = now.position_of(handle) else return false
+  match (action, step.operation) {
+    (:read(_, count, offset), :read(used, range)) => used == handle
+      and range.start == (offset else before)
+      and range.end == range.start + count
+      and after == if offset is none { before + answer } else { before }
+    (:write(_, count, offset), :write(used, range)) => used == handle
+      and not was.appends(handle)
+      and answer == count
+      and range.start == (offset else before)
+      and range.end == range.start + count
+      and after == if offset is none { before + count } else { before }
+    (:write(_, count, offset), :append(used, appended)) => used == handle
+      and was.appends(handle)
+      and answer == count
+      and appended == count
+      and if offset is none { step.outcome.answer == :value(after) } else { after == before }
+    (:write(_, 0, _), :settled(_)) => answer == 0 and after == before
+    (:seek(_, distance, :set), :settled(_)) => answer == distance and after == answer
+    (:seek(_, distance, :cur), :settled(_)) => answer == before + distance and after == answer
+    (:seek(_, distance, :end), :measure(used)) => used == handle
+      and step.outcome.answer is :value(size)
+      and answer == size + distance
+      and after == answer
+    else => false
+  }
 }
