@@ -19,13 +19,44 @@ pub type ByteHistory {
 pub data Writer { call: CallId, size: Int }
 data Access { call: CallId, range: Range }
 
+// The call is on record as having written bytes or changed the size.
+pub spec fn ByteHistory.was_changed_by(self, call: CallId) -> Bool {
+  (any writer: Writer { writer.call == call and @writers.has_value(writer) })
+    or any step in @growth { step.call == call }
+}
+
+// Any edge that's new makes the call wait for a change.
+pub spec fn ByteHistory.only_waits_for_changes(
+  self,
+  graph: Graph,
+  was: Graph,
+  call: CallId,
+) -> Bool {
+  graph.call_count == was.call_count and every edge in graph.edges {
+    was.edges.has(edge) or (edge.call == call and @was_changed_by(edge.before))
+  }
+}
+
+// The only change that can be new is the given call's.
+pub spec fn ByteHistory.only_gained(self, was: ByteHistory, call: CallId?) -> Bool {
+  every other: CallId {
+    if @was_changed_by(other) { was.was_changed_by(other) or other == call }
+  }
+}
+
 pub fn ByteHistory.new() -> ByteHistory {
+  claim every call: CallId { not result.was_changed_by(call) }
+
   ByteHistory { writers: RangeMap.new(), readers: RangeMap.new() }
 }
 
 pub fn ByteHistory.wait_to_read(self, edit graph: Graph, call: CallId, range: Range) {
+  claim @only_waits_for_changes(graph, old graph, call)
+
   var is_last_byte_written = false
   @writers.each(range, (part, writer) => {
+    invariant @only_waits_for_changes(graph, old graph, call)
+
     graph.add_edge(writer.call, call, :bytes)
     is_last_byte_written = part.end == range.end and writer.size >= range.end
   })
@@ -36,6 +67,8 @@ pub fn ByteHistory.wait_to_read(self, edit graph: Graph, call: CallId, range: Ra
 
 // Waits for the call that made the file this large, unless it was from the start.
 pub fn ByteHistory.wait_for_size(self, edit graph: Graph, call: CallId, size: Int, reason: Reason) {
+  claim @only_waits_for_changes(graph, old graph, call)
+
   grower = @growth.get(@growth.partition_point(step => step.range.end < size)) else return
   if grower.range.start < size { graph.add_edge(grower.call, call, reason) }
 }
@@ -47,7 +80,13 @@ pub fn ByteHistory.wait_for_writers(
   range: Range,
   reason: Reason,
 ) {
-  @writers.each(range, (_, writer) => graph.add_edge(writer.call, call, reason))
+  claim @only_waits_for_changes(graph, old graph, call)
+
+  @writers.each(range, (_, writer) => {
+    invariant @only_waits_for_changes(graph, old graph, call)
+
+    graph.add_edge(writer.call, call, reason)
+  })
 }
 
 pub fn ByteHistory.wait_to_change(
@@ -57,12 +96,24 @@ pub fn ByteHistory.wait_to_change(
   range: Range,
   reason: Reason,
 ) {
+  claim @only_gained(old self, none)
+  claim graph.call_count == (old graph).call_count
+  claim every edge in graph.edges { (old graph).edges.has(edge) or edge.call == call }
+
   @wait_for_writers(edit graph, call, range, reason)
   @sort_reads(edit graph)
-  @readers.each(range, (_, group) => graph.add_edge(group, call, reason))
+  @readers.each(range, (_, group) => {
+    invariant graph.call_count == (old graph).call_count
+    invariant every edge in graph.edges { (old graph).edges.has(edge) or edge.call == call }
+
+    graph.add_edge(group, call, reason)
+  })
 }
 
 fn ByteHistory.sort_reads(edit self, edit graph: Graph) {
+  claim graph.edges == (old graph).edges and graph.call_count == (old graph).call_count
+  claim identical(@writers, old @writers) and @growth == old @growth
+
   var overlaps = List<(Range, Node)>()
   for access in @unsorted_reads {
     overlaps.clear()
@@ -75,20 +126,28 @@ fn ByteHistory.sort_reads(edit self, edit graph: Graph) {
 }
 
 pub fn ByteHistory.add_read(edit self, call: CallId, range: Range) {
+  claim @only_gained(old self, none)
+
   @unsorted_reads.push(Access { call, range })
 }
 
 // The readers can be forgotten, since whatever waits for the writer waits for them too.
 pub fn ByteHistory.add_change(edit self, writer: Writer, range: Range) {
+  claim @only_gained(old self, writer.call)
+
   @writers.set(range, writer)
   @readers.clear(range)
 }
 
 pub fn ByteHistory.add_growth(edit self, call: CallId, range: Range) {
+  claim @only_gained(old self, call)
+
   @growth.push(Access { call, range })
 }
 
 pub fn ByteHistory.add_resize(edit self, call: CallId, size: Int) {
+  claim @only_gained(old self, call)
+
   @add_change(Writer { call, size }, Range.onward_from(size))
   @growth.truncate(@growth.partition_point(step => step.range.start < size))
   if edit @growth.last() is some(step) { step.range.end = min(step.range.end, size) }

@@ -34,6 +34,10 @@ pub fn FileSystem.apply(
     end == range.end
   }
 
+  claim if operation is :read(_, _) | :settled(_) {
+    every touch in @effects.touches { touch.only_looks() }
+  }
+
   @effects.touches.clear()
   @effects.work = Work {}
   @attempt(call, operation, paths) catch Errno(errno) { Outcome { answer: :error(errno) } }

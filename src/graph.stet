@@ -22,12 +22,19 @@ pub fn Graph.node_count(self) -> Int { @call_count + @joins.size }
 
 // Returns a node for a group with one more member. An empty group is none.
 pub fn Graph.join(edit self, group: Node?, member: Node) -> Node {
+  claim @edges == old @edges and @call_count == old @call_count
+
   others = group else return member
   @joins.push((others, member))
   u32(@node_count() - 1)
 }
 
 pub fn Graph.add_edge(edit self, before: Node?, call: CallId, reason: Reason) {
+  claim @call_count == old @call_count
+  claim every added in @edges {
+    (old @edges).has(added) or (added.call == call and added.before == before)
+  }
+
   node = before else return
   edge = Edge { before: node, call, reason }
   if @edges.last() != edge { @edges.push(edge) }
@@ -38,8 +45,14 @@ pub fn Graph.add_edge(edit self, before: Node?, call: CallId, reason: Reason) {
 pub fn Graph.each_pair<E>(self, visit: fn(Edge) fails E) {
   var visited_for = List<CallId?>.filled(@node_count(), none), stack = List<Node>()
   for edge in @edges {
+    invariant stack.is_empty()
+
     stack.push(edge.before)
     while stack.pop() is some(node) {
+      invariant if edge.before < @call_count {
+        every left in stack { left == edge.before }
+      }
+
       if visited_for[node] == edge.call { continue }
       visited_for[node] = edge.call
       if node < @call_count {

@@ -4,19 +4,45 @@ import ./graph { Graph, Node }
 import ./operation { FileId, Handle, Slot, Touch }
 import ./original { Original }
 import ./range_map { Range }
-import ./trace { CallId, Trace }
+import ./trace { Call, CallId, Trace, is_other_than_read, is_read }
 
 pub data Analysis { original: Original, graph: Graph }
 
 pub fn analyze(recording: Trace) -> Analysis {
+  claim if succeeds { keeps_reads_apart(result.graph, recording.calls) }
+
   var tracker = Tracker { graph: Graph(recording.calls.size) }
   first_run = original.run(recording, (call, touches) => {
+    invariant tracker.keeps_reads_apart(recording.calls)
+
     // These are two passes so that a call never waits for itself.
-    for touch in touches { tracker.add_waits(call, touch) }
-    for touch in touches { tracker.record(call, touch) }
+    for touch in touches {
+      invariant tracker.keeps_reads_apart(recording.calls)
+
+      tracker.add_waits(call, touch)
+    }
+
+    for touch in touches {
+      invariant tracker.keeps_reads_apart(recording.calls)
+
+      tracker.record(call, touch)
+    }
   })
 
   Analysis { original: first_run, graph: take tracker.graph }
+}
+
+// A read never depends on a read. Each of its edges comes from one call, so no join can hide one.
+pub spec fn keeps_reads_apart(graph: Graph, calls: [Call]) -> Bool {
+  graph.call_count == calls.size and every edge in graph.edges {
+    if is_read(calls, edge.call) { is_other_than_read(calls, edge.before) }
+  }
+}
+
+spec fn Tracker.keeps_reads_apart(self, calls: [Call]) -> Bool {
+  keeps_reads_apart(@graph, calls) and every other: CallId {
+    if @files.were_changed_by(other) { is_other_than_read(calls, other) }
+  }
 }
 
 // Everything is tracked by inode and not by path, so it follows a file through renames, and a new
@@ -36,12 +62,29 @@ type FileHistory { bytes: ByteHistory, changes: Node? = none, listings: Node? = 
 
 type Files { histories: List<FileHistory> = [] }
 
+spec fn Files.were_changed_by(self, call: CallId) -> Bool {
+  any history in @histories { history.bytes.was_changed_by(call) }
+}
+
 fn Files.at(edit self, file: FileId) -> edit FileHistory {
   while @histories.size <= file { @histories.push(FileHistory { bytes: ByteHistory() }) }
   @histories[file]
 }
 
 fn Tracker.add_waits(edit self, call: CallId, touch: Touch) {
+  claim @graph.call_count == (old @graph).call_count
+  claim every other: CallId {
+    if @files.were_changed_by(other) { (old @files).were_changed_by(other) }
+  }
+
+  claim every edge in @graph.edges {
+    (old @graph).edges.has(edge)
+      or (edge.call == call and match touch {
+        :used(handle) => edge.before == handle
+        else => not touch.only_looks() or (old @files).were_changed_by(edge.before)
+      })
+  }
+
   match touch {
     :looked_up(slot) => @graph.add_edge(@slots.get(slot)?.binder, call, :path)
     :rebound(slot) => {
@@ -73,6 +116,14 @@ fn Tracker.add_waits(edit self, call: CallId, touch: Touch) {
 }
 
 fn Tracker.record(edit self, call: CallId, touch: Touch) {
+  claim @graph.edges == (old @graph).edges and @graph.call_count == (old @graph).call_count
+  claim every other: CallId {
+    if @files.were_changed_by(other) {
+      (old @files).were_changed_by(other)
+        or (other == call and not touch.only_looks() and touch is not :used(_))
+    }
+  }
+
   match touch {
     :looked_up(slot) => {
       edit history = @slots.get_or_insert(slot, SlotHistory {})

@@ -5,13 +5,14 @@ import parallel
 import system
 import ./device { BadDevice, Device }
 import ./disk { DiskFull }
+import ./graph { Edge }
 import ./infer
 import ./parse { Parser }
 import ./replay { Diverged }
 import ./report { Calls, Run }
 import ./schedule
 import ./timeline { TooLong }
-import ./trace { BadLine, Trace }
+import ./trace { BadLine, Call, Trace }
 
 // Replays a trace of file calls on simulated storage devices.
 type Command =
@@ -69,12 +70,19 @@ fn run(file: cli.FileOrDash, options: RunOptions) {
 }
 
 fn list_dependencies(file: cli.FileOrDash) {
+  // No line says that a read depends on a read.
+  claim before dependency_line(listed, edge) {
+    not (trace.is_read(listed, edge.call) and trace.is_read(listed, edge.before))
+  }
+
   recording = read_trace(file)
   graph = infer.analyze(recording).graph
   calls = recording.calls
-  io.with_stdout(write => graph.each_pair(edge => {
-    write("{calls[edge.call].line} after {calls[edge.before].line} {edge.reason.name}\n")
-  }))
+  io.with_stdout(write => graph.each_pair(edge => write(dependency_line(calls, edge))))
+}
+
+fn dependency_line(calls: [Call], edge: Edge) -> Text {
+  "{calls[edge.call].line} after {calls[edge.before].line} {edge.reason.name}\n"
 }
 
 fn execute(command: Command) {

@@ -46,6 +46,9 @@ pub type Touch =
   | grew(FileId, Range)
   | synced(FileId)
 
+// All that a read does to a file is to look at its bytes, and at where it ends.
+pub spec fn Touch.only_looks(self) -> Bool { self is :read(_, _) | :saw_size_at_most(_, _) }
+
 pub data Effects { touches: List<Touch> = [], work: Work = Work {} }
 
 pub fn Effects.note_growth(edit self, file: FileId, size: Int, new_end: Int) {

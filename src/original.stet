@@ -13,6 +13,10 @@ pub fn run(recording: Trace, observe: fn(CallId, [Touch])) -> Original {
   var machine = Machine(recording), steps = List<Step>(), touches = List<Touch>()
   steps.reserve(recording.calls.size)
   for id, call in recording.calls {
+    invariant every handle: Handle {
+      if machine.descriptors.is_open(handle) { trace.is_other_than_read(recording.calls, handle) }
+    }
+
     (step, answer) = machine.call(u32(id), call, recording)
     check_recorded(call, answer)
 
@@ -73,6 +77,17 @@ pub fn Machine.call(edit self, id: CallId, call: Call, recording: Trace) -> (Ste
       (result.0.operation is :close(closed) and closed.has(handle))
         == ((old @descriptors).is_open(handle) and not @descriptors.is_open(handle))
     }
+  }
+
+  claim if succeeds and result.0.handle is some(handle) { (old @descriptors).is_open(handle) }
+  claim every handle: Handle {
+    if @descriptors.is_open(handle) {
+      (old @descriptors).is_open(handle) or (handle == id and call.action is :open(_, _))
+    }
+  }
+
+  claim if succeeds and call.action is :read(_, _, _) {
+    every touch in @system.effects.touches { touch.only_looks() }
   }
 
   process = recording.threads[call.thread].process

@@ -112,6 +112,14 @@ pub fn Action.verb(self) -> Literal {
   }
 }
 
+pub spec fn is_read(calls: [Call], id: CallId) -> Bool {
+  id < calls.size and calls[id].action is :read(_, _, _)
+}
+
+pub spec fn is_other_than_read(calls: [Call], id: CallId) -> Bool {
+  id < calls.size and calls[id].action is not :read(_, _, _)
+}
+
 pub type Whence = set | cur | end
 
 pub data Mode {
