@@ -1,25 +1,66 @@
 // Replays a trace on a fresh file system over one device.
 import ./device { Device }
+import ./file_system { FileSystem }
 import ./original { Original }
 import ./schedule { Schedule }
 import ./simulation
 import ./timeline { Chain }
-import ./trace { Trace }
+import ./trace { CallId, Trace }
 
 // A replay differed from the original order, so the graph lacks an edge and its time means nothing.
+// A call differs if it has another result, or if it isn't made exactly once.
 pub type Diverged = call(line: Int) | final_files
 
 pub fn run(recording: Trace, first_run: Original, schedule: Schedule, device: Device) -> Chain {
-  var system = original.starting_files(recording)
-  chain = simulation.run(schedule, device, call => {
-    step = first_run.steps[call]
-    if system.apply(call, step.operation, recording.paths) != step.outcome {
-      fail Diverged.call(recording.calls[call].line)
-    }
+  // There's no chain to report unless the checks below have passed.
+  claim if succeeds { Replay.make never failed and Replay.finish returned _ }
 
-    system.effects.work
+  var replay = Replay {
+    system: original.starting_files(recording),
+    is_made: List.filled(recording.calls.size, false),
+  }
+
+  chain = simulation.run(schedule, device, call => {
+    replay.make(call, recording, first_run)
+    replay.system.effects.work
   })
 
-  if system.snapshot() != first_run.final_files { fail Diverged.final_files }
+  replay.finish(recording, first_run)
   chain
+}
+
+type Replay { system: FileSystem, is_made: List<Bool> }
+
+fn Replay.make(edit self, call: CallId, recording: Trace, first_run: Original) {
+  claim if succeeds {
+    not (old @is_made)[call] and @is_made == (old @is_made).with_item_at(call, true)
+  }
+
+  claim if succeeds {
+    step = first_run.steps[call]
+    last FileSystem.apply(_, made, operation, _) returned outcome
+      and made == call
+      and operation == step.operation
+      and outcome == step.outcome
+  }
+
+  step = first_run.steps[call]
+  if @is_made[call] or @system.apply(call, step.operation, recording.paths) != step.outcome {
+    fail Diverged.call(recording.calls[call].line)
+  }
+
+  @is_made[call] = true
+}
+
+fn Replay.finish(self, recording: Trace, first_run: Original) {
+  claim if succeeds {
+    every made in @is_made { made }
+  }
+
+  claim if succeeds {
+    last FileSystem.snapshot returned files and files == first_run.final_files
+  }
+
+  if @is_made.find(false) is some(missed) { fail Diverged.call(recording.calls[missed].line) }
+  if @system.snapshot() != first_run.final_files { fail Diverged.final_files }
 }

@@ -87,3 +87,14 @@ test "a missing edge is noticed, even if every count is the same" {
   expect replay_swapped("{opened}; pwrite 3 1 4; pwrite 3 1 4") fails Diverged.final_files
   expect replay_swapped("{opened}; pwrite 3 1 4; pwrite 3 1 5") > 0
 }
+
+test "a call that's left out is noticed, even if it changes no file" {
+  recording = untimed("file /f 9; stat /f; stat /f")
+  first_only = Schedule(Graph(1), [0])
+  expect run(
+    recording,
+    infer.analyze(recording).original,
+    first_only,
+    device.presets[0],
+  ) fails Diverged.call(3)
+}
