@@ -35,6 +35,11 @@ pub fn Device.delay_for(self, work: Work, head: Int) -> Nanos {
 }
 
 pub fn Device.transfer_for(self, work: Work) -> Nanos {
+  // It's the shortest time in which the bytes don't move faster than the rate.
+  claim if succeeds {
+    (result - 1) * @rate < work.bytes * 1_000_000_000 <= result * @rate
+  }
+
   work.bytes.mul_div(1_000_000_000, @rate, :up) else fail TooLong {}
 }
 

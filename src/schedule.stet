@@ -1,7 +1,7 @@
 // What a replay follows: who each call releases when it finishes, and how long its thread computes
 // before making it. One schedule serves every device.
 import ./graph { Graph, Node, Reason }
-import ./trace { CallId, Nanos, Trace }
+import ./trace { Call, Nanos, Trace }
 
 // A join has no reason of its own.
 pub data Follower { node: Node, reason: Reason? }
@@ -74,7 +74,7 @@ pub fn ignoring_threads(graph: Graph) -> Schedule {
 // Each thread also makes one call at a time, and computes between them as it did in the trace.
 pub fn with_threads(recording: Trace, take graph: Graph) -> Schedule {
   add_thread_order(recording, edit graph)
-  Schedule(graph, compute_times(recording, graph))
+  Schedule(graph, compute_times(recording.calls, graph))
 }
 
 // `done` is the node that stands for the call's end. A `wait` takes no time itself, so its node is
@@ -108,16 +108,70 @@ fn add_thread_order(recording: Trace, edit graph: Graph) {
 
 // The pause before a call counts as waiting until the last call that it follows has ended, and as
 // computing after that.
-fn compute_times(recording: Trace, graph: Graph) -> List<Nanos> {
-  first = recording.calls.min_by(call => call.start) else return []
-  var ends = recording.calls.map(call => call.end)
-  for (others, member) in graph.joins { ends.push(max(ends[others], ends[member])) }
+fn compute_times(calls: [Call], graph: Graph) -> List<Nanos> {
+  claim result.size == calls.size
 
-  var ready = List.filled(recording.calls.size, first.start)
-  for edge in graph.edges {
+  // No time counts as computing if it also passes in a wait, or came before the trace began.
+  claim every edge in graph.edges {
+    if edge.reason is not :append and edge.call < calls.size and result[edge.call] > 0 {
+      calls[edge.call].start - result[edge.call] >= recorded_end(calls, graph, edge.before)
+    }
+  }
+
+  claim every at, compute in result {
+    any call in calls { call.start <= calls[at].start - compute }
+  }
+
+  // None is lost, since the computing goes back as far as one of those.
+  claim every at, compute in result {
+    began = calls[at].start - compute
+    (every call in calls { began <= call.start }) or any edge in graph.edges {
+      edge.call == at
+        and edge.reason is not :append
+        and began <= recorded_end(calls, graph, edge.before)
+    }
+  }
+
+  first = calls.min_by(call => call.start) else return []
+  var ends = calls.map(call => call.end)
+  for at, (others, member) in graph.joins {
+    invariant ends.size == calls.size + at
+    invariant every node, end in ends { end == recorded_end(calls, graph, node) }
+
+    ends.push(max(ends[others], ends[member]))
+  }
+
+  var ready = List.filled(calls.size, first.start)
+  for at, edge in graph.edges {
+    invariant ready.size == calls.size
+    invariant every done in graph.edges[..at] {
+      if done.reason is not :append {
+        done.call < calls.size and ready[done.call] >= recorded_end(calls, graph, done.before)
+      }
+    }
+
+    invariant every call, time in ready {
+      time == first.start
+        or (time > first.start and any done in graph.edges {
+          done.call == call
+            and done.reason is not :append
+            and time == recorded_end(calls, graph, done.before)
+        })
+    }
+
     if overlaps_computing(edge.reason) { continue }
     ready[edge.call] = max(ready[edge.call], ends[edge.before])
   }
 
-  List.filled_by(ready.size, call => max(recording.calls[call].start - ready[call], 0))
+  List.filled_by(ready.size, call => max(calls[call].start - ready[call], 0))
+}
+
+// When the call ended in the trace, or for a join, when the last of its calls did.
+spec fn recorded_end(calls: [Call], graph: Graph, node: Int) -> Int {
+  decreases node
+
+  if 0 <= node < calls.size { return calls[node].end }
+  (others, member) = graph.joins.get(node - calls.size) else return 0
+  if others >= node or member >= node { return 0 }
+  max(recorded_end(calls, graph, others), recorded_end(calls, graph, member))
 }
