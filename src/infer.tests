@@ -1,4 +1,5 @@
 import random
+import ./footprints
 import ./graph { Edge }
 import ./samples { Shape, untimed }
 
@@ -100,6 +101,31 @@ test "a read only waits for its open and for changes, and never for a read" (see
         | :write(_, _)
         | :append(_, _)
         | :resize(_, _)
+    }
+  }
+}
+
+test "calls that only share a folder, a file or a number stay independent" (seed: Int) {
+  set_time_limit(120s)
+  recording = each(Shape.all).draw(seed, 150)
+  analysis = analyze(recording)
+  marks = footprints.footprints(recording, analysis.original.steps)
+  for edge in analysis.graph.pairs() {
+    expect marks[edge.call].has_reason_to_follow(marks[edge.before])
+  }
+}
+
+// No result would show it if a sync were made too soon.
+test "a sync waits for every earlier change to its file" (seed: Int) {
+  set_time_limit(120s)
+  recording = each(Shape.all).draw(seed, 150)
+  analysis = analyze(recording)
+  marks = footprints.footprints(recording, analysis.original.steps)
+  waits = Set.of(analysis.graph.pairs().map(edge => (Int(edge.before), Int(edge.call))))
+  for call, mark in marks {
+    if not mark.syncs { continue }
+    for earlier in marks[..call] {
+      if mark.syncs_change_by(earlier) { expect waits.has((earlier.call, call)) }
     }
   }
 }
