@@ -1,3 +1,4 @@
+import random
 import ./disk { Work }
 import ./samples { Shape, untimed }
 
@@ -50,6 +51,41 @@ test "a trace that contradicts itself is refused" {
     "2 fork 1",
   )
   expect check("file /f 10; open /f r = 3; {last}") fails BadLine { line: 3, .. }
+}
+
+test "any one wrong result is refused with its line" (seed: Int) {
+  set_time_limit(120s)
+  recording = each(Shape.all).draw(seed, 40)
+  var rng = random.new(seed)
+  for at, call in recording.calls {
+    wrong: Answer? = match rng.below(3) {
+      0 => none
+      1 => :error(Errno.all[rng.below(Errno.all.size)])
+      else => :value(if call.recorded is some(:value(value)) { value + 1 } else { 0 })
+    }
+
+    if wrong == call.recorded { continue }
+
+    // A success may leave out its result, and it's the trace that chooses a new descriptor.
+    would_do_for_success = if call.action is :open(_, _) | :dup(_) {
+      wrong is some(:value(_))
+    } else {
+      wrong is none
+    }
+
+    if call.recorded is some(:value(_)) and would_do_for_success { continue }
+
+    var changed = copy recording
+    changed.calls[at].recorded = wrong
+    refused_line = {
+      _ = run(changed, (_, _) => {})
+      0
+    } catch BadLine(bad) {
+      bad.line
+    }
+
+    expect refused_line == call.line
+  }
 }
 
 test "what existed can't clash" {
