@@ -82,6 +82,14 @@ test "a snapshot shows a write that leaves the size alone" {
   expect bench.system.snapshot() != before
 }
 
+test "a snapshot shows a file's name and its folder" {
+  // Each move keeps the file's place in the order of the snapshot.
+  var bench = Bench("0 0 1 stat {each("/a/x", "/e/f")}")
+  before = bench.system.snapshot()
+  expect bench.run(:named(:rename(f, 3))).answer == :value(0)
+  expect bench.system.snapshot() != before
+}
+
 test "a file can grow to the largest size, and no further" {
   var bench = Bench()
   _ = bench.run(:open(f, Mode { writes: true, truncates: true }))

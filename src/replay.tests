@@ -98,3 +98,32 @@ test "a call that's left out is noticed, even if it changes no file" {
     device.presets[0],
   ) fails Diverged.call(3)
 }
+
+// Makes the calls in the given order, by their positions, whatever they depend on.
+fn replay_in_order(lines: Str, order: [u32]) -> Int {
+  recording = untimed(lines)
+  var forced = Graph(order.size)
+  for at in 1..order.size { forced.add_edge(order[at - 1], order[at], :thread) }
+  plan = schedule.ignoring_threads(forced)
+  run(recording, infer.analyze(recording).original, plan, device.presets[0]).total
+}
+
+test "a call that finds another file is noticed, though its answer is the same" {
+  look = each("stat /a", "open /a r = 3")
+  lines = "file /a 5; file /b 5; rename /b /c; rename /c /a; {look}"
+  expect replay_in_order(lines, [0, 1, 2]) > 0
+  expect replay_in_order(lines, [0, 2, 1]) fails Diverged.call(5)
+}
+
+test "a listing with as many names, but other ones, is noticed" {
+  expect replay_in_order("file /a 5; rename /a /b; list /", [1, 0]) fails Diverged.call(3)
+}
+
+test "final files that only differ in one way are noticed" {
+  lines = each(
+    "file /a 0; open /a w = 3; ftruncate 3 1; ftruncate 3 2",    // In the size of a hole.
+    "file /a 0; file /b 0; stat /; rename /a /c; rename /b /c",  // In which file has the name.
+  )
+  expect replay_in_order(lines, [0, 1, 2]) > 0
+  expect replay_in_order(lines, [0, 2, 1]) fails Diverged.final_files
+}
