@@ -104,8 +104,8 @@ type RandomWriter { machine: Machine, recording: Trace, rng: random.Rng, now: In
 fn RandomWriter.new(seed: Int, threads: [Str]) -> RandomWriter {
   // These calls are never made. They only give the threads and the other paths their ids.
   exits = threads.map(thread => "{thread} exit").join("; ")
-  var recording =
-    untimed("file /a 6144; file /d/a 3072; {exits}; stat /d; stat /b; stat /d/b; stat /b/a")
+  stats = "stat /d; stat /b; stat /d/b; stat /b/a; stat /"
+  var recording = untimed("file /a 6144; file /d/a 3072; {exits}; {stats}")
   recording.calls.clear()
   RandomWriter { machine: Machine(recording), recording, rng: random.new(seed) }
 }
