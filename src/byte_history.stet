@@ -55,8 +55,6 @@ pub fn ByteHistory.wait_to_read(self, edit graph: Graph, call: CallId, range: Ra
 
   var is_last_byte_written = false
   @writers.each(range, (part, writer) => {
-    invariant @only_waits_for_changes(graph, old graph, call)
-
     graph.add_edge(writer.call, call, :bytes)
     is_last_byte_written = part.end == range.end and writer.size >= range.end
   })
@@ -82,11 +80,7 @@ pub fn ByteHistory.wait_for_writers(
 ) {
   claim @only_waits_for_changes(graph, old graph, call)
 
-  @writers.each(range, (_, writer) => {
-    invariant @only_waits_for_changes(graph, old graph, call)
-
-    graph.add_edge(writer.call, call, reason)
-  })
+  @writers.each(range, (_, writer) => graph.add_edge(writer.call, call, reason))
 }
 
 pub fn ByteHistory.wait_to_change(
@@ -102,12 +96,7 @@ pub fn ByteHistory.wait_to_change(
 
   @wait_for_writers(edit graph, call, range, reason)
   @sort_reads(edit graph)
-  @readers.each(range, (_, group) => {
-    invariant graph.call_count == (old graph).call_count
-    invariant every edge in graph.edges { (old graph).edges.has(edge) or edge.call == call }
-
-    graph.add_edge(group, call, reason)
-  })
+  @readers.each(range, (_, group) => graph.add_edge(group, call, reason))
 }
 
 fn ByteHistory.sort_reads(edit self, edit graph: Graph) {

@@ -45,8 +45,6 @@ pub fn Graph.add_edge(edit self, before: Node?, call: CallId, reason: Reason) {
 pub fn Graph.each_pair<E>(self, visit: fn(Edge) fails E) {
   var visited_for = List<CallId?>.filled(@node_count(), none), stack = List<Node>()
   for edge in @edges {
-    invariant stack.is_empty()
-
     stack.push(edge.before)
     while stack.pop() is some(node) {
       invariant if edge.before < @call_count {

@@ -13,8 +13,6 @@ pub fn analyze(recording: Trace) -> Analysis {
 
   var tracker = Tracker { graph: Graph(recording.calls.size) }
   first_run = original.run(recording, (call, touches) => {
-    invariant tracker.keeps_reads_apart(recording.calls)
-
     // These are two passes so that a call never waits for itself.
     for touch in touches {
       invariant tracker.keeps_reads_apart(recording.calls)

@@ -26,12 +26,6 @@ spec fn nanos_at(row: [Text], column: Size) -> Int {
 pub fn seconds(time: Nanos) -> Text {
   claim nanos_in(result) == time
 
-  spec whole = time / 1_000_000_000
-  spec fraction = time % 1_000_000_000
-  proof int_reads_back(whole, 0)
-  proof int_reads_back(fraction, 9)
-  proof number_reads_back(fraction, 9)
-  prove zero_padded(fraction, 9).size == 9
   "{time / 1_000_000_000}.{(time % 1_000_000_000).zero_pad(9)}"
 }
 
@@ -154,9 +148,7 @@ pub fn Calls.write_chain<E>(self, chain: Chain, write: fn([u8]) fails E) {
   }
 
   write_row("seconds", "line\twaited for\tcall", write)
-  for at, link in chain.links {
-    invariant write_row.calls.size == at + 1
-
+  for link in chain.links {
     rest = "{@line(link.call)}\t{wait_name(link.wait)}\t{@describe(link.call)}"
     write_row(seconds(link.duration()), rest, write)
   }

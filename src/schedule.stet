@@ -143,7 +143,6 @@ fn compute_times(calls: [Call], graph: Graph) -> List<Nanos> {
 
   var ready = List.filled(calls.size, first.start)
   for at, edge in graph.edges {
-    invariant ready.size == calls.size
     invariant every done in graph.edges[..at] {
       if done.reason is not :append {
         done.call < calls.size and ready[done.call] >= recorded_end(calls, graph, done.before)
