@@ -20,7 +20,9 @@ None.
   `deps` never does.
 - The pause before a call counts as waiting until the last call that it follows has ended, and as
   computing after that. `append` waits are left out, so that a shared log doesn't hide compute time.
-- A thread with no `fork` that began after a `wait` had returned follows what that `wait` waited for.
+- If a thread's `launch` is a `wait`, the thread also follows what that `wait` waited for.
+- A `wait` takes no time of its own, wherever it's listed. So what a thread computes after its last
+  call isn't replayed. For a process, an `exit` serves as that last call.
 - There's no page cache, so every read and write reaches the device.
 - A call that takes a path, even one that fails or an `open` that truncates, costs one request for a
   4 KiB block at the start of the disk. So does an `ftruncate` that succeeds. Other calls only use

@@ -130,21 +130,44 @@ or repeated reads and writes shows more gain from a fast device than a real mach
 
 ## What's proved, checked and tested
 
-**Proved:** a limiting chain's durations add up exactly to its total, and that total is the latest
-finishing time that the replay recorded. Grouping and printing the chain are only tested.
+**Proved,** for every run that gets as far as an answer:
+- A limiting chain's durations add up exactly to its total, and that total is the latest finishing
+  time that the replay recorded. The figures as they're written add up too: the summary's rows with
+  `others`, the rows of `--full`, and each device's `compute`, `delay` and `transfer`. The proof
+  stops at each cell's text, so putting cells into lines and columns is only tested. So is that the
+  chain has the right calls.
+- A read never depends on a read, in the graph or in a line that `deps` prints. The proof starts
+  from the parsed trace. One read can still come after another, by its thread's order or by way of a
+  call that lies between them, such as a write.
+- After a call that succeeds, each descriptor refers to the open file that Linux's rules for `open`,
+  `dup`, `close`, `fork` and `exit` give it, and a file is closed just when its last descriptor goes.
+  A `read` or a `write` uses that file, from its position or the given offset. Only `read`, `write`
+  and `seek` move a position, by Linux's rules. Which calls fail, how much a read gets, where a file
+  ends, and which file the other calls use are only tested.
+- A call's compute time is the part of its pause after all that it waits for had ended in the trace,
+  leaving out `append` waits. Finding those waits, and keeping to them in a replay, are only tested.
+- The time that a device gives a transfer is the shortest that its rate allows.
 
-**Checked on every run:** each replayed call returns what it did in the original order, and the
-final files match. A trace has no data, so every written byte counts as different, and contents are
-compared by 64-bit fingerprints. Descriptors and positions are worked out once, in the original
-order, and the original order's results are checked against the trace's.
+**Checked on every run:** a replay makes each call exactly once, each returns what it did in the
+original order, and the final files match. That the graph is enough for this isn't proved, but a
+replay that fails the check reports no time. A trace has no data, so every written byte counts as
+different, and contents are compared by 64-bit fingerprints. The original order's results are
+checked against the trace's. Descriptors and positions are worked out once, in the original order,
+so a replay doesn't check them: they rest on the proof above, and on the test with real processes.
 
-**Only tested:**
-- Reads never depend on reads, and any order that the graph allows gives the same results and files.
-  Random traces try both, and test/kernel.py tries the second on real files.
-- Calls that only share a folder, a file or a descriptor's number stay independent.
-- A pause is never counted twice: with storage that takes no time, a random trace whose times agree
-  with the order of its lines replays in no more than its recorded time.
+**Only tested,** mostly on random traces, which include pipelines of many forks, waits and exits:
+- Any order that the graph allows gives the same results and files. test/kernel.py tries that on
+  real files too.
 - The file system answers as Linux does, and never gives a block to two files.
+  test/kernel_processes.py compares results, positions and dependencies with those of real processes
+  that `fork`, `dup`, `seek`, `read`, `write` and `exit`.
+- Calls that only share a folder, a file or a descriptor's number stay independent, and an `fsync`
+  waits for every earlier change to its file.
+- No call overtakes its thread's earlier calls, its `fork` or what a `wait` waited for.
+- A pause is never counted twice: with storage that takes no time, a trace whose times agree with
+  the order of its lines replays in no more than its recorded time. It takes exactly that long if
+  its calls took no time, apart from waits that lasted until their threads' last calls.
 - A call that takes a path, and an `ftruncate` that succeeds, each cost one request for one block.
-- A device keeps to its rate and depth, and its times agree with a clock that ticks each nanosecond.
-- A malformed trace is refused with its line.
+- A device keeps to its depth, its transfers take turns, and its times agree with a clock that ticks
+  each nanosecond.
+- A trace that's malformed, or has a wrong result, is refused with its line.
