@@ -140,10 +140,10 @@ or repeated reads and writes shows more gain from a fast device than a real mach
   from the parsed trace. One read can still come after another, by its thread's order or by way of a
   call that lies between them, such as a write.
 - After a call that succeeds, each descriptor refers to the open file that Linux's rules for `open`,
-  `dup`, `close`, `fork` and `exit` give it, and a file is closed just when its last descriptor goes.
-  A `read` or a `write` uses that file, from its position or the given offset. Only `read`, `write`
-  and `seek` move a position, by Linux's rules. Which calls fail, how much a read gets, where a file
-  ends, and which file the other calls use are only tested.
+  `dup`, `close`, `fork` and `exit` give it, and a file is closed just when its last descriptor
+  goes. A `read` or a `write` uses that file, from its position or the given offset, unless it
+  appends. Only `read`, `write` and `seek` move a position, by Linux's rules. Which calls fail, how
+  much a read gets, where a file ends, and which file the other calls use are only tested.
 - A call's compute time is the part of its pause after all that it waits for had ended in the trace,
   leaving out `append` waits. Finding those waits, and keeping to them in a replay, are only tested.
 - The time that a device gives a transfer is the shortest that its rate allows.
