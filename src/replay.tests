@@ -67,6 +67,24 @@ test "no pause is lost if a wait lasts until its thread is done" (seed: Int, len
   expect time_with_instant_storage(recording) == recorded_time(recording)
 }
 
+test "a trace in which only waits took time replays in exactly its recorded time" (
+  seed: Int,
+  length: u8,
+) {
+  set_time_limit(120s)
+  var recording = each(Shape.all).draw(seed, length), rng = random.new(seed)
+
+  // A wait can be listed anywhere from where it began to where it returned.
+  for edit call in recording.calls {
+    call.end = call.start
+    if call.action is not :wait(_) { continue }
+    if rng.chance(0.5) { call.start = rng.below(call.start + 1) }
+    if rng.chance(0.5) { call.end += rng.below(100) }
+  }
+
+  expect time_with_instant_storage(recording) == recorded_time(recording)
+}
+
 // Replays an open and then two calls in the wrong order.
 fn replay_swapped(lines: Str) -> Int {
   recording = untimed(lines)
