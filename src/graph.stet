@@ -5,8 +5,9 @@ import ./trace { CallId }
 // With joins, m calls that each wait for the same n calls take m + n entries, and not m * n.
 pub type Node = u32
 
-// The last two aren't dependencies. A schedule adds them, to keep each thread's calls in order.
-pub type Reason = path | handle | bytes | size | append | sync | thread | launch
+// The last three aren't dependencies. A schedule adds them, to keep each thread's calls in order,
+// and a `wait`'s remainder after what it waited for.
+pub type Reason = path | handle | bytes | size | append | sync | thread | launch | awaited
 
 pub data Edge { before: Node, call: CallId, reason: Reason }
 

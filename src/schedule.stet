@@ -1,29 +1,35 @@
 // What a replay follows: who each call releases when it finishes, and how long its thread computes
 // before making it. One schedule serves every device.
 import ./graph { Graph, Node, Reason }
-import ./trace { Call, Nanos, Trace }
+import ./trace { Call, CallId, Nanos, Trace }
 
 // A join has no reason of its own.
 pub data Follower { node: Node, reason: Reason? }
 
 pub type Schedule {
   pub readonly compute: List<Nanos>,  // For each call.
+  remainders: Map<CallId, Nanos>,  // For each `wait` that has one.
   pub readonly wait_counts: List<u32>,  // For each node, the waits that come before its computing.
-  pub readonly append_counts: List<u32>,  // For each call, the waits that it computes through.
+  pub readonly overlap_counts: List<u32>,  // For each call, the waits that it computes through.
   has_threads: Bool,
   followers: List<Follower>,  // Those of all the nodes, in order.
   offsets: List<u32>,  // Where each node's followers begin, and then where the last one's end.
 }
 
-pub fn Schedule.new(graph: Graph, take compute: List<Nanos>, has_threads: Bool = true) -> Schedule {
+pub fn Schedule.new(
+  graph: Graph,
+  take compute: List<Nanos>,
+  take remainders: Map<CallId, Nanos> = Map(),
+  has_threads: Bool = true,
+) -> Schedule {
   require compute.size == graph.call_count
 
   var wait_counts = List.filled(graph.node_count(), u32(0))
-  var append_counts = List.filled(graph.call_count, u32(0))
+  var overlap_counts = List.filled(graph.call_count, u32(0))
   var offsets = List.filled(graph.node_count() + 1, u32(0))
   each_follower(graph, (before, follower) => {
     if has_threads and overlaps_computing(follower.reason) {
-      append_counts[follower.node] += 1
+      overlap_counts[follower.node] += 1
     } else {
       wait_counts[follower.node] += 1
     }
@@ -39,16 +45,20 @@ pub fn Schedule.new(graph: Graph, take compute: List<Nanos>, has_threads: Bool =
     followers[offsets[before]] = follower
   })
 
-  Schedule { compute, wait_counts, append_counts, has_threads, followers, offsets }
+  Schedule { compute, remainders, wait_counts, overlap_counts, has_threads, followers, offsets }
 }
 
-// Threads that append to one log land in some order, but they weren't waiting for each other. The
-// trace's pauses and the replay both go by this, or a pause would be counted twice.
-fn overlaps_computing(reason: Reason?) -> Bool { reason == :append }
+// Threads that append to one log land in some order, but they weren't waiting for each other. Nor
+// is a thread waiting for another before it makes its `wait`. The trace's pauses and the replay
+// both go by this, or a pause would be counted twice.
+fn overlaps_computing(reason: Reason?) -> Bool { reason == :append or reason == :awaited }
 
 pub fn Schedule.computes_through(self, follower: Follower) -> Bool {
   @has_threads and overlaps_computing(follower.reason)
 }
+
+// The computing that comes after all of the call's waits, even those that it computes through.
+pub fn Schedule.remainder_of(self, call: CallId) -> Nanos { @remainders.get(call) else 0 }
 
 fn each_follower(graph: Graph, visit: fn(Node, Follower)) {
   for edge in reverse graph.edges {
@@ -113,7 +123,7 @@ fn compute_times(calls: [Call], graph: Graph) -> List<Nanos> {
 
   // No time counts as computing if it also passes in a wait, or came before the trace began.
   claim every edge in graph.edges {
-    if edge.reason is not :append and edge.call < calls.size and result[edge.call] > 0 {
+    if edge.reason is not :append | :awaited and edge.call < calls.size and result[edge.call] > 0 {
       calls[edge.call].start - result[edge.call] >= recorded_end(calls, graph, edge.before)
     }
   }
@@ -127,7 +137,7 @@ fn compute_times(calls: [Call], graph: Graph) -> List<Nanos> {
     began = calls[at].start - compute
     (every call in calls { began <= call.start }) or any edge in graph.edges {
       edge.call == at
-        and edge.reason is not :append
+        and edge.reason is not :append | :awaited
         and began <= recorded_end(calls, graph, edge.before)
     }
   }
@@ -144,7 +154,7 @@ fn compute_times(calls: [Call], graph: Graph) -> List<Nanos> {
   var ready = List.filled(calls.size, first.start)
   for at, edge in graph.edges {
     invariant every done in graph.edges[..at] {
-      if done.reason is not :append {
+      if done.reason is not :append | :awaited {
         done.call < calls.size and ready[done.call] >= recorded_end(calls, graph, done.before)
       }
     }
@@ -153,7 +163,7 @@ fn compute_times(calls: [Call], graph: Graph) -> List<Nanos> {
       time == first.start
         or (time > first.start and any done in graph.edges {
           done.call == call
-            and done.reason is not :append
+            and done.reason is not :append | :awaited
             and time == recorded_end(calls, graph, done.before)
         })
     }

@@ -1,27 +1,28 @@
 // Runs a schedule against a device, in simulated time.
 //
-// A call computes once all that it follows have finished, apart from its append waits, and it's
-// made when its computing and those are over. If it has work for the device, it takes a place in
-// the queue, sits out the device's delay there, and then has the channel to itself for its
-// transfer. Places and the channel are first come, first served.
+// A call computes once all that it follows have finished, apart from the waits that overlap its
+// computing: an append's, and a `wait`'s for its thread. When the computing and those are over, a
+// `wait` computes for its remainder, and then the call is performed. If it has work for the device,
+// it takes a place in the queue, sits out the device's delay there, and then has the channel to
+// itself for its transfer. Places and the channel are first come, first served.
 import ./device { Device }
 import ./disk { Work }
 import ./graph { Node }
-import ./schedule { Schedule }
-import ./timeline { Chain, Link, Timeline, later }
+import ./schedule { Follower, Schedule }
+import ./timeline { Chain, Link, Timeline, Wait, later }
 import ./trace { CallId, Nanos }
 
 // Calls `perform` with each call at the moment that it's made, to learn what work it needs.
 pub fn run<E>(schedule: Schedule, device: Device, perform: fn(CallId) -> Work fails E) -> Chain {
   var state = Simulation {
     wait_counts: schedule.wait_counts,
-    append_counts: schedule.append_counts,
+    overlap_counts: schedule.overlap_counts,
     free_places: device.depth,
   }
 
   for call, compute in schedule.compute {
     if schedule.wait_counts[call] == 0 {
-      state.begin(Link { call: u32(call), wait: :nothing, compute }, none)
+      state.begin(Link { call: u32(call), wait: :nothing, compute }, none, schedule)
     }
   }
 
@@ -49,8 +50,8 @@ type Simulation {
   events: Heap<Event> = Heap(),
   timeline: Timeline = Timeline(),
   wait_counts: List<u32>,
-  append_counts: List<u32>,
-  // The calls that began computing, and still have append waits.
+  overlap_counts: List<u32>,
+  // The calls that began computing, and still have waits that overlap it.
   held: Map<CallId, Flight> = Map(),
   done_nodes: List<Node> = [],  // Scratch space for `release_followers`.
   free_places: Int,
@@ -74,24 +75,27 @@ fn Simulation.add_event(edit self, time: Nanos, call: CallId, stage: Stage) {
   @events.push(Event { time, call, stage }, is_earlier)
 }
 
-fn Simulation.begin(edit self, link: Link, after: Size?) {
+fn Simulation.begin(edit self, link: Link, after: Size?, schedule: Schedule) {
   flight = Flight { link, after }
-  if @append_counts[link.call] > 0 { @held[link.call] = flight } else { @make(flight) }
+  if @overlap_counts[link.call] > 0 { @held[link.call] = flight } else { @make(flight, schedule) }
 }
 
-fn Simulation.end_append_wait(edit self, call: CallId, entry: Size) {
-  @append_counts[call] -= 1
-  if @append_counts[call] > 0 { return }
+fn Simulation.end_overlapping_wait(edit self, follower: Follower, entry: Size, schedule: Schedule) {
+  call = follower.node
+  @overlap_counts[call] -= 1
+  if @overlap_counts[call] > 0 { return }
 
   computing = @held.swap_remove(call) else return
   if @end_of_computing(computing) >= @now {
-    @make(computing)
+    @make(computing, schedule)
   } else {
-    @make(Flight { link: Link { call, wait: :edge(:append) }, after: entry })
+    wait: Wait = :edge(if follower.reason == :append { :append } else { :thread })
+    @make(Flight { link: Link { call, wait }, after: entry }, schedule)
   }
 }
 
-fn Simulation.make(edit self, flight: Flight) {
+fn Simulation.make(edit self, take flight: Flight, schedule: Schedule) {
+  flight.link.compute = later(flight.link.compute, schedule.remainder_of(flight.link.call))
   @add_event(@end_of_computing(flight), flight.link.call, :made(flight))
 }
 
@@ -149,7 +153,7 @@ fn Simulation.release_followers(edit self, call: CallId, entry: Size, schedule: 
   while @done_nodes.pop() is some(node) {
     for follower in schedule.followers_of(node) {
       if schedule.computes_through(follower) {
-        @end_append_wait(follower.node, entry)
+        @end_overlapping_wait(follower, entry, schedule)
         continue
       }
 
@@ -158,7 +162,7 @@ fn Simulation.release_followers(edit self, call: CallId, entry: Size, schedule: 
 
       if follower.reason is some(reason) {
         compute = schedule.compute[follower.node]
-        @begin(Link { call: follower.node, wait: :edge(reason), compute }, entry)
+        @begin(Link { call: follower.node, wait: :edge(reason), compute }, entry, schedule)
       } else {
         @done_nodes.push(follower.node)
       }

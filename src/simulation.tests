@@ -4,11 +4,13 @@ import ./range_map { Range }
 type Small = Int where 0 <= it <= 9
 type Depth = Int where 1 <= it <= 4
 
-// `follows` and `appends_after` have distances back to earlier jobs.
+// `follows` and `overlaps` have distances back to earlier jobs. A job computes while it waits for
+// the latter, as a `wait` does if it has a remainder, and otherwise as an append does.
 data Job {
   follows: List<Small> = [],
-  appends_after: List<Small> = [],
+  overlaps: List<Small> = [],
   compute: Small = 0,
+  remainder: Small? = none,
   start: Small = 0,
   bytes: Small = 0,
   syncs: Bool = false,
@@ -25,17 +27,19 @@ fn earlier_jobs(at: Int, distances: [Small]) -> List<Int> {
 
 // Returns the chain, and the order in which the calls were made.
 fn run_jobs(jobs: [Job], device: Device) -> (Chain, List<Int>) {
-  var graph = Graph(jobs.size), order = List<Int>()
+  var graph = Graph(jobs.size), order = List<Int>(), remainders = Map<CallId, Nanos>()
   for at, job in jobs {
     var group: Node? = none
     for other in earlier_jobs(at, job.follows) { group = graph.join(group, u32(other)) }
     graph.add_edge(group, u32(at), :bytes)
-    for other in earlier_jobs(at, job.appends_after) {
-      graph.add_edge(u32(other), u32(at), :append)
+    for other in earlier_jobs(at, job.overlaps) {
+      graph.add_edge(u32(other), u32(at), if job.remainder is none { :append } else { :awaited })
     }
+
+    if job.remainder is some(time) { remainders[u32(at)] = time }
   }
 
-  chain = run(Schedule(graph, jobs.map(job => Nanos(job.compute))), device, call => {
+  chain = run(Schedule(graph, jobs.map(job => Nanos(job.compute)), remainders), device, call => {
     order.push(call)
     var work = Work { syncs: jobs[call].syncs }
     if jobs[call].bytes > 0 {
@@ -66,7 +70,15 @@ test "no run beats its device's rate or depth" (jobs: List<Job>, depth: Depth, d
 }
 
 // A state that holds a time ends then.
-type State = blocked | computing(Int) | computed | delaying(Int) | finishing(Int) | in_line | done
+type State =
+  | blocked
+  | computing(Int)
+  | computed
+  | in_remainder(Int)
+  | delaying(Int)
+  | finishing(Int)
+  | in_line
+  | done
 
 // A clock that ticks each nanosecond, and looks at every job.
 type Model {
@@ -105,7 +117,10 @@ fn Model.step(edit self, jobs: [Job], device: Device) -> Bool {
         @states[at] = :computing(@now + job.compute)
       }
       :computing(until) if until == @now => @states[at] = :computed
-      :computed if @are_done(earlier_jobs(at, job.appends_after)) => {
+      :computed if @are_done(earlier_jobs(at, job.overlaps)) => {
+        @states[at] = :in_remainder(@now + (job.remainder else 0))
+      }
+      :in_remainder(until) if until == @now => {
         @order.push(at)
         if job.bytes == 0 and not job.syncs {
           @states[at] = :finishing(@now)
@@ -157,12 +172,14 @@ test "agrees with a ticking clock" (jobs: List<Job>, depth: Depth, delay: Small,
 
     job = jobs[link.call]
     follows = earlier_jobs(link.call, job.follows)
-    appends_after = earlier_jobs(link.call, job.appends_after)
-    if model.last_finish(appends_after) > model.last_finish(follows) + job.compute {
-      expect link.wait == :edge(:append) and link.compute == 0
-      expect appends_after.has(chain.links[at - 1].call)
+    overlaps = earlier_jobs(link.call, job.overlaps)
+    remainder = job.remainder else 0
+    if model.last_finish(overlaps) > model.last_finish(follows) + job.compute {
+      expect link.wait == :edge(if job.remainder is none { :append } else { :thread })
+      expect link.compute == remainder
+      expect overlaps.has(chain.links[at - 1].call)
     } else {
-      expect link.wait is not :edge(:append) and link.compute == job.compute
+      expect link.wait is :nothing | :edge(:bytes) and link.compute == job.compute + remainder
       expect if at == 0 { follows.is_empty() } else { follows.has(chain.links[at - 1].call) }
     }
   }
