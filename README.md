@@ -81,9 +81,16 @@ There are no links, permissions or mapped files. Leave out calls on pipes, socke
 Where one thread waited for another in a way that no file shows, add a `wait`, or the pause counts
 as compute time.
 
-A `wait` belongs where it returned, below the calls that it waited for, however early it started. If
-it's listed earlier, it doesn't wait for the calls below it, and its own duration isn't replayed
-either. So stages that ran one after another can overlap, and the replay comes out too short.
+A `wait`'s *remainder* is the part of its duration after all that it waited for had ended, the
+thread's `fork` included. If it waited for nothing, that's its whole duration. The remainder is
+compute time, which is how a worker's computing after its last call gets replayed. This has two
+limits:
+- A `wait` that's listed too early counts as compute time. It belongs where it returned, below the
+  calls that it waited for, however early it started. It doesn't wait for the calls below it, so the
+  time that they took is in its remainder, and faster storage won't shorten that.
+- A thread's computing after its last call counts only while a `wait` for it is under way. What it
+  computed before the `wait` began, or with no `wait` at all, isn't replayed. For a process, an
+  `exit` serves as a last call.
 
 ## What a call waits for
 
@@ -111,6 +118,16 @@ In a replay, a call goes on computing while its `append` waits are pending, and 
 are over. So workers that share a log compute side by side, and their appends keep their order. If
 an `append` wait ends later than the computing, the chain shows the call as waiting for `append`,
 with no compute time. Otherwise it shows the compute time, after the wait that let it begin.
+
+A `wait`'s remainder begins once the `wait` has been made and all that it waited for has finished,
+and the `wait` finishes when it's over. In a chain, a `wait` with a remainder is one row. If what it
+waited for finished after the `wait` was made, the row follows that, waits for `thread`, and holds
+only the remainder. Otherwise it holds the compute time before the `wait` as well.
+
+A trace can show a `wait` overlapping calls that have to come before it or after it, such as those
+of its own thread. So that no time counts twice, a remainder or a compute time is cut short where it
+would end later than it did in the trace, even on storage that takes no time. Nothing is cut if the
+trace's times contradict the order of its lines.
 
 ## Devices
 
@@ -145,7 +162,8 @@ or repeated reads and writes shows more gain from a fast device than a real mach
   appends. Only `read`, `write` and `seek` move a position, by Linux's rules. Which calls fail, how
   much a read gets, where a file ends, and which file the other calls use are only tested.
 - A call's compute time is the part of its pause after all that it waits for had ended in the trace,
-  leaving out `append` waits. Finding those waits, and keeping to them in a replay, are only tested.
+  leaving out `append` waits, and for a `wait`, the thread that it waits for. Finding those waits,
+  cutting what would count twice, and keeping to them in a replay are only tested.
 - The time that a device gives a transfer is the shortest that its rate allows.
 
 **Checked on every run:** a replay makes each call exactly once, each returns what it did in the
@@ -164,9 +182,10 @@ so a replay doesn't check them: they rest on the proof above, and on the test wi
 - Calls that only share a folder, a file or a descriptor's number stay independent, and an `fsync`
   waits for every earlier change to its file.
 - No call overtakes its thread's earlier calls, its `fork` or what a `wait` waited for.
+- Remainders, and what's cut from them and from compute times, agree with a plain model.
 - A pause is never counted twice: with storage that takes no time, a trace whose times agree with
   the order of its lines replays in no more than its recorded time. It takes exactly that long if
-  its calls took no time, apart from waits that lasted until their threads' last calls.
+  only its `wait` calls took time.
 - A call that takes a path, and an `ftruncate` that succeeds, each cost one request for one block.
 - A device keeps to its depth, its transfers take turns, and its times agree with a clock that ticks
   each nanosecond.

@@ -348,10 +348,19 @@ test "each of the example's waits is listed below all the calls that it waited f
 test "a wait only covers the calls above it" with scenarios {
   wait = "0 10 1 wait 2\n"
   first_stage = "10 0 2 exit\n"
-  (middle, total) = each((first_stage + wait, 20), (wait + first_stage, 10))
+
+  // Whichever comes first accounts for the first ten seconds.
+  (middle, limit) = each((first_stage + wait, "exit"), (wait + first_stage, "wait"))
+  chain = """
+    0.000000000\t1\tnothing\tfork
+    10.000000000\t2\tthread\t{limit}
+    10.000000000\t4\tthread\texit
+    20.000000000\ttotal
+
+    """
   with_tool(() => {
     stdout = run_command("run - --full", input: "0 0 1 fork 2\n{middle}20 0 1 exit").stdout
-    expect stdout.ends_with("\n{total}.000000000\ttotal\n")
+    expect stdout.ends_with(chain)
   })
 }
 

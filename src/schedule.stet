@@ -83,15 +83,42 @@ pub fn ignoring_threads(graph: Graph) -> Schedule {
 
 // Each thread also makes one call at a time, and computes between them as it did in the trace.
 pub fn with_threads(recording: Trace, take graph: Graph) -> Schedule {
-  add_thread_order(recording, edit graph)
-  Schedule(graph, compute_times(recording.calls, graph))
+  remainders = wait_remainders(recording)
+  add_thread_order(recording, remainders, edit graph)
+  var schedule = Schedule(graph, compute_times(recording.calls, graph), remainders)
+  if not schedule.remainders.is_empty() and times_agree_with_lines(recording.calls) {
+    schedule.cut_time_counted_twice(recording.calls)
+  }
+
+  schedule
 }
 
-// `done` is the node that stands for the call's end. A `wait` takes no time itself, so its node is
-// a join with the thread that it waited for.
+// A `wait`'s remainder is the part of its duration after all that it waited for had ended. The
+// thread that it waited for was computing then, with no later call to show it.
+fn wait_remainders(recording: Trace) -> Map<CallId, Nanos> {
+  var remainders = Map<CallId, Nanos>()
+
+  // For each thread, when all that a `wait` for it would wait for had ended.
+  var ended = List<Nanos>.filled(recording.threads.size, 0)
+  for at, call in recording.calls {
+    if call.action is :wait(other) {
+      began = max(call.start, ended[other])
+      if call.end > began { remainders[u32(at)] = call.end - began }
+      ended[call.thread] = max(ended[call.thread], ended[other])
+    }
+
+    ended[call.thread] = max(ended[call.thread], call.end)
+    if call.action is :fork(child) { ended[child] = max(ended[child], call.end) }
+  }
+
+  remainders
+}
+
+// `done` is the node that stands for the call's end. A `wait` with no remainder finishes as soon
+// as it's made, so a `wait`'s node is a join with the thread that it waited for.
 data Launcher { end: Nanos, done: Node }
 
-fn add_thread_order(recording: Trace, edit graph: Graph) {
+fn add_thread_order(recording: Trace, remainders: Map<CallId, Nanos>, edit graph: Graph) {
   var progress = List<Node?>.filled(recording.threads.size, none)
 
   // The calls that ended before all the later ones so far, so their ends are in order.
@@ -105,6 +132,10 @@ fn add_thread_order(recording: Trace, edit graph: Graph) {
       // stages could never gain from faster storage, so it follows the last call that had ended.
       ended = launchers.partition_point(other => other.end <= call.start)
       graph.add_edge(launchers[..ended].last()?.done, id, :launch)
+    }
+
+    if call.action is :wait(other) and remainders.has(id) {
+      graph.add_edge(progress[other], id, :awaited)
     }
 
     done = if call.action is :wait(other) { graph.join(progress[other], id) } else { id }
@@ -183,4 +214,52 @@ spec fn recorded_end(calls: [Call], graph: Graph, node: Int) -> Int {
   (others, member) = graph.joins.get(node - calls.size) else return 0
   if others >= node or member >= node { return 0 }
   max(recorded_end(calls, graph, others), recorded_end(calls, graph, member))
+}
+
+// Whether no call had ended before one that's listed above it began.
+fn times_agree_with_lines(calls: [Call]) -> Bool {
+  var latest_start = 0
+  for call in calls {
+    if call.end < latest_start { return false }
+    latest_start = max(latest_start, call.start)
+  }
+
+  true
+}
+
+// A `wait` can be recorded as overlapping calls that a replay puts before it or after it, such as
+// those of its own thread. Its remainder and their pauses are then the same time. So this follows a
+// replay on storage that takes no time, and cuts any computing that would end later than it did in
+// the trace.
+fn Schedule.cut_time_counted_twice(edit self, calls: [Call]) {
+  first = calls.min_by(call => call.start) else return
+
+  // For each node, when its waits are over, and once it's done, when it finished.
+  var times = List.filled(@wait_counts.size, first.start)
+  var overlap_ends = List.filled(calls.size, first.start)
+  var wait_counts = copy @wait_counts, done_nodes = List<Node>()
+  for at, call in calls {
+    @compute[at] = min(@compute[at], max(call.start - times[at], 0))
+    times[at] = max(times[at] + @compute[at], overlap_ends[at])
+    if edit @remainders.get(u32(at)) is some(remainder) {
+      remainder = min(remainder, max(call.end - times[at], 0))
+      times[at] += remainder
+    }
+
+    done_nodes.push(u32(at))
+    while done_nodes.pop() is some(node) {
+      for follower in @followers_of(node) {
+        if @computes_through(follower) {
+          overlap_ends[follower.node] = max(overlap_ends[follower.node], times[node])
+          continue
+        }
+
+        times[follower.node] = max(times[follower.node], times[node])
+        wait_counts[follower.node] -= 1
+        if follower.reason is none and wait_counts[follower.node] == 0 {
+          done_nodes.push(follower.node)
+        }
+      }
+    }
+  }
 }

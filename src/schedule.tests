@@ -74,6 +74,45 @@ test "a thread with no fork follows the last call that had ended" {
 
 expect scheduled("").compute.is_empty()
 
+fn Schedule.remainder_seconds(self) -> List<Int> {
+  List.filled_by(@compute.size, call => @remainder_of(u32(call)) / 1_000_000_000)
+}
+
+test "a remainder begins once all that its wait waited for had ended" {
+  (above, remainder) = each(
+    ("0 4 3 stat /", 9),  // It waited for nothing.
+    ("0 4 3 fork 2", 6),
+    ("0 0 3 fork 2\n0 5 2 stat /", 5),
+    ("0 7 3 fork 2\n0 5 2 stat /", 3),  // The fork returned late.
+    ("0 8 2 stat /\n1 1 2 stat /", 2),  // The last call wasn't the last to end.
+    ("0 8 3 stat /\n1 1 2 wait 3", 2),
+    ("0 12 2 stat /", 0),
+  )
+  expect scheduled("{above}\n1 9 1 wait 2").remainder_seconds().last() == remainder
+}
+
+test "a pause during a remainder isn't counted again" {
+  schedule = scheduled("""
+    0 100 2 wait 3
+    1 9 1 wait 2
+    11 0 1 stat /
+    50 0 1 stat /
+    105 0 1 exit
+    """)
+  expect schedule.remainder_seconds() == [100, 0, 0, 0, 0]
+  expect schedule.compute_seconds() == [0, 1, 0, 0, 5]
+}
+
+test "a remainder during a pause isn't counted again, unless the times contradict the lines" {
+  (duration, remainder) = each((20, 10), (10, 0), (5, 5))
+  schedule = scheduled("10 0 1 stat /\n0 {duration} 1 wait 2")
+  expect schedule.compute_seconds() == [10, 0] and schedule.remainder_seconds() == [0, remainder]
+}
+
+test "a wait keeps its remainder if it only overlaps a call's own duration" {
+  expect scheduled("0 5 1 fork 2\n1 9 2 wait 3").remainder_seconds() == [0, 9]
+}
+
 // A plain model of the `thread` and `launch` waits in README.md, which looks back from each call.
 // This returns the calls that have to end before the thread can go on from the given position.
 fn holding_up(calls: [Call], thread: u32, position: Int) -> List<Int> {
@@ -99,27 +138,71 @@ fn followed_by(calls: [Call], at: Int) -> List<Int> {
   ending_with(calls, launcher)
 }
 
-test "each call computes for as long as a plain model says" (seed: Int, length: u8) {
+// For each `wait`, when the last of all that it waited for had ended, if there was anything.
+fn awaited_ends(calls: [Call]) -> List<Int?> {
+  var found = List<Int?>()
+  for at, call in calls {
+    var ends = List<Int>()
+    if call.action is :wait(other) {
+      for position, above in calls[..at] {
+        if above.thread == other or above.action == :fork(other) { ends.push(above.end) }
+        if above.thread == other and found[position] is some(end) { ends.push(end) }
+      }
+    }
+
+    found.push(ends.max())
+  }
+
+  found
+}
+
+fn latest(times: [Int], positions: [Int]) -> Int? { positions.map(at => times[at]).max() }
+
+test "each call computes for as long as a plain model says" (seed: Int, length: u8, skews: Bool) {
   set_time_limit(120s)
   var recording = each(Shape.all).draw(seed, length), rng = random.new(seed)
   for edit call in recording.calls {
     if rng.chance(0.2) { call.start = rng.below(call.start + 1) }
+    if skews and rng.chance(0.1) { call.end = call.start + rng.below(40) }
   }
 
   calls = recording.calls
   graph = infer.analyze(recording).graph
   var follows = List.filled_by(calls.size, at => followed_by(calls, at))
+  var overlaps = calls.map(_ => List<Int>())
 
   // `each_pair` would only show the first of a pair's reasons.
   for edge in graph.edges {
-    if edge.reason is not :append { follows[edge.call].extend(graph.calls_in(edge.before)) }
+    edit waits = if edge.reason is :append { overlaps[edge.call] } else { follows[edge.call] }
+    waits.extend(graph.calls_in(edge.before))
   }
 
   first_start = calls.map(call => call.start).min() else 0
-  for at, compute in with_threads(recording, graph).compute {
-    ready = follows[at].map(other => calls[other].end).max() else first_start
-    expect compute == max(calls[at].start - ready, 0)
+  ends = calls.map(call => call.end)
+  awaited = awaited_ends(calls)
+  times_agree = List
+    .filled_by(calls.size, at => ends[at..].all(end => end >= calls[at].start))
+    .all(agrees => agrees)
+
+  plan = with_threads(recording, graph)
+  var finishes = List<Int>()  // On storage that takes no time.
+  for at, call in calls {
+    var compute = max(call.start - (latest(ends, follows[at]) else first_start), 0), remainder = 0
+    if call.action is :wait(other) {
+      remainder = max(call.end - max(call.start, awaited[at] else call.start), 0)
+      if remainder > 0 { overlaps[at] = holding_up(calls, other, at) }
+    }
+
+    began = latest(finishes, follows[at]) else first_start
+    while times_agree and compute > 0 and began + compute > call.start { compute -= 1 }
+    resumed = max(began + compute, latest(finishes, overlaps[at]) else first_start)
+    while times_agree and remainder > 0 and resumed + remainder > call.end { remainder -= 1 }
+    finishes.push(resumed + remainder)
+    expect plan.compute[at] == compute and plan.remainder_of(u32(at)) == remainder
   }
+
+  total = simulation.run(plan, device.presets[0], _ => Work {}).total
+  expect first_start + total == (finishes.max() else 0)
 }
 
 fn Graph.calls_in(self, node: Node) -> List<Int> {
@@ -135,6 +218,10 @@ test "no call overtakes its thread, its fork or a wait" (seed: Int, length: u8) 
   var rng = random.new(seed), is_made = recording.calls.map(_ => false)
   _ = simulation.run(plan, device.presets[seed.floor_mod(4)], call => {
     expect followed_by(recording.calls, call).all(other => is_made[other])
+    if recording.calls[call].action is :wait(thread) and plan.remainder_of(call) > 0 {
+      expect holding_up(recording.calls, thread, call).all(other => is_made[other])
+    }
+
     is_made[call] = true
     Work { requests: rng.below(3) }
   })
