@@ -161,9 +161,12 @@ or repeated reads and writes shows more gain from a fast device than a real mach
   goes. A `read` or a `write` uses that file, from its position or the given offset, unless it
   appends. Only `read`, `write` and `seek` move a position, by Linux's rules. Which calls fail, how
   much a read gets, where a file ends, and which file the other calls use are only tested.
-- A call's compute time is the part of its pause after all that it waits for had ended in the trace,
-  leaving out `append` waits, and for a `wait`, the thread that it waits for. Finding those waits,
-  cutting what would count twice, and keeping to them in a replay are only tested.
+- Before any cut, the compute time ahead of a call is the part of its pause after all that it waits
+  for had ended in the trace, leaving out `append` waits and the thread that a `wait` names. Finding
+  those waits, and keeping to them in a replay, are only tested.
+- Before any cut, only a `wait` has a remainder, which is no longer than the `wait` was. It leaves out
+  all the time until its thread's calls and `fork`s above it had ended. That it's no shorter than it
+  should be is only tested.
 - The time that a device gives a transfer is the shortest that its rate allows.
 
 **Checked on every run:** a replay makes each call exactly once, each returns what it did in the

@@ -96,11 +96,33 @@ pub fn with_threads(recording: Trace, take graph: Graph) -> Schedule {
 // A `wait`'s remainder is the part of its duration after all that it waited for had ended. The
 // thread that it waited for was computing then, with no later call to show it.
 fn wait_remainders(recording: Trace) -> Map<CallId, Nanos> {
+  // Only a `wait` has one, and it's no longer than the `wait` was.
+  claim every id, remainder in result {
+    id < recording.calls.size
+      and recording.calls[id].action is :wait(_)
+      and 0 < remainder <= recording.calls[id].end - recording.calls[id].start
+  }
+
+  // The time that the thread's calls took is never turned into computing.
+  claim every id, remainder in result { follows_its_thread(recording.calls, id, remainder) }
+
   var remainders = Map<CallId, Nanos>()
 
   // For each thread, when all that a `wait` for it would wait for had ended.
   var ended = List<Nanos>.filled(recording.threads.size, 0)
   for at, call in recording.calls {
+    invariant every id, remainder in remainders {
+      id < at
+        and recording.calls[id].action is :wait(_)
+        and 0 < remainder <= recording.calls[id].end - recording.calls[id].start
+    }
+
+    invariant every id, remainder in remainders {
+      follows_its_thread(recording.calls, id, remainder)
+    }
+
+    invariant every thread, end in ended { had_ended_by(recording.calls[..at], thread, end) }
+
     if call.action is :wait(other) {
       began = max(call.start, ended[other])
       if call.end > began { remainders[u32(at)] = call.end - began }
@@ -112,6 +134,21 @@ fn wait_remainders(recording: Trace) -> Map<CallId, Nanos> {
   }
 
   remainders
+}
+
+spec fn follows_its_thread(calls: [Call], id: CallId, remainder: Int) -> Bool {
+  id < calls.size
+    and calls[id].action is :wait(thread)
+    and had_ended_by(calls[..id], thread, calls[id].end - remainder)
+}
+
+// Whether the thread's calls, and its forks, had all ended by the given time.
+spec fn had_ended_by(calls: [Call], thread: Int, time: Int) -> Bool {
+  every call in calls {
+    if call.thread == thread or (call.action is :fork(child) and child == thread) {
+      call.end <= time
+    }
+  }
 }
 
 // `done` is the node that stands for the call's end. A `wait` with no remainder finishes as soon
