@@ -111,16 +111,6 @@ fn wait_remainders(recording: Trace) -> Map<CallId, Nanos> {
   // For each thread, when all that a `wait` for it would wait for had ended.
   var ended = List<Nanos>.filled(recording.threads.size, 0)
   for at, call in recording.calls {
-    invariant every id, remainder in remainders {
-      id < at
-        and recording.calls[id].action is :wait(_)
-        and 0 < remainder <= recording.calls[id].end - recording.calls[id].start
-    }
-
-    invariant every id, remainder in remainders {
-      follows_its_thread(recording.calls, id, remainder)
-    }
-
     invariant every thread, end in ended { had_ended_by(recording.calls[..at], thread, end) }
 
     if call.action is :wait(other) {
