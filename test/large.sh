@@ -1,6 +1,6 @@
 #!/bin/sh
 # Replays a million calls with $PROGRAM: 16 aligners that share a reference and a log, a monitor that
-# polls their output, and then a merge. Each printed chain has to add up.
+# polls their output, and then a merge that waits for each. Each printed chain has to add up.
 set -e
 
 awk -v rounds="${ROUNDS:-12500}" -v workers=16 '
@@ -33,6 +33,7 @@ BEGIN {
   for (w = 1; w <= workers; w++) {
     call(w, "rename /" w ".part /" w ".bam")
     call(w, "exit")
+    call(merger, "wait " w)
     call(merger, "open /" w ".bam r = 4")
     for (r = 0; r < rounds; r++) { call(merger, "read 4 5000 = 5000"); call(merger, "write 3 5000") }
     call(merger, "close 4")
