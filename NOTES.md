@@ -3,8 +3,8 @@
 ## Open questions
 - What should give way if a `wait` is recorded as overlapping calls that have to come before it or
   after it? In `10 0 1 stat /` and then `0 20 1 wait 2`, the remainder is 20 seconds and the pause
-  10, but the recording only lasts 20. For now rule 8 wins, and the second count of that time is cut,
-  as README.md says.
+  10, but the recording only lasts 20. For now rule 8 wins, and the second count of that time is
+  cut, as README.md says.
 
 ## Rules that must always hold
 1. Every replayed call returns what it returned in the original order.
@@ -15,8 +15,8 @@
 6. A device never serves more calls at once than its queue depth, or moves bytes faster than its rate.
 7. A trace that's malformed, or that contradicts itself, is refused with its line, and is never timed.
 8. A pause is never counted twice: if storage took no time at all, a trace whose times agree with the
-   order of its lines would replay in no more than its recorded time, and in exactly that if only its
-   `wait` calls took time.
+   order of its lines would replay in no more than its recorded time, and in exactly that if only
+   its `wait` calls took time.
 
 ## Other rules
 - The trace format is our own, with one call on each line and Linux's meaning for each call.
@@ -26,8 +26,8 @@
   computing after that. `append` waits are left out, so that a shared log doesn't hide compute time.
 - If a thread's `launch` is a `wait`, the thread also follows what that `wait` waited for.
 - A trace's times agree with the order of its lines if no call ended before one above it began.
-- For its remainder, a `wait` waited for all of its thread's calls above it, every `fork` of that
-  thread above it, and whatever that thread's own `wait`s waited for.
+- For its remainder, a `wait` waited for all of the named thread's calls above it, every `fork` of
+  that thread above it, and whatever that thread's own `wait`s waited for.
 - There's no page cache, so every read and write reaches the device.
 - A call that takes a path, even one that fails or an `open` that truncates, costs one request for a
   4 KiB block at the start of the disk. So does an `ftruncate` that succeeds. Other calls only use

@@ -164,9 +164,9 @@ or repeated reads and writes shows more gain from a fast device than a real mach
 - Before any cut, the compute time ahead of a call is the part of its pause after all that it waits
   for had ended in the trace, leaving out `append` waits and the thread that a `wait` names. Finding
   those waits, and keeping to them in a replay, are only tested.
-- Before any cut, only a `wait` has a remainder, which is no longer than the `wait` was. It leaves out
-  all the time until its thread's calls and `fork`s above it had ended. That it's no shorter than it
-  should be is only tested.
+- Before any cut, only a `wait` has a remainder, which is no longer than the `wait` was. It leaves
+  out all the time until the calls and `fork`s above it, of the thread that it names, had ended.
+  That it's no shorter than it should be is only tested.
 - The time that a device gives a transfer is the shortest that its rate allows.
 
 **Checked on every run:** a replay makes each call exactly once, each returns what it did in the
