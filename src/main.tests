@@ -385,6 +385,23 @@ test "a stage with no fork that began after a wait follows what was waited for" 
   })
 }
 
+test "a stage with no fork follows the call that ended last, wherever it's listed" with scenarios {
+  (long, short) = ("0 100 1 read 3 4096", "1 1 2 fstat 3")
+  (middle, line) = each(("{long}\n{short}", 4), ("{short}\n{long}", 5))
+  input = """
+    file /in 4096
+    0 0 1 open /in r = 3
+    0 0 1 fork 2
+    {middle}
+    101 0 3 mkdir /out
+    """
+  chain = "0.002000000\t{line}\tthread\tread /in\n1.002000000\t6\tlaunch\tmkdir /out\n"
+  with_tool(() => {
+    stdout = run_command("run - -d {deep_device} --full", input: input).stdout
+    expect stdout.ends_with("{chain}1.006000000\ttotal\n")
+  })
+}
+
 test "a worker's computing after its last call is replayed" with scenarios {
   input = """
     file /in 4096
