@@ -134,7 +134,10 @@ fn ending_with(calls: [Call], at: Int) -> List<Int> {
 fn followed_by(calls: [Call], at: Int) -> List<Int> {
   found = holding_up(calls, calls[at].thread, at)
   if not found.is_empty() { return found }
-  launcher = calls[..at].find_last_where(other => other.end <= calls[at].start) else return []
+  ended = List
+    .filled_by(at, above => (calls[above].end, above))
+    .filter(((end, _)) => end <= calls[at].start)
+  (_, launcher) = ended.max() else return []
   ending_with(calls, launcher)
 }
 
@@ -203,6 +206,23 @@ test "each call computes for as long as a plain model says" (seed: Int, length: 
 
   total = simulation.run(plan, device.presets[0], _ => Work {}).total
   expect first_start + total == (finishes.max() else 0)
+}
+
+// If it did, it would be computing for time that the stage before it spent on storage.
+test "a thread with no fork doesn't compute from before an earlier call's end" (seed: Int) {
+  set_time_limit(120s)
+  var recording = samples.random_pipeline(seed, 100), rng = random.new(seed)
+  for edit call in recording.calls { call.end += rng.below(40) }
+
+  plan = with_threads(recording, infer.analyze(recording).graph)
+  for at, call in recording.calls {
+    above = recording.calls[..at]
+    if above.any(other => other.thread == call.thread or other.action == :fork(call.thread)) {
+      continue
+    }
+
+    expect not above.any(other => call.start - plan.compute[at] < other.end <= call.start)
+  }
 }
 
 fn Graph.calls_in(self, node: Node) -> List<Int> {
