@@ -24,6 +24,7 @@
   `deps` never does.
 - The pause before a call counts as waiting until the last call that it follows has ended, and as
   computing after that. `append` waits are left out, so that a shared log doesn't hide compute time.
+- Of calls that ended at the same instant, a thread's `launch` is the last that's listed.
 - If a thread's `launch` is a `wait`, the thread also follows what that `wait` waited for.
 - A trace's times agree with the order of its lines if no call ended before one above it began.
 - For its remainder, a `wait` waited for all of the named thread's calls above it, every `fork` of

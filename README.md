@@ -103,7 +103,7 @@ limits:
 | `append` | The calls that decide where the file ends, or that saw it end there |
 | `sync` | The earlier changes to the file that it syncs |
 | `thread` | Its thread's previous call, `fork` or `wait` |
-| `launch` | If its thread has no `fork`, the last call that had ended when the thread began |
+| `launch` | If its thread has no `fork`, the call above that had ended most recently when the thread began |
 | `queue`, `channel` | The device |
 
 Only the first six are dependencies.

@@ -1,5 +1,6 @@
 // What a replay follows: who each call releases when it finishes, and how long its thread computes
 // before making it. One schedule serves every device.
+import sorted { SortedMap }
 import ./graph { Graph, Node, Reason }
 import ./trace { Call, CallId, Nanos, Trace }
 
@@ -141,15 +142,11 @@ spec fn had_ended_by(calls: [Call], thread: Int, time: Int) -> Bool {
   }
 }
 
-// `done` is the node that stands for the call's end. A `wait` with no remainder finishes as soon
-// as it's made, so a `wait`'s node is a join with the thread that it waited for.
-data Launcher { end: Nanos, done: Node }
-
 fn add_thread_order(recording: Trace, remainders: Map<CallId, Nanos>, edit graph: Graph) {
   var progress = List<Node?>.filled(recording.threads.size, none)
 
-  // The calls that ended before all the later ones so far, so their ends are in order.
-  var launchers = List<Launcher>()
+  // The calls so far, by when they ended. Of those that ended together, it keeps the last listed.
+  var launchers = SortedMap<Nanos, Node>.new()
   for position, call in recording.calls {
     id = u32(position)
     if progress[call.thread] is some(previous) {
@@ -157,20 +154,20 @@ fn add_thread_order(recording: Trace, remainders: Map<CallId, Nanos>, edit graph
     } else {
       // Nothing says who started this thread. If it kept its recorded start, a pipeline's later
       // stages could never gain from faster storage, so it follows the last call that had ended.
-      ended = launchers.partition_point(other => other.end <= call.start)
-      graph.add_edge(launchers[..ended].last()?.done, id, :launch)
+      var ended = launchers.iter().at_most(call.start).descending()
+      graph.add_edge(ended.next()?.value, id, :launch)
     }
 
     if call.action is :wait(other) and remainders.has(id) {
       graph.add_edge(progress[other], id, :awaited)
     }
 
+    // A `wait` with no remainder finishes as soon as it's made, so what stands for a `wait`'s end
+    // is a join with the thread that it waited for.
     done = if call.action is :wait(other) { graph.join(progress[other], id) } else { id }
     progress[call.thread] = done
     if call.action is :fork(child) { progress[child] = graph.join(progress[child], id) }
-
-    while launchers.last() is some(other) and other.end >= call.end { _ = launchers.pop() }
-    launchers.push(Launcher { end: call.end, done })
+    _ = launchers.put(call.end, done)
   }
 }
 
