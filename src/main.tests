@@ -402,6 +402,27 @@ test "a stage with no fork follows the call that ended last, wherever it's liste
   })
 }
 
+test "a process that reuses a number doesn't follow the one that exited" with scenarios {
+  (start, rows) = each(
+    ("# It has no fork.", "100.002000000\t7\tlaunch"),
+    ("100 0 1 fork 2", "0.000000000\t6\tthread\tfork\n100.002000000\t7\tthread"),
+  )
+  input = """
+    file /in 4096
+    0 0 1 open /in r = 3
+    0 0 1 fork 2
+    50 0 2 exit
+    0 100 1 read 3 4096
+    {start}
+    200 0 2 mkdir /out
+    """
+  with_tool(() => {
+    stdout = run_command("run - -d {deep_device} --full", input: input).stdout
+    expect stdout.ends_with("\tread /in\n{rows}\tmkdir /out\n100.006000000\ttotal\n")
+    expect stdout.contains(" calls by 3 threads")
+  })
+}
+
 test "a worker's computing after its last call is replayed" with scenarios {
   input = """
     file /in 4096
