@@ -2,7 +2,8 @@ import random
 import ./disk { Work }
 import ./graph { Graph }
 import ./infer
-import ./samples { Shape, random_pipeline, untimed }
+import ./report
+import ./samples { Shape, parsed, random_pipeline, untimed }
 
 test "any trace replays with the same results on every device" (seed: Int, length: u8) {
   set_time_limit(120s)
@@ -83,6 +84,48 @@ test "a trace in which only waits took time replays in exactly its recorded time
   }
 
   expect time_with_instant_storage(recording) == recorded_time(recording)
+}
+
+// Writes out a drawn pipeline, with a `stat` for each of its file calls. After each `exit`, the
+// process's numbers go up by `step`. A `wait` names the latest thread to have had the drawn number.
+fn renumbered(recording: Trace, step: Int) -> Trace {
+  var shifts = Map<u32, Int>(), names = List<Text>.filled(recording.threads.size, "99"), text = ""
+  for call in recording.calls {
+    running = if call.action is :fork(child) { child } else { call.thread }
+    for id in [call.thread, running] {
+      thread = recording.threads[id]
+      shift = shifts.get(thread.process) else 0
+      names[id] = "{thread.process + shift}/{thread.number + shift}"
+    }
+
+    action = match call.action {
+      :fork(child) => "fork {names[child]}"
+      :wait(other) => "wait {names[other]}"
+      :exit => "exit"
+      else => "stat /"
+    }
+
+    times = "{report.seconds(call.start)} {report.seconds(call.end - call.start)}"
+    text.add("{times} {names[call.thread]} {action}\n")
+    if call.action is :exit {
+      shifts.get_or_insert(recording.threads[call.thread].process, 0) += step
+    }
+  }
+
+  parsed(text)
+}
+
+test "it makes no difference whether a process gets a new number or a used one" (seed: Int) {
+  set_time_limit(120s)
+  drawn = random_pipeline(seed, 100)
+  target = device.parse("d,delay={each(0, 9)}ns,rate=4096G,depth=2")
+  chains = [0, 100].map(step => {
+    recording = renumbered(drawn, step)
+    analysis = infer.analyze(recording)
+    run(recording, analysis.original, schedule.with_threads(recording, analysis.graph), target)
+  })
+
+  expect chains[0].links == chains[1].links
 }
 
 // Replays an open and then two calls in the wrong order.
