@@ -24,6 +24,9 @@
   `deps` never does.
 - The pause before a call counts as waiting until the last call that it follows has ended, and as
   computing after that. `append` waits are left out, so that a shared log doesn't hide compute time.
+- After an `exit`, a call or a `fork` with that process's number begins a new process, but a second
+  `exit` doesn't. A `wait` names the latest thread to have had its number. With no `exit` between
+  them, two uses of a number are the same thread.
 - Of calls that ended at the same instant, a thread's `launch` is the last that's listed.
 - If a thread's `launch` is a `wait`, the thread also follows what that `wait` waited for.
 - A trace's times agree with the order of its lines if no call ended before one above it began.

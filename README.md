@@ -75,7 +75,7 @@ absolute, with `%20` for a space and `%25` for `%`. The result is a number or an
 | `mkdir PATH`, `rmdir PATH`, `unlink PATH`, `rename FROM TO` | |
 | `fork THREAD` | Starts a thread, or a process that inherits the descriptors |
 | `wait THREAD` | Waits for that thread's calls on the lines above |
-| `exit` | Closes the process's descriptors |
+| `exit` | Ends the process, with all its threads, and closes its descriptors. Its numbers can then be reused |
 
 There are no links, permissions or mapped files. Leave out calls on pipes, sockets and terminals.
 Where one thread waited for another in a way that no file shows, add a `wait`, or the pause counts

@@ -1,6 +1,7 @@
 // Turns the text of a trace into a Trace, a line at a time.
 import ./fields { Fields }
-import ./trace { Action, Call, Existing, FilePath, Name, PathId, Thread, ThreadId, Trace }
+import ./threads { Threads }
+import ./trace { Action, Call, Existing, FilePath, Name, PathId, Trace }
 
 const printable = ascii_set_where(c => c is '!'..='~' and c != '%')
 
@@ -9,7 +10,7 @@ pub type Parser {
   line: Int = 0,
   names: Map<List<u8>, Name> = Map(),
   paths: Map<List<u8>, PathId> = Map(),
-  threads: Map<Thread, ThreadId> = Map(),
+  threads: Threads = Threads(),
 }
 
 pub fn Parser.new() -> Parser { Parser {} }
@@ -31,7 +32,7 @@ pub fn Parser.add_line(edit self, text: [u8]) {
 }
 
 pub fn Parser.finish(take self) -> Trace {
-  @trace.threads = @threads.keys()
+  @trace.threads = @threads.all
   take @trace
 }
 
@@ -48,8 +49,9 @@ fn Parser.add_existing(edit self, edit fields: Fields, has_size: Bool) {
 fn Parser.add_call(edit self, edit fields: Fields) {
   start = fields.seconds()
   end = start.checked_add(fields.seconds()) else fail fields.expected("an end before 2^63 ns")
-  thread = @thread(edit fields)
+  caller = fields.thread()
   action = @action(edit fields)
+  thread = if action is :exit { @threads.exiting(caller) } else { @threads.running(caller) }
   @trace.calls.push(Call { line: @line, start, end, thread, action, recorded: fields.answer() })
 }
 
@@ -72,15 +74,11 @@ fn Parser.action(edit self, edit fields: Fields) -> Action {
     "rmdir" => :named(:rmdir(@path(edit fields)))
     "unlink" => :named(:unlink(@path(edit fields)))
     "rename" => :named(:rename(@path(edit fields), @path(edit fields)))
-    "fork" => :fork(@thread(edit fields))
-    "wait" => :wait(@thread(edit fields))
+    "fork" => :fork(@threads.running(fields.thread()))
+    "wait" => :wait(@threads.awaited(fields.thread()))
     "exit" => :exit
     else => fail fields.expected("a call, such as open, read or rename")
   }
-}
-
-fn Parser.thread(edit self, edit fields: Fields) -> ThreadId {
-  @threads.get_or_insert(fields.thread(), u32(@threads.size))
 }
 
 fn Parser.path(edit self, edit fields: Fields) -> PathId {

@@ -1,5 +1,5 @@
-import ./samples { parsed }
-import ./trace { BadLine }
+import ./samples { parsed, untimed }
+import ./trace { BadLine, Thread }
 
 test "a trace has what existed, and then its calls" {
   trace = parsed("# Comment\nfile /a/b 9\nfolder /c\n\n1.5 0.25 7/8 pread 3 10 20 = 4\n")
@@ -22,6 +22,13 @@ test "two spellings of a path have the same names, and print safely" {
   paths = parsed("0 0 1 rename /a%20b/c%1b //%61%20b/c%1B/\n0 0 1 stat /").paths
   expect paths[0] == paths[1] and paths[0].text == "/a%20b/c%1B"
   expect paths[2] == FilePath { names: [], text: "/" }
+}
+
+test "an exit ends all of its process's threads, even if each of them shows it" {
+  calls =
+    untimed("2 stat /; 2/3 stat /; 2/3 exit; 2 exit; wait 2; 2 stat /; 2/3 exit; wait 2").calls
+  expect calls.map(call => call.thread) == [0, 1, 1, 0, 2, 3, 4, 2]
+  expect calls[4].action == :wait(0) and calls[7].action == :wait(3)
 }
 
 test "a malformed line is refused with its number" {

@@ -103,9 +103,9 @@ type RandomWriter { machine: Machine, recording: Trace, rng: random.Rng, now: In
 
 fn RandomWriter.new(seed: Int, threads: [Str]) -> RandomWriter {
   // These calls are never made. They only give the threads and the other paths their ids.
-  exits = threads.map(thread => "{thread} exit").join("; ")
+  closes = threads.map(thread => "{thread} close 0").join("; ")
   stats = "stat /d; stat /b; stat /d/b; stat /b/a; stat /"
-  var recording = untimed("file /a 6144; file /d/a 3072; {exits}; {stats}")
+  var recording = untimed("file /a 6144; file /d/a 3072; {closes}; {stats}")
   recording.calls.clear()
   RandomWriter { machine: Machine(recording), recording, rng: random.new(seed) }
 }

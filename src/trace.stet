@@ -26,7 +26,8 @@ pub data Existing { line: Int, path: PathId, size: ByteCount? }
 // The root has no names. `text` is escaped, so it's safe to print.
 pub data FilePath { names: List<Name>, text: Text }
 
-// As on Linux, a process's first thread has the process's own number.
+// As on Linux, a process's first thread has the process's own number. After an `exit`, other
+// threads may have the same numbers.
 pub data Thread { process: Process, number: u32 }
 
 pub data Call {
