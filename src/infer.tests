@@ -91,6 +91,12 @@ test "many polls followed by many writes make a graph of linear size" {
   expect found.edges.size + found.joins.size < 5 * found.call_count
 }
 
+test "a file that's read in small pieces and in large ones makes a graph of linear size" {
+  reads = "{"; read 3 1".repeat(300)}{"; pread 3 300 0".repeat(300)}"
+  found = analyze(untimed("file /f 300; open /f rw = 3{reads}; ftruncate 3 0")).graph
+  expect found.edges.size + found.joins.size < 5 * found.call_count
+}
+
 test "a read only waits for its open and for changes, and never for a read" (seed: Int) {
   analysis = analyze(each(Shape.all).draw(seed, 100))
   steps = analysis.original.steps
