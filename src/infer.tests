@@ -97,6 +97,32 @@ test "a file that's read in small pieces and in large ones makes a graph of line
   expect found.edges.size + found.joins.size < 5 * found.call_count
 }
 
+// Returns where each transfer lies in a file of that size, and whether it's a write.
+fn random_transfers(seed: Int, count: Int, size: Int, share_of_writes: F64) -> List<(Range, Bool)> {
+  var rng = random.new(seed)
+  List.filled_by(count, _ => {
+    start = rng.below(size)
+    end = start + 1 + rng.below(max((size - start) >> rng.below(6), 1))
+    (Range { start, end }, rng.chance(share_of_writes))
+  })
+}
+
+// Call 0 opens the file, and the last call empties it.
+fn graph_of(transfers: [(Range, Bool)], size: Int) -> Graph {
+  lines = transfers.map(((range, writes)) => {
+    "{if writes { "pwrite" } else { "pread" }} 3 {range.size()} {range.start}"
+  })
+
+  analyze(untimed("file /f {size}; open /f rw = 3; {lines.join("; ")}; ftruncate 3 0")).graph
+}
+
+test "however reads overlap, n calls make a graph of about n log n entries" (seed: Int) {
+  set_time_limit(120s)
+  size = 1 << 20
+  found = graph_of(random_transfers(seed, 1024, size, each(0.0, 0.003)), size)
+  expect found.edges.size + found.joins.size < 3 * 1024 * 10
+}
+
 test "a read only waits for its open and for changes, and never for a read" (seed: Int) {
   analysis = analyze(each(Shape.all).draw(seed, 100))
   steps = analysis.original.steps
