@@ -3,15 +3,14 @@
 // A file's size isn't one resource, or writes to different parts of a growing file would all wait
 // for each other. A call that sees where the file ends reads everything from there on, and a call
 // that sets where it ends writes everything from there on.
-import ./graph { Graph, Node, Reason }
+import ./graph { Graph, Reason }
 import ./range_map { Range, RangeMap }
+import ./readers { Readers }
 import ./trace { CallId }
 
 pub type ByteHistory {
   writers: RangeMap<Writer>,
-  readers: RangeMap<Node>,
-  // Only a change puts these in `readers`, and most never see one.
-  unsorted_reads: List<Access> = [],
+  readers: Readers = Readers(),
   growth: List<Access> = [],  // The calls that took the size across each range, in order.
 }
 
@@ -47,7 +46,7 @@ pub spec fn ByteHistory.only_gained(self, was: ByteHistory, call: CallId?) -> Bo
 pub fn ByteHistory.new() -> ByteHistory {
   claim every call: CallId { not result.was_changed_by(call) }
 
-  ByteHistory { writers: RangeMap.new(), readers: RangeMap.new() }
+  ByteHistory { writers: RangeMap.new() }
 }
 
 pub fn ByteHistory.wait_to_read(self, edit graph: Graph, call: CallId, range: Range) {
@@ -95,37 +94,21 @@ pub fn ByteHistory.wait_to_change(
   claim every edge in graph.edges { (old graph).edges.has(edge) or edge.call == call }
 
   @wait_for_writers(edit graph, call, range, reason)
-  @sort_reads(edit graph)
-  @readers.each(range, (_, group) => graph.add_edge(group, call, reason))
-}
 
-fn ByteHistory.sort_reads(edit self, edit graph: Graph) {
-  claim graph.edges == (old graph).edges and graph.call_count == (old graph).call_count
-  claim identical(@writers, old @writers) and @growth == old @growth
-
-  var overlaps = List<(Range, Node)>()
-  for access in @unsorted_reads {
-    overlaps.clear()
-    @readers.each(access.range, (part, group) => overlaps.push((part, group)))
-    @readers.set(access.range, access.call)
-    for (part, group) in overlaps { @readers.set(part, graph.join(group, access.call)) }
-  }
-
-  @unsorted_reads.clear()
+  // The readers can be forgotten, since whatever waits for this call waits for them too.
+  for group in @readers.remove(edit graph, range) { graph.add_edge(group, call, reason) }
 }
 
 pub fn ByteHistory.add_read(edit self, call: CallId, range: Range) {
   claim @only_gained(old self, none)
 
-  @unsorted_reads.push(Access { call, range })
+  @readers.add(call, range)
 }
 
-// The readers can be forgotten, since whatever waits for the writer waits for them too.
 pub fn ByteHistory.add_change(edit self, writer: Writer, range: Range) {
   claim @only_gained(old self, writer.call)
 
   @writers.set(range, writer)
-  @readers.clear(range)
 }
 
 pub fn ByteHistory.add_growth(edit self, call: CallId, range: Range) {

@@ -123,6 +123,29 @@ test "however reads overlap, n calls make a graph of about n log n entries" (see
   expect found.edges.size + found.joins.size < 3 * 1024 * 10
 }
 
+test "a change waits for just the calls that have read its bytes since they changed" (seed: Int) {
+  set_time_limit(120s)
+  size = 200
+  transfers = random_transfers(seed, 150, size, each(0.02, 0.2))
+  pairs = graph_of(transfers, size).pairs()
+
+  // For each byte, its last writer and then its readers since.
+  var users = List.filled(size, List<Int>())
+  for at, (range, writes) in transfers + [(Range { start: 0, end: size }, true)] {
+    call = at + 1
+    if writes {
+      found = pairs.filter(edge => edge.call == call and edge.before > 0)
+      expect Set.of(found.map(edge => Int(edge.before)))
+        == Set.of(users[range.start..range.end].flat_map(calls => calls))
+    }
+
+    for edit calls in users[range.start..range.end] {
+      if writes { calls.clear() }
+      calls.push(call)
+    }
+  }
+}
+
 test "a read only waits for its open and for changes, and never for a read" (seed: Int) {
   analysis = analyze(each(Shape.all).draw(seed, 100))
   steps = analysis.original.steps

@@ -73,6 +73,19 @@ pub fn RangeMap.first_run_from(self, position: Int) -> (Range, V)? {
   (Range { start: entry.value.start, end: entry.key }, entry.value.value)
 }
 
+pub fn RangeMap.run_count(self) -> Int { @runs.size }
+
+// Counts those that overlap the range, and looks no further than it has to.
+pub fn RangeMap.has_more_runs_than(self, limit: Size, range: Range) -> Bool {
+  var count = 0
+  for entry in @runs.iter().greater_than(range.start) {
+    if entry.value.start >= range.end or count > limit { break }
+    count += 1
+  }
+
+  count > limit
+}
+
 // Visits the parts of the range that have values, in order.
 pub fn RangeMap.each(self, range: Range, visit: fn(Range, V)) {
   if range.is_empty() { return }
