@@ -47,6 +47,13 @@ test "calls on names answer as Linux does, and one that fails changes nothing" {
     ("open /g wcx", "EEXIST"),
     ("open /x r", "ENOENT"),
     ("open /e w", "EISDIR"),
+    ("stat /e/", "0"),
+    ("stat /g/", "ENOTDIR"),
+    ("unlink /g/", "ENOTDIR"),
+    ("rename /e/ /x/", "0"),
+    ("rename /g /x/", "ENOTDIR"),
+    ("open /g/ r", "ENOTDIR"),
+    ("open /x/ wc", "EISDIR"),
   )
   var bench = Bench("0 0 1 {call}")
   before = bench.system.snapshot()
