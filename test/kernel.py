@@ -66,6 +66,10 @@ class RealFiles:
         return {p.relative_to(root): p.is_dir() or p.read_bytes() for p in root.rglob("*")}
 
 
+def random_path(rng):
+    return rng.choice(PATHS) + ("/" if rng.random() < 0.15 else "")
+
+
 def random_call(rng, descriptors):
     if descriptors and rng.random() < 0.6:
         file, count, offset = rng.choice(descriptors), rng.randrange(4000), rng.randrange(12000)
@@ -73,8 +77,8 @@ def random_call(rng, descriptors):
         others = [("fstat", file), ("ftruncate", file, offset), ("close", file)]
         return rng.choice(4 * transfers + others)
 
-    path = rng.choice(PATHS)
-    common = [("open", path, rng.choice(MODES)), ("rename", path, rng.choice(PATHS))]
+    path = random_path(rng)
+    common = [("open", path, rng.choice(MODES)), ("rename", path, random_path(rng))]
     others = [(verb, path) for verb in ["stat", "list", "mkdir", "mkdir", "rmdir", "unlink"]]
     return rng.choice(2 * common + others)
 
