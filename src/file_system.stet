@@ -45,7 +45,7 @@ pub fn FileSystem.apply(
 
 fn FileSystem.attempt(edit self, call: CallId, operation: Operation, paths: [FilePath]) -> Outcome {
   match operation {
-    :open(path, mode) => @open(call, paths[path].names, mode)
+    :open(path, mode) => @open(call, paths[path], mode)
     :close(handles) => @close(handles)
     :read(handle, range) => @read(@file_of(handle), range)
     :write(handle, range) => @write(call, @file_of(handle), range)
@@ -67,16 +67,19 @@ fn FileSystem.file_of(self, handle: Handle) -> FileId {
   @open_files.get(handle) else fail Errno.bad_descriptor
 }
 
-fn FileSystem.open(edit self, call: CallId, path: [Name], mode: Mode) -> Outcome {
+fn FileSystem.open(edit self, call: CallId, path: FilePath, mode: Mode) -> Outcome {
   @effects.work.add(metadata_block)
-  file = if @find(path) is some(found) {
+  existing = @find(path.names)
+  if mode.creates and path.ends_in_slash { fail Errno.is_folder }
+  file = if existing is some(found) {
+    @check_slash(path, found)
     if mode.is_exclusive { fail Errno.exists }
     if @is_folder(found) and (mode.writes or mode.creates) { fail Errno.is_folder }
     if mode.truncates { _ = @resize(found, 0) }
     found
   } else {
     if not mode.creates { fail Errno.missing }
-    @create(@slot_of(path), call, :file(FileData()))
+    @create(@slot_of(path.names), call, :file(FileData()))
   }
 
   @inodes[file].users += 1

@@ -52,6 +52,7 @@ test "calls on names answer as Linux does, and one that fails changes nothing" {
     ("unlink /g/", "ENOTDIR"),
     ("rename /e/ /x/", "0"),
     ("rename /g /x/", "ENOTDIR"),
+    ("rename /a/f /a/", "ENOTEMPTY"),
     ("open /g/ r", "ENOTDIR"),
     ("open /x/ wc", "EISDIR"),
   )

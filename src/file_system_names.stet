@@ -25,12 +25,16 @@ fn FileSystem.apply_named(
 ) -> Outcome {
   @effects.work.add(metadata_block)
   match action {
-    :stat(path) => return @measure(@find(paths[path].names) else fail Errno.missing)
+    :stat(path) => {
+      file = @find(paths[path].names) else fail Errno.missing
+      @check_slash(paths[path], file)
+      return @measure(file)
+    }
     :list(path) => return @list(@find(paths[path].names) else fail Errno.missing)
     :mkdir(path) => @make_folder(call, paths[path].names)
-    :rmdir(path) => @remove(paths[path].names, as_folder: true)
-    :unlink(path) => @remove(paths[path].names, as_folder: false)
-    :rename(from, to) => @rename(paths[from].names, paths[to].names)
+    :rmdir(path) => @remove(paths[path], as_folder: true)
+    :unlink(path) => @remove(paths[path], as_folder: false)
+    :rename(from, to) => @rename(paths[from], paths[to])
   }
 
   done()
@@ -56,21 +60,25 @@ fn FileSystem.create(edit self, slot: Slot, author: Author, take content: Conten
   file
 }
 
-fn FileSystem.remove(edit self, path: [Name], as_folder: Bool) {
-  if path.is_empty() and not as_folder { fail Errno.is_folder }
-  slot = @slot_of(path)
-  @discard(@look_up(slot) else fail Errno.missing, as_folder)
+fn FileSystem.remove(edit self, path: FilePath, as_folder: Bool) {
+  if path.names.is_empty() and not as_folder { fail Errno.is_folder }
+  slot = @slot_of(path.names)
+  file = @look_up(slot) else fail Errno.missing
+  @check_slash(path, file)
+  @discard(file, as_folder)
   @rebind(slot, none)
 }
 
 // The failures are tested in the same order as on Linux.
-fn FileSystem.rename(edit self, from: [Name], to: [Name]) {
-  source = @slot_of(from)
-  target = @slot_of(to)
+fn FileSystem.rename(edit self, from: FilePath, to: FilePath) {
+  source = @slot_of(from.names)
+  target = @slot_of(to.names)
   file = @look_up(source) else fail Errno.missing
+  if is_below(to.names, from.names) { fail Errno.invalid }
+  if is_below(from.names, to.names) { fail Errno.not_empty }
+  @check_slash(from, file)
+  @check_slash(to, file)
   if source == target { return }
-  if is_below(to, from) { fail Errno.invalid }
-  if is_below(from, to) { fail Errno.not_empty }
 
   if @look_up(target) is some(replaced) { @discard(replaced, as_folder: @is_folder(file)) }
   @rebind(source, none)
@@ -93,6 +101,11 @@ fn FileSystem.discard(edit self, file: FileId, as_folder: Bool) {
   }
 
   @drop_user(file)
+}
+
+// A path that ends in a slash can only name a folder.
+fn FileSystem.check_slash(self, path: FilePath, file: FileId) {
+  if path.ends_in_slash and not @is_folder(file) { fail Errno.not_folder }
 }
 
 // Returns none if only the last name is missing.

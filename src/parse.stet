@@ -102,5 +102,9 @@ fn Parser.split_path(edit self, word: [u8]) -> FilePath? {
     text.add("/{name.percent_encode(printable)}")
   }
 
-  FilePath { names, text: if text.is_empty() { "/" } else { text } }
+  FilePath {
+    names,
+    text: if text.is_empty() { "/" } else { text },
+    ends_in_slash: not names.is_empty() and word.ends_with("/"),
+  }
 }

@@ -20,8 +20,9 @@ test "a trace has what existed, and then its calls" {
 
 test "two spellings of a path have the same names, and print safely" {
   paths = parsed("0 0 1 rename /a%20b/c%1b //%61%20b/c%1B/\n0 0 1 stat /").paths
-  expect paths[0] == paths[1] and paths[0].text == "/a%20b/c%1B"
-  expect paths[2] == FilePath { names: [], text: "/" }
+  expect not paths[0].ends_in_slash and paths[0].text == "/a%20b/c%1B"
+  expect paths[1] == FilePath { ..paths[0], ends_in_slash: true }
+  expect paths[2] == FilePath { names: [], text: "/", ends_in_slash: false }
 }
 
 test "an exit ends all of its process's threads, even if each of them shows it" {

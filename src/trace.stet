@@ -24,7 +24,7 @@ pub data Trace {
 pub data Existing { line: Int, path: PathId, size: ByteCount? }
 
 // The root has no names. `text` is escaped, so it's safe to print.
-pub data FilePath { names: List<Name>, text: Text }
+pub data FilePath { names: List<Name>, text: Text, ends_in_slash: Bool }
 
 // As on Linux, a process's first thread has the process's own number. After an `exit`, other
 // threads may have the same numbers.
