@@ -5,6 +5,21 @@
   after it? In `10 0 1 stat /` and then `0 20 1 wait 2`, the remainder is 20 seconds and the pause
   10, but the recording only lasts 20. For now rule 8 wins, and the second count of that time is
   cut, as README.md says.
+- Should a trace whose times contradict the order of its lines be refused under rule 7, or get a
+  warning? For now it's timed without one. Two processes that share a log for 100 seconds, listed
+  one after the other, replay in 199. And one pair of lines that's a microsecond out of order turns
+  off the cut above for the whole trace. Refusing would also stop traces with a little clock skew.
+- Should there be a warning for a `wait` that returned after a call of its thread that's listed
+  below it? For now that call's time is compute time, so a job that nvme cuts to 4.5 seconds shows
+  100.
+- Should `wait PID` cover all of that process's threads? For now it only covers the first, so if
+  another thread does the reading and the `exit`, that time is compute time too.
+- Should the last close of a shared descriptor, and a name's change after a listing, be left out of
+  a pause as `append` waits are? For now they aren't, so 100 seconds of computing before an `exit`
+  shrink to 1 if another process closed the same open file a second earlier.
+- Do real traces read one file many times over, after it was written in many small pieces? For now
+  the cost grows with reads times pieces, as README.md says. Avoiding that means grouping a read's
+  writers, and a new proof of rule 3.
 
 ## Rules that must always hold
 1. Every replayed call returns what it returned in the original order.

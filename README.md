@@ -51,6 +51,11 @@ It exits with 1 for a trace that it refuses, 2 for a bad option or a failure to 
 if a replay differs from the original order, which would be a bug. Five million calls take about 6
 seconds on four devices and four cores, and 2.6 GB of memory, or 4.3 GB with `--ignore-threads`.
 
+A read costs more for each write whose bytes it gets. So a log that's read again from its start
+after each of 10,000 appends takes 7 seconds and 2 GB, and twice as many take four times that.
+`deps` prints every pair, which for a file that's synced after each of 5,000 writes is 12 million
+lines.
+
 ## Traces
 
 A trace lists what existed, as `file PATH SIZE` and `folder PATH`, and then one call on each line,
@@ -60,7 +65,8 @@ in the order in which they took effect. `#` starts a comment.
 
 Times are in seconds, with up to nine decimal places. A thread is `PID` or `PID/TID`. Paths are
 absolute, with `%20` for a space and `%25` for `%`. The result is a number or an error such as
-`ENOENT`. Leave it out to say only that the call succeeded, except for `open` and `dup`.
+`ENOENT`. Leave it out to say only that the call succeeded, except for `open` and `dup`. A `fork` or
+a `wait` returns 0.
 
 | Call | |
 |-|-|
@@ -112,7 +118,10 @@ A trace doesn't say whether a thread was waiting or computing during a pause. Th
 waiting until all that the next call waits for has ended, leaving out `append` waits, and as
 computing after that. This has a limit: if an unrelated process, such as a monitor, looks at a file
 just before its writer's next write, the writer's pause counts as waiting. That doesn't happen if
-the file was opened to append, or if the write changes nothing that the monitor saw.
+the file was opened to append, or if the write changes nothing that the monitor saw. Any other
+dependency can hide a pause in the same way, as when a monitor lists a folder just before a file is
+made in it, or an `exit` is the last to close a shared descriptor. And a sleep counts as computing,
+so leave out a monitor that polls until the end, or no device will beat the recorded time by much.
 
 In a replay, a call goes on computing while its `append` waits are pending, and is made when both
 are over. So workers that share a log compute side by side, and their appends keep their order. If
@@ -163,7 +172,8 @@ or repeated reads and writes shows more gain from a fast device than a real mach
   much a read gets, where a file ends, and which file the other calls use are only tested.
 - Before any cut, the compute time ahead of a call is the part of its pause after all that it waits
   for had ended in the trace, leaving out `append` waits and the thread that a `wait` names. Finding
-  those waits, and keeping to them in a replay, are only tested.
+  those waits, telling apart threads that have the same number, and keeping to the waits in a
+  replay are only tested.
 - Before any cut, only a `wait` has a remainder, which is no longer than the `wait` was. It leaves
   out all the time until the calls and `fork`s above it, of the thread that it names, had ended.
   That it's no shorter than it should be is only tested.
@@ -185,6 +195,9 @@ so a replay doesn't check them: they rest on the proof above, and on the test wi
 - Calls that only share a folder, a file or a descriptor's number stay independent, and an `fsync`
   waits for every earlier change to its file.
 - No call overtakes its thread's earlier calls, its `fork` or what a `wait` waited for.
+- A thread with no `fork` follows the call that had ended most recently, and it makes no difference
+  whether a process has a new number or that of one that has exited.
+- However reads overlap each other, keeping track of n of them takes about n log n entries.
 - Remainders, and what's cut from them and from compute times, agree with a plain model.
 - A pause is never counted twice: with storage that takes no time, a trace whose times agree with
   the order of its lines replays in no more than its recorded time. It takes exactly that long if
