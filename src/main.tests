@@ -634,6 +634,83 @@ test "without threads, a wait has no remainder" with scenarios {
   expect_report("-d {deep_device} --full --ignore-threads", input, stdout)
 }
 
+test "a wait for a process waits for all of its threads" with scenarios {
+  input = """
+    file /in 4096
+    0 0 1 fork 2
+    0 0 2 open /in r = 3
+    1 0 2 fork 2/3
+    1 98 2/3 read 3 4096
+    100 0 2/3 exit
+    0 100 1 wait 2
+    101 0 1 exit
+    """
+  stdout = """
+    Recorded: 7 calls by 3 threads, in 101.000000000 seconds.
+    Replayed: every result, and the final files, matched the original order.
+
+    device      seconds  speedup      compute        delay     transfer
+    d       3.004000000    1.00x  3.000000000  0.002000000  0.002000000
+
+    The chain of calls that limits d:
+    seconds\tline\twaited for\tcall
+    0.000000000\t2\tnothing\tfork
+    0.002000000\t3\tthread\topen /in
+    1.000000000\t4\tthread\tfork
+    0.002000000\t5\tthread\tread /in
+    1.000000000\t6\tthread\texit
+    1.000000000\t8\tthread\texit
+    3.004000000\ttotal
+
+    """
+  expect_report("-d {deep_device} --full", input, stdout)
+}
+
+test "a wait within a process only waits for one thread" with scenarios {
+  input = """
+    file /in 4096
+    0 0 1 open /in r = 3
+    1 0 1 fork 1/2
+    2 0 1 fork 1/3
+    3 50 1/3 read 3 4096
+    3 57 1/2 wait 1
+    """
+  stdout = """
+    Recorded: 5 calls by 3 threads, in 60.000000000 seconds.
+    Replayed: every result, and the final files, matched the original order.
+
+    device       seconds  speedup       compute        delay     transfer
+    d       60.002000000    1.00x  60.000000000  0.001000000  0.001000000
+
+    The chain of calls that limits d:
+    seconds\tline\twaited for\tcall
+    0.002000000\t2\tnothing\topen /in
+    1.000000000\t3\tthread\tfork
+    59.000000000\t6\tthread\twait
+    60.002000000\ttotal
+
+    """
+  expect_report("-d {deep_device} --full", input, stdout)
+}
+
+test "a wait names a process even if only an earlier one had a first thread" with scenarios {
+  (awaited, total) = each(("2", "4.004"), ("2/2", "4.004"), ("2/3", "4.004"), ("2/4", "102.000"))
+  input = """
+    file /in 4096
+    0 0 2 exit
+    0 0 1 fork 2/3
+    0 0 2/3 open /in r = 3
+    1 98 2/3 read 3 4096
+    100 0 2/3 exit
+    0 100 1 wait {awaited}
+    102 0 1 exit
+    """
+  with_tool(() => {
+    stdout = run_command("run - -d {deep_device} --full", input: input).stdout
+    expect stdout.ends_with("\n{total}000000\ttotal\n")
+  })
+}
+
 test "a damaged trace is timed, or else refused with its line" (position: u16, new_byte: u8?)
     with scenarios {
   set_time_limit(120s)
