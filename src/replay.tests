@@ -2,8 +2,7 @@ import random
 import ./disk { Work }
 import ./graph { Graph }
 import ./infer
-import ./report
-import ./samples { Shape, parsed, random_pipeline, untimed }
+import ./samples { Shape, parsed, random_pipeline, renumbered, untimed }
 
 test "any trace replays with the same results on every device" (seed: Int, length: u8) {
   set_time_limit(120s)
@@ -84,35 +83,6 @@ test "a trace in which only waits took time replays in exactly its recorded time
   }
 
   expect time_with_instant_storage(recording) == recorded_time(recording)
-}
-
-// Writes out a drawn pipeline, with a `stat` for each of its file calls. After each `exit`, the
-// process's numbers go up by `step`. A `wait` names the latest thread to have had the drawn number.
-fn renumbered(recording: Trace, step: Int) -> Trace {
-  var shifts = Map<u32, Int>(), names = List<Text>.filled(recording.threads.size, "99"), text = ""
-  for call in recording.calls {
-    running = if call.action is :fork(child) { child } else { call.thread }
-    for id in [call.thread, running] {
-      thread = recording.threads[id]
-      shift = shifts.get(thread.process) else 0
-      names[id] = "{thread.process + shift}/{thread.number + shift}"
-    }
-
-    action = match call.action {
-      :fork(child) => "fork {names[child]}"
-      :wait(other) => "wait {names[other]}"
-      :exit => "exit"
-      else => "stat /"
-    }
-
-    times = "{report.seconds(call.start)} {report.seconds(call.end - call.start)}"
-    text.add("{times} {names[call.thread]} {action}\n")
-    if call.action is :exit {
-      shifts.get_or_insert(recording.threads[call.thread].process, 0) += step
-    }
-  }
-
-  parsed(text)
 }
 
 test "it makes no difference whether a process gets a new number or a used one" (seed: Int) {

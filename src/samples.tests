@@ -2,7 +2,8 @@
 import random
 import ./original { Machine }
 import ./parse { Parser }
-import ./trace { Action, Call, Mode, ThreadId, Trace, Whence }
+import ./report
+import ./trace { Action, Call, Mode, Process, Thread, ThreadId, Trace, Whence }
 
 pub fn parsed(text: [u8]) -> Trace {
   var parser = Parser()
@@ -97,6 +98,55 @@ pub fn random_pipeline(seed: Int, length: Int) -> Trace {
   }
 
   take writer.recording
+}
+
+// Writes out a drawn trace, with a `stat` for each of its file calls, and reads it back. After each
+// `exit`, the process's numbers go up by `step`. A `wait` names the latest process or thread to
+// have had the drawn number.
+pub fn renumbered(recording: Trace, step: Int = 0) -> Trace {
+  var shifts = Map<u32, Int>(), names = List<Text>.filled(recording.threads.size, "99"), text = ""
+  var latest_processes = Map<u32, Int>()
+  for call in recording.calls {
+    running = if call.action is :fork(child) { child } else { call.thread }
+    for id in [call.thread, running] {
+      thread = recording.threads[id]
+      shift = shifts.get(thread.process) else 0
+      names[id] = "{thread.process + shift}/{thread.number + shift}"
+      latest_processes[thread.process] = thread.process + shift
+    }
+
+    action = match call.action {
+      :fork(child) => "fork {names[child]}"
+      :wait(other) => if awaited_process(recording, call) is some(process) {
+        "wait {latest_processes.get(process) else process}"
+      } else {
+        "wait {names[other]}"
+      }
+      :exit => "exit"
+      else => "stat /"
+    }
+
+    times = "{report.seconds(call.start)} {report.seconds(call.end - call.start)}"
+    text.add("{times} {names[call.thread]} {action}\n")
+    if call.action is :exit {
+      process = recording.threads[call.thread].process
+      shifts.get_or_insert(process, 0) += step
+
+      // A new process can't name just the old one's first thread, except by having its number.
+      for id, thread in recording.threads {
+        if thread.process == process and thread.number == process { names[id] = "99" }
+      }
+    }
+  }
+
+  parsed(text)
+}
+
+// Returns the number of the other process that a drawn `wait` is for, if it's for one.
+pub fn awaited_process(drawn: Trace, call: Call) -> Process? {
+  :wait(other) = call.action else return none
+  Thread { process, number } = drawn.threads[other]
+  if number == process and process != drawn.threads[call.thread].process { process } else { none }
 }
 
 type RandomWriter { machine: Machine, recording: Trace, rng: random.Rng, now: Int = 0 }

@@ -4,7 +4,7 @@ import ./disk { Work }
 import ./infer
 import ./samples { Shape, parsed }
 import ./simulation
-import ./trace { Call }
+import ./trace { Call, Process }
 
 fn scheduled(text: Str) -> Schedule {
   recording = parsed(text)
@@ -247,4 +247,46 @@ test "no call overtakes its thread, its fork or a wait" (seed: Int, length: u8) 
   })
 
   expect is_made.all(made => made)
+}
+
+// Returns the calls above the position that the latest process with that number made or was forked
+// by. It goes by a drawn trace's numbers and exits, and not by anything that the parser works out.
+fn calls_of_latest(drawn: Trace, process: Process, position: Int) -> List<Int> {
+  var found = List<Int>()
+  for at, call in reverse drawn.calls[..position] {
+    is_own = drawn.threads[call.thread].process == process
+    if is_own and call.action is :exit and not found.is_empty() { break }
+    if is_own or (call.action is :fork(child) and drawn.threads[child].process == process) {
+      found.push(at)
+    }
+  }
+
+  found
+}
+
+test "a wait for another process outlasts all its calls, and takes none for computing" (seed: Int) {
+  set_time_limit(120s)
+  var drawn = samples.random_pipeline(seed, 100), rng = random.new(seed)
+  for edit call in drawn.calls { call.end += rng.below(40) }
+
+  recording = samples.renumbered(drawn)
+  plan = with_threads(recording, infer.analyze(recording).graph)
+  var made_at = drawn.calls.map(_ => 0), made_count = 0
+  _ = simulation.run(plan, device.presets[seed.floor_mod(4)], call => {
+    made_at[call] = made_count
+    made_count += 1
+    Work { requests: rng.below(3) }
+  })
+
+  for at, wait in drawn.calls {
+    process = samples.awaited_process(drawn, wait) else continue
+    awaited = calls_of_latest(drawn, process, at)
+    remainder = plan.remainder_of(u32(at))
+    expect remainder == 0 or awaited.all(other => drawn.calls[other].end <= wait.end - remainder)
+    for next in at + 1..drawn.calls.size {
+      if followed_by(recording.calls, next).has(at) {
+        expect awaited.all(other => made_at[other] < made_at[next])
+      }
+    }
+  }
 }
