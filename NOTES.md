@@ -12,8 +12,6 @@
 - Should there be a warning for a `wait` that returned after a call of its thread that's listed
   below it? For now that call's time is compute time, so a job that nvme cuts to 4.5 seconds shows
   100.
-- Should `wait PID` cover all of that process's threads? For now it only covers the first, so if
-  another thread does the reading and the `exit`, that time is compute time too.
 - Should the last close of a shared descriptor, and a name's change after a listing, be left out of
   a pause as `append` waits are? For now they aren't, so 100 seconds of computing before an `exit`
   shrink to 1 if another process closed the same open file a second earlier.
@@ -32,6 +30,8 @@
 8. A pause is never counted twice: if storage took no time at all, a trace whose times agree with the
    order of its lines would replay in no more than its recorded time, and in exactly that if only
    its `wait` calls took time.
+9. Unless threads are ignored, nothing that follows a `wait` for another process overtakes any of
+   that process's calls above the `wait`.
 
 ## Other rules
 - The trace format is our own, with one call on each line and Linux's meaning for each call.
@@ -41,13 +41,14 @@
 - The pause before a call counts as waiting until the last call that it follows has ended, and as
   computing after that. `append` waits are left out, so that a shared log doesn't hide compute time.
 - After an `exit`, a call or a `fork` with that process's number begins a new process, but a second
-  `exit` doesn't. A `wait` names the latest thread to have had its number. With no `exit` between
-  them, two uses of a number are the same thread.
+  `exit` doesn't. A `wait` names the latest thread or process to have had its number. With no `exit`
+  between them, two uses of a number are the same thread.
 - Of calls that ended at the same instant, a thread's `launch` is the last that's listed.
 - If a thread's `launch` is a `wait`, the thread also follows what that `wait` waited for.
 - A trace's times agree with the order of its lines if no call ended before one above it began.
-- For its remainder, a `wait` waited for all of the named thread's calls above it, every `fork` of
+- For its remainder, a `wait` waited for all of each named thread's calls above it, every `fork` of
   that thread above it, and whatever that thread's own `wait`s waited for.
+- The report counts a thread that's only named by a `wait`. For `wait PID`, that's `PID/PID`.
 - There's no page cache, so every read and write reaches the device.
 - A call that takes a path, even one that fails or an `open` that truncates, costs one request for a
   4 KiB block at the start of the disk. So does an `ftruncate` that succeeds. Other calls only use

@@ -80,12 +80,16 @@ a `wait` returns 0.
 | `list PATH` | Returns how many names the folder has |
 | `mkdir PATH`, `rmdir PATH`, `unlink PATH`, `rename FROM TO` | |
 | `fork THREAD` | Starts a thread, or a process that inherits the descriptors |
-| `wait THREAD` | Waits for that thread's calls on the lines above |
+| `wait THREAD` | Waits for that thread's calls on the lines above, or for those of another process's threads |
 | `exit` | Ends the process, with all its threads, and closes its descriptors. Its numbers can then be reused |
 
 There are no links, permissions or mapped files. Leave out calls on pipes, sockets and terminals.
 Where one thread waited for another in a way that no file shows, add a `wait`, or the pause counts
 as compute time.
+
+A `wait PID` that's made by another process waits for all of that process's threads, as if it named
+each of them. An earlier process with the same number doesn't count. `PID/PID` means `PID`. A `wait`
+for any other `PID/TID`, or one that's made within the same process, names just one thread.
 
 A `wait`'s *remainder* is the part of its duration after all that it waited for had ended, the
 thread's `fork` included. If it waited for nothing, that's its whole duration. The remainder is
@@ -171,12 +175,13 @@ or repeated reads and writes shows more gain from a fast device than a real mach
   appends. Only `read`, `write` and `seek` move a position, by Linux's rules. Which calls fail, how
   much a read gets, where a file ends, and which file the other calls use are only tested.
 - Before any cut, the compute time ahead of a call is the part of its pause after all that it waits
-  for had ended in the trace, leaving out `append` waits and the thread that a `wait` names. Finding
+  for had ended in the trace, leaving out `append` waits and the threads that a `wait` names. Finding
   those waits, telling apart threads that have the same number, and keeping to the waits in a
   replay are only tested.
 - Before any cut, only a `wait` has a remainder, which is no longer than the `wait` was. It leaves
-  out all the time until the calls and `fork`s above it, of the thread that it names, had ended.
-  That it's no shorter than it should be is only tested.
+  out all the time until the calls and `fork`s above it, of the thread or the whole process that it
+  names, had ended. That it's no shorter than it should be is only tested. So is working out what a
+  `wait` names, and which threads make up a process.
 - The time that a device gives a transfer is the shortest that its rate allows.
 
 **Checked on every run:** a replay makes each call exactly once, each returns what it did in the
@@ -194,7 +199,8 @@ so a replay doesn't check them: they rest on the proof above, and on the test wi
   that `fork`, `dup`, `seek`, `read`, `write` and `exit`.
 - Calls that only share a folder, a file or a descriptor's number stay independent, and an `fsync`
   waits for every earlier change to its file.
-- No call overtakes its thread's earlier calls, its `fork` or what a `wait` waited for.
+- No call overtakes its thread's earlier calls, its `fork` or what a `wait` waited for, which for
+  another process is the calls of all its threads.
 - A thread with no `fork` follows the call that had ended most recently, and it makes no difference
   whether a process has a new number or that of one that has exited.
 - However reads overlap each other, keeping track of n of them takes about n log n entries.

@@ -1,6 +1,6 @@
 // These tests run the real main on a simulated machine.
 import server/scenarios { CommandResult, run_command }
-import ./samples { parsed }
+import ./samples { named_threads, parsed }
 
 fn with_tool(scene: fn()) { scenarios.run(main, autostart: false, scene) }
 
@@ -335,12 +335,14 @@ test "the example's merge is only forked once its slower aligner has exited" wit
 }
 
 test "each of the example's waits is listed below all the calls that it waited for" {
-  calls = parsed(example).calls
+  recording = parsed(example)
+  calls = recording.calls
   expect calls.any(call => call.action is :wait(_))
   for waiter in calls {
-    :wait(thread) = waiter.action else continue
+    :wait(awaited) = waiter.action else continue
+    threads = named_threads(recording, awaited)
     for call in calls {
-      if call.thread == thread and call.start <= waiter.end { expect call.line < waiter.line }
+      if threads.has(call.thread) and call.start <= waiter.end { expect call.line < waiter.line }
     }
   }
 }

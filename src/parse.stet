@@ -1,7 +1,7 @@
 // Turns the text of a trace into a Trace, a line at a time.
 import ./fields { Fields }
 import ./threads { Threads }
-import ./trace { Action, Call, Existing, FilePath, Name, PathId, Trace }
+import ./trace { Action, Call, Existing, FilePath, Name, PathId, Thread, Trace }
 
 const printable = ascii_set_where(c => c is '!'..='~' and c != '%')
 
@@ -33,6 +33,7 @@ pub fn Parser.add_line(edit self, text: [u8]) {
 
 pub fn Parser.finish(take self) -> Trace {
   @trace.threads = @threads.all
+  @trace.process_ids = @threads.process_ids
   take @trace
 }
 
@@ -50,12 +51,12 @@ fn Parser.add_call(edit self, edit fields: Fields) {
   start = fields.seconds()
   end = start.checked_add(fields.seconds()) else fail fields.expected("an end before 2^63 ns")
   caller = fields.thread()
-  action = @action(edit fields)
+  action = @action(edit fields, caller)
   thread = if action is :exit { @threads.exiting(caller) } else { @threads.running(caller) }
   @trace.calls.push(Call { line: @line, start, end, thread, action, recorded: fields.answer() })
 }
 
-fn Parser.action(edit self, edit fields: Fields) -> Action {
+fn Parser.action(edit self, edit fields: Fields, caller: Thread) -> Action {
   match fields.word() {
     "read" => :read(fields.descriptor(), fields.byte_count(), none)
     "write" => :write(fields.descriptor(), fields.byte_count(), none)
@@ -75,7 +76,7 @@ fn Parser.action(edit self, edit fields: Fields) -> Action {
     "unlink" => :named(:unlink(@path(edit fields)))
     "rename" => :named(:rename(@path(edit fields), @path(edit fields)))
     "fork" => :fork(@threads.running(fields.thread()))
-    "wait" => :wait(@threads.awaited(fields.thread()))
+    "wait" => :wait(@threads.awaited(fields.thread(), caller))
     "exit" => :exit
     else => fail fields.expected("a call, such as open, read or rename")
   }

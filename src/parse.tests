@@ -1,5 +1,5 @@
 import ./samples { parsed, untimed }
-import ./trace { BadLine, Thread }
+import ./trace { Awaited, BadLine, Thread }
 
 test "a trace has what existed, and then its calls" {
   trace = parsed("# Comment\nfile /a/b 9\nfolder /c\n\n1.5 0.25 7/8 pread 3 10 20 = 4\n")
@@ -29,7 +29,19 @@ test "an exit ends all of its process's threads, even if each of them shows it" 
   calls =
     untimed("2 stat /; 2/3 stat /; 2/3 exit; 2 exit; wait 2; 2 stat /; 2/3 exit; wait 2").calls
   expect calls.map(call => call.thread) == [0, 1, 1, 0, 2, 3, 4, 2]
-  expect calls[4].action == :wait(0) and calls[7].action == :wait(3)
+  expect calls[4].action == :wait(:process(0)) and calls[7].action == :wait(:process(3))
+}
+
+test "only another process's number names all of its threads" {
+  (wait, awaited) = each(
+    ("wait 2", Awaited.process(0)),
+    ("wait 2/2", Awaited.process(0)),
+    ("wait 2/3", Awaited.thread(0)),
+    ("2/3 wait 2", Awaited.thread(1)),
+    ("2 exit; 2/3 wait 2", Awaited.thread(1)),  // That's still the latest thread with the number.
+    ("2 exit; 2/3 stat /; wait 2", Awaited.process(2)),
+  )
+  expect untimed("2/3 stat /; 2 stat /; {wait}").calls.last()?.action == :wait(awaited)
 }
 
 test "a malformed line is refused with its number" {

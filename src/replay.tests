@@ -2,7 +2,7 @@ import random
 import ./disk { Work }
 import ./graph { Graph }
 import ./infer
-import ./samples { Shape, parsed, random_pipeline, renumbered, untimed }
+import ./samples { Shape, named_threads, random_pipeline, renumbered, untimed }
 
 test "any trace replays with the same results on every device" (seed: Int, length: u8) {
   set_time_limit(120s)
@@ -51,13 +51,15 @@ test "a trace that was all pauses replays in exactly its recorded time" (seed: I
 
 test "no pause is lost if a wait lasts until its thread is done" (seed: Int, length: u8) {
   set_time_limit(120s)
-  var recording = random_pipeline(seed, length), rng = random.new(seed)
+  drawn = random_pipeline(seed, length)
+  var recording = copy drawn, rng = random.new(seed)
   var reached = List<Int?>.filled(recording.threads.size, none)
   for edit call in recording.calls {
     call.end = call.start
-    if call.action is :wait(other) {
+    if call.action is :wait(awaited) {
       if rng.chance(0.7) { call.start = reached[call.thread] else call.start }
-      call.end = max(call.start, reached[other] else 0)
+      ends = named_threads(drawn, awaited).filter_map(thread => reached[thread])
+      call.end = max(call.start, ends.max() else 0)
     }
 
     reached[call.thread] = call.end

@@ -3,7 +3,7 @@ import random
 import ./original { Machine }
 import ./parse { Parser }
 import ./report
-import ./trace { Action, Call, Mode, Process, Thread, ThreadId, Trace, Whence }
+import ./trace { Action, Awaited, Call, Mode, Thread, ThreadId, Trace, Whence }
 
 pub fn parsed(text: [u8]) -> Trace {
   var parser = Parser()
@@ -52,7 +52,7 @@ pub fn random_trace(seed: Int, length: Int) -> Trace {
   }
 
   writer.add(2, :exit)
-  writer.add(0, :wait(2))
+  writer.add_wait(0, 2)
   writer.add_on_bytes(0)
   take writer.recording
 }
@@ -92,12 +92,19 @@ pub fn random_pipeline(seed: Int, length: Int) -> Trace {
         running.retain(id => threads[id].process != process)
         writer.add(thread, :exit)
       }
-      6..=8 => writer.add(thread, :wait(ended.pop() else other))
+      6..=8 => writer.add_wait(thread, ended.pop() else other)
       else => writer.add(thread, :close(writer.pick(3)))
     }
   }
 
   take writer.recording
+}
+
+// Returns the threads that a `wait` stands for, as if it named each of them.
+pub fn named_threads(recording: Trace, awaited: Awaited) -> List<ThreadId> {
+  List
+    .filled_by(recording.threads.size, id => u32(id))
+    .filter(id => awaited == :thread(id) or awaited == :process(recording.process_ids[id]))
 }
 
 // Writes out a drawn trace, with a `stat` for each of its file calls, and reads it back. After each
@@ -117,10 +124,10 @@ pub fn renumbered(recording: Trace, step: Int = 0) -> Trace {
 
     action = match call.action {
       :fork(child) => "fork {names[child]}"
-      :wait(other) => if awaited_process(recording, call) is some(process) {
+      :wait(:thread(other)) => "wait {names[other]}"
+      :wait(:process(other)) => {
+        process = recording.threads[other].process
         "wait {latest_processes.get(process) else process}"
-      } else {
-        "wait {names[other]}"
       }
       :exit => "exit"
       else => "stat /"
@@ -140,13 +147,6 @@ pub fn renumbered(recording: Trace, step: Int = 0) -> Trace {
   }
 
   parsed(text)
-}
-
-// Returns the number of the other process that a drawn `wait` is for, if it's for one.
-pub fn awaited_process(drawn: Trace, call: Call) -> Process? {
-  :wait(other) = call.action else return none
-  Thread { process, number } = drawn.threads[other]
-  if number == process and process != drawn.threads[call.thread].process { process } else { none }
 }
 
 type RandomWriter { machine: Machine, recording: Trace, rng: random.Rng, now: Int = 0 }
@@ -169,6 +169,15 @@ fn RandomWriter.open_shared_files(edit self, thread: u32) {
 
 fn RandomWriter.pick(edit self, count: Int) -> u32 { u32(@rng.below(count)) }
 fn RandomWriter.path(edit self) -> u32 { @pick(@recording.paths.size) }
+
+fn RandomWriter.add_wait(edit self, thread: u32, other: u32) {
+  Thread { process, number } = @recording.threads[other]
+  is_whole = number == process and process != @recording.threads[thread].process
+  @add(
+    thread,
+    :wait(if is_whole { :process(@recording.process_ids[other]) } else { :thread(other) }),
+  )
+}
 
 fn RandomWriter.add_on_bytes(edit self, thread: u32) {
   (number, count, offset) = (@pick(2), 1024 * @rng.below(4), 1024 * @rng.below(12))

@@ -2,7 +2,8 @@
 // before making it. One schedule serves every device.
 import sorted { SortedMap }
 import ./graph { Graph, Node, Reason }
-import ./trace { Call, CallId, Nanos, Trace }
+import ./progress { Progress }
+import ./trace { Call, CallId, Nanos, ProcessId, ThreadId, Trace }
 
 // A join has no reason of its own.
 pub data Follower { node: Node, reason: Reason? }
@@ -104,37 +105,55 @@ fn wait_remainders(recording: Trace) -> Map<CallId, Nanos> {
       and 0 < remainder <= recording.calls[id].end - recording.calls[id].start
   }
 
-  // The time that the thread's calls took is never turned into computing.
-  claim every id, remainder in result { follows_its_thread(recording.calls, id, remainder) }
+  // The time that the awaited calls took is never turned into computing.
+  claim every id, remainder in result { follows_awaited(recording, id, remainder) }
 
   var remainders = Map<CallId, Nanos>()
 
-  // For each thread, when all that a `wait` for it would wait for had ended.
-  var ended = List<Nanos>.filled(recording.threads.size, 0)
+  // For each thread and process, when all that a `wait` for it would wait for had ended.
+  var thread_ends = List<Nanos>.filled(recording.threads.size, 0), process_ends = copy thread_ends
   for at, call in recording.calls {
-    invariant every thread, end in ended { had_ended_by(recording.calls[..at], thread, end) }
+    invariant every id, end in thread_ends { thread_had_ended_by(recording.calls[..at], id, end) }
 
-    if call.action is :wait(other) {
-      began = max(call.start, ended[other])
-      if call.end > began { remainders[u32(at)] = call.end - began }
-      ended[call.thread] = max(ended[call.thread], ended[other])
+    invariant every id, end in process_ends {
+      process_had_ended_by(recording.calls[..at], recording.process_ids, id, end)
     }
 
-    ended[call.thread] = max(ended[call.thread], call.end)
-    if call.action is :fork(child) { ended[child] = max(ended[child], call.end) }
+    var end = call.end
+    if call.action is :wait(awaited) {
+      awaited_end = match awaited {
+        :thread(id) => thread_ends[id]
+        :process(id) => process_ends[id]
+      }
+
+      began = max(call.start, awaited_end)
+      if call.end > began { remainders[u32(at)] = call.end - began }
+      end = max(end, awaited_end)
+    }
+
+    for thread in [call.thread, if call.action is :fork(child) { child } else { call.thread }] {
+      process = recording.process_ids[thread]
+      thread_ends[thread] = max(thread_ends[thread], end)
+      process_ends[process] = max(process_ends[process], end)
+    }
   }
 
   remainders
 }
 
-spec fn follows_its_thread(calls: [Call], id: CallId, remainder: Int) -> Bool {
-  id < calls.size
-    and calls[id].action is :wait(thread)
-    and had_ended_by(calls[..id], thread, calls[id].end - remainder)
+spec fn follows_awaited(recording: Trace, id: CallId, remainder: Int) -> Bool {
+  call = recording.calls.get(id) else return false
+  above = recording.calls[..id]
+  match call.action {
+    :wait(:thread(thread)) => thread_had_ended_by(above, thread, call.end - remainder)
+    :wait(:process(process)) =>
+      process_had_ended_by(above, recording.process_ids, process, call.end - remainder)
+    else => false
+  }
 }
 
 // Whether the thread's calls, and its forks, had all ended by the given time.
-spec fn had_ended_by(calls: [Call], thread: Int, time: Int) -> Bool {
+spec fn thread_had_ended_by(calls: [Call], thread: Int, time: Int) -> Bool {
   every call in calls {
     if call.thread == thread or (call.action is :fork(child) and child == thread) {
       call.end <= time
@@ -142,14 +161,28 @@ spec fn had_ended_by(calls: [Call], thread: Int, time: Int) -> Bool {
   }
 }
 
+// The same, for all of the process's threads.
+spec fn process_had_ended_by(calls: [Call], ids: [ProcessId], process: Int, time: Int) -> Bool {
+  every call in calls {
+    if is_in(ids, call.thread, process)
+        or (call.action is :fork(child) and is_in(ids, child, process)) {
+      call.end <= time
+    }
+  }
+}
+
+spec fn is_in(ids: [ProcessId], thread: ThreadId, process: Int) -> Bool {
+  thread < ids.size and ids[thread] == process
+}
+
 fn add_thread_order(recording: Trace, remainders: Map<CallId, Nanos>, edit graph: Graph) {
-  var progress = List<Node?>.filled(recording.threads.size, none)
+  var progress = Progress(recording)
 
   // The calls so far, by when they ended. Of those that ended together, it keeps the last listed.
   var launchers = SortedMap<Nanos, Node>.new()
   for position, call in recording.calls {
     id = u32(position)
-    if progress[call.thread] is some(previous) {
+    if progress.of_thread(call.thread) is some(previous) {
       graph.add_edge(previous, id, :thread)
     } else {
       // Nothing says who started this thread. If it kept its recorded start, a pipeline's later
@@ -158,15 +191,22 @@ fn add_thread_order(recording: Trace, remainders: Map<CallId, Nanos>, edit graph
       graph.add_edge(ended.next()?.value, id, :launch)
     }
 
-    if call.action is :wait(other) and remainders.has(id) {
-      graph.add_edge(progress[other], id, :awaited)
+    awaited = if call.action is :wait(other) {
+      progress.of_awaited(other, edit graph)
+    } else {
+      none
     }
 
+    if awaited is not none and remainders.has(id) { graph.add_edge(awaited, id, :awaited) }
+
     // A `wait` with no remainder finishes as soon as it's made, so what stands for a `wait`'s end
-    // is a join with the thread that it waited for.
-    done = if call.action is :wait(other) { graph.join(progress[other], id) } else { id }
-    progress[call.thread] = done
-    if call.action is :fork(child) { progress[child] = graph.join(progress[child], id) }
+    // is a join with what it waited for.
+    done = graph.join(awaited, id)
+    progress.advance(call.thread, done)
+    if call.action is :fork(child) {
+      progress.advance(child, graph.join(progress.of_thread(child), id))
+    }
+
     _ = launchers.put(call.end, done)
   }
 }

@@ -2,9 +2,9 @@ import random
 import ./device
 import ./disk { Work }
 import ./infer
-import ./samples { Shape, parsed }
+import ./samples { Shape, named_threads, parsed }
 import ./simulation
-import ./trace { Call, Process }
+import ./trace { Process }
 
 fn scheduled(text: Str) -> Schedule {
   recording = parsed(text)
@@ -87,6 +87,9 @@ test "a remainder begins once all that its wait waited for had ended" {
     ("0 8 2 stat /\n1 1 2 stat /", 2),  // The last call wasn't the last to end.
     ("0 8 3 stat /\n1 1 2 wait 3", 2),
     ("0 12 2 stat /", 0),
+    ("0 8 2/3 stat /\n1 1 2 stat /", 2),
+    ("0 4 3 fork 2/3", 6),
+    ("0 8 2/3 stat /\n1 1 2 exit\n1 2 2 stat /", 7),  // That was an earlier process.
   )
   expect scheduled("{above}\n1 9 1 wait 2").remainder_seconds().last() == remainder
 }
@@ -115,41 +118,45 @@ test "a wait keeps its remainder if it only overlaps a call's own duration" {
 
 // A plain model of the `thread` and `launch` waits in README.md, which looks back from each call.
 // This returns the calls that have to end before the thread can go on from the given position.
-fn holding_up(calls: [Call], thread: u32, position: Int) -> List<Int> {
+fn holding_up(recording: Trace, thread: u32, position: Int) -> List<Int> {
   var found = List<Int>()
-  for at in reverse 0..position {
-    if calls[at].action == :fork(thread) { found.push(at) }
-    if calls[at].thread == thread { return found + ending_with(calls, at) }
+  for at, call in reverse recording.calls[..position] {
+    if call.action == :fork(thread) { found.push(at) }
+    if call.thread == thread { return found + ending_with(recording, at) }
   }
 
   found
 }
 
-fn ending_with(calls: [Call], at: Int) -> List<Int> {
-  var found: List<Int> = [at]
-  if calls[at].action is :wait(other) { found.extend(holding_up(calls, other, at)) }
-  found
+fn ending_with(recording: Trace, at: Int) -> List<Int> { awaited_by(recording, at) + [at] }
+
+fn awaited_by(recording: Trace, at: Int) -> List<Int> {
+  :wait(awaited) = recording.calls[at].action else return []
+  named_threads(recording, awaited).flat_map(thread => holding_up(recording, thread, at))
 }
 
-fn followed_by(calls: [Call], at: Int) -> List<Int> {
-  found = holding_up(calls, calls[at].thread, at)
+fn followed_by(recording: Trace, at: Int) -> List<Int> {
+  calls = recording.calls
+  found = holding_up(recording, calls[at].thread, at)
   if not found.is_empty() { return found }
   ended = List
     .filled_by(at, above => (calls[above].end, above))
     .filter(((end, _)) => end <= calls[at].start)
   (_, launcher) = ended.max() else return []
-  ending_with(calls, launcher)
+  ending_with(recording, launcher)
 }
 
 // For each `wait`, when the last of all that it waited for had ended, if there was anything.
-fn awaited_ends(calls: [Call]) -> List<Int?> {
+fn awaited_ends(recording: Trace) -> List<Int?> {
   var found = List<Int?>()
-  for at, call in calls {
+  for at, call in recording.calls {
     var ends = List<Int>()
-    if call.action is :wait(other) {
-      for position, above in calls[..at] {
-        if above.thread == other or above.action == :fork(other) { ends.push(above.end) }
-        if above.thread == other and found[position] is some(end) { ends.push(end) }
+    if call.action is :wait(awaited) {
+      for other in named_threads(recording, awaited) {
+        for position, above in recording.calls[..at] {
+          if above.thread == other or above.action == :fork(other) { ends.push(above.end) }
+          if above.thread == other and found[position] is some(end) { ends.push(end) }
+        }
       }
     }
 
@@ -171,7 +178,7 @@ test "each call computes for as long as a plain model says" (seed: Int, length: 
 
   calls = recording.calls
   graph = infer.analyze(recording).graph
-  var follows = List.filled_by(calls.size, at => followed_by(calls, at))
+  var follows = List.filled_by(calls.size, at => followed_by(recording, at))
   var overlaps = calls.map(_ => List<Int>())
 
   // `each_pair` would only show the first of a pair's reasons.
@@ -182,7 +189,7 @@ test "each call computes for as long as a plain model says" (seed: Int, length: 
 
   first_start = calls.map(call => call.start).min() else 0
   ends = calls.map(call => call.end)
-  awaited = awaited_ends(calls)
+  awaited = awaited_ends(recording)
   times_agree = List
     .filled_by(calls.size, at => ends[at..].all(end => end >= calls[at].start))
     .all(agrees => agrees)
@@ -191,9 +198,9 @@ test "each call computes for as long as a plain model says" (seed: Int, length: 
   var finishes = List<Int>()  // On storage that takes no time.
   for at, call in calls {
     var compute = max(call.start - (latest(ends, follows[at]) else first_start), 0), remainder = 0
-    if call.action is :wait(other) {
+    if call.action is :wait(_) {
       remainder = max(call.end - max(call.start, awaited[at] else call.start), 0)
-      if remainder > 0 { overlaps[at] = holding_up(calls, other, at) }
+      if remainder > 0 { overlaps[at] = awaited_by(recording, at) }
     }
 
     began = latest(finishes, follows[at]) else first_start
@@ -237,9 +244,9 @@ test "no call overtakes its thread, its fork or a wait" (seed: Int, length: u8) 
   plan = with_threads(recording, infer.analyze(recording).graph)
   var rng = random.new(seed), is_made = recording.calls.map(_ => false)
   _ = simulation.run(plan, device.presets[seed.floor_mod(4)], call => {
-    expect followed_by(recording.calls, call).all(other => is_made[other])
-    if recording.calls[call].action is :wait(thread) and plan.remainder_of(call) > 0 {
-      expect holding_up(recording.calls, thread, call).all(other => is_made[other])
+    expect followed_by(recording, call).all(other => is_made[other])
+    if plan.remainder_of(call) > 0 {
+      expect awaited_by(recording, call).all(other => is_made[other])
     }
 
     is_made[call] = true
@@ -279,14 +286,20 @@ test "a wait for another process outlasts all its calls, and takes none for comp
   })
 
   for at, wait in drawn.calls {
-    process = samples.awaited_process(drawn, wait) else continue
-    awaited = calls_of_latest(drawn, process, at)
+    :wait(:process(first_thread)) = wait.action else continue
+    awaited = calls_of_latest(drawn, drawn.threads[first_thread].process, at)
     remainder = plan.remainder_of(u32(at))
     expect remainder == 0 or awaited.all(other => drawn.calls[other].end <= wait.end - remainder)
     for next in at + 1..drawn.calls.size {
-      if followed_by(recording.calls, next).has(at) {
+      if followed_by(recording, next).has(at) {
         expect awaited.all(other => made_at[other] < made_at[next])
       }
     }
   }
+}
+
+test "many waits for a process with many threads make a graph of linear size" {
+  calls = List.filled_by(300, thread => "2/{thread + 3} stat /; wait 2")
+  recording = samples.untimed(calls.join("; "))
+  expect with_threads(recording, Graph(600)).wait_counts.size < 3 * 600
 }

@@ -6,11 +6,12 @@ pub const max_bytes = 1 << 60
 pub type ByteCount = Int where 0 <= it <= max_bytes
 pub type Nanos = Int where it >= 0
 
-pub type CallId = u32    // A position in `Trace.calls`, which is the original order.
-pub type PathId = u32    // A position in `Trace.paths`.
-pub type ThreadId = u32  // A position in `Trace.threads`.
-pub type Name = u32      // One part of a path. Parts that are spelled alike have the same number.
-pub type Process = u32
+pub type CallId = u32      // A position in `Trace.calls`, which is the original order.
+pub type PathId = u32      // A position in `Trace.paths`.
+pub type ThreadId = u32    // A position in `Trace.threads`.
+pub type Name = u32        // One part of a path. Parts that are spelled alike have the same number.
+pub type Process = u32     // A process's number, which a later process may have too.
+pub type ProcessId = u32   // The id of the first of a process's threads to appear in the trace.
 pub type Descriptor = u32  // The number by which a process knows an open file.
 
 pub data Trace {
@@ -18,6 +19,7 @@ pub data Trace {
   calls: List<Call> = [],
   paths: List<FilePath> = [],
   threads: List<Thread> = [],
+  process_ids: List<ProcessId> = [],  // For each thread.
 }
 
 // Something that was there before the first call. It's a folder if it has no size.
@@ -75,8 +77,10 @@ pub type Action =
   | fsync(Descriptor)
   | named(NamedAction)
   | fork(child: ThreadId)
-  | wait(ThreadId)
+  | wait(Awaited)
   | exit
+
+pub type Awaited = thread(ThreadId) | process(ProcessId)
 
 // The calls that neither use a descriptor nor make one.
 pub type NamedAction =
