@@ -713,6 +713,91 @@ test "a wait names a process even if only an earlier one had a first thread" wit
   })
 }
 
+test "being last to close a shared descriptor doesn't hide computing" with scenarios {
+  input = """
+    file /in 4096
+    0 0 1 open /in r = 3
+    1 0 1 fork 2
+    2 97 1 read 3 4096
+    99 0 1 close 3
+    100 0 2 exit
+    """
+  stdout = """
+    Recorded: 5 calls by 2 threads, in 100.000000000 seconds.
+    Replayed: every result, and the final files, matched the original order.
+
+    device        seconds  speedup        compute        delay     transfer
+    d       100.002000000    1.00x  100.000000000  0.001000000  0.001000000
+
+    The chain of calls that limits d:
+    seconds\tline\twaited for\tcall
+    0.002000000\t2\tnothing\topen /in
+    1.000000000\t3\tthread\tfork
+    99.000000000\t6\tthread\texit
+    100.002000000\ttotal
+
+    """
+  expect_report("-d {deep_device} --full", input, stdout)
+}
+
+test "if another process's use outlasts the computing, the last close shows none" with scenarios {
+  input = """
+    file /in 40960000
+    0 0 1 open /in r = 3
+    1 0 1 fork 2
+    1 1 1 read 3 40960000
+    3 0 1 close 3
+    5 0 2 close 3
+    6 0 2 exit
+    """
+  stdout = """
+    Recorded: 6 calls by 2 threads, in 6.000000000 seconds.
+    Replayed: every result, and the final files, matched the original order.
+
+    device       seconds  speedup      compute        delay      transfer
+    d       13.003000000    1.00x  3.000000000  0.002000000  10.001000000
+
+    The chain of calls that limits d:
+    seconds\tline\twaited for\tcall
+    0.002000000\t2\tnothing\topen /in
+    1.000000000\t3\tthread\tfork
+    10.001000000\t4\tthread\tread /in
+    1.000000000\t5\tthread\tclose /in
+    0.000000000\t6\thandle\tclose /in
+    1.000000000\t7\tthread\texit
+    13.003000000\ttotal
+
+    """
+  expect_report("-d {deep_device} --full", input, stdout)
+}
+
+test "a last close still waits for its own process before it computes" with scenarios {
+  input = """
+    file /in 4096
+    0 0 1 open /in r = 3
+    1 0 1 fork 1/2
+    2 97 1/2 read 3 4096
+    100 0 1 close 3
+    """
+  stdout = """
+    Recorded: 4 calls by 2 threads, in 100.000000000 seconds.
+    Replayed: every result, and the final files, matched the original order.
+
+    device      seconds  speedup      compute        delay     transfer
+    d       3.004000000    1.00x  3.000000000  0.002000000  0.002000000
+
+    The chain of calls that limits d:
+    seconds\tline\twaited for\tcall
+    0.002000000\t2\tnothing\topen /in
+    1.000000000\t3\tthread\tfork
+    1.002000000\t4\tthread\tread /in
+    1.000000000\t5\thandle\tclose /in
+    3.004000000\ttotal
+
+    """
+  expect_report("-d {deep_device} --full", input, stdout)
+}
+
 test "a damaged trace is timed, or else refused with its line" (position: u16, new_byte: u8?)
     with scenarios {
   set_time_limit(120s)
