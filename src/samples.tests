@@ -146,7 +146,14 @@ pub fn renumbered(recording: Trace, step: Int = 0) -> Trace {
     }
   }
 
-  parsed(text)
+  // The file calls go back in, so that the processes share what they did when they were drawn.
+  var read_back = Trace { ..parsed(text), existing: recording.existing, paths: recording.paths }
+  for at, call in recording.calls {
+    if call.action is :fork(_) | :wait(_) | :exit { continue }
+    read_back.calls[at] = Call { ..call, thread: read_back.calls[at].thread }
+  }
+
+  read_back
 }
 
 type RandomWriter { machine: Machine, recording: Trace, rng: random.Rng, now: Int = 0 }

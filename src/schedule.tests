@@ -2,6 +2,7 @@ import random
 import ./device
 import ./disk { Work }
 import ./infer
+import ./original { Step }
 import ./samples { Shape, named_threads, parsed }
 import ./simulation
 import ./trace { Process }
@@ -166,6 +167,16 @@ fn awaited_ends(recording: Trace) -> List<Int?> {
   found
 }
 
+// Returns the open files of which the step is the last close.
+fn closed_by(step: Step) -> List<u32> {
+  if step.operation is :close(handles) { handles } else { [] }
+}
+
+fn share_a_process(recording: Trace, a: Int, b: Int) -> Bool {
+  recording.process_ids[recording.calls[a].thread]
+    == recording.process_ids[recording.calls[b].thread]
+}
+
 fn latest(times: [Int], positions: [Int]) -> Int? { positions.map(at => times[at]).max() }
 
 test "each call computes for as long as a plain model says" (seed: Int, length: u8, skews: Bool) {
@@ -177,14 +188,22 @@ test "each call computes for as long as a plain model says" (seed: Int, length: 
   }
 
   calls = recording.calls
-  graph = infer.analyze(recording).graph
+  infer.Analysis { original, graph } = infer.analyze(recording)
   var follows = List.filled_by(calls.size, at => followed_by(recording, at))
   var overlaps = calls.map(_ => List<Int>())
 
   // `each_pair` would only show the first of a pair's reasons.
   for edge in graph.edges {
-    edit waits = if edge.reason is :append { overlaps[edge.call] } else { follows[edge.call] }
-    waits.extend(graph.calls_in(edge.before))
+    for before in graph.calls_in(edge.before) {
+      is_shared = edge.reason is :handle
+        and not closed_by(original.steps[edge.call]).is_empty()
+        and not share_a_process(recording, before, edge.call)
+      if edge.reason is :append or is_shared {
+        overlaps[edge.call].push(before)
+      } else {
+        follows[edge.call].push(before)
+      }
+    }
   }
 
   first_start = calls.map(call => call.start).min() else 0
@@ -302,4 +321,43 @@ test "many waits for a process with many threads make a graph of linear size" {
   calls = List.filled_by(300, thread => "2/{thread + 3} stat /; wait 2")
   recording = samples.untimed(calls.join("; "))
   expect with_threads(recording, Graph(600)).wait_counts.size < 3 * 600
+}
+
+test "however late other processes' calls end, a last close computes for as long" (seed: Int) {
+  set_time_limit(120s)
+  var drawn = each(Shape.all).draw(seed, 80)
+
+  // With no remainders, nothing is cut.
+  for edit call in drawn.calls { call.end = call.start }
+  analysis = infer.analyze(drawn)
+  plan = with_threads(drawn, analysis.graph)
+  for at, step in analysis.original.steps {
+    // A thread with no fork is launched by the latest end, whoever's it is.
+    own_waits = holding_up(drawn, drawn.calls[at].thread, at)
+    if closed_by(step).is_empty() or own_waits.is_empty() { continue }
+
+    var slowed = copy drawn
+    for other in 0..at {
+      if share_a_process(drawn, other, at) or own_waits.has(other) { continue }
+      if drawn.calls[other].action is not :wait(_) {
+        slowed.calls[other].end = drawn.calls[at].start
+      }
+    }
+
+    expect with_threads(slowed, analysis.graph).compute[at] == plan.compute[at]
+  }
+}
+
+test "a file is only closed after every use" (seed: Int, length: u8) {
+  set_time_limit(120s)
+  recording = each(Shape.all).draw(seed, length)
+  analysis = infer.analyze(recording)
+  steps = analysis.original.steps
+  plan = with_threads(recording, analysis.graph)
+  var rng = random.new(seed), closed = Set<u32>()
+  _ = simulation.run(plan, device.presets[seed.floor_mod(4)], call => {
+    expect not closed.has(call) and not closed.has(steps[call].handle else call)
+    closed.extend(closed_by(steps[call]))
+    Work { requests: rng.below(3) }
+  })
 }
