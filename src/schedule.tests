@@ -62,6 +62,17 @@ test "waiting for a child isn't computing" {
   expect schedule.followers_of(5) == [Follower { node: 4, reason: :thread }]
 }
 
+test "a wait for a process goes by each thread's latest call, whatever waited for it before" {
+  schedule = scheduled("""
+    0 9 2 stat /
+    0 0 3 {each("stat /", "wait 2")}
+    1 0 2 stat /
+    1 0 1 wait 2
+    10 0 1 exit
+    """)
+  expect schedule.compute_seconds().last() == 9
+}
+
 test "a thread with no fork follows the last call that had ended" {
   schedule = scheduled("""
     0 1 1 stat /
@@ -317,10 +328,10 @@ test "a wait for another process outlasts all its calls, and takes none for comp
   }
 }
 
-test "many waits for a process with many threads make a graph of linear size" {
+test "many waits for a process with many threads make about n log n entries" {
   calls = List.filled_by(300, thread => "2/{thread + 3} stat /; wait 2")
   recording = samples.untimed(calls.join("; "))
-  expect with_threads(recording, Graph(600)).wait_counts.size < 3 * 600
+  expect with_threads(recording, Graph(600)).wait_counts.size < 600 + 300 * 10
 }
 
 test "however late other processes' calls end, a last close computes for as long" (seed: Int) {
