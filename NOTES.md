@@ -12,9 +12,6 @@
 - Should there be a warning for a `wait` that returned after a call of its thread that's listed
   below it? For now that call's time is compute time, so a job that nvme cuts to 4.5 seconds shows
   100.
-- Should the last close of a shared descriptor, and a name's change after a listing, be left out of
-  a pause as `append` waits are? For now they aren't, so 100 seconds of computing before an `exit`
-  shrink to 1 if another process closed the same open file a second earlier.
 - Do real traces read one file many times over, after it was written in many small pieces? For now
   the cost grows with reads times pieces, as README.md says. Avoiding that means grouping a read's
   writers, and a new proof of rule 3.
@@ -32,6 +29,8 @@
    its `wait` calls took time.
 9. Unless threads are ignored, nothing that follows a `wait` for another process overtakes any of
    that process's calls above the `wait`.
+10. Another process's use of a shared descriptor never, by itself, shortens the computing before a
+    last close, and the file is still closed only after every use.
 
 ## Other rules
 - The trace format is our own, with one call on each line and Linux's meaning for each call.
@@ -40,6 +39,7 @@
   `deps` never does.
 - The pause before a call counts as waiting until the last call that it follows has ended, and as
   computing after that. `append` waits are left out, so that a shared log doesn't hide compute time.
+  So are all of a last close's `handle` waits on other processes' calls, even one on an `open`.
 - After an `exit`, a call or a `fork` with that process's number begins a new process, but a second
   `exit` doesn't. A `wait` names the latest thread or process to have had its number. With no `exit`
   between them, two uses of a number are the same thread.

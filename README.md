@@ -119,18 +119,22 @@ limits:
 Only the first six are dependencies.
 
 A trace doesn't say whether a thread was waiting or computing during a pause. The pause counts as
-waiting until all that the next call waits for has ended, leaving out `append` waits, and as
-computing after that. This has a limit: if an unrelated process, such as a monitor, looks at a file
-just before its writer's next write, the writer's pause counts as waiting. That doesn't happen if
-the file was opened to append, or if the write changes nothing that the monitor saw. Any other
-dependency can hide a pause in the same way, as when a monitor lists a folder just before a file is
-made in it, or an `exit` is the last to close a shared descriptor. And a sleep counts as computing,
-so leave out a monitor that polls until the end, or no device will beat the recorded time by much.
+waiting until all that the next call waits for has ended, and as computing after that. Two kinds of
+wait are left out: `append` waits, and the `handle` waits on other processes' calls of a `close`,
+`dup` or `exit` that's the last close.
+
+This has a limit: if an unrelated process, such as a monitor, looks at a file just before its
+writer's next write, the writer's pause counts as waiting. That doesn't happen if the file was
+opened to append, or if the write changes nothing that the monitor saw. Any other dependency can
+hide a pause in the same way, as when a monitor lists a folder just before a file is made in it. And
+a sleep counts as computing, so leave out a monitor that polls until the end, or no device will beat
+the recorded time by much.
 
 In a replay, a call goes on computing while its `append` waits are pending, and is made when both
 are over. So workers that share a log compute side by side, and their appends keep their order. If
 an `append` wait ends later than the computing, the chain shows the call as waiting for `append`,
-with no compute time. Otherwise it shows the compute time, after the wait that let it begin.
+with no compute time. Otherwise it shows the compute time, after the wait that let it begin. A last
+close does the same with its waits on other processes, for which the chain shows `handle`.
 
 A `wait`'s remainder begins once the `wait` has been made and all that it waited for has finished,
 and the `wait` finishes when it's over. In a chain, a `wait` with a remainder is one row. If what it
@@ -175,9 +179,9 @@ or repeated reads and writes shows more gain from a fast device than a real mach
   appends. Only `read`, `write` and `seek` move a position, by Linux's rules. Which calls fail, how
   much a read gets, where a file ends, and which file the other calls use are only tested.
 - Before any cut, the compute time ahead of a call is the part of its pause after all that it waits
-  for had ended in the trace, leaving out `append` waits and the threads that a `wait` names. Finding
-  those waits, telling apart threads that have the same number, and keeping to the waits in a
-  replay are only tested.
+  for had ended in the trace, leaving out `append` waits, a last close's waits on other processes,
+  and the threads that a `wait` names. Finding those waits, telling apart threads and processes that
+  have the same number, and keeping to the waits in a replay are only tested.
 - Before any cut, only a `wait` has a remainder, which is no longer than the `wait` was. It leaves
   out all the time until the calls and `fork`s above it, of the thread or the whole process that it
   names, had ended. That it's no shorter than it should be is only tested. So is working out what a
@@ -201,6 +205,8 @@ so a replay doesn't check them: they rest on the proof above, and on the test wi
   waits for every earlier change to its file.
 - No call overtakes its thread's earlier calls, its `fork` or what a `wait` waited for, which for
   another process is the calls of all its threads.
+- Another process's use of a shared descriptor doesn't shorten the computing before a last close,
+  and the file is only closed after every use.
 - A thread with no `fork` follows the call that had ended most recently, and it makes no difference
   whether a process has a new number or that of one that has exited.
 - However reads overlap each other, keeping track of n of them takes about n log n entries.

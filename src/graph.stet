@@ -5,9 +5,10 @@ import ./trace { CallId }
 // With joins, m calls that each wait for the same n calls take m + n entries, and not m * n.
 pub type Node = u32
 
-// The last three aren't dependencies. A schedule adds them, to keep each thread's calls in order,
-// and a `wait`'s remainder after what it waited for.
-pub type Reason = path | handle | bytes | size | append | sync | thread | launch | awaited
+// Only a schedule has the last four. `shared` is a last close's `handle` wait that takes in other
+// processes' calls. The others aren't dependencies. They keep each thread's calls in order, and a
+// `wait`'s remainder after what it waited for.
+pub type Reason = path | handle | bytes | size | append | sync | shared | thread | launch | awaited
 
 pub data Edge { before: Node, call: CallId, reason: Reason }
 
@@ -39,6 +40,21 @@ pub fn Graph.add_edge(edit self, before: Node?, call: CallId, reason: Reason) {
   node = before else return
   edge = Edge { before: node, call, reason }
   if @edges.last() != edge { @edges.push(edge) }
+}
+
+pub fn Graph.set_reason(edit self, edge: Size, reason: Reason) { @edges[edge].reason = reason }
+
+// Returns the members of a group, beginning with the last to join it.
+pub fn Graph.members_of(self, group: Node) -> List<Node> {
+  var members = List<Node>(), rest = group
+  while rest >= @call_count {
+    (others, member) = @joins[rest - @call_count]
+    members.push(member)
+    rest = others
+  }
+
+  members.push(rest)
+  members
 }
 
 // Visits each pair of calls that has an edge once, with joins spelled out as their calls. It relies

@@ -47,7 +47,7 @@ fn run(file: cli.FileOrDash, options: RunOptions) {
   plan = if options.ignore_threads {
     schedule.ignoring_threads(graph)
   } else {
-    schedule.with_threads(recording, graph)
+    schedule.with_threads(recording, original.steps, graph)
   }
 
   runs = parallel.map(devices, target => Run {

@@ -798,6 +798,15 @@ test "a last close still waits for its own process before it computes" with scen
   expect_report("-d {deep_device} --full", input, stdout)
 }
 
+test "if a last close follows its own use of a shared descriptor, the chain says handle"
+    with scenarios {
+  input = "0 0 1 open /f rc = 3\n0 0 1 fork 2\n0 0 1 close 3\n1 0 2 fstat 3\n3 0 2 exit"
+  with_tool(() => {
+    stdout = run_command("run - -d {deep_device} --full", input: input).stdout
+    expect stdout.ends_with("2.000000000\t5\thandle\texit\n3.002000000\ttotal\n")
+  })
+}
+
 test "a damaged trace is timed, or else refused with its line" (position: u16, new_byte: u8?)
     with scenarios {
   set_time_limit(120s)

@@ -2,16 +2,13 @@ import random
 import ./disk { Work }
 import ./graph { Graph }
 import ./infer
-import ./samples { Shape, named_threads, random_pipeline, renumbered, untimed }
+import ./samples { Shape, named_threads, planned, random_pipeline, renumbered, untimed }
 
 test "any trace replays with the same results on every device" (seed: Int, length: u8) {
   set_time_limit(120s)
   recording = each(Shape.all).draw(seed, length)
   analysis = infer.analyze(recording)
-  for plan in [
-    schedule.ignoring_threads(analysis.graph),
-    schedule.with_threads(recording, analysis.graph),
-  ] {
+  for plan in [schedule.ignoring_threads(analysis.graph), planned(recording)] {
     for preset in device.presets {
       expect run(recording, analysis.original, plan, preset).total > 0
     }
@@ -25,7 +22,7 @@ fn recorded_time(recording: Trace) -> Int {
 }
 
 fn time_with_instant_storage(recording: Trace) -> Int {
-  plan = schedule.with_threads(recording, infer.analyze(recording).graph)
+  plan = planned(recording)
   simulation.run(plan, device.presets[0], _ => Work {}).total
 }
 
@@ -94,7 +91,7 @@ test "it makes no difference whether a process gets a new number or a used one" 
   chains = [0, 100].map(step => {
     recording = renumbered(drawn, step)
     analysis = infer.analyze(recording)
-    run(recording, analysis.original, schedule.with_threads(recording, analysis.graph), target)
+    run(recording, analysis.original, planned(recording), target)
   })
 
   expect chains[0].links == chains[1].links

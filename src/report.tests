@@ -16,7 +16,7 @@ test "a printed chain adds up to its printed total" (seed: Int, length: u8, max_
   set_time_limit(120s)
   recording = each(Shape.all).draw(seed, length)
   analysis = infer.analyze(recording)
-  plan = schedule.with_threads(recording, analysis.graph)
+  plan = schedule.with_threads(recording, analysis.original.steps, analysis.graph)
   chain = replay.run(recording, analysis.original, plan, device.presets[seed.floor_mod(4)])
   calls = Calls { recording, steps: analysis.original.steps }
   expect_adds_up(calls.chain_summary(chain, max_groups), chain.total)

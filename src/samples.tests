@@ -1,8 +1,10 @@
 // Ways for tests to make traces.
 import random
+import ./infer
 import ./original { Machine }
 import ./parse { Parser }
 import ./report
+import ./schedule { Schedule }
 import ./trace { Action, Awaited, Call, Mode, Thread, ThreadId, Trace, Whence }
 
 pub fn parsed(text: [u8]) -> Trace {
@@ -23,6 +25,11 @@ pub fn untimed(lines: Str) -> Trace {
       })
       .join("\n")
   )
+}
+
+pub fn planned(recording: Trace) -> Schedule {
+  infer.Analysis { original, graph } = infer.analyze(recording)
+  schedule.with_threads(recording, original.steps, graph)
 }
 
 pub type Shape = one_fork | pipeline

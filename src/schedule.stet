@@ -2,6 +2,7 @@
 // before making it. One schedule serves every device.
 import sorted { SortedMap }
 import ./graph { Graph, Node, Reason }
+import ./original { Step }
 import ./progress { Progress }
 import ./trace { Call, CallId, Nanos, ProcessId, ThreadId, Trace }
 
@@ -51,9 +52,9 @@ pub fn Schedule.new(
 }
 
 // Threads that append to one log land in some order, but they weren't waiting for each other. Nor
-// is a thread waiting for another before it makes its `wait`. The trace's pauses and the replay
-// both go by this, or a pause would be counted twice.
-fn overlaps_computing(reason: Reason?) -> Bool { reason == :append or reason == :awaited }
+// were processes that close a shared file, and nor is a thread waiting for another before it makes
+// its `wait`. The trace's pauses and the replay both go by this, or a pause would be counted twice.
+fn overlaps_computing(reason: Reason?) -> Bool { reason is some(:append | :shared | :awaited) }
 
 pub fn Schedule.computes_through(self, follower: Follower) -> Bool {
   @has_threads and overlaps_computing(follower.reason)
@@ -84,8 +85,9 @@ pub fn ignoring_threads(graph: Graph) -> Schedule {
 }
 
 // Each thread also makes one call at a time, and computes between them as it did in the trace.
-pub fn with_threads(recording: Trace, take graph: Graph) -> Schedule {
+pub fn with_threads(recording: Trace, steps: [Step], take graph: Graph) -> Schedule {
   remainders = wait_remainders(recording)
+  mark_shared_closes(recording, steps, edit graph)
   add_thread_order(recording, remainders, edit graph)
   var schedule = Schedule(graph, compute_times(recording.calls, graph), remainders)
   if not schedule.remainders.is_empty() and times_agree_with_lines(recording.calls) {
@@ -93,6 +95,24 @@ pub fn with_threads(recording: Trace, take graph: Graph) -> Schedule {
   }
 
   schedule
+}
+
+// A last close still waits for every use, but only its own process's come before its computing.
+fn mark_shared_closes(recording: Trace, steps: [Step], edit graph: Graph) {
+  for at in 0..graph.edges.size {
+    edge = graph.edges[at]
+    if edge.reason is not :handle or steps[edge.call].operation is not :close([_, ..]) { continue }
+
+    users = graph.members_of(edge.before)
+    own = users.filter(user => recording.process_of(user) == recording.process_of(edge.call))
+    if own.size == users.size { continue }
+
+    // Even one call goes in a join, as it was. In a tie with `thread`, that decides a chain's word.
+    var group = own.first()
+    for user in own { group = graph.join(group, user) }
+    graph.add_edge(group, edge.call, :handle)
+    graph.set_reason(at, :shared)
+  }
 }
 
 // A `wait`'s remainder is the part of its duration after all that it waited for had ended. The
@@ -218,7 +238,9 @@ fn compute_times(calls: [Call], graph: Graph) -> List<Nanos> {
 
   // No time counts as computing if it also passes in a wait, or came before the trace began.
   claim every edge in graph.edges {
-    if edge.reason is not :append | :awaited and edge.call < calls.size and result[edge.call] > 0 {
+    if edge.reason is not :append | :shared | :awaited
+        and edge.call < calls.size
+        and result[edge.call] > 0 {
       calls[edge.call].start - result[edge.call] >= recorded_end(calls, graph, edge.before)
     }
   }
@@ -232,7 +254,7 @@ fn compute_times(calls: [Call], graph: Graph) -> List<Nanos> {
     began = calls[at].start - compute
     (every call in calls { began <= call.start }) or any edge in graph.edges {
       edge.call == at
-        and edge.reason is not :append | :awaited
+        and edge.reason is not :append | :shared | :awaited
         and began <= recorded_end(calls, graph, edge.before)
     }
   }
@@ -249,7 +271,7 @@ fn compute_times(calls: [Call], graph: Graph) -> List<Nanos> {
   var ready = List.filled(calls.size, first.start)
   for at, edge in graph.edges {
     invariant every done in graph.edges[..at] {
-      if done.reason is not :append | :awaited {
+      if done.reason is not :append | :shared | :awaited {
         done.call < calls.size and ready[done.call] >= recorded_end(calls, graph, done.before)
       }
     }
@@ -258,7 +280,7 @@ fn compute_times(calls: [Call], graph: Graph) -> List<Nanos> {
       time == first.start
         or (time > first.start and any done in graph.edges {
           done.call == call
-            and done.reason is not :append | :awaited
+            and done.reason is not :append | :shared | :awaited
             and time == recorded_end(calls, graph, done.before)
         })
     }

@@ -3,14 +3,11 @@ import ./device
 import ./disk { Work }
 import ./infer
 import ./original { Step }
-import ./samples { Shape, named_threads, parsed }
+import ./samples { Shape, named_threads, parsed, planned }
 import ./simulation
 import ./trace { Process }
 
-fn scheduled(text: Str) -> Schedule {
-  recording = parsed(text)
-  with_threads(recording, infer.analyze(recording).graph)
-}
+fn scheduled(text: Str) -> Schedule { planned(parsed(text)) }
 
 fn Schedule.compute_seconds(self) -> List<Int> { @compute.map(nanos => nanos / 1_000_000_000) }
 
@@ -45,6 +42,20 @@ test "a monitor's look turns a writer's pause into waiting, if the write has to 
     10 0 1 write 3 1
     """)
   expect schedule.compute_seconds() == [0, 9, compute]
+}
+
+test "only a last close computes through other processes' calls, and not through its own's" {
+  (last, compute) = each(("close 3", 6), ("dup 4 = 3", 6), ("exit", 6), ("close 4", 2))
+  schedule = scheduled("""
+    file /in 1
+    0 0 1 open /in r = 3
+    0 8 1 open /in r = 4
+    0 0 1/5 fork 2
+    1 3 2/6 fstat 3
+    9 0 1 close 3
+    10 0 2 {last}
+    """)
+  expect schedule.compute_seconds().last() == compute
 }
 
 test "waiting for a child isn't computing" {
@@ -224,7 +235,7 @@ test "each call computes for as long as a plain model says" (seed: Int, length: 
     .filled_by(calls.size, at => ends[at..].all(end => end >= calls[at].start))
     .all(agrees => agrees)
 
-  plan = with_threads(recording, graph)
+  plan = with_threads(recording, original.steps, graph)
   var finishes = List<Int>()  // On storage that takes no time.
   for at, call in calls {
     var compute = max(call.start - (latest(ends, follows[at]) else first_start), 0), remainder = 0
@@ -251,7 +262,7 @@ test "a thread with no fork doesn't compute from before an earlier call's end" (
   var recording = samples.random_pipeline(seed, 100), rng = random.new(seed)
   for edit call in recording.calls { call.end += rng.below(40) }
 
-  plan = with_threads(recording, infer.analyze(recording).graph)
+  plan = planned(recording)
   for at, call in recording.calls {
     above = recording.calls[..at]
     if above.any(other => other.thread == call.thread or other.action == :fork(call.thread)) {
@@ -271,7 +282,7 @@ fn Graph.calls_in(self, node: Node) -> List<Int> {
 test "no call overtakes its thread, its fork or a wait" (seed: Int, length: u8) {
   set_time_limit(120s)
   recording = each(Shape.all).draw(seed, length)
-  plan = with_threads(recording, infer.analyze(recording).graph)
+  plan = planned(recording)
   var rng = random.new(seed), is_made = recording.calls.map(_ => false)
   _ = simulation.run(plan, device.presets[seed.floor_mod(4)], call => {
     expect followed_by(recording, call).all(other => is_made[other])
@@ -307,7 +318,7 @@ test "a wait for another process outlasts all its calls, and takes none for comp
   for edit call in drawn.calls { call.end += rng.below(40) }
 
   recording = samples.renumbered(drawn)
-  plan = with_threads(recording, infer.analyze(recording).graph)
+  plan = planned(recording)
   var made_at = drawn.calls.map(_ => 0), made_count = 0
   _ = simulation.run(plan, device.presets[seed.floor_mod(4)], call => {
     made_at[call] = made_count
@@ -331,7 +342,7 @@ test "a wait for another process outlasts all its calls, and takes none for comp
 test "many waits for a process with many threads make about n log n entries" {
   calls = List.filled_by(300, thread => "2/{thread + 3} stat /; wait 2")
   recording = samples.untimed(calls.join("; "))
-  expect with_threads(recording, Graph(600)).wait_counts.size < 600 + 300 * 10
+  expect planned(recording).wait_counts.size < 600 + 300 * 10
 }
 
 test "however late other processes' calls end, a last close computes for as long" (seed: Int) {
@@ -340,9 +351,8 @@ test "however late other processes' calls end, a last close computes for as long
 
   // With no remainders, nothing is cut.
   for edit call in drawn.calls { call.end = call.start }
-  analysis = infer.analyze(drawn)
-  plan = with_threads(drawn, analysis.graph)
-  for at, step in analysis.original.steps {
+  plan = planned(drawn)
+  for at, step in infer.analyze(drawn).original.steps {
     // A thread with no fork is launched by the latest end, whoever's it is.
     own_waits = holding_up(drawn, drawn.calls[at].thread, at)
     if closed_by(step).is_empty() or own_waits.is_empty() { continue }
@@ -355,16 +365,15 @@ test "however late other processes' calls end, a last close computes for as long
       }
     }
 
-    expect with_threads(slowed, analysis.graph).compute[at] == plan.compute[at]
+    expect planned(slowed).compute[at] == plan.compute[at]
   }
 }
 
 test "a file is only closed after every use" (seed: Int, length: u8) {
   set_time_limit(120s)
   recording = each(Shape.all).draw(seed, length)
-  analysis = infer.analyze(recording)
-  steps = analysis.original.steps
-  plan = with_threads(recording, analysis.graph)
+  steps = infer.analyze(recording).original.steps
+  plan = planned(recording)
   var rng = random.new(seed), closed = Set<u32>()
   _ = simulation.run(plan, device.presets[seed.floor_mod(4)], call => {
     expect not closed.has(call) and not closed.has(steps[call].handle else call)

@@ -1,11 +1,12 @@
-import ./graph { Graph }
+import ./graph { Graph, Reason }
 import ./range_map { Range }
 
 type Small = Int where 0 <= it <= 9
 type Depth = Int where 1 <= it <= 4
 
 // `follows` and `overlaps` have distances back to earlier jobs. A job computes while it waits for
-// the latter, as a `wait` does if it has a remainder, and otherwise as an append does.
+// the latter, as a `wait` does if it has a remainder, and otherwise as a last close or an append
+// does.
 data Job {
   follows: List<Small> = [],
   overlaps: List<Small> = [],
@@ -14,6 +15,13 @@ data Job {
   start: Small = 0,
   bytes: Small = 0,
   syncs: Bool = false,
+  closes: Bool = false,
+}
+
+// The reason for the job's overlapping waits, and the one that a chain gives for them.
+fn Job.overlap_reasons(self) -> (Reason, Reason) {
+  if @remainder is not none { return (:awaited, :thread) }
+  if @closes { (:shared, :handle) } else { (:append, :append) }
 }
 
 // A byte takes a nanosecond.
@@ -33,7 +41,7 @@ fn run_jobs(jobs: [Job], device: Device) -> (Chain, List<Int>) {
     for other in earlier_jobs(at, job.follows) { group = graph.join(group, u32(other)) }
     graph.add_edge(group, u32(at), :bytes)
     for other in earlier_jobs(at, job.overlaps) {
-      graph.add_edge(u32(other), u32(at), if job.remainder is none { :append } else { :awaited })
+      graph.add_edge(u32(other), u32(at), job.overlap_reasons().0)
     }
 
     if job.remainder is some(time) { remainders[u32(at)] = time }
@@ -175,7 +183,7 @@ test "agrees with a ticking clock" (jobs: List<Job>, depth: Depth, delay: Small,
     overlaps = earlier_jobs(link.call, job.overlaps)
     remainder = job.remainder else 0
     if model.last_finish(overlaps) > model.last_finish(follows) + job.compute {
-      expect link.wait == :edge(if job.remainder is none { :append } else { :thread })
+      expect link.wait == :edge(job.overlap_reasons().1)
       expect link.compute == remainder
       expect overlaps.has(chain.links[at - 1].call)
     } else {

@@ -22,6 +22,8 @@ pub data Trace {
   process_ids: List<ProcessId> = [],  // For each thread.
 }
 
+pub fn Trace.process_of(self, call: CallId) -> ProcessId { @process_ids[@calls[call].thread] }
+
 // Something that was there before the first call. It's a folder if it has no size.
 pub data Existing { line: Int, path: PathId, size: ByteCount? }
 
