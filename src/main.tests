@@ -807,6 +807,31 @@ test "if a last close follows its own use of a shared descriptor, the chain says
   })
 }
 
+test "a trace that's out of order is refused" with scenarios {
+  command = each("run - -d {deep_device} --full", "run - --ignore-threads", "deps -")
+  input = """
+    file /log 0
+    0 0 1 open /log wa = 3
+    1 0 1 write 3 4096
+    100 0 1 write 3 4096
+    0 0 2 open /log wa = 3
+    1 0 2 write 3 4096
+    100 0 2 write 3 4096
+    """
+  stderr = "retrace: line 5: this call ended more than 0.1 seconds before the one on line 4 began\n"
+  with_tool(() => {
+    expect run_command(command, input: input) == CommandResult { exit_code: 1, stderr }
+  })
+}
+
+test "clock skew is timed, and no time counts twice for it" with scenarios {
+  input = "0 0 1 fork 2\n10 0 1 stat /\n9.9 0 3 exit\n0 20 1 wait 2"
+  with_tool(() => {
+    stdout = run_command("run - -d {deep_device} --full", input: input).stdout
+    expect stdout.ends_with("10.000000000\t4\tthread\twait\n20.002000000\ttotal\n")
+  })
+}
+
 test "a damaged trace is timed, or else refused with its line" (position: u16, new_byte: u8?)
     with scenarios {
   set_time_limit(120s)
