@@ -1,3 +1,5 @@
+import random
+import ./report
 import ./samples { parsed, untimed }
 import ./trace { Awaited, BadLine, Thread }
 
@@ -61,4 +63,25 @@ test "a malformed line is refused with its number" {
     "file /late 1",
   )
   expect parsed("0 0 1 stat /\n{line}") fails BadLine { line: 2, .. }
+}
+
+test "a trace is refused just if it's more than 0.1 seconds out of order" (seed: Int) {
+  // The times go up unevenly, and often tie or lie within a nanosecond of the limit.
+  var rng = random.new(seed), starts = List<Int>(), ends = List<Int>(), text = ""
+  for at in 0..12 {
+    starts.push(50_000_000 * (at / 3 + rng.below(4)) + rng.below(2))
+    duration = 50_000_000 * rng.below(2) + rng.below(2)
+    ends.push(starts[at] + duration)
+    text.add("{report.seconds(starts[at])} {report.seconds(duration)} {rng.below(3)} stat /\n")
+    if starts.all(start => start - ends[at] <= 100_000_000) {
+      expect parsed(text).calls.size == at + 1
+      continue
+    }
+
+    latest = starts.find_where(start => starts.all(other => other <= start)) else panic("one is")
+    problem = "this call ended more than 0.1 seconds before the one on line {latest + 1} began"
+    refusal = BadLine { line: at + 1, problem }
+    expect parsed("{text}0 0 1 stat /") fails BadLine(bad) and bad == refusal
+    return
+  }
 }

@@ -231,23 +231,24 @@ test "each call computes for as long as a plain model says" (seed: Int, length: 
   first_start = calls.map(call => call.start).min() else 0
   ends = calls.map(call => call.end)
   awaited = awaited_ends(recording)
-  times_agree = List
-    .filled_by(calls.size, at => ends[at..].all(end => end >= calls[at].start))
-    .all(agrees => agrees)
+  remainders = List.filled_by(calls.size, at => {
+    if calls[at].action is not :wait(_) { return 0 }
+    max(calls[at].end - max(calls[at].start, awaited[at] else 0), 0)
+  })
+
+  is_cut = remainders.any(remainder => remainder > 0)
 
   plan = with_threads(recording, original.steps, graph)
   var finishes = List<Int>()  // On storage that takes no time.
   for at, call in calls {
-    var compute = max(call.start - (latest(ends, follows[at]) else first_start), 0), remainder = 0
-    if call.action is :wait(_) {
-      remainder = max(call.end - max(call.start, awaited[at] else call.start), 0)
-      if remainder > 0 { overlaps[at] = awaited_by(recording, at) }
-    }
+    var compute = max(call.start - (latest(ends, follows[at]) else first_start), 0)
+    var remainder = remainders[at]
+    if remainder > 0 { overlaps[at] = awaited_by(recording, at) }
 
     began = latest(finishes, follows[at]) else first_start
-    while times_agree and compute > 0 and began + compute > call.start { compute -= 1 }
+    while is_cut and compute > 0 and began + compute > call.start { compute -= 1 }
     resumed = max(began + compute, latest(finishes, overlaps[at]) else first_start)
-    while times_agree and remainder > 0 and resumed + remainder > call.end { remainder -= 1 }
+    while is_cut and remainder > 0 and resumed + remainder > call.end { remainder -= 1 }
     finishes.push(resumed + remainder)
     expect plan.compute[at] == compute and plan.remainder_of(u32(at)) == remainder
   }
