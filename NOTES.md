@@ -5,10 +5,10 @@
   after it? In `10 0 1 stat /` and then `0 20 1 wait 2`, the remainder is 20 seconds and the pause
   10, but the recording only lasts 20. For now rule 8 wins, and the second count of that time is
   cut, as README.md says.
-- Should a trace whose times contradict the order of its lines be refused under rule 7, or get a
-  warning? For now it's timed without one. Two processes that share a log for 100 seconds, listed
-  one after the other, replay in 199. And one pair of lines that's a microsecond out of order turns
-  off the cut above for the whole trace. Refusing would also stop traces with a little clock skew.
+- Should a trace with skew but no remainder be cut too? The ticket says that only a trace with a
+  remainder is, so for now it isn't. But then skew counts twice each time that a call follows one
+  that began after it had ended, and that adds up: two processes whose clocks are 0.05 seconds
+  apart, and that hand work to and fro 1,000 times in 100 seconds, replay in 150.
 - Should there be a warning for a `wait` that returned after a call of its thread that's listed
   below it? For now that call's time is compute time, so a job that nvme cuts to 4.5 seconds shows
   100.
@@ -26,7 +26,7 @@
 7. A trace that's malformed, or that contradicts itself, is refused with its line, and is never timed.
 8. A pause is never counted twice: if storage took no time at all, a trace whose times agree with the
    order of its lines would replay in no more than its recorded time, and in exactly that if only
-   its `wait` calls took time.
+   its `wait` calls took time. With skew, a trace that has a remainder still takes no more.
 9. Unless threads are ignored, nothing that follows a `wait` for another process overtakes any of
    that process's calls above the `wait`.
 10. Another process's use of a shared descriptor never, by itself, shortens the computing before a
@@ -46,6 +46,7 @@
 - Of calls that ended at the same instant, a thread's `launch` is the last that's listed.
 - If a thread's `launch` is a `wait`, the thread also follows what that `wait` waited for.
 - A trace's times agree with the order of its lines if no call ended before one above it began.
+- A trace that's out of order is refused for that, even if a line above has a wrong result.
 - For its remainder, a `wait` waited for all of each named thread's calls above it, every `fork` of
   that thread above it, and whatever that thread's own `wait`s waited for.
 - The report counts a thread that's only named by a `wait`. For `wait PID`, that's `PID/PID`.

@@ -68,6 +68,10 @@ absolute, with `%20` for a space and `%25` for `%`. The result is a number or an
 `ENOENT`. Leave it out to say only that the call succeeded, except for `open` and `dup`. A `fork` or
 a `wait` returns 0.
 
+If a call ended more than 0.1 seconds before a call above it began, the trace is out of order, and
+both commands refuse it. They give the first such call's line, and that of the call above it that
+began latest. Up to 0.1 seconds is clock skew, and is timed.
+
 | Call | |
 |-|-|
 | `open PATH MODE` | `r`, `w` or `rw`, with `c` to create, `cx` to create only, `t` to truncate, `a` to append |
@@ -143,8 +147,9 @@ only the remainder. Otherwise it holds the compute time before the `wait` as wel
 
 A trace can show a `wait` overlapping calls that have to come before it or after it, such as those
 of its own thread. So that no time counts twice, a remainder or a compute time is cut short where it
-would end later than it did in the trace, even on storage that takes no time. Nothing is cut if the
-trace's times contradict the order of its lines.
+would end later than it did in the trace, even on storage that takes no time. Only a trace with a
+remainder is cut. In any other, skew counts twice wherever a call has to follow one that began after
+it had ended, which adds up if two processes with different clocks often wait for each other.
 
 ## Devices
 
@@ -213,8 +218,8 @@ so a replay doesn't check them: they rest on the proof above, and on the test wi
 - Remainders, and what's cut from them and from compute times, agree with a plain model.
 - A pause is never counted twice: with storage that takes no time, a trace whose times agree with
   the order of its lines replays in no more than its recorded time. It takes exactly that long if
-  only its `wait` calls took time.
+  only its `wait` calls took time. With skew, it takes no longer if it has a remainder.
 - A call that takes a path, and an `ftruncate` that succeeds, each cost one request for one block.
 - A device keeps to its depth, its transfers take turns, and its times agree with a clock that ticks
   each nanosecond.
-- A trace that's malformed, or has a wrong result, is refused with its line.
+- A trace that's malformed, is out of order or has a wrong result is refused with its line.

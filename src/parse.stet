@@ -1,9 +1,10 @@
 // Turns the text of a trace into a Trace, a line at a time.
 import ./fields { Fields }
 import ./threads { Threads }
-import ./trace { Action, Call, Existing, FilePath, Name, PathId, Thread, Trace }
+import ./trace { Action, BadLine, Call, Existing, FilePath, Name, Nanos, PathId, Thread, Trace }
 
 const printable = ascii_set_where(c => c is '!'..='~' and c != '%')
+const max_skew = 100_000_000  // In nanoseconds.
 
 pub type Parser {
   trace: Trace = Trace {},
@@ -11,6 +12,8 @@ pub type Parser {
   names: Map<List<u8>, Name> = Map(),
   paths: Map<List<u8>, PathId> = Map(),
   threads: Threads = Threads(),
+  latest_start: Nanos = 0,
+  latest_start_line: Int = 0,  // The first line to have had it.
 }
 
 pub fn Parser.new() -> Parser { Parser {} }
@@ -54,6 +57,22 @@ fn Parser.add_call(edit self, edit fields: Fields) {
   action = @action(edit fields, caller)
   thread = if action is :exit { @threads.exiting(caller) } else { @threads.running(caller) }
   @trace.calls.push(Call { line: @line, start, end, thread, action, recorded: fields.answer() })
+  @check_order(start, end)
+}
+
+// Lines are in the order in which their calls took effect, so only skew between clocks can make a
+// call end before one above it began.
+fn Parser.check_order(edit self, start: Nanos, end: Nanos) {
+  if @latest_start - end > max_skew {
+    problem =
+      "this call ended more than 0.1 seconds before the one on line {@latest_start_line} began"
+    fail BadLine { line: @line, problem }
+  }
+
+  if start > @latest_start {
+    @latest_start = start
+    @latest_start_line = @line
+  }
 }
 
 fn Parser.action(edit self, edit fields: Fields, caller: Thread) -> Action {

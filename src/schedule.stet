@@ -90,10 +90,7 @@ pub fn with_threads(recording: Trace, steps: [Step], take graph: Graph) -> Sched
   mark_shared_closes(recording, steps, edit graph)
   add_thread_order(recording, remainders, edit graph)
   var schedule = Schedule(graph, compute_times(recording.calls, graph), remainders)
-  if not schedule.remainders.is_empty() and times_agree_with_lines(recording.calls) {
-    schedule.cut_time_counted_twice(recording.calls)
-  }
-
+  if not schedule.remainders.is_empty() { schedule.cut_time_counted_twice(recording.calls) }
   schedule
 }
 
@@ -300,17 +297,6 @@ spec fn recorded_end(calls: [Call], graph: Graph, node: Int) -> Int {
   (others, member) = graph.joins.get(node - calls.size) else return 0
   if others >= node or member >= node { return 0 }
   max(recorded_end(calls, graph, others), recorded_end(calls, graph, member))
-}
-
-// Whether no call had ended before one that's listed above it began.
-fn times_agree_with_lines(calls: [Call]) -> Bool {
-  var latest_start = 0
-  for call in calls {
-    if call.end < latest_start { return false }
-    latest_start = max(latest_start, call.start)
-  }
-
-  true
 }
 
 // A `wait` can be recorded as overlapping calls that a replay puts before it or after it, such as

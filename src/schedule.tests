@@ -129,8 +129,8 @@ test "a pause during a remainder isn't counted again" {
   expect schedule.compute_seconds() == [0, 1, 0, 0, 5]
 }
 
-test "a remainder during a pause isn't counted again, unless the times contradict the lines" {
-  (duration, remainder) = each((20, 10), (10, 0), (5, 5))
+test "a remainder during a pause isn't counted again, even with skew" {
+  (duration, remainder) = each(("20", 10), ("10", 0), ("9.9", 0))
   schedule = scheduled("10 0 1 stat /\n0 {duration} 1 wait 2")
   expect schedule.compute_seconds() == [10, 0] and schedule.remainder_seconds() == [0, remainder]
 }
