@@ -832,6 +832,42 @@ test "clock skew is timed, and no time counts twice for it" with scenarios {
   })
 }
 
+const advice = "A wait belongs where it returned, below the calls that it waited for"
+
+test "a wait that's listed too early gets a warning, and the same report" with scenarios {
+  input = """
+    file /in 4096
+    0 0 1 fork 2
+    0 100 1 wait 2
+    0 0 2 open /in r = 3
+    0 99 2 read 3 4096
+    100 0 2 exit
+    """
+  stdout = """
+    Recorded: 5 calls by 2 threads, in 100.000000000 seconds.
+    Replayed: every result, and the final files, matched the original order.
+
+    device        seconds  speedup        compute        delay     transfer
+    d       100.000000000    1.00x  100.000000000  0.000000000  0.000000000
+
+    The chain of calls that limits d:
+    seconds\tline\twaited for\tcall
+    0.000000000\t2\tnothing\tfork
+    100.000000000\t3\tthread\twait
+    100.000000000\ttotal
+
+    """
+  stderr = "retrace: warning: 1 wait is listed too early, the first on line 3. {advice}\n"
+  with_tool(() => {
+    expect run_command("run - -d {deep_device} --full", input: input)
+      == CommandResult { stdout, stderr }
+    for command in ["run - --ignore-threads", "deps -"] {
+      ended = run_command(command, input: input)
+      expect ended.exit_code == 0 and ended.stderr == ""
+    }
+  })
+}
+
 test "a damaged trace is timed, or else refused with its line" (position: u16, new_byte: u8?)
     with scenarios {
   set_time_limit(120s)
