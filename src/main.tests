@@ -1,4 +1,5 @@
 // These tests run the real main on a simulated machine.
+import random
 import server/scenarios { CommandResult, run_command }
 import ./samples { named_threads, parsed }
 
@@ -865,6 +866,37 @@ test "a wait that's listed too early gets a warning, and the same report" with s
       ended = run_command(command, input: input)
       expect ended.exit_code == 0 and ended.stderr == ""
     }
+  })
+}
+
+test "every wait that's listed too early is counted, and no other" (seed: Int, sorts: Bool)
+    with scenarios {
+  set_time_limit(120s)
+  var drawn = samples.random_pipeline(seed, 60), rng = random.new(seed)
+  for edit call in drawn.calls {
+    if call.action is :wait(_) and rng.chance(0.3) { call.start = rng.below(call.start + 1) }
+    if rng.chance(0.3) { call.end += rng.below(20) }
+  }
+
+  if sorts { drawn.calls.sort_by(call => call.start) }
+  input = samples.written_out(drawn)
+  recording = parsed(input)
+  early = recording.calls.filter(wait => {
+    :wait(awaited) = wait.action else return false
+    threads = named_threads(recording, awaited)
+    recording.calls[wait.line..].any(below => threads.has(below.thread) and below.end < wait.end)
+  })
+
+  stderr: Text = if early.first() is some(first) {
+    count = if early.size == 1 { "1 wait is" } else { "{early.size} waits are" }
+    "retrace: warning: {count} listed too early, the first on line {first.line}. {advice}\n"
+  } else {
+    ""
+  }
+
+  with_tool(() => {
+    ended = run_command("run - -d ssd", input: input)
+    expect ended.exit_code == 0 and ended.stderr == stderr
   })
 }
 

@@ -114,10 +114,10 @@ pub fn named_threads(recording: Trace, awaited: Awaited) -> List<ThreadId> {
     .filter(id => awaited == :thread(id) or awaited == :process(recording.process_ids[id]))
 }
 
-// Writes out a drawn trace, with a `stat` for each of its file calls, and reads it back. After each
-// `exit`, the process's numbers go up by `step`. A `wait` names the latest process or thread to
-// have had the drawn number.
-pub fn renumbered(recording: Trace, step: Int = 0) -> Trace {
+// Writes out a drawn trace, with a `stat` for each of its file calls. After each `exit`, the
+// process's numbers go up by `step`. A `wait` names the latest process or thread to have had the
+// drawn number.
+pub fn written_out(recording: Trace, step: Int = 0) -> Text {
   var shifts = Map<u32, Int>(), names = List<Text>.filled(recording.threads.size, "99"), text = ""
   var latest_processes = Map<u32, Int>()
   for call in recording.calls {
@@ -153,7 +153,12 @@ pub fn renumbered(recording: Trace, step: Int = 0) -> Trace {
     }
   }
 
-  // The file calls go back in, so that the processes share what they did when they were drawn.
+  text
+}
+
+// Has the parser read the drawn trace's threads, and then puts its file calls back in.
+pub fn renumbered(recording: Trace, step: Int = 0) -> Trace {
+  text = written_out(recording, step)
   var read_back = Trace { ..parsed(text), existing: recording.existing, paths: recording.paths }
   for at, call in recording.calls {
     if call.action is :fork(_) | :wait(_) | :exit { continue }
