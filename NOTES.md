@@ -9,9 +9,6 @@
   remainder is, so for now it isn't. But then skew counts twice each time that a call follows one
   that began after it had ended, and that adds up: two processes whose clocks are 0.05 seconds
   apart, and that hand work to and fro 1,000 times in 100 seconds, replay in 150.
-- Should there be a warning for a `wait` that returned after a call of its thread that's listed
-  below it? For now that call's time is compute time, so a job that nvme cuts to 4.5 seconds shows
-  100.
 - Do real traces read one file many times over, after it was written in many small pieces? For now
   the cost grows with reads times pieces, as README.md says. Avoiding that means grouping a read's
   writers, and a new proof of rule 3.
@@ -49,6 +46,7 @@
 - A trace that's out of order is refused for that, even if a line above has a wrong result.
 - For its remainder, a `wait` waited for all of each named thread's calls above it, every `fork` of
   that thread above it, and whatever that thread's own `wait`s waited for.
+- The warning of early `wait`s comes just before the report, so a run that's refused has none.
 - The report counts a thread that's only named by a `wait`. For `wait PID`, that's `PID/PID`.
 - There's no page cache, so every read and write reaches the device.
 - A call that takes a path, even one that fails or an `open` that truncates, costs one request for a

@@ -101,7 +101,10 @@ compute time, which is how a worker's computing after its last call gets replaye
 limits:
 - A `wait` that's listed too early counts as compute time. It belongs where it returned, below the
   calls that it waited for, however early it started. It doesn't wait for the calls below it, so the
-  time that they took is in its remainder, and faster storage won't shorten that.
+  time that they took is in its remainder, and faster storage won't shorten that. If a thread or
+  process that it names has a call below it that ended strictly before it did, `run` prints a
+  warning on standard error, with the first such line and how many there are. Sorting a trace by
+  start does this. The report and the exit status are the same, and `--ignore-threads` doesn't warn.
 - A thread's computing after its last call counts only while a `wait` for it is under way. What it
   computed before the `wait` began, or with no `wait` at all, isn't replayed. For a process, an
   `exit` serves as a last call.
@@ -215,6 +218,7 @@ so a replay doesn't check them: they rest on the proof above, and on the test wi
 - A thread with no `fork` follows the call that had ended most recently, and it makes no difference
   whether a process has a new number or that of one that has exited.
 - However reads overlap each other, keeping track of n of them takes about n log n entries.
+- The warning counts every `wait` that's listed too early, and no other.
 - Remainders, and what's cut from them and from compute times, agree with a plain model.
 - A pause is never counted twice: with storage that takes no time, a trace whose times agree with
   the order of its lines replays in no more than its recorded time. It takes exactly that long if

@@ -5,6 +5,7 @@ import parallel
 import system
 import ./device { BadDevice, Device }
 import ./disk { DiskFull }
+import ./early_waits
 import ./graph { Edge }
 import ./infer
 import ./parse { Parser }
@@ -55,6 +56,8 @@ fn run(file: cli.FileOrDash, options: RunOptions) {
     chain: replay.run(recording, original, plan, target),
   })
 
+  if not options.ignore_threads { warn_of_early_waits(recording) }
+
   calls = Calls { recording, steps: original.steps }
   io.with_stdout(write => {
     write("{report.overview(recording)}\n{report.totals(runs)}")
@@ -67,6 +70,15 @@ fn run(file: cli.FileOrDash, options: RunOptions) {
       }
     }
   })
+}
+
+fn warn_of_early_waits(recording: Trace) {
+  lines = early_waits.lines(recording)
+  first = lines.first() else return
+  count = lines.size.with_noun("wait is", "waits are")
+  advice = "A wait belongs where it returned, below the calls that it waited for"
+  warning = "{count} listed too early, the first on line {first}. {advice}"
+  Log.line("retrace: warning: {system.unquoted_line(warning)}")
 }
 
 fn list_dependencies(file: cli.FileOrDash) {

@@ -1,0 +1,29 @@
+// Finds the `wait`s that are listed above calls that they must have waited for.
+import ./trace { Nanos, Trace }
+
+// Returns the lines, in order, of the `wait`s that name a thread or a process with a call that's
+// listed below them and ended strictly before they did.
+pub fn lines(recording: Trace) -> List<Int> {
+  var found = List<Int>()
+
+  // For each thread and process, the earliest end of its calls below.
+  var thread_ends = List<Nanos>.filled(recording.threads.size, Int.max_value())
+  var process_ends = copy thread_ends
+  for call in reverse recording.calls {
+    if call.action is :wait(awaited) {
+      earliest_end = match awaited {
+        :thread(id) => thread_ends[id]
+        :process(id) => process_ends[id]
+      }
+
+      if earliest_end < call.end { found.push(call.line) }
+    }
+
+    process = recording.process_ids[call.thread]
+    thread_ends[call.thread] = min(thread_ends[call.thread], call.end)
+    process_ends[process] = min(process_ends[process], call.end)
+  }
+
+  found.reverse()
+  found
+}
