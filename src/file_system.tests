@@ -44,6 +44,13 @@ test "calls on names answer as Linux does, and one that fails changes nothing" {
     ("rename /a/f /a", "ENOTEMPTY"),
     ("rename /g /e", "EISDIR"),
     ("rename /e /g", "ENOTDIR"),
+    ("rename / /x/y", "ENOENT"),
+    ("rename / /g/y", "ENOTDIR"),
+    ("rename / /a/y", "EBUSY"),
+    ("rename / /", "EBUSY"),
+    ("rename /x/y /", "ENOENT"),
+    ("rename /g/y /", "ENOTDIR"),
+    ("rename /x /", "EBUSY"),
     ("open /g wcx", "EEXIST"),
     ("open /x r", "ENOENT"),
     ("open /e w", "EISDIR"),

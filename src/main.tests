@@ -900,6 +900,31 @@ test "every wait that's listed too early is counted, and no other" (seed: Int, s
   })
 }
 
+test "a rename of the root into a missing folder is timed" with scenarios {
+  input = """
+    0 0 1 fork 2
+    10 0 1 rename / /x/y = ENOENT
+    9.9 0 3 exit
+    0 20 1 wait 2
+    """
+  stdout = """
+    Recorded: 4 calls by 3 threads, in 20.000000000 seconds.
+    Replayed: every result, and the final files, matched the original order.
+
+    device       seconds  speedup       compute        delay     transfer
+    d       20.002000000    1.00x  20.000000000  0.001000000  0.001000000
+
+    The chain of calls that limits d:
+    seconds\tline\twaited for\tcall
+    0.000000000\t1\tnothing\tfork
+    10.002000000\t2\tthread\trename /
+    10.000000000\t4\tthread\twait
+    20.002000000\ttotal
+
+    """
+  expect_report("-d {deep_device} --full", input, stdout)
+}
+
 test "a damaged trace is timed, or else refused with its line" (position: u16, new_byte: u8?)
     with scenarios {
   set_time_limit(120s)
