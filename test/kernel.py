@@ -51,7 +51,9 @@ class RealFiles:
         if verb == "pwrite":
             return os.pwrite(real, written_bytes(line, rest[0]), rest[1])
         if verb == "rename":
-            return os.rename(real, self.root + rest[0])
+            # Our root isn't the kernel's, but rename treats a path that ends in a dot as it does /.
+            paths = ["/." if path == "/" else path for path in (target, rest[0])]
+            return os.rename(*(self.root + path for path in paths))
         if verb == "list":
             return sorted(os.listdir(real))
         if verb in ("stat", "fstat"):
@@ -78,7 +80,8 @@ def random_call(rng, descriptors):
         return rng.choice(4 * transfers + others)
 
     path = random_path(rng)
-    common = [("open", path, rng.choice(MODES)), ("rename", path, random_path(rng))]
+    renamed = ["/" if rng.random() < 0.1 else end for end in (path, random_path(rng))]
+    common = [("open", path, rng.choice(MODES)), ("rename", *renamed)]
     others = [(verb, path) for verb in ["stat", "list", "mkdir", "mkdir", "rmdir", "unlink"]]
     return rng.choice(2 * common + others)
 
