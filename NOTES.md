@@ -32,6 +32,7 @@
 ## Other rules
 - The trace format is our own, with one call on each line and Linux's meaning for each call.
 - In a call, a path that ends in a slash can only name a folder, as on Linux.
+- In a `rename`, a missing folder or a file on the way to either path comes before the root's EBUSY.
 - A thread's order is a wait, but no dependency. So a chain can show one read after another, and
   `deps` never does.
 - The pause before a call counts as waiting until the last call that it follows has ended, and as

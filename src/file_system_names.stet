@@ -71,6 +71,7 @@ fn FileSystem.remove(edit self, path: FilePath, as_folder: Bool) {
 
 // The failures are tested in the same order as on Linux.
 fn FileSystem.rename(edit self, from: FilePath, to: FilePath) {
+  if from.names.is_empty() { _ = @slot_of(to.names) }  // Both paths are followed before EBUSY.
   source = @slot_of(from.names)
   target = @slot_of(to.names)
   file = @look_up(source) else fail Errno.missing
