@@ -1,17 +1,10 @@
 # Notes
 
 ## Open questions
-- What should give way if a `wait` is recorded as overlapping calls that have to come before it or
-  after it? In `10 0 1 stat /` and then `0 20 1 wait 2`, the remainder is 20 seconds and the pause
-  10, but the recording only lasts 20. For now rule 8 wins, and the second count of that time is
-  cut, as README.md says.
 - Should a trace with skew but no remainder be cut too? The ticket says that only a trace with a
   remainder is, so for now it isn't. But then skew counts twice each time that a call follows one
   that began after it had ended, and that adds up: two processes whose clocks are 0.05 seconds
   apart, and that hand work to and fro 1,000 times in 100 seconds, replay in 150.
-- Do real traces read one file many times over, after it was written in many small pieces? For now
-  the cost grows with reads times pieces, as README.md says. Avoiding that means grouping a read's
-  writers, and a new proof of rule 3.
 
 ## Rules that must always hold
 1. Every replayed call returns what it returned in the original order.

@@ -84,7 +84,7 @@ began latest. Up to 0.1 seconds is clock skew, and is timed.
 | `list PATH` | Returns how many names the folder has |
 | `mkdir PATH`, `rmdir PATH`, `unlink PATH`, `rename FROM TO` | |
 | `fork THREAD` | Starts a thread, or a process that inherits the descriptors |
-| `wait THREAD` | Waits for that thread's calls on the lines above, or for those of another process's threads |
+| `wait THREAD` | Waits for the calls on the lines above, of that thread or of another whole process |
 | `exit` | Ends the process, with all its threads, and closes its descriptors. Its numbers can then be reused |
 
 There are no links, permissions or mapped files. Leave out calls on pipes, sockets and terminals.
@@ -103,8 +103,9 @@ limits:
   calls that it waited for, however early it started. It doesn't wait for the calls below it, so the
   time that they took is in its remainder, and faster storage won't shorten that. If a thread or
   process that it names has a call below it that ended strictly before it did, `run` prints a
-  warning on standard error, with the first such line and how many there are. Sorting a trace by
-  start does this. The report and the exit status are the same, and `--ignore-threads` doesn't warn.
+  warning on standard error, with the first such line and how many there are. That's what a trace
+  gets if it's sorted by start. The report and the exit status stay the same, and `deps` and
+  `--ignore-threads` don't warn.
 - A thread's computing after its last call counts only while a `wait` for it is under way. What it
   computed before the `wait` began, or with no `wait` at all, isn't replayed. For a process, an
   `exit` serves as a last call.
@@ -213,8 +214,9 @@ so a replay doesn't check them: they rest on the proof above, and on the test wi
   waits for every earlier change to its file.
 - No call overtakes its thread's earlier calls, its `fork` or what a `wait` waited for, which for
   another process is the calls of all its threads.
-- Another process's use of a shared descriptor doesn't shorten the computing before a last close,
-  and the file is only closed after every use.
+- Another process's use of a shared descriptor doesn't, by itself, shorten the computing before a
+  last close, and the file is only closed after every use. Like any call, that use can still be what
+  the closing thread named in a `wait`, or its `launch`.
 - A thread with no `fork` follows the call that had ended most recently, and it makes no difference
   whether a process has a new number or that of one that has exited.
 - However reads overlap each other, keeping track of n of them takes about n log n entries.
