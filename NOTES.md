@@ -1,10 +1,10 @@
 # Notes
 
 ## Open questions
-- Should a trace with skew but no remainder be cut too? The ticket says that only a trace with a
-  remainder is, so for now it isn't. But then skew counts twice each time that a call follows one
-  that began after it had ended, and that adds up: two processes whose clocks are 0.05 seconds
-  apart, and that hand work to and fro 1,000 times in 100 seconds, replay in 150.
+- Should `import` make a `wait` of a `waitid` with `WNOWAIT`? It reaps nothing, so for now it
+  doesn't. But Go programs wait for a child that way, and that time then counts as computing.
+- Should `import` follow `truncate`, `fallocate`, links and named pipes? A trace has no such calls,
+  so for now they're left out, and a log is refused if a later call makes no sense without one.
 
 ## Rules that must always hold
 1. Every replayed call returns what it returned in the original order.
@@ -14,13 +14,16 @@
 5. Calls don't depend on each other just because they share a folder, a file or a handle's number.
 6. A device never serves more calls at once than its queue depth, or moves bytes faster than its rate.
 7. A trace that's malformed, or that contradicts itself, is refused with its line, and is never timed.
-8. A pause is never counted twice: if storage took no time at all, a trace whose times agree with the
-   order of its lines would replay in no more than its recorded time, and in exactly that if only
-   its `wait` calls took time. With skew, a trace that has a remainder still takes no more.
+8. A pause is never counted twice, even with skew: if storage took no time at all, any trace would
+   replay in no more than its recorded time. It would take exactly that if its times agree with the
+   order of its lines, and only its `wait` calls took time.
 9. Unless threads are ignored, nothing that follows a `wait` for another process overtakes any of
    that process's calls above the `wait`.
 10. Another process's use of a shared descriptor never, by itself, shortens the computing before a
     last close, and the file is still closed only after every use.
+11. `run` accepts whatever `import` prints, with no warning.
+12. Each successful read or write under a FOLDER is in the imported trace exactly once, or is counted
+    by the warning.
 
 ## Other rules
 - The trace format is our own, with one call on each line and Linux's meaning for each call.
@@ -53,3 +56,23 @@
 - Failed calls have dependencies too: a name that was missing stays missing until it has been seen.
 - A chain names an open file by the path that it was opened with.
 - A file holds at most 2^60 bytes, and the disk 2^62. A replay lasts less than 2^63 nanoseconds.
+- A refusal or a warning gives a split call's line as the one where it's listed, and says where it
+  began if that's another.
+- A call with no duration in the log, such as one that never returned, is left out.
+- For a blocked call, a thread ends at its `exit` or `exit_group` call as well as at its `+++` line,
+  since the kernel wakes a joining thread in between. `epoll_wait` is a poll. Any call that shows a
+  pipe among its arguments is a call on it, such as a `close`.
+- An imported `wait` that `run` would warn of ends when the call below it did.
+- A `close` that fails, other than with EBADF, is a `close`, since Linux still frees the descriptor.
+- An open with `O_TMPFILE` creates the path that's shown, and then unlinks it in no time.
+- A rename of a folder above a FOLDER crosses the edge. One with `RENAME_EXCHANGE` is refused too. A
+  failed rename across the edge is left out.
+- The first working folder that a log shows, before any `chdir`, is where it began. While a working
+  folder is unknown, a relative `stat` or failed call is left out, and a change is refused.
+- A read or a write is counted by the warning if another thread closed its descriptor meanwhile.
+- A log whose only calls under a FOLDER are counted by the warning isn't refused.
+- Among `stat`s, `list`s and failed calls that contradict each other, the earlier is kept.
+- A read of bytes that its file can't have had is a contradiction, unless calls on that file overlap
+  a change to it. A short read, or the size in a `stat`, says nothing about a starting size.
+- Something that existed is a file, unless the log shows that it's a folder. Starting files are
+  sorted by the bytes of their paths as printed.
