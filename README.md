@@ -151,9 +151,8 @@ only the remainder. Otherwise it holds the compute time before the `wait` as wel
 
 A trace can show a `wait` overlapping calls that have to come before it or after it, such as those
 of its own thread. So that no time counts twice, a remainder or a compute time is cut short where it
-would end later than it did in the trace, even on storage that takes no time. Only a trace with a
-remainder is cut. In any other, skew counts twice wherever a call has to follow one that began after
-it had ended, which adds up if two processes with different clocks often wait for each other.
+would end later than it did in the trace, even on storage that takes no time. Every trace is cut in
+this way, so skew doesn't count twice either.
 
 ## Devices
 
@@ -224,7 +223,7 @@ so a replay doesn't check them: they rest on the proof above, and on the test wi
 - Remainders, and what's cut from them and from compute times, agree with a plain model.
 - A pause is never counted twice: with storage that takes no time, a trace whose times agree with
   the order of its lines replays in no more than its recorded time. It takes exactly that long if
-  only its `wait` calls took time. With skew, it takes no longer if it has a remainder.
+  only its `wait` calls took time. With skew, it still takes no longer.
 - A call that takes a path, and an `ftruncate` that succeeds, each cost one request for one block.
 - A device keeps to its depth, its transfers take turns, and its times agree with a clock that ticks
   each nanosecond.

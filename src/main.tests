@@ -833,6 +833,34 @@ test "clock skew is timed, and no time counts twice for it" with scenarios {
   })
 }
 
+test "skew is cut in a trace with no remainder too" with scenarios {
+  input = """
+    0 0 1 mkdir /a
+    0 0 1 fork 2
+    1.05 0 2 mkdir /b
+    1 0 1 mkdir /b/c
+    2 0 1 exit
+    """
+  stdout = """
+    Recorded: 5 calls by 2 threads, in 2.000000000 seconds.
+    Replayed: every result, and the final files, matched the original order.
+
+    device      seconds  speedup      compute        delay     transfer
+    d       2.006000000    1.00x  2.000000000  0.003000000  0.003000000
+
+    The chain of calls that limits d:
+    seconds\tline\twaited for\tcall
+    0.002000000\t1\tnothing\tmkdir /a
+    0.000000000\t2\tthread\tfork
+    1.052000000\t3\tthread\tmkdir /b
+    0.002000000\t4\tpath\tmkdir /b/c
+    0.950000000\t5\tthread\texit
+    2.006000000\ttotal
+
+    """
+  expect_report("-d {deep_device} --full", input, stdout)
+}
+
 const advice = "A wait belongs where it returned, below the calls that it waited for"
 
 test "a wait that's listed too early gets a warning, and the same report" with scenarios {

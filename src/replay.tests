@@ -39,20 +39,19 @@ test "a pause is never counted twice" (seed: Int, length: u8) {
   expect time_with_instant_storage(recording) <= recorded_time(recording)
 }
 
-test "with a remainder, skew never makes a pause count twice" (seed: Int, length: u8) {
+test "skew never makes a pause count twice" (seed: Int, length: u8, has_remainders: Bool) {
   set_time_limit(120s)
   var recording = each(Shape.all).draw(seed, length), rng = random.new(seed)
   for edit call in recording.calls {
     skew = rng.below(50)
     call.start += skew
     call.end += skew
-    if call.action is :wait(_) { call.start = rng.below(call.start + 1) }
+    if call.action is :wait(_) {
+      call.start = if has_remainders { rng.below(call.start + 1) } else { call.end }
+    }
   }
 
-  plan = planned(recording)
-  if List.filled_by(recording.calls.size, at => plan.remainder_of(u32(at))).any(time => time > 0) {
-    expect time_with_instant_storage(recording) <= recorded_time(recording)
-  }
+  expect time_with_instant_storage(recording) <= recorded_time(recording)
 }
 
 test "a trace that was all pauses replays in exactly its recorded time" (seed: Int, length: u8) {

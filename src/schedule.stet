@@ -90,7 +90,7 @@ pub fn with_threads(recording: Trace, steps: [Step], take graph: Graph) -> Sched
   mark_shared_closes(recording, steps, edit graph)
   add_thread_order(recording, remainders, edit graph)
   var schedule = Schedule(graph, compute_times(recording.calls, graph), remainders)
-  if not schedule.remainders.is_empty() { schedule.cut_time_counted_twice(recording.calls) }
+  schedule.cut_time_counted_twice(recording.calls)
   schedule
 }
 
@@ -300,9 +300,9 @@ spec fn recorded_end(calls: [Call], graph: Graph, node: Int) -> Int {
 }
 
 // A `wait` can be recorded as overlapping calls that a replay puts before it or after it, such as
-// those of its own thread. Its remainder and their pauses are then the same time. So this follows a
-// replay on storage that takes no time, and cuts any computing that would end later than it did in
-// the trace.
+// those of its own thread. Its remainder and their pauses are then the same time. With skew, two
+// pauses can be too. So this follows a replay on storage that takes no time, and cuts any computing
+// that would end later than it did in the trace.
 fn Schedule.cut_time_counted_twice(edit self, calls: [Call]) {
   first = calls.min_by(call => call.start) else return
 

@@ -236,8 +236,6 @@ test "each call computes for as long as a plain model says" (seed: Int, length: 
     max(calls[at].end - max(calls[at].start, awaited[at] else 0), 0)
   })
 
-  is_cut = remainders.any(remainder => remainder > 0)
-
   plan = with_threads(recording, original.steps, graph)
   var finishes = List<Int>()  // On storage that takes no time.
   for at, call in calls {
@@ -246,9 +244,9 @@ test "each call computes for as long as a plain model says" (seed: Int, length: 
     if remainder > 0 { overlaps[at] = awaited_by(recording, at) }
 
     began = latest(finishes, follows[at]) else first_start
-    while is_cut and compute > 0 and began + compute > call.start { compute -= 1 }
+    while compute > 0 and began + compute > call.start { compute -= 1 }
     resumed = max(began + compute, latest(finishes, overlaps[at]) else first_start)
-    while is_cut and remainder > 0 and resumed + remainder > call.end { remainder -= 1 }
+    while remainder > 0 and resumed + remainder > call.end { remainder -= 1 }
     finishes.push(resumed + remainder)
     expect plan.compute[at] == compute and plan.remainder_of(u32(at)) == remainder
   }
@@ -350,7 +348,7 @@ test "however late other processes' calls end, a last close computes for as long
   set_time_limit(120s)
   var drawn = each(Shape.all).draw(seed, 80)
 
-  // With no remainders, nothing is cut.
+  // With no remainders and no skew, nothing is cut.
   for edit call in drawn.calls { call.end = call.start }
   plan = planned(drawn)
   for at, step in infer.analyze(drawn).original.steps {
