@@ -36,7 +36,7 @@ pub fn Fields.seconds(edit self) -> Nanos {
   parse_seconds(@word()) else fail @expected("a time in seconds, with at most 9 decimal places")
 }
 
-fn parse_seconds(word: [u8]) -> Nanos? {
+pub fn parse_seconds(word: [u8]) -> Nanos? {
   (whole, fraction) = word.cut('.')
   nanos = try (try whole.parse_digits(10)).checked_mul(1_000_000_000)
   digits = fraction else return Nanos.of(nanos)
@@ -73,7 +73,7 @@ fn parse_thread(word: [u8]) -> Thread? {
   Thread { process: try parse_u32(process), number: try parse_u32(number else process) }
 }
 
-fn parse_u32(word: [u8]) -> u32? { u32.of(try word.parse_digits(10)) }
+pub fn parse_u32(word: [u8]) -> u32? { u32.of(try word.parse_digits(10)) }
 
 pub fn Fields.mode(edit self) -> Mode {
   parse_mode(@word()) else fail @expected("a mode: r, w or rw, and any of a, c, cx and t")
