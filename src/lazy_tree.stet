@@ -61,6 +61,14 @@ pub fn LazyTree.rename(edit self, from: [Name], to: [Name]) {
   @rebind(target, file)
 }
 
+pub fn LazyTree.may_have_existed(self, file: FileId) -> Bool { @nodes[file].existed != false }
+
+pub fn LazyTree.require_existed(edit self, file: FileId) {
+  require @may_have_existed(file)
+
+  @nodes[file].existed = true
+}
+
 pub fn LazyTree.require_kind(edit self, file: FileId, kind: Kind) {
   if not @allows(file, kind) { fail if kind is :file { Errno.is_folder } else { Errno.not_folder } }
   holder = @kind_holder(file)

@@ -1,11 +1,14 @@
 // Works out what must have existed before a trace's first call.
 import ./descriptors { Descriptors }
+import ./file_size { FileSize }
 import ./lazy_tree { Kind, LazyTree }
 import ./operation { FileId, Handle, Operation }
-import ./trace { BadLine, Call, CallId, Errno, FilePath, Name, Trace }
+import ./syscall { Lines }
+import ./trace { Action, BadLine, CallId, Errno, FilePath, Mode, Name, Trace }
 
 // What a log says about a call, and a trace doesn't.
 pub data Detail {
+  lines: Lines,
   kind: Kind? = none,  // Of what the call found.
 }
 
@@ -23,18 +26,41 @@ pub fn infer(recording: Trace, details: [Detail]) -> Start {
       problem = "this call succeeded, but after the lines above it would fail with {errno.code}"
       fail BadLine { line: call.line, problem }
     }
+
+    if descriptors.handle_of(recording.threads[call.thread].process, call.action) is some(handle) {
+      files.note_use(handle, call.action, detail.lines)
+    }
+  }
+
+  if files.sizes.filter_map((_, size) => size.impossible_read()).min() is some(line) {
+    fail BadLine { line, problem: "this read got more than its file held after the lines above it" }
   }
 
   Start { lines: files.starting_lines() }
 }
 
-type Files { paths: [FilePath], tree: LazyTree = LazyTree(), opened: Map<Handle, FileId> = Map() }
+type Files {
+  paths: [FilePath],
+  tree: LazyTree = LazyTree(),
+  opened: Map<Handle, FileId> = Map(),
+  sizes: Map<FileId, FileSize> = Map(),  // For each file that has been opened.
+}
 
 // Returns what Descriptors needs to move a position.
 fn Files.perform(edit self, id: CallId, operation: Operation, detail: Detail) -> Int {
   paths = @paths
   match operation {
-    :open(path, mode) => @opened[id] = @tree.open(paths[path].names, mode, detail.kind)
+    :open(path, mode) => @open(id, paths[path].names, mode, detail)
+    :read(handle, range) => {
+      file = @opened[handle]
+      @tree.require_kind(file, :file)
+      @sizes[file].read(range, detail.lines.last)
+      if @sizes[file].starting > 0 { @tree.require_existed(file) }
+      return range.size()
+    }
+    :write(handle, range) => return @sizes[@opened[handle]].write(range)
+    :append(handle, count) => return @sizes[@opened[handle]].append(count)
+    :resize(handle, size) => @sizes[@opened[handle]].resize(size)
     :named(:mkdir(path)) => _ = @tree.create(paths[path].names, :folder)
     :named(:rmdir(path)) => @tree.remove(paths[path].names, :folder)
     :named(:unlink(path)) => @tree.remove(paths[path].names, :file)
@@ -45,6 +71,23 @@ fn Files.perform(edit self, id: CallId, operation: Operation, detail: Detail) ->
   0
 }
 
+fn Files.open(edit self, handle: Handle, path: [Name], mode: Mode, detail: Detail) {
+  file = @tree.open(path, mode, detail.kind)
+  @opened[handle] = file
+  edit size = @sizes.get_or_insert(file, FileSize(@tree.may_have_existed(file)))
+  if mode.truncates {
+    size.resize(0)
+    size.note_use(detail.lines, is_change: true)
+  }
+}
+
+fn Files.note_use(edit self, handle: Handle, action: Action, lines: Lines) {
+  is_change = action is :write(_, _, _) | :ftruncate(_, _)
+  if is_change or action is :read(_, _, _) | :seek(_, _, _) {
+    @sizes[@opened[handle]].note_use(lines, is_change)
+  }
+}
+
 fn Files.starting_lines(edit self) -> List<Text> {
   var spellings = Map<Name, Text>()
   for path in @paths {
@@ -53,7 +96,7 @@ fn Files.starting_lines(edit self) -> List<Text> {
   }
 
   @tree.start(spellings).sorted_by(item => item.path[..]).map(item => match item.kind {
-    :file => "file {item.path} 0"
+    :file => "file {item.path} {@sizes.get(item.file)?.starting else 0}"
     :folder => "folder {item.path}"
   })
 }

@@ -1,8 +1,11 @@
 import ./samples { untimed }
 
-fn inferred(calls: Str) -> Start {
+// The call on line `split` began before the call above it.
+fn inferred(calls: Str, split: Int = 0) -> Start {
   recording = untimed(calls)
-  infer(recording, recording.calls.map(_ => Detail {}))
+  infer(recording, recording.calls.map(call => Detail {
+    lines: Lines { first: if call.line == split { split - 2 } else { call.line }, last: call.line },
+  }))
 }
 
 fn start_of(calls: Str) -> Text { inferred(calls).lines.join("; ") }
@@ -37,4 +40,40 @@ test "a call that no start explains is refused" {
     "rename /a /b; unlink /a",
   )
   expect inferred(calls) fails BadLine { line: 2, .. }
+}
+
+test "a starting file is as small as its reads allow" {
+  (calls, start) = each(
+    ("open /a r = 3; read 3 10; read 3 5; read 3 0", "file /a 15"),
+    ("open /a r = 3; seek 3 90 set; read 3 0; pread 3 2 7", "file /a 9"),
+    ("open /a r = 3; fork 2; 2 read 3 4; dup 3 = 4; read 4 4", "file /a 8"),
+    ("open /a rw = 3; pwrite 3 1 99; read 3 100", "file /a 0"),
+    ("open /a rwc = 3; write 3 8; pread 3 8 0", ""),
+    ("open /a rwc = 3; write 3 8; pread 3 9 0", "file /a 9"),
+    ("open /a rwca = 3; write 3 80; pread 3 580 0; write 3 20; pread 3 600 0", "file /a 500"),
+    ("open /a rw = 3; read 3 5; ftruncate 3 50; read 3 45", "file /a 5"),
+    ("open /a r = 3; rename /a /b; unlink /b; read 3 7", "file /a 7"),
+  )
+  expect start_of(calls) == start
+}
+
+test "a read of bytes that its file can't have had is refused" {
+  first = each("open /a rwct = 3", "open /a rwt = 3", "open /a rwcx = 3")
+  expect inferred("{first}; write 3 8; pread 3 9 0; write 3 8") fails BadLine { line: 3, .. }
+}
+
+test "a race can explain such a read" {
+  calls = each(
+    "read 3 9; 1/2 pwrite 3 9 0",
+    "1/2 ftruncate 3 0; read 3 9",
+    "seek 3 0 set; 1/2 write 3 1; read 3 9",
+  )
+  expect inferred("open /a rwct = 3; {calls}") fails BadLine { .. }
+  expect inferred("open /a rwct = 3; {calls}", split: 3).lines.is_empty()
+}
+
+test "a file that would pass the largest size is refused" {
+  (mode, verb) = each(("r", "read"), ("w", "write"), ("wa", "write"))
+  calls = "open /a {mode} = 3; {verb} 3 {trace.max_bytes}; {verb} 3 1"
+  expect inferred(calls) fails BadLine { line: 3, .. }
 }
