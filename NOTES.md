@@ -71,7 +71,8 @@
   folder is unknown, a relative `stat` or failed call is left out, and a change is refused.
 - A read or a write is counted by the warning if another thread closed its descriptor meanwhile.
 - A log whose only calls under a FOLDER are counted by the warning isn't refused.
-- Among `stat`s, `list`s and failed calls that contradict each other, the earlier is kept.
+- If only `stat`s, `list`s and failed calls disagree on whether a path existed, the earlier is kept.
+  A `stat` is contradicted if it shows a file where there's a folder, or the reverse.
 - A read of bytes that its file can't have had is a contradiction, unless calls on that file overlap
   a change to it. A short read, or the size in a `stat`, says nothing about a starting size.
 - Something that existed is a file, unless the log shows that it's a folder. Starting files are

@@ -71,6 +71,10 @@ pub fn LazyTree.require_existed(edit self, file: FileId) {
 
 pub fn LazyTree.require_kind(edit self, file: FileId, kind: Kind) {
   if not @allows(file, kind) { fail if kind is :file { Errno.is_folder } else { Errno.not_folder } }
+  @set_kind(file, kind)
+}
+
+fn LazyTree.set_kind(edit self, file: FileId, kind: Kind) {
   holder = @kind_holder(file)
   @nodes[holder].kind = kind
 }
@@ -137,6 +141,73 @@ fn LazyTree.add(edit self, slot: Slot, take node: Node) -> FileId {
 
 fn LazyTree.rebind(edit self, slot: Slot, file: FileId?) {
   @nodes[slot.folder].names[slot.name] = file
+}
+
+// Where a path led at some moment. `target` is `reached` if the whole path was certain to be there,
+// and none if it was certain not to be. Otherwise it's there if the target existed at the start.
+pub data Sighting { reached: FileId, target: FileId? }
+
+pub fn LazyTree.sight(edit self, path: [Name]) -> Sighting {
+  var reached = root, at = root
+  for name in path {
+    at = @look_up(Slot { folder: at, name }) else return Sighting { reached, target: none }
+    if @nodes[at].is_certain { reached = at }
+  }
+
+  Sighting { reached, target: at }
+}
+
+// Each `assume` is for after the last call. It returns false, and changes nothing, if what's known
+// by then says otherwise.
+pub fn LazyTree.assume_present(edit self, sighting: Sighting, kind: Kind?) -> Bool {
+  target = sighting.target else return false
+  uncertain = @uncertain_part(sighting)
+  if kind is some(shown) and not @allows(target, shown) { return false }
+  if uncertain.any(file => not @may_have_existed(file) or not @allows(@parent(file), :folder)) {
+    return false
+  }
+
+  if kind is some(shown) { @set_kind(target, shown) }
+  for file in uncertain {
+    @nodes[file].existed = true
+    @set_kind(@parent(file), :folder)
+  }
+
+  true
+}
+
+pub fn LazyTree.assume_missing(edit self, sighting: Sighting) -> Bool {
+  if @is_present(sighting) { return false }
+  if sighting.target is some(target) { @nodes[target].existed = false }
+  true
+}
+
+// A path that runs into a file gives ENOTDIR, and not ENOENT. This is for once it's settled what
+// existed.
+pub fn LazyTree.assume_no_file_on_the_way(edit self, sighting: Sighting) -> Bool {
+  if @is_present(sighting) { return true }
+  uncertain = @uncertain_part(sighting)
+  last = uncertain.first_where(file => @nodes[file].existed == true) else sighting.reached
+  @assume_present(Sighting { reached: last, target: last }, :folder)
+}
+
+pub fn LazyTree.is_present(self, sighting: Sighting) -> Bool {
+  sighting.target is some(target) and (target == sighting.reached or @nodes[target].existed == true)
+}
+
+// Begins with the target, and goes up.
+fn LazyTree.uncertain_part(self, sighting: Sighting) -> List<FileId> {
+  var files = List<FileId>(), at = sighting.target else sighting.reached
+  while at != sighting.reached {
+    files.push(at)
+    at = @parent(at)
+  }
+
+  files
+}
+
+fn LazyTree.parent(self, file: FileId) -> FileId {
+  (@nodes[file].origin else panic("an uncertain node has an origin")).folder
 }
 
 pub data Starter { path: Text, file: FileId, kind: Kind }

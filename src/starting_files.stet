@@ -1,10 +1,10 @@
-// Works out what must have existed before a trace's first call.
+// Works out what must have existed before a trace's first call, and which calls don't fit.
 import ./descriptors { Descriptors }
 import ./file_size { FileSize }
-import ./lazy_tree { Kind, LazyTree }
+import ./lazy_tree { Kind, LazyTree, Sighting }
 import ./operation { FileId, Handle, Operation }
 import ./syscall { Lines }
-import ./trace { Action, BadLine, CallId, Errno, FilePath, Mode, Name, Trace }
+import ./trace { Action, BadLine, Call, CallId, Errno, FilePath, Mode, Name, Trace }
 
 // What a log says about a call, and a trace doesn't.
 pub data Detail {
@@ -13,13 +13,28 @@ pub data Detail {
 }
 
 // `lines` are the trace's `file` and `folder` lines.
-pub data Start { lines: List<Text> }
+pub data Start { lines: List<Text>, contradicted: Set<CallId> }
+
+// What a `stat`, a `list` or a failed call saw. These change nothing, so they can be left out.
+type Look =
+  | present(Sighting, Kind?)
+  | taken(Sighting)  // By something that was in a `mkdir`'s way.
+  | missing(Sighting)
+  | rename_missing(from_folder: Sighting, from: Sighting, to_folder: Sighting)
+  | impossible
 
 // There's a detail for each call.
 pub fn infer(recording: Trace, details: [Detail]) -> Start {
   var descriptors = Descriptors(), files = Files { paths: recording.paths }
+  var looks = Map<CallId, Look>()
   for at, call in recording.calls {
     (id, detail) = (u32(at), details[at])
+    handle = descriptors.handle_of(recording.threads[call.thread].process, call.action)
+    if files.look(call, handle, detail.kind) is some(look) {
+      looks[id] = look
+      continue
+    }
+
     _ = descriptors.call(id, call, recording.threads, operation => {
       files.perform(id, operation, detail)
     }) catch Errno(errno) {
@@ -27,16 +42,66 @@ pub fn infer(recording: Trace, details: [Detail]) -> Start {
       fail BadLine { line: call.line, problem }
     }
 
-    if descriptors.handle_of(recording.threads[call.thread].process, call.action) is some(handle) {
-      files.note_use(handle, call.action, detail.lines)
-    }
+    if handle is some(used) { files.note_use(used, call.action, detail.lines) }
   }
 
   if files.sizes.filter_map((_, size) => size.impossible_read()).min() is some(line) {
     fail BadLine { line, problem: "this read got more than its file held after the lines above it" }
   }
 
-  Start { lines: files.starting_lines() }
+  contradicted = settle(edit files.tree, looks)
+  Start { lines: files.starting_lines(), contradicted }
+}
+
+// The other calls have had their say, so a look only adds what they left open. Returns the calls
+// whose looks don't fit.
+fn settle(edit tree: LazyTree, looks: Map<CallId, Look>) -> Set<CallId> {
+  var contradicted = Set<CallId>()
+  for id, look in looks {
+    fits = match look {
+      :present(sighting, kind) => tree.assume_present(sighting, kind)
+      :taken(sighting) => tree.assume_present(sighting, none)
+      :missing(sighting) => tree.assume_missing(sighting)
+      :rename_missing(_, _, _) => true  // Either path could be to blame, so it decides nothing.
+      :impossible => false
+    }
+
+    if not fits { contradicted.add(id) }
+  }
+
+  for id, look in looks {
+    if contradicted.has(id) { continue }
+    match look {
+      :taken(sighting) => _ = tree.assume_present(sighting, :folder)  // It's only the likelier.
+      :missing(sighting) => if not tree.assume_no_file_on_the_way(sighting) { contradicted.add(id) }
+      :rename_missing(from_folder, from, to_folder) => if not rename_misses(
+        edit tree,
+        from_folder,
+        from,
+        to_folder,
+      ) {
+        contradicted.add(id)
+      }
+      :present(_, _) | :impossible => {}
+    }
+  }
+
+  contradicted
+}
+
+// Linux follows the way to the source, then the way to the target, and then looks for the source.
+fn rename_misses(
+  edit tree: LazyTree,
+  from_folder: Sighting,
+  from: Sighting,
+  to_folder: Sighting,
+) -> Bool {
+  for folder in [from_folder, to_folder] {
+    if not tree.is_present(folder) { return tree.assume_no_file_on_the_way(folder) }
+    if not tree.assume_present(folder, :folder) { return false }
+  }
+
+  not tree.is_present(from)
 }
 
 type Files {
@@ -44,6 +109,46 @@ type Files {
   tree: LazyTree = LazyTree(),
   opened: Map<Handle, FileId> = Map(),
   sizes: Map<FileId, FileSize> = Map(),  // For each file that has been opened.
+}
+
+// Returns none for a call that can't be left out.
+fn Files.look(edit self, call: Call, handle: Handle?, kind: Kind?) -> Look? {
+  paths = @paths
+  if call.recorded is some(:error(errno)) { return @failure(call.action, errno) }
+  match call.action {
+    :named(:stat(path)) => :present(@tree.sight(paths[path].names), kind)
+    :named(:list(path)) => :present(@tree.sight(paths[path].names), :folder)
+    :fstat(_) => {
+      file = @opened[try handle]
+      :present(Sighting { reached: file, target: file }, kind)
+    }
+    else => none
+  }
+}
+
+fn Files.failure(edit self, action: Action, errno: Errno) -> Look {
+  paths = @paths
+  match (action, errno) {
+    (:named(:mkdir(path)), :exists) => :taken(@tree.sight(paths[path].names))
+    (:open(path, mode), :exists) if mode.is_exclusive =>
+      :present(@tree.sight(paths[path].names), none)
+    (:named(:mkdir(path)), :missing) => :missing(@sight_folder_of(paths[path].names))
+    (:open(path, mode), :missing) if mode.creates => :missing(@sight_folder_of(paths[path].names))
+    (:open(path, _) | :named(:stat(path) | :list(path) | :rmdir(path) | :unlink(path)), :missing) =>
+      :missing(@tree.sight(paths[path].names))
+    (:named(:rename(from, to)), :missing)
+      if not paths[from].names.is_empty() and not paths[to].names.is_empty() => :rename_missing(
+        @sight_folder_of(paths[from].names),
+        @tree.sight(paths[from].names),
+        @sight_folder_of(paths[to].names),
+      )
+    else => :impossible
+  }
+}
+
+// The root is its own folder.
+fn Files.sight_folder_of(edit self, path: [Name]) -> Sighting {
+  @tree.sight(path[..max(path.size - 1, 0)])
 }
 
 // Returns what Descriptors needs to move a position.

@@ -1,4 +1,8 @@
-import ./samples { untimed }
+import random
+import ./original
+import ./parse { Parser }
+import ./samples { Shape, untimed }
+import ./trace { Existing }
 
 // The call on line `split` began before the call above it.
 fn inferred(calls: Str, split: Int = 0) -> Start {
@@ -76,4 +80,94 @@ test "a file that would pass the largest size is refused" {
   (mode, verb) = each(("r", "read"), ("w", "write"), ("wa", "write"))
   calls = "open /a {mode} = 3; {verb} 3 {trace.max_bytes}; {verb} 3 1"
   expect inferred(calls) fails BadLine { line: 3, .. }
+}
+
+test "a look adds to the start, unless other calls contradict it" {
+  (calls, start, left_out) = each(
+    ("stat /a; open /a wc = 3", "file /a 0", ""),
+    ("open /a wc = 3; stat /a", "", ""),
+    ("stat /b; rename /a /b", "file /a 0; file /b 0", ""),
+    ("list /b; rename /a /b", "folder /a; folder /b", ""),
+    ("mkdir /d = EEXIST; open /a wcx = EEXIST", "file /a 0; folder /d", ""),
+    ("stat /d/e/a = ENOENT; mkdir /d/e = ENOENT", "", ""),
+    ("stat /d/a = ENOENT; stat /d", "folder /d", ""),
+    ("rename /a /d/a = ENOENT; stat /a", "file /a 0", ""),
+    ("mkdir /d = EEXIST; mkdir /d", "", "1"),
+    ("stat /d/a; mkdir /d", "", "1"),
+    ("stat /d/a; rmdir /d", "folder /d", "1"),
+    ("stat /a = ENOENT; open /a r = 3", "file /a 0", "1"),
+    ("stat /a = ENOENT; stat /a; open /a wc = 3", "", "2"),
+    ("list /a; stat /a/b; stat /a/b = ENOENT; unlink /a", "file /a 0", "1 2 3"),
+    ("stat /a; unlink /a; stat /a", "file /a 0", "3"),
+    ("rename /a /b = EEXIST; rename /a /b = ENOENT; rename /a /b", "file /a 0", "1 2"),
+  )
+  found = inferred(calls)
+  expect found.lines.join("; ") == start
+  expect found.contradicted.keys().sorted().map(id => "{id + 1}").join(" ") == left_out
+}
+
+// Leaves what `import` would keep.
+fn drawn(shape: Shape, seed: Int, length: Int) -> Trace {
+  var recording = shape.draw(seed, length)
+  recording.calls.retain(call => match (call.action, call.recorded) {
+    (:seek(_, _, _), some(:value(_))) => true
+    (:named(:rename(from, to)), some(:error(:missing))) =>
+      not recording.paths[from].names.is_empty() and not recording.paths[to].names.is_empty()
+    (_, some(:error(errno))) => errno is :missing | :exists
+    else => true
+  })
+
+  for edit call in recording.calls {
+    some(:value(value)) = call.recorded else continue
+    match call.action {
+      :read(number, _, offset) => call.action = :read(number, value, offset)
+      :seek(number, _, _) => call.action = :seek(number, value, :set)
+      :fstat(_) | :named(:stat(_) | :list(_)) => call.recorded = none
+      else => {}
+    }
+  }
+
+  recording
+}
+
+fn details_of(recording: Trace) -> List<Detail> {
+  recording.calls.map(call => Detail { lines: Lines { first: call.line, last: call.line } })
+}
+
+fn with_start(recording: Trace, lines: [Text]) -> Trace {
+  existing = lines.map(line => {
+    words = line.words().list()
+    path = recording.paths.find_where(known => known.text == words[1]) else panic("no such path")
+    Existing { line: 1, path: u32(path), size: words.get(2).map(size => size.to_int() else 0) }
+  })
+
+  Trace { ..recording, existing }
+}
+
+test "a true trace loses no call, and each read gets its bytes" (seed: Int, length: u8) {
+  set_time_limit(120s)
+  recording = drawn(each(Shape.all), seed, length)
+  start = infer(recording, details_of(recording))
+  expect start.contradicted.is_empty()
+  _ = original.run(with_start(recording, start.lines), (_, _) => {})
+}
+
+test "with calls missing, what's kept still fits its start, and needs all of it" (
+  seed: Int,
+  length: u8,
+) {
+  set_time_limit(120s)
+  var recording = drawn(:one_fork, seed, length), rng = random.new(seed)
+  recording.calls.retain(call => call.action is not :named(_) or rng.chance(0.85))
+  start = infer(recording, details_of(recording)) catch BadLine(_) { return }
+  var kept = Trace { ..recording, calls: [] }
+  for id, call in recording.calls {
+    if not start.contradicted.has(u32(id)) { kept.calls.push(call) }
+  }
+
+  _ = original.run(with_start(kept, start.lines), (_, _) => {})
+  for needed in start.lines {
+    rest = start.lines.filter(line => line != needed)
+    expect original.run(with_start(kept, rest), (_, _) => {}) fails BadLine { .. }
+  }
 }
