@@ -3,7 +3,7 @@ import ./fields { Fields }
 import ./threads { Threads }
 import ./trace { Action, BadLine, Call, Existing, FilePath, Name, Nanos, PathId, Thread, Trace }
 
-const printable = ascii_set_where(c => c is '!'..='~' and c != '%')
+pub const printable = ascii_set_where(c => c is '!'..='~' and c != '%')
 const max_skew = 100_000_000  // In nanoseconds.
 
 pub type Parser {

@@ -1,0 +1,72 @@
+// Turns the events of a log into the calls of a trace.
+part translator_names
+
+import ./folders { Absolute, Folders, escaped, is_within, resolve }
+import ./lazy_tree { Kind }
+import ./starting_files { Detail }
+import ./strace_log { Tid }
+import ./syscall { Syscall }
+import ./trace { BadLine, Nanos, Process, Thread }
+
+// A line of the trace. `line` is where it's listed in the log, and `words` are as in `read 3 4096`.
+pub data Entry { line: Int, start: Nanos, end: Nanos, thread: Thread, words: Text, detail: Detail }
+
+pub data Draft { entries: List<Entry> = [] }
+
+type Translator {
+  folders: read Folders,
+  first_folder: Absolute?,  // The working folder that the log began in.
+  draft: Draft = Draft {},
+  processes: Map<Process, ProcessState> = Map(),
+}
+
+data ProcessState { working_folder: Absolute? }
+
+pub fn translate(lines: [[u8]], folders: Folders) -> Draft {
+  var translator = Translator { folders, first_folder: first_working_folder(lines) }
+  strace_log.each_event(lines, (tid, event) => {
+    thread = translator.thread(tid)
+    match event {
+      :began(call) => translator.begin(thread, call)
+      :returned(call) => translator.finish(thread, call)
+      :ended(_, _) | :superseded(_) => {}
+    }
+  })
+
+  take translator.draft
+}
+
+fn Translator.thread(self, tid: Tid) -> Thread { Thread { process: tid, number: tid } }
+
+fn Translator.process(edit self, thread: Thread) -> edit ProcessState {
+  if not @processes.has(thread.process) {
+    @processes[thread.process] = ProcessState { working_folder: @first_folder }
+  }
+
+  @processes[thread.process]
+}
+
+fn Translator.begin(edit self, thread: Thread, call: Syscall) {
+  if call.working_folder() is some(shown) { @process(thread).working_folder = resolve("", shown) }
+}
+
+fn Translator.finish(edit self, thread: Thread, call: Syscall) {
+  match call.outcome {
+    :succeeded(_) | :failed("ENOENT" | "EEXIST") => @use_names(thread, call)
+    :failed(_) | :unknown => {}
+  }
+}
+
+// Lists the call where it returned, with its own times, and with its error if it failed.
+fn Translator.add(edit self, thread: Thread, call: Syscall, take words: Text, kind: Kind? = none) {
+  if call.outcome is :failed(error) { words.add(" = {error.utf8_lossy()}") }
+  detail = Detail { lines: call.lines, kind }
+  @draft.entries.push(Entry {
+    line: call.lines.last,
+    start: call.start,
+    end: call.end,
+    thread,
+    words,
+    detail,
+  })
+}

@@ -1,0 +1,79 @@
+// Takes calls with ; between them. Each takes no time, and is thread 10's unless it names another.
+fn drafted(calls: Str) -> Draft {
+  lines = calls.split(';').map(part => {
+    line = part.trim()
+    (thread, text) = if line[0].is_digit() { line.cut(' ') } else { ("10", some(line)) }
+    timing = if line.ends_with(">") and line.contains(" ...") or line.ends_with("+++") {
+      ""
+    } else {
+      " <0.0>"
+    }
+
+    "{thread} 1.0 {text else ""}{timing}"
+  })
+
+  translate(lines.map(line => line.bytes), Folders([copy "/data".bytes, copy "/mnt/scratch".bytes]))
+}
+
+fn translated(calls: Str) -> Text { drafted(calls).entries.map(entry => entry.words).join("; ") }
+
+test "each usual form of a call on a name is kept" {
+  (call, words) = each(
+    (`access("/data", F_OK) = 0`, "stat /data"),
+    (`lstat("/data/a", 0x10) = -1 ENOENT (No such file)`, "stat /data/a = ENOENT"),
+    (`statx(AT_FDCWD</data>, "a", 0, STATX_ALL, {stx_size=1}) = 0`, "stat /data/a"),
+    (`faccessat2(7</mnt>, "scratch/", R_OK, 0) = 0`, "stat /mnt/scratch"),
+    (`newfstatat(AT_FDCWD</data>, "", {st_size=1}, AT_EMPTY_PATH) = 0`, "stat /data"),
+    (`mkdirat(-1, "/data/d", 0777) = -1 EEXIST (File exists)`, "mkdir /data/d = EEXIST"),
+    (`unlinkat(4</data/d>, "../a b", 0) = 0`, "unlink /data/a%20b"),
+    (`unlinkat(4</data>, "d", AT_REMOVEDIR) = 0`, "rmdir /data/d"),
+    (
+      `renameat2(4</data>, "a", 5</mnt/scratch>, "b", RENAME_NOREPLACE) = 0`,
+      "rename /data/a /mnt/scratch/b",
+    ),
+  )
+  expect translated(call) == words
+}
+
+test "other places, other errors and other calls are left out" {
+  call = each(
+    `access("/database", F_OK) = 0`,
+    `mkdir("/mnt", 0777) = -1 EEXIST (File exists)`,
+    `rmdir("/data/d") = -1 ENOTEMPTY (Directory not empty)`,
+    `rename("/tmp/a", "/data/a") = -1 ENOENT (No such file)`,
+    `rename("/tmp/a", "/tmp/b") = 0`,
+    `newfstatat(AT_FDCWD</data>, "", 0x10, 0) = -1 ENOENT (No such file)`,
+    `access("where", F_OK) = 0`,
+    `chmod("/data/a", 0644) = 0`,
+  )
+  expect translated(call) == ""
+}
+
+test "a relative path follows the working folder" {
+  (moves, path) = each(
+    (`chdir("e") = 0`, "/data/d/e/a"),
+    (`chdir("e") = -1 ENOENT (No such file)`, "/data/d/a"),
+    (`fchdir(3</mnt/scratch>) = 0`, "/mnt/scratch/a"),
+    (`chdir("link") = 0; readlinkat(AT_FDCWD</data/real>, "x", "", 9) = 0`, "/data/real/a"),
+    (`20 rename("/data/d", "/data/e") = 0`, "/data/e/a"),
+    (`20 chdir("/") = 0`, "/data/d/a"),
+  )
+  words = translated(
+    `unlink("b") = 0; utimensat(AT_FDCWD</data/d>, "b", NULL, 0) = 0; `
+      + moves
+      + `; unlink("a") = 0`
+  )
+  expect words.starts_with("unlink /data/d/b") and words.ends_with("unlink {path}")
+}
+
+test "a change that a trace can't hold is refused" {
+  call = each(
+    `rename("/tmp/a", "/data/a") = 0`,
+    `rename("/data", "/old") = 0`,
+    `rename("/mnt", "/old") = 0`,
+    `renameat2(3</data>, "a", 3</data>, "b", RENAME_EXCHANGE) = 0`,
+    `mkdir("where", 0777) = 0`,
+    `unlinkat(3, "a", 0) = 0`,
+  )
+  expect drafted("getpid() = 10; {call}") fails BadLine { line: 2, .. }
+}

@@ -1,0 +1,128 @@
+// The calls that take a path, and each process's working folder.
+part of translator
+
+// Where a call's path is among its arguments. In calls such as `openat`, a folder comes before it.
+type PathArgument = plain(Size) | at(Size)
+
+data Found { folder: Absolute? }
+
+// Calls such as `access` don't show the working folder, and they may come before any that does.
+fn first_working_folder(lines: [[u8]]) -> Absolute? {
+  strace_log.each_event(lines, (_, event) => {
+    :began(call) = event else return
+    if call.working_folder() is some(shown) { fail Found { folder: resolve("", shown) } }
+    if call.name is "chdir" | "fchdir" { fail Found { folder: none } }
+  }) catch Found(found) {
+    return found.folder
+  }
+
+  none
+}
+
+fn Translator.use_names(edit self, thread: Thread, call: Syscall) {
+  match call.name {
+    "stat" | "lstat" | "stat64" | "lstat64" | "access" => @stat(thread, call, :plain(0))
+    "newfstatat" | "fstatat64" | "statx" | "faccessat" | "faccessat2" => @stat(thread, call, :at(1))
+    "mkdir" => @change(thread, call, "mkdir", :plain(0))
+    "mkdirat" => @change(thread, call, "mkdir", :at(1))
+    "rmdir" => @change(thread, call, "rmdir", :plain(0))
+    "unlink" => @change(thread, call, "unlink", :plain(0))
+    "unlinkat" => {
+      @change(
+        thread,
+        call,
+        if call.has_flag(2, "AT_REMOVEDIR") { "rmdir" } else { "unlink" },
+        :at(1),
+      )
+    }
+    "rename" => @rename(thread, call, :plain(0), :plain(1))
+    "renameat" | "renameat2" => @rename(thread, call, :at(1), :at(3))
+    "chdir" if call.outcome is :succeeded(_) => {
+      folder = @path(thread, call, :plain(0))
+      @process(thread).working_folder = folder
+    }
+    "fchdir" if call.outcome is :succeeded(_) => {
+      @process(thread).working_folder = resolve("", call.target(call.argument(0)).path)
+    }
+    else => {}
+  }
+}
+
+// Returns none for an empty path, or for one that's relative to an unknown working folder.
+fn Translator.path(edit self, thread: Thread, call: Syscall, argument: PathArgument) -> Absolute? {
+  :plain(position) | :at(position) = argument
+  path = call.string(position)
+  if path.is_empty() and call.outcome is :failed(_) { return none }
+  if path.starts_with("/") { return resolve("", path) }
+  if argument is :at(_) and not call.argument(position - 1).starts_with("AT_FDCWD") {
+    return resolve(call.target(call.argument(position - 1)).path, path)
+  }
+
+  resolve(try (call.working_folder() else @process(thread).working_folder), path)
+}
+
+// If a change were left out for want of its path, the trace would be wrong with nothing to show it.
+fn Translator.changed_path(
+  edit self,
+  thread: Thread,
+  call: Syscall,
+  argument: PathArgument,
+) -> Absolute? {
+  path = @path(thread, call, argument)
+  if path is none and call.outcome is :succeeded(_) {
+    fail BadLine {
+      line: call.lines.last,
+      problem: "the log doesn't show this call's working folder",
+    }
+  }
+
+  path
+}
+
+fn Translator.stat(edit self, thread: Thread, call: Syscall, argument: PathArgument) {
+  path = @path(thread, call, argument) else return
+  if not @folders.hold(path) { return }
+  :plain(position) | :at(position) = argument
+  is_folder = @folders.lie_in(path) or call.string(position).ends_with("/")
+  @add(thread, call, "stat {escaped(path)}", if is_folder { :folder } else { kind_shown(call) })
+}
+
+fn kind_shown(call: Syscall) -> Kind? {
+  status = try call.arguments.find_where(argument => argument.starts_with("\{"))
+  if call.has_flag(status, "S_IFDIR") { return :folder }
+  if call.has_flag(status, "S_IFREG") { :file } else { none }
+}
+
+fn Translator.change(edit self, thread: Thread, call: Syscall, verb: Str, argument: PathArgument) {
+  path = @changed_path(thread, call, argument) else return
+  if @folders.hold(path) { @add(thread, call, "{verb} {escaped(path)}") }
+}
+
+fn Translator.rename(
+  edit self,
+  thread: Thread,
+  call: Syscall,
+  source: PathArgument,
+  target: PathArgument,
+) {
+  from = @changed_path(thread, call, source) else return
+  to = @changed_path(thread, call, target) else return
+  is_inside = @folders.hold(from) and @folders.hold(to)
+  if is_inside { @add(thread, call, "rename {escaped(from)} {escaped(to)}") }
+  if call.outcome is not :succeeded(_) { return }
+
+  if not is_inside
+      and [from[..], to[..]].any(path => @folders.hold(path) or @folders.lie_in(path)) {
+    fail BadLine { line: call.lines.last, problem: "this rename crosses the edge of a FOLDER" }
+  }
+
+  if is_inside and call.name == "renameat2".bytes and call.has_flag(4, "RENAME_EXCHANGE") {
+    fail BadLine { line: call.lines.last, problem: "a trace has no call that exchanges two names" }
+  }
+
+  for _, edit process in @processes {
+    if process.working_folder is some(folder) and is_within(folder, from) {
+      process.working_folder = concat([to, folder[from.size..]])
+    }
+  }
+}
