@@ -10,7 +10,7 @@ pub type FileSize {
   size: ByteCount = 0,
   appended: Int = 0,
   unexplained_read: Int? = none,  // The line of the first read that no starting size explains.
-  last_use: Int = 0,  // These two are lines too.
+  last_use: Int = 0,              // These two are lines too.
   last_change: Int = 0,
   has_race: Bool = false,
 }
@@ -53,4 +53,6 @@ pub fn FileSize.note_use(edit self, lines: Lines, is_change: Bool) {
 }
 
 // Returns the line of a read that got bytes which the file can't have had.
-pub fn FileSize.impossible_read(self) -> Int? { if @has_race { none } else { @unexplained_read } }
+pub fn FileSize.impossible_read(self) -> Int? {
+  if @has_race { none } else { @unexplained_read }
+}

@@ -15,7 +15,8 @@ data Node {
   is_certain: Bool,  // Whether a call has used or made it, so that it has been there since.
   names: Map<Name, FileId?> = Map(),  // A name that was removed has none.
   kind: Kind? = none,
-  same_kind_as: FileId? = none,  // What a rename replaced it with. That holds its kind from then on.
+  // What a rename replaced it with. That holds its kind from then on.
+  same_kind_as: FileId? = none,
 }
 
 pub fn LazyTree.new() -> LazyTree {
@@ -70,7 +71,10 @@ pub fn LazyTree.require_existed(edit self, file: FileId) {
 }
 
 pub fn LazyTree.require_kind(edit self, file: FileId, kind: Kind) {
-  if not @allows(file, kind) { fail if kind is :file { Errno.is_folder } else { Errno.not_folder } }
+  if not @allows(file, kind) {
+    fail if kind is :file { Errno.is_folder } else { Errno.not_folder }
+  }
+
   @set_kind(file, kind)
 }
 

@@ -6,7 +6,9 @@ import system
 import ./device { BadDevice, Device }
 import ./disk { DiskFull }
 import ./early_waits
+import ./folders { Folders }
 import ./graph { Edge }
+import ./importer { NothingUnder }
 import ./infer
 import ./parse { Parser }
 import ./replay { Diverged }
@@ -17,8 +19,9 @@ import ./trace { BadLine, Call, Trace }
 
 // Replays a trace of file calls on simulated storage devices.
 type Command =
-  | run(trace: cli.FileOrDash, RunOptions)  // time the trace on each device
-  | deps(trace: cli.FileOrDash)             // list which lines depend on which
+  | run(trace: cli.FileOrDash, RunOptions)      // time the trace on each device
+  | deps(trace: cli.FileOrDash)                 // list which lines depend on which
+  | import(log: cli.FileOrDash, ImportOptions)  // make a trace from strace -f -ttt -T -y -o LOG
 
 data RunOptions {
   // hdd, nas, ssd or nvme, or as in ssd,depth=4 or san,delay=1ms,rate=2G,depth=8
@@ -27,7 +30,15 @@ data RunOptions {
   full: Bool,            // list every call of each limiting chain
 }
 
+data ImportOptions {
+  under: FolderNames,  // keep what's done to this folder, or to anything in it
+}
+
+type FolderNames = List<FolderName> where not it.is_empty(), "is needed"
+type FolderName = Text where it.starts_with("/"), "has to be an absolute path"
+
 Command is cli.Cli
+ImportOptions is cli.Cli { under as "--under FOLDER" }
 RunOptions is cli.Cli { devices as "-d --device DEVICE" }
 
 fn read_trace(file: cli.FileOrDash) -> Trace {
@@ -97,10 +108,22 @@ fn dependency_line(calls: [Call], edge: Edge) -> Text {
   "{calls[edge.call].line} after {calls[edge.before].line} {edge.reason.name}\n"
 }
 
+fn import_log(file: cli.FileOrDash, options: ImportOptions) {
+  log = io.reader_or_stdin(file.path()).read_all()
+  imported = importer.convert(log, Folders(options.under.map(name => system.raw_name_bytes(name))))
+  io.with_stdout(
+    write => for line in imported.lines {
+      write(line)
+      write("\n")
+    }
+  )
+}
+
 fn execute(command: Command) {
   match command {
     :run(file, options) => run(file, options)
     :deps(file) => list_dependencies(file)
+    :import(file, options) => import_log(file, options)
   }
 }
 
@@ -113,6 +136,7 @@ fn main() -> u8 {
   execute(command) catch failure {
     return match failure {
       BadLine(bad) => report_error(1, "line {bad.line}: {bad.problem}")
+      NothingUnder(_) => report_error(1, "the log has nothing under any FOLDER")
       DiskFull(_) => report_error(1, "the files don't fit on the simulated disk of 2^62 bytes")
       TooLong(_) => report_error(1, "a replay would take more than 292 years")
       BadDevice(bad) => report_error(2, "--device: {bad.problem}")

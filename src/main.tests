@@ -970,3 +970,63 @@ test "a damaged trace is timed, or else refused with its line" (position: u16, n
     }
   })
 }
+
+fn imported(log: Str) -> CommandResult {
+  var ended = CommandResult {}
+  with_tool(() => { ended = run_command("import - --under /data", input: log) })
+  ended
+}
+
+test "a log becomes a trace, with its starting files first" with scenarios {
+  log = """
+    10    1.000000 mkdir("/data/out", 0777 <unfinished ...>
+    11    1.000100 mkdir("/data/out", 0777) = -1 EEXIST (File exists) <0.000100>
+    10    1.000300 <... mkdir resumed>)      = 0 <0.000300>
+    11    2.000000 rename("/data/old", "/data/out/new") = 0 <1.000001>
+    """
+  stdout = """
+    file /data/old 0
+    1.000000 0.000300 10 mkdir /data/out
+    2.000000 1.000001 11 rename /data/old /data/out/new
+
+    """
+  expect imported(log) == CommandResult { stdout }
+}
+
+test "a refusal gives the log's lines, and no trace" with scenarios {
+  log = """
+    10 1.000000 getpid() = 10 <0.000001>
+    10 2.000000 mkdir("/data/a", 0777) = 0 <0.000001>
+    10 3.000000 mkdir("/data/a", 0777 <unfinished ...>
+    10 3.000001 <... mkdir resumed>) = 0 <0.000001>
+    """
+  problem = "this call succeeded, but after the lines above it would fail with EEXIST"
+  stderr = "retrace: line 4: {problem} (the call began on line 3)\n"
+  expect imported(log) == CommandResult { exit_code: 1, stderr }
+}
+
+test "a log whose clock goes back is refused" with scenarios {
+  log = """
+    10 1.000000 getpid() = 10 <0.000001>
+    10 3.000000 mkdir("/data/a", 0777) = 0 <0.000001>
+    10 2.000000 mkdir("/data/b", 0777) = 0 <0.000001>
+    """
+  stderr = "retrace: line 3: this call ended more than 0.1 seconds before the one on line 2 began\n"
+  expect imported(log) == CommandResult { exit_code: 1, stderr }
+}
+
+test "a log with nothing under any FOLDER is refused" with scenarios {
+  log = each(
+    "",
+    "10 1.000000 mkdir(\"/database\", 0777) = 0 <0.000001>\n10 2.000000 +++ exited with 0 +++",
+  )
+  stderr = "retrace: the log has nothing under any FOLDER\n"
+  expect imported(log) == CommandResult { exit_code: 1, stderr }
+}
+
+test "a FOLDER is required, and has to be absolute" with scenarios {
+  with_tool(() => {
+    ended = run_command(each("import -", "import - --under /data --under data"))
+    expect ended.exit_code == 2 and ended.stdout == "" and ended.stderr.contains("--under")
+  })
+}

@@ -18,8 +18,11 @@ pub type Parser {
 
 pub fn Parser.new() -> Parser { Parser {} }
 
-pub fn Parser.add_line(edit self, text: [u8]) {
-  @line += 1
+pub fn Parser.add_line(edit self, text: [u8]) { @add_line_at(@line + 1, text) }
+
+// An imported trace's lines go by their numbers in the log.
+pub fn Parser.add_line_at(edit self, line: Int, text: [u8]) {
+  @line = line
   var fields = Fields(text, @line)
   if fields.is_at_end() { return }
 

@@ -1,6 +1,5 @@
 import random
 import ./original
-import ./parse { Parser }
 import ./samples { Shape, untimed }
 import ./trace { Existing }
 

@@ -62,6 +62,15 @@ pub fn each_event<E>(lines: [[u8]], visit: fn(Tid, Event) fails E | BadLine) {
   }
 }
 
+// If the line is the second half of a call, returns the line of its first.
+pub fn first_half_of(lines: [[u8]], line: Int) -> Int? {
+  for first, second in find_second_halves(lines) {
+    if second + 1 == line { return first + 1 }
+  }
+
+  none
+}
+
 // Maps the position of each first half to that of its second. It passes over whatever is malformed,
 // so that the first such line is the one that's refused.
 fn find_second_halves(lines: [[u8]]) -> Map<Int, Int> {

@@ -34,6 +34,12 @@ pub data FilePath { names: List<Name>, text: Text, ends_in_slash: Bool }
 // threads may have the same numbers.
 pub data Thread { process: Process, number: u32 }
 
+pub Thread is Shown {
+  fn text(self) -> Text {
+    if @number == @process { "{@process}" } else { "{@process}/{@number}" }
+  }
+}
+
 pub data Call {
   line: Int,
   start: Nanos,
