@@ -17,6 +17,7 @@ type Translator {
   folders: read Folders,
   first_folder: Absolute?,  // The working folder that the log began in.
   draft: Draft = Draft {},
+  caller: Thread = Thread { process: 0, number: 0 },  // Whose event it is.
   processes: Map<Process, ProcessState> = Map(),
 }
 
@@ -25,10 +26,10 @@ data ProcessState { working_folder: Absolute? }
 pub fn translate(lines: [[u8]], folders: Folders) -> Draft {
   var translator = Translator { folders, first_folder: first_working_folder(lines) }
   strace_log.each_event(lines, (tid, event) => {
-    thread = translator.thread(tid)
+    translator.caller = translator.thread(tid)
     match event {
-      :began(call) => translator.begin(thread, call)
-      :returned(call) => translator.finish(thread, call)
+      :began(call) => translator.begin(call)
+      :returned(call) => translator.finish(call)
       :ended(_, _) | :superseded(_) => {}
     }
   })
@@ -38,34 +39,34 @@ pub fn translate(lines: [[u8]], folders: Folders) -> Draft {
 
 fn Translator.thread(self, tid: Tid) -> Thread { Thread { process: tid, number: tid } }
 
-fn Translator.process(edit self, thread: Thread) -> edit ProcessState {
-  if not @processes.has(thread.process) {
-    @processes[thread.process] = ProcessState { working_folder: @first_folder }
+fn Translator.process(edit self) -> edit ProcessState {
+  if not @processes.has(@caller.process) {
+    @processes[@caller.process] = ProcessState { working_folder: @first_folder }
   }
 
-  @processes[thread.process]
+  @processes[@caller.process]
 }
 
-fn Translator.begin(edit self, thread: Thread, call: Syscall) {
-  if call.working_folder() is some(shown) { @process(thread).working_folder = resolve("", shown) }
+fn Translator.begin(edit self, call: Syscall) {
+  if call.working_folder() is some(shown) { @process().working_folder = resolve("", shown) }
 }
 
-fn Translator.finish(edit self, thread: Thread, call: Syscall) {
+fn Translator.finish(edit self, call: Syscall) {
   match call.outcome {
-    :succeeded(_) | :failed("ENOENT" | "EEXIST") => @use_names(thread, call)
+    :succeeded(_) | :failed("ENOENT" | "EEXIST") => @use_names(call)
     :failed(_) | :unknown => {}
   }
 }
 
 // Lists the call where it returned, with its own times, and with its error if it failed.
-fn Translator.add(edit self, thread: Thread, call: Syscall, take words: Text, kind: Kind? = none) {
+fn Translator.add(edit self, call: Syscall, take words: Text, kind: Kind? = none) {
   if call.outcome is :failed(error) { words.add(" = {error.utf8_lossy()}") }
   detail = Detail { lines: call.lines, kind }
   @draft.entries.push(Entry {
     line: call.lines.last,
     start: call.start,
     end: call.end,
-    thread,
+    thread: @caller,
     words,
     detail,
   })

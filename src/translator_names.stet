@@ -19,37 +19,33 @@ fn first_working_folder(lines: [[u8]]) -> Absolute? {
   none
 }
 
-fn Translator.use_names(edit self, thread: Thread, call: Syscall) {
+fn Translator.use_names(edit self, call: Syscall) {
   match call.name {
-    "stat" | "lstat" | "stat64" | "lstat64" | "access" => @stat(thread, call, :plain(0))
-    "newfstatat" | "fstatat64" | "statx" | "faccessat" | "faccessat2" => @stat(thread, call, :at(1))
-    "mkdir" => @change(thread, call, "mkdir", :plain(0))
-    "mkdirat" => @change(thread, call, "mkdir", :at(1))
-    "rmdir" => @change(thread, call, "rmdir", :plain(0))
-    "unlink" => @change(thread, call, "unlink", :plain(0))
+    "stat" | "lstat" | "stat64" | "lstat64" | "access" => @stat(call, :plain(0))
+    "newfstatat" | "fstatat64" | "statx" | "faccessat" | "faccessat2" => @stat(call, :at(1))
+    "mkdir" => @change(call, "mkdir", :plain(0))
+    "mkdirat" => @change(call, "mkdir", :at(1))
+    "rmdir" => @change(call, "rmdir", :plain(0))
+    "unlink" => @change(call, "unlink", :plain(0))
     "unlinkat" => {
-      @change(
-        thread,
-        call,
-        if call.has_flag(2, "AT_REMOVEDIR") { "rmdir" } else { "unlink" },
-        :at(1),
-      )
+      verb = if call.has_flag(2, "AT_REMOVEDIR") { "rmdir" } else { "unlink" }
+      @change(call, verb, :at(1))
     }
-    "rename" => @rename(thread, call, :plain(0), :plain(1))
-    "renameat" | "renameat2" => @rename(thread, call, :at(1), :at(3))
+    "rename" => @rename(call, :plain(0), :plain(1))
+    "renameat" | "renameat2" => @rename(call, :at(1), :at(3))
     "chdir" if call.outcome is :succeeded(_) => {
-      folder = @path(thread, call, :plain(0))
-      @process(thread).working_folder = folder
+      folder = @path(call, :plain(0))
+      @process().working_folder = folder
     }
     "fchdir" if call.outcome is :succeeded(_) => {
-      @process(thread).working_folder = resolve("", call.target(call.argument(0)).path)
+      @process().working_folder = resolve("", call.target(call.argument(0)).path)
     }
     else => {}
   }
 }
 
 // Returns none for an empty path, or for one that's relative to an unknown working folder.
-fn Translator.path(edit self, thread: Thread, call: Syscall, argument: PathArgument) -> Absolute? {
+fn Translator.path(edit self, call: Syscall, argument: PathArgument) -> Absolute? {
   :plain(position) | :at(position) = argument
   path = call.string(position)
   if path.is_empty() and call.outcome is :failed(_) { return none }
@@ -58,17 +54,12 @@ fn Translator.path(edit self, thread: Thread, call: Syscall, argument: PathArgum
     return resolve(call.target(call.argument(position - 1)).path, path)
   }
 
-  resolve(try (call.working_folder() else @process(thread).working_folder), path)
+  resolve(try (call.working_folder() else @process().working_folder), path)
 }
 
 // If a change were left out for want of its path, the trace would be wrong with nothing to show it.
-fn Translator.changed_path(
-  edit self,
-  thread: Thread,
-  call: Syscall,
-  argument: PathArgument,
-) -> Absolute? {
-  path = @path(thread, call, argument)
+fn Translator.changed_path(edit self, call: Syscall, argument: PathArgument) -> Absolute? {
+  path = @path(call, argument)
   if path is none and call.outcome is :succeeded(_) {
     fail BadLine {
       line: call.lines.last,
@@ -79,12 +70,12 @@ fn Translator.changed_path(
   path
 }
 
-fn Translator.stat(edit self, thread: Thread, call: Syscall, argument: PathArgument) {
-  path = @path(thread, call, argument) else return
+fn Translator.stat(edit self, call: Syscall, argument: PathArgument) {
+  path = @path(call, argument) else return
   if not @folders.hold(path) { return }
   :plain(position) | :at(position) = argument
   is_folder = @folders.lie_in(path) or call.string(position).ends_with("/")
-  @add(thread, call, "stat {escaped(path)}", if is_folder { :folder } else { kind_shown(call) })
+  @add(call, "stat {escaped(path)}", if is_folder { :folder } else { kind_shown(call) })
 }
 
 fn kind_shown(call: Syscall) -> Kind? {
@@ -93,22 +84,16 @@ fn kind_shown(call: Syscall) -> Kind? {
   if call.has_flag(status, "S_IFREG") { :file } else { none }
 }
 
-fn Translator.change(edit self, thread: Thread, call: Syscall, verb: Str, argument: PathArgument) {
-  path = @changed_path(thread, call, argument) else return
-  if @folders.hold(path) { @add(thread, call, "{verb} {escaped(path)}") }
+fn Translator.change(edit self, call: Syscall, verb: Str, argument: PathArgument) {
+  path = @changed_path(call, argument) else return
+  if @folders.hold(path) { @add(call, "{verb} {escaped(path)}") }
 }
 
-fn Translator.rename(
-  edit self,
-  thread: Thread,
-  call: Syscall,
-  source: PathArgument,
-  target: PathArgument,
-) {
-  from = @changed_path(thread, call, source) else return
-  to = @changed_path(thread, call, target) else return
+fn Translator.rename(edit self, call: Syscall, source: PathArgument, target: PathArgument) {
+  from = @changed_path(call, source) else return
+  to = @changed_path(call, target) else return
   is_inside = @folders.hold(from) and @folders.hold(to)
-  if is_inside { @add(thread, call, "rename {escaped(from)} {escaped(to)}") }
+  if is_inside { @add(call, "rename {escaped(from)} {escaped(to)}") }
   if call.outcome is not :succeeded(_) { return }
 
   if not is_inside
