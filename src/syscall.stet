@@ -128,7 +128,9 @@ pub fn Syscall.has_flag(self, position: Size, flag: [u8]) -> Bool {
   false
 }
 
+// As in `statx`, NULL is an empty string.
 pub fn Syscall.string(self, position: Size) -> List<u8> {
+  if @argument(position) is "NULL" { return [] }
   text = @argument(position).strip_prefix("\"")?.strip_suffix("\"")
   unescape(text else fail @expected("a path"))
 }

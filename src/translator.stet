@@ -1,12 +1,12 @@
 // Turns the events of a log into the calls of a trace.
-part translator_names
+part translator_descriptors, translator_names
 
 import ./folders { Absolute, Folders, escaped, is_within, resolve }
 import ./lazy_tree { Kind }
 import ./starting_files { Detail }
 import ./strace_log { Tid }
-import ./syscall { Syscall }
-import ./trace { BadLine, Nanos, Process, Thread }
+import ./syscall { Syscall, Target }
+import ./trace { BadLine, Descriptor, Nanos, Process, Thread }
 
 // A line of the trace. `line` is where it's listed in the log, and `words` are as in `read 3 4096`.
 pub data Entry { line: Int, start: Nanos, end: Nanos, thread: Thread, words: Text, detail: Detail }
@@ -21,7 +21,7 @@ type Translator {
   processes: Map<Process, ProcessState> = Map(),
 }
 
-data ProcessState { working_folder: Absolute? }
+data ProcessState { working_folder: Absolute?, descriptors: Map<Descriptor, Kept> = Map() }
 
 pub fn translate(lines: [[u8]], folders: Folders) -> Draft {
   var translator = Translator { folders, first_folder: first_working_folder(lines) }
@@ -49,11 +49,16 @@ fn Translator.process(edit self) -> edit ProcessState {
 
 fn Translator.begin(edit self, call: Syscall) {
   if call.working_folder() is some(shown) { @process().working_folder = resolve("", shown) }
+  if call.name is "close" { @close(call) }
 }
 
 fn Translator.finish(edit self, call: Syscall) {
   match call.outcome {
-    :succeeded(_) | :failed("ENOENT" | "EEXIST") => @use_names(call)
+    :succeeded(value) => {
+      @use_names(call)
+      @use_descriptors(call, value)
+    }
+    :failed("ENOENT" | "EEXIST") => @use_names(call)
     :failed(_) | :unknown => {}
   }
 }
@@ -61,13 +66,19 @@ fn Translator.finish(edit self, call: Syscall) {
 // Lists the call where it returned, with its own times, and with its error if it failed.
 fn Translator.add(edit self, call: Syscall, take words: Text, kind: Kind? = none) {
   if call.outcome is :failed(error) { words.add(" = {error.utf8_lossy()}") }
+  @draft.entries.push(@entry(call, words, kind))
+}
+
+fn Translator.add_at_start(edit self, call: Syscall, take words: Text) {
+  @draft.entries.push(Entry { ..@entry(call, words), line: call.lines.first })
+}
+
+// Adds something else that the call did, as taking no time.
+fn Translator.add_at_end(edit self, call: Syscall, take words: Text) {
+  @draft.entries.push(Entry { ..@entry(call, words), start: call.end })
+}
+
+fn Translator.entry(self, call: Syscall, take words: Text, kind: Kind? = none) -> Entry {
   detail = Detail { lines: call.lines, kind }
-  @draft.entries.push(Entry {
-    line: call.lines.last,
-    start: call.start,
-    end: call.end,
-    thread: @caller,
-    words,
-    detail,
-  })
+  Entry { line: call.lines.last, start: call.start, end: call.end, thread: @caller, words, detail }
 }

@@ -77,3 +77,68 @@ test "a change that a trace can't hold is refused" {
   )
   expect drafted("getpid() = 10; {call}") fails BadLine { line: 2, .. }
 }
+
+test "each usual form of an open is kept, with the path that's shown for it" {
+  (call, words) = each(
+    (`open("/link", O_RDONLY|O_EXCL) = 3</data/a>`, "open /data/a r = 3"),
+    (`creat("/data/a", 0666) = 3</data/a>`, "open /data/a wct = 3"),
+    (
+      `openat2(4</>, "a", {flags=O_RDWR|O_CREAT|O_EXCL|O_APPEND}, 24) = 3</data/a>`,
+      "open /data/a rwcxa = 3",
+    ),
+    (`open("/data", O_RDWR|O_CREAT|O_PATH) = 3</data>`, "open /data r = 3"),
+    (`open("/data/d/a", O_WRONLY|O_CREAT) = -1 ENOENT (No)`, "open /data/d/a wc = ENOENT"),
+    (
+      `open("/data", O_RDWR|O_TMPFILE) = 3</data/#7>(deleted)`,
+      "open /data/#7 rwcx = 3; unlink /data/#7",
+    ),
+    (`open("/data/link", O_RDONLY) = 3</etc/hosts>`, ""),
+  )
+  expect translated(call) == words
+}
+
+// Leaves out the first line, which opens /data/a as descriptor 3.
+fn after_open(calls: Str) -> Text {
+  entries = drafted(`open("/data/a", O_RDWR) = 3</data/a>; ` + calls).entries
+  entries[1..].map(entry => entry.words).join("; ")
+}
+
+test "each usual form of a call on a descriptor is kept" {
+  (call, words) = each(
+    (`statx(3</data/a>, NULL, AT_EMPTY_PATH, STATX_ALL, {stx_size=1}) = 0`, "fstat 3"),
+    (`fstat(3</data/a>, {st_size=1}) = 0`, "fstat 3"),
+    ("ftruncate(3</data/a>, 70) = 0", "ftruncate 3 70"),
+    ("lseek(3</data/a>, -5, SEEK_CUR) = 65", "seek 3 65 set"),
+    ("getdents64(3</data/b>, 0x10 /* 3 entries */, 99) = 72", "list /data/b"),
+    (
+      "fcntl(3</data/a>, F_DUPFD, 10) = 10</data/a>; fsync(10</data/a>) = 0",
+      "dup 3 = 10; fsync 10",
+    ),
+    ("close(3</data/a>) = -1 EIO (Input/output error)", "close 3"),
+    ("close(3) = -1 EBADF (Bad file descriptor)", ""),
+    ("fsync(4</data/a>) = 0; dup(4</data/a>) = 5</data/a>; close(5</data/a>) = 0", ""),
+  )
+  expect after_open(call) == words
+}
+
+test "a descriptor gets a close however it goes" {
+  (calls, words) = each(
+    ("dup2(4</etc/hosts>, 3</data/a>) = 3</etc/hosts>", "close 3"),
+    ("dup(3</data/a>) = 0</data/a>; close_range(0, ~0U, 0) = 0", "dup 3 = 0; close 0; close 3"),
+    ("close_range(4, 4294967295, 0) = 0; close_range(0, 2, 0) = 0", ""),
+    ("close_range(3, 3, CLOSE_RANGE_CLOEXEC) = 0; fsync(3</data/a>) = 0", "fsync 3; close 3"),
+    (
+      "fcntl(3</data/a>, F_SETFD, FD_CLOEXEC) = 0; dup(3</data/a>) = 4</data/a>",
+      "dup 3 = 4; close 3",
+    ),
+    ("ioctl(3</data/a>, FIOCLEX) = 0; dup2(3</data/a>, 3) = 3</data/a>", "dup 3 = 3; close 3"),
+    ("ioctl(3</data/a>, FIOCLEX) = 0; fcntl(3</data/a>, F_SETFD, 0) = 0", ""),
+    ("dup3(3</data/a>, 4, O_CLOEXEC) = 4</data/a>", "dup 3 = 4; close 4"),
+    ("fcntl(3</data/a>, F_DUPFD_CLOEXEC, 0) = 4</data/a>", "dup 3 = 4; close 4"),
+    (
+      "fcntl(3</data/a>, F_DUPFD_CLOEXEC, 0) = 4</data/a>; ioctl(4</data/a>, FIONCLEX) = 0",
+      "dup 3 = 4",
+    ),
+  )
+  expect after_open(calls + `; execve("/bin/true", [], NULL) = 0`) == words
+}

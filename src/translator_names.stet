@@ -21,6 +21,9 @@ fn first_working_folder(lines: [[u8]]) -> Absolute? {
 
 fn Translator.use_names(edit self, call: Syscall) {
   match call.name {
+    "open" => @open(call, :plain(0), flags: 1)
+    "openat" | "openat2" => @open(call, :at(1), flags: 2)
+    "creat" => @open(call, :plain(0), flags: none)
     "stat" | "lstat" | "stat64" | "lstat64" | "access" => @stat(call, :plain(0))
     "newfstatat" | "fstatat64" | "statx" | "faccessat" | "faccessat2" => @stat(call, :at(1))
     "mkdir" => @change(call, "mkdir", :plain(0))
@@ -50,11 +53,15 @@ fn Translator.path(edit self, call: Syscall, argument: PathArgument) -> Absolute
   path = call.string(position)
   if path.is_empty() and call.outcome is :failed(_) { return none }
   if path.starts_with("/") { return resolve("", path) }
-  if argument is :at(_) and not call.argument(position - 1).starts_with("AT_FDCWD") {
+  if argument is :at(_) and not is_working_folder(call, position - 1) {
     return resolve(call.target(call.argument(position - 1)).path, path)
   }
 
   resolve(try (call.working_folder() else @process().working_folder), path)
+}
+
+fn is_working_folder(call: Syscall, position: Size) -> Bool {
+  call.argument(position).starts_with("AT_FDCWD")
 }
 
 // If a change were left out for want of its path, the trace would be wrong with nothing to show it.
@@ -71,9 +78,14 @@ fn Translator.changed_path(edit self, call: Syscall, argument: PathArgument) -> 
 }
 
 fn Translator.stat(edit self, call: Syscall, argument: PathArgument) {
+  :plain(position) | :at(position) = argument
+  if argument is :at(_) and call.string(position).is_empty() and not is_working_folder(call, 0) {
+    if call.outcome is :succeeded(_) { @fstat(call) }
+    return
+  }
+
   path = @path(call, argument) else return
   if not @folders.hold(path) { return }
-  :plain(position) | :at(position) = argument
   is_folder = @folders.lie_in(path) or call.string(position).ends_with("/")
   @add(call, "stat {escaped(path)}", if is_folder { :folder } else { kind_shown(call) })
 }

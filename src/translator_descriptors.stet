@@ -1,0 +1,164 @@
+// The calls that make, use or close a descriptor.
+part of translator
+
+// A descriptor that the trace has open.
+data Kept {
+  since: Int,  // The line on which it was returned.
+  closes_on_exec: Bool,
+}
+
+// `flags` is a position among the arguments. `creat` has none.
+fn Translator.open(edit self, call: Syscall, argument: PathArgument, flags: Size?) {
+  mode = if flags is some(position) { mode_letters(call, position) } else { "wct" }
+  :succeeded(value) = call.outcome else {
+    path = @path(call, argument) else return
+    if @folders.hold(path) { @add(call, "open {escaped(path)} {mode}") }
+    return
+  }
+
+  target = call.target(value)
+  if not @folders.hold(target.path) { return }
+  path = resolve("", target.path)
+  if flags is some(position) and call.has_flag(position, "O_TMPFILE") {
+    // Its name is its inode's number, which the next such file may have too.
+    name = escaped(path.strip_suffix(" (deleted)") else path)
+    @add(call, "open {name} {mode} = {target.number}")
+    @add_at_end(call, "unlink {name}")
+  } else {
+    is_folder = @folders.lie_in(path) or has_flag(call, flags, "O_DIRECTORY")
+    words = "open {escaped(path)} {mode} = {target.number}"
+    @add(call, words, if is_folder { :folder } else { none })
+  }
+
+  @keep(call, target.number, closes_on_exec: has_flag(call, flags, "O_CLOEXEC"))
+}
+
+fn has_flag(call: Syscall, flags: Size?, flag: Str) -> Bool {
+  flags is some(position) and call.has_flag(position, flag)
+}
+
+fn mode_letters(call: Syscall, flags: Size) -> Text {
+  if call.has_flag(flags, "O_PATH") { return "r" }  // Linux ignores the other flags.
+
+  var letters = ""
+  if not call.has_flag(flags, "O_WRONLY") { letters.add("r") }
+  if not call.has_flag(flags, "O_RDONLY") { letters.add("w") }
+  if call.has_flag(flags, "O_TMPFILE") and call.outcome is :succeeded(_) {
+    letters.add("cx")
+  } else if call.has_flag(flags, "O_CREAT") {
+    letters.add(if call.has_flag(flags, "O_EXCL") { "cx" } else { "c" })
+  }
+
+  if call.has_flag(flags, "O_TRUNC") { letters.add("t") }
+  if call.has_flag(flags, "O_APPEND") { letters.add("a") }
+  letters
+}
+
+fn Translator.keep(edit self, call: Syscall, number: Descriptor, closes_on_exec: Bool) {
+  @process().descriptors[number] = Kept { since: call.lines.last, closes_on_exec }
+}
+
+// Whether the trace has this descriptor. If another thread closed it during the call, its number
+// may be another file's by now.
+fn Translator.follows(edit self, call: Syscall, target: Target) -> Bool {
+  @folders.hold(target.path)
+    and @process().descriptors.get(target.number) is some(kept)
+    and kept.since < call.lines.first
+}
+
+// Returns the call's first argument, if that's a descriptor which the trace has.
+fn Translator.followed(edit self, call: Syscall) -> Target? {
+  target = call.target(call.argument(0))
+  if @follows(call, target) { target } else { none }
+}
+
+// The call succeeded, and returned `value`.
+fn Translator.use_descriptors(edit self, call: Syscall, value: [u8]) {
+  match call.name {
+    "fstat" | "fstat64" => @fstat(call)
+    "fsync" | "fdatasync" => @add_use(call, "fsync", "")
+    "ftruncate" | "ftruncate64" => @add_use(call, "ftruncate", " {call.number(call.argument(1))}")
+    "lseek" if not value.starts_with("-") => @add_use(call, "seek", " {call.number(value)} set")
+    "getdents" | "getdents64" => {
+      target = @followed(call) else return
+      if call.number(value) > 0 and not target.is_deleted {
+        @add(call, "list {escaped(resolve("", target.path))}")
+      }
+    }
+    "dup" | "dup2" => @dup(call, value, closes_on_exec: false)
+    "dup3" => @dup(call, value, closes_on_exec: call.has_flag(2, "O_CLOEXEC"))
+    "fcntl" | "fcntl64" | "ioctl" => match call.argument(1) {
+      "F_DUPFD" => @dup(call, value, closes_on_exec: false)
+      "F_DUPFD_CLOEXEC" => @dup(call, value, closes_on_exec: true)
+      "F_SETFD" => @set_closes_on_exec(call, call.has_flag(2, "FD_CLOEXEC"))
+      "FIOCLEX" => @set_closes_on_exec(call, true)
+      "FIONCLEX" => @set_closes_on_exec(call, false)
+      else => {}
+    }
+    "execve" | "execveat" => {
+      closing = @process().descriptors.filter((_, kept) => kept.closes_on_exec).keys()
+      @close_at_end(call, closing)
+    }
+    "close_range" => @close_range(call)
+    else => {}
+  }
+}
+
+fn Translator.add_use(edit self, call: Syscall, verb: Str, rest: Str) {
+  target = @followed(call) else return
+  @add(call, "{verb} {target.number}{rest}")
+}
+
+fn Translator.fstat(edit self, call: Syscall) {
+  target = @followed(call) else return
+  @add(call, "fstat {target.number}", kind_shown(call))
+}
+
+fn Translator.dup(edit self, call: Syscall, value: [u8], closes_on_exec: Bool) {
+  number = call.target(value).number
+  source = @followed(call) else {
+    @close_at_end(call, [number])
+    return
+  }
+
+  @add(call, "dup {source.number} = {number}")
+  if number != source.number { @keep(call, number, closes_on_exec) }
+}
+
+fn Translator.set_closes_on_exec(edit self, call: Syscall, closes: Bool) {
+  target = @followed(call) else return
+  @process().descriptors[target.number].closes_on_exec = closes
+}
+
+// A number is free from the moment that its close begins, and even if the close reports an error.
+fn Translator.close(edit self, call: Syscall) {
+  if call.outcome is :unknown | :failed("EBADF") { return }
+  number = call.target(call.argument(0)).number
+  if @process().descriptors.swap_remove(number) is not none {
+    @add_at_start(call, "close {number}")
+  }
+}
+
+fn Translator.close_range(edit self, call: Syscall) {
+  first = call.number(call.argument(0))
+  last = if call.argument(1).starts_with("~0") {
+    Int.max_value()
+  } else {
+    call.number(call.argument(1))
+  }
+
+  numbers = @process().descriptors.keys().filter(number => first <= number <= last)
+  if call.has_flag(2, "CLOSE_RANGE_CLOEXEC") {
+    for number in numbers { @process().descriptors[number].closes_on_exec = true }
+  } else {
+    @close_at_end(call, numbers)
+  }
+}
+
+fn Translator.close_at_end(edit self, call: Syscall, numbers: [Descriptor]) {
+  for number in numbers.sorted() {
+    if @process().descriptors.swap_remove(number) is not none {
+      @add_at_end(call, "close {number}")
+    }
+  }
+}
