@@ -5,9 +5,9 @@ import ./parse { Parser }
 import ./starting_files
 import ./strace_log
 import ./trace { BadLine, Nanos, Trace }
-import ./translator { Entry }
+import ./translator { Entry, Lost }
 
-pub data Imported { lines: List<Text> }
+pub data Imported { lines: List<Text>, warning: Text? }
 
 pub data NothingUnder {}
 
@@ -20,13 +20,20 @@ pub fn convert(log: [u8], folders: Folders) -> Imported {
   log_lines = log.lines()
   {
     draft = translator.translate(log_lines, folders)
-    if draft.entries.is_empty() { fail NothingUnder {} }
+    if draft.entries.is_empty() and draft.lost is none { fail NothingUnder {} }
     (lines, numbers) = arrange(take draft.entries)
     check(lines, numbers)
-    Imported { lines }
+    Imported { lines, warning: draft.lost.map(lost => warning(log_lines, lost)) }
   } catch BadLine(bad) {
     fail BadLine { ..bad, problem: "{bad.problem}{beginning(log_lines, bad.line)}" }
   }
+}
+
+fn warning(log_lines: [[u8]], lost: Lost) -> Text {
+  count = lost.count.with_noun("map, read or write is", "maps, reads or writes are")
+  first = "line {lost.first}{beginning(log_lines, lost.first)}"
+  reason = "A mapped file can't be followed, nor can a descriptor whose open isn't in the log"
+  "{count} left out, the first on {first}. {reason}"
 }
 
 // A split call's arguments are on its other line.

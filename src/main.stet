@@ -88,7 +88,10 @@ fn warn_of_early_waits(recording: Trace) {
   first = lines.first() else return
   count = lines.size.with_noun("wait is", "waits are")
   advice = "A wait belongs where it returned, below the calls that it waited for"
-  warning = "{count} listed too early, the first on line {first}. {advice}"
+  warn("{count} listed too early, the first on line {first}. {advice}")
+}
+
+fn warn(warning: Str) {
   Log.line("retrace: warning: {system.unquoted_line(warning)}")
 }
 
@@ -111,6 +114,7 @@ fn dependency_line(calls: [Call], edge: Edge) -> Text {
 fn import_log(file: cli.FileOrDash, options: ImportOptions) {
   log = io.reader_or_stdin(file.path()).read_all()
   imported = importer.convert(log, Folders(options.under.map(name => system.raw_name_bytes(name))))
+  if imported.warning is some(warning) { warn(warning) }
   io.with_stdout(
     write => for line in imported.lines {
       write(line)

@@ -1030,3 +1030,34 @@ test "a FOLDER is required, and has to be absolute" with scenarios {
     expect ended.exit_code == 2 and ended.stdout == "" and ended.stderr.contains("--under")
   })
 }
+
+test "a file that's opened in a folder which the log made empty is refused" with scenarios {
+  log = """
+    10    1.000000 brk(NULL)                 = 0x559a0000 <0.000010>
+    10    1.100000 openat(AT_FDCWD</data>, "/etc/hosts", O_RDONLY) = 3</etc/hosts> <0.000010>
+    10    1.200000 close(3</etc/hosts>)      = 0 <0.000010>
+    10    2.000000 mkdir("out", 0777)        = 0 <0.001000>
+    10    3.000000 openat(AT_FDCWD</data>, "out/theirs", O_RDONLY) = 3</data/out/theirs> <0.001000>
+    10    4.000000 +++ exited with 0 +++
+    """
+  problem = "this call succeeded, but after the lines above it would fail with ENOENT"
+  expect imported(log) == CommandResult { exit_code: 1, stderr: "retrace: line 5: {problem}\n" }
+}
+
+test "a log that was made without -y is refused" with scenarios {
+  log = """
+    10    1.000000 openat(AT_FDCWD, "/data/in", O_RDONLY) = 3 <0.001000>
+    10    2.000000 read(3, "ACGT"..., 4096)  = 4096 <0.500000>
+    10    3.000000 +++ exited with 0 +++
+    """
+  problem = "expected a descriptor with its path, as strace -f -ttt -T -y writes it"
+  expect imported(log) == CommandResult { exit_code: 1, stderr: "retrace: line 1: {problem}\n" }
+}
+
+const why_lost = "A mapped file can't be followed, nor can a descriptor whose open isn't in the log"
+
+test "a log whose only call under a FOLDER is lost gets a warning" with scenarios {
+  log = "10 1.000000 write(1</data/out>, \"a\", 1) = 1 <0.000001>"
+  stderr = "retrace: warning: 1 map, read or write is left out, the first on line 1. {why_lost}\n"
+  expect imported(log) == CommandResult { stderr }
+}

@@ -140,6 +140,12 @@ pub fn Syscall.number(self, text: [u8]) -> Int {
   text[..text.skip(0, digits)].parse_digits(10) else fail @expected("a number")
 }
 
+// Reads `70`, or the first number of `[70] => [80]`. Returns none if the call uses the position.
+pub fn Syscall.offset(self, position: Size) -> Int? {
+  text = @argument(position)
+  if text is "NULL" | "-1" { none } else { @number(text.strip_prefix("[") else text) }
+}
+
 pub fn Syscall.target(self, text: [u8]) -> Target {
   parse_target(text) else fail @expected("a descriptor with its path")
 }

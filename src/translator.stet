@@ -1,5 +1,5 @@
 // Turns the events of a log into the calls of a trace.
-part translator_descriptors, translator_names
+part translator_descriptors, translator_names, translator_transfers
 
 import ./folders { Absolute, Folders, escaped, is_within, resolve }
 import ./lazy_tree { Kind }
@@ -11,7 +11,7 @@ import ./trace { BadLine, Descriptor, Nanos, Process, Thread }
 // A line of the trace. `line` is where it's listed in the log, and `words` are as in `read 3 4096`.
 pub data Entry { line: Int, start: Nanos, end: Nanos, thread: Thread, words: Text, detail: Detail }
 
-pub data Draft { entries: List<Entry> = [] }
+pub data Draft { entries: List<Entry> = [], lost: Lost? = none }
 
 type Translator {
   folders: read Folders,
@@ -57,6 +57,7 @@ fn Translator.finish(edit self, call: Syscall) {
     :succeeded(value) => {
       @use_names(call)
       @use_descriptors(call, value)
+      @move_bytes(call, value)
     }
     :failed("ENOENT" | "EEXIST") => @use_names(call)
     :failed(_) | :unknown => {}

@@ -142,3 +142,34 @@ test "a descriptor gets a close however it goes" {
   )
   expect after_open(calls + `; execve("/bin/true", [], NULL) = 0`) == words
 }
+
+test "each usual form of a read or a write is kept, with what it moved" {
+  (call, words) = each(
+    (`readv(3</data/a>, [{iov_base="a, b", iov_len=90}], 1) = 4`, "read 3 4"),
+    (`pwrite64(3</data/a>, "ab", 2, 70) = 1`, "pwrite 3 1 70"),
+    (`preadv2(3</data/a>, [{iov_base="", iov_len=9}], 1, -1, 0) = 0`, "read 3 0"),
+    (`pwritev(3</data/a>, [{iov_base="ab", iov_len=2}], 1, 5) = 2`, "pwrite 3 2 5"),
+    ("sendfile(3</data/a>, 3</data/a>, [3] => [13], 99) = 10", "pread 3 10 3; write 3 10"),
+    (
+      "copy_file_range(3</data/a>, NULL, 3</data/a>, [20], 99, 0) = 10",
+      "read 3 10; pwrite 3 10 20",
+    ),
+    ("splice(5<pipe:[70]>, NULL, 3</data/a>, [4], 5, 0) = 5", "pwrite 3 5 4"),
+    ("_llseek(3</data/a>, 0, [70], SEEK_END) = 0", "seek 3 70 set"),
+    (`write(3</data/a>, "ab", 2) = -1 ENOSPC (No space left on device)`, ""),
+  )
+  expect after_open(call) == words
+}
+
+test "what can't be followed is counted, if it's under a FOLDER and succeeded" {
+  calls = [
+    `write(2</var/log>, "ab", 2) = 2`,
+    `read(0</data/in>, 0x10, 9) = -1 EIO (Input/output error)`,
+    "mmap(NULL, 9, PROT_READ, MAP_PRIVATE|MAP_ANONYMOUS, 0</data/in>, 0) = 0x10",
+    "mmap(NULL, 9, PROT_READ, MAP_PRIVATE, 0</data/in>, 0) = 0x10",
+    "dup(0</data/in>) = 5</data/in>",
+    `read(5</data/in>, "", 9) = 0`,
+    "sendfile(1</data/out>, 0</data/in>, NULL, 9) = 9",
+  ]
+  expect drafted(calls.join("; ")) == Draft { lost: Lost { count: 4, first: 4 } }
+}

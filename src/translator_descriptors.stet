@@ -79,6 +79,7 @@ fn Translator.use_descriptors(edit self, call: Syscall, value: [u8]) {
     "fsync" | "fdatasync" => @add_use(call, "fsync", "")
     "ftruncate" | "ftruncate64" => @add_use(call, "ftruncate", " {call.number(call.argument(1))}")
     "lseek" if not value.starts_with("-") => @add_use(call, "seek", " {call.number(value)} set")
+    "_llseek" if call.offset(2) is some(position) => @add_use(call, "seek", " {position} set")
     "getdents" | "getdents64" => {
       target = @followed(call) else return
       if call.number(value) > 0 and not target.is_deleted {

@@ -1,0 +1,67 @@
+// Reads, writes and maps. Each one under a FOLDER is either kept or counted as lost.
+part of translator
+
+// What couldn't be followed. `first` is a line of the log.
+pub data Lost { count: Int, first: Int }
+
+// A read or a write, with the positions of its descriptor and its offset among a call's arguments.
+data Transfer { verb: Literal, descriptor: Size, offset: Size? = none }
+
+fn transfers_of(name: [u8]) -> List<Transfer> {
+  match name {
+    "read" | "readv" => [Transfer { verb: "read", descriptor: 0 }]
+    "write" | "writev" => [Transfer { verb: "write", descriptor: 0 }]
+    "pread64" | "preadv" | "preadv2" => [Transfer { verb: "read", descriptor: 0, offset: 3 }]
+    "pwrite64" | "pwritev" | "pwritev2" => [Transfer { verb: "write", descriptor: 0, offset: 3 }]
+    "copy_file_range" | "splice" => [
+      Transfer { verb: "read", descriptor: 0, offset: 1 },
+      Transfer { verb: "write", descriptor: 2, offset: 3 },
+    ]
+    "sendfile" | "sendfile64" => [
+      Transfer { verb: "read", descriptor: 1, offset: 2 },
+      Transfer { verb: "write", descriptor: 0 },
+    ]
+    else => []
+  }
+}
+
+// The call succeeded, and returned `value`.
+fn Translator.move_bytes(edit self, call: Syscall, value: [u8]) {
+  var is_timed = false
+  for transfer in transfers_of(call.name) {
+    if @transfer(call, transfer, call.number(value), at_end: is_timed) { is_timed = true }
+  }
+
+  if call.name is "mmap" | "mmap2" and not call.has_flag(3, "MAP_ANONYMOUS") {
+    if @folders.hold(call.target(call.argument(4)).path) { @lose(call) }
+  }
+}
+
+// Returns whether it's kept.
+fn Translator.transfer(
+  edit self,
+  call: Syscall,
+  transfer: Transfer,
+  count: Int,
+  at_end: Bool,
+) -> Bool {
+  target = call.target(call.argument(transfer.descriptor))
+  if not @follows(call, target) {
+    if @folders.hold(target.path) { @lose(call) }
+    return false
+  }
+
+  words = if transfer.offset is some(position) and call.offset(position) is some(offset) {
+    "p{transfer.verb} {target.number} {count} {offset}"
+  } else {
+    "{transfer.verb} {target.number} {count}"
+  }
+
+  if at_end { @add_at_end(call, words) } else { @add(call, words) }
+  true
+}
+
+fn Translator.lose(edit self, call: Syscall) {
+  earlier = @draft.lost else Lost { count: 0, first: call.lines.last }
+  @draft.lost = Lost { ..earlier, count: earlier.count + 1 }
+}
