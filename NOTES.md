@@ -70,6 +70,8 @@
 - The first working folder that a log shows, before any `chdir`, is where it began. While a working
   folder is unknown, a relative `stat` or failed call is left out, and a change is refused.
 - A read or a write is counted by the warning if another thread closed its descriptor meanwhile.
+- If a child opens a descriptor that it seemed to inherit from a split `fork`, a `close` comes first,
+  since another thread may have closed it during the `fork`.
 - A log whose only calls under a FOLDER are counted by the warning isn't refused.
 - If only `stat`s, `list`s and failed calls disagree on whether a path existed, the earlier is kept.
   A `stat` is contradicted if it shows a file where there's a folder, or the reverse.

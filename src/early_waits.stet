@@ -1,5 +1,5 @@
-// Finds the `wait`s that are listed above calls that they must have waited for.
-import ./trace { Nanos, Trace }
+// Finds the `wait`s that are listed above calls that they must have waited for, or mends them.
+import ./trace { Call, Nanos, Trace }
 
 // Returns the lines, in order, of the `wait`s that name a thread or a process with a call that's
 // listed below them and ended strictly before they did.
@@ -26,4 +26,26 @@ pub fn lines(recording: Trace) -> List<Int> {
 
   found.reverse()
   found
+}
+
+// Makes each such `wait` end when the call below it did.
+pub fn shorten(edit recording: Trace) {
+  var thread_ends = List<Nanos>.filled(recording.threads.size, Int.max_value())
+  var process_ends = copy thread_ends
+  for at in reverse 0..recording.calls.size {
+    edit call = recording.calls[at]
+    if call.action is :wait(awaited) {
+      earliest_end = match awaited {
+        :thread(id) => thread_ends[id]
+        :process(id) => process_ends[id]
+      }
+
+      call.end = min(call.end, earliest_end)
+      call.start = min(call.start, call.end)
+    }
+
+    process = recording.process_ids[call.thread]
+    thread_ends[call.thread] = min(thread_ends[call.thread], call.end)
+    process_ends[process] = min(process_ends[process], call.end)
+  }
 }

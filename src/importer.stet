@@ -1,11 +1,12 @@
 // Makes a trace from a log, and checks that `run` would accept it.
+import ./early_waits
 import ./folders { Folders }
 import ./original
 import ./parse { Parser }
 import ./starting_files
 import ./strace_log
 import ./trace { BadLine, Nanos, Trace }
-import ./translator { Entry, Lost }
+import ./translator { Draft, Entry, Lost }
 
 pub data Imported { lines: List<Text>, warning: Text? }
 
@@ -20,8 +21,7 @@ pub fn convert(log: [u8], folders: Folders) -> Imported {
   log_lines = log.lines()
   {
     draft = translator.translate(log_lines, folders)
-    if draft.entries.is_empty() and draft.lost is none { fail NothingUnder {} }
-    (lines, numbers) = arrange(take draft.entries)
+    (lines, numbers) = arrange(draft)
     check(lines, numbers)
     Imported { lines, warning: draft.lost.map(lost => warning(log_lines, lost)) }
   } catch BadLine(bad) {
@@ -43,24 +43,35 @@ fn beginning(log_lines: [[u8]], line: Int) -> Text {
 }
 
 // Returns the trace's lines, and for each its line in the log.
-fn arrange(take entries: List<Entry>) -> (List<Text>, List<Int>) {
+fn arrange(draft: Draft) -> (List<Text>, List<Int>) {
   var parser = Parser()
-  for entry in entries { parser.add_line_at(entry.line, written(entry)) }
-  recording = parser.finish()
-  start = starting_files.infer(recording, entries.map(entry => entry.detail))
+  for entry in draft.entries {
+    parser.add_line_at(entry.line, written(entry, entry.start, entry.end))
+  }
+
+  var recording = parser.finish()
+  if draft.lost is none
+      and recording.calls.all(call => call.action is :fork(_) | :wait(_) | :exit) {
+    fail NothingUnder {}
+  }
+
+  start = starting_files.infer(recording, draft.entries.map(entry => entry.detail))
+  kept =
+    List.filled_by(draft.entries.size, id => u32(id)).filter(id => not start.contradicted.has(id))
+  recording.calls = kept.map(id => recording.calls[id])
+  early_waits.shorten(edit recording)
 
   var lines = copy start.lines, numbers = start.lines.map(_ => 1)
-  for id, entry in entries {
-    if start.contradicted.has(u32(id)) { continue }
-    lines.push(written(entry))
-    numbers.push(entry.line)
+  for at, call in recording.calls {
+    lines.push(written(draft.entries[kept[at]], call.start, call.end))
+    numbers.push(call.line)
   }
 
   (lines, numbers)
 }
 
-fn written(entry: Entry) -> Text {
-  "{seconds(entry.start)} {seconds(entry.end - entry.start)} {entry.thread} {entry.words}"
+fn written(entry: Entry, start: Nanos, end: Nanos) -> Text {
+  "{seconds(start)} {seconds(end - start)} {entry.thread} {entry.words}"
 }
 
 fn seconds(time: Nanos) -> Text {
@@ -73,4 +84,7 @@ fn check(lines: [Text], numbers: [Int]) {
   for at, line in lines { parser.add_line_at(numbers[at], line) }
   recording = parser.finish()
   _ = original.run(recording, (_, _) => {})
+  if early_waits.lines(recording).first() is some(line) {
+    fail BadLine { line, problem: "this wait returned after a later call of what it waited for" }
+  }
 }

@@ -1061,3 +1061,165 @@ test "a log whose only call under a FOLDER is lost gets a warning" with scenario
   stderr = "retrace: warning: 1 map, read or write is left out, the first on line 1. {why_lost}\n"
   expect imported(log) == CommandResult { stderr }
 }
+
+test "an aligner's log is imported from a file" with scenarios {
+  log = """
+    10    5.000000 execve("/usr/bin/align", ["align"], 0x7ffe0000 /* 9 vars */) = 0 <0.000400>
+    10    5.001000 openat(AT_FDCWD</data/run>, "/etc/ld.so.cache", O_RDONLY|O_CLOEXEC) = 3</etc/ld.so.cache> <0.000010>
+    10    5.002000 close(3</etc/ld.so.cache>) = 0 <0.000010>
+    10    5.100000 access("/database", F_OK) = 0 <0.000010>
+    10    5.200000 access("done", F_OK)      = -1 ENOENT (No such file or directory) <0.001000>
+    10    5.300000 openat(AT_FDCWD</data/run>, "locked", O_RDONLY) = -1 EACCES (Permission denied) <0.001000>
+    10    6.000000 openat(AT_FDCWD</data/run>, "../lane 1.fq", O_RDONLY) = 3</data/lane 1.fq> <0.010000>
+    10    6.100000 newfstatat(3</data/lane 1.fq>, "", \{st_mode=S_IFREG|0644, st_size=5000, ...}, AT_EMPTY_PATH) = 0 <0.000010>
+    10    6.200000 read(3</data/lane 1.fq>, "@r1 \\"x\\") = 7 <0.5>\\n"..., 4096) = 4096 <0.500000>
+    10    7.000000 lseek(3</data/lane 1.fq>, -100, SEEK_END) = 4900 <0.000010>
+    10    7.100000 read(3</data/lane 1.fq>, "ACGT"..., 4096) = 100 <0.100000>
+    10    8.000000 chdir("/scratch")         = 0 <0.000010>
+    10    8.100000 mkdir("out", 0777)        = 0 <0.010000>
+    10    8.200000 openat(AT_FDCWD</scratch>, "out/1.part", O_WRONLY|O_CREAT|O_TRUNC, 0666) = 4</scratch/out/1.part> <0.010000>
+    10    8.300000 writev(4</scratch/out/1.part>, [\{iov_base="BAM", iov_len=3}, \{iov_base="\\1\\0\\0"..., iov_len=997}], 2) = 600 <0.200000>
+    10    8.600000 write(1</dev/pts/0>, "ok\\n", 3) = 3 <0.000010>
+    10    8.700000 fdatasync(4</scratch/out/1.part>) = 0 <0.100000>
+    10    8.900000 rename("out/1.part", "./out/1.bam") = 0 <0.010000>
+    10    9.000000 exit_group(0)             = ?
+    10    9.000100 +++ exited with 0 +++
+    """
+  stdout = """
+    file /data/lane%201.fq 5000
+    folder /scratch
+    5.200000 0.001000 10 stat /data/run/done = ENOENT
+    6.000000 0.010000 10 open /data/lane%201.fq r = 3
+    6.100000 0.000010 10 fstat 3
+    6.200000 0.500000 10 read 3 4096
+    7.000000 0.000010 10 seek 3 4900 set
+    7.100000 0.100000 10 read 3 100
+    8.100000 0.010000 10 mkdir /scratch/out
+    8.200000 0.010000 10 open /scratch/out/1.part wct = 4
+    8.300000 0.200000 10 write 4 600
+    8.700000 0.100000 10 fsync 4
+    8.900000 0.010000 10 rename /scratch/out/1.part /scratch/out/1.bam
+    9.000100 0.000000 10 exit
+
+    """
+  with_tool(() => {
+    scenarios.write_file("run.log", log)
+    expect run_command("import run.log --under /data --under /scratch") == CommandResult { stdout }
+  })
+}
+
+test "a shell's log is imported, with its child" with scenarios {
+  log = """
+    10    1.000000 openat(AT_FDCWD</data>, "job.sh", O_RDONLY|O_CLOEXEC) = 5</data/job.sh> <0.001000>
+    10    1.100000 openat(AT_FDCWD</data>, "copy", O_WRONLY|O_CREAT|O_TRUNC, 0666) = 3</data/copy> <0.001000>
+    10    1.200000 dup2(3</data/copy>, 1</dev/pts/0>) = 1</data/copy> <0.000010>
+    10    1.300000 close(3</data/copy>)      = 0 <0.000010>
+    10    2.000000 vfork( <unfinished ...>
+    11    2.000100 execve("/usr/bin/cat", ["cat", "link"], 0x55e00000 /* 9 vars */) = 0 <0.000200>
+    10    2.000400 <... vfork resumed>)      = 11 <0.000400>
+    10    2.001000 wait4(-1,  <unfinished ...>
+    11    2.100000 openat(AT_FDCWD</data>, "link", O_RDONLY) = 3</data/in> <0.001000>
+    11    2.200000 copy_file_range(3</data/in>, NULL, 1</data/copy>, NULL, 9223372035781033984, 0) = 8000 <3.000000>
+    11    5.300000 exit_group(0)             = ?
+    11    5.400000 +++ exited with 0 +++
+    10    5.401000 <... wait4 resumed>[\{WIFEXITED(s) && WEXITSTATUS(s) == 0}], 0, NULL) = 11 <3.400000>
+    10    5.402000 --- SIGCHLD \{si_signo=SIGCHLD, si_code=CLD_EXITED, si_pid=11, si_uid=0, si_status=0, si_utime=0, si_stime=0} ---
+    10    5.500000 wait4(-1, 0x7ffc0000, WNOHANG, NULL) = -1 ECHILD (No child processes) <0.000010>
+    10    5.600000 dup2(2</dev/pts/0>, 1</data/copy>) = 1</dev/pts/0> <0.000020>
+    10    5.700000 write(1</dev/pts/0>, "ok\\n", 3) = 3 <0.000010>
+    10    6.000000 +++ killed by SIGKILL +++
+    """
+  stdout = """
+    file /data/in 8000
+    file /data/job.sh 0
+    1.000000 0.001000 10 open /data/job.sh r = 5
+    1.100000 0.001000 10 open /data/copy wct = 3
+    1.200000 0.000010 10 dup 3 = 1
+    1.300000 0.000010 10 close 3
+    2.000000 0.000400 10 fork 11
+    2.000300 0.000000 11 close 5
+    2.100000 0.001000 11 open /data/in r = 3
+    2.200000 3.000000 11 read 3 8000
+    5.200000 0.000000 11 write 1 8000
+    5.400000 0.000000 11 exit
+    2.001000 3.400000 10 wait 11
+    5.600020 0.000000 10 close 1
+    6.000000 0.000000 10 exit
+
+    """
+  expect imported(log) == CommandResult { stdout }
+}
+
+test "starting files have their first names, and a race leaves out a failed call" with scenarios {
+  log = """
+    10    1.000000 openat(AT_FDCWD</data>, "log", O_RDWR|O_CREAT|O_APPEND, 0666) = 3</data/log> <0.001000>
+    10    1.100000 write(3</data/log>, "started"..., 80) = 80 <0.001000>
+    10    1.200000 pread64(3</data/log>, "earlier"..., 4096, 0) = 580 <0.001000>
+    10    2.000000 clone(child_stack=0x7f100000, flags=CLONE_VM|CLONE_FS|CLONE_FILES|CLONE_SIGHAND|CLONE_THREAD|CLONE_SYSVSEM) = 11 <0.000100>
+    10    3.000000 mkdir("out", 0777 <unfinished ...>
+    11    3.000100 mkdir("out", 0777)        = -1 EEXIST (File exists) <0.000100>
+    10    3.000300 <... mkdir resumed>)      = 0 <0.000300>
+    11    4.000000 rename("old", "out/new")  = 0 <0.001000>
+    10    5.000000 close(3</data/log> <unfinished ...>
+    11    5.000100 openat(AT_FDCWD</data>, "out/new/a", O_RDONLY) = 3</data/out/new/a> <0.000100>
+    10    5.000300 <... close resumed>)      = 0 <0.000300>
+    11    6.000000 read(3</data/out/new/a>, "ACGT"..., 4096) = 700 <0.001000>
+    10    7.000000 openat(AT_FDCWD</data>, "out", O_RDONLY|O_NONBLOCK|O_DIRECTORY) = 4</data/out> <0.001000>
+    10    7.100000 getdents64(4</data/out>, 0x55c70000 /* 3 entries */, 32768) = 72 <0.001000>
+    10    7.200000 getdents64(4</data/out>, 0x55c70000 /* 0 entries */, 32768) = 0 <0.001000>
+    10    7.300000 unlinkat(4</data/out>, "new/a", 0) = 0 <0.001000>
+    10    7.400000 unlinkat(4</data/out>, "new", AT_REMOVEDIR) = 0 <0.001000>
+    11    8.000000 read(3</data/out/new/a>(deleted), "", 4096) = 0 <0.001000>
+    """
+  stdout = """
+    file /data/log 500
+    file /data/old/a 700
+    1.000000 0.001000 10 open /data/log rwca = 3
+    1.100000 0.001000 10 write 3 80
+    1.200000 0.001000 10 pread 3 580 0
+    2.000000 0.000100 10 fork 10/11
+    3.000000 0.000300 10 mkdir /data/out
+    4.000000 0.001000 10/11 rename /data/old /data/out/new
+    5.000000 0.000300 10 close 3
+    5.000100 0.000100 10/11 open /data/out/new/a r = 3
+    6.000000 0.001000 10/11 read 3 700
+    7.000000 0.001000 10 open /data/out r = 4
+    7.100000 0.001000 10 list /data/out
+    7.300000 0.001000 10 unlink /data/out/new/a
+    7.400000 0.001000 10 rmdir /data/out/new
+    8.000000 0.001000 10/11 read 3 0
+
+    """
+  expect imported(log) == CommandResult { stdout }
+}
+
+test "a map and an inherited descriptor get one warning" with scenarios {
+  log = """
+    10    1.000000 openat(AT_FDCWD</data>, "genome.idx", O_RDONLY) = 3</data/genome.idx> <0.001000>
+    10    1.100000 mmap(NULL, 8192, PROT_READ|PROT_WRITE, MAP_PRIVATE|MAP_ANONYMOUS, -1, 0) = 0x7f000000 <0.000010>
+    10    1.200000 mmap(NULL, 900000, PROT_READ, MAP_SHARED, 3</data/genome.idx>, 0) = 0x7f100000 <0.000010>
+    10    1.300000 close(3</data/genome.idx>) = 0 <0.000010>
+    10    2.000000 write(1</data/out.sam>, "r1\\t0"..., 4096) = 4096 <0.100000>
+    10    2.500000 close(1</data/out.sam>)   = 0 <0.000010>
+    10    3.000000 +++ exited with 0 +++
+    """
+  stdout = """
+    file /data/genome.idx 0
+    1.000000 0.001000 10 open /data/genome.idx r = 3
+    1.300000 0.000010 10 close 3
+    3.000000 0.000000 10 exit
+
+    """
+  stderr =
+    "retrace: warning: 2 maps, reads or writes are left out, the first on line 3. {why_lost}\n"
+  expect imported(log) == CommandResult { stdout, stderr }
+}
+
+test "a wait that run would warn of is shortened" with scenarios {
+  log = """
+    10 1.000000 wait4(-1, NULL, 0, NULL) = 11 <1.000009>
+    11 2.000000 mkdir("/data", 0777) = 0 <0.000005>
+    """
+  stdout = "1.000000 1.000005 10 wait 11\n2.000000 0.000005 11 mkdir /data\n"
+  expect imported(log) == CommandResult { stdout }
+}

@@ -1,11 +1,11 @@
 // Turns the events of a log into the calls of a trace.
-part translator_descriptors, translator_names, translator_transfers
+part translator_descriptors, translator_names, translator_threads, translator_transfers
 
 import ./folders { Absolute, Folders, escaped, is_within, resolve }
 import ./lazy_tree { Kind }
 import ./starting_files { Detail }
 import ./strace_log { Tid }
-import ./syscall { Syscall, Target }
+import ./syscall { Lines, Syscall, Target }
 import ./trace { BadLine, Descriptor, Nanos, Process, Thread }
 
 // A line of the trace. `line` is where it's listed in the log, and `words` are as in `read 3 4096`.
@@ -19,6 +19,7 @@ type Translator {
   draft: Draft = Draft {},
   caller: Thread = Thread { process: 0, number: 0 },  // Whose event it is.
   processes: Map<Process, ProcessState> = Map(),
+  later_threads: Map<Tid, Process> = Map(),  // Those that aren't their process's first.
 }
 
 data ProcessState { working_folder: Absolute?, descriptors: Map<Descriptor, Kept> = Map() }
@@ -30,14 +31,13 @@ pub fn translate(lines: [[u8]], folders: Folders) -> Draft {
     match event {
       :began(call) => translator.begin(call)
       :returned(call) => translator.finish(call)
-      :ended(_, _) | :superseded(_) => {}
+      :ended(line, time) => translator.end_thread(line, time)
+      :superseded(other) => _ = translator.later_threads.swap_remove(other)
     }
   })
 
   take translator.draft
 }
-
-fn Translator.thread(self, tid: Tid) -> Thread { Thread { process: tid, number: tid } }
 
 fn Translator.process(edit self) -> edit ProcessState {
   if not @processes.has(@caller.process) {
@@ -50,6 +50,7 @@ fn Translator.process(edit self) -> edit ProcessState {
 fn Translator.begin(edit self, call: Syscall) {
   if call.working_folder() is some(shown) { @process().working_folder = resolve("", shown) }
   if call.name is "close" { @close(call) }
+  if call.name is "fork" | "vfork" | "clone" | "clone3" { @fork(call) }
 }
 
 fn Translator.finish(edit self, call: Syscall) {
@@ -58,6 +59,7 @@ fn Translator.finish(edit self, call: Syscall) {
       @use_names(call)
       @use_descriptors(call, value)
       @move_bytes(call, value)
+      if reaped_by(call, value) is some(child) { @add_wait(call, @thread(child)) }
     }
     :failed("ENOENT" | "EEXIST") => @use_names(call)
     :failed(_) | :unknown => {}

@@ -173,3 +173,57 @@ test "what can't be followed is counted, if it's under a FOLDER and succeeded" {
   ]
   expect drafted(calls.join("; ")) == Draft { lost: Lost { count: 4, first: 4 } }
 }
+
+test "only reaping a child is a wait" {
+  ended = "\{si_signo=SIGCHLD, si_code=CLD_KILLED, si_pid=11, si_uid=0}"
+  (call, words) = each(
+    ("wait4(-1, NULL, 0, NULL) = 11", "wait 11"),
+    ("wait4(-1, 0x10, WNOHANG, NULL) = 0", ""),
+    (`wait4(11, [{WIFSTOPPED(s) && WSTOPSIG(s) == SIGSTOP}], WSTOPPED, NULL) = 11`, ""),
+    ("waitid(P_ALL, 0, {ended}, WEXITED, NULL) = 0", "wait 11"),
+    ("waitid(P_ALL, 0, {ended}, WEXITED|WNOWAIT, NULL) = 0", ""),
+    (`waitid(P_ALL, 0, {}, WEXITED|WNOHANG, NULL) = 0`, ""),
+  )
+  expect translated(call) == words
+}
+
+test "threads share a working folder and descriptors, and a process gets copies" {
+  (flags, words) = each(
+    ("CLONE_VM|CLONE_THREAD", "fork 10/11; close 3; stat /data/d/b"),
+    ("CLONE_VM|SIGCHLD", "fork 11; close 3; exit; stat /data/b; fsync 3"),
+  )
+  calls = [
+    `chdir("/data") = 0`,
+    "clone(child_stack=NULL, flags={flags}) = 11",
+    `11 chdir("d") = 0`,
+    "11 close(3</data/a>) = 0",
+    "11 +++ exited with 0 +++",
+    `access("b", F_OK) = 0`,
+    "fsync(3</data/a>) = 0",
+  ]
+  expect after_open(calls.join("; ")) == words
+}
+
+test "a child may lack a descriptor that was closed while it was forked" {
+  calls = [
+    "clone(child_stack=NULL, flags=CLONE_THREAD) = 11",
+    "vfork( <unfinished ...>",
+    "11 close(3</data/a>) = 0",
+    `20 open("/data/b", O_RDONLY) = 3</data/b>`,
+    "<... vfork resumed>) = 20",
+  ]
+  expect after_open(calls.join("; ")) == "fork 10/11; fork 20; close 3; close 3; open /data/b r = 3"
+}
+
+test "a read whose descriptor is closed meanwhile isn't put down to another file" {
+  calls = [
+    `open("/data/a", O_RDONLY) = 3</data/a>`,
+    "clone(child_stack=NULL, flags=CLONE_THREAD) = 11",
+    "11 read(3</data/a>,  <unfinished ...>",
+    "close(3</data/a>) = 0",
+    `open("/data/b", O_RDONLY) = 3</data/b>`,
+    `11 <... read resumed>"a", 9) = 1`,
+  ]
+  draft = drafted(calls.join("; "))
+  expect draft.entries.size == 4 and draft.lost == Lost { count: 1, first: 6 }
+}

@@ -5,6 +5,7 @@ part of translator
 data Kept {
   since: Int,  // The line on which it was returned.
   closes_on_exec: Bool,
+  may_be_closed: Bool = false,  // Another thread may have closed it during the fork that copied it.
 }
 
 // `flags` is a position among the arguments. `creat` has none.
@@ -18,6 +19,10 @@ fn Translator.open(edit self, call: Syscall, argument: PathArgument, flags: Size
 
   target = call.target(value)
   if not @folders.hold(target.path) { return }
+  if @process().descriptors.get(target.number)?.may_be_closed == true {
+    @close_at_end(call, [target.number])
+  }
+
   path = resolve("", target.path)
   if flags is some(position) and call.has_flag(position, "O_TMPFILE") {
     // Its name is its inode's number, which the next such file may have too.

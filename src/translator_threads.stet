@@ -1,0 +1,68 @@
+// The starts and ends of threads and processes, and the waits for them.
+part of translator
+
+fn Translator.thread(self, tid: Tid) -> Thread {
+  Thread { process: @later_threads.get(tid) else tid, number: tid }
+}
+
+// The child's own lines may come before the call returns, so this is for when it begins.
+fn Translator.fork(edit self, call: Syscall) {
+  :succeeded(value) = call.outcome else return
+  child = tid_in(call, value)
+  if call.arguments.any(argument => argument.contains("CLONE_THREAD")) {
+    @later_threads[child] = @caller.process
+  } else {
+    var inherited = copy @process()
+    if call.lines.first < call.lines.last {
+      for _, edit kept in inherited.descriptors { kept.may_be_closed = true }
+    }
+
+    @later_threads.swap_remove(child)
+    @processes[child] = inherited
+  }
+
+  @add_at_start(call, "fork {@thread(child)}")
+}
+
+fn tid_in(call: Syscall, text: [u8]) -> Tid {
+  u32.of(call.number(text)) else fail call.expected("a thread's number")
+}
+
+// Linux reports the end of a process's first thread only after all of its others.
+fn Translator.end_thread(edit self, line: Int, time: Nanos) {
+  if @later_threads.swap_remove(@caller.number) is not none { return }
+  @processes.swap_remove(@caller.process)
+  detail = Detail { lines: Lines { first: line, last: line } }
+  @draft.entries.push(Entry {
+    line,
+    start: time,
+    end: time,
+    thread: @caller,
+    words: "exit",
+    detail,
+  })
+}
+
+// Returns the child that the call reaped. One that only stopped or went on isn't reaped.
+fn reaped_by(call: Syscall, value: [u8]) -> Tid? {
+  match call.name {
+    "wait4" | "waitpid" => {
+      if value is "0" or call.has_flag(1, "WIFSTOPPED") or call.has_flag(1, "WIFCONTINUED") {
+        return none
+      }
+
+      tid_in(call, value)
+    }
+    "waitid" => {
+      has_ended = ["CLD_EXITED", "CLD_KILLED", "CLD_DUMPED"].any(code => call.has_flag(2, code))
+      if not has_ended or call.has_flag(3, "WNOWAIT") { return none }
+      tid_in(call, call.argument(2).cut_bytes("si_pid=").1 else "")
+    }
+    else => none
+  }
+}
+
+// A wait shows no result, even if the call that it stands for failed.
+fn Translator.add_wait(edit self, call: Syscall, awaited: Thread) {
+  @draft.entries.push(@entry(call, "wait {awaited}"))
+}
