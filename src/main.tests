@@ -1223,3 +1223,43 @@ test "a wait that run would warn of is shortened" with scenarios {
   stdout = "1.000000 1.000005 10 wait 11\n2.000000 0.000005 11 mkdir /data\n"
   expect imported(log) == CommandResult { stdout }
 }
+
+test "calls that were blocked on a pipe, a futex or a signal become waits" with scenarios {
+  log = """
+    10    1.000000 pipe2([3<pipe:[70]>, 4<pipe:[70]>], 0) = 0 <0.000010>
+    10    1.100000 clone(child_stack=NULL, flags=CLONE_CHILD_CLEARTID|CLONE_CHILD_SETTID|SIGCHLD, child_tidptr=0x7f000a10) = 20 <0.000100>
+    10    1.200000 clone3(\{flags=CLONE_VM|CLONE_FS|CLONE_FILES|CLONE_SIGHAND|CLONE_THREAD|CLONE_SYSVSEM, exit_signal=0, stack=0x7f100000, stack_size=0x7fff80} => \{parent_tid=[11]}, 88) = 11 <0.000100>
+    10    1.300000 futex(0x7f200990, FUTEX_WAIT_PRIVATE, 0, NULL <unfinished ...>
+    11    1.400000 read(3<pipe:[70]>,  <unfinished ...>
+    20    1.500000 openat(AT_FDCWD</data>, "in", O_RDONLY) = 5</data/in> <0.001000>
+    20    2.000000 pread64(5</data/in>, "ACGT"..., 4096, 8192) = 4096 <7.000000>
+    20    9.100000 write(4<pipe:[70]>, "ACGT"..., 4096) = 4096 <0.000010>
+    11    9.101000 <... read resumed>"ACGT"..., 4096) = 4096 <7.701000>
+    11    9.200000 futex(0x7f200990, FUTEX_WAKE_PRIVATE, 1) = 1 <0.000010>
+    20    9.200100 futex(0x7f200990, FUTEX_WAKE_PRIVATE, 1) = 0 <0.000010>
+    10    9.201000 <... futex resumed>)      = 0 <7.901000>
+    10    9.300000 poll([\{fd=3<pipe:[70]>, events=POLLIN}], 1, 200 <unfinished ...>
+    20    9.400000 write(2<pipe:[71]>, "hm\\n", 3) = 3 <0.000010>
+    10    9.500000 <... poll resumed>)       = 0 (Timeout) <0.200000>
+    11    9.600000 exit(0)                   = ?
+    11    9.600100 +++ exited with 0 +++
+    10    9.700000 rt_sigsuspend([], 8 <unfinished ...>
+    20    11.000000 +++ exited with 0 +++
+    10    11.001000 <... rt_sigsuspend resumed>) = ? ERESTARTNOHAND (To be restarted if no handler) <1.301000>
+    10    12.000000 +++ exited with 0 +++
+    """
+  stdout = """
+    file /data/in 12288
+    1.100000 0.000100 10 fork 20
+    1.200000 0.000100 10 fork 10/11
+    1.500000 0.001000 20 open /data/in r = 5
+    2.000000 7.000000 20 pread 5 4096 8192
+    1.400000 7.701000 10/11 wait 20
+    1.300000 7.901000 10 wait 10/11
+    11.000000 0.000000 20 exit
+    9.700000 1.301000 10 wait 20
+    12.000000 0.000000 10 exit
+
+    """
+  expect imported(log) == CommandResult { stdout }
+}

@@ -19,7 +19,7 @@ pub data Syscall {
   outcome: Outcome = :unknown,
 }
 
-// An interrupted call counts as failed. One that has no duration is unknown.
+// An interrupted call counts as failed. One that has no result is unknown.
 pub type Outcome = succeeded(value: [u8]) | failed(error: [u8]) | unknown
 
 // A descriptor, with the path or the other target that -y shows for it.
@@ -50,6 +50,7 @@ pub fn parse(text: [u8], start: Nanos, lines: Lines) -> Syscall {
     fail call.expected("the call's duration")
   }
 
+  if value is "?" { return call }
   call.end = start.checked_add(duration) else fail call.expected("an end before 2^63 ns")
   call.outcome = if (value.strip_prefix("-1 ") else value.strip_prefix("? ")) is some(error) {
     :failed(error.cut(' ').0)

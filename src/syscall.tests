@@ -20,7 +20,12 @@ test "a call succeeds, fails or never says" {
   expect parsed("f()   = -1 ENOENT (No such file or directory) <0.1>").outcome == :failed("ENOENT")
   expect parsed("f() = ? ERESTARTSYS (To be restarted) <0.1>").outcome == :failed("ERESTARTSYS")
   expect parsed("f() = 3</a b>(deleted) <0.1>").outcome == :succeeded("3</a b>(deleted)")
-  text = each("exit(0) = ?", "???() = ? <unavailable>", "read(0,  <unfinished ...>) = ?")
+  text = each(
+    "exit(0) = ?",
+    "f() = ? <0.1>",
+    "???() = ? <unavailable>",
+    "read(0,  <unfinished ...>) = ?",
+  )
   expect parsed(text).outcome is :unknown
 }
 

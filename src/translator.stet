@@ -7,6 +7,7 @@ import ./starting_files { Detail }
 import ./strace_log { Tid }
 import ./syscall { Lines, Syscall, Target }
 import ./trace { BadLine, Descriptor, Nanos, Process, Thread }
+import ./wakers { Wakers }
 
 // A line of the trace. `line` is where it's listed in the log, and `words` are as in `read 3 4096`.
 pub data Entry { line: Int, start: Nanos, end: Nanos, thread: Thread, words: Text, detail: Detail }
@@ -20,6 +21,7 @@ type Translator {
   caller: Thread = Thread { process: 0, number: 0 },  // Whose event it is.
   processes: Map<Process, ProcessState> = Map(),
   later_threads: Map<Tid, Process> = Map(),  // Those that aren't their process's first.
+  wakers: Wakers = Wakers(),
 }
 
 data ProcessState { working_folder: Absolute?, descriptors: Map<Descriptor, Kept> = Map() }
@@ -49,11 +51,23 @@ fn Translator.process(edit self) -> edit ProcessState {
 
 fn Translator.begin(edit self, call: Syscall) {
   if call.working_folder() is some(shown) { @process().working_folder = resolve("", shown) }
+  @wakers.note_start(@caller, call)
   if call.name is "close" { @close(call) }
   if call.name is "fork" | "vfork" | "clone" | "clone3" { @fork(call) }
 }
 
 fn Translator.finish(edit self, call: Syscall) {
+  if call.outcome is :unknown { return }
+
+  // A call that has a file on one side and a pipe on the other is still a read, and then a write.
+  awaited = @wakers.awaited_by(@caller, call)
+  waits_first = call.name is "splice" and call.argument(0).contains("<pipe:")
+  if waits_first and awaited is some(thread) { @add_wait(call, thread) }
+  @translate_outcome(call)
+  if not waits_first and awaited is some(thread) { @add_wait(call, thread) }
+}
+
+fn Translator.translate_outcome(edit self, call: Syscall) {
   match call.outcome {
     :succeeded(value) => {
       @use_names(call)
