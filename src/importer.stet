@@ -1,8 +1,12 @@
 // Makes a trace from a log, and checks that `run` would accept it.
+import ./device
 import ./early_waits
 import ./folders { Folders }
+import ./infer
 import ./original
 import ./parse { Parser }
+import ./replay
+import ./schedule
 import ./starting_files
 import ./strace_log
 import ./trace { BadLine, Nanos, Trace }
@@ -87,4 +91,22 @@ fn check(lines: [Text], numbers: [Int]) {
   if early_waits.lines(recording).first() is some(line) {
     fail BadLine { line, problem: "this wait returned after a later call of what it waited for" }
   }
+
+  if is_vast(recording) { replay_on_presets(recording) }
+}
+
+// Only with petabytes or a century could a replay outgrow the simulated disk or its clock.
+fn is_vast(recording: Trace) -> Bool {
+  var bytes = recording.existing.sum(item => i128(item.size else 0))
+  for call in recording.calls {
+    if call.action is :read(_, count, _) | :write(_, count, _) { bytes += count }
+  }
+
+  bytes > 1 << 50 or recording.calls.any(call => call.end > 1 << 62)
+}
+
+fn replay_on_presets(recording: Trace) {
+  analysis = infer.analyze(recording)
+  plan = schedule.with_threads(recording, analysis.original.steps, analysis.graph)
+  for preset in device.presets { _ = replay.run(recording, analysis.original, plan, preset) }
 }

@@ -1263,3 +1263,11 @@ test "calls that were blocked on a pipe, a futex or a signal become waits" with 
     """
   expect imported(log) == CommandResult { stdout }
 }
+
+test "a log that's too slow to replay is refused" with scenarios {
+  read = "10 2.000000 pread64(3</data/a>, 0x10, 1, 0) = {trace.max_bytes} <0.000001>\n"
+  log = "10 1.000000 open(\"/data/a\", O_RDONLY) = 3</data/a> <0.000001>\n{read}"
+  expect imported(log).exit_code == 0
+  stderr = "retrace: a replay would take more than 292 years\n"
+  expect imported(log + read) == CommandResult { exit_code: 1, stderr }
+}
