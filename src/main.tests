@@ -1,6 +1,7 @@
 // These tests run the real main on a simulated machine.
 import random
 import server/scenarios { CommandResult, run_command }
+import ./sample_logs { random_log }
 import ./samples { named_threads, parsed }
 
 fn with_tool(scene: fn()) { scenarios.run(main, autostart: false, scene) }
@@ -1270,4 +1271,49 @@ test "a log that's too slow to replay is refused" with scenarios {
   expect imported(log).exit_code == 0
   stderr = "retrace: a replay would take more than 292 years\n"
   expect imported(log + read) == CommandResult { exit_code: 1, stderr }
+}
+
+fn expect_run_accepts(trace_text: Str) {
+  ended = run_command("run - -d ssd", input: trace_text)
+  expect ended.exit_code == 0 and ended.stderr == ""
+}
+
+test "run accepts a busy log's trace, and no read or write goes missing" (seed: Int, length: u8)
+    with scenarios {
+  set_time_limit(120s)
+  drawn = random_log(seed, length)
+  with_tool(() => {
+    ended = run_command("import - --under /data", input: drawn.text)
+    expect ended.exit_code == 0
+    expect_run_accepts(ended.stdout)
+
+    kept = ended.stdout.lines().count(line => line.words().get(3) is some("read" | "write"))
+    lost = drawn.transfers - kept
+    expect if lost == 0 {
+      ended.stderr == ""
+    } else {
+      ended.stderr.starts_with("retrace: warning: {lost} map")
+    }
+  })
+}
+
+test "a damaged log is imported for run, or else refused" (seed: Int, position: u16, new_byte: u8?)
+    with scenarios {
+  set_time_limit(120s)
+  var damaged = copy random_log(seed, 40).text.bytes
+  at = Int(position) % damaged.size
+  if new_byte is some(byte) { damaged[at] = byte } else { damaged.truncate(at) }
+  with_tool(() => {
+    scenarios.write_file("log", damaged)
+    ended = run_command("import log --under /data")
+    if ended.exit_code == 0 { return expect_run_accepts(ended.stdout) }
+    expect ended.exit_code == 1 and ended.stdout == ""
+    expect ended.stderr.starts_with("retrace: line ") or ended.stderr.contains("nothing under")
+  })
+}
+
+test "the drawn logs have kept calls, lost calls and waits" with scenarios {
+  ended = imported(random_log(1, 2000).text)
+  word = each("read", "write", "close", "stat", "fork", "wait", "exit")
+  expect ended.stdout.count(" {word}") >= 10 and ended.stderr.contains("warning")
 }
