@@ -30,9 +30,18 @@ pub fn lines(recording: Trace) -> List<Int> {
 
 // Makes each such `wait` end when the call below it did.
 pub fn shorten(edit recording: Trace) {
+  // No other call's times change, and no `wait` ends later than it did.
+  claim recording.calls.size == (old recording.calls).size
+  claim every at, call in recording.calls { is_shortened(call, (old recording.calls)[at]) }
+
   var thread_ends = List<Nanos>.filled(recording.threads.size, Int.max_value())
   var process_ends = copy thread_ends
   for at in reverse 0..recording.calls.size {
+    invariant recording.calls.size == (old recording.calls).size
+    invariant every other, call in recording.calls {
+      is_shortened(call, (old recording.calls)[other])
+    }
+
     edit call = recording.calls[at]
     if call.action is :wait(awaited) {
       earliest_end = match awaited {
@@ -48,4 +57,11 @@ pub fn shorten(edit recording: Trace) {
     thread_ends[call.thread] = min(thread_ends[call.thread], call.end)
     process_ends[process] = min(process_ends[process], call.end)
   }
+}
+
+spec fn is_shortened(now: Call, was: Call) -> Bool {
+  now == was
+    or (was.action is :wait(_)
+      and now == Call { ..was, start: now.start, end: now.end }
+      and now.start <= now.end <= was.end)
 }

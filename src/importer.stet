@@ -84,6 +84,10 @@ fn seconds(time: Nanos) -> Text {
 
 // Reads the lines and makes their calls, with the code that `run` uses.
 fn check(lines: [Text], numbers: [Int]) {
+  claim if succeeds {
+    original.run returned _ and last early_waits.lines returned early and early.is_empty()
+  }
+
   var parser = Parser()
   for at, line in lines { parser.add_line_at(numbers[at], line) }
   recording = parser.finish()

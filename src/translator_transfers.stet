@@ -45,6 +45,15 @@ fn Translator.transfer(
   count: Int,
   at_end: Bool,
 ) -> Bool {
+  // Under a FOLDER, it's either drafted once or counted once. Elsewhere, it's neither.
+  claim if succeeds {
+    @draft.entries.size == (old @draft.entries).size + if result { 1 } else { 0 }
+      and last Folders.hold returned is_under
+      and (is_under or not result)
+      and @draft.lost_count()
+        == (old @draft).lost_count() + if is_under and not result { 1 } else { 0 }
+  }
+
   target = call.target(call.argument(transfer.descriptor))
   if not @follows(call, target) {
     if @folders.hold(target.path) { @lose(call) }
@@ -65,3 +74,5 @@ fn Translator.lose(edit self, call: Syscall) {
   earlier = @draft.lost else Lost { count: 0, first: call.lines.last }
   @draft.lost = Lost { ..earlier, count: earlier.count + 1 }
 }
+
+spec fn Draft.lost_count(self) -> Int { @lost?.count else 0 }
