@@ -34,10 +34,10 @@ pub fn convert(log: [u8], folders: Folders) -> Imported {
 }
 
 fn warning(log_lines: [[u8]], lost: Lost) -> Text {
-  count = lost.count.with_noun("map, read or write is", "maps, reads or writes are")
+  calls = if lost.count == 1 { "map, read or write is" } else { "maps, reads or writes are" }
   first = "line {lost.first}{beginning(log_lines, lost.first)}"
   reason = "A mapped file can't be followed, nor can a descriptor whose open isn't in the log"
-  "{count} left out, the first on {first}. {reason}"
+  "{lost.count} {calls} left out, the first on {first}. {reason}"
 }
 
 // A split call's arguments are on its other line.

@@ -1317,3 +1317,11 @@ test "the drawn logs have kept calls, lost calls and waits" with scenarios {
   word = each("read", "write", "close", "stat", "fork", "wait", "exit")
   expect ended.stdout.count(" {word}") >= 10 and ended.stderr.contains("warning")
 }
+
+test "the warning's count is plain digits, and a split call's lines are both given" with scenarios {
+  split =
+    "10 1.0 read(0</data/in>,  <unfinished ...>\n10 1.0 <... read resumed>0x10, 9) = 9 <0.0>\n"
+  warning =
+    "1000 maps, reads or writes are left out, the first on line 2 (the call began on line 1)"
+  expect imported(split.repeat(1000)).stderr == "retrace: warning: {warning}. {why_lost}\n"
+}
