@@ -3,7 +3,7 @@
 Would faster storage help your pipeline? `retrace` reads a trace of its file calls, works out which
 calls truly depend on each other, and replays them on a small extent-based file system over
 simulated devices. It prints each device's total time and the chain of calls that limits it. It
-touches no real file but the trace.
+touches no real file but the trace, or the log from strace that it makes one from.
 
 Build it with `stet build -o tmp/retrace`, and then:
 
@@ -47,14 +47,75 @@ Normally each thread makes one call at a time, and computes between calls as it 
 alone could do. `deps` prints the graph, in lines such as `34 after 25 bytes`. A trace named `-` is
 standard input.
 
-It exits with 1 for a trace that it refuses, 2 for a bad option or a failure to read or print, and 3
-if a replay differs from the original order, which would be a bug. Five million calls take about 6
-seconds on four devices and four cores, and 2.6 GB of memory, or 4.3 GB with `--ignore-threads`.
+It exits with 1 for a trace or a log that it refuses, 2 for a bad option or a failure to read or
+print, and 3 if a replay differs from the original order, which would be a bug. Five million calls
+take about 6 seconds on four devices and four cores, and 2.6 GB of memory, or 4.3 GB with
+`--ignore-threads`.
 
 A read costs more for each write whose bytes it gets. So a log that's read again from its start
 after each of 10,000 appends takes 7 seconds and 2 GB, and twice as many take four times that.
 `deps` prints every pair, which for a file that's synced after each of 5,000 writes is 12 million
 lines.
+
+## From a recording to a report
+
+Record the pipeline with exactly these flags, import the log, and run the trace:
+
+    strace -f -ttt -T -y -o run.log sh -c 'align /data/lane1.fq | sort > /scratch/lane1.sam'
+    tmp/retrace import run.log --under /data --under /scratch > run.trace
+    tmp/retrace run run.trace
+
+Each `--under FOLDER` is the storage in question. Give its absolute path, with no link in it, since
+that's what strace shows. Time on any other storage counts as computing. A log named `-` is standard
+input. A million lines take 2 to 6 seconds and under 1 GB. But to check its trace, `import` makes
+every call once, so as in `run`, it's slow if a long log file or a large folder is read again and
+again.
+
+**Calls.** It keeps what's done to a FOLDER or anything in it, in each call's usual forms, such as
+`openat`, `readv`, `F_DUPFD` and `statx`.
+- Paths become absolute. A successful open takes the path that's shown for its descriptor.
+- A count is what was moved. A seek is `set`, to its result. `access` is a `stat`, and a
+  `getdents64` that returns entries is a `list`.
+- `copy_file_range`, `sendfile` and `splice` are a read and a write. If both are kept, the write
+  takes no time, at the read's end.
+- A kept descriptor that's closed by `execve`, `close_range` or a left-out `dup2` gets a `close`,
+  which takes no time, at that call's end.
+- A new thread or process is a `fork`, a process's `+++` line is its `exit`, and reaping a child is
+  a `wait`.
+- Only `open`, `dup` and failed calls show results. A failed call is only kept for ENOENT or EEXIST.
+- Times are the log's. A split call is listed where it returned, but a `fork` or a `close` is listed
+  where it began.
+
+**Waits.** A pipe's read or write, or a futex, poll, select or sigsuspend call, becomes a `wait` if,
+between its two lines, another thread ended, or began a call on a pipe or a futex that it names. It
+waits for the last such thread. A futex belongs to its process. Since strace's times jitter, a
+`wait` is shortened or moved where `run` would warn of it.
+
+**Starting files** are whatever the kept calls need, under the name that it had then, at the
+smallest size that explains the reads. So a file that's opened with `O_CREAT` is new unless
+something shows otherwise.
+
+**What doesn't fit.** A `stat`, a `list` or a failed call that the other calls contradict, as after
+a race, is left out. These are refused, with the log's line and no output: any other contradiction,
+a rename across the FOLDERs' edge, a malformed line, and a log that was made without those flags. So
+is a log with nothing under any FOLDER.
+
+**Limits**
+- A blocked call's `wait` is a guess. The last thread to do something may not be the one that woke
+  it, and even a call that timed out can become a `wait`. Other blocked time counts as computing, so
+  faster storage won't shorten it. That includes sleeps, locks, sockets, named pipes, and a `waitid`
+  with `WNOWAIT`, which is how Go waits for a child.
+- A mapped file can't be followed, nor can a descriptor whose open isn't in the log. One warning on
+  standard error says how many maps, reads and writes that loses under a FOLDER, and the first one's
+  line. So put a redirection inside the recorded command, as above.
+- Calls that a trace doesn't have are left out, such as `symlink`, `link`, `mkfifo`, `truncate`,
+  `fallocate` and `F_SETFL`, and a log doesn't show io_uring's work at all. If a later call makes no
+  sense without one, the log is refused. That's so for a link that's made in a new folder and then
+  removed. A named pipe under a FOLDER counts as a file.
+- strace slows every call, and some of that counts as computing. A pipeline of many small calls will
+  seem to gain less than it would.
+- If the clock is set back, or strace itself stalls in a split call, by more than 0.1 seconds, the
+  times can be out of order, and the log is then refused. So keep the log on a fast local disk.
 
 ## Traces
 
@@ -195,6 +256,10 @@ or repeated reads and writes shows more gain from a fast device than a real mach
   names, had ended. That it's no shorter than it should be is only tested. So is working out what a
   `wait` names, and which threads make up a process.
 - The time that a device gives a transfer is the shortest that its rate allows.
+- Once `import` has found a read or a write in a call, and judged its path to be under a FOLDER, it
+  either adds one call to the trace or counts one for the warning. Finding them, judging the path
+  and printing the trace and the count are only tested.
+- Mending the `wait`s that `run` would warn of changes no other call, and makes none end later.
 
 **Checked on every run:** a replay makes each call exactly once, each returns what it did in the
 original order, and the final files match. That the graph is enough for this isn't proved, but a
@@ -202,6 +267,10 @@ replay that fails the check reports no time. A trace has no data, so every writt
 different, and contents are compared by 64-bit fingerprints. The original order's results are
 checked against the trace's. Descriptors and positions are worked out once, in the original order,
 so a replay doesn't check them: they rest on the proof above, and on the test with real processes.
+
+**Checked on every import:** before anything is printed, `run`'s own code reads the trace, makes its
+calls and looks for `wait`s to warn of. If that fails, the log is refused. A trace of petabytes is
+replayed on the four devices too.
 
 **Only tested,** mostly on random traces, which include pipelines of many forks, waits and exits:
 - Any order that the graph allows gives the same results and files. test/kernel.py tries that on
@@ -228,3 +297,9 @@ so a replay doesn't check them: they rest on the proof above, and on the test wi
 - A device keeps to its depth, its transfers take turns, and its times agree with a clock that ticks
   each nanosecond.
 - A trace that's malformed, is out of order or has a wrong result is refused with its line.
+- `run` accepts what `import` prints, with no warning, and each successful read or write under a
+  FOLDER is in the trace once or is counted. That's tried on random logs, and test/strace.py tries it
+  on real recordings, where strace is installed.
+- The starting files explain the calls, and each is needed. In a trace that agrees with itself, no
+  call is left out as contradicted. How calls are translated, which sizes are the smallest and which
+  thread a blocked call waits for are tested on examples.
