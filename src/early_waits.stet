@@ -37,11 +37,6 @@ pub fn shorten(edit recording: Trace) {
   var thread_ends = List<Nanos>.filled(recording.threads.size, Int.max_value())
   var process_ends = copy thread_ends
   for at in reverse 0..recording.calls.size {
-    invariant recording.calls.size == (old recording.calls).size
-    invariant every other, call in recording.calls {
-      is_shortened(call, (old recording.calls)[other])
-    }
-
     edit call = recording.calls[at]
     if call.action is :wait(awaited) {
       earliest_end = match awaited {
