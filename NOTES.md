@@ -22,8 +22,8 @@
 10. Another process's use of a shared descriptor never, by itself, shortens the computing before a
     last close, and the file is still closed only after every use.
 11. `run` accepts whatever `import` prints, with no warning.
-12. Each successful read or write under a FOLDER is in the imported trace exactly once, or is counted
-    by the warning.
+12. Each successful read or write under a FOLDER is in the imported trace exactly once, or is
+    counted by the warning.
 
 ## Other rules
 - The trace format is our own, with one call on each line and Linux's meaning for each call.

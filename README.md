@@ -298,8 +298,8 @@ replayed on the four devices too.
   each nanosecond.
 - A trace that's malformed, is out of order or has a wrong result is refused with its line.
 - `run` accepts what `import` prints, with no warning, and each successful read or write under a
-  FOLDER is in the trace once or is counted. That's tried on random logs, and test/strace.py tries it
-  on real recordings, where strace is installed.
+  FOLDER is in the trace once or is counted. That's tried on random logs, and test/strace.py tries
+  it on real recordings, where strace is installed.
 - The starting files explain the calls, and each is needed. In a trace that agrees with itself, no
   call is left out as contradicted. How calls are translated, which sizes are the smallest and which
   thread a blocked call waits for are tested on examples.

@@ -35,6 +35,7 @@ BEGIN {
 }' > large.log
 
 "$PROGRAM" import large.log --under /data > large.trace
-test "$(grep -c -E ' (read|write) ' large.trace)" = "$(grep -c -E '(read|write)\(.</data' large.log)"
+kept=$(grep -c -E ' (read|write) ' large.trace)
+test "$kept" = "$(grep -c -E '(read|write)\(.</data' large.log)"
 "$PROGRAM" run large.trace -d nvme > report 2> warnings
 test ! -s warnings

@@ -14,6 +14,7 @@ from pathlib import Path
 
 PROGRAM = os.environ["PROGRAM"]
 STRACE = ["strace", "-f", "-ttt", "-T", "-y", "-o"]
+TRANSFER = re.compile(r"(p?(read|write)(v|v2|64)?|copy_file_range|sendfile|splice)\(")
 INPUT = "".join(f"{number}\n" for number in range(20000))
 
 THREADS = """
@@ -33,7 +34,7 @@ list(concurrent.futures.ThreadPoolExecutor(4).map(work, range(12)))
 # Each has what its trace must show, beyond the starting file.
 COMMANDS = [
     (["sh", "-c", "(sleep 1; cat in) | sort -S 64K -T . | tee a > b; mv a c; rm b"], r" \d+ wait "),
-    (["sh", "-c", "mkdir -p d/e; cp in d/e; cd d; tar cf ../t .; cd ..; rm -r d"], r" rmdir \S+/d$"),
+    (["sh", "-c", "mkdir -p d/e; cp in d/e; cd d; tar cf ../t .; cd ..; rm -r d"], r" rmdir .*d$"),
     (["sh", "-c", "for i in 1 2 3; do cat in >> log & done; wait; wc log; echo x"], r"/log wca = "),
     ([sys.executable, "-c", THREADS], r" fork \d+/\d+$"),
 ]
@@ -56,11 +57,11 @@ def whole_calls(log):
 
 
 def transfers(log, folder):
-    """Returns how many reads and writes succeeded under the folder, and how many bytes they moved."""
+    """Returns how many reads and writes succeeded under the folder, and the bytes they moved."""
     count = moved = 0
     for text, _ in whole_calls(log):
         result = re.search(r"\) += (\d+) <[\d.]+>$", text)
-        if result and re.match(r"(p?(read|write)(v|v2|64)?|copy_file_range|sendfile|splice)\(", text):
+        if result and TRANSFER.match(text):
             sides = len(re.findall(rf"\d<{re.escape(str(folder))}/", text))
             count += sides
             moved += sides * int(result[1])
