@@ -58,7 +58,8 @@
 - A file holds at most 2^60 bytes, and the disk 2^62. A replay lasts less than 2^63 nanoseconds.
 - A refusal or a warning gives a split call's line as the one where it's listed, and says where it
   began if that's another.
-- A call with no duration in the log, such as one that never returned, is left out.
+- A call with no duration in the log, such as one that never returned, is left out. If it made a
+  thread, that counts as a process with no `fork`.
 - For a blocked call, a thread ends at its `exit` or `exit_group` call as well as at its `+++` line,
   since the kernel wakes a joining thread in between. `epoll_wait` is a poll. Any call that shows a
   pipe among its arguments is a call on it, such as a `close`.
@@ -70,8 +71,8 @@
 - The first working folder that a log shows, before any `chdir`, is where it began. While a working
   folder is unknown, a relative `stat` or failed call is left out, and a change is refused.
 - A read or a write is counted by the warning if another thread closed its descriptor meanwhile.
-- If a child opens a descriptor that it seemed to inherit from a split `fork`, a `close` comes first,
-  since another thread may have closed it during the `fork`.
+- If an open returns a number that's still open, a `close` comes first where the log leaves room for
+  one: the number was inherited in a split `fork`, or a `close` or `clone` above never returned.
 - A log whose only calls under a FOLDER are counted by the warning isn't refused.
 - If only `stat`s, `list`s and failed calls disagree on whether a path existed, the earlier is kept.
   A `stat` is contradicted if it shows a file where there's a folder, or the reverse.

@@ -1325,3 +1325,9 @@ test "the warning's count is plain digits, and a split call's lines are both giv
     "1000 maps, reads or writes are left out, the first on line 2 (the call began on line 1)"
   expect imported(split.repeat(1000)).stderr == "retrace: warning: {warning}. {why_lost}\n"
 }
+
+test "an open of a number that's still open is refused" with scenarios {
+  log = "10 1.000000 open(\"/data/a\", O_RDONLY) = 3</data/a> <0.000001>\n".repeat(2)
+  stderr = "retrace: line 2: descriptor 3 is still open\n"
+  expect imported(log) == CommandResult { exit_code: 1, stderr }
+}

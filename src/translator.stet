@@ -22,6 +22,7 @@ type Translator {
   processes: Map<Process, ProcessState> = Map(),
   later_threads: Map<Tid, Process> = Map(),  // Those that aren't their process's first.
   wakers: Wakers = Wakers(),
+  may_miss_closes: Bool = false,
 }
 
 data ProcessState { working_folder: Absolute?, descriptors: Map<Descriptor, Kept> = Map() }
@@ -54,6 +55,11 @@ fn Translator.begin(edit self, call: Syscall) {
   @wakers.note_start(@caller, call)
   if call.name is "close" { @close(call) }
   if call.name is "fork" | "vfork" | "clone" | "clone3" { @fork(call) }
+
+  // A call that never returned may still have closed a descriptor, or made a thread that does.
+  if call.outcome is :unknown and call.name is "close" | "clone" | "clone3" {
+    @may_miss_closes = true
+  }
 }
 
 fn Translator.finish(edit self, call: Syscall) {

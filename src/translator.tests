@@ -283,3 +283,20 @@ test "a call that began before the blocked one doesn't count" {
   expect drafted(calls.join("; ")).entries.map(entry => "{entry.thread} {entry.words}")
     == ["20 wait 10"]
 }
+
+test "a close that never returned is only listed if its number is opened again" {
+  calls = "clone(flags=CLONE_THREAD) = 11; 11 close(3</data/a>{each(" <unfinished ...>", ") = ?")}"
+  expect after_open(calls) == "fork 10/11"
+  expect after_open(calls + `; open("/data/b", O_RDONLY) = 3</data/b>`)
+    == "fork 10/11; close 3; open /data/b r = 3"
+}
+
+test "a thread whose clone never returned may have closed a descriptor" {
+  calls = [
+    "clone(flags=CLONE_THREAD) = 11",
+    "11 clone(flags=CLONE_THREAD <unfinished ...>",
+    "12 close(3</data/a>) = 0",
+    `open("/data/b", O_RDONLY) = 3</data/b>`,
+  ]
+  expect after_open(calls.join("; ")) == "fork 10/11; close 3; open /data/b r = 3"
+}

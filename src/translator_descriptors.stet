@@ -19,7 +19,7 @@ fn Translator.open(edit self, call: Syscall, argument: PathArgument, flags: Size
 
   target = call.target(value)
   if not @folders.hold(target.path) { return }
-  if @process().descriptors.get(target.number)?.may_be_closed == true {
+  if @may_miss_closes or @process().descriptors.get(target.number)?.may_be_closed == true {
     @close_at_end(call, [target.number])
   }
 
