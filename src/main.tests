@@ -1394,3 +1394,22 @@ test "a named pipe is a pipe outside every FOLDER, and once it's removed" with s
     """
   expect imported(log) == CommandResult { stdout }
 }
+
+// The first lines of a log, for calls that come before those of a drawn one.
+fn setup(calls: [Text]) -> Text { calls.map(call => "10 0.5 {call} = 0 <0.0>\n").join("") }
+
+// A setup of the same length, in which nothing happens.
+fn idle(calls: [Text]) -> Text { setup(calls.map(_ => "sched_yield()")) }
+
+test "a busy log has the same trace whether or not its pipe has a name" (seed: Int, length: u8)
+    with scenarios {
+  set_time_limit(120s)
+  (calls, shown) = each(
+    ([`mknod("/data/p", S_IFIFO|0666)`, "sync()"], "</data/p>"),
+    ([`mknod("/tmp/d/p", S_IFIFO|0666)`, `rename("/tmp/d", "/tmp/e")`], "</tmp/e/p>"),
+    ([`mknod("/data/p", S_IFIFO|0666)`, `unlink("/data/p")`], "</data/p>(deleted)"),
+  )
+  before = calls.map(call => "{call}")
+  log = random_log(seed, length).text
+  expect imported(setup(before) + log.replace("<pipe:[70]>", shown)) == imported(idle(before) + log)
+}
