@@ -54,14 +54,10 @@ fn arrange(draft: Draft) -> (List<Text>, List<Int>) {
   }
 
   var recording = parser.finish()
-  if draft.lost is none
-      and recording.calls.all(call => call.action is :fork(_) | :wait(_) | :exit) {
-    fail NothingUnder {}
-  }
+  if draft.lost is none and not uses_storage(recording, draft) { fail NothingUnder {} }
 
   start = starting_files.infer(recording, draft.entries.map(entry => entry.detail))
-  kept =
-    List.filled_by(draft.entries.size, id => u32(id)).filter(id => not start.contradicted.has(id))
+  kept = List.filled_by(draft.entries.size, id => u32(id)).filter(id => not start.left_out.has(id))
   recording.calls = kept.map(id => recording.calls[id])
   early_waits.shorten(edit recording)
 
@@ -72,6 +68,15 @@ fn arrange(draft: Draft) -> (List<Text>, List<Int>) {
   }
 
   (lines, numbers)
+}
+
+fn uses_storage(recording: Trace, draft: Draft) -> Bool {
+  for at, call in recording.calls {
+    if call.action is :fork(_) | :wait(_) | :exit { continue }
+    if not draft.entries[at].detail.only_if_used { return true }
+  }
+
+  false
 }
 
 fn written(entry: Entry, start: Nanos, end: Nanos) -> Text {

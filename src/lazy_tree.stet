@@ -83,7 +83,7 @@ fn LazyTree.set_kind(edit self, file: FileId, kind: Kind) {
   @nodes[holder].kind = kind
 }
 
-fn LazyTree.allows(edit self, file: FileId, kind: Kind) -> Bool {
+pub fn LazyTree.allows(edit self, file: FileId, kind: Kind) -> Bool {
   holder = @kind_holder(file)
   (@nodes[holder].kind else kind) == kind
 }

@@ -1413,3 +1413,21 @@ test "a busy log has the same trace whether or not its pipe has a name" (seed: I
   log = random_log(seed, length).text
   expect imported(setup(before) + log.replace("<pipe:[70]>", shown)) == imported(idle(before) + log)
 }
+
+test "a rename that's left out unlinks the file that it replaces, if the trace has used that"
+    with scenarios {
+  (use, ending) = each(
+    (`access("/data/a", F_OK)`, "10 stat /data/a\n0.500000 0.000000 10 unlink /data/a\n"),
+    (`rename("/data/b", "/data/a")`, "/data/b /data/a\n0.500000 0.000000 10 unlink /data/a\n"),
+    (`access("/data/b", F_OK)`, "10 stat /data/b\n"),
+    (`unlink("/data/a")`, "file /data/a 0\n0.500000 0.000000 10 unlink /data/a\n"),
+    (`mkdir("/data/a/b", 0777)`, "10 mkdir /data/a/b\n"),  // It's a link from before the log.
+  )
+  log = setup([use, `mknod("/tmp/p", S_IFIFO|0666)`, `rename("/tmp/p", "/data/a")`])
+  expect imported(log).stdout.ends_with(ending)
+}
+
+test "a log with only a named pipe under a FOLDER has nothing there" with scenarios {
+  log = setup([`mknod("/data/p", S_IFIFO|0666)`, `rename("/data/p", "/data/q")`])
+  expect imported(log).stderr == "retrace: the log has nothing under any FOLDER\n"
+}

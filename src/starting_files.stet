@@ -4,16 +4,17 @@ import ./file_size { FileSize }
 import ./lazy_tree { Kind, LazyTree, Sighting }
 import ./operation { FileId, Handle, Operation }
 import ./syscall { Lines }
-import ./trace { Action, BadLine, Call, CallId, Errno, FilePath, Mode, Name, Trace }
+import ./trace { Action, BadLine, Call, CallId, Errno, FilePath, Mode, Name, PathId, Trace }
 
 // What a log says about a call, and a trace doesn't.
 pub data Detail {
   lines: Lines,
-  kind: Kind? = none,  // Of what the call found.
+  kind: Kind? = none,          // Of what the call found.
+  only_if_used: Bool = false,  // An `unlink` that's only kept if the calls above used a file there.
 }
 
 // `lines` are the trace's `file` and `folder` lines.
-pub data Start { lines: List<Text>, contradicted: Set<CallId> }
+pub data Start { lines: List<Text>, left_out: Set<CallId> }
 
 // What a `stat`, a `list` or a failed call saw. These change nothing, so they can be left out.
 type Look =
@@ -26,12 +27,18 @@ type Look =
 // There's a detail for each call.
 pub fn infer(recording: Trace, details: [Detail]) -> Start {
   var descriptors = Descriptors(), files = Files { paths: recording.paths }
-  var looks = Map<CallId, Look>()
+  var looks = Map<CallId, Look>(), needless = Set<CallId>()
   for at, call in recording.calls {
     (id, detail) = (u32(at), details[at])
     handle = descriptors.handle_of(recording.threads[call.thread].process, call.action)
     if files.look(call, handle, detail.kind) is some(look) {
+      files.note_look(look)
       looks[id] = look
+      continue
+    }
+
+    if detail.only_if_used and call.action is :named(:unlink(path)) and not files.has_used(path) {
+      needless.add(id)
       continue
     }
 
@@ -49,8 +56,8 @@ pub fn infer(recording: Trace, details: [Detail]) -> Start {
     fail BadLine { line, problem: "this read got more than its file held after the lines above it" }
   }
 
-  contradicted = settle(edit files.tree, looks)
-  Start { lines: files.starting_lines(), contradicted }
+  left_out = settle(edit files.tree, looks).union(needless)
+  Start { lines: files.starting_lines(), left_out }
 }
 
 // The other calls have had their say, so a look only adds what they left open. Returns the calls
@@ -109,6 +116,22 @@ type Files {
   tree: LazyTree = LazyTree(),
   opened: Map<Handle, FileId> = Map(),
   sizes: Map<FileId, FileSize> = Map(),  // For each file that has been opened.
+  seen: Set<FileId> = Set(),             // What a look has found, unless it showed a folder.
+}
+
+fn Files.note_look(edit self, look: Look) {
+  if look is :present(sighting, none | some(:file)) | :taken(sighting)
+      and sighting.target is some(file) {
+    @seen.add(file)
+  }
+}
+
+// A link from before the log may have been taken for the folder that it leads to.
+fn Files.has_used(edit self, path: PathId) -> Bool {
+  paths = @paths
+  sighting = @tree.sight(paths[path].names)
+  file = sighting.target else return false
+  (@tree.is_present(sighting) or @seen.has(file)) and @tree.allows(file, :file)
 }
 
 // Returns none for a call that can't be left out.

@@ -102,7 +102,7 @@ test "a look adds to the start, unless other calls contradict it" {
   )
   found = inferred(calls)
   expect found.lines.join("; ") == start
-  expect found.contradicted.keys().sorted().map(id => "{id + 1}").join(" ") == left_out
+  expect found.left_out.keys().sorted().map(id => "{id + 1}").join(" ") == left_out
 }
 
 // Leaves what `import` would keep.
@@ -147,7 +147,7 @@ test "a true trace loses no call, and each read gets its bytes" (seed: Int, leng
   set_time_limit(120s)
   recording = drawn(each(Shape.all), seed, length)
   start = infer(recording, details_of(recording))
-  expect start.contradicted.is_empty()
+  expect start.left_out.is_empty()
   _ = original.run(with_start(recording, start.lines), (_, _) => {})
 }
 
@@ -161,7 +161,7 @@ test "with calls missing, what's kept still fits its start, and needs all of it"
   start = infer(recording, details_of(recording)) catch BadLine(_) { return }
   var kept = Trace { ..recording, calls: [] }
   for id, call in recording.calls {
-    if not start.contradicted.has(u32(id)) { kept.calls.push(call) }
+    if not start.left_out.has(u32(id)) { kept.calls.push(call) }
   }
 
   _ = original.run(with_start(kept, start.lines), (_, _) => {})

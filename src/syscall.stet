@@ -16,6 +16,7 @@ pub data Syscall {
   name: [u8],
   arguments: List<[u8]> = [],
   pipes: List<[u8]> = [],  // All that its arguments show, such as `pipe:[70]`.
+  files: List<[u8]> = [],  // Likewise for descriptors that have a path, such as `3</in>`.
   outcome: Outcome = :unknown,
 }
 
@@ -76,6 +77,10 @@ fn parse_call(text: [u8], start: Nanos, lines: Lines) -> (Syscall, [u8]) {
       '<' if begins_target(text, at) => {
         target = text[at + 1..].cut('>').0
         if target.starts_with("pipe:") { call.pipes.push(target) }
+        if target.starts_with("/") and text[at - 1].is_digit() {
+          call.files.push(descriptor_around(text, at, at + target.size + 2))
+        }
+
         at += target.size + 1
       }
       '(' | '[' | '{' => depth += 1
@@ -108,6 +113,14 @@ fn closing_quote(text: [u8], opening: Size) -> Size {
 // Other angle brackets are shifts, as in `1<<CAP_CHOWN`, or strace's own remarks.
 fn begins_target(text: [u8], at: Size) -> Bool {
   (text[at - 1].is_digit() or text[..at].ends_with("AT_FDCWD")) and text.get(at + 1) != '<'
+}
+
+// Adds the number before a path in angle brackets, and any mark after it.
+fn descriptor_around(text: [u8], opening: Size, end: Int) -> [u8] {
+  var start = opening
+  while start > 0 and text[start - 1].is_digit() { start -= 1 }
+  rest = text[min(end, text.size)..]
+  text[start..text.size - (rest.strip_prefix("(deleted)") else rest).size]
 }
 
 pub fn Syscall.expected(self, what: Str) -> BadLine { malformed(@lines.last, what) }
@@ -150,6 +163,8 @@ pub fn Syscall.offset(self, position: Size) -> Int? {
 pub fn Syscall.target(self, text: [u8]) -> Target {
   parse_target(text) else fail @expected("a descriptor with its path")
 }
+
+pub fn Syscall.targets(self) -> List<Target> { @files.filter_map(parse_target) }
 
 fn parse_target(text: [u8]) -> Target? {
   Target {

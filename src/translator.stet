@@ -1,8 +1,13 @@
 // Turns the events of a log into the calls of a trace.
-part translator_descriptors, translator_names, translator_threads, translator_transfers
+part translator_descriptors
+part translator_names
+part translator_pipes
+part translator_threads
+part translator_transfers
 
 import ./folders { Absolute, Folders, escaped, is_within, resolve }
 import ./lazy_tree { Kind }
+import ./namespace { Inode, Namespace, Place }
 import ./starting_files { Detail }
 import ./strace_log { Tid }
 import ./syscall { Lines, Syscall, Target }
@@ -21,11 +26,12 @@ type Translator {
   caller: Thread = Thread { process: 0, number: 0 },  // Whose event it is.
   processes: Map<Process, ProcessState> = Map(),
   later_threads: Map<Tid, Process> = Map(),  // Those that aren't their process's first.
+  namespace: Namespace = Namespace(),
   wakers: Wakers = Wakers(),
   may_miss_closes: Bool = false,
 }
 
-data ProcessState { working_folder: Absolute?, descriptors: Map<Descriptor, Kept> = Map() }
+data ProcessState { working_folder: Absolute?, descriptors: Map<Descriptor, Held> = Map() }
 
 pub fn translate(lines: [[u8]], folders: Folders) -> Draft {
   var translator = Translator { folders, first_folder: first_working_folder(lines) }
@@ -52,7 +58,8 @@ fn Translator.process(edit self) -> edit ProcessState {
 
 fn Translator.begin(edit self, call: Syscall) {
   if call.working_folder() is some(shown) { @process().working_folder = resolve("", shown) }
-  @wakers.note_start(@caller, call)
+  pipes = @named_pipes(call)
+  @wakers.note_start(@caller, call, pipes)
   if call.name is "close" { @close(call) }
   if call.name is "fork" | "vfork" | "clone" | "clone3" { @fork(call) }
 
@@ -66,8 +73,9 @@ fn Translator.finish(edit self, call: Syscall) {
   if call.outcome is :unknown { return }
 
   // A call that has a file on one side and a pipe on the other is still a read, and then a write.
-  awaited = @wakers.awaited_by(@caller, call)
-  waits_first = call.name is "splice" and call.argument(0).contains("<pipe:")
+  pipes = @named_pipes(call)
+  awaited = @wakers.awaited_by(@caller, call, pipes)
+  waits_first = call.name is "splice" and @is_pipe(call, call.argument(0))
   if waits_first and awaited is some(thread) { @add_wait(call, thread) }
   @translate_outcome(call)
   if not waits_first and awaited is some(thread) { @add_wait(call, thread) }

@@ -1,29 +1,73 @@
 // The calls that make, use or close a descriptor.
 part of translator
 
-// A descriptor that the trace has open.
-data Kept {
+// A descriptor that the trace has open, or one of a named pipe.
+data Held {
   since: Int,  // The line on which it was returned.
   closes_on_exec: Bool,
+  pipe: Inode?,
   may_be_closed: Bool = false,  // Another thread may have closed it during the fork that copied it.
 }
 
 // `flags` is a position among the arguments. `creat` has none.
-fn Translator.open(edit self, call: Syscall, argument: PathArgument, flags: Size?) {
+data Opening { path: PathArgument, flags: Size? }
+
+fn opening_of(name: [u8]) -> Opening? {
+  match name {
+    "open" => Opening { path: :plain(0), flags: 1 }
+    "openat" | "openat2" => Opening { path: :at(1), flags: 2 }
+    "creat" => Opening { path: :plain(0), flags: none }
+    else => none
+  }
+}
+
+// Returns what an open reached, or tried to.
+fn Translator.opened(edit self, call: Syscall, opening: Opening) -> Place? {
+  :succeeded(value) = call.outcome else return @place(call, opening.path)
+  target = call.target(value)
+  shown = @shown(target)
+
+  // While it was blocked, what it asked for may have been renamed or removed.
+  if not @namespace.is_empty()
+      and @place(call, opening.path) is some(asked)
+      and asked.role is :pipe(_)
+      and (target.is_deleted or asked.path != shown.path) {
+    return asked
+  }
+
+  shown
+}
+
+fn Translator.shown(self, target: Target, began: Int = Int.max_value()) -> Place {
+  path = resolve("", target.path)
+  if target.is_deleted { @namespace.removed_from(path) } else { @namespace.at(path, began) }
+}
+
+fn Translator.open(edit self, call: Syscall, opening: Opening) {
+  flags = opening.flags
   mode = if flags is some(position) { mode_letters(call, position) } else { "wct" }
+  place = @opened(call, opening) else return
   :succeeded(value) = call.outcome else {
-    path = @path(call, argument) else return
-    if @folders.hold(path) { @add(call, "open {escaped(path)} {mode}") }
+    if @kept_path(place) is some(path) { @add(call, "open {escaped(path)} {mode}") }
     return
   }
 
   target = call.target(value)
+  closes_on_exec = has_flag(call, flags, "O_CLOEXEC")
+  if place.pipe() is some(pipe) {
+    @close_at_end(call, [target.number])
+    return @hold(call, target.number, closes_on_exec, pipe)
+  }
+
+  // If the number was a named pipe's, its close went unseen.
+  if @process().descriptors.get(target.number)?.pipe is not none { _ = @release(target.number) }
+  if not target.is_deleted { @namespace.note_file(place.path) }
   if not @folders.hold(target.path) { return }
+  path = place.traced_path() else return
   if @may_miss_closes or @process().descriptors.get(target.number)?.may_be_closed == true {
     @close_at_end(call, [target.number])
   }
 
-  path = resolve("", target.path)
   if flags is some(position) and call.has_flag(position, "O_TMPFILE") {
     // Its name is its inode's number, which the next such file may have too.
     name = escaped(path.strip_suffix(" (deleted)") else path)
@@ -35,7 +79,7 @@ fn Translator.open(edit self, call: Syscall, argument: PathArgument, flags: Size
     @add(call, words, if is_folder { :folder } else { none })
   }
 
-  @keep(call, target.number, closes_on_exec: has_flag(call, flags, "O_CLOEXEC"))
+  @hold(call, target.number, closes_on_exec)
 }
 
 fn has_flag(call: Syscall, flags: Size?, flag: Str) -> Bool {
@@ -59,16 +103,30 @@ fn mode_letters(call: Syscall, flags: Size) -> Text {
   letters
 }
 
-fn Translator.keep(edit self, call: Syscall, number: Descriptor, closes_on_exec: Bool) {
-  @process().descriptors[number] = Kept { since: call.lines.last, closes_on_exec }
+fn Translator.hold(
+  edit self,
+  call: Syscall,
+  number: Descriptor,
+  closes_on_exec: Bool,
+  pipe: Inode? = none,
+) {
+  @process().descriptors[number] = Held { since: call.lines.last, closes_on_exec, pipe }
 }
 
-// Whether the trace has this descriptor. If another thread closed it during the call, its number
-// may be another file's by now.
+// Returns whether the trace had it open.
+fn Translator.release(edit self, number: Descriptor) -> Bool {
+  @process().descriptors.swap_remove(number) is some(held) and held.pipe is none
+}
+
+// If another thread closed the descriptor during the call, its number may be another file's by now.
+fn Translator.held(edit self, call: Syscall, target: Target) -> Held? {
+  held = try @process().descriptors.get(target.number)
+  if held.since < call.lines.first { held } else { none }
+}
+
+// Whether the trace has this descriptor.
 fn Translator.follows(edit self, call: Syscall, target: Target) -> Bool {
-  @folders.hold(target.path)
-    and @process().descriptors.get(target.number) is some(kept)
-    and kept.since < call.lines.first
+  @folders.hold(target.path) and @held(call, target) is some(held) and held.pipe is none
 }
 
 // Returns the call's first argument, if that's a descriptor which the trace has.
@@ -102,7 +160,7 @@ fn Translator.use_descriptors(edit self, call: Syscall, value: [u8]) {
       else => {}
     }
     "execve" | "execveat" => {
-      closing = @process().descriptors.filter((_, kept) => kept.closes_on_exec).keys()
+      closing = @process().descriptors.filter((_, held) => held.closes_on_exec).keys()
       @close_at_end(call, closing)
     }
     "close_range" => @close_range(call)
@@ -123,26 +181,28 @@ fn Translator.fstat(edit self, call: Syscall) {
 fn Translator.dup(edit self, call: Syscall, value: [u8], closes_on_exec: Bool) {
   number = call.target(value).number
   source = @followed(call) else {
+    pipe = @pipe_of(call, call.target(call.argument(0)))
     @close_at_end(call, [number])
+    if pipe is not none { @hold(call, number, closes_on_exec, pipe) }
     return
   }
 
   @add(call, "dup {source.number} = {number}")
-  if number != source.number { @keep(call, number, closes_on_exec) }
+  if number != source.number { @hold(call, number, closes_on_exec) }
 }
 
 fn Translator.set_closes_on_exec(edit self, call: Syscall, closes: Bool) {
-  target = @followed(call) else return
-  @process().descriptors[target.number].closes_on_exec = closes
+  target = call.target(call.argument(0))
+  if @follows(call, target) or @held(call, target)?.pipe is not none {
+    @process().descriptors[target.number].closes_on_exec = closes
+  }
 }
 
 // A number is free from the moment that its close begins, and even if the close reports an error.
 fn Translator.close(edit self, call: Syscall) {
   if call.outcome is :unknown | :failed("EBADF") { return }
   number = call.target(call.argument(0)).number
-  if @process().descriptors.swap_remove(number) is not none {
-    @add_at_start(call, "close {number}")
-  }
+  if @release(number) { @add_at_start(call, "close {number}") }
 }
 
 fn Translator.close_range(edit self, call: Syscall) {
@@ -163,8 +223,6 @@ fn Translator.close_range(edit self, call: Syscall) {
 
 fn Translator.close_at_end(edit self, call: Syscall, numbers: [Descriptor]) {
   for number in numbers.sorted() {
-    if @process().descriptors.swap_remove(number) is not none {
-      @add_at_end(call, "close {number}")
-    }
+    if @release(number) { @add_at_end(call, "close {number}") }
   }
 }

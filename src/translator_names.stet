@@ -20,10 +20,8 @@ fn first_working_folder(lines: [[u8]]) -> Absolute? {
 }
 
 fn Translator.use_names(edit self, call: Syscall) {
+  if opening_of(call.name) is some(opening) { return @open(call, opening) }
   match call.name {
-    "open" => @open(call, :plain(0), flags: 1)
-    "openat" | "openat2" => @open(call, :at(1), flags: 2)
-    "creat" => @open(call, :plain(0), flags: none)
     "stat" | "lstat" | "stat64" | "lstat64" | "access" => @stat(call, :plain(0))
     "newfstatat" | "fstatat64" | "statx" | "faccessat" | "faccessat2" => @stat(call, :at(1))
     "mkdir" => @change(call, "mkdir", :plain(0))
@@ -36,6 +34,8 @@ fn Translator.use_names(edit self, call: Syscall) {
     }
     "rename" => @rename(call, :plain(0), :plain(1))
     "renameat" | "renameat2" => @rename(call, :at(1), :at(3))
+    "mknod" => @mknod(call, :plain(0), mode: 1)
+    "mknodat" => @mknod(call, :at(1), mode: 2)
     "chdir" if call.outcome is :succeeded(_) => {
       folder = @path(call, :plain(0))
       @process().working_folder = folder
@@ -60,21 +60,31 @@ fn Translator.path(edit self, call: Syscall, argument: PathArgument) -> Absolute
   resolve(try (call.working_folder() else @process().working_folder), path)
 }
 
+fn Translator.place(edit self, call: Syscall, argument: PathArgument) -> Place? {
+  path = try @path(call, argument)
+  @namespace.at(path, call.lines.first)
+}
+
+// Returns the place's path in the trace, if it has one.
+fn Translator.kept_path(self, place: Place) -> Absolute? {
+  if @folders.hold(place.path) { place.traced_path() } else { none }
+}
+
 fn is_working_folder(call: Syscall, position: Size) -> Bool {
   call.argument(position).starts_with("AT_FDCWD")
 }
 
 // If a change were left out for want of its path, the trace would be wrong with nothing to show it.
-fn Translator.changed_path(edit self, call: Syscall, argument: PathArgument) -> Absolute? {
-  path = @path(call, argument)
-  if path is none and call.outcome is :succeeded(_) {
+fn Translator.changed_place(edit self, call: Syscall, argument: PathArgument) -> Place? {
+  place = @place(call, argument)
+  if place is none and call.outcome is :succeeded(_) {
     fail BadLine {
       line: call.lines.last,
       problem: "the log doesn't show this call's working folder",
     }
   }
 
-  path
+  place
 }
 
 fn Translator.stat(edit self, call: Syscall, argument: PathArgument) {
@@ -84,8 +94,8 @@ fn Translator.stat(edit self, call: Syscall, argument: PathArgument) {
     return
   }
 
-  path = @path(call, argument) else return
-  if not @folders.hold(path) { return }
+  place = @place(call, argument) else return
+  path = @kept_path(place) else return
   is_folder = @folders.lie_in(path) or call.string(position).ends_with("/")
   @add(call, "stat {escaped(path)}", if is_folder { :folder } else { kind_shown(call) })
 }
@@ -97,24 +107,95 @@ fn kind_shown(call: Syscall) -> Kind? {
 }
 
 fn Translator.change(edit self, call: Syscall, verb: Str, argument: PathArgument) {
-  path = @changed_path(call, argument) else return
-  if @folders.hold(path) { @add(call, "{verb} {escaped(path)}") }
+  place = @changed_place(call, argument) else return
+  if call.outcome is not :succeeded(_) {
+    if @kept_path(place) is some(path) { @add(call, "{verb} {escaped(path)}") }
+    return
+  }
+
+  if verb == "unlink" { return @unlink(call, place) }
+  @clear_name(call, place.path)
+  if @folders.hold(place.path) { @add(call, "{verb} {escaped(place.path)}") }
+}
+
+// `only_if_used` is for a call that's left out, but took the name from whatever had it.
+fn Translator.unlink(edit self, call: Syscall, place: Place, only_if_used: Bool = false) {
+  if @folders.hold(place.path) and not place.is_left_out() {
+    var entry = @entry(call, "unlink {escaped(place.path)}")
+    entry.detail.only_if_used = only_if_used
+    @draft.entries.push(entry)
+  }
+
+  @namespace.remove(place, call.lines.last)
+}
+
+// The call shows that the name was free or a folder's. If it seems to be taken, the call that
+// removed it hasn't returned yet, or isn't in the log.
+fn Translator.clear_name(edit self, call: Syscall, path: Absolute) {
+  @namespace.remove(@namespace.at(path), call.lines.last)
+}
+
+fn Translator.mknod(edit self, call: Syscall, argument: PathArgument, mode: Size) {
+  if call.outcome is not :succeeded(_) or not call.has_flag(mode, "S_IFIFO") { return }
+  place = @place(call, argument) else return
+  @clear_name(call, place.path)
+  @namespace.make(place.path, :pipe, call.lines.last)
 }
 
 fn Translator.rename(edit self, call: Syscall, source: PathArgument, target: PathArgument) {
-  from = @changed_path(call, source) else return
-  to = @changed_path(call, target) else return
-  is_inside = @folders.hold(from) and @folders.hold(to)
-  if is_inside { @add(call, "rename {escaped(from)} {escaped(to)}") }
-  if call.outcome is not :succeeded(_) { return }
+  from = @changed_place(call, source) else return
+  named = @changed_place(call, target) else return
+  to = @namespace.at(named.path)  // It replaces whatever has the name by now.
+  if call.outcome is not :succeeded(_) {
+    if not from.is_left_out() and @folders.hold(from.path) and @kept_path(to) is some(path) {
+      @add(call, "rename {escaped(from.path)} {escaped(path)}")
+    }
 
-  if not is_inside
-      and [from[..], to[..]].any(path => @folders.hold(path) or @folders.lie_in(path)) {
-    fail BadLine { line: call.lines.last, problem: "this rename crosses the edge of a FOLDER" }
+    return
   }
 
-  if is_inside and call.name == "renameat2".bytes and call.has_flag(4, "RENAME_EXCHANGE") {
-    fail BadLine { line: call.lines.last, problem: "a trace has no call that exchanges two names" }
+  if call.name == "renameat2".bytes and call.has_flag(4, "RENAME_EXCHANGE") {
+    return @exchange(call, from, to)
+  }
+
+  if from.is_left_out() {
+    @unlink(call, to, only_if_used: true)
+  } else {
+    @rename_in_trace(call, from.path, to.path)
+    @namespace.remove(to, call.lines.last)
+  }
+
+  @move_name(call, from, to.path)
+}
+
+// If a trace goes without one of the two names, it only sees the other one move.
+fn Translator.exchange(edit self, call: Syscall, first: Place, second: Place) {
+  if not first.is_left_out() {
+    if not second.is_left_out() and @folders.hold(first.path) and @folders.hold(second.path) {
+      fail BadLine {
+        line: call.lines.last,
+        problem: "a trace has no call that exchanges two names",
+      }
+    }
+
+    @rename_in_trace(call, first.path, second.path)
+  } else if not second.is_left_out() {
+    @rename_in_trace(call, second.path, first.path)
+  }
+
+  @move_name(call, first, second.path)
+  @move_name(call, second, first.path)
+}
+
+fn Translator.move_name(edit self, call: Syscall, from: Place, to: Absolute) {
+  if from.node is some(node) { @namespace.move(node, to, call.lines.last) }
+}
+
+fn Translator.rename_in_trace(edit self, call: Syscall, from: Absolute, to: Absolute) {
+  if @folders.hold(from) and @folders.hold(to) {
+    @add(call, "rename {escaped(from)} {escaped(to)}")
+  } else if [from[..], to[..]].any(path => @folders.hold(path) or @folders.lie_in(path)) {
+    fail BadLine { line: call.lines.last, problem: "this rename crosses the edge of a FOLDER" }
   }
 
   for _, edit process in @processes {

@@ -14,7 +14,7 @@ fn Translator.fork(edit self, call: Syscall) {
   } else {
     var inherited = copy @process()
     if call.lines.first < call.lines.last {
-      for _, edit kept in inherited.descriptors { kept.may_be_closed = true }
+      for _, edit held in inherited.descriptors { held.may_be_closed = true }
     }
 
     @later_threads.swap_remove(child)

@@ -45,18 +45,22 @@ fn Translator.transfer(
   count: Int,
   at_end: Bool,
 ) -> Bool {
-  // Under a FOLDER, it's either drafted once or counted once. Elsewhere, it's neither.
+  // Under a FOLDER, it's either drafted once or counted once. Elsewhere, or on a named pipe, it's
+  // neither.
   claim if succeeds {
     @draft.entries.size == (old @draft.entries).size + if result { 1 } else { 0 }
+      and last Translator.pipe_of returned pipe
       and last Folders.hold returned is_under
-      and (is_under or not result)
+      and ((is_under and pipe is none) or not result)
       and @draft.lost_count()
-        == (old @draft).lost_count() + if is_under and not result { 1 } else { 0 }
+        == (old @draft).lost_count() + if is_under and pipe is none and not result { 1 } else { 0 }
   }
 
   target = call.target(call.argument(transfer.descriptor))
-  if not @follows(call, target) {
-    if @folders.hold(target.path) { @lose(call) }
+  is_named_pipe = @pipe_of(call, target) is not none
+  if not @folders.hold(target.path) or is_named_pipe { return false }
+  if @held(call, target) is none {
+    @lose(call)
     return false
   }
 

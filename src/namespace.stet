@@ -1,0 +1,159 @@
+// Follows the named pipes that a log makes, which a trace can't hold.
+import ./folders { Absolute }
+
+// A position in `Namespace.nodes`.
+pub type NodeId = Size
+
+// What a name stands for. It's the id of the first name that it was known by.
+pub type Inode = NodeId
+
+const root: NodeId = 0
+
+// It only has the names that matter here, and the folders on the way to them.
+pub type Namespace {
+  nodes: List<Node>,
+  last_removed: Map<Absolute, NodeId> = Map(),  // By the path that each had then.
+}
+
+// One name, which stays the same node through renames.
+data Node {
+  kind: Kind,
+  inode: Inode,
+  slot: Slot? = none,                           // None for the root, or once it's removed.
+  names: Map<List<u8>, List<Binding>> = Map(),  // Each name's history, in order.
+}
+
+pub type Kind = folder | pipe
+
+data Slot { folder: NodeId, name: List<u8> }
+
+// From this line of the log on, the name is this node's.
+data Binding { line: Int, node: NodeId? }
+
+// Where a path leads.
+pub data Place { path: Absolute, node: NodeId? = none, role: Role = :plain }
+
+pub type Role = plain | pipe(Inode)
+
+pub fn Place.pipe(self) -> Inode? {
+  if @role is :pipe(inode) { inode } else { none }
+}
+
+// Whether a trace goes without this name, and so without the calls that move or remove it.
+pub fn Place.is_left_out(self) -> Bool { @role is :pipe(_) }
+
+// Returns the path by which a trace knows what's here, if it can.
+pub fn Place.traced_path(self) -> Absolute? {
+  match @role {
+    :plain => @path
+    :pipe(_) => none
+  }
+}
+
+pub fn Namespace.new() -> Namespace { Namespace { nodes: [Node { kind: :folder, inode: root }] } }
+
+pub fn Namespace.is_empty(self) -> Bool { @nodes.size == 1 }
+
+// A split call looks up its path as it begins, and others may change the names before it returns.
+// So `began` is its first line, and each name means what it did then, unless it was free.
+pub fn Namespace.at(self, take path: Absolute, began: Int = Int.max_value()) -> Place {
+  var node = root
+  for name in path.split('/') {
+    if name.is_empty() { continue }
+    node = @look_up(node, name, began) else return Place { path }
+  }
+
+  @place(path, node)
+}
+
+// For a descriptor whose path is shown as deleted.
+pub fn Namespace.removed_from(self, take path: Absolute) -> Place {
+  node = @last_removed.get(path) else return Place { path }
+  @place(path, node)
+}
+
+// A file has the path now, so it's the likelier one to be shown as deleted.
+pub fn Namespace.note_file(edit self, path: Absolute) { @last_removed.swap_remove(path) }
+
+fn Namespace.look_up(self, folder: NodeId, name: [u8], began: Int) -> NodeId? {
+  history = try @nodes[folder].names.get(name)
+  earlier = history[..history.partition_point(binding => binding.line < began)]
+  earlier.last()?.node else history.last()?.node
+}
+
+fn Namespace.place(self, take path: Absolute, node: NodeId) -> Place {
+  role: Role = match @nodes[node].kind {
+    :folder => :plain
+    :pipe => :pipe(@nodes[node].inode)
+  }
+
+  Place { path, node, role }
+}
+
+fn Namespace.path_of(self, node: NodeId) -> Absolute {
+  var names = List<[u8]>(), at = node
+  while @nodes[at].slot is some(slot) {
+    names.push(slot.name)
+    at = slot.folder
+  }
+
+  var path = Absolute()
+  for name in reverse names {
+    path.push('/')
+    path.extend(name)
+  }
+
+  path
+}
+
+// In each of these changes, `line` is where the call returned.
+pub fn Namespace.make(edit self, path: Absolute, take kind: Kind, line: Int) {
+  node = @add(kind)
+  @move(node, path, line)
+}
+
+pub fn Namespace.remove(edit self, place: Place, line: Int) {
+  node = place.node else return
+  if @nodes[node].slot is none { return }
+  @last_removed[@path_of(node)] = node
+  @unbind(node, line)
+}
+
+// Whatever had the path is left for the caller to remove or to move.
+pub fn Namespace.move(edit self, node: NodeId, path: Absolute, line: Int) {
+  (above, some(name)) = path.cut_last('/') else return
+  @unbind(node, line)
+  folder = @folder_at(above, line)
+  @bind(node, Slot { folder, name }, line)
+}
+
+fn Namespace.add(edit self, take kind: Kind) -> NodeId {
+  node = @nodes.size
+  @nodes.push(Node { kind, inode: node })
+  node
+}
+
+fn Namespace.folder_at(edit self, path: [u8], line: Int) -> NodeId {
+  var folder = root
+  for name in path.split('/') {
+    if name.is_empty() { continue }
+    folder = @look_up(folder, name, Int.max_value()) else {
+      added = @add(:folder)
+      @bind(added, Slot { folder, name }, line)
+      added
+    }
+  }
+
+  folder
+}
+
+fn Namespace.bind(edit self, node: NodeId, take slot: Slot, line: Int) {
+  @nodes[slot.folder].names.get_or_insert(slot.name, []).push(Binding { line, node })
+  @nodes[node].slot = slot
+}
+
+fn Namespace.unbind(edit self, node: NodeId, line: Int) {
+  slot = @nodes[node].slot.take() else return
+  edit history = @nodes[slot.folder].names[slot.name]
+  if history.last()?.node == node { history.push(Binding { line, node: none }) }
+}
