@@ -1431,3 +1431,69 @@ test "a log with only a named pipe under a FOLDER has nothing there" with scenar
   log = setup([`mknod("/data/p", S_IFIFO|0666)`, `rename("/data/p", "/data/q")`])
   expect imported(log).stderr == "retrace: the log has nothing under any FOLDER\n"
 }
+
+test "an input that's staged by a symbolic link is read where it lies" with scenarios {
+  log = """
+    10    1.000000 mkdirat(AT_FDCWD</data>, "work", 0777) = 0 <0.001000>
+    10    1.100000 symlinkat("../lane1.fq", AT_FDCWD</data>, "work/in") = 0 <0.001000>
+    10    1.200000 newfstatat(AT_FDCWD</data>, "work/in", \{st_mode=S_IFLNK|0777, st_size=11, ...}, AT_SYMLINK_NOFOLLOW) = 0 <0.001000>
+    10    1.300000 newfstatat(AT_FDCWD</data>, "work/in", \{st_mode=S_IFREG|0644, st_size=700, ...}, 0) = 0 <0.001000>
+    10    1.400000 openat(AT_FDCWD</data>, "work/in", O_RDONLY) = 3</data/lane1.fq> <0.001000>
+    10    1.500000 read(3</data/lane1.fq>, "@r1"..., 4096) = 700 <0.100000>
+    10    2.000000 symlinkat("/data/lane2.fq", AT_FDCWD</data>, "work/in") = -1 EEXIST (File exists) <0.001000>
+    10    2.100000 symlinkat("/data/lane2.fq", AT_FDCWD</data>, "work/CuXf") = 0 <0.001000>
+    10    2.200000 renameat(AT_FDCWD</data>, "work/CuXf", AT_FDCWD</data>, "work/in") = 0 <0.001000>
+    10    2.300000 access("work/in", R_OK)   = -1 ENOENT (No such file or directory) <0.001000>
+    10    3.000000 unlinkat(AT_FDCWD</data>, "work/in", 0) = 0 <0.001000>
+    10    3.100000 unlinkat(AT_FDCWD</data>, "work", AT_REMOVEDIR) = 0 <0.001000>
+    """
+  stdout = """
+    file /data/lane1.fq 700
+    1.000000 0.001000 10 mkdir /data/work
+    1.300000 0.001000 10 stat /data/lane1.fq
+    1.400000 0.001000 10 open /data/lane1.fq r = 3
+    1.500000 0.100000 10 read 3 700
+    2.300000 0.001000 10 stat /data/lane2.fq = ENOENT
+    3.100000 0.001000 10 rmdir /data/work
+
+    """
+  expect imported(log) == CommandResult { stdout }
+}
+
+test "a path is judged by where its links lead" with scenarios {
+  log = """
+    10    1.000000 mkdirat(AT_FDCWD</data>, "v1", 0777) = 0 <0.001000>
+    10    1.100000 symlink("/data/v1", "/tmp/cur") = 0 <0.001000>
+    10    1.200000 mkdir("/tmp/cur/sub", 0777) = 0 <0.001000>
+    10    1.300000 openat(AT_FDCWD</data>, "/tmp/cur/sub/f", O_WRONLY|O_CREAT|O_EXCL, 0666) = 3</data/v1/sub/f> <0.001000>
+    10    1.400000 symlink("/ref/genome", "v1/sub/tmp") = 0 <0.001000>
+    10    1.500000 rename("/tmp/cur/sub", "/tmp/cur/done") = 0 <0.001000>
+    10    1.600000 rename("v1/done/tmp", "v1/done/f") = 0 <0.001000>
+    10    1.700000 access("v1/done/f/chr1", F_OK) = 0 <0.001000>
+    10    1.800000 chdir("/tmp/cur/done")    = 0 <0.000010>
+    10    1.900000 unlink("f")               = 0 <0.001000>
+    10    2.000000 rmdir("../done")          = 0 <0.001000>
+    """
+  stdout = """
+    folder /data
+    1.000000 0.001000 10 mkdir /data/v1
+    1.200000 0.001000 10 mkdir /data/v1/sub
+    1.300000 0.001000 10 open /data/v1/sub/f wcx = 3
+    1.500000 0.001000 10 rename /data/v1/sub /data/v1/done
+    1.600000 0.001000 10 unlink /data/v1/done/f
+    2.000000 0.001000 10 rmdir /data/v1/done
+
+    """
+  expect imported(log) == CommandResult { stdout }
+}
+
+test "a link that's removed twice is still refused" with scenarios {
+  log = """
+    10    1.000000 mkdirat(AT_FDCWD</data>, "work", 0777) = 0 <0.001000>
+    10    1.100000 symlinkat("../lane1.fq", AT_FDCWD</data>, "work/in") = 0 <0.001000>
+    10    1.200000 unlinkat(AT_FDCWD</data>, "work/in", 0) = 0 <0.001000>
+    10    1.300000 unlinkat(AT_FDCWD</data>, "work/in", 0) = 0 <0.001000>
+    """
+  problem = "this call succeeded, but after the lines above it would fail with ENOENT"
+  expect imported(log) == CommandResult { exit_code: 1, stderr: "retrace: line 4: {problem}\n" }
+}
