@@ -15,7 +15,7 @@ from pathlib import Path
 
 PROGRAM = os.environ["PROGRAM"]
 START = ["data/", "data/a", "data/d/", "data/d/a", "out/"]
-KINDS = {stat.S_IFREG: "S_IFREG", stat.S_IFDIR: "S_IFDIR", stat.S_IFIFO: "S_IFIFO"}
+KINDS = {getattr(stat, kind): kind for kind in ["S_IFREG", "S_IFDIR", "S_IFIFO", "S_IFLNK"]}
 OPENS = ["O_RDWR", "O_RDWR|O_CREAT", "O_RDWR|O_CREAT|O_EXCL", "O_RDWR|O_NOFOLLOW"]
 
 
@@ -23,6 +23,11 @@ def shown(fd):
     path = os.readlink(f"/proc/self/fd/{fd}")
     gone = path.endswith(" (deleted)")
     return f"{fd}<{path.removesuffix(' (deleted)')}>{'(deleted)' if gone else ''}"
+
+
+def real(path, follows):
+    folder, name = os.path.split(path)
+    return Path(os.path.realpath(path)) if follows else Path(os.path.realpath(folder), name)
 
 
 class Recording:
@@ -36,9 +41,7 @@ class Recording:
         self.descriptors = {}  # Whether each is of a file under the FOLDER.
 
     def is_under(self, path, follows=True):
-        folder, name = os.path.split(path)
-        real = os.path.realpath(path) if follows else f"{os.path.realpath(folder)}/{name}"
-        return Path(real).is_relative_to(self.root / "data")
+        return real(path, follows).is_relative_to(self.root / "data")
 
     def call(self, text, perform, show=lambda _: 0):
         """Returns whether the call succeeded."""
@@ -58,7 +61,21 @@ class Recording:
 
     def path(self):
         names = self.rng.choices("abd", k=self.rng.choice([1, 1, 1, 2, 2, 3]))
-        return "/".join([str(self.root), self.rng.choice(["data"] * 3 + ["out"]), *names])
+        path = "/".join([str(self.root), self.rng.choice(["data"] * 3 + ["out"]), *names])
+        if os.path.isdir(path) and self.rng.random() < 0.2:
+            path += f"/../{self.rng.choice('abd')}"
+        # A link may lead anywhere, and the calls mustn't.
+        tops = [self.root / "data", self.root / "out"]
+        is_safe = all(set(tops) & set(real(path, follows).parents) for follows in (True, False))
+        return path if is_safe else self.path()
+
+    def step(self, name):
+        path = self.path()
+        folder, last = os.path.split(path)
+        if self.rng.random() < 0.2 and self.call(f'chdir("{folder}")', lambda: os.chdir(folder)):
+            path = last
+        getattr(self, name)(path)
+        os.chdir(self.root)
 
     def stat(self, path):
         name = self.rng.choice(["stat", "lstat"])
@@ -67,6 +84,8 @@ class Recording:
             self.log[-1] = self.log[-1].replace("STATUS", f"{{st_mode={kind}|0644, ...}}")
             is_stored = kind in ("S_IFREG", "S_IFDIR") and self.is_under(path)
             self.expect(is_stored, self.value.st_size if kind == "S_IFREG" else 0)
+        elif "ENOENT" in self.log[-1]:
+            self.expect(self.is_under(path))
 
     def open(self, path):
         words = self.rng.choice(OPENS) + "|O_APPEND|O_NONBLOCK"
@@ -94,12 +113,14 @@ class Recording:
         self.expect(is_stored, self.value if verb in ("read", "write") else None)
 
     def mkdir(self, path):
+        is_stored = self.is_under(path)
         if self.call(f'mkdir("{path}", 0777)', lambda: os.mkdir(path)):
-            self.expect(self.is_under(path))
+            self.expect(is_stored)
 
     def rmdir(self, path):
+        is_stored = self.is_under(path)
         if self.call(f'rmdir("{path}")', lambda: os.rmdir(path)):
-            self.expect(self.is_under(path))
+            self.expect(is_stored)
 
     def unlink(self, path):
         is_stored = is_on_disk(path) and self.is_under(path)
@@ -116,6 +137,11 @@ class Recording:
         self.call(f'mknod("{path}", S_IFIFO|0666)', lambda: os.mkfifo(path))
         self.expect(False)
 
+    def symlink(self, path):
+        target = self.rng.choice([self.path(), "a", "d/", "../b", "../data/d", "../../out/a"])
+        self.call(f'symlink("{target}", "{path}")', lambda: os.symlink(target, path))
+        self.expect(False)
+
     def clear(self, folder):
         """Looks at all that's left, and removes it."""
         for entry in sorted(os.scandir(folder), key=lambda entry: entry.name):
@@ -128,19 +154,20 @@ class Recording:
 
 
 def is_on_disk(path):
-    return os.path.isfile(path) or os.path.isdir(path)
+    return not os.path.islink(path) and (os.path.isfile(path) or os.path.isdir(path))
 
 
-STEPS = "stat open open use_descriptor use_descriptor mkdir rmdir unlink rename rename mkfifo"
+STEPS = "stat open use_descriptor rename symlink".split() * 2 + "mkdir rmdir unlink mkfifo".split()
 
 
 def record(root, rng):
     for name in START:
         (root / name).mkdir() if name.endswith("/") else (root / name).touch()
     recording = Recording(root, rng)
-    for step in rng.choices(STEPS.split(), k=rng.choice([10, 40, 200])):
-        getattr(recording, step)(recording.path())
+    for step in rng.choices(STEPS, k=rng.choice([10, 40, 200])):
+        recording.step(step)
     recording.clear(root / "data")
+    os.chdir(root.parent)
     for fd in recording.descriptors:
         os.close(fd)
     return recording
