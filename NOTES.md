@@ -3,7 +3,7 @@
 ## Open questions
 - Should `import` make a `wait` of a `waitid` with `WNOWAIT`? It reaps nothing, so for now it
   doesn't. But Go programs wait for a child that way, and that time then counts as computing.
-- Should `import` follow `truncate`, `fallocate` and links? A trace has no such calls, so for now
+- Should `import` follow `truncate`, `fallocate` and hard links? A trace has no such calls, so for now
   they're left out, and a log is refused if a later call makes no sense without one.
 
 ## Rules that must always hold
@@ -25,7 +25,7 @@
 12. Bytes that pass through a named pipe that the log shows being made never reach a device. Every
     other successful read or write under a FOLDER is in the imported trace exactly once, or is
     counted by the warning.
-13. A true log is never refused on account of such a pipe.
+13. A true log is never refused on account of such a pipe, or of a symbolic link that it shows being made.
 
 ## Other rules
 - The trace format is our own, with one call on each line and Linux's meaning for each call.

@@ -4,7 +4,7 @@ import ./parse { printable }
 // It has no `.`, no `..` and no slash at its end, so the root is empty.
 pub type Absolute = List<u8>
 
-// A log doesn't show links, so `..` just takes off the last name.
+// This knows of no links, so `..` just takes off the last name.
 pub fn resolve(base: [u8], path: [u8]) -> Absolute {
   var resolved = Absolute()
   for part in [if path.starts_with("/") { "".bytes } else { base }, path] {

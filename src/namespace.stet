@@ -1,5 +1,5 @@
-// Follows the named pipes that a log makes, which a trace can't hold.
-import ./folders { Absolute }
+// Follows the links and named pipes that a log makes, which a trace can't hold.
+import ./folders { Absolute, resolve }
 
 // A position in `Namespace.nodes`.
 pub type NodeId = Size
@@ -8,6 +8,7 @@ pub type NodeId = Size
 pub type Inode = NodeId
 
 const root: NodeId = 0
+const max_links = 40  // Linux follows no more in one path.
 
 // It only has the names that matter here, and the folders on the way to them.
 pub type Namespace {
@@ -23,7 +24,7 @@ data Node {
   names: Map<List<u8>, List<Binding>> = Map(),  // Each name's history, in order.
 }
 
-pub type Kind = folder | pipe
+pub type Kind = folder | pipe | symlink(target: List<u8>)
 
 data Slot { folder: NodeId, name: List<u8> }
 
@@ -33,20 +34,20 @@ data Binding { line: Int, node: NodeId? }
 // Where a path leads.
 pub data Place { path: Absolute, node: NodeId? = none, role: Role = :plain }
 
-pub type Role = plain | pipe(Inode)
+pub type Role = plain | pipe(Inode) | symlink
 
 pub fn Place.pipe(self) -> Inode? {
   if @role is :pipe(inode) { inode } else { none }
 }
 
 // Whether a trace goes without this name, and so without the calls that move or remove it.
-pub fn Place.is_left_out(self) -> Bool { @role is :pipe(_) }
+pub fn Place.is_left_out(self) -> Bool { @role is :pipe(_) | :symlink }
 
 // Returns the path by which a trace knows what's here, if it can.
 pub fn Place.traced_path(self) -> Absolute? {
   match @role {
     :plain => @path
-    :pipe(_) => none
+    :pipe(_) | :symlink => none
   }
 }
 
@@ -54,8 +55,48 @@ pub fn Namespace.new() -> Namespace { Namespace { nodes: [Node { kind: :folder, 
 
 pub fn Namespace.is_empty(self) -> Bool { @nodes.size == 1 }
 
-// A split call looks up its path as it begins, and others may change the names before it returns.
-// So `began` is its first line, and each name means what it did then, unless it was free.
+// Follows each link on the way, and one at the end if `follows`. `base` is where a relative path
+// starts. A split call looks up its path as it begins, and others may change the names before it
+// returns. So `began` is its first line, and each name means what it did then, unless it was free.
+pub fn Namespace.find(self, base: [u8], path: [u8], follows: Bool, began: Int) -> Place {
+  if @is_empty() { return Place { path: resolve(base, path) } }
+
+  var ahead = names_in(path).reversed()
+  if not path.starts_with("/") { ahead.extend(names_in(base).reversed()) }
+
+  var found = Absolute(), way: List<NodeId?> = [root], links = 0
+  while ahead.pop() is some(name) {
+    if name is "." { continue }
+    if name is ".." {
+      found.truncate(found.find_last('/') else 0)
+      way.truncate(max(way.size - 1, 1))
+      continue
+    }
+
+    node = if way[way.size - 1] is some(folder) { @look_up(folder, name, began) } else { none }
+    if node is some(link)
+        and @nodes[link].kind is :symlink(target)
+        and (follows or not ahead.is_empty())
+        and links < max_links {
+      links += 1
+      ahead.extend(names_in(target).reversed())
+      if target.starts_with("/") {
+        found.clear()
+        way.truncate(1)
+      }
+    } else {
+      found.push('/')
+      found.extend(name)
+      way.push(node)
+    }
+  }
+
+  if way[way.size - 1] is some(node) { @place(found, node) } else { Place { path: found } }
+}
+
+fn names_in(path: [u8]) -> List<[u8]> { path.split('/').filter(name => not name.is_empty()) }
+
+// For a path that has no link on the way, such as one that's shown for a descriptor.
 pub fn Namespace.at(self, take path: Absolute, began: Int = Int.max_value()) -> Place {
   var node = root
   for name in path.split('/') {
@@ -85,6 +126,7 @@ fn Namespace.place(self, take path: Absolute, node: NodeId) -> Place {
   role: Role = match @nodes[node].kind {
     :folder => :plain
     :pipe => :pipe(@nodes[node].inode)
+    :symlink(_) => :symlink
   }
 
   Place { path, node, role }

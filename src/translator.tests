@@ -405,3 +405,53 @@ test "a number is a named pipe's until it's closed" {
   draft = drafted("{opening}; {calls}; write(3</data/q>, 0x10, 9) = 9")
   expect draft.entries.is_empty() and (draft.lost?.count else 0) == lost
 }
+
+fn with_link(calls: Str) -> Text { certain(`symlink("d/../e/f", "/data/l") = 0; ` + calls) }
+
+test "a link at a path's end is only followed by the calls that do so on Linux" {
+  (call, words) = each(
+    (`statx(4</data>, "l", AT_STATX_SYNC_AS_STAT, STATX_ALL, 0x10) = 0`, "stat /data/e/f"),
+    (`statx(4</data>, "l", AT_SYMLINK_NOFOLLOW, STATX_ALL, 0x10) = 0`, ""),
+    (`faccessat2(4</data>, "l", F_OK, AT_EACCESS|AT_SYMLINK_NOFOLLOW) = 0`, ""),
+    (`lstat("/data/l/", 0x10) = 0; lstat("/data/l/.", 0x10) = 0`, "stat /data/e/f; stat /data/e/f"),
+    (`lstat("/data/l/..", 0x10) = 0`, "stat /data/e"),
+    (`open("/data/l", O_RDONLY) = -1 ENOENT (No such file)`, "open /data/e/f r = ENOENT"),
+    (`open("/data/l", O_RDWR|O_CREAT|O_EXCL) = -1 EEXIST (File exists)`, ""),
+    (`open("/data/l", O_PATH|O_NOFOLLOW) = 3</data/l>; fstat(3</data/l>, 0x10) = 0`, ""),
+    (`mkdir("/data/l/", 0777) = -1 EEXIST (File exists)`, ""),
+    (
+      `rename("/data/a", "/data/l") = 0; stat("/data/l", 0x10) = 0`,
+      "rename /data/a /data/l; stat /data/l",
+    ),
+  )
+  expect with_link(call) == words
+}
+
+test "a loop of links ends" {
+  expect with_link(`symlink("../l", "/data/e/f") = 0; access("/data/l", F_OK) = 0`) == ""
+}
+
+test "a link's name can be taken again before its removal has returned" {
+  (taking, after, words) = each(
+    (
+      `symlink("b", "/data/l") = 0`,
+      `stat("/data/l", 0x10) = 0; unlink("/data/l") = 0`,
+      "stat /data/b",
+    ),
+    (`mkdir("/data/l", 0777) = 0`, `rmdir("/data/l") = 0`, "mkdir /data/l; rmdir /data/l"),
+    (
+      `creat("/data/l", 0666) = 3</data/l>`,
+      `unlink("/data/l") = 0`,
+      "open /data/l wct = 3; unlink /data/l",
+    ),
+  )
+  calls =
+    `20 unlink("/data/l" <unfinished ...>; ` + "{taking}; 20 <... unlink resumed>) = 0; {after}"
+  expect with_link(calls) == words
+}
+
+test "a split call goes through the link that was there when it began" {
+  calls =
+    `mkdir("/data/l/g", 0777 <unfinished ...>; 20 unlink("/data/l") = 0; <... mkdir resumed>) = 0`
+  expect with_link(calls) == "mkdir /data/e/f/g"
+}

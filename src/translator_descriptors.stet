@@ -23,19 +23,34 @@ fn opening_of(name: [u8]) -> Opening? {
 
 // Returns what an open reached, or tried to.
 fn Translator.opened(edit self, call: Syscall, opening: Opening) -> Place? {
-  :succeeded(value) = call.outcome else return @place(call, opening.path)
+  :succeeded(value) = call.outcome else return @asked_for(call, opening)
   target = call.target(value)
   shown = @shown(target)
 
+  // Only O_PATH opens a link itself. Otherwise the link has gone, by a call that hasn't returned
+  // yet.
+  if shown.role is :symlink and not has_flag(call, opening.flags, "O_PATH") {
+    return Place { path: shown.path }
+  }
+
   // While it was blocked, what it asked for may have been renamed or removed.
   if not @namespace.is_empty()
-      and @place(call, opening.path) is some(asked)
+      and @asked_for(call, opening) is some(asked)
       and asked.role is :pipe(_)
       and (target.is_deleted or asked.path != shown.path) {
     return asked
   }
 
   shown
+}
+
+fn Translator.asked_for(edit self, call: Syscall, opening: Opening) -> Place? {
+  :plain(position) | :at(position) = opening.path
+  is_exclusive =
+    has_flag(call, opening.flags, "O_CREAT") and has_flag(call, opening.flags, "O_EXCL")
+  stops_at_link =
+    has_flag(call, opening.flags, "O_NOFOLLOW") and not call.string(position).ends_with("/")
+  @place(call, opening.path, follows: not is_exclusive and not stops_at_link)
 }
 
 fn Translator.shown(self, target: Target, began: Int = Int.max_value()) -> Place {

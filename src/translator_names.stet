@@ -36,8 +36,10 @@ fn Translator.use_names(edit self, call: Syscall) {
     "renameat" | "renameat2" => @rename(call, :at(1), :at(3))
     "mknod" => @mknod(call, :plain(0), mode: 1)
     "mknodat" => @mknod(call, :at(1), mode: 2)
+    "symlink" => @symlink(call, :plain(1))
+    "symlinkat" => @symlink(call, :at(2))
     "chdir" if call.outcome is :succeeded(_) => {
-      folder = @path(call, :plain(0))
+      folder = @place(call, :plain(0), follows: true)?.path
       @process().working_folder = folder
     }
     "fchdir" if call.outcome is :succeeded(_) => {
@@ -48,21 +50,25 @@ fn Translator.use_names(edit self, call: Syscall) {
 }
 
 // Returns none for an empty path, or for one that's relative to an unknown working folder.
-fn Translator.path(edit self, call: Syscall, argument: PathArgument) -> Absolute? {
+// `follows` is whether the call follows a link at the path's end.
+fn Translator.place(
+  edit self,
+  call: Syscall,
+  argument: PathArgument,
+  follows: Bool = false,
+) -> Place? {
   :plain(position) | :at(position) = argument
   path = call.string(position)
   if path.is_empty() and call.outcome is :failed(_) { return none }
-  if path.starts_with("/") { return resolve("", path) }
-  if argument is :at(_) and not is_working_folder(call, position - 1) {
-    return resolve(call.target(call.argument(position - 1)).path, path)
+  base: List<u8> = if path.starts_with("/") {
+    []
+  } else if argument is :at(_) and not is_working_folder(call, position - 1) {
+    call.target(call.argument(position - 1)).path
+  } else {
+    try (call.working_folder() else @process().working_folder)
   }
 
-  resolve(try (call.working_folder() else @process().working_folder), path)
-}
-
-fn Translator.place(edit self, call: Syscall, argument: PathArgument) -> Place? {
-  path = try @path(call, argument)
-  @namespace.at(path, call.lines.first)
+  @namespace.find(base, path, follows, call.lines.first)
 }
 
 // Returns the place's path in the trace, if it has one.
@@ -94,9 +100,12 @@ fn Translator.stat(edit self, call: Syscall, argument: PathArgument) {
     return
   }
 
-  place = @place(call, argument) else return
+  has_slash = call.string(position).ends_with("/")
+  stops_at_link = call.name.starts_with("lstat")
+    or call.arguments[position + 1..].any(flags => flags.contains("AT_SYMLINK_NOFOLLOW"))
+  place = @place(call, argument, follows: has_slash or not stops_at_link) else return
   path = @kept_path(place) else return
-  is_folder = @folders.lie_in(path) or call.string(position).ends_with("/")
+  is_folder = @folders.lie_in(path) or has_slash
   @add(call, "stat {escaped(path)}", if is_folder { :folder } else { kind_shown(call) })
 }
 
@@ -136,10 +145,19 @@ fn Translator.clear_name(edit self, call: Syscall, path: Absolute) {
 }
 
 fn Translator.mknod(edit self, call: Syscall, argument: PathArgument, mode: Size) {
-  if call.outcome is not :succeeded(_) or not call.has_flag(mode, "S_IFIFO") { return }
+  if call.outcome is :succeeded(_) and call.has_flag(mode, "S_IFIFO") {
+    @make(call, argument, :pipe)
+  }
+}
+
+fn Translator.symlink(edit self, call: Syscall, argument: PathArgument) {
+  if call.outcome is :succeeded(_) { @make(call, argument, :symlink(call.string(0))) }
+}
+
+fn Translator.make(edit self, call: Syscall, argument: PathArgument, take kind: namespace.Kind) {
   place = @place(call, argument) else return
   @clear_name(call, place.path)
-  @namespace.make(place.path, :pipe, call.lines.last)
+  @namespace.make(place.path, kind, call.lines.last)
 }
 
 fn Translator.rename(edit self, call: Syscall, source: PathArgument, target: PathArgument) {

@@ -84,7 +84,8 @@ class Recording:
             self.log[-1] = self.log[-1].replace("STATUS", f"{{st_mode={kind}|0644, ...}}")
             is_stored = kind in ("S_IFREG", "S_IFDIR") and self.is_under(path)
             self.expect(is_stored, self.value.st_size if kind == "S_IFREG" else 0)
-        elif "ENOENT" in self.log[-1]:
+        elif "ENOENT" in self.log[-1] and is_missing(os.path.realpath(path)):
+            # With `missing/../a`, the failure says nothing about a.
             self.expect(self.is_under(path))
 
     def open(self, path):
@@ -151,6 +152,14 @@ class Recording:
             else:
                 self.unlink(entry.path)
         self.rmdir(str(folder))
+
+
+def is_missing(path):
+    try:
+        os.stat(path)
+    except OSError as error:
+        return error.errno == errno.ENOENT
+    return False
 
 
 def is_on_disk(path):
