@@ -1497,3 +1497,60 @@ test "a link that's removed twice is still refused" with scenarios {
   problem = "this call succeeded, but after the lines above it would fail with ENOENT"
   expect imported(log) == CommandResult { exit_code: 1, stderr: "retrace: line 4: {problem}\n" }
 }
+
+test "a file with several names is in the trace under its oldest" with scenarios {
+  log = """
+    10    1.000000 mkdirat(AT_FDCWD</data>, "work", 0777) = 0 <0.001000>
+    10    1.100000 linkat(AT_FDCWD</data>, "lane1.fq", AT_FDCWD</data>, "work/tmp", 0) = 0 <0.001000>
+    10    1.200000 rename("work/tmp", "work/in") = 0 <0.001000>
+    10    1.300000 access("work/in", R_OK)   = 0 <0.001000>
+    10    1.400000 openat(AT_FDCWD</data>, "work/in", O_RDONLY) = 3</data/work/in> <0.001000>
+    10    1.500000 read(3</data/work/in>, "@r1"..., 4096) = 700 <0.100000>
+    10    2.000000 openat(AT_FDCWD</data>, "work/out", O_WRONLY|O_CREAT|O_TRUNC, 0666) = 4</data/work/out> <0.001000>
+    10    2.100000 write(4</data/work/out>, "BAM"..., 300) = 300 <0.100000>
+    10    2.300000 link("work/out", "lane1.bam") = 0 <0.001000>
+    10    2.400000 link("lane1.bam", "latest.bam") = 0 <0.001000>
+    10    3.000000 unlink("work/in")         = 0 <0.001000>
+    10    3.100000 unlink("work/out")        = 0 <0.002000>
+    10    3.200000 rmdir("work")             = 0 <0.001000>
+    10    4.000000 openat(AT_FDCWD</data>, "latest.bam", O_RDONLY) = 5</data/latest.bam> <0.001000>
+    10    4.100000 read(5</data/latest.bam>, "BAM"..., 4096) = 300 <0.100000>
+    """
+  stdout = """
+    file /data/lane1.fq 700
+    1.000000 0.001000 10 mkdir /data/work
+    1.300000 0.001000 10 stat /data/lane1.fq
+    1.400000 0.001000 10 open /data/lane1.fq r = 3
+    1.500000 0.100000 10 read 3 700
+    2.000000 0.001000 10 open /data/work/out wct = 4
+    2.100000 0.100000 10 write 4 300
+    3.100000 0.002000 10 rename /data/work/out /data/lane1.bam
+    3.200000 0.001000 10 rmdir /data/work
+    4.000000 0.001000 10 open /data/lane1.bam r = 5
+    4.100000 0.100000 10 read 5 300
+
+    """
+  expect imported(log) == CommandResult { stdout }
+}
+
+test "a rename that replaces a file's oldest name comes after one to the next" with scenarios {
+  log = """
+    10    1.000000 linkat(AT_FDCWD</data>, "list", AT_FDCWD</data>, "list.old", 0) = 0 <0.001000>
+    10    1.100000 openat(AT_FDCWD</data>, "list.new", O_WRONLY|O_CREAT|O_EXCL, 0666) = 3</data/list.new> <0.001000>
+    10    1.200000 write(3</data/list.new>, "lane2\\n", 6) = 6 <0.001000>
+    10    1.300000 rename("list.new", "list") = 0 <0.002000>
+    10    1.400000 openat(AT_FDCWD</data>, "list.old", O_RDONLY) = 4</data/list.old> <0.001000>
+    10    1.500000 read(4</data/list.old>, "lane1"..., 4096) = 500 <0.001000>
+    """
+  stdout = """
+    file /data/list 500
+    1.100000 0.001000 10 open /data/list.new wcx = 3
+    1.200000 0.001000 10 write 3 6
+    1.300000 0.000000 10 rename /data/list /data/list.old
+    1.300000 0.002000 10 rename /data/list.new /data/list
+    1.400000 0.001000 10 open /data/list.old r = 4
+    1.500000 0.001000 10 read 4 500
+
+    """
+  expect imported(log) == CommandResult { stdout }
+}
