@@ -1554,3 +1554,13 @@ test "a rename that replaces a file's oldest name comes after one to the next" w
     """
   expect imported(log) == CommandResult { stdout }
 }
+
+test "a busy log has the same trace whichever of its file's names it uses" (seed: Int, length: u8)
+    with scenarios {
+  set_time_limit(120s)
+  (making, shown) = each(("link", "</data/b>"), ("symlink", "</data/a>"))
+  before = ["{making}(\"/data/a\", \"/data/b\")"]
+  log = random_log(seed, length).text
+  renamed = log.replace(`"/data/a"`, `"/data/b"`).replace("</data/a>", shown)
+  expect imported(setup(before) + renamed) == imported(idle(before) + log)
+}

@@ -125,14 +125,27 @@ class Recording:
 
     def unlink(self, path):
         is_stored = is_on_disk(path) and self.is_under(path)
-        if self.call(f'unlink("{path}")', lambda: os.unlink(path)):
+        has_other_names = is_stored and os.stat(path).st_nlink > 1  # Later calls judge this one.
+        if self.call(f'unlink("{path}")', lambda: os.unlink(path)) and not has_other_names:
             self.expect(is_stored)
 
     def rename(self, path):
         to = self.path()
-        if is_on_disk(path) and self.is_under(path) != self.is_under(to, follows=False):
-            return  # README.md says that this is refused.
-        self.call(f'rename("{path}", "{to}")', lambda: os.rename(path, to))
+        if not self.crosses_edge(path, to):
+            self.call(f'rename("{path}", "{to}")', lambda: os.rename(path, to))
+
+    def link(self, path):
+        to, follows = self.path(), self.rng.random() < 0.3
+        source = os.path.realpath(path) if follows and os.path.exists(path) else path
+        flags = "AT_SYMLINK_FOLLOW" if source != path else 0
+        if not self.crosses_edge(source, to):
+            text = f'linkat(AT_FDCWD<{os.getcwd()}>, "{path}", AT_FDCWD, "{to}", {flags})'
+            self.call(text, lambda: os.link(source, to, follow_symlinks=False))
+            self.expect(False)
+
+    def crosses_edge(self, path, to):
+        """README.md gives a file's or a folder's doing so as a limit."""
+        return is_on_disk(path) and self.is_under(path) != self.is_under(to, follows=False)
 
     def mkfifo(self, path):
         self.call(f'mknod("{path}", S_IFIFO|0666)', lambda: os.mkfifo(path))
@@ -166,7 +179,8 @@ def is_on_disk(path):
     return not os.path.islink(path) and (os.path.isfile(path) or os.path.isdir(path))
 
 
-STEPS = "stat open use_descriptor rename symlink".split() * 2 + "mkdir rmdir unlink mkfifo".split()
+STEPS = "stat open use_descriptor rename link".split() * 2
+STEPS += "mkdir rmdir unlink mkfifo symlink".split()
 
 
 def record(root, rng):
