@@ -3,8 +3,6 @@
 ## Open questions
 - Should `import` make a `wait` of a `waitid` with `WNOWAIT`? It reaps nothing, so for now it
   doesn't. But Go programs wait for a child that way, and that time then counts as computing.
-- Should `import` follow `truncate`, `fallocate` and hard links? A trace has no such calls, so for now
-  they're left out, and a log is refused if a later call makes no sense without one.
 
 ## Rules that must always hold
 1. Every replayed call returns what it returned in the original order.
@@ -25,7 +23,8 @@
 12. Bytes that pass through a named pipe that the log shows being made never reach a device. Every
     other successful read or write under a FOLDER is in the imported trace exactly once, or is
     counted by the warning.
-13. A true log is never refused on account of such a pipe, or of a symbolic link that it shows being made.
+13. A true log is never refused on account of such a pipe, or of a link that it shows being made,
+    unless that's a hard link across the FOLDERs' edge.
 
 ## Other rules
 - The trace format is our own, with one call on each line and Linux's meaning for each call.

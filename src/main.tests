@@ -1564,3 +1564,39 @@ test "a busy log has the same trace whichever of its file's names it uses" (seed
   renamed = log.replace(`"/data/a"`, `"/data/b"`).replace("</data/a>", shown)
   expect imported(setup(before) + renamed) == imported(idle(before) + log)
 }
+
+test "a slow rename that replaces a file's oldest name keeps the trace in order" with scenarios {
+  log = """
+    10 1.000000 link("/data/a", "/data/b") = 0 <0.001000>
+    10 2.000000 rename("/data/new", "/data/a" <unfinished ...>
+    20 3.000000 open("/data/b", O_RDONLY) = 3</data/b> <0.001000>
+    10 4.000000 <... rename resumed>) = 0 <2.000000>
+    """
+  stdout = """
+    file /data/a 0
+    file /data/new 0
+    2.000000 0.000000 10 rename /data/a /data/b
+    3.000000 0.001000 20 open /data/b r = 3
+    2.000000 2.000000 10 rename /data/new /data/a
+
+    """
+  expect imported(log) == CommandResult { stdout }
+}
+
+test "so does one whose target only gets a second name meanwhile" with scenarios {
+  log = """
+    10 2.000000 rename("/data/new", "/data/a" <unfinished ...>
+    20 2.500000 link("/data/a", "/data/b") = 0 <0.001000>
+    20 3.000000 open("/data/b", O_RDONLY) = 3</data/b> <0.001000>
+    10 4.000000 <... rename resumed>) = 0 <2.000000>
+    """
+  stdout = """
+    file /data/a 0
+    file /data/new 0
+    3.000000 0.001000 20 open /data/a r = 3
+    2.900000 0.000000 10 rename /data/a /data/b
+    2.000000 2.000000 10 rename /data/new /data/a
+
+    """
+  expect imported(log) == CommandResult { stdout }
+}

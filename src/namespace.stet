@@ -4,7 +4,8 @@ import ./folders { Absolute, resolve }
 // A position in `Namespace.nodes`.
 pub type NodeId = Size
 
-// What a name stands for. It's the id of the first name that it was known by.
+// What a name stands for. It's the id of the first name that it was known by, and its hard links
+// share it.
 pub type Inode = NodeId
 
 const root: NodeId = 0
@@ -14,6 +15,9 @@ const max_links = 40  // Linux follows no more in one path.
 pub type Namespace {
   nodes: List<Node>,
   last_removed: Map<Absolute, NodeId> = Map(),  // By the path that each had then.
+  // For each file that has had several names, the oldest first. The first two are never removed
+  // ones.
+  file_names: Map<Inode, Deque<NodeId>> = Map(),
 }
 
 // One name, which stays the same node through renames.
@@ -24,7 +28,7 @@ data Node {
   names: Map<List<u8>, List<Binding>> = Map(),  // Each name's history, in order.
 }
 
-pub type Kind = folder | pipe | symlink(target: List<u8>)
+pub type Kind = folder | file | pipe | symlink(target: List<u8>)
 
 data Slot { folder: NodeId, name: List<u8> }
 
@@ -34,19 +38,25 @@ data Binding { line: Int, node: NodeId? }
 // Where a path leads.
 pub data Place { path: Absolute, node: NodeId? = none, role: Role = :plain }
 
-pub type Role = plain | pipe(Inode) | symlink
+pub type Role =
+  | plain
+  | pipe(Inode)
+  | symlink
+  | oldest_name(next: Absolute?)
+  | later_name(oldest: Absolute)
 
 pub fn Place.pipe(self) -> Inode? {
   if @role is :pipe(inode) { inode } else { none }
 }
 
 // Whether a trace goes without this name, and so without the calls that move or remove it.
-pub fn Place.is_left_out(self) -> Bool { @role is :pipe(_) | :symlink }
+pub fn Place.is_left_out(self) -> Bool { @role is :pipe(_) | :symlink | :later_name(_) }
 
 // Returns the path by which a trace knows what's here, if it can.
 pub fn Place.traced_path(self) -> Absolute? {
   match @role {
-    :plain => @path
+    :plain | :oldest_name(_) => @path
+    :later_name(oldest) => oldest
     :pipe(_) | :symlink => none
   }
 }
@@ -125,11 +135,27 @@ fn Namespace.look_up(self, folder: NodeId, name: [u8], began: Int) -> NodeId? {
 fn Namespace.place(self, take path: Absolute, node: NodeId) -> Place {
   role: Role = match @nodes[node].kind {
     :folder => :plain
+    :file => @role_among_names(path, node)
     :pipe => :pipe(@nodes[node].inode)
     :symlink(_) => :symlink
   }
 
   Place { path, node, role }
+}
+
+// A split call may have found a name that's removed by now, and even the file's last.
+fn Namespace.role_among_names(self, path: Absolute, node: NodeId) -> Role {
+  names = @file_names[@nodes[node].inode]
+  oldest = names.first() else return :later_name(path)
+  if oldest != node { return :later_name(@path_of(oldest)) }
+  :oldest_name(names.get(1).map(next => @path_of(next)))
+}
+
+// Whether they're one name, or hard links of each other.
+pub fn Namespace.is_same(self, first: Place, second: Place) -> Bool {
+  first.node is some(one)
+    and second.node is some(other)
+    and @nodes[one].inode == @nodes[other].inode
 }
 
 fn Namespace.path_of(self, node: NodeId) -> Absolute {
@@ -154,11 +180,51 @@ pub fn Namespace.make(edit self, path: Absolute, take kind: Kind, line: Int) {
   @move(node, path, line)
 }
 
+pub fn Namespace.link(edit self, source: Place, path: Absolute, line: Int) {
+  known = if source.role is not :plain and source.node is some(node) {
+    node
+  } else {
+    first = @add(:file)
+    @move(first, source.path, line)
+    @file_names.get_or_insert(first, Deque()).push_back(first)
+    first
+  }
+
+  added = @add(@nodes[known].kind)
+  inode = @nodes[known].inode
+  @nodes[added].inode = inode
+  @move(added, path, line)
+  if edit @file_names.get(inode) is some(names) { names.push_back(added) }
+}
+
+// Makes the file's oldest name its latest.
+pub fn Namespace.pass_on(edit self, oldest: Place) {
+  require oldest.role is :oldest_name(_)
+
+  node = oldest.node else panic("a name with a role has a node")
+  edit names = @file_names[@nodes[node].inode]
+  _ = names.pop_front()
+  names.push_back(node)
+  @drop_removed_names(@nodes[node].inode)
+}
+
 pub fn Namespace.remove(edit self, place: Place, line: Int) {
   node = place.node else return
   if @nodes[node].slot is none { return }
   @last_removed[@path_of(node)] = node
   @unbind(node, line)
+  if @nodes[node].kind is :file { @drop_removed_names(@nodes[node].inode) }
+}
+
+// Those further back wait their turn, since a file may have thousands of names.
+fn Namespace.drop_removed_names(edit self, file: Inode) {
+  edit names = @file_names[file]
+  var living = List<NodeId>()
+  while living.size < 2 and names.pop_front() is some(name) {
+    if @nodes[name].slot is not none { living.push(name) }
+  }
+
+  for name in reverse living { names.push_front(name) }
 }
 
 // Whatever had the path is left for the caller to remove or to move.

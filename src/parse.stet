@@ -4,7 +4,7 @@ import ./threads { Threads }
 import ./trace { Action, BadLine, Call, Existing, FilePath, Name, Nanos, PathId, Thread, Trace }
 
 pub const printable = ascii_set_where(c => c is '!'..='~' and c != '%')
-const max_skew = 100_000_000  // In nanoseconds.
+pub const max_skew = 100_000_000  // In nanoseconds.
 
 pub type Parser {
   trace: Trace = Trace {},

@@ -1,13 +1,14 @@
 // Turns the events of a log into the calls of a trace.
 part translator_descriptors
 part translator_names
-part translator_pipes
+part translator_pipes, translator_renames
 part translator_threads
 part translator_transfers
 
 import ./folders { Absolute, Folders, escaped, is_within, resolve }
 import ./lazy_tree { Kind }
 import ./namespace { Inode, Namespace, Place }
+import ./parse { max_skew }
 import ./starting_files { Detail }
 import ./strace_log { Tid }
 import ./syscall { Lines, Syscall, Target }
@@ -61,6 +62,7 @@ fn Translator.begin(edit self, call: Syscall) {
   pipes = @named_pipes(call)
   @wakers.note_start(@caller, call, pipes)
   if call.name is "close" { @close(call) }
+  if renaming_of(call.name) is some(renaming) { @begin_rename(call, renaming) }
   if call.name is "fork" | "vfork" | "clone" | "clone3" { @fork(call) }
 
   // A call that never returned may still have closed a descriptor, or made a thread that does.

@@ -455,3 +455,68 @@ test "a split call goes through the link that was there when it began" {
     `mkdir("/data/l/g", 0777 <unfinished ...>; 20 unlink("/data/l") = 0; <... mkdir resumed>) = 0`
   expect with_link(calls) == "mkdir /data/e/f/g"
 }
+
+// The file's names are a, b and c, from the oldest on.
+fn with_names(calls: Str) -> Text {
+  certain(`link("/data/a", "/data/b") = 0; link("/data/b", "/data/c") = 0; ` + calls)
+}
+
+test "a file goes by its oldest name, through whatever happens to its names" {
+  (calls, words) = each(
+    (`rename("/data/a", "/data/z") = 0`, "rename /data/a /data/z; stat /data/z"),
+    (
+      `rename("/data/b", "/data/z") = 0; unlink("/data/a") = 0`,
+      "rename /data/a /data/z; stat /data/z",
+    ),
+    (`unlink("/data/b") = 0; unlink("/data/a") = 0`, "rename /data/a /data/c; stat /data/c"),
+    (
+      `rename("/data/b", "/tmp/b") = 0; unlink("/data/a") = 0`,
+      "rename /data/a /data/c; stat /data/c",
+    ),
+    (`rename("/data/a", "/data/b") = 0; rename("/data/c", "/data/a") = 0`, "stat /data/a"),
+    (`rename("/data/z", "/data/b") = 0`, "rename /data/z /data/b; stat /data/a"),
+    (
+      `symlink("z", "/data/l") = 0; rename("/data/l", "/data/a") = 0`,
+      "rename /data/a /data/b; stat /data/b",
+    ),
+    (`rename("/data", "/data") = 0`, "rename /data /data; stat /data/a"),
+  )
+  expect with_names(calls + `; stat("/data/c", 0x10) = 0`) == words
+}
+
+test "a hard link that isn't covered is a file of its own" {
+  made = each(
+    `link("/data/a", "/data/b") = -1 EEXIST (File exists)`,
+    `link("/tmp/a", "/data/b") = 0`,
+    `link("/data/a", "/tmp/a") = 0; link("/tmp/a", "/data/b") = 0`,
+    `linkat(3</data/#7>(deleted), "", 4</data>, "b", AT_EMPTY_PATH) = 0`,
+    `linkat(4</data>, "/proc/self/fd/3", 4</data>, "b", AT_SYMLINK_FOLLOW) = 0`,
+  )
+  expect translated(made + `; unlink("/data/b") = 0`) == "unlink /data/b"
+}
+
+test "a hard link can be made from a descriptor" {
+  made = `linkat(3</data/a>, "", 4</mnt/scratch>, "b", AT_EMPTY_PATH) = 0`
+  expect translated(made + `; access("/mnt/scratch/b", F_OK) = 0`) == "stat /data/a"
+}
+
+test "an open reaches its file though the name is removed meanwhile" {
+  (name, words) =
+    each(("a", "rename /data/a /data/b; open /data/b r = 3"), ("b", "open /data/a r = 3"))
+  calls = [
+    "open(\"/data/{name}\", O_RDONLY <unfinished ...>",
+    "20 unlink(\"/data/{name}\") = 0",
+    "<... open resumed>) = 3</data/{name}>(deleted)",
+  ]
+  expect with_names(calls.join("; ")) == words
+}
+
+test "a file's name can be taken again before its removal has returned" {
+  (name, words) = each(("a", "rename /data/a /data/b; "), ("b", ""))
+  calls = [
+    "20 unlink(\"/data/{name}\" <unfinished ...>",
+    "open(\"/data/{name}\", O_RDWR|O_CREAT|O_EXCL) = 3</data/{name}>",
+    "20 <... unlink resumed>) = 0",
+  ]
+  expect with_names(calls.join("; ")) == "{words}open /data/{name} rwcx = 3"
+}

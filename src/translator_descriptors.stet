@@ -33,24 +33,28 @@ fn Translator.opened(edit self, call: Syscall, opening: Opening) -> Place? {
     return Place { path: shown.path }
   }
 
-  // While it was blocked, what it asked for may have been renamed or removed.
-  if not @namespace.is_empty()
-      and @asked_for(call, opening) is some(asked)
-      and asked.role is :pipe(_)
-      and (target.is_deleted or asked.path != shown.path) {
-    return asked
+  if @namespace.is_empty() { return shown }
+
+  // What it asked for may have been removed meanwhile, and a pipe may have been renamed.
+  asked = @asked_for(call, opening) else return shown
+  is_asked = if target.is_deleted {
+    asked.role is not :plain or asked.path == shown.path
+  } else {
+    asked.role is :pipe(_) and asked.path != shown.path
   }
 
-  shown
+  if is_asked { asked } else { shown }
+}
+
+fn is_exclusive(call: Syscall, opening: Opening) -> Bool {
+  has_flag(call, opening.flags, "O_CREAT") and has_flag(call, opening.flags, "O_EXCL")
 }
 
 fn Translator.asked_for(edit self, call: Syscall, opening: Opening) -> Place? {
   :plain(position) | :at(position) = opening.path
-  is_exclusive =
-    has_flag(call, opening.flags, "O_CREAT") and has_flag(call, opening.flags, "O_EXCL")
   stops_at_link =
     has_flag(call, opening.flags, "O_NOFOLLOW") and not call.string(position).ends_with("/")
-  @place(call, opening.path, follows: not is_exclusive and not stops_at_link)
+  @place(call, opening.path, follows: not is_exclusive(call, opening) and not stops_at_link)
 }
 
 fn Translator.shown(self, target: Target, began: Int = Int.max_value()) -> Place {
@@ -61,6 +65,10 @@ fn Translator.shown(self, target: Target, began: Int = Int.max_value()) -> Place
 fn Translator.open(edit self, call: Syscall, opening: Opening) {
   flags = opening.flags
   mode = if flags is some(position) { mode_letters(call, position) } else { "wct" }
+  if call.outcome is :succeeded(value) and is_exclusive(call, opening) {
+    @clear_name(call, resolve("", call.target(value).path))
+  }
+
   place = @opened(call, opening) else return
   :succeeded(value) = call.outcome else {
     if @kept_path(place) is some(path) { @add(call, "open {escaped(path)} {mode}") }

@@ -21,6 +21,7 @@ fn first_working_folder(lines: [[u8]]) -> Absolute? {
 
 fn Translator.use_names(edit self, call: Syscall) {
   if opening_of(call.name) is some(opening) { return @open(call, opening) }
+  if renaming_of(call.name) is some(renaming) { return @rename(call, renaming) }
   match call.name {
     "stat" | "lstat" | "stat64" | "lstat64" | "access" => @stat(call, :plain(0))
     "newfstatat" | "fstatat64" | "statx" | "faccessat" | "faccessat2" => @stat(call, :at(1))
@@ -32,12 +33,12 @@ fn Translator.use_names(edit self, call: Syscall) {
       verb = if call.has_flag(2, "AT_REMOVEDIR") { "rmdir" } else { "unlink" }
       @change(call, verb, :at(1))
     }
-    "rename" => @rename(call, :plain(0), :plain(1))
-    "renameat" | "renameat2" => @rename(call, :at(1), :at(3))
     "mknod" => @mknod(call, :plain(0), mode: 1)
     "mknodat" => @mknod(call, :at(1), mode: 2)
     "symlink" => @symlink(call, :plain(1))
     "symlinkat" => @symlink(call, :at(2))
+    "link" => @link(call, :plain(0), :plain(1))
+    "linkat" => @link(call, :at(1), :at(3))
     "chdir" if call.outcome is :succeeded(_) => {
       folder = @place(call, :plain(0), follows: true)?.path
       @process().working_folder = folder
@@ -129,7 +130,9 @@ fn Translator.change(edit self, call: Syscall, verb: Str, argument: PathArgument
 
 // `only_if_used` is for a call that's left out, but took the name from whatever had it.
 fn Translator.unlink(edit self, call: Syscall, place: Place, only_if_used: Bool = false) {
-  if @folders.hold(place.path) and not place.is_left_out() {
+  if place.role is :oldest_name(some(next)) {
+    @add(call, "rename {escaped(place.path)} {escaped(next)}")
+  } else if @folders.hold(place.path) and not place.is_left_out() {
     var entry = @entry(call, "unlink {escaped(place.path)}")
     entry.detail.only_if_used = only_if_used
     @draft.entries.push(entry)
@@ -141,7 +144,9 @@ fn Translator.unlink(edit self, call: Syscall, place: Place, only_if_used: Bool 
 // The call shows that the name was free or a folder's. If it seems to be taken, the call that
 // removed it hasn't returned yet, or isn't in the log.
 fn Translator.clear_name(edit self, call: Syscall, path: Absolute) {
-  @namespace.remove(@namespace.at(path), call.lines.last)
+  place = @namespace.at(path)
+  if place.role is :oldest_name(_) { return @unlink(call, place, only_if_used: true) }
+  @namespace.remove(place, call.lines.last)
 }
 
 fn Translator.mknod(edit self, call: Syscall, argument: PathArgument, mode: Size) {
@@ -154,71 +159,25 @@ fn Translator.symlink(edit self, call: Syscall, argument: PathArgument) {
   if call.outcome is :succeeded(_) { @make(call, argument, :symlink(call.string(0))) }
 }
 
+fn Translator.link(edit self, call: Syscall, source: PathArgument, target: PathArgument) {
+  if call.outcome is not :succeeded(_) { return }
+
+  // A file that was opened with O_TMPFILE has no name to be known by.
+  if source is :at(_) and call.string(1).is_empty() and call.argument(0).contains("(deleted)") {
+    return
+  }
+
+  follows = source is :at(_) and call.has_flag(4, "AT_SYMLINK_FOLLOW")
+  from = @place(call, source, follows) else return
+  to = @place(call, target) else return
+  @clear_name(call, to.path)
+  if from.role is :pipe(_) | :symlink or (@folders.hold(from.path) and @folders.hold(to.path)) {
+    @namespace.link(from, to.path, call.lines.last)
+  }
+}
+
 fn Translator.make(edit self, call: Syscall, argument: PathArgument, take kind: namespace.Kind) {
   place = @place(call, argument) else return
   @clear_name(call, place.path)
   @namespace.make(place.path, kind, call.lines.last)
-}
-
-fn Translator.rename(edit self, call: Syscall, source: PathArgument, target: PathArgument) {
-  from = @changed_place(call, source) else return
-  named = @changed_place(call, target) else return
-  to = @namespace.at(named.path)  // It replaces whatever has the name by now.
-  if call.outcome is not :succeeded(_) {
-    if not from.is_left_out() and @folders.hold(from.path) and @kept_path(to) is some(path) {
-      @add(call, "rename {escaped(from.path)} {escaped(path)}")
-    }
-
-    return
-  }
-
-  if call.name == "renameat2".bytes and call.has_flag(4, "RENAME_EXCHANGE") {
-    return @exchange(call, from, to)
-  }
-
-  if from.is_left_out() {
-    @unlink(call, to, only_if_used: true)
-  } else {
-    @rename_in_trace(call, from.path, to.path)
-    @namespace.remove(to, call.lines.last)
-  }
-
-  @move_name(call, from, to.path)
-}
-
-// If a trace goes without one of the two names, it only sees the other one move.
-fn Translator.exchange(edit self, call: Syscall, first: Place, second: Place) {
-  if not first.is_left_out() {
-    if not second.is_left_out() and @folders.hold(first.path) and @folders.hold(second.path) {
-      fail BadLine {
-        line: call.lines.last,
-        problem: "a trace has no call that exchanges two names",
-      }
-    }
-
-    @rename_in_trace(call, first.path, second.path)
-  } else if not second.is_left_out() {
-    @rename_in_trace(call, second.path, first.path)
-  }
-
-  @move_name(call, first, second.path)
-  @move_name(call, second, first.path)
-}
-
-fn Translator.move_name(edit self, call: Syscall, from: Place, to: Absolute) {
-  if from.node is some(node) { @namespace.move(node, to, call.lines.last) }
-}
-
-fn Translator.rename_in_trace(edit self, call: Syscall, from: Absolute, to: Absolute) {
-  if @folders.hold(from) and @folders.hold(to) {
-    @add(call, "rename {escaped(from)} {escaped(to)}")
-  } else if [from[..], to[..]].any(path => @folders.hold(path) or @folders.lie_in(path)) {
-    fail BadLine { line: call.lines.last, problem: "this rename crosses the edge of a FOLDER" }
-  }
-
-  for _, edit process in @processes {
-    if process.working_folder is some(folder) and is_within(folder, from) {
-      process.working_folder = concat([to, folder[from.size..]])
-    }
-  }
 }
