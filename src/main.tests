@@ -1600,3 +1600,28 @@ test "so does one whose target only gets a second name meanwhile" with scenarios
     """
   expect imported(log) == CommandResult { stdout }
 }
+
+test "a parent that waits as Go does waits for its child" with scenarios {
+  log = """
+    10    1.000000 clone(child_stack=NULL, flags=SIGCHLD) = 20 <0.000100>
+    10    1.100000 waitid(P_PID, 20,  <unfinished ...>
+    20    1.200000 openat(AT_FDCWD</data>, "in", O_RDONLY) = 3</data/in> <0.001000>
+    20    1.300000 read(3</data/in>, "@r1"..., 4096) = 4096 <60.000000>
+    20    61.400000 +++ exited with 0 +++
+    10    61.400100 <... waitid resumed>\{si_signo=SIGCHLD, si_code=CLD_EXITED, si_pid=20, si_uid=0, si_status=0, si_utime=0, si_stime=0}, WEXITED|WNOWAIT, NULL) = 0 <60.300100>
+    10    61.500000 wait4(20, [\{WIFEXITED(s) && WEXITSTATUS(s) == 0}], 0, NULL) = 20 <0.000050>
+    10    61.600000 +++ exited with 0 +++
+    """
+  stdout = """
+    file /data/in 4096
+    1.000000 0.000100 10 fork 20
+    1.200000 0.001000 20 open /data/in r = 3
+    1.300000 60.000000 20 read 3 4096
+    61.400000 0.000000 20 exit
+    1.100000 60.300100 10 wait 20
+    61.500000 0.000050 10 wait 20
+    61.600000 0.000000 10 exit
+
+    """
+  expect imported(log) == CommandResult { stdout }
+}
