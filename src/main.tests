@@ -1625,3 +1625,36 @@ test "a parent that waits as Go does waits for its child" with scenarios {
     """
   expect imported(log) == CommandResult { stdout }
 }
+
+const child_ended = "\{si_signo=SIGCHLD, si_code=CLD_EXITED, si_pid=20, si_status=0}"
+
+// Each of these blocks until child 20 has ended. Returns the call's two halves.
+fn each_way_to_wait() -> (Text, Text) {
+  if each(true, false) {
+    status = each("NULL", `[{WIFEXITED(s)}]`, `[{WIFSIGNALED(s) && WTERMSIG(s) == SIGKILL}]`)
+    return ("{each("wait4", "waitpid")}(-1, ", "{status}, {each("0", "WSTOPPED|__WALL")}) = 20")
+  }
+
+  which = each("P_PID, 20", "P_ALL, 0", "P_PIDFD, 5<anon_inode:[pidfd]>")
+  news = child_ended.replace("EXITED", each("EXITED", "KILLED", "DUMPED"))
+  options = "WEXITED{each("", "|WSTOPPED")}{each("", "|WNOWAIT")}"
+  ("waitid({which}, ", "{news}, {options}, NULL) = 0")
+}
+
+test "however a parent waits for its child's end, that time isn't computing" with scenarios {
+  (first_half, second_half) = each_way_to_wait()
+  log = """
+    10 1.0 fork() = 20 <0.0>
+    10 1.0 {first_half} <unfinished ...>
+    20 1.0 open("/data/in", O_RDONLY) = 3</data/in> <0.0>
+    20 1.0 read(3</data/in>, 0x10, 4096) = 4096 <60.0>
+    20 61.0 +++ exited with 0 +++
+    10 61.0 <... {first_half.cut('(').0} resumed>{second_half} <60.0>
+    10 61.0 +++ exited with 0 +++
+    """
+  with_tool(() => {
+    input = run_command("import - --under /data", input: log).stdout
+    report = run_command("run - -d {slow_device}", input).stdout
+    expect report.contains("d       0.004000000    1.00x  0.000000000")
+  })
+}
