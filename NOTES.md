@@ -1,8 +1,7 @@
 # Notes
 
 ## Open questions
-- Should `import` make a `wait` of a `waitid` with `WNOWAIT`? It reaps nothing, so for now it
-  doesn't. But Go programs wait for a child that way, and that time then counts as computing.
+None.
 
 ## Rules that must always hold
 1. Every replayed call returns what it returned in the original order.

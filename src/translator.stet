@@ -89,7 +89,7 @@ fn Translator.translate_outcome(edit self, call: Syscall) {
       @use_names(call)
       @use_descriptors(call, value)
       @move_bytes(call, value)
-      if reaped_by(call, value) is some(child) { @add_wait(call, @thread(child)) }
+      if ended_child(call, value) is some(child) { @add_wait(call, @thread(child)) }
     }
     :failed("ENOENT" | "EEXIST") => @use_names(call)
     :failed(_) | :unknown => {}

@@ -174,14 +174,15 @@ test "what can't be followed is counted, if it's under a FOLDER and succeeded" {
   expect drafted(calls.join("; ")) == Draft { lost: Lost { count: 4, first: 4 } }
 }
 
-test "only reaping a child is a wait" {
+test "only a call that reports a child's end is a wait" {
   ended = "\{si_signo=SIGCHLD, si_code=CLD_KILLED, si_pid=11, si_uid=0}"
   (call, words) = each(
     ("wait4(-1, NULL, 0, NULL) = 11", "wait 11"),
     ("wait4(-1, 0x10, WNOHANG, NULL) = 0", ""),
     (`wait4(11, [{WIFSTOPPED(s) && WSTOPSIG(s) == SIGSTOP}], WSTOPPED, NULL) = 11`, ""),
     ("waitid(P_ALL, 0, {ended}, WEXITED, NULL) = 0", "wait 11"),
-    ("waitid(P_ALL, 0, {ended}, WEXITED|WNOWAIT, NULL) = 0", ""),
+    ("waitid(P_ALL, 0, {ended}, WEXITED|WNOWAIT, NULL) = 0", "wait 11"),
+    (`waitid(P_ALL, 0, {si_code=CLD_STOPPED, si_pid=11}, WSTOPPED|WNOWAIT, NULL) = 0`, ""),
     (`waitid(P_ALL, 0, {}, WEXITED|WNOHANG, NULL) = 0`, ""),
   )
   expect translated(call) == words

@@ -44,8 +44,8 @@ fn Translator.end_thread(edit self, line: Int, time: Nanos) {
   })
 }
 
-// Returns the child that the call reaped. One that only stopped or went on isn't reaped.
-fn reaped_by(call: Syscall, value: [u8]) -> Tid? {
+// Returns the child whose end the call reports, whether or not it reaps that child.
+fn ended_child(call: Syscall, value: [u8]) -> Tid? {
   match call.name {
     "wait4" | "waitpid" => {
       if value is "0" or call.has_flag(1, "WIFSTOPPED") or call.has_flag(1, "WIFCONTINUED") {
@@ -56,7 +56,7 @@ fn reaped_by(call: Syscall, value: [u8]) -> Tid? {
     }
     "waitid" => {
       has_ended = ["CLD_EXITED", "CLD_KILLED", "CLD_DUMPED"].any(code => call.has_flag(2, code))
-      if not has_ended or call.has_flag(3, "WNOWAIT") { return none }
+      if not has_ended { return none }
       tid_in(call, call.argument(2).cut_bytes("si_pid=").1 else "")
     }
     else => none
