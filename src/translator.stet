@@ -1,5 +1,6 @@
 // Turns the events of a log into the calls of a trace.
 part translator_descriptors
+part translator_makings
 part translator_names
 part translator_pipes, translator_renames
 part translator_threads
@@ -28,6 +29,7 @@ type Translator {
   processes: Map<Process, ProcessState> = Map(),
   later_threads: Map<Tid, Process> = Map(),  // Those that aren't their process's first.
   namespace: Namespace = Namespace(),
+  makings: Map<Tid, Making> = Map(),  // Those that have begun, and aren't in the namespace yet.
   wakers: Wakers = Wakers(),
   may_miss_closes: Bool = false,
 }
@@ -62,6 +64,7 @@ fn Translator.begin(edit self, call: Syscall) {
   pipes = @named_pipes(call)
   @wakers.note_start(@caller, call, pipes)
   if call.name is "close" { @close(call) }
+  @begin_making(call)
   if renaming_of(call.name) is some(renaming) { @begin_rename(call, renaming) }
   if call.name is "fork" | "vfork" | "clone" | "clone3" { @fork(call) }
 
@@ -86,6 +89,7 @@ fn Translator.finish(edit self, call: Syscall) {
 fn Translator.translate_outcome(edit self, call: Syscall) {
   match call.outcome {
     :succeeded(value) => {
+      @finish_making(call, @caller.number)
       @use_names(call)
       @use_descriptors(call, value)
       @move_bytes(call, value)

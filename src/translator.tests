@@ -521,3 +521,25 @@ test "a file's name can be taken again before its removal has returned" {
   ]
   expect with_names(calls.join("; ")) == "{words}open /data/{name} rwcx = 3"
 }
+
+test "a name can be opened before the call that makes it has returned" {
+  (making, words) = each(
+    (`mknod("/data/b", S_IFIFO|0666`, ""),
+    (`link("/data/a", "/data/b"`, "open /data/a rw = 3; write 3 9"),
+  )
+  calls = [
+    "20 {making} <unfinished ...>",
+    `open("/data/b", O_RDWR) = 3</data/b>`,
+    "20 <... {making.cut('(').0} resumed>) = 0",
+    `write(3</data/b>, 0x10, 9) = 9; unlink("/data/b") = 0`,
+  ]
+  expect translated(calls.join("; ")) == words
+}
+
+test "two workers can link to one input at the same time" {
+  calls = [
+    `20 link("/data/a", "/data/b" <unfinished ...>; 30 link("/data/a", "/data/c") = 0`,
+    `20 <... link resumed>) = 0; unlink("/data/a") = 0; access("/data/b", F_OK) = 0`,
+  ]
+  expect translated(calls.join("; ")) == "rename /data/a /data/c; stat /data/c"
+}

@@ -21,14 +21,11 @@ fn opening_of(name: [u8]) -> Opening? {
   }
 }
 
-// Returns what an open reached, or tried to.
-fn Translator.opened(edit self, call: Syscall, opening: Opening) -> Place? {
-  :succeeded(value) = call.outcome else return @asked_for(call, opening)
-  target = call.target(value)
+// Returns what an open reached, given the descriptor that it returned.
+fn Translator.opened(edit self, call: Syscall, opening: Opening, target: Target) -> Place {
   shown = @shown(target)
 
-  // Only O_PATH opens a link itself. Otherwise the link has gone, by a call that hasn't returned
-  // yet.
+  // Only O_PATH opens a link itself. Otherwise its removal just hasn't returned yet.
   if shown.role is :symlink and not has_flag(call, opening.flags, "O_PATH") {
     return Place { path: shown.path }
   }
@@ -47,7 +44,9 @@ fn Translator.opened(edit self, call: Syscall, opening: Opening) -> Place? {
 }
 
 fn is_exclusive(call: Syscall, opening: Opening) -> Bool {
-  has_flag(call, opening.flags, "O_CREAT") and has_flag(call, opening.flags, "O_EXCL")
+  has_flag(call, opening.flags, "O_EXCL")
+    and has_flag(call, opening.flags, "O_CREAT")
+    and not has_flag(call, opening.flags, "O_PATH")
 }
 
 fn Translator.asked_for(edit self, call: Syscall, opening: Opening) -> Place? {
@@ -65,17 +64,20 @@ fn Translator.shown(self, target: Target, began: Int = Int.max_value()) -> Place
 fn Translator.open(edit self, call: Syscall, opening: Opening) {
   flags = opening.flags
   mode = if flags is some(position) { mode_letters(call, position) } else { "wct" }
-  if call.outcome is :succeeded(value) and is_exclusive(call, opening) {
-    @clear_name(call, resolve("", call.target(value).path))
-  }
-
-  place = @opened(call, opening) else return
   :succeeded(value) = call.outcome else {
-    if @kept_path(place) is some(path) { @add(call, "open {escaped(path)} {mode}") }
+    asked = @asked_for(call, opening) else return
+    if @kept_path(asked) is some(path) { @add(call, "open {escaped(path)} {mode}") }
     return
   }
 
   target = call.target(value)
+  if is_exclusive(call, opening) {
+    @clear_name(call, target.path)
+  } else {
+    @note_opened(call, target.path)
+  }
+
+  place = @opened(call, opening, target)
   closes_on_exec = has_flag(call, flags, "O_CLOEXEC")
   if place.pipe() is some(pipe) {
     @close_at_end(call, [target.number])

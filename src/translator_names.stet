@@ -33,12 +33,6 @@ fn Translator.use_names(edit self, call: Syscall) {
       verb = if call.has_flag(2, "AT_REMOVEDIR") { "rmdir" } else { "unlink" }
       @change(call, verb, :at(1))
     }
-    "mknod" => @mknod(call, :plain(0), mode: 1)
-    "mknodat" => @mknod(call, :at(1), mode: 2)
-    "symlink" => @symlink(call, :plain(1))
-    "symlinkat" => @symlink(call, :at(2))
-    "link" => @link(call, :plain(0), :plain(1))
-    "linkat" => @link(call, :at(1), :at(3))
     "chdir" if call.outcome is :succeeded(_) => {
       folder = @place(call, :plain(0), follows: true)?.path
       @process().working_folder = folder
@@ -147,37 +141,4 @@ fn Translator.clear_name(edit self, call: Syscall, path: Absolute) {
   place = @namespace.at(path)
   if place.role is :oldest_name(_) { return @unlink(call, place, only_if_used: true) }
   @namespace.remove(place, call.lines.last)
-}
-
-fn Translator.mknod(edit self, call: Syscall, argument: PathArgument, mode: Size) {
-  if call.outcome is :succeeded(_) and call.has_flag(mode, "S_IFIFO") {
-    @make(call, argument, :pipe)
-  }
-}
-
-fn Translator.symlink(edit self, call: Syscall, argument: PathArgument) {
-  if call.outcome is :succeeded(_) { @make(call, argument, :symlink(call.string(0))) }
-}
-
-fn Translator.link(edit self, call: Syscall, source: PathArgument, target: PathArgument) {
-  if call.outcome is not :succeeded(_) { return }
-
-  // A file that was opened with O_TMPFILE has no name to be known by.
-  if source is :at(_) and call.string(1).is_empty() and call.argument(0).contains("(deleted)") {
-    return
-  }
-
-  follows = source is :at(_) and call.has_flag(4, "AT_SYMLINK_FOLLOW")
-  from = @place(call, source, follows) else return
-  to = @place(call, target) else return
-  @clear_name(call, to.path)
-  if from.role is :pipe(_) | :symlink or (@folders.hold(from.path) and @folders.hold(to.path)) {
-    @namespace.link(from, to.path, call.lines.last)
-  }
-}
-
-fn Translator.make(edit self, call: Syscall, argument: PathArgument, take kind: namespace.Kind) {
-  place = @place(call, argument) else return
-  @clear_name(call, place.path)
-  @namespace.make(place.path, kind, call.lines.last)
 }

@@ -6,8 +6,12 @@ fn Translator.named_pipes(edit self, call: Syscall) -> List<Inode> {
   opening =
     opening_of(call.name) else return call.targets().filter_map(target => @pipe_of(call, target))
 
-  // An open that failed may have no path to read, as with EFAULT.
-  place = @opened(call, opening) catch BadLine(_) { return [] }
+  place = if call.outcome is :succeeded(value) {
+    some(@opened(call, opening, call.target(value)))
+  } else {
+    @asked_for(call, opening) catch BadLine(_) { return [] }  // After EFAULT, there's no path.
+  }
+
   if place?.pipe() is some(pipe) { [pipe] } else { [] }
 }
 
