@@ -5,6 +5,7 @@ The kernel says what each call reached. A call has to be in the trace, once, if 
 folder under the FOLDER, and otherwise not at all. The real sizes are then written into the trace as
 results, so `run` only accepts it if each call reaches the same file as it really did.
 """
+import ctypes
 import errno
 import os
 import random
@@ -23,6 +24,13 @@ def shown(fd):
     path = os.readlink(f"/proc/self/fd/{fd}")
     gone = path.endswith(" (deleted)")
     return f"{fd}<{path.removesuffix(' (deleted)')}>{'(deleted)' if gone else ''}"
+
+
+def exchange_names(first, second):
+    at_fdcwd, rename_exchange = -100, 2
+    renameat2 = ctypes.CDLL(None, use_errno=True).renameat2
+    if renameat2(at_fdcwd, first.encode(), at_fdcwd, second.encode(), rename_exchange) != 0:
+        raise OSError(ctypes.get_errno(), os.strerror(ctypes.get_errno()))
 
 
 def real(path, follows):
@@ -67,7 +75,7 @@ class Recording:
         # A link may lead anywhere, and the calls mustn't.
         tops = [self.root / "data", self.root / "out"]
         is_safe = all(set(tops) & set(real(path, follows).parents) for follows in (True, False))
-        return path if is_safe else self.path()
+        return path if is_safe else f"{self.root}/data/new{len(self.log)}"
 
     def step(self, name):
         path = self.path()
@@ -134,6 +142,14 @@ class Recording:
         if not self.crosses_edge(path, to):
             self.call(f'rename("{path}", "{to}")', lambda: os.rename(path, to))
 
+    def exchange(self, path):
+        to = self.path()
+        sides = [(path, to), (to, path)]
+        if all(map(is_on_disk, [path, to])) or any(self.crosses_edge(*side) for side in sides):
+            return  # README.md says that this is refused.
+        text = f'renameat2(AT_FDCWD<{os.getcwd()}>, "{path}", AT_FDCWD, "{to}", RENAME_EXCHANGE)'
+        self.call(text, lambda: exchange_names(path, to))
+
     def link(self, path):
         to, follows = self.path(), self.rng.random() < 0.3
         source = os.path.realpath(path) if follows and os.path.exists(path) else path
@@ -180,7 +196,7 @@ def is_on_disk(path):
 
 
 STEPS = "stat open use_descriptor rename link".split() * 2
-STEPS += "mkdir rmdir unlink mkfifo symlink".split()
+STEPS += "mkdir rmdir unlink mkfifo symlink exchange".split()
 
 
 def record(root, rng):

@@ -31,13 +31,31 @@ def work(number):
 list(concurrent.futures.ThreadPoolExecutor(4).map(work, range(12)))
 """
 
+LINKS = """
+mkdir work; ln -s ../x work/in; ln -sf ../in work/in; sort work/in > work/out; ln work/out result
+ln -f in work/out; cp -al work copy; ln -s copy latest; wc latest/in latest/out > work/count
+mv work/count result; rm -r work copy
+"""
+
+WAITS_AS_GO_DOES = """
+import os, subprocess
+child = subprocess.Popen(["cp", "in", "out"])
+os.waitid(os.P_PID, child.pid, os.WEXITED | os.WNOWAIT)
+child.wait()
+"""
+
 # Each has what its trace must show, beyond the starting file.
 COMMANDS = [
     (["sh", "-c", "(sleep 1; cat in) | sort -S 64K -T . | tee a > b; mv a c; rm b"], r" \d+ wait "),
     (["sh", "-c", "mkdir -p d/e; cp in d/e; cd d; tar cf ../t .; cd ..; rm -r d"], r" rmdir .*d$"),
     (["sh", "-c", "for i in 1 2 3; do cat in >> log & done; wait; wc log; echo x"], r"/log wca = "),
     ([sys.executable, "-c", THREADS], r" fork \d+/\d+$"),
+    (["sh", "-c", "mkfifo fifo; cat in > fifo & wc < fifo; rm fifo"], r"\A(?!(?s:.*)/fifo)"),
+    (["sh", "-ec", LINKS], r" rename \S+/work/out \S+/result$"),
+    ([sys.executable, "-c", WAITS_AS_GO_DOES], r" (wait \d+)\n\S+ \S+ \d+ \1$"),
 ]
+if shutil.which("git"):
+    COMMANDS.append((["sh", "-ec", "git init -q .; wc in"], r" rename \S+/config.lock "))
 
 
 def whole_calls(log):
@@ -57,14 +75,16 @@ def whole_calls(log):
 
 
 def transfers(log, folder):
-    """Returns how many reads and writes succeeded under the folder, and the bytes they moved."""
+    """Returns how many reads and writes succeeded on the folder's files, and their bytes."""
     count = moved = 0
     for text, _ in whole_calls(log):
         result = re.search(r"\) += (\d+) <[\d.]+>$", text)
         if result and TRANSFER.match(text):
-            sides = len(re.findall(rf"\d<{re.escape(str(folder))}/", text))
+            sides = len(re.findall(rf"\d<{re.escape(str(folder))}/(?!fifo>)", text))
             count += sides
             moved += sides * int(result[1])
+        elif text.startswith("mmap(") and f"<{folder}/" in text:
+            count += 1  # The warning counts these too.
     return count, moved
 
 
