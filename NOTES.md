@@ -1,7 +1,11 @@
 # Notes
 
 ## Open questions
-None.
+- Should `import` follow a file that's opened with `O_TMPFILE` and then named by `linkat`? The trace
+  has unlinked it by then, so for now that isn't taken as a usual form of `link`. If the name is in
+  a new folder and is then used, the log is refused.
+- Should a log be accepted if all that it has under a FOLDER is links and named pipes? For now it's
+  refused as having nothing there, as the same job with `|` is.
 
 ## Rules that must always hold
 1. Every replayed call returns what it returned in the original order.
@@ -23,7 +27,7 @@ None.
     other successful read or write under a FOLDER is in the imported trace exactly once, or is
     counted by the warning.
 13. A true log is never refused on account of such a pipe, or of a link that it shows being made,
-    unless that's a hard link across the FOLDERs' edge.
+    within the limits that README.md gives.
 
 ## Other rules
 - The trace format is our own, with one call on each line and Linux's meaning for each call.
@@ -66,8 +70,8 @@ None.
 - An imported `wait` that `run` would warn of ends when the call below it did.
 - A `close` that fails, other than with EBADF, is a `close`, since Linux still frees the descriptor.
 - An open with `O_TMPFILE` creates the path that's shown, and then unlinks it in no time.
-- A rename of a folder above a FOLDER crosses the edge. One with `RENAME_EXCHANGE` is refused too. A
-  failed rename across the edge is left out.
+- A rename of a folder above a FOLDER crosses the edge. Exchanging two files or folders under one is
+  refused too. A failed rename across the edge is left out.
 - The first working folder that a log shows, before any `chdir`, is where it began. While a working
   folder is unknown, a relative `stat` or failed call is left out, and a change is refused.
 - A read or a write is counted by the warning if another thread closed its descriptor meanwhile.
@@ -80,3 +84,19 @@ None.
   a change to it. A short read, or the size in a `stat`, says nothing about a starting size.
 - Something that existed is a file, unless the log shows that it's a folder. Starting files are
   sorted by the bytes of their paths as printed.
+- A hard link to a named pipe is that pipe. One to a symbolic link is a link with the same target.
+- A call by name on a named pipe, other than an open, doesn't end another's wait.
+- A descriptor whose open isn't in the log is a named pipe's if one has the path that's shown. If
+  that's shown as deleted, it's the last pipe that was removed there, unless a file came after it.
+- A link or a pipe that's made in an unknown working folder isn't followed.
+- A split call's path means what it did when the call began. A link or a pipe is made where its call
+  returned, or where another thread opened it, if that's earlier.
+- The trace has used a file if a call above made, opened, renamed or found it. A file's oldest name
+  is passed on by a `rename` even if it hasn't been used.
+- A rename between two names of one file is left out, since Linux does nothing. A later name that's
+  renamed across the edge is no longer one of the file's.
+- Exchanging a file or a folder with a symbolic link, a named pipe or a later name is a `rename` of
+  that file or folder. Exchanging two of those is left out.
+- If a `rename` that replaces an oldest name takes over 0.1 seconds, the `rename` to the next is
+  listed where the call began. If it would still be out of order, it's made just late enough.
+- If a link's or a pipe's name is made again before its removal returns, the removal came first.

@@ -81,7 +81,7 @@ again.
 - A kept descriptor that's closed by `execve`, `close_range` or a left-out `dup2` gets a `close`,
   which takes no time, at that call's end.
 - A new thread or process is a `fork`, a process's `+++` line is its `exit`, and reaping a child is
-  a `wait`.
+  a `wait`. So is a `waitid` with `WNOWAIT` that reports a child's end, which is how Go waits.
 - Only `open`, `dup` and failed calls show results. A failed call is only kept for ENOENT or EEXIST.
 - Times are the log's. A split call is listed where it returned, but a `fork` or a `close` is listed
   where it began.
@@ -90,6 +90,20 @@ again.
 between its two lines, another thread ended, or began a call on a pipe or a futex that it names. It
 waits for the last such thread. A futex belongs to its process. Since strace's times jitter, a
 `wait` is shortened or moved where `run` would warn of it.
+
+**Named pipes and links** are followed if the log shows them being made, by `mknod`, `symlink` or
+`link`, and through renames of them or their folders. Those calls themselves are left out.
+- A named pipe is a pipe, wherever it is, and even once it's renamed or removed. No call on it is
+  kept as a file's, or counted by the warning. An open is a call on it, and can become a `wait` too.
+- A path that passes through a symbolic link is replaced by where it leads, and only then judged to
+  be under a FOLDER or not. So is one that ends at a link, if the call follows it, as `access`,
+  `chdir` and `stat` do. A call on the link itself, such as `lstat`, `unlink` or `rename`, is left
+  out.
+- A file with several names is in the trace under its oldest, which stays the oldest if it's
+  renamed. Removing or renaming a later name is left out. Unlinking the oldest is a `rename` to the
+  next oldest. If a kept `rename` replaces the oldest, the `rename` to the next comes first, at that
+  call's start, and takes no time.
+- A `rename` that's left out, but replaces a file that the trace has used, is an `unlink` of it.
 
 **Starting files** are whatever the kept calls need, under the name that it had then, at the
 smallest size that explains the reads. So a file that's opened with `O_CREAT` is new unless
@@ -103,15 +117,19 @@ is a log with nothing under any FOLDER.
 **Limits**
 - A blocked call's `wait` is a guess. The last thread to do something may not be the one that woke
   it, and even a call that timed out can become a `wait`. Other blocked time counts as computing, so
-  faster storage won't shorten it. That includes sleeps, locks, sockets, named pipes, and a `waitid`
-  with `WNOWAIT`, which is how Go waits for a child.
+  faster storage won't shorten it. That includes sleeps, locks and sockets.
 - A mapped file can't be followed, nor can a descriptor whose open isn't in the log. One warning on
   standard error says how many maps, reads and writes that loses under a FOLDER, and the first one's
   line. So put a redirection inside the recorded command, as above.
-- Calls that a trace doesn't have are left out, such as `symlink`, `link`, `mkfifo`, `truncate`,
-  `fallocate` and `F_SETFL`, and a log doesn't show io_uring's work at all. If a later call makes no
-  sense without one, the log is refused. That's so for a link that's made in a new folder and then
-  removed. A named pipe under a FOLDER counts as a file.
+- Calls that a trace doesn't have are left out, such as `truncate`, `fallocate` and `F_SETFL`, and a
+  log doesn't show io_uring's work at all. If a later call makes no sense without one, the log is
+  refused.
+- Links and named pipes that were made before the log aren't followed, except that a successful open
+  shows where it led. Such a pipe counts as a file under a FOLDER, and time that's blocked on it
+  elsewhere counts as computing. So make them inside the recorded command.
+- A hard link across the FOLDERs' edge isn't followed, nor is one that's made through /proc or to a
+  file that was opened with `O_TMPFILE`. The new name counts as a file of its own that was there at
+  the start, so the log is refused if it's opened or removed in a folder that the log made.
 - strace slows every call, and some of that counts as computing. A pipeline of many small calls will
   seem to gain less than it would.
 - If the clock is set back, or strace itself stalls in a split call, by more than 0.1 seconds, the
@@ -256,9 +274,10 @@ or repeated reads and writes shows more gain from a fast device than a real mach
   names, had ended. That it's no shorter than it should be is only tested. So is working out what a
   `wait` names, and which threads make up a process.
 - The time that a device gives a transfer is the shortest that its rate allows.
-- Once `import` has found a read or a write in a call, and judged its path to be under a FOLDER, it
-  either adds one call to the trace or counts one for the warning. Finding them, judging the path
-  and printing the trace and the count are only tested.
+- Once `import` has found a read or a write in a call, it neither keeps nor counts one that it has
+  judged to be on a named pipe. For any other whose path it has judged to be under a FOLDER, it
+  either adds one call to the trace or counts one for the warning. Finding them, telling a pipe from
+  a file, judging the path and printing the trace and the count are only tested.
 - Mending the `wait`s that `run` would warn of changes no other call, and makes none end later.
 
 **Checked on every run:** a replay makes each call exactly once, each returns what it did in the
@@ -300,6 +319,12 @@ replayed on the four devices too.
 - `run` accepts what `import` prints, with no warning, and each successful read or write under a
   FOLDER is in the trace once or is counted. That's tried on random logs, and test/strace.py tries
   it on real recordings, where strace is installed.
+- A true log isn't refused for its links or named pipes, each call reaches the file that it really
+  did, and no call on a pipe or a symbolic link reaches a device. test/kernel_names.py tries that on
+  random calls that the real kernel answers, one at a time. In random logs of many threads, naming a
+  pipe or using a file's other name changes nothing. Calls that overlap a change to a link or to a
+  pipe's name are tested on examples.
+- A parent's time in `wait4`, `waitpid` or `waitid` shrinks with its child's time on the device.
 - The starting files explain the calls, and each is needed. In a trace that agrees with itself, no
   call is left out as contradicted. How calls are translated, which sizes are the smallest and which
   thread a blocked call waits for are tested on examples.
