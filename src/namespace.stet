@@ -15,8 +15,7 @@ const max_links = 40  // Linux follows no more in one path.
 pub type Namespace {
   nodes: List<Node>,
   last_removed: Map<Absolute, NodeId> = Map(),  // By the path that each had then.
-  // For each file that has had several names, the oldest first. The first two are never removed
-  // ones.
+  // For each file that has had several names, the oldest first. The first two are still in use.
   file_names: Map<Inode, Deque<NodeId>> = Map(),
 }
 

@@ -81,7 +81,7 @@ fn Translator.open(edit self, call: Syscall, opening: Opening) {
   closes_on_exec = has_flag(call, flags, "O_CLOEXEC")
   if place.pipe() is some(pipe) {
     @close_at_end(call, [target.number])
-    return @hold(call, target.number, closes_on_exec, pipe)
+    return @note_open(call, target.number, closes_on_exec, pipe)
   }
 
   // If the number was a named pipe's, its close went unseen.
@@ -104,7 +104,7 @@ fn Translator.open(edit self, call: Syscall, opening: Opening) {
     @add(call, words, if is_folder { :folder } else { none })
   }
 
-  @hold(call, target.number, closes_on_exec)
+  @note_open(call, target.number, closes_on_exec)
 }
 
 fn has_flag(call: Syscall, flags: Size?, flag: Str) -> Bool {
@@ -128,7 +128,7 @@ fn mode_letters(call: Syscall, flags: Size) -> Text {
   letters
 }
 
-fn Translator.hold(
+fn Translator.note_open(
   edit self,
   call: Syscall,
   number: Descriptor,
@@ -208,12 +208,12 @@ fn Translator.dup(edit self, call: Syscall, value: [u8], closes_on_exec: Bool) {
   source = @followed(call) else {
     pipe = @pipe_of(call, call.target(call.argument(0)))
     @close_at_end(call, [number])
-    if pipe is not none { @hold(call, number, closes_on_exec, pipe) }
+    if pipe is not none { @note_open(call, number, closes_on_exec, pipe) }
     return
   }
 
   @add(call, "dup {source.number} = {number}")
-  if number != source.number { @hold(call, number, closes_on_exec) }
+  if number != source.number { @note_open(call, number, closes_on_exec) }
 }
 
 fn Translator.set_closes_on_exec(edit self, call: Syscall, closes: Bool) {

@@ -1,6 +1,7 @@
 // Tells which calls and descriptors are a named pipe's.
 part of translator
 
+// Returns those that the call opens, or shows among its arguments.
 fn Translator.named_pipes(edit self, call: Syscall) -> List<Inode> {
   if @namespace.is_empty() { return [] }
   opening =
