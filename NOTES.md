@@ -1,11 +1,10 @@
 # Notes
 
 ## Open questions
-- Should `import` follow a file that's opened with `O_TMPFILE` and then named by `linkat`? The trace
-  has unlinked it by then, so for now that isn't taken as a usual form of `link`. If the name is in
-  a new folder and is then used, the log is refused.
-- Should a log be accepted if all that it has under a FOLDER is links and named pipes? For now it's
-  refused as having nothing there, as the same job with `|` is.
+- What should `--without` do if a left-out process changes a file or a folder? Timing the rest as if
+  it had never run can clash with rules 1 and 2, since a remaining call may read what it wrote. For
+  now those rules win: the change is still made, at no cost, and remaining calls keep their order
+  around it.
 
 ## Rules that must always hold
 1. Every replayed call returns what it returned in the original order.
@@ -17,9 +16,9 @@
 7. A trace that's malformed, or that contradicts itself, is refused with its line, and is never timed.
 8. A pause is never counted twice, even with skew: if storage took no time at all, any trace would
    replay in no more than its recorded time. It would take exactly that if its times agree with the
-   order of its lines, and only its `wait` calls took time.
-9. Unless threads are ignored, nothing that follows a `wait` for another process overtakes any of
-   that process's calls above the `wait`.
+   order of its lines, only its `wait` calls took time, and no process is left out.
+9. Unless threads are ignored or that process is left out, nothing that follows a `wait` for another
+   process overtakes any of that process's calls above the `wait`.
 10. Another process's use of a shared descriptor never, by itself, shortens the computing before a
     last close, and the file is still closed only after every use.
 11. `run` accepts whatever `import` prints, with no warning.
@@ -28,6 +27,7 @@
     counted by the warning.
 13. A true log is never refused on account of such a pipe, or of a link that it shows being made,
     within the limits that README.md gives.
+14. A call that `--without` leaves out never uses a device, and is never in a chain.
 
 ## Other rules
 - The trace format is our own, with one call on each line and Linux's meaning for each call.
@@ -49,6 +49,15 @@
   that thread above it, and whatever that thread's own `wait`s waited for.
 - The warning of early `wait`s comes just before the report, so a run that's refused has none.
 - The report counts a thread that's only named by a `wait`. For `wait PID`, that's `PID/PID`.
+- `--without` goes by processes as the trace has them. So one that a left-out process forks is left
+  out whole, even its calls above that `fork`, and its number is only free again after an `exit`.
+- With `--without`, the whole trace still has to agree with itself, and that's checked before its
+  PIDs are looked for. A left-out process's own `wait`s are never warned of.
+- With `--without`, the replay begins at the first remaining call. A left-out process holds no
+  descriptor, so the last close is the last among the remaining processes.
+- A left-out change is made just before the first remaining call that needs it, or else once the
+  timing is over. An `fsync` or a close needs none. A file that's changed through a left-out
+  process's descriptor keeps its blocks if it's unlinked.
 - There's no page cache, so every read and write reaches the device.
 - A call that takes a path, even one that fails or an `open` that truncates, costs one request for a
   4 KiB block at the start of the disk. So does an `ftruncate` that succeeds. Other calls only use
@@ -77,7 +86,8 @@
 - A read or a write is counted by the warning if another thread closed its descriptor meanwhile.
 - If an open returns a number that's still open, a `close` comes first where the log leaves room for
   one: the number was inherited in a split `fork`, or a `close` or `clone` above never returned.
-- A log whose only calls under a FOLDER are counted by the warning isn't refused.
+- A log whose only calls under a FOLDER are counted by the warning isn't refused. One with only
+  links and named pipes there is refused as having nothing there, as the same job with `|` is.
 - If only `stat`s, `list`s and failed calls disagree on whether a path existed, the earlier is kept.
   A `stat` is contradicted if it shows a file where there's a folder, or the reverse.
 - A read of bytes that its file can't have had is a contradiction, unless calls on that file overlap
