@@ -14,6 +14,7 @@ pub fn lines(recording: Trace) -> List<Int> {
       earliest_end = match awaited {
         :thread(id) => thread_ends[id]
         :process(id) => process_ends[id]
+        :nobody => call.end
       }
 
       if earliest_end < call.end { found.push(call.line) }
@@ -42,6 +43,7 @@ pub fn shorten(edit recording: Trace) {
       earliest_end = match awaited {
         :thread(id) => thread_ends[id]
         :process(id) => process_ends[id]
+        :nobody => call.end
       }
 
       call.end = min(call.end, earliest_end)

@@ -43,6 +43,7 @@ pub fn Progress.of_awaited(edit self, awaited: Awaited, edit graph: Graph) -> No
   match awaited {
     :thread(id) => @of_thread(id)
     :process(id) => rejoin(edit @trees[id], 1, edit graph)
+    :nobody => none
   }
 }
 

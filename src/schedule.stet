@@ -141,6 +141,7 @@ fn wait_remainders(recording: Trace) -> Map<CallId, Nanos> {
       awaited_end = match awaited {
         :thread(id) => thread_ends[id]
         :process(id) => process_ends[id]
+        :nobody => call.end  // None of its time was computing.
       }
 
       began = max(call.start, awaited_end)

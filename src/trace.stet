@@ -88,7 +88,8 @@ pub type Action =
   | wait(Awaited)
   | exit
 
-pub type Awaited = thread(ThreadId) | process(ProcessId)
+// A `wait` names nobody once `--without` has left out what it named.
+pub type Awaited = thread(ThreadId) | process(ProcessId) | nobody
 
 // The calls that neither use a descriptor nor make one.
 pub type NamedAction =
