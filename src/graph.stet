@@ -16,6 +16,9 @@ pub type Graph {
   pub readonly call_count: Size,
   pub readonly joins: List<(Node, Node)> = [],
   pub readonly edges: List<Edge> = [],
+
+  // These aren't dependencies. They only keep calls in order around changes that were left out.
+  pub readonly orderings: List<Edge> = [],
 }
 
 pub fn Graph.new(call_count: Size) -> Graph { Graph { call_count } }
@@ -41,6 +44,8 @@ pub fn Graph.add_edge(edit self, before: Node?, call: CallId, reason: Reason) {
   edge = Edge { before: node, call, reason }
   if @edges.last() != edge { @edges.push(edge) }
 }
+
+pub fn Graph.add_ordering(edit self, edge: Edge) { @orderings.push(edge) }
 
 pub fn Graph.set_reason(edit self, edge: Size, reason: Reason) { @edges[edge].reason = reason }
 

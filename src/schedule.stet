@@ -7,7 +7,7 @@ import ./progress { Progress }
 import ./trace { Call, CallId, Nanos, ProcessId, ThreadId, Trace }
 
 // A join has no reason of its own.
-pub data Follower { node: Node, reason: Reason? }
+pub data Follower { node: Node, reason: Reason?, is_ordering: Bool = false }
 
 pub type Schedule {
   pub readonly compute: List<Nanos>,  // For each call.
@@ -31,7 +31,7 @@ pub fn Schedule.new(
   var overlap_counts = List.filled(graph.call_count, u32(0))
   var offsets = List.filled(graph.node_count() + 1, u32(0))
   each_follower(graph, (before, follower) => {
-    if has_threads and overlaps_computing(follower.reason) {
+    if follower.overlaps(has_threads) {
       overlap_counts[follower.node] += 1
     } else {
       wait_counts[follower.node] += 1
@@ -56,8 +56,13 @@ pub fn Schedule.new(
 // its `wait`. The trace's pauses and the replay both go by this, or a pause would be counted twice.
 fn overlaps_computing(reason: Reason?) -> Bool { reason is some(:append | :shared | :awaited) }
 
+// An ordering has no part in the trace's pauses, and a chain only shows it if it holds the call up.
+fn Follower.overlaps(self, has_threads: Bool) -> Bool {
+  @is_ordering or (has_threads and overlaps_computing(@reason))
+}
+
 pub fn Schedule.computes_through(self, follower: Follower) -> Bool {
-  @has_threads and overlaps_computing(follower.reason)
+  follower.overlaps(@has_threads)
 }
 
 // The computing that comes after all of the call's waits, even those that it computes through.
@@ -66,6 +71,10 @@ pub fn Schedule.remainder_of(self, call: CallId) -> Nanos { @remainders.get(call
 fn each_follower(graph: Graph, visit: fn(Node, Follower)) {
   for edge in reverse graph.edges {
     visit(edge.before, Follower { node: edge.call, reason: edge.reason })
+  }
+
+  for edge in reverse graph.orderings {
+    visit(edge.before, Follower { node: edge.call, reason: edge.reason, is_ordering: true })
   }
 
   for at, (others, member) in graph.joins {

@@ -1,6 +1,7 @@
 import random
 import ./device
 import ./disk { Work }
+import ./graph { Edge }
 import ./infer
 import ./original { Step }
 import ./samples { Shape, named_threads, parsed, planned }
@@ -96,6 +97,21 @@ test "a thread with no fork follows the last call that had ended" {
 }
 
 expect scheduled("").compute.is_empty()
+
+test "an ordering hides no computing, and is only in the chain if it holds its call up" {
+  (delay, reason, total) =
+    each((2, Reason.thread, 12), (10, Reason.thread, 20), (11, Reason.path, 22))
+  recording = parsed("0 0 1 fork 2\n0 9 1 stat /\n10 0 2 stat /")
+  analysis = infer.analyze(recording)
+  var ordered = copy analysis.graph
+  ordered.add_ordering(Edge { before: 1, call: 2, reason: :path })
+
+  plan = with_threads(recording, analysis.original.steps, ordered)
+  target = device.parse("d,delay={delay}s,rate=1G,depth=1")
+  chain = simulation.run(plan, target, call => Work { requests: if call == 0 { 0 } else { 1 } })
+  expect plan.compute_seconds() == [0, 0, 10] and chain.total == total * 1_000_000_000
+  expect chain.links.last()?.wait == :edge(reason)
+}
 
 fn Schedule.remainder_seconds(self) -> List<Int> {
   List.filled_by(@compute.size, call => @remainder_of(u32(call)) / 1_000_000_000)

@@ -1,11 +1,11 @@
 // Runs a schedule against a device, in simulated time.
 //
 // A call computes once all that it follows have finished, apart from the waits that overlap its
-// computing: an append's, a last close's for other processes, and a `wait`'s for what it names.
-// When the computing and those are over, a `wait` computes for its remainder, and then the call is
-// performed. If it has work for the device, it takes a place in the queue, sits out the device's
-// delay there, and then has the channel to itself for its transfer. Places and the channel are
-// first come, first served.
+// computing: an append's, a last close's for other processes, a `wait`'s for what it names, and
+// the graph's orderings. When the computing and those are over, a `wait` computes for its
+// remainder, and then the call is performed. If it has work for the device, it takes a place in the
+// queue, sits out the device's delay there, and then has the channel to itself for its transfer.
+// Places and the channel are first come, first served.
 import ./device { Device }
 import ./disk { Work }
 import ./graph { Node }
@@ -91,9 +91,10 @@ fn Simulation.end_overlapping_wait(edit self, follower: Follower, entry: Size, s
     @make(computing, schedule)
   } else {
     wait: Wait = match follower.reason {
-      some(:append) => :edge(:append)
       some(:shared) => :edge(:handle)
-      else => :edge(:thread)
+      some(:awaited) => :edge(:thread)
+      some(reason) => :edge(reason)
+      none => panic("only a call computes through a wait")
     }
 
     @make(Flight { link: Link { call, wait }, after: entry }, schedule)
