@@ -11,23 +11,14 @@ pub data Analysis { original: Original, graph: Graph }
 pub fn analyze(recording: Trace) -> Analysis {
   claim if succeeds { keeps_reads_apart(result.graph, recording.calls) }
 
-  var tracker = Tracker { graph: Graph(recording.calls.size) }
+  var tracker = Tracker(recording.calls.size)
   first_run = original.run(recording, (call, touches) => {
-    // These are two passes so that a call never waits for itself.
-    for touch in touches {
-      invariant tracker.keeps_reads_apart(recording.calls)
+    invariant tracker.keeps_reads_apart(recording.calls)
 
-      tracker.add_waits(call, touch)
-    }
-
-    for touch in touches {
-      invariant tracker.keeps_reads_apart(recording.calls)
-
-      tracker.record(call, touch)
-    }
+    tracker.add(call, touches)
   })
 
-  Analysis { original: first_run, graph: take tracker.graph }
+  Analysis { original: first_run, graph: tracker.finish() }
 }
 
 // A read never depends on a read. Each of its edges comes from one call, so no join can hide one.
@@ -45,7 +36,7 @@ spec fn Tracker.keeps_reads_apart(self, calls: [Call]) -> Bool {
 
 // Everything is tracked by inode and not by path, so it follows a file through renames, and a new
 // file with an old name starts afresh.
-type Tracker {
+pub type Tracker {
   graph: Graph,
   slots: Map<Slot, SlotHistory> = Map(),
   handle_users: Map<Handle, Node> = Map(),
@@ -67,6 +58,17 @@ spec fn Files.were_changed_by(self, call: CallId) -> Bool {
 fn Files.at(edit self, file: FileId) -> edit FileHistory {
   while @histories.size <= file { @histories.push(FileHistory { bytes: ByteHistory() }) }
   @histories[file]
+}
+
+pub fn Tracker.new(call_count: Size) -> Tracker { Tracker { graph: Graph(call_count) } }
+
+pub fn Tracker.finish(take self) -> Graph { take @graph }
+
+// Calls have to be added in their original order.
+pub fn Tracker.add(edit self, call: CallId, touches: [Touch]) {
+  // These are two passes so that a call never waits for itself.
+  for touch in touches { @add_waits(call, touch) }
+  for touch in touches { @record(call, touch) }
 }
 
 fn Tracker.add_waits(edit self, call: CallId, touch: Touch) {

@@ -1,0 +1,78 @@
+// Works out what the calls that `--without` keeps depend on, as if no others had been made.
+import ./descriptors { Descriptors }
+import ./graph { Graph }
+import ./infer { Analysis, Tracker }
+import ./left_out { LeftOut }
+import ./operation { Touch }
+import ./original { Step }
+import ./trace { CallId, Process, Trace }
+
+// A schedule and a chain only know these calls, and go by their positions here.
+pub data Remaining {
+  recording: Trace,
+  steps: List<Step>,
+  ids: List<CallId>,  // Each call's position in the whole trace.
+}
+
+// The analysis has the whole trace's steps, and the remaining calls' graph.
+pub fn analyze(whole: Trace, pids: [Process]) -> (Analysis, Remaining) {
+  first_run = original.run(whole, (_, _) => {})
+  absent = LeftOut(whole, pids)
+  (recording, ids) = absent.remove_from(whole)
+  var steps = ids.map(id => first_run.steps[id])
+  find_last_closes(recording, ids, absent, edit steps)
+
+  rest = Remaining { recording, steps, ids }
+  (Analysis { original: first_run, graph: rest.dependencies(whole) }, rest)
+}
+
+// A left-out process inherits no descriptors, so a close may be the last though it wasn't before.
+fn find_last_closes(recording: Trace, ids: [CallId], absent: LeftOut, edit steps: List<Step>) {
+  var descriptors = Descriptors()
+  for at, call in recording.calls {
+    rebinds = match call.action {
+      :open(_, _) | :close(_) | :dup(_) | :exit => true
+      :fork(child) => not absent.has(child)
+      else => false
+    }
+
+    if not rebinds or call.recorded is some(:error(_)) { continue }
+
+    _ = descriptors.call(ids[at], call, recording.threads, operation => {
+      steps[at].operation = operation
+      0
+    }) catch _ {
+      panic("the call succeeded in the whole trace, with the same descriptors")
+    }
+  }
+}
+
+fn Remaining.dependencies(self, whole: Trace) -> Graph {
+  var positions = List<CallId?>.filled(whole.calls.size, none)
+  for at, id in @ids { positions[id] = u32(at) }
+
+  var tracker = Tracker(@ids.size), touches = List<Touch>()
+  _ = original.run(whole, (id, touched) => {
+    call = positions[id] else return
+    touches.clear()
+    for touch in touched {
+      match touch {
+        :used(handle) => touches.push(:used(position_of(positions, handle)))
+        :closed(_) => {}
+        else => touches.push(touch)
+      }
+    }
+
+    if @steps[call].operation is :close(handles) {
+      for handle in handles { touches.push(:closed(position_of(positions, handle))) }
+    }
+
+    tracker.add(call, touches)
+  })
+
+  tracker.finish()
+}
+
+fn position_of(positions: [CallId?], open: CallId) -> CallId {
+  positions[open] else panic("only a left-out process inherits from one")
+}
