@@ -49,6 +49,10 @@ pub type Touch =
 // All that a read does to a file is to look at its bytes, and at where it ends.
 pub spec fn Touch.only_looks(self) -> Bool { self is :read(_, _) | :saw_size_at_most(_, _) }
 
+pub fn Touch.is_change(self) -> Bool {
+  self is :rebound(_) | :wrote(_, _) | :appended(_, _) | :resized(_, _)
+}
+
 pub data Effects { touches: List<Touch> = [], work: Work = Work {} }
 
 pub fn Effects.note_growth(edit self, file: FileId, size: Int, new_end: Int) {

@@ -3,6 +3,7 @@ import ./descriptors { Descriptors }
 import ./graph { Graph }
 import ./infer { Analysis, Tracker }
 import ./left_out { LeftOut }
+import ./left_out_changes { Changes }
 import ./operation { Touch }
 import ./original { Step }
 import ./trace { CallId, Process, Trace }
@@ -12,18 +13,27 @@ pub data Remaining {
   recording: Trace,
   steps: List<Step>,
   ids: List<CallId>,  // Each call's position in the whole trace.
+  changes: Changes,
 }
 
-// The analysis has the whole trace's steps, and the remaining calls' graph.
+// The analysis has the remaining calls' graph, and the whole trace's steps for a replay to match.
 pub fn analyze(whole: Trace, pids: [Process]) -> (Analysis, Remaining) {
-  first_run = original.run(whole, (_, _) => {})
+  var changed = List<Bool>()
+  var first_run =
+    original.run(whole, (_, touches) => { changed.push(touches.any(touch => touch.is_change())) })
+
   absent = LeftOut(whole, pids)
   (recording, ids) = absent.remove_from(whole)
   var steps = ids.map(id => first_run.steps[id])
   find_last_closes(recording, ids, absent, edit steps)
 
-  rest = Remaining { recording, steps, ids }
-  (Analysis { original: first_run, graph: rest.dependencies(whole) }, rest)
+  changes = Changes(whole, first_run.steps, changed, absent)
+  for at, id in ids { first_run.steps[id] = changes.keep_open(steps[at]) }
+
+  rest = Remaining { recording, steps, ids, changes }
+  var graph = rest.dependencies(whole)
+  rest.changes.add_orderings(rest.ids, edit graph)
+  (Analysis { original: first_run, graph }, rest)
 }
 
 // A left-out process inherits no descriptors, so a close may be the last though it wasn't before.

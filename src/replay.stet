@@ -2,6 +2,7 @@
 import ./device { Device }
 import ./file_system { FileSystem }
 import ./original { Original }
+import ./remaining { Remaining }
 import ./schedule { Schedule }
 import ./simulation
 import ./timeline { Chain }
@@ -26,6 +27,37 @@ pub fn run(recording: Trace, first_run: Original, schedule: Schedule, device: De
   })
 
   replay.finish(recording, first_run)
+  chain
+}
+
+// The schedule and the chain have only the remaining calls.
+pub fn run_remaining(
+  whole: Trace,
+  first_run: Original,
+  rest: Remaining,
+  schedule: Schedule,
+  device: Device,
+) -> Chain {
+  claim if succeeds { Replay.make never failed and Replay.finish returned _ }
+
+  var reached = List<Bool>()
+  var replay = Replay {
+    system: original.starting_files(whole),
+    is_made: rest.changes.fates.map(fate => fate is :skipped),
+  }
+
+  chain = simulation.run(schedule, device, call => {
+    id = rest.ids[call]
+    for change in rest.changes.needed_by(id, edit reached) { replay.make(change, whole, first_run) }
+    replay.make(id, whole, first_run)
+    replay.system.effects.work
+  })
+
+  for id, fate in rest.changes.fates {
+    if fate is :untimed and not replay.is_made[id] { replay.make(u32(id), whole, first_run) }
+  }
+
+  replay.finish(whole, first_run)
   chain
 }
 
