@@ -10,12 +10,14 @@ import ./folders { Folders }
 import ./graph { Edge }
 import ./importer { NothingUnder }
 import ./infer
+import ./left_out { BadPid }
 import ./parse { Parser }
+import ./remaining { Remaining }
 import ./replay { Diverged }
 import ./report { Calls, Run }
 import ./schedule
 import ./timeline { TooLong }
-import ./trace { BadLine, Call, Trace }
+import ./trace { BadLine, Call, Process, Trace }
 
 // Replays a trace of file calls on simulated storage devices.
 type Command =
@@ -28,6 +30,9 @@ data RunOptions {
   devices: List<Text>,
   ignore_threads: Bool,  // make each call as soon as its dependencies allow, with no compute time
   full: Bool,            // list every call of each limiting chain
+
+  // leave out a process, such as a monitor, and all that it forks
+  without: List<cli.AnyText>,
 }
 
 data ImportOptions {
@@ -39,7 +44,7 @@ type FolderName = Text where it.starts_with("/"), "has to be an absolute path"
 
 Command is cli.Cli
 ImportOptions is cli.Cli { under as "--under FOLDER" }
-RunOptions is cli.Cli { devices as "-d --device DEVICE" }
+RunOptions is cli.Cli { devices as "-d --device DEVICE", without as "--without PID" }
 
 fn read_trace(file: cli.FileOrDash) -> Trace {
   var parser = Parser()
@@ -54,24 +59,35 @@ fn run(file: cli.FileOrDash, options: RunOptions) {
     options.devices.map(description => device.parse(description))
   }
 
+  pids = options.without.map(word => left_out.parse_pid(word.text()))
   recording = read_trace(file)
-  infer.Analysis { original, graph } = infer.analyze(recording)
+  (infer.Analysis { original, graph }, rest) = analyze(recording, pids)
+  calls = if rest is some(kept) {
+    Calls { recording: kept.recording, steps: kept.steps }
+  } else {
+    Calls { recording, steps: original.steps }
+  }
+
   plan = if options.ignore_threads {
     schedule.ignoring_threads(graph)
   } else {
-    schedule.with_threads(recording, original.steps, graph)
+    schedule.with_threads(calls.recording, calls.steps, graph)
   }
 
   runs = parallel.map(devices, target => Run {
     device: target.name,
-    chain: replay.run(recording, original, plan, target),
+    chain: if rest is some(kept) {
+      replay.run_remaining(recording, original, kept, plan, target)
+    } else {
+      replay.run(recording, original, plan, target)
+    },
   })
 
-  if not options.ignore_threads { warn_of_early_waits(recording) }
+  if not options.ignore_threads { warn_of_early_waits(calls.recording) }
 
-  calls = Calls { recording, steps: original.steps }
+  left_out_count = recording.calls.size - calls.recording.calls.size
   io.with_stdout(write => {
-    write("{report.overview(recording)}\n{report.totals(runs)}")
+    write("{report.overview(recording, left_out_count)}\n{report.totals(runs)}")
     for finished in runs {
       write("\nThe chain of calls that limits {finished.device}:\n")
       if options.full {
@@ -81,6 +97,12 @@ fn run(file: cli.FileOrDash, options: RunOptions) {
       }
     }
   })
+}
+
+fn analyze(recording: Trace, pids: [Process]) -> (infer.Analysis, Remaining?) {
+  if pids.is_empty() { return (infer.analyze(recording), none) }
+  (analysis, rest) = remaining.analyze(recording, pids)
+  (analysis, rest)
 }
 
 fn warn_of_early_waits(recording: Trace) {
@@ -144,6 +166,7 @@ fn main() -> u8 {
       DiskFull(_) => report_error(1, "the files don't fit on the simulated disk of 2^62 bytes")
       TooLong(_) => report_error(1, "a replay would take more than 292 years")
       BadDevice(bad) => report_error(2, "--device: {bad.problem}")
+      BadPid(bad) => report_error(2, "--without: {bad.problem}")
       io.Error(e) => report_error(2, "{e}")
       Diverged(:call(line)) => report_error(3, "bug: line {line} had another result in a replay")
       Diverged(:final_files) => report_error(3, "bug: a replay left different files")

@@ -29,16 +29,17 @@ pub fn seconds(time: Nanos) -> Text {
   "{time / 1_000_000_000}.{(time % 1_000_000_000).zero_pad(9)}"
 }
 
-pub fn overview(recording: Trace) -> Text {
+pub fn overview(recording: Trace, left_out_count: Int) -> Text {
   start = recording.calls.min_by(call => call.start)?.start else 0
   end = recording.calls.max_by(call => call.end)?.end else 0
   calls = recording.calls.size.with_noun("call", "calls")
   threads = recording.threads.size.with_noun("thread", "threads")
-  """
-    Recorded: {calls} by {threads}, in {seconds(end - start)} seconds.
-    Replayed: every result, and the final files, matched the original order.
+  var text = "Recorded: {calls} by {threads}, in {seconds(end - start)} seconds.\n"
+  if left_out_count > 0 {
+    text.add("Left out: {left_out_count.with_noun("call", "calls")}.\n")
+  }
 
-    """
+  text + "Replayed: every result, and the final files, matched the original order.\n"
 }
 
 // The speedup is over the first run, and the last three columns split up the limiting chain.
