@@ -28,7 +28,7 @@ pub spec fn keeps_reads_apart(graph: Graph, calls: [Call]) -> Bool {
   }
 }
 
-spec fn Tracker.keeps_reads_apart(self, calls: [Call]) -> Bool {
+pub spec fn Tracker.keeps_reads_apart(self, calls: [Call]) -> Bool {
   keeps_reads_apart(@graph, calls) and every other: CallId {
     if @files.were_changed_by(other) { is_other_than_read(calls, other) }
   }
@@ -66,9 +66,29 @@ pub fn Tracker.finish(take self) -> Graph { take @graph }
 
 // Calls have to be added in their original order.
 pub fn Tracker.add(edit self, call: CallId, touches: [Touch]) {
+  claim @graph.call_count == (old @graph).call_count
+  claim every other: CallId {
+    if @files.were_changed_by(other) {
+      (old @files).were_changed_by(other) or (other == call and not are_a_reads(touches))
+    }
+  }
+
+  claim every edge in @graph.edges {
+    (old @graph).edges.has(edge)
+      or (edge.call == call
+        and (not are_a_reads(touches)
+          or touches.has(:used(edge.before))
+          or (old @files).were_changed_by(edge.before)))
+  }
+
   // These are two passes so that a call never waits for itself.
   for touch in touches { @add_waits(call, touch) }
   for touch in touches { @record(call, touch) }
+}
+
+// A read uses its open file, and otherwise only looks.
+pub spec fn are_a_reads(touches: [Touch]) -> Bool {
+  every touch in touches { touch is :used(_) or touch.only_looks() }
 }
 
 fn Tracker.add_waits(edit self, call: CallId, touch: Touch) {

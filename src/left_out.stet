@@ -54,6 +54,19 @@ pub fn LeftOut.has(self, thread: u32) -> Bool { @threads[thread] }
 
 // Returns the trace with only the remaining calls, and each one's position in the whole trace.
 pub fn LeftOut.remove_from(self, recording: Trace) -> (Trace, List<CallId>) {
+  // No left-out call remains, whether it's looked up here or in the whole trace.
+  claim every call in result.0.calls { not @has(call.thread) }
+  claim every id in result.1 {
+    id < recording.calls.size and not @has(recording.calls[id].thread)
+  }
+
+  // Every other call does, so the count of those that are left out is right.
+  claim result.1.size == result.0.calls.size
+  claim result.1.size == recording.calls.count(call => not @has(call.thread))
+  claim every at, id in result.1 {
+    (at == 0 or result.1[at - 1] < id) and @keeps_as(recording.calls[id], result.0.calls[at])
+  }
+
   var calls = List<Call>(), ids = List<CallId>()
   for id, call in recording.calls {
     if @has(call.thread) { continue }
@@ -63,4 +76,13 @@ pub fn LeftOut.remove_from(self, recording: Trace) -> (Trace, List<CallId>) {
   }
 
   (Trace { ..recording, calls }, ids)
+}
+
+// Only a `wait` changes, and only if what it names is left out.
+spec fn LeftOut.keeps_as(self, was: Call, now: Call) -> Bool {
+  if was.action is :wait(:thread(other) | :process(other)) and @threads.get(other) == true {
+    now == Call { ..was, action: :wait(:nobody) }
+  } else {
+    now == was
+  }
 }

@@ -10,9 +10,14 @@ pub data Step { operation: Operation, outcome: Outcome, path: PathId?, handle: H
 
 // Passes `observe` each call in turn, with all that it touched.
 pub fn run(recording: Trace, observe: fn(CallId, [Touch])) -> Original {
+  claim if succeeds {
+    result.steps.size == recording.calls.size and reads_close_nothing(recording.calls, result.steps)
+  }
+
   var machine = Machine(recording), steps = List<Step>(), touches = List<Touch>()
   steps.reserve(recording.calls.size)
   for id, call in recording.calls {
+    invariant steps.size == id and reads_close_nothing(recording.calls, steps)
     invariant every handle: Handle {
       if machine.descriptors.is_open(handle) { trace.is_other_than_read(recording.calls, handle) }
     }
@@ -29,6 +34,12 @@ pub fn run(recording: Trace, observe: fn(CallId, [Touch])) -> Original {
   }
 
   Original { steps, final_files: machine.system.snapshot() }
+}
+
+pub spec fn reads_close_nothing(calls: [Call], steps: [Step]) -> Bool {
+  every at, step in steps {
+    not (at < calls.size and calls[at].action is :read(_, _, _) and step.operation is :close(_))
+  }
 }
 
 pub fn starting_files(recording: Trace) -> FileSystem {
@@ -87,7 +98,8 @@ pub fn Machine.call(edit self, id: CallId, call: Call, recording: Trace) -> (Ste
   }
 
   claim if succeeds and call.action is :read(_, _, _) {
-    every touch in @system.effects.touches { touch.only_looks() }
+    result.0.operation is not :close(_)
+      and every touch in @system.effects.touches { touch.only_looks() }
   }
 
   process = recording.threads[call.thread].process

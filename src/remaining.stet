@@ -5,8 +5,8 @@ import ./infer { Analysis, Tracker }
 import ./left_out { LeftOut }
 import ./left_out_changes { Changes }
 import ./operation { Touch }
-import ./original { Step }
-import ./trace { CallId, Process, Trace }
+import ./original { Step, reads_close_nothing }
+import ./trace { CallId, Process, Trace, is_read }
 
 // A schedule and a chain only know these calls, and go by their positions here.
 pub data Remaining {
@@ -18,6 +18,10 @@ pub data Remaining {
 
 // The analysis has the remaining calls' graph, and the whole trace's steps for a replay to match.
 pub fn analyze(whole: Trace, pids: [Process]) -> (Analysis, Remaining) {
+  claim if succeeds {
+    infer.keeps_reads_apart(result.0.graph, result.1.recording.calls)
+  }
+
   var changed = List<Bool>()
   var first_run =
     original.run(whole, (_, touches) => { changed.push(touches.any(touch => touch.is_change())) })
@@ -38,6 +42,9 @@ pub fn analyze(whole: Trace, pids: [Process]) -> (Analysis, Remaining) {
 
 // A left-out process inherits no descriptors, so a close may be the last though it wasn't before.
 fn find_last_closes(recording: Trace, ids: [CallId], absent: LeftOut, edit steps: List<Step>) {
+  proved require reads_close_nothing(recording.calls, steps)
+  claim steps.size == (old steps).size and reads_close_nothing(recording.calls, steps)
+
   var descriptors = Descriptors()
   for at, call in recording.calls {
     rebinds = match call.action {
@@ -58,14 +65,37 @@ fn find_last_closes(recording: Trace, ids: [CallId], absent: LeftOut, edit steps
 }
 
 fn Remaining.dependencies(self, whole: Trace) -> Graph {
+  proved require @ids.size == @recording.calls.size and @steps.size == @ids.size
+  proved require reads_close_nothing(@recording.calls, @steps)
+  proved require every at, id in @ids {
+    id < whole.calls.size
+      and (@recording.calls[at].action is :read(_, _, _)) == is_read(whole.calls, id)
+  }
+
+  claim if succeeds { infer.keeps_reads_apart(result, @recording.calls) }
+
   var positions = List<CallId?>.filled(whole.calls.size, none)
-  for at, id in @ids { positions[id] = u32(at) }
+  for at, id in @ids {
+    invariant every other, position in positions {
+      if position is some(call) { call < @ids.size and @ids[call] == other }
+    }
+
+    positions[id] = u32(at)
+  }
 
   var tracker = Tracker(@ids.size), touches = List<Touch>()
   _ = original.run(whole, (id, touched) => {
+    invariant tracker.keeps_reads_apart(@recording.calls)
+
     call = positions[id] else return
     touches.clear()
     for touch in touched {
+      invariant if is_read(@recording.calls, call) {
+        infer.are_a_reads(touches) and every added in touches {
+          if added is :used(open) { trace.is_other_than_read(@recording.calls, open) }
+        }
+      }
+
       match touch {
         :used(handle) => touches.push(:used(position_of(positions, handle)))
         :closed(_) => {}
