@@ -1,6 +1,7 @@
 #!/bin/sh
 # Replays a million calls with $PROGRAM: 16 aligners that share a reference and a log, a monitor that
 # polls their output, and then a merge that waits for each. Each printed chain has to add up.
+# They also have to without the monitor, and without an aligner whose output the merge still reads.
 set -e
 
 awk -v rounds="${ROUNDS:-12500}" -v workers=16 '
@@ -41,7 +42,7 @@ BEGIN {
   }
 }' > large.trace
 
-for options in "" "--ignore-threads"; do
+for options in "" "--ignore-threads" "--without 99 --without 1" "--without 99"; do
   "$PROGRAM" run large.trace --full $options > report
   awk -F '\t' '
     NF < 2 || $1 == "seconds" { next }
@@ -51,3 +52,8 @@ for options in "" "--ignore-threads"; do
     END { if (exact != 4) { print "only " exact + 0 " of 4 chains add up"; exit 1 } }
   ' report
 done
+
+# The last report is that of a trace in which the monitor's lines are blank, below its counts.
+grep -qx 'Left out: [0-9,]* calls\.' report
+awk '{ print ($3 == 99 ? "" : $0) }' large.trace | "$PROGRAM" run - --full | tail -n +2 > expected
+tail -n +3 report | cmp - expected
