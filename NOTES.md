@@ -56,8 +56,8 @@
 - With `--without`, the replay begins at the first remaining call. A left-out process holds no
   descriptor, so the last close is the last among the remaining processes.
 - A left-out change is made just before the first remaining call that needs it, or else once the
-  timing is over. An `fsync` or a close needs none. A file that's changed through a left-out
-  process's descriptor keeps its blocks if it's unlinked.
+  timing is over. An `fsync` or a close needs none. A file that a left-out process makes, truncates
+  or writes keeps its blocks if it's unlinked.
 - There's no page cache, so every read and write reaches the device.
 - A call that takes a path, even one that fails or an `open` that truncates, costs one request for a
   4 KiB block at the start of the disk. So does an `ftruncate` that succeeds. Other calls only use

@@ -214,8 +214,8 @@ This has a limit: if an unrelated process, such as a monitor, looks at a file ju
 writer's next write, the writer's pause counts as waiting. That doesn't happen if the file was
 opened to append, or if the write changes nothing that the monitor saw. Any other dependency can
 hide a pause in the same way, as when a monitor lists a folder just before a file is made in it. And
-a sleep counts as computing, so leave out a monitor that polls until the end, or no device will beat
-the recorded time by much.
+a sleep counts as computing, so with a monitor that polls until the end, no device will beat the
+recorded time by much. Leave it out with `--without`, as under "Leaving out a monitor" below.
 
 In a replay, a call goes on computing while its `append` waits are pending, and is made when both
 are over. So workers that share a log compute side by side, and their appends keep their order. If
@@ -232,6 +232,33 @@ A trace can show a `wait` overlapping calls that have to come before it or after
 of its own thread. So that no time counts twice, a remainder or a compute time is cut short where it
 would end later than it did in the trace, even on storage that takes no time. Every trace is cut in
 this way, so skew doesn't count twice either.
+
+## Leaving out a monitor
+
+    tmp/retrace run run.trace --without 4242
+
+`--without PID` leaves out every process with that number, with all its threads, and every process
+that one of those forks, and so on down. A later process that only reuses a child's number stays in.
+It can be repeated, and works with the other options.
+
+- Their calls cost nothing, and the rest are timed as if those processes had never run. So a
+  monitor's look holds nobody up, hides nobody's computing, and is no thread's `launch`.
+- A remaining thread keeps its `fork` of a left-out process, and its `wait` for one or for one of
+  its threads. That `wait` waits for nothing, has no remainder, and is never warned of. The
+  computing before and after both still counts.
+- Line numbers and the `Recorded:` line are still the whole trace's. Below that comes a line such as
+  `Left out: 2,128 calls.`
+- It's a bad option if PID isn't a plain process number, if no process with that number makes a
+  call, or if no call would be left.
+
+There's one exception, since results and final files still have to match. What a left-out process
+*changes* is still changed, at no cost. So a remaining call can read what it wrote, and its lines in
+a shared log still take up room there. A call that depends on such a change also stays behind the
+calls that the change depended on, even if it has since been undone. That call computes meanwhile,
+as it would through an `append` wait. Changes to files and folders that no remaining call uses make
+no difference to the times.
+
+With `--without`, five million calls take 1.3 to 2 times as long, and up to 1 GB more memory.
 
 ## Devices
 
@@ -259,7 +286,10 @@ or repeated reads and writes shows more gain from a fast device than a real mach
   chain has the right calls.
 - A read never depends on a read, in the graph or in a line that `deps` prints. The proof starts
   from the parsed trace. One read can still come after another, by its thread's order or by way of a
-  call that lies between them, such as a write.
+  call that lies between them, such as a write, even one that's left out.
+- Once `--without` has found the threads to leave out, the calls that it keeps for timing are just
+  those of the other threads, in order, and unchanged but for a `wait` for what's left out. Finding
+  those threads, and that only the kept calls reach a device or a chain, are only tested.
 - After a call that succeeds, each descriptor refers to the open file that Linux's rules for `open`,
   `dup`, `close`, `fork` and `exit` give it, and a file is closed just when its last descriptor
   goes. A `read` or a `write` uses that file, from its position or the given offset, unless it
@@ -286,6 +316,8 @@ replay that fails the check reports no time. A trace has no data, so every writt
 different, and contents are compared by 64-bit fingerprints. The original order's results are
 checked against the trace's. Descriptors and positions are worked out once, in the original order,
 so a replay doesn't check them: they rest on the proof above, and on the test with real processes.
+With `--without`, a left-out call that changed nothing isn't replayed, unless it opened a file for
+one that did.
 
 **Checked on every import:** before anything is printed, `run`'s own code reads the trace, makes its
 calls and looks for `wait`s to warn of. If that fails, the log is refused. A trace of petabytes is
@@ -307,11 +339,13 @@ replayed on the four devices too.
 - A thread with no `fork` follows the call that had ended most recently, and it makes no difference
   whether a process has a new number or that of one that has exited.
 - However reads overlap each other, keeping track of n of them takes about n log n entries.
+- If a left-out monitor looks at any file and changes only its own, the chain is exactly that of
+  the trace without it. Whichever process is left out, the replay passes its check.
 - The warning counts every `wait` that's listed too early, and no other.
 - Remainders, and what's cut from them and from compute times, agree with a plain model.
 - A pause is never counted twice: with storage that takes no time, a trace whose times agree with
   the order of its lines replays in no more than its recorded time. It takes exactly that long if
-  only its `wait` calls took time. With skew, it still takes no longer.
+  only its `wait` calls took time, and nothing is left out. With skew, it still takes no longer.
 - A call that takes a path, and an `ftruncate` that succeeds, each cost one request for one block.
 - A device keeps to its depth, its transfers take turns, and its times agree with a clock that ticks
   each nanosecond.
