@@ -24,7 +24,7 @@ pub fn analyze(whole: Trace, pids: [Process]) -> (Analysis, Remaining) {
 
   var changed = List<Bool>()
   var first_run =
-    original.run(whole, (_, touches) => { changed.push(touches.any(touch => touch.is_change())) })
+    original.run(whole, (_, touches) => changed.push(touches.any(touch => touch.is_change())))
 
   absent = LeftOut(whole, pids)
   (recording, ids) = absent.remove_from(whole)
