@@ -278,37 +278,43 @@ or repeated reads and writes shows more gain from a fast device than a real mach
 
 ## What's proved, checked and tested
 
-**Proved,** for every run that gets as far as an answer:
-- A limiting chain's durations add up exactly to its total, and that total is the latest finishing
-  time that the replay recorded. The figures as they're written add up too: the summary's rows with
-  `others`, the rows of `--full`, and each device's `compute`, `delay` and `transfer`. The proof
-  stops at each cell's text, so putting cells into lines and columns is only tested. So is that the
-  chain has the right calls.
-- A read never depends on a read, in the graph or in a line that `deps` prints. The proof starts
-  from the parsed trace. One read can still come after another, by its thread's order or by way of a
-  call that lies between them, such as a write, even one that's left out.
-- Once `--without` has found the threads to leave out, the calls that it keeps for timing are just
-  those of the other threads, in order, and unchanged but for a `wait` for what's left out. Finding
-  those threads, and that only the kept calls reach a device or a chain, are only tested.
-- After a call that succeeds, each descriptor refers to the open file that Linux's rules for `open`,
-  `dup`, `close`, `fork` and `exit` give it, and a file is closed just when its last descriptor
-  goes. A `read` or a `write` uses that file, from its position or the given offset, unless it
-  appends. Only `read`, `write` and `seek` move a position, by Linux's rules. Which calls fail, how
-  much a read gets, where a file ends, and which file the other calls use are only tested.
-- Before any cut, the compute time ahead of a call is the part of its pause after all that it waits
-  for had ended in the trace, leaving out `append` waits, a last close's waits on other processes,
-  and the threads that a `wait` names. Finding those waits, telling apart threads and processes that
-  have the same number, and keeping to the waits in a replay are only tested.
-- Before any cut, only a `wait` has a remainder, which is no longer than the `wait` was. It leaves
-  out all the time until the calls and `fork`s above it, of the thread or the whole process that it
-  names, had ended. That it's no shorter than it should be is only tested. So is working out what a
-  `wait` names, and which threads make up a process.
-- The time that a device gives a transfer is the shortest that its rate allows.
-- Once `import` has found a read or a write in a call, it neither keeps nor counts one that it has
-  judged to be on a named pipe. For any other whose path it has judged to be under a FOLDER, it
-  either adds one call to the trace or counts one for the warning. Finding them, telling a pipe from
-  a file, judging the path and printing the trace and the count are only tested.
-- Mending the `wait`s that `run` would warn of changes no other call, and makes none end later.
+**Proved,** for every run that gets as far as an answer. Each rule goes by the trace as it was
+parsed. None shows that a trace is true to the pipeline, such as that a pause was really computing.
+- A limiting chain's durations add up exactly to its total, which is the latest finishing time that
+  the replay recorded. The printed figures add up too: the summary's rows with `others`, the rows of
+  `--full`, and each device's `compute`, `delay` and `transfer`. That the chain has the right calls,
+  and that each figure lands in the right line and column, are only tested.
+- A read never depends on a read, in the graph or in a line that `deps` prints. One read can still
+  come after another, by its thread's order or by way of a call between them, such as a write. The
+  proof doesn't cover the order that `--without` keeps around a left-out change.
+- `--without` keeps all the calls of the remaining threads, in order, and no others. It changes none
+  of them but a `wait` for what's left out. Finding the threads to leave out, and that only the kept
+  calls reach a device or a chain, are only tested.
+- Descriptors follow Linux's rules, in every call that succeeds. After an `open`, `dup`, `close`,
+  `fork` or `exit`, each refers to the right open file, and a file is closed just when its last
+  descriptor goes. A `read` or a `write` uses that file, from its position or the given offset,
+  unless it appends. Only `read`, `write` and `seek` move a position, and as Linux does. These are
+  only tested: which calls fail, how much a read gets, where a file ends, which file the other calls
+  use, and which close is the last with `--without`.
+- A call's compute time is the part of its pause after all that it waits for had ended in the trace.
+  That leaves out `append` waits, a last close's waits on other processes, and the threads that a
+  `wait` names. Finding those waits, telling apart threads and processes that have the same number,
+  and keeping to the waits in a replay are only tested.
+- Only a `wait` has a remainder, which is no longer than the `wait` was. It has none of the time
+  until the awaited thread or process had been forked, and had ended its calls above the `wait`.
+  That it's no shorter than it should be is only tested. So is working out what a `wait` names, and
+  which threads make up a process.
+- A transfer takes the shortest time that the device's rate allows for its bytes. How many bytes a
+  call asks of the device is only tested.
+- For each read or write that `import` finds under a FOLDER, it either adds one call to the trace or
+  counts one for the warning. For one on a named pipe, it does neither. These are only tested:
+  finding them, telling a pipe from a file, judging whether a path is under a FOLDER, giving the
+  call the right descriptor, count and offset, and printing the trace and the warning.
+- When `import` mends the `wait`s that `run` would warn of, it changes no other call, and makes none
+  end later.
+
+Compute times and remainders are proved as they're first worked out. They may then be cut short, so
+that no time counts twice, and that step is only tested.
 
 **Checked on every run:** a replay makes each call exactly once, each returns what it did in the
 original order, and the final files match. That the graph is enough for this isn't proved, but a
@@ -359,6 +365,7 @@ replayed on the four devices too.
   pipe or using a file's other name changes nothing. Calls that overlap a change to a link or to a
   pipe's name are tested on examples.
 - A parent's time in `wait4`, `waitpid` or `waitid` shrinks with its child's time on the device.
+  That's only tried where no signal interrupts the call, and REVIEWS.md shows it failing otherwise.
 - The starting files explain the calls, and each is needed. In a trace that agrees with itself, no
   call is left out as contradicted. How calls are translated, which sizes are the smallest and which
   thread a blocked call waits for are tested on examples.
