@@ -89,3 +89,129 @@ These follow the rules as they're written, but could hurt a user.
   workers each list a folder, and a monitor makes and removes a name there in between. With the
   monitor left out, I got 20 seconds, and with its lines deleted, 11.
 - **`--under /` takes in /dev.** `zcat z.gz > /dev/null` is then charged for writing 100 MB.
+
+## 2027-01-09, a second look, at a7dc1c1
+
+The code is the same, so the bugs above are still there. These are new.
+
+**Tried.** About 50 real recordings, mostly in pairs that do the same work in two ways, to see
+whether the times are true: files that change before they're read, Java, Go, asyncio, thread pools,
+shared logs, copies across the edge, races and links from before the log. Also device settings, and
+nine awkward traces of 81,000 to 800,000 calls, each of which took under 5 seconds. I saw no panic
+and no differing replay. `zstd -T4`, `xz -T4`, `xargs -P`, `timeout` and both shells' `wait` gave
+sensible times.
+
+Each log below goes through `import - --under /d` and `run -`. No wrong time came with a warning.
+
+### Bugs, worst first
+
+**1. Reading an input costs nothing if the log first extends it or shortens it.**
+
+    1 0.0 open("/d/a", O_RDWR) = 3</d/a> <0.0>
+    1 0.0 pwrite64(3</d/a>, "x", 1, 1000000000) = 1 <0.0>
+    1 0.0 read(3</d/a>, "ACGT"..., 1000000000) = 1000000000 <5.0>
+
+- Right: 5.6 seconds on hdd. The read got a gigabyte of data, which the log shows isn't zeros.
+- Got: `file /d/a 0`, and 0.008 seconds.
+- For real: sqlite scans a 205 MB database and then creates a table, which gives 11.2 seconds on
+  hdd, and nvme at 3.85x. Creating the table first gives 1.9 seconds and 1.14x, from a starting file
+  of 4,096 bytes. `dd` of 1 GiB gives 6.17 seconds and 15.61x, but after `truncate -s -28` on that
+  file, 0.16 and 1.26x.
+- A starting file has the smallest size that explains the reads, and a hole costs nothing. Each is a
+  rule, but together they tell a lab that storage doesn't matter.
+
+**2. A thread that wakes on a timer holds every device to the recorded time.** Java has such threads
+of its own, and `--without` can't leave out a thread.
+
+    1 0.0 clone(flags=CLONE_THREAD) = 2 <0.0>
+    1 0.0 open("/d/a", O_RDONLY) = 3</d/a> <0.0>
+    1 0.0 read(3</d/a>,  <unfinished ...>
+    2 0.0 futex(0x10, FUTEX_WAIT, 0, {tv_sec=99, tv_nsec=0}) = -1 ETIMEDOUT (Connection timed out) <99.0>
+    2 99.0 futex(0x10, FUTEX_WAIT, 0, {tv_sec=99, tv_nsec=0} <unfinished ...>
+    1 100.0 <... read resumed>"x", 1) = 1 <100.0>
+    1 100.0 futex(0x10, FUTEX_WAKE, 1) = 1 <0.0>
+    2 100.0 <... futex resumed>) = 0 <1.0>
+
+- Right: under a millisecond on nvme. Thread 2 only idles until it's told that the work is done.
+- Got: 99 seconds, all of it compute.
+- For real: a Java program that starts no thread and just reads 24 GiB took 15.96 seconds, 9.45 of
+  them in `read`. It gets 15.95 on nvme and on `nvme,rate=40G`, all of it compute, where the second
+  should give about 7.2. Python with a thread that loops on `Event.wait(0.1)` does the same.
+- README.md says that a sleep counts as computing. But here the user wrote no sleep and ran no
+  monitor, and README.md teaches that a chain of compute means that nothing faster is worth buying.
+
+**3. `sendfile` and `copy_file_range` delete the time that their other side took.**
+
+    1 0.0 open("/d/a", O_RDONLY) = 3</d/a> <0.0>
+    1 0.0 sendfile(4</other/a>, 3</d/a>, NULL, 1) = 1 <100.0>
+
+- Right: README.md says that time on any other storage counts as computing, and so does time that's
+  blocked on a socket. The log can't say how the 100 seconds were split, so at the least a warning.
+- Got: 0.00004 seconds on nvme, with no compute.
+- For real: Python uploads 100 MB to a receiver that takes 4 seconds over it. With `sendall` that
+  gives 4.04 seconds on nvme and 1.14x, and with `socket.sendfile`, 0.04 and 13.73x. `cp` and
+  `shutil.copyfile` use these calls too. Copying 1 GiB across the edge took them 1.6 to 2.2 seconds,
+  of which at most 0.02 stayed as computing.
+- `splice` from a file to a pipe errs the other way, since its time on the device also becomes a
+  `wait`'s remainder. With a cold cache, a 1.36 second job gets 1.36 on a device that takes almost no
+  time, though it really ran in 0.47 with a warm one.
+
+**4. A shared log still hides a worker's computing, if the worker uses `printf`.** The C library
+calls `fstat` just before its first write. This is a trace, for `run -`:
+
+    file /in 1
+    file /log 0
+    0 0 1 open /log wa = 3
+    0 0 2 open /log wa = 3
+    0 0 1 open /in r = 4
+    0 99 1 read 4 1
+    99 0 1 write 3 5
+    100 0 2 fstat 3
+    100 0 2 write 3 5
+
+- Right: 100 seconds on nvme, as without the `fstat`. Process 2 computes for that long, and
+  README.md says that workers that share a log compute side by side.
+- Got: 1.0 seconds.
+- For real: in `(reader; echo read) >> log & worker >> log; wait`, a C worker computes for 8 seconds
+  and prints a line. That gets 6.43 seconds on nvme, and 2.06 on a device that takes almost no time.
+  With a log of its own, both give 8.07.
+- README.md does say that any other dependency can hide a pause, but its examples are monitors.
+
+**5. A true log is refused if it seeks in a folder on ext4.**
+
+    1 0.0 open("/d/sub", O_RDONLY) = 3</d/sub> <0.0>
+    1 0.0 lseek(3</d/sub>, -28, SEEK_END) = 9223372036854775779 <0.0>
+
+- Right: a trace. The log has no contradiction, and the limit of 2^60 bytes is for files.
+- Got: exit 1, and "this call succeeded, but after the lines above it would fail with EINVAL".
+- For real: `tail -c 28 *` or `tac *` where one name is a folder, and Perl's `seekdir`.
+
+**6. Reads by `io_submit` are neither kept nor counted by the warning.**
+
+    1 0.0 open("/d/a", O_RDONLY|O_DIRECT) = 3</d/a> <0.0>
+    1 0.0 io_submit(0x1000, 1, [{aio_lio_opcode=IOCB_CMD_PREAD, aio_fildes=3</d/a>, aio_nbytes=4096, aio_offset=0}]) = 1 <0.0>
+    1 0.0 io_getevents(0x1000, 1, 1, [{data=0, obj=0x2000, res=4096, res2=0}], NULL) = 1 <1.0>
+
+- Right: a read or a warning, by NOTES.md's rule 12. Unlike io_uring's work, the log shows this.
+- Got: just the `open`, and no warning. A real program that read 1 GiB in this way got 1.26 seconds
+  of compute on both hdd and nvme.
+
+### Gaps for the owner to decide
+
+These follow the rules as they're written, but could hurt a user.
+- **A thread's computing vanishes if it's joined late.** A worker hashes for about 7 seconds while
+  the main thread reads, and is then joined. That gets 0.64 seconds on a device that takes almost no
+  time. README.md gives this limit for traces, but a log shows when the thread ended.
+- **Some ways of waiting for storage count as computing.** With `asyncio.to_thread`, which waits in
+  `epoll_wait`, a job that's 3.1 seconds in `read` gets its recorded 4.92 on that device.
+  `subprocess.run` gets 0.50 seconds there, and 6.76 with `timeout=100`, since it then polls.
+- **Ordinary races get a true log refused.** One process writes a file and renames it into place,
+  and another opens it before the `rename` has returned: "would fail with ENOENT", or "this read got
+  more than its file held". A lock that's taken by `mkdir` and freed by `rmdir` gives EEXIST. All
+  three busy loops that I recorded were refused, and one such race loses a whole recording.
+- **A FOLDER that's a link gives a confident 1.01x,** if the job so much as does `test -f` by that
+  path. The `stat`s are kept, so the log isn't refused as having nothing there, but a 1 GiB read is
+  dropped.
+- **A link from before the log loses dependencies.** In `cp m link/t; mv link/t link/f; cat link/f`,
+  the file that `cat` reads becomes a starting file, apart from the one that `cp` wrote.
+- **`rate=10Gb` means 10 gigabytes a second,** eight times the network link that's written that way.
