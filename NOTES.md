@@ -1,10 +1,7 @@
 # Notes
 
 ## Open questions
-- What should `--without` do if a left-out process changes a file or a folder? Timing the rest as if
-  it had never run can clash with rules 1 and 2, since a remaining call may read what it wrote. For
-  now those rules win: the change is still made, at no cost, and remaining calls keep their order
-  around it.
+None.
 
 ## Rules that must always hold
 1. Every replayed call returns what it returned in the original order.
