@@ -1915,3 +1915,61 @@ test "however a parent waits for its child's end, that time isn't computing" wit
     expect report.contains("d       0.004000000    1.00x  0.000000000")
   })
 }
+
+test "a thread that wakes on a timer waits for all but the time between its timeouts"
+    with scenarios {
+  log = """
+    10    1.000000 clone3(\{flags=CLONE_VM|CLONE_FS|CLONE_FILES|CLONE_SIGHAND|CLONE_THREAD|CLONE_SYSVSEM, exit_signal=0, stack=0x7f100000, stack_size=0x7fff80} => \{parent_tid=[11]}, 88) = 11 <0.000100>
+    10    1.100000 openat(AT_FDCWD</data>, "in", O_RDONLY) = 3</data/in> <0.001000>
+    10    1.200000 read(3</data/in>,  <unfinished ...>
+    11    1.500000 futex(0x7f200990, FUTEX_WAIT_PRIVATE, 0, \{tv_sec=40, tv_nsec=0}) = -1 ETIMEDOUT (Connection timed out) <40.000000>
+    11    41.600000 futex(0x7f200940, FUTEX_WAKE_PRIVATE, 1) = 0 <0.000010>
+    11    42.000000 futex(0x7f200994, FUTEX_WAIT_PRIVATE, 0, \{tv_sec=40, tv_nsec=0}) = -1 ETIMEDOUT (Connection timed out) <40.000000>
+    11    82.500000 futex(0x7f200990, FUTEX_WAIT_PRIVATE, 0, \{tv_sec=40, tv_nsec=0} <unfinished ...>
+    10    100.200000 <... read resumed>"ACGT"..., 4096) = 4096 <99.000000>
+    10    101.000000 futex(0x7f200990, FUTEX_WAKE_PRIVATE, 1) = 1 <0.000010>
+    11    101.001000 <... futex resumed>)    = 0 <18.501000>
+    11    101.100000 +++ exited with 0 +++
+    10    102.000000 +++ exited with 0 +++
+    """
+  stdout = """
+    file /data/in 4096
+    1.000000 0.000100 10 fork 10/11
+    1.100000 0.001000 10 open /data/in r = 3
+    1.200000 99.000000 10 read 3 4096
+    2.500000 98.501000 10/11 wait 10
+    102.000000 0.000000 10 exit
+
+    """
+  expect imported(log) == CommandResult { stdout }
+}
+
+test "a timeout is never a wait, and only the wait just after it takes its time" with scenarios {
+  log = """
+    10    1.000000 clone(child_stack=NULL, flags=CLONE_CHILD_CLEARTID|CLONE_CHILD_SETTID|SIGCHLD, child_tidptr=0x7f000a10) = 20 <0.000100>
+    10    1.100000 clone(child_stack=NULL, flags=CLONE_CHILD_CLEARTID|CLONE_CHILD_SETTID|SIGCHLD, child_tidptr=0x7f000a10) = 30 <0.000100>
+    10    2.000000 futex(0x7f200990, FUTEX_WAIT_PRIVATE, 0, \{tv_sec=5, tv_nsec=0} <unfinished ...>
+    20    3.000000 +++ exited with 0 +++
+    10    7.000000 <... futex resumed>)      = -1 ETIMEDOUT (Connection timed out) <5.000000>
+    10    7.500000 access("/data/done", F_OK) = -1 ENOENT (No such file or directory) <0.001000>
+    10    8.000000 pselect6(0, NULL, NULL, NULL, \{tv_sec=2, tv_nsec=0}, NULL) = 0 (Timeout) <2.000000>
+    10    10.250000 epoll_wait(4<anon_inode:[eventpoll]>,  <unfinished ...>
+    30    11.000000 +++ exited with 0 +++
+    10    13.250000 <... epoll_wait resumed>[], 16, 3000) = 0 <3.000000>
+    10    13.500000 wait4(30, [\{WIFEXITED(s) && WEXITSTATUS(s) == 0}], WNOHANG, NULL) = 30 <0.000010>
+    10    13.600000 wait4(20, [\{WIFEXITED(s) && WEXITSTATUS(s) == 0}], WNOHANG, NULL) = 20 <0.000010>
+    10    14.000000 +++ exited with 0 +++
+    """
+  stdout = """
+    1.000000 0.000100 10 fork 20
+    1.100000 0.000100 10 fork 30
+    3.000000 0.000000 20 exit
+    7.500000 0.001000 10 stat /data/done = ENOENT
+    11.000000 0.000000 30 exit
+    8.500000 5.000010 10 wait 30
+    13.600000 0.000010 10 wait 20
+    14.000000 0.000000 10 exit
+
+    """
+  expect imported(log) == CommandResult { stdout }
+}
