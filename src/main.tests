@@ -1,7 +1,7 @@
 // These tests run the real main on a simulated machine.
 import random
 import server/scenarios { CommandResult, run_command }
-import ./sample_logs { random_log }
+import ./sample_logs { idle_calls, random_log }
 import ./samples { named_threads, parsed }
 
 fn with_tool(scene: fn()) { scenarios.run(main, autostart: false, scene) }
@@ -1972,4 +1972,24 @@ test "a timeout is never a wait, and only the wait just after it takes its time"
 
     """
   expect imported(log) == CommandResult { stdout }
+}
+
+test "however a thread idles until the work is done, only what it computed is left" with scenarios {
+  (first_half, second_half) = idle_calls[each(0..idle_calls.size)]
+  log = """
+    10 1.0 clone(flags=CLONE_THREAD) = 11 <0.0>
+    10 1.0 open("/data/in", O_RDONLY) = 3</data/in> <0.0>
+    10 1.0 read(3</data/in>,  <unfinished ...>
+    11 1.0 {first_half}{second_half} <29.5>
+    11 31.0 {first_half}{second_half} <29.0>
+    11 60.0 futex(0x10, FUTEX_WAIT, 0, NULL <unfinished ...>
+    10 61.0 <... read resumed>0x10, 4096) = 4096 <60.0>
+    10 61.0 futex(0x10, FUTEX_WAKE, 1) = 1 <0.0>
+    11 61.0 <... futex resumed>) = 0 <1.0>
+    """
+  with_tool(() => {
+    input = run_command("import - --under /data", input: log).stdout
+    report = run_command("run - -d {slow_device}", input).stdout
+    expect report.contains("d       0.500000000    1.00x  0.500000000")
+  })
 }

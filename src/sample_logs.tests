@@ -4,6 +4,20 @@ import random
 // `transfers` counts the successful reads and writes under /data.
 pub data DrawnLog { text: Text = "", transfers: Int = 0 }
 
+// Calls in which a thread only idles, as their two halves.
+pub const idle_calls: List<(Text, Text)> = [
+  ("futex(0x10, FUTEX_WAIT_PRIVATE, 0, \{tv_sec=9}", ") = -1 ETIMEDOUT (Connection timed out)"),
+  ("futex_waitv(0x10, 1, 0, \{tv_sec=9}, CLOCK_MONOTONIC", ") = -1 ETIMEDOUT (Timed out)"),
+  ("poll([\{fd=7<pipe:[70]>, events=POLLIN}], 1, 9000", ") = 0 (Timeout)"),
+  ("ppoll([\{fd=7<pipe:[70]>, events=POLLIN}], 1, \{tv_sec=9}, NULL, 8", ") = 0 (Timeout)"),
+  ("epoll_wait(4<anon_inode:[eventpoll]>, ", "[], 16, 9000) = 0"),
+  ("epoll_pwait(4<anon_inode:[eventpoll]>, ", "[], 16, 9000, NULL, 8) = 0"),
+  ("epoll_pwait2(4<anon_inode:[eventpoll]>, ", "[], 16, \{tv_sec=9}, NULL, 8) = 0"),
+  ("select(8, [7<pipe:[70]>], NULL, NULL, \{tv_sec=9}", ") = 0 (Timeout)"),
+  ("_newselect(8, [7<pipe:[70]>], NULL, NULL, \{tv_sec=9}", ") = 0 (Timeout)"),
+  ("pselect6(0, NULL, NULL, NULL, \{tv_sec=9}, NULL", ") = 0 (Timeout)"),
+]
+
 // A call in two halves. It opens the descriptor `opens` when it returns.
 data Halves { name: Text, arguments: Text, result: Text, opens: Int? = none, start: Int = 0 }
 
