@@ -25,6 +25,7 @@ None.
 13. A true log is never refused on account of such a pipe, or of a link that it shows being made,
     within the limits that README.md gives.
 14. A call that `--without` leaves out never uses a device, and is never in a chain.
+15. Idle time is never counted twice.
 
 ## Other rules
 - The trace format is our own, with one call on each line and Linux's meaning for each call.
@@ -73,7 +74,10 @@ None.
 - For a blocked call, a thread ends at its `exit` or `exit_group` call as well as at its `+++` line,
   since the kernel wakes a joining thread in between. `epoll_wait` is a poll. Any call that shows a
   pipe among its arguments is a call on it, such as a `close`.
-- An imported `wait` that `run` would warn of ends when the call below it did.
+- Idle time never starts a `wait` before its thread's previous call ended, though the log's
+  durations may add up to more. A call that's left out, even as contradicted, is no previous call.
+- An imported `wait` that `run` would warn of ends when the call below it did. That's worked out
+  after it has been given its idle time.
 - A `close` that fails, other than with EBADF, is a `close`, since Linux still frees the descriptor.
 - An open with `O_TMPFILE` creates the path that's shown, and then unlinks it in no time.
 - A rename of a folder above a FOLDER crosses the edge. Exchanging two files or folders under one is

@@ -91,6 +91,11 @@ between its two lines, another thread ended, or began a call on a pipe or a fute
 waits for the last such thread. A futex belongs to its process. Since strace's times jitter, a
 `wait` is shortened or moved where `run` would warn of it.
 
+A futex, poll or select call that timed out is never a `wait`, whatever other threads did meanwhile.
+Its time is *idle*. A `wait` starts earlier by all of its thread's idle time since that thread's
+previous call in the trace, and ends as before. So a thread that wakes on a timer keeps only what it
+computed between its timeouts. Other idle time is computing, as a sleep is.
+
 **Named pipes and links** are followed if the log shows them being made, by `mknod`, `symlink` or
 `link`, and through renames of them or their folders. Those calls themselves are left out.
 - A named pipe is a pipe, wherever it is, and even once it's renamed or removed. No call on it is
@@ -116,8 +121,10 @@ is a log with nothing under any FOLDER.
 
 **Limits**
 - A blocked call's `wait` is a guess. The last thread to do something may not be the one that woke
-  it, and even a call that timed out can become a `wait`. Other blocked time counts as computing, so
-  faster storage won't shorten it. That includes sleeps, locks and sockets.
+  it. Other blocked time counts as computing, so faster storage won't shorten it. That includes
+  sleeps, locks and sockets.
+- Idle time is a guess too. A deliberate timeout just before a `wait` can count as waiting. And a
+  thread that makes a call or wakes another on each tick can still hide the gain.
 - A mapped file can't be followed, nor can a descriptor whose open isn't in the log. One warning on
   standard error says how many maps, reads and writes that loses under a FOLDER, and the first one's
   line. So put a redirection inside the recorded command, as above.

@@ -2,6 +2,7 @@
 import ./device
 import ./early_waits
 import ./folders { Folders }
+import ./idle
 import ./infer
 import ./original
 import ./parse { Parser }
@@ -59,6 +60,7 @@ fn arrange(draft: Draft) -> (List<Text>, List<Int>) {
   start = starting_files.infer(recording, draft.entries.map(entry => entry.detail))
   kept = List.filled_by(draft.entries.size, id => u32(id)).filter(id => not start.left_out.has(id))
   recording.calls = kept.map(id => recording.calls[id])
+  idle.start_waits_earlier(edit recording, draft.idles)
   early_waits.shorten(edit recording)
 
   var lines = copy start.lines, numbers = start.lines.map(_ => 1)

@@ -77,3 +77,14 @@ test "a wait takes all of its thread's idle time since its last call, and no oth
   for _ in 0..length { life.step() }
   expect converted(life.log).lines.filter(line => line.words().get(2) == "10/11") == life.expected
 }
+
+test "a wait never reaches back into its thread's previous call, or to before time began" {
+  (above, duration, wait) = each(
+    (`10 1.0 access("/data", F_OK) = 0 <1.0>`, "1.000009", "2.000000 5.000000"),
+    (`10 1.0 access("/data", F_OK) = 0 <4.5>`, "1.0", "5.000000 2.000000"),
+    (`20 1.0 access("/data", F_OK) = 0 <1.0>`, "9000000000.0", "0.000000 7.000000"),
+  )
+  timeout = "10 2.0 poll([], 0, 1000) = 0 (Timeout) <{duration}>\n"
+  log = "{above}\n{timeout.repeat(3)}10 5.0 wait4(30, NULL, 0, NULL) = 30 <2.0>"
+  expect converted(log).lines.last() == "{wait} 10 wait 30"
+}

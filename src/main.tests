@@ -1515,7 +1515,7 @@ test "calls that were blocked on a pipe, a futex or a signal become waits" with 
     1.400000 7.701000 10/11 wait 20
     1.300000 7.901000 10 wait 10/11
     11.000000 0.000000 20 exit
-    9.700000 1.301000 10 wait 20
+    9.500000 1.501000 10 wait 20
     12.000000 0.000000 10 exit
 
     """

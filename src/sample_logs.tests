@@ -78,7 +78,7 @@ fn LogWriter.draw_call(edit self, process: Int) -> Halves {
   file = "{number}</data/a>"
   verb = if @rng.chance(0.5) { "read" } else { "write" }
   is_open = @descriptors[process].get(number)
-  match @rng.below(12) {
+  match @rng.below(13) {
     0..=4 if is_open == true => Halves { name: verb, arguments: "{file}, 0x10, 9", result: "9" }
     5 if is_open == true => {
       @descriptors[process].swap_remove(number)
@@ -99,6 +99,13 @@ fn LogWriter.draw_call(edit self, process: Int) -> Halves {
       Halves { name: "access", arguments: `"/data/a", F_OK`, result }
     }
     9 => Halves { name: "futex", arguments: "0x10, FUTEX_WAIT, 0", result: "0" }
+    10 => {
+      (first_half, second_half) = idle_calls[@rng.below(idle_calls.size)]
+      call = first_half + second_half
+      (name, some(rest)) = call.cut('(') else panic("a call has arguments")
+      (arguments, some(result)) = rest.cut_text(") = ") else panic("a call has a result")
+      Halves { name, arguments, result }
+    }
     else => Halves { name: verb, arguments: "7<pipe:[70]>, 0x10, 9", result: "9" }
   }
 }

@@ -7,6 +7,7 @@ part translator_threads
 part translator_transfers
 
 import ./folders { Absolute, Folders, escaped, is_within, resolve }
+import ./idle { Idle }
 import ./lazy_tree { Kind }
 import ./namespace { Inode, Namespace, Place }
 import ./parse { max_skew }
@@ -19,7 +20,7 @@ import ./wakers { Wakers }
 // A line of the trace. `line` is where it's listed in the log, and `words` are as in `read 3 4096`.
 pub data Entry { line: Int, start: Nanos, end: Nanos, thread: Thread, words: Text, detail: Detail }
 
-pub data Draft { entries: List<Entry> = [], lost: Lost? = none }
+pub data Draft { entries: List<Entry> = [], idles: List<Idle> = [], lost: Lost? = none }
 
 type Translator {
   folders: read Folders,
@@ -77,13 +78,18 @@ fn Translator.begin(edit self, call: Syscall) {
 fn Translator.finish(edit self, call: Syscall) {
   if call.outcome is :unknown { return }
 
-  // A call that has a file on one side and a pipe on the other is still a read, and then a write.
   pipes = @named_pipes(call)
-  awaited = @wakers.awaited_by(@caller, call, pipes)
+  blocked = @wakers.blocked(@caller, call, pipes)
+  if blocked is some(:idle) {
+    duration = call.end - call.start
+    return @draft.idles.push(Idle { line: call.lines.last, thread: @caller, duration })
+  }
+
+  // A call that has a file on one side and a pipe on the other is still a read, and then a write.
   waits_first = call.name is "splice" and @is_pipe(call, call.argument(0))
-  if waits_first and awaited is some(thread) { @add_wait(call, thread) }
+  if waits_first and blocked is some(:waiting_for(thread)) { @add_wait(call, thread) }
   @translate_outcome(call)
-  if not waits_first and awaited is some(thread) { @add_wait(call, thread) }
+  if not waits_first and blocked is some(:waiting_for(thread)) { @add_wait(call, thread) }
 }
 
 fn Translator.translate_outcome(edit self, call: Syscall) {
