@@ -1993,3 +1993,75 @@ test "however a thread idles until the work is done, only what it computed is le
     expect report.contains("d       0.500000000    1.00x  0.500000000")
   })
 }
+
+test "a wait for a child goes on through another child's signal" with scenarios {
+  log = """
+    10    1.000000 clone(child_stack=NULL, flags=CLONE_CHILD_CLEARTID|CLONE_CHILD_SETTID|SIGCHLD, child_tidptr=0x7f000a10) = 20 <0.000100>
+    10    1.100000 clone(child_stack=NULL, flags=CLONE_CHILD_CLEARTID|CLONE_CHILD_SETTID|SIGCHLD, child_tidptr=0x7f000a10) = 30 <0.000100>
+    20    1.200000 openat(AT_FDCWD</data>, "a", O_RDONLY) = 3</data/a> <0.001000>
+    30    1.300000 openat(AT_FDCWD</data>, "b", O_RDONLY) = 3</data/b> <0.001000>
+    10    2.000000 wait4(20,  <unfinished ...>
+    20    2.100000 read(3</data/a>,  <unfinished ...>
+    30    2.200000 read(3</data/b>, "ACGT"..., 4096) = 4096 <88.000000>
+    30    91.000000 +++ exited with 0 +++
+    10    91.001000 <... wait4 resumed>0x7ffc0000, 0, NULL) = ? ERESTARTSYS (To be restarted if SA_RESTART is set) <89.001000>
+    10    91.002000 --- SIGCHLD \{si_signo=SIGCHLD, si_code=CLD_EXITED, si_pid=30, si_uid=0, si_status=0, si_utime=0, si_stime=0} ---
+    10    91.100000 wait4(20,  <unfinished ...>
+    20    100.100000 <... read resumed>"ACGT"..., 4096) = 4096 <98.000000>
+    20    101.000000 +++ exited with 0 +++
+    10    101.001000 <... wait4 resumed>[\{WIFEXITED(s) && WEXITSTATUS(s) == 0}], 0, NULL) = 20 <9.901000>
+    10    101.100000 wait4(30, [\{WIFEXITED(s) && WEXITSTATUS(s) == 0}], 0, NULL) = 30 <0.000010>
+    10    102.000000 +++ exited with 0 +++
+    """
+  stdout = """
+    file /data/a 4096
+    file /data/b 4096
+    1.000000 0.000100 10 fork 20
+    1.100000 0.000100 10 fork 30
+    1.200000 0.001000 20 open /data/a r = 3
+    1.300000 0.001000 30 open /data/b r = 3
+    2.200000 88.000000 30 read 3 4096
+    91.000000 0.000000 30 exit
+    2.100000 98.000000 20 read 3 4096
+    101.000000 0.000000 20 exit
+    2.099000 98.902000 10 wait 20
+    101.100000 0.000010 10 wait 30
+    102.000000 0.000000 10 exit
+
+    """
+  expect imported(log) == CommandResult { stdout }
+}
+
+test "a poll that's restarted still waits on its pipes" with scenarios {
+  log = """
+    10    0.900000 pipe2([3<pipe:[70]>, 4<pipe:[70]>], 0) = 0 <0.000010>
+    10    1.000000 clone(child_stack=NULL, flags=CLONE_CHILD_CLEARTID|CLONE_CHILD_SETTID|SIGCHLD, child_tidptr=0x7f000a10) = 20 <0.000100>
+    10    1.100000 clone(child_stack=NULL, flags=CLONE_CHILD_CLEARTID|CLONE_CHILD_SETTID|SIGCHLD, child_tidptr=0x7f000a10) = 30 <0.000100>
+    20    1.200000 openat(AT_FDCWD</data>, "in", O_RDONLY) = 5</data/in> <0.001000>
+    10    2.000000 poll([\{fd=3<pipe:[70]>, events=POLLIN}], 1, -1 <unfinished ...>
+    20    2.100000 read(5</data/in>,  <unfinished ...>
+    30    3.000000 +++ exited with 0 +++
+    10    3.001000 <... poll resumed>)       = ? ERESTART_RESTARTBLOCK (Interrupted by signal) <1.001000>
+    10    3.002000 --- SIGCHLD \{si_signo=SIGCHLD, si_code=CLD_EXITED, si_pid=30, si_uid=0, si_status=0, si_utime=0, si_stime=0} ---
+    10    3.100000 restart_syscall(<... resuming interrupted poll ...> <unfinished ...>
+    20    50.100000 <... read resumed>"ACGT"..., 4096) = 4096 <48.000000>
+    20    50.200000 write(4<pipe:[70]>, "ACGT"..., 4096) = 4096 <0.000010>
+    10    50.201000 <... restart_syscall resumed>) = 1 <47.101000>
+    20    51.000000 +++ exited with 0 +++
+    10    52.000000 +++ exited with 0 +++
+    """
+  stdout = """
+    file /data/in 4096
+    1.000000 0.000100 10 fork 20
+    1.100000 0.000100 10 fork 30
+    1.200000 0.001000 20 open /data/in r = 5
+    3.000000 0.000000 30 exit
+    2.000000 1.001000 10 wait 30
+    2.100000 48.000000 20 read 5 4096
+    3.100000 47.101000 10 wait 20
+    51.000000 0.000000 20 exit
+    52.000000 0.000000 10 exit
+
+    """
+  expect imported(log) == CommandResult { stdout }
+}
