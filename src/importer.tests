@@ -88,3 +88,55 @@ test "a wait never reaches back into its thread's previous call, or to before ti
   log = "{above}\n{timeout.repeat(3)}10 5.0 wait4(30, NULL, 0, NULL) = 30 <2.0>"
   expect converted(log).lines.last() == "{wait} 10 wait 30"
 }
+
+const interrupted = ") = ? ERESTART_RESTARTBLOCK (Interrupted by signal)"
+
+// Thread 11 makes the call three times, and signals interrupt the first two. Meanwhile, thread 12
+// blocks on the same things, and thread 10 may make a call.
+fn made_thrice(calls: [Text], result: Str, meanwhile: Str, is_split: Bool) -> List<Text> {
+  var log = """
+    10 0.0 mknod("/data/p", S_IFIFO|0666) = 0 <0.0>
+    10 0.0 open("/data/p", O_RDWR) = 6</data/p> <0.0>
+    10 0.0 access("/data", F_OK) = 0 <0.0>
+    10 0.0 clone(flags=CLONE_THREAD) = 11 <0.0>
+    10 0.0 clone(flags=CLONE_THREAD) = 12 <0.0>
+
+    """
+  for at, call in calls {
+    ending = "{if at < 2 { interrupted } else { ") = {result}" }} <1.0>"
+    log.add("12 {2 * at}.0 {calls[0]} <unfinished ...>\n")
+    log.add("11 {2 * at}.0 {call}{if is_split { " <unfinished ...>" } else { ending }}\n")
+    log.add("10 {2 * at + 1}.0 {meanwhile} <0.0>\n")
+    if is_split {
+      log.add("11 {2 * at + 1}.0 <... {call.cut('(').0} resumed>{ending}\n")
+    }
+
+    log.add("12 {2 * at + 1}.0 <... {calls[0].cut('(').0} resumed>) = 1 <1.0>\n")
+  }
+
+  converted(log + "11 6.0 wait4(30, NULL, 0, NULL) = 30 <1.0>").lines
+}
+
+test "a restart_syscall has the same trace as making its call again" {
+  call: Text = each(
+    "poll([\{fd=7<pipe:[70]>, events=POLLIN}], 1, 9000",
+    "poll([\{fd=6</data/p>, events=POLLIN}], 1, 9000",
+    "futex(0x10, FUTEX_WAIT_PRIVATE, 0, \{tv_sec=9}",
+    "nanosleep(\{tv_sec=9}, 0x10",
+  )
+  result = each("0", "1", "-1 ETIMEDOUT (Connection timed out)")
+  meanwhile = each(
+    "write(8<pipe:[70]>, 0x10, 9) = 9",
+    "write(6</data/p>, 0x10, 9) = 9",
+    "futex(0x10, FUTEX_WAKE, 1) = 1",
+    "exit(0) = ?",
+  )
+  is_split = each(true, false)
+
+  // After the first time, strace no longer says which call it was.
+  restarts = [call.cut('(').0, "restart_syscall"].map(
+    name => "restart_syscall(<... resuming interrupted {name} ...>"
+  )
+  expect made_thrice([copy call] + restarts, result, meanwhile, is_split)
+    == made_thrice(List.filled(3, call), result, meanwhile, is_split)
+}

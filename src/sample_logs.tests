@@ -16,6 +16,10 @@ pub const idle_calls: List<(Text, Text)> = [
   ("select(8, [7<pipe:[70]>], NULL, NULL, \{tv_sec=9}", ") = 0 (Timeout)"),
   ("_newselect(8, [7<pipe:[70]>], NULL, NULL, \{tv_sec=9}", ") = 0 (Timeout)"),
   ("pselect6(0, NULL, NULL, NULL, \{tv_sec=9}, NULL", ") = 0 (Timeout)"),
+  ("wait4(30, ", "0x10, 0, NULL) = ? ERESTARTSYS (To be restarted if SA_RESTART is set)"),
+  ("wait4(-1, ", "0x10, 0, NULL) = -1 EINTR (Interrupted system call)"),
+  ("waitpid(30, ", "0x10, 0) = ? ERESTARTSYS (To be restarted if SA_RESTART is set)"),
+  ("waitid(P_PID, 30, ", "0x10, WEXITED, NULL) = ? ERESTARTSYS (To be restarted)"),
 ]
 
 // A call in two halves. It opens the descriptor `opens` when it returns.
