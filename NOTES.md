@@ -74,6 +74,8 @@ None.
 - For a blocked call, a thread ends at its `exit` or `exit_group` call as well as at its `+++` line,
   since the kernel wakes a joining thread in between. `epoll_wait` is a poll. Any call that shows a
   pipe among its arguments is a call on it, such as a `close`.
+- A `restart_syscall` resumes its thread's last interrupted call. If the log has none, it's a call
+  of the kind that strace names, on no pipe or futex.
 - Idle time never starts a `wait` before its thread's previous call ended, though the log's
   durations may add up to more. A call that's left out, even as contradicted, is no previous call.
 - An imported `wait` that `run` would warn of ends when the call below it did. That's worked out

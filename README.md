@@ -92,9 +92,13 @@ waits for the last such thread. A futex belongs to its process. Since strace's t
 `wait` is shortened or moved where `run` would warn of it.
 
 A futex, poll or select call that timed out is never a `wait`, whatever other threads did meanwhile.
-Its time is *idle*. A `wait` starts earlier by all of its thread's idle time since that thread's
-previous call in the trace, and ends as before. So a thread that wakes on a timer keeps only what it
-computed between its timeouts. Other idle time is computing, as a sleep is.
+Its time is *idle*, and so is the time in a `wait4`, `waitpid` or `waitid` that a signal
+interrupted. A `wait` starts earlier by all of its thread's idle time since that thread's previous
+call in the trace, and ends as before. So a thread that wakes on a timer keeps only what it computed
+between its timeouts. Other idle time is computing, as a sleep is.
+
+A `restart_syscall` counts as another call of the kind that it resumes, on the same pipes or futex,
+so it can time out or become a `wait`.
 
 **Named pipes and links** are followed if the log shows them being made, by `mknod`, `symlink` or
 `link`, and through renames of them or their folders. Those calls themselves are left out.
@@ -371,8 +375,9 @@ replayed on the four devices too.
   random calls that the real kernel answers, one at a time. In random logs of many threads, naming a
   pipe or using a file's other name changes nothing. Calls that overlap a change to a link or to a
   pipe's name are tested on examples.
-- A parent's time in `wait4`, `waitpid` or `waitid` shrinks with its child's time on the device.
-  That's only tried where no signal interrupts the call, and REVIEWS.md shows it failing otherwise.
+- A parent's time in `wait4`, `waitpid` or `waitid` shrinks with its child's time on the device,
+  even if signals interrupt it. A `wait` gets all of its thread's idle time since its previous call,
+  and no other time. A `restart_syscall` gives the same trace as making its call again.
 - The starting files explain the calls, and each is needed. In a trace that agrees with itself, no
   call is left out as contradicted. How calls are translated, which sizes are the smallest and which
   thread a blocked call waits for are tested on examples.

@@ -6,7 +6,8 @@ import ./trace { Process, Thread }
 
 pub type Wakers {
   last_end: Waker? = none,
-  last_calls: Map<Channel, Waker> = Map(),  // The last call to have begun on each.
+  last_calls: Map<Channel, Waker> = Map(),     // The last call to have begun on each.
+  interrupted: Map<Thread, Blocking> = Map(),  // What a `restart_syscall` would resume.
 }
 
 data Waker { line: Int, thread: Thread }
@@ -14,43 +15,69 @@ data Waker { line: Int, thread: Thread }
 type Channel = pipe(List<u8>) | named_pipe(Inode) | futex(Process, address: List<u8>)
 
 // The calls that can block until another thread does something.
-type Kind = pipe | signal | poll | futex
+type Kind = pipe | signal | poll | futex | child
+
+data Blocking { kind: Kind?, channels: List<Channel> = [] }
 
 pub type Blocked = idle | waiting_for(Thread)
 
 pub fn Wakers.new() -> Wakers { Wakers {} }
 
-pub fn Wakers.note_end(edit self, thread: Thread, line: Int) { @last_end = Waker { line, thread } }
+pub fn Wakers.note_end(edit self, thread: Thread, line: Int) {
+  @last_end = Waker { line, thread }
+  @interrupted.swap_remove(thread)
+}
 
 pub fn Wakers.note_start(edit self, thread: Thread, call: Syscall, named_pipes: [Inode]) {
   // A thread that joins this one is often woken before the `+++` line.
   if call.name is "exit" | "exit_group" { @note_end(thread, call.lines.first) }
-  for channel in channels(thread, call, named_pipes) {
+  blocking = @blocking(thread, call, named_pipes)
+  for channel in blocking.channels {
     @last_calls[channel] = Waker { line: call.lines.first, thread }
   }
+
+  if is_interrupted(call.outcome) { @interrupted[thread] = blocking }
 }
 
 // This is for when the call returns. If it returns none, the call's time is computing.
 pub fn Wakers.blocked(self, thread: Thread, call: Syscall, named_pipes: [Inode]) -> Blocked? {
-  if is_idle(try kind_of(call, named_pipes), call.outcome) { return :idle }
-  if call.lines.first == call.lines.last { return none }
-  var wakers =
-    channels(thread, call, named_pipes).filter_map(channel => copy @last_calls.get(channel))
+  blocking = @blocking(thread, call, named_pipes)
+  kind = try blocking.kind
+  if is_idle(kind, call.outcome) { return :idle }
+
+  // A wait for a child says which one ended, so it needs no guess.
+  if kind is :child or call.lines.first == call.lines.last { return none }
+  var wakers = blocking.channels.filter_map(channel => copy @last_calls.get(channel))
   if @last_end is some(end) { wakers.push(end) }
   last = try wakers.max_by(waker => waker.line)
   if last.line > call.lines.first { :waiting_for(last.thread) } else { none }
 }
 
-fn kind_of(call: Syscall, named_pipes: [Inode]) -> Kind? {
-  has_pipe = not call.pipes.is_empty() or not named_pipes.is_empty()
-  match call.name {
-    "open" | "openat" | "openat2" | "creat" if not named_pipes.is_empty() => :pipe
+fn Wakers.blocking(self, thread: Thread, call: Syscall, named_pipes: [Inode]) -> Blocking {
+  if call.name is "restart_syscall" {
+    if @interrupted.get(thread) is some(resumed) { return resumed }
+
+    // If the log began during the call, it only shows `<... resuming interrupted poll ...>`.
+    return Blocking { kind: kind_of(call.arguments[0].words().get(3) else "") }
+  }
+
+  Blocking {
+    kind: kind_of(call.name, not call.pipes.is_empty(), not named_pipes.is_empty()),
+    channels: channels(thread, call, named_pipes),
+  }
+}
+
+fn kind_of(name: [u8], has_unnamed_pipe: Bool = false, has_named_pipe: Bool = false) -> Kind? {
+  has_pipe = has_unnamed_pipe or has_named_pipe
+  match name {
+    "open" | "openat" | "openat2" | "creat" if has_named_pipe => :pipe
     "read" | "readv" | "preadv2" | "write" | "writev" | "pwritev2" if has_pipe => :pipe
     "splice" | "sendfile" | "sendfile64" | "tee" | "vmsplice" if has_pipe => :pipe
     "poll" | "ppoll" | "epoll_wait" | "epoll_pwait" | "epoll_pwait2" => :poll
     "select" | "_newselect" | "pselect6" => :poll
     "sigsuspend" | "rt_sigsuspend" => :signal
-    else => if call.name.starts_with("futex") { :futex } else { none }
+    "wait4" | "waitpid" | "waitid" => :child
+    else => if name.starts_with("futex") { :futex } else { none }
   }
 }
 
@@ -59,8 +86,13 @@ fn is_idle(kind: Kind, outcome: Outcome) -> Bool {
   match kind {
     :poll => outcome is :succeeded(value) and value.cut(' ').0 is "0"
     :futex => outcome is :failed("ETIMEDOUT")
+    :child => is_interrupted(outcome)
     :pipe | :signal => false
   }
+}
+
+fn is_interrupted(outcome: Outcome) -> Bool {
+  outcome is :failed(error) and (error is "EINTR" or error.starts_with("ERESTART"))
 }
 
 fn channels(thread: Thread, call: Syscall, named_pipes: [Inode]) -> List<Channel> {
