@@ -2065,3 +2065,76 @@ test "a poll that's restarted still waits on its pipes" with scenarios {
     """
   expect imported(log) == CommandResult { stdout }
 }
+
+test "an input that's extended or shortened before it's read is still there at the start"
+    with scenarios {
+  log = """
+    10    1.000000 openat(AT_FDCWD</data>, "db", O_RDWR|O_CREAT, 0644) = 3</data/db> <0.001000>
+    10    1.100000 pwrite64(3</data/db>, "page"..., 4096, 1000000) = 4096 <0.001000>
+    10    1.200000 read(3</data/db>, "page"..., 2000000) = 1004096 <0.500000>
+    10    2.000000 openat(AT_FDCWD</data>, "in", O_RDWR) = 4</data/in> <0.001000>
+    10    2.100000 ftruncate(4</data/in>, 9972) = 0 <0.001000>
+    10    2.200000 read(4</data/in>, "ACGT"..., 8192) = 8192 <0.100000>
+    10    3.000000 openat(AT_FDCWD</data>, "regrown", O_RDWR) = 5</data/regrown> <0.001000>
+    10    3.100000 ftruncate(5</data/regrown>, 3000) = 0 <0.001000>
+    10    3.200000 ftruncate(5</data/regrown>, 9000) = 0 <0.001000>
+    10    3.300000 read(5</data/regrown>, "ACGT"..., 9000) = 9000 <0.100000>
+    10    4.000000 +++ exited with 0 +++
+    """
+  stdout = """
+    file /data/db 1000000
+    file /data/in 8192
+    file /data/regrown 3000
+    1.000000 0.001000 10 open /data/db rwc = 3
+    1.100000 0.001000 10 pwrite 3 4096 1000000
+    1.200000 0.500000 10 read 3 1004096
+    2.000000 0.001000 10 open /data/in rw = 4
+    2.100000 0.001000 10 ftruncate 4 9972
+    2.200000 0.100000 10 read 4 8192
+    3.000000 0.001000 10 open /data/regrown rw = 5
+    3.100000 0.001000 10 ftruncate 5 3000
+    3.200000 0.001000 10 ftruncate 5 9000
+    3.300000 0.100000 10 read 5 9000
+    4.000000 0.000000 10 exit
+
+    """
+  expect imported(log) == CommandResult { stdout }
+}
+
+test "a file only has holes where the log shows that it was missing or truncated" with scenarios {
+  log = """
+    10    1.000000 access("/data/a", F_OK)   = -1 ENOENT (No such file or directory) <0.001000>
+    10    1.100000 openat(AT_FDCWD</data>, "a", O_RDWR|O_CREAT, 0644) = 3</data/a> <0.001000>
+    10    1.200000 ftruncate(3</data/a>, 8192) = 0 <0.001000>
+    10    1.300000 read(3</data/a>, "\0\0\0\0"..., 8192) = 8192 <0.001000>
+    10    2.000000 openat(AT_FDCWD</data>, "b", O_RDWR|O_CREAT|O_TRUNC, 0644) = 4</data/b> <0.001000>
+    10    2.100000 pwrite64(4</data/b>, "x", 1, 8191) = 1 <0.001000>
+    10    2.200000 read(4</data/b>, "\0\0\0\0"..., 8192) = 8192 <0.001000>
+    10    3.000000 openat(AT_FDCWD</data>, "c", O_RDWR|O_CREAT, 0644) = 5</data/c> <0.001000>
+    10    3.100000 pwrite64(5</data/c>, "ACGT"..., 4096, 8192) = 4096 <0.001000>
+    10    3.200000 pread64(5</data/c>, "ACGT"..., 4096, 8192) = 4096 <0.001000>
+    10    4.000000 openat(AT_FDCWD</data>, "d", O_RDWR) = 6</data/d> <0.001000>
+    10    4.100000 pwrite64(6</data/d>, "x", 1, 8191) = 1 <0.001000>
+    10    4.200000 read(6</data/d>, "ACGT"..., 100) = 100 <0.001000>
+    10    5.000000 +++ exited with 0 +++
+    """
+  stdout = """
+    file /data/d 100
+    1.000000 0.001000 10 stat /data/a = ENOENT
+    1.100000 0.001000 10 open /data/a rwc = 3
+    1.200000 0.001000 10 ftruncate 3 8192
+    1.300000 0.001000 10 read 3 8192
+    2.000000 0.001000 10 open /data/b rwct = 4
+    2.100000 0.001000 10 pwrite 4 1 8191
+    2.200000 0.001000 10 read 4 8192
+    3.000000 0.001000 10 open /data/c rwc = 5
+    3.100000 0.001000 10 pwrite 5 4096 8192
+    3.200000 0.001000 10 pread 5 4096 8192
+    4.000000 0.001000 10 open /data/d rw = 6
+    4.100000 0.001000 10 pwrite 6 1 8191
+    4.200000 0.001000 10 read 6 100
+    5.000000 0.000000 10 exit
+
+    """
+  expect imported(log) == CommandResult { stdout }
+}
