@@ -151,6 +151,125 @@ test "a true trace loses no call, and each read gets its bytes" (seed: Int, leng
   _ = original.run(with_start(recording, start.lines), (_, _) => {})
 }
 
+// Returns how many bytes each call moves on the disk. A hole has none.
+fn bytes_on_disk(recording: Trace) -> List<Int> {
+  var system = original.starting_files(recording), moved = List<Int>()
+  for id, step in original.run(recording, (_, _) => {}).steps {
+    _ = system.apply(u32(id), step.operation, recording.paths)
+    moved.push(system.effects.work.bytes)
+  }
+
+  moved
+}
+
+test "no pread gets a hole where the real file had data" (seed: Int, length: u8) {
+  set_time_limit(120s)
+  var recording = drawn(each(Shape.all), seed, length)
+  for edit call in recording.calls {
+    // It makes no difference to an open that succeeded, but hides that the file was there.
+    if call.recorded is some(:value(_)) and edit call.action is :open(_, mode) and mode.writes {
+      mode.creates = true
+    }
+  }
+
+  real = bytes_on_disk(recording)
+  replayed = bytes_on_disk(with_start(recording, infer(recording, details_of(recording)).lines))
+  for id, call in recording.calls {
+    if call.action is :read(_, _, some(_)) { expect replayed[id] >= real[id] }
+  }
+}
+
+// A plain model of one small file. It has a descriptor that appends, and one that doesn't.
+type SmallFile {
+  is_data: List<Bool>,
+  position: Int = 0,
+  follows_append: Bool = false,
+  holes_read: Int = 0,
+}
+
+type Use = read | pread | append | pwrite | seek | ftruncate
+
+data SmallCall { use: Use, count: Int, offset: Int }
+
+// Returns how many bytes it moved.
+fn SmallFile.call(edit self, call: SmallCall) -> Int {
+  SmallCall { use, count, offset } = call
+  match use {
+    :read | :pread => {
+      from = if use is :read { @position } else { offset }
+      got = copy @is_data[min(from, @is_data.size)..].first_items(count)
+      if use is :read { @position += got.size }
+
+      // What lies past an append wasn't in the starting file, however large that was.
+      if use is :pread or not @follows_append { @holes_read += got.count(is_data => not is_data) }
+      return got.size
+    }
+    :append => {
+      @is_data.grow_by(count, true)
+      @position = @is_data.size
+      @follows_append = true
+    }
+    :pwrite => {
+      @is_data.grow_to(offset + count, false)
+      for at in offset..offset + count { @is_data[at] = true }
+    }
+    :seek => {
+      @position = offset
+      @follows_append = false
+    }
+    :ftruncate => {
+      @is_data.grow_to(offset, false)
+      @is_data.truncate(offset)
+    }
+  }
+
+  count
+}
+
+// Returns none if a read gets less than it did.
+fn holes_from(start: Int, calls: [SmallCall]) -> Int? {
+  var file = SmallFile { is_data: List.filled(start, true) }
+  for call in calls {
+    if file.call(call) < call.count { return none }
+  }
+
+  file.holes_read
+}
+
+test "a starting file is the smallest that leaves its reads the fewest holes" (seed: Int) {
+  set_time_limit(120s)
+  var rng = random.new(seed)
+  for _ in 0..50 {
+    var real = SmallFile { is_data: List.filled(rng.below(12), true) }, calls = List<SmallCall>()
+    for _ in 0..rng.below(10) {
+      call = SmallCall {
+        use: Use.all[rng.below(6)],
+        count: 1 + rng.below(8),
+        offset: rng.below(16),
+      }
+
+      calls.push(SmallCall { ..call, count: real.call(call) })
+    }
+
+    best = List
+        .filled_by(30, start => start)
+        .filter_map(start => holes_from(start, calls).map(holes => (holes, start)))
+        .min()
+      else panic("the real start fits")
+    lines = calls.map(call => match call.use {
+      :read => "; read 3 {call.count}"
+      :pread => "; pread 4 {call.count} {call.offset}"
+      :append => "; write 3 {call.count}"
+      :pwrite => "; pwrite 4 {call.count} {call.offset}"
+      :seek => "; seek 3 {call.offset} set"
+      :ftruncate => "; ftruncate 4 {call.offset}"
+    })
+
+    logged = "open /a rwca = 3; open /a rw = 4{lines.join("")}"
+    expect (logged, start_of(logged)) == (logged, if best.1 > 0 { "file /a {best.1}" } else { "" })
+  }
+}
+
 test "with calls missing, what's kept still fits its start, and needs all of it" (
   seed: Int,
   length: u8,
