@@ -26,6 +26,7 @@ None.
     within the limits that README.md gives.
 14. A call that `--without` leaves out never uses a device, and is never in a chain.
 15. Idle time is never counted twice.
+16. No read gets a hole where its starting file could have held data.
 
 ## Other rules
 - The trace format is our own, with one call on each line and Linux's meaning for each call.
@@ -95,6 +96,11 @@ None.
   A `stat` is contradicted if it shows a file where there's a folder, or the reverse.
 - A read of bytes that its file can't have had is a contradiction, unless calls on that file overlap
   a change to it. A short read, or the size in a `stat`, says nothing about a starting size.
+- A failed call that's kept shows that a file was missing if the file would have changed its result.
+  A call that a trace doesn't have, such as `truncate` or `chmod`, shows nothing about holes.
+- Appends land after the starting file's bytes, so they can fill a hole too. A read that goes on
+  from where an append ended gets none of the starting file, which is never so large as to push that
+  read off the file's end.
 - Something that existed is a file, unless the log shows that it's a folder. Starting files are
   sorted by the bytes of their paths as printed.
 - A hard link to a named pipe is that pipe. One to a symbolic link is a link with the same target.

@@ -114,9 +114,11 @@ so it can time out or become a `wait`.
   call's start, and takes no time.
 - A `rename` that's left out, but replaces a file that the trace has used, is an `unlink` of it.
 
-**Starting files** are whatever the kept calls need, under the name that it had then, at the
-smallest size that explains the reads. So a file that's opened with `O_CREAT` is new unless
-something shows otherwise.
+**Starting files** are whatever the kept calls need, under the name that it had then. Bytes that a
+read gets, and that no call above wrote, were in the starting file, even one that's opened with
+`O_CREAT`. Its size is the smallest that holds them. They're a hole only where the log shows that
+the file was new or missing, or that those bytes were truncated away. A file that's opened with
+`O_CREAT` is new if nothing shows otherwise.
 
 **What doesn't fit.** A `stat`, a `list` or a failed call that the other calls contradict, as after
 a race, is left out. These are refused, with the log's line and no output: any other contradiction,
@@ -129,6 +131,7 @@ is a log with nothing under any FOLDER.
   sleeps, locks and sockets.
 - Idle time is a guess too. A deliberate timeout just before a `wait` can count as waiting. And a
   thread that makes a call or wakes another on each tick can still hide the gain.
+- A sparse file can be charged for its holes, since they're taken for the starting file's data.
 - A mapped file can't be followed, nor can a descriptor whose open isn't in the log. One warning on
   standard error says how many maps, reads and writes that loses under a FOLDER, and the first one's
   line. So put a redirection inside the recorded command, as above.
@@ -379,5 +382,6 @@ replayed on the four devices too.
   even if signals interrupt it. A `wait` gets all of its thread's idle time since its previous call,
   and no other time. A `restart_syscall` gives the same trace as making its call again.
 - The starting files explain the calls, and each is needed. In a trace that agrees with itself, no
-  call is left out as contradicted. How calls are translated, which sizes are the smallest and which
-  thread a blocked call waits for are tested on examples.
+  call is left out as contradicted. A starting size is the smallest that leaves its file's reads the
+  fewest holes. How calls are translated and which thread a blocked call waits for are tested on
+  examples.

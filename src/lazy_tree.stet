@@ -186,13 +186,18 @@ pub fn LazyTree.assume_missing(edit self, sighting: Sighting) -> Bool {
   true
 }
 
-// A path that runs into a file gives ENOTDIR, and not ENOENT. This is for once it's settled what
-// existed.
+// A path that runs into a file gives ENOTDIR, and not ENOENT. This is for once the calls have shown
+// what existed. The first of the path's other names was missing, so it can't be taken for a file.
 pub fn LazyTree.assume_no_file_on_the_way(edit self, sighting: Sighting) -> Bool {
   if @is_present(sighting) { return true }
   uncertain = @uncertain_part(sighting)
   last = uncertain.first_where(file => @nodes[file].existed == true) else sighting.reached
-  @assume_present(Sighting { reached: last, target: last }, :folder)
+  if not @assume_present(Sighting { reached: last, target: last }, :folder) { return false }
+  if uncertain.first_where(file => @parent(file) == last) is some(missing) {
+    @nodes[missing].existed = false
+  }
+
+  true
 }
 
 pub fn LazyTree.is_present(self, sighting: Sighting) -> Bool {

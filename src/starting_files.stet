@@ -43,7 +43,7 @@ pub fn infer(recording: Trace, details: [Detail]) -> Start {
     }
 
     _ = descriptors.call(id, call, recording.threads, operation => {
-      files.perform(id, operation, detail)
+      files.perform(id, call.action, operation, detail)
     }) catch Errno(errno) {
       problem = "this call succeeded, but after the lines above it would fail with {errno.code}"
       fail BadLine { line: call.line, problem }
@@ -57,6 +57,7 @@ pub fn infer(recording: Trace, details: [Detail]) -> Start {
   }
 
   left_out = settle(edit files.tree, looks).union(needless)
+  files.fill_holes()
   Start { lines: files.starting_lines(), left_out }
 }
 
@@ -108,7 +109,7 @@ fn rename_misses(
     if not tree.assume_present(folder, :folder) { return false }
   }
 
-  not tree.is_present(from)
+  tree.assume_missing(from)
 }
 
 type Files {
@@ -117,6 +118,7 @@ type Files {
   opened: Map<Handle, FileId> = Map(),
   sizes: Map<FileId, FileSize> = Map(),  // For each file that has been opened.
   seen: Set<FileId> = Set(),             // What a look has found, unless it showed a folder.
+  slacks: Map<Handle, Int> = Map(),      // For each position that an append left, its file's then.
 }
 
 fn Files.note_look(edit self, look: Look) {
@@ -175,19 +177,30 @@ fn Files.sight_folder_of(edit self, path: [Name]) -> Sighting {
 }
 
 // Returns what Descriptors needs to move a position.
-fn Files.perform(edit self, id: CallId, operation: Operation, detail: Detail) -> Int {
+fn Files.perform(
+  edit self,
+  id: CallId,
+  action: Action,
+  operation: Operation,
+  detail: Detail,
+) -> Int {
   paths = @paths
   match operation {
     :open(path, mode) => @open(id, paths[path].names, mode, detail)
     :read(handle, range) => {
       file = @opened[handle]
       @tree.require_kind(file, :file)
-      @sizes[file].read(range, detail.lines.last)
-      if @sizes[file].starting > 0 { @tree.require_existed(file) }
+      slack = if action is :read(_, _, none) { @slacks.get(handle) } else { none }
+      @sizes[file].read(range, slack, detail.lines.last)
+      if @sizes[file].least > 0 { @tree.require_existed(file) }
       return range.size()
     }
     :write(handle, range) => return @sizes[@opened[handle]].write(range)
-    :append(handle, count) => return @sizes[@opened[handle]].append(count)
+    :append(handle, count) => {
+      edit size = @sizes[@opened[handle]]
+      if action is :write(_, _, none) { @slacks[handle] = size.slack() }
+      return size.append(count)
+    }
     :resize(handle, size) => @sizes[@opened[handle]].resize(size)
     :named(:mkdir(path)) => _ = @tree.create(paths[path].names, :folder)
     :named(:rmdir(path)) => @tree.remove(paths[path].names, :folder)
@@ -210,9 +223,17 @@ fn Files.open(edit self, handle: Handle, path: [Name], mode: Mode, detail: Detai
 }
 
 fn Files.note_use(edit self, handle: Handle, action: Action, lines: Lines) {
+  if action is :seek(_, _, _) { @slacks.swap_remove(handle) }
   is_change = action is :write(_, _, _) | :ftruncate(_, _)
   if is_change or action is :read(_, _, _) | :seek(_, _, _) {
     @sizes[@opened[handle]].note_use(lines, is_change)
+  }
+}
+
+// A hole that was read only shows that a file existed if nothing else says, so this comes last.
+fn Files.fill_holes(edit self) {
+  for file, size in @sizes {
+    if size.starting() > 0 and @tree.may_have_existed(file) { @tree.require_existed(file) }
   }
 }
 
@@ -224,7 +245,7 @@ fn Files.starting_lines(edit self) -> List<Text> {
   }
 
   @tree.start(spellings).sorted_by(item => item.path[..]).map(item => match item.kind {
-    :file => "file {item.path} {@sizes.get(item.file)?.starting else 0}"
+    :file => "file {item.path} {@sizes.get(item.file)?.starting() else 0}"
     :folder => "folder {item.path}"
   })
 }

@@ -50,14 +50,31 @@ test "a starting file is as small as its reads allow" {
     ("open /a r = 3; read 3 10; read 3 5; read 3 0", "file /a 15"),
     ("open /a r = 3; seek 3 90 set; read 3 0; pread 3 2 7", "file /a 9"),
     ("open /a r = 3; fork 2; 2 read 3 4; dup 3 = 4; read 4 4", "file /a 8"),
-    ("open /a rw = 3; pwrite 3 1 99; read 3 100", "file /a 0"),
+    ("open /a rw = 3; pwrite 3 1 99; read 3 100", "file /a 99"),
     ("open /a rwc = 3; write 3 8; pread 3 8 0", ""),
     ("open /a rwc = 3; write 3 8; pread 3 9 0", "file /a 9"),
     ("open /a rwca = 3; write 3 80; pread 3 580 0; write 3 20; pread 3 600 0", "file /a 500"),
-    ("open /a rw = 3; read 3 5; ftruncate 3 50; read 3 45", "file /a 5"),
+    ("open /a rw = 3; read 3 5; ftruncate 3 50; read 3 45", "file /a 50"),
+    ("open /a rwca = 3; write 3 80; ftruncate 3 1000; pread 3 1000 0", "file /a 920"),
+    ("open /a rwca = 3; write 3 80; ftruncate 3 1000; pread 3 1000 0; read 3 900", "file /a 20"),
     ("open /a r = 3; rename /a /b; unlink /b; read 3 7", "file /a 7"),
   )
   expect start_of(calls) == start
+}
+
+test "a file that's read after it's extended existed, unless a call shows that it didn't" {
+  (above, start) = each(
+    ("stat /b = ENOENT", "file /a 9"),
+    ("rename /a /d/b = ENOENT", "file /a 9"),  // The missing folder explains that.
+    ("stat /a = ENOENT", ""),
+    ("stat /a/b/c = ENOENT", ""),
+    ("mkdir /a/b = ENOENT", ""),
+    ("rename /a /b = ENOENT", ""),
+    ("rename /b /a/b = ENOENT", ""),
+    ("unlink /a", "file /a 0"),
+  )
+  found = inferred("{above}; open /a rwc = 3; ftruncate 3 9; read 3 9")
+  expect found.lines.join("; ") == start and found.left_out.is_empty()
 }
 
 test "a read of bytes that its file can't have had is refused" {
@@ -283,9 +300,11 @@ test "with calls missing, what's kept still fits its start, and needs all of it"
     if not start.left_out.has(u32(id)) { kept.calls.push(call) }
   }
 
-  _ = original.run(with_start(kept, start.lines), (_, _) => {})
+  moved = bytes_on_disk(with_start(kept, start.lines)).sum()
   for needed in start.lines {
+    // Without it, a call has another result, or a read gets a hole.
     rest = start.lines.filter(line => line != needed)
-    expect original.run(with_start(kept, rest), (_, _) => {}) fails BadLine { .. }
+    moved_without = bytes_on_disk(with_start(kept, rest)).sum() catch BadLine(_) { continue }
+    expect moved_without < moved
   }
 }
