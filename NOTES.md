@@ -97,7 +97,8 @@ None.
 - A read of bytes that its file can't have had is a contradiction, unless calls on that file overlap
   a change to it. A short read, or the size in a `stat`, says nothing about a starting size.
 - A failed call that's kept shows that a file was missing if the file would have changed its result.
-  A call that a trace doesn't have, such as `truncate` or `chmod`, shows nothing about holes.
+  So does removing or renaming a link or a named pipe that had its name. Other calls that a trace
+  doesn't have, such as `truncate`, show nothing about holes.
 - Appends land after the starting file's bytes, so they can fill a hole too. A read that goes on
   from where an append ended gets none of the starting file, which is never so large as to push that
   read off the file's end.

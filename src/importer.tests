@@ -140,3 +140,24 @@ test "a restart_syscall has the same trace as making its call again" {
   expect made_thrice([copy call] + restarts, result, meanwhile, is_split)
     == made_thrice(List.filled(3, call), result, meanwhile, is_split)
 }
+
+test "a file that's made where a pipe or a link has been is new, and keeps its holes" {
+  made = each(
+    `mknod("/data/a", S_IFIFO|0666)`,
+    `symlink("in", "/data/a")`,
+    `link("/data/in", "/data/a")`,
+  )
+  (freed, first_line) = each(
+    (`unlink("/data/a")`, "folder /data"),
+    (`rename("/data/a", "/data/b")`, "folder /data"),
+    (`rename("/data/c", "/data/a")`, "file /data/c 9"),
+  )
+  log = """
+    10 1.0 {made} = 0 <0.0>
+    10 1.0 {freed} = 0 <0.0>
+    10 1.0 open("/data/a", O_RDWR|O_CREAT) = 3</data/a> <0.0>
+    10 1.0 ftruncate(3</data/a>, 9) = 0 <0.0>
+    10 1.0 read(3</data/a>, 0x10, 9) = 9 <0.0>
+    """
+  expect converted(log).lines[0] == first_line
+}

@@ -122,6 +122,15 @@ pub fn Namespace.removed_from(self, take path: Absolute) -> Place {
   @place(path, node)
 }
 
+// Whether a name that's followed here had the path, and has been removed or renamed since.
+pub fn Namespace.has_freed(self, path: Absolute) -> Bool {
+  if @is_empty() { return false }
+  (above, some(name)) = path.cut_last('/') else return false
+  folder = @at(above).node else return false
+  history = @nodes[folder].names.get(name) else return false
+  history.last()?.node is none
+}
+
 // A file has the path now, so it's the likelier one to be shown as deleted.
 pub fn Namespace.note_file(edit self, path: Absolute) { @last_removed.swap_remove(path) }
 

@@ -9,8 +9,9 @@ import ./trace { Action, BadLine, Call, CallId, Errno, FilePath, Mode, Name, Pat
 // What a log says about a call, and a trace doesn't.
 pub data Detail {
   lines: Lines,
-  kind: Kind? = none,          // Of what the call found.
+  kind: Kind? = none,  // Of what the call found.
   only_if_used: Bool = false,  // An `unlink` that's only kept if the calls above used a file there.
+  name_was_freed: Bool = false,  // An `open` of a name that a left-out call had freed.
 }
 
 // `lines` are the trace's `file` and `folder` lines.
@@ -119,6 +120,7 @@ type Files {
   sizes: Map<FileId, FileSize> = Map(),  // For each file that has been opened.
   seen: Set<FileId> = Set(),             // What a look has found, unless it showed a folder.
   slacks: Map<Handle, Int> = Map(),      // For each position that an append left, its file's then.
+  freed: List<Sighting> = [],            // Where a freed name led, just before it was opened.
 }
 
 fn Files.note_look(edit self, look: Look) {
@@ -213,6 +215,7 @@ fn Files.perform(
 }
 
 fn Files.open(edit self, handle: Handle, path: [Name], mode: Mode, detail: Detail) {
+  if detail.name_was_freed { @freed.push(@tree.sight(path)) }
   file = @tree.open(path, mode, detail.kind)
   @opened[handle] = file
   edit size = @sizes.get_or_insert(file, FileSize(@tree.may_have_existed(file)))
@@ -232,6 +235,7 @@ fn Files.note_use(edit self, handle: Handle, action: Action, lines: Lines) {
 
 // A hole that was read only shows that a file existed if nothing else says, so this comes last.
 fn Files.fill_holes(edit self) {
+  for sighting in @freed { _ = @tree.assume_missing(sighting) }
   for file, size in @sizes {
     if size.starting() > 0 and @tree.may_have_existed(file) { @tree.require_existed(file) }
   }

@@ -101,7 +101,9 @@ fn Translator.open(edit self, call: Syscall, opening: Opening) {
   } else {
     is_folder = @folders.lie_in(path) or has_flag(call, flags, "O_DIRECTORY")
     words = "open {escaped(path)} {mode} = {target.number}"
-    @add(call, words, if is_folder { :folder } else { none })
+    var entry = @entry(call, words, if is_folder { :folder } else { none })
+    entry.detail.name_was_freed = @namespace.has_freed(path)
+    @draft.entries.push(entry)
   }
 
   @note_open(call, target.number, closes_on_exec)
