@@ -2138,3 +2138,34 @@ test "a file only has holes where the log shows that it was missing or truncated
     """
   expect imported(log) == CommandResult { stdout }
 }
+
+const why_untrue =
+  "The log can't say how much of that the other side took, so the gain may be wrong"
+
+test "a copy to or from other storage is kept as it was, with a warning" with scenarios {
+  log = """
+    10    1.000000 openat(AT_FDCWD</data>, "in", O_RDONLY) = 3</data/in> <0.001000>
+    10    1.100000 openat(AT_FDCWD</data>, "out", O_WRONLY|O_CREAT|O_TRUNC, 0666) = 4</data/out> <0.001000>
+    10    1.200000 openat(AT_FDCWD</data>, "/archive/x", O_RDWR) = 5</archive/x> <0.001000>
+    10    1.300000 copy_file_range(3</data/in>, NULL, 5</archive/x>, NULL, 4096, 0) = -1 EXDEV (Invalid cross-device link) <0.000010>
+    10    2.000000 sendfile(5</archive/x>, 3</data/in>, NULL, 4096) = 4096 <100.000000>
+    10    103.000000 copy_file_range(3</data/in>, NULL, 4</data/out>, NULL, 4096, 0) = 4096 <1.000000>
+    10    105.000000 sendfile(6<socket:[90]>, 5</archive/x>, NULL, 4096) = 4096 <4.000000>
+    10    110.000000 sendfile(4</data/out>, 5</archive/x>, NULL, 4096) = 4096 <2.500000>
+    10    113.000000 +++ exited with 0 +++
+    """
+  stdout = """
+    file /data/in 8192
+    1.000000 0.001000 10 open /data/in r = 3
+    1.100000 0.001000 10 open /data/out wct = 4
+    2.000000 100.000000 10 read 3 4096
+    103.000000 1.000000 10 read 3 4096
+    104.000000 0.000000 10 write 4 4096
+    110.000000 2.500000 10 write 4 4096
+    113.000000 0.000000 10 exit
+
+    """
+  calls = "2 copies are only kept on one side, for 102.500000 seconds, the first on line 5"
+  stderr = "retrace: warning: {calls}. {why_untrue}\n"
+  expect imported(log) == CommandResult { stdout, stderr }
+}
