@@ -2169,3 +2169,45 @@ test "a copy to or from other storage is kept as it was, with a warning" with sc
   stderr = "retrace: warning: {calls}. {why_untrue}\n"
   expect imported(log) == CommandResult { stdout, stderr }
 }
+
+// Descriptor 3 is kept, and 4 is lost. The others are elsewhere, or are pipes.
+const copy_sides: List<Text> = [
+  "3</data/a>", "4</data/b>", "5</archive/c>", "6<socket:[90]>", "7<pipe:[70]>", "8</data/p>",
+]
+
+test "every copy that's kept on just one side is warned of, and no other" (seed: Int, length: u8)
+    with scenarios {
+  set_time_limit(120s)
+  var log = setup([`mknod("/data/p", S_IFIFO|0666)`])
+  log.add("10 0.5 open(\"/data/a\", O_RDWR) = 3</data/a> <0.0>\n")
+
+  var rng = random.new(seed), lines = List<Int>(), total = 0, has_lost = false
+  for at in 0..Int(length) % 20 {
+    [from, to] = List.filled_by(2, _ => rng.below(6) * rng.below(2)) else panic("there are two")
+    (source, target) = (copy_sides[from], copy_sides[to])
+    call = match rng.below(3) {
+      0 => "sendfile({target}, {source}, NULL, 9)"
+      1 => "copy_file_range({source}, NULL, {target}, [0], 9, 0)"
+      else => "splice({source}, NULL, {target}, NULL, 9, 0)"
+    }
+
+    result = ["9", "0", "-1 EINVAL (Invalid argument)"][rng.below(3)]
+    micros = rng.below(1_000_000)
+    log.add("10 {at + 1}.0 {call} = {result} <0.{micros.zero_pad(6)}>\n")
+    if result.starts_with("-") { continue }
+    if from == 1 or to == 1 { has_lost = true }
+    if (from == 0) != (to == 0) {
+      lines.push(at + 3)
+      total += micros
+    }
+  }
+
+  warnings = imported(log).stderr.lines().map(line => "{line}")
+  expect warnings.size == [has_lost, not lines.is_empty()].count(is_due => is_due)
+  if lines.first() is some(first) {
+    count = if lines.size == 1 { "1 copy is" } else { "{lines.size} copies are" }
+    seconds = "{total / 1_000_000}.{(total % 1_000_000).zero_pad(6)}"
+    calls = "{count} only kept on one side, for {seconds} seconds, the first on line {first}"
+    expect warnings.last() == "retrace: warning: {calls}. {why_untrue}"
+  }
+}
