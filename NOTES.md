@@ -88,6 +88,8 @@ None.
 - The first working folder that a log shows, before any `chdir`, is where it began. While a working
   folder is unknown, a relative `stat` or failed call is left out, and a change is refused.
 - A read or a write is counted by the warning if another thread closed its descriptor meanwhile.
+- The warning of copies that are kept on one side comes after the other, and counts one that moved
+  no bytes too. A copy whose other side can't be followed is counted by both.
 - If an open returns a number that's still open, a `close` comes first where the log leaves room for
   one: the number was inherited in a split `fork`, or a `close` or `clone` above never returned.
 - A log whose only calls under a FOLDER are counted by the warning isn't refused. One with only

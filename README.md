@@ -135,6 +135,10 @@ is a log with nothing under any FOLDER.
 - A mapped file can't be followed, nor can a descriptor whose open isn't in the log. One warning on
   standard error says how many maps, reads and writes that loses under a FOLDER, and the first one's
   line. So put a redirection inside the recorded command, as above.
+- The log can't say how a `sendfile`, `copy_file_range` or `splice` split its time between its two
+  sides. If just one is kept, the time is all put down to that one, so a slow target's is lost, and
+  faster storage seems to gain more than it would. `cp` and `shutil.copyfile` copy in such ways. A
+  separate warning says how many such calls there are, their total seconds and the first one's line.
 - Calls that a trace doesn't have are left out, such as `truncate`, `fallocate` and `F_SETFL`, and a
   log doesn't show io_uring's work at all. If a later call makes no sense without one, the log is
   refused.
@@ -373,6 +377,7 @@ replayed on the four devices too.
 - `run` accepts what `import` prints, with no warning, and each successful read or write under a
   FOLDER is in the trace once or is counted. That's tried on random logs, and test/strace.py tries
   it on real recordings, where strace is installed.
+- The warning of copies counts each successful one that's kept on just one side, and no other.
 - A true log isn't refused for its links or named pipes, each call reaches the file that it really
   did, and no call on a pipe or a symbolic link reaches a device. test/kernel_names.py tries that on
   random calls that the real kernel answers, one at a time. In random logs of many threads, naming a

@@ -11,9 +11,9 @@ import ./schedule
 import ./starting_files
 import ./strace_log
 import ./trace { BadLine, Nanos, Trace }
-import ./translator { Draft, Entry, Lost }
+import ./translator { Draft, Entry, Lost, OneSided }
 
-pub data Imported { lines: List<Text>, warning: Text? }
+pub data Imported { lines: List<Text>, warnings: List<Text> }
 
 pub data NothingUnder {}
 
@@ -28,17 +28,28 @@ pub fn convert(log: [u8], folders: Folders) -> Imported {
     draft = translator.translate(log_lines, folders)
     (lines, numbers) = arrange(draft)
     check(lines, numbers)
-    Imported { lines, warning: draft.lost.map(lost => warning(log_lines, lost)) }
+    var warnings = List<Text>()
+    if draft.lost is some(lost) { warnings.push(lost_warning(log_lines, lost)) }
+    if draft.one_sided is some(copies) { warnings.push(copies_warning(log_lines, copies)) }
+    Imported { lines, warnings }
   } catch BadLine(bad) {
     fail BadLine { ..bad, problem: "{bad.problem}{beginning(log_lines, bad.line)}" }
   }
 }
 
-fn warning(log_lines: [[u8]], lost: Lost) -> Text {
+fn lost_warning(log_lines: [[u8]], lost: Lost) -> Text {
   calls = if lost.count == 1 { "map, read or write is" } else { "maps, reads or writes are" }
   first = "line {lost.first}{beginning(log_lines, lost.first)}"
   reason = "A mapped file can't be followed, nor can a descriptor whose open isn't in the log"
   "{lost.count} {calls} left out, the first on {first}. {reason}"
+}
+
+fn copies_warning(log_lines: [[u8]], copies: OneSided) -> Text {
+  calls = if copies.count == 1 { "copy is" } else { "copies are" }
+  time = "{seconds(copies.duration)} seconds"
+  first = "line {copies.first}{beginning(log_lines, copies.first)}"
+  reason = "The log can't say how much of that the other side took, so the gain may be wrong"
+  "{copies.count} {calls} only kept on one side, for {time}, the first on {first}. {reason}"
 }
 
 // A split call's arguments are on its other line.
@@ -85,8 +96,8 @@ fn written(entry: Entry, start: Nanos, end: Nanos) -> Text {
   "{seconds(start)} {seconds(end - start)} {entry.thread} {entry.words}"
 }
 
-fn seconds(time: Nanos) -> Text {
-  "{time / 1_000_000_000}.{(time % 1_000_000_000 / 1000).zero_pad(6)}"
+fn seconds(nanos: i128) -> Text {
+  "{nanos / 1_000_000_000}.{(Int(nanos % 1_000_000_000) / 1000).zero_pad(6)}"
 }
 
 // Reads the lines and makes their calls, with the code that `run` uses.

@@ -161,3 +161,15 @@ test "a file that's made where a pipe or a link has been is new, and keeps its h
     """
   expect converted(log).lines[0] == first_line
 }
+
+test "copies may take longer in all than any one call can, and the first may be split" {
+  copying = "sendfile(4<socket:[90]>, 3</data/a>, NULL, 9"
+  log = """
+    10 1.0 open("/data/a", O_RDONLY) = 3</data/a> <0.0>
+    10 1.0 {copying} <unfinished ...>
+    10 1.0 <... sendfile resumed>) = 9 <9000000000.0>
+    10 1.0 {copying}) = 9 <9000000000.000001>
+    """
+  expect converted(log).warnings[0]
+    .contains("for 18000000000.000001 seconds, the first on line 3 (the call began on line 2).")
+}

@@ -136,7 +136,7 @@ fn dependency_line(calls: [Call], edge: Edge) -> Text {
 fn import_log(file: cli.FileOrDash, options: ImportOptions) {
   log = io.reader_or_stdin(file.path()).read_all()
   imported = importer.convert(log, Folders(options.under.map(name => system.raw_name_bytes(name))))
-  if imported.warning is some(warning) { warn(warning) }
+  for warning in imported.warnings { warn(warning) }
   io.with_stdout(
     write => for line in imported.lines {
       write(line)

@@ -20,7 +20,12 @@ import ./wakers { Wakers }
 // A line of the trace. `line` is where it's listed in the log, and `words` are as in `read 3 4096`.
 pub data Entry { line: Int, start: Nanos, end: Nanos, thread: Thread, words: Text, detail: Detail }
 
-pub data Draft { entries: List<Entry> = [], idles: List<Idle> = [], lost: Lost? = none }
+pub data Draft {
+  entries: List<Entry> = [],
+  idles: List<Idle> = [],
+  lost: Lost? = none,
+  one_sided: OneSided? = none,
+}
 
 type Translator {
   folders: read Folders,

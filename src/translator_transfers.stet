@@ -4,6 +4,9 @@ part of translator
 // What couldn't be followed. `first` is a line of the log.
 pub data Lost { count: Int, first: Int }
 
+// The copies that have just one side kept, and how long they took in all.
+pub data OneSided { count: Int, first: Int, duration: i128 }
+
 // A read or a write, with the positions of its descriptor and its offset among a call's arguments.
 data Transfer { verb: Literal, descriptor: Size, offset: Size? = none }
 
@@ -27,11 +30,13 @@ fn transfers_of(name: [u8]) -> List<Transfer> {
 
 // The call succeeded, and returned `value`.
 fn Translator.move_bytes(edit self, call: Syscall, value: [u8]) {
-  var is_timed = false
-  for transfer in transfers_of(call.name) {
-    if @transfer(call, transfer, call.number(value), at_end: is_timed) { is_timed = true }
+  sides = transfers_of(call.name)
+  var kept = 0
+  for transfer in sides {
+    if @transfer(call, transfer, call.number(value), at_end: kept > 0) { kept += 1 }
   }
 
+  if 0 < kept < sides.size { @note_one_sided(call) }
   if call.name is "mmap" | "mmap2" and not call.has_flag(3, "MAP_ANONYMOUS") {
     if @folders.hold(call.target(call.argument(4)).path) { @lose(call) }
   }
@@ -77,6 +82,13 @@ fn Translator.transfer(
 fn Translator.lose(edit self, call: Syscall) {
   earlier = @draft.lost else Lost { count: 0, first: call.lines.last }
   @draft.lost = Lost { ..earlier, count: earlier.count + 1 }
+}
+
+fn Translator.note_one_sided(edit self, call: Syscall) {
+  var copies = @draft.one_sided else OneSided { count: 0, first: call.lines.last, duration: 0 }
+  copies.count += 1
+  copies.duration += call.end - call.start
+  @draft.one_sided = copies
 }
 
 spec fn Draft.lost_count(self) -> Int { @lost?.count else 0 }

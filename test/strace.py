@@ -115,7 +115,7 @@ def check(command, pattern):
 
     # Only standard output was opened before the log began.
     counts = [int(count) for count in re.findall(r" p?(?:read|write) \d+ (\d+)", trace)]
-    warning = re.search(r"warning: (\d+) ", imported.stderr)
+    warning = re.search(r"warning: (\d+) map", imported.stderr)
     kept = (len(counts), sum(counts))
     lost = (int(warning[1]) if warning else 0, (folder / "stdout").stat().st_size)
     assert (kept[0] + lost[0], kept[1] + lost[1]) == transfers(log.read_text(), folder), command
