@@ -2211,3 +2211,24 @@ test "every copy that's kept on just one side is warned of, and no other" (seed:
     expect warnings.last() == "retrace: warning: {calls}. {why_untrue}"
   }
 }
+
+test "reads and writes by io_submit are left out, but counted" with scenarios {
+  log = """
+    10    1.000000 openat(AT_FDCWD</data>, "in", O_RDWR|O_DIRECT) = 3</data/in> <0.001000>
+    10    1.100000 openat(AT_FDCWD</data>, "/archive/x", O_RDONLY|O_DIRECT) = 4</archive/x> <0.001000>
+    10    1.200000 io_setup(8, [0x7f120000]) = 0 <0.000010>
+    10    2.000000 io_submit(0x7f120000, 4, [\{aio_data=0, aio_lio_opcode=IOCB_CMD_PREAD, aio_fildes=3</data/in>, aio_buf=0x56100000, aio_nbytes=4096, aio_offset=0}, \{aio_data=0, aio_lio_opcode=IOCB_CMD_PREAD, aio_fildes=4</archive/x>, aio_buf=0x56100000, aio_nbytes=4096, aio_offset=0}, \{aio_data=0, aio_lio_opcode=IOCB_CMD_PWRITEV, aio_fildes=3</data/in>, aio_buf=[\{iov_base="ACGT"..., iov_len=4096}], aio_offset=4096}, \{aio_data=0, aio_lio_opcode=IOCB_CMD_FSYNC, aio_fildes=3</data/in>}]) = 4 <0.000100>
+    10    2.100000 io_submit(0x7f120000, 2, [\{aio_data=0, aio_lio_opcode=IOCB_CMD_PREAD, aio_fildes=3</data/in>, aio_buf=0x56100000, aio_nbytes=4096, aio_offset=0}, \{aio_data=0, aio_lio_opcode=IOCB_CMD_PREAD, aio_fildes=3</data/in>, aio_buf=0x56100000, aio_nbytes=4096, aio_offset=0}]) = 1 <0.000100>
+    10    2.200000 io_submit(0x7f120000, 1, [\{aio_data=0, aio_lio_opcode=IOCB_CMD_PREAD, aio_fildes=3</data/in>, aio_buf=0x56100000, aio_nbytes=4096, aio_offset=0}]) = -1 EAGAIN (Resource temporarily unavailable) <0.000010>
+    10    4.000000 +++ exited with 0 +++
+    """
+  stdout = """
+    file /data/in 0
+    1.000000 0.001000 10 open /data/in rw = 3
+    4.000000 0.000000 10 exit
+
+    """
+  stderr =
+    "retrace: warning: 3 maps, reads or writes are left out, the first on line 4. {why_lost}\n"
+  expect imported(log) == CommandResult { stdout, stderr }
+}
