@@ -1,7 +1,7 @@
 // Draws logs of busy pipelines, which always make sense but are split and jittered at random.
 import random
 
-// `transfers` counts the successful reads and writes under /data.
+// `transfers` counts the successful reads and writes that it shows under /data.
 pub data DrawnLog { text: Text = "", transfers: Int = 0 }
 
 // Calls in which a thread only idles, as their two halves.
@@ -23,7 +23,14 @@ pub const idle_calls: List<(Text, Text)> = [
 ]
 
 // A call in two halves. It opens the descriptor `opens` when it returns.
-data Halves { name: Text, arguments: Text, result: Text, opens: Int? = none, start: Int = 0 }
+data Halves {
+  name: Text,
+  arguments: Text,
+  result: Text,
+  opens: Int? = none,
+  start: Int = 0,
+  transfers: Int = 0,
+}
 
 data Task { number: Int, process: Int, unfinished: Halves? = none }
 
@@ -74,7 +81,7 @@ fn LogWriter.finish(edit self, thread: Int, process: Int, call: Halves, before: 
   duration = max(@now - call.start + @rng.below(60) - 20, 0)
   @add(thread, "{before}) = {call.result} <{seconds(duration)}>")
   if call.opens is some(number) { @descriptors[process][number] = true }
-  if call.arguments.contains("</data/a>") and call.name is "read" | "write" { @log.transfers += 1 }
+  @log.transfers += call.transfers
 }
 
 fn LogWriter.draw_call(edit self, process: Int) -> Halves {
@@ -82,8 +89,8 @@ fn LogWriter.draw_call(edit self, process: Int) -> Halves {
   file = "{number}</data/a>"
   verb = if @rng.chance(0.5) { "read" } else { "write" }
   is_open = @descriptors[process].get(number)
-  match @rng.below(13) {
-    0..=4 if is_open == true => Halves { name: verb, arguments: "{file}, 0x10, 9", result: "9" }
+  match @rng.below(14) {
+    0..=4 if is_open == true => Halves { name: verb, arguments: "{file}, 0x10, 9", result: "9", transfers: 1 }
     5 if is_open == true => {
       @descriptors[process].swap_remove(number)
       Halves { name: "close", arguments: file, result: "0" }
@@ -110,7 +117,32 @@ fn LogWriter.draw_call(edit self, process: Int) -> Halves {
       (arguments, some(result)) = rest.cut_text(") = ") else panic("a call has a result")
       Halves { name, arguments, result }
     }
+    11 => @draw_submission()
     else => Halves { name: verb, arguments: "7<pipe:[70]>, 0x10, 9", result: "9" }
+  }
+}
+
+// A buffer or a path may look like a request, and strace cuts a long list short.
+fn LogWriter.draw_submission(edit self) -> Halves {
+  files = ["0</data/a>", `9</data/b, \"}, {>(deleted)`, "8</database>", "7<pipe:[70]>"]
+  opcodes = ["PREAD", "PWRITE", "PREADV", "PWRITEV", "FSYNC", "POLL"]
+  buffer = `"}, {aio_lio_opcode=IOCB_CMD_PREAD, aio_fildes=0</data/a>"...`
+  (shown, hidden) = (@rng.below(5), @rng.below(2))
+  accepted = @rng.below(shown + hidden + 2) - 1
+  var requests = List<Text>(), transfers = 0
+  for at in 0..shown {
+    (file, opcode) = (@rng.below(files.size), @rng.below(opcodes.size))
+    fields = "aio_lio_opcode=IOCB_CMD_{opcodes[opcode]}, aio_fildes={files[file]}"
+    requests.push("\{aio_data=0, {fields}, aio_buf=[\{iov_base={buffer}, iov_len=99}]}")
+    if at < accepted and file < 2 and opcode < 4 { transfers += 1 }
+  }
+
+  if hidden > 0 { requests.push("...") }
+  Halves {
+    name: "io_submit",
+    arguments: "0x10, {shown + hidden}, [{requests.join(", ")}]",
+    result: if accepted < 0 { "-1 EAGAIN (Resource temporarily unavailable)" } else { "{accepted}" },
+    transfers,
   }
 }
 
