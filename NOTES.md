@@ -20,8 +20,8 @@ None.
     last close, and the file is still closed only after every use.
 11. `run` accepts whatever `import` prints, with no warning.
 12. Bytes that pass through a named pipe that the log shows being made never reach a device. Every
-    other successful read or write under a FOLDER is in the imported trace exactly once, or is
-    counted by the warning.
+    other successful read or write that the log shows under a FOLDER is in the imported trace
+    exactly once, or is counted by the warning. That includes each that `io_submit` accepted.
 13. A true log is never refused on account of such a pipe, or of a link that it shows being made,
     within the limits that README.md gives.
 14. A call that `--without` leaves out never uses a device, and is never in a chain.

@@ -132,9 +132,10 @@ is a log with nothing under any FOLDER.
 - Idle time is a guess too. A deliberate timeout just before a `wait` can count as waiting. And a
   thread that makes a call or wakes another on each tick can still hide the gain.
 - A sparse file can be charged for its holes, since they're taken for the starting file's data.
-- A mapped file can't be followed, nor can a descriptor whose open isn't in the log. One warning on
-  standard error says how many maps, reads and writes that loses under a FOLDER, and the first one's
-  line. So put a redirection inside the recorded command, as above.
+- A mapped file can't be followed, nor can a descriptor whose open isn't in the log, or a request by
+  `io_submit`. One warning on standard error says how many maps, reads and writes that loses under a
+  FOLDER, and the first one's line. So put a redirection inside the recorded command, as above. It
+  counts the requests that a call accepted and the log shows, and strace shows only the first 32.
 - The log can't say how a `sendfile`, `copy_file_range` or `splice` split its time between its two
   sides. If just one is kept, the time is all put down to that one, so a slow target's is lost, and
   faster storage seems to gain more than it would. `cp` and `shutil.copyfile` copy in such ways. A

@@ -40,7 +40,7 @@ pub fn convert(log: [u8], folders: Folders) -> Imported {
 fn lost_warning(log_lines: [[u8]], lost: Lost) -> Text {
   calls = if lost.count == 1 { "map, read or write is" } else { "maps, reads or writes are" }
   first = "line {lost.first}{beginning(log_lines, lost.first)}"
-  reason = "A mapped file can't be followed, nor can a descriptor whose open isn't in the log"
+  reason = "A mapped file can't be followed, nor can a descriptor whose open isn't in the log, or io_submit"
   "{lost.count} {calls} left out, the first on {first}. {reason}"
 }
 

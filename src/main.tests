@@ -1312,7 +1312,8 @@ test "a log that was made without -y is refused" with scenarios {
   expect imported(log) == CommandResult { exit_code: 1, stderr: "retrace: line 1: {problem}\n" }
 }
 
-const why_lost = "A mapped file can't be followed, nor can a descriptor whose open isn't in the log"
+const why_lost =
+  "A mapped file can't be followed, nor can a descriptor whose open isn't in the log, or io_submit"
 
 test "a log whose only call under a FOLDER is lost gets a warning" with scenarios {
   log = "10 1.000000 write(1</data/out>, \"a\", 1) = 1 <0.000001>"

@@ -90,7 +90,12 @@ fn LogWriter.draw_call(edit self, process: Int) -> Halves {
   verb = if @rng.chance(0.5) { "read" } else { "write" }
   is_open = @descriptors[process].get(number)
   match @rng.below(14) {
-    0..=4 if is_open == true => Halves { name: verb, arguments: "{file}, 0x10, 9", result: "9", transfers: 1 }
+    0..=4 if is_open == true => Halves {
+      name: verb,
+      arguments: "{file}, 0x10, 9",
+      result: "9",
+      transfers: 1,
+    }
     5 if is_open == true => {
       @descriptors[process].swap_remove(number)
       Halves { name: "close", arguments: file, result: "0" }
@@ -141,7 +146,11 @@ fn LogWriter.draw_submission(edit self) -> Halves {
   Halves {
     name: "io_submit",
     arguments: "0x10, {shown + hidden}, [{requests.join(", ")}]",
-    result: if accepted < 0 { "-1 EAGAIN (Resource temporarily unavailable)" } else { "{accepted}" },
+    result: if accepted < 0 {
+      "-1 EAGAIN (Resource temporarily unavailable)"
+    } else {
+      "{accepted}"
+    },
     transfers,
   }
 }

@@ -66,19 +66,32 @@ pub fn parse(text: [u8], start: Nanos, lines: Lines) -> Syscall {
 
 // Also returns what follows the closing parenthesis, if there is one.
 fn parse_call(text: [u8], start: Nanos, lines: Lines) -> (Syscall, [u8]) {
-  var at = text.skip(0, word_bytes)
-  if at == 0 or text.get(at) != '(' { fail malformed(lines.first, "a call") }
+  opening = text.skip(0, word_bytes)
+  if opening == 0 or text.get(opening) != '(' { fail malformed(lines.first, "a call") }
 
-  var call = Syscall { lines, start, name: text[..at] }, argument_start = at + 1, depth = 0
-  at += 1
+  Parts { items, pipes, files, rest } = parse_parts(text, opening)
+  (Syscall { lines, start, name: text[..opening], arguments: items, pipes, files }, rest)
+}
+
+// What's between commas, with the pipes and the files that it shows.
+data Parts {
+  items: List<[u8]> = [],
+  pipes: List<[u8]> = [],
+  files: List<[u8]> = [],
+  rest: [u8] = "",
+}
+
+// Reads from an opening bracket to a closing parenthesis, or else to the end.
+fn parse_parts(text: [u8], opening: Size) -> Parts {
+  var parts = Parts {}, at = opening + 1, item_start = at, depth = 0
   while at < text.size and not (depth == 0 and text[at] == ')') {
     match text[at] {
       '"' => at = closing_quote(text, at)
       '<' if begins_target(text, at) => {
         target = text[at + 1..].cut('>').0
-        if target.starts_with("pipe:") { call.pipes.push(target) }
+        if target.starts_with("pipe:") { parts.pipes.push(target) }
         if target.starts_with("/") and text[at - 1].is_digit() {
-          call.files.push(descriptor_around(text, at, at + target.size + 2))
+          parts.files.push(descriptor_around(text, at, at + target.size + 2))
         }
 
         at += target.size + 1
@@ -86,8 +99,8 @@ fn parse_call(text: [u8], start: Nanos, lines: Lines) -> (Syscall, [u8]) {
       '(' | '[' | '{' => depth += 1
       ')' | ']' | '}' if depth > 0 => depth -= 1
       ',' if depth == 0 => {
-        call.arguments.push(text[argument_start..at].trim())
-        argument_start = at + 1
+        parts.items.push(text[item_start..at].trim())
+        item_start = at + 1
       }
       else => {}
     }
@@ -96,8 +109,22 @@ fn parse_call(text: [u8], start: Nanos, lines: Lines) -> (Syscall, [u8]) {
   }
 
   end = min(at, text.size)
-  call.arguments.push(text[argument_start..end].trim())
-  (call, text[min(end + 1, text.size)..])
+  parts.items.push(text[item_start..end].trim())
+  parts.rest = text[min(end + 1, text.size)..]
+  parts
+}
+
+// Returns what an array or a structure holds. Anything else, such as `NULL` or `...`, holds
+// nothing.
+pub fn items(text: [u8]) -> List<[u8]> {
+  ['[', .., ']'] | ['{', .., '}'] = text else return []
+  parse_parts(text[..text.size - 1], 0).items
+}
+
+// Returns the value of a structure's field.
+pub fn field(structure: [u8], name: Str) -> [u8]? {
+  item = try items(structure).first_where(item => item.cut('=').0 == name.bytes)
+  item.cut('=').1
 }
 
 // Returns the text's size if the string never ends.

@@ -56,5 +56,12 @@ test "no text makes the parser panic" (pieces: List<u8>) {
   alphabet = `f(3<>"\,[]) = 0.`
   text = pieces.map(piece => alphabet[Int(piece) % alphabet.size])
   _ = parse(concat(["f(", text]), 0, Lines { first: 1, last: 1 }) catch BadLine(_) {}
+  _ = items(concat(["[", text, "]"]))
   _ = unescape(text)
+}
+
+test "an array's items and a structure's fields are found, whatever their strings hold" {
+  call = parsed(`f([{buf="}, {fd=1", fd=3</a], b>}, {fds=[1, 2]}, NULL, ...]) = 4 <0.1>`)
+  found = items(call.argument(0)).map(item => field(item, "fd")?.utf8_lossy())
+  expect found == [some("3</a], b>"), none, none, none]
 }

@@ -40,6 +40,17 @@ fn Translator.move_bytes(edit self, call: Syscall, value: [u8]) {
   if call.name is "mmap" | "mmap2" and not call.has_flag(3, "MAP_ANONYMOUS") {
     if @folders.hold(call.target(call.argument(4)).path) { @lose(call) }
   }
+
+  if call.name is "io_submit" { @lose_requests(call, accepted: call.number(value)) }
+}
+
+fn Translator.lose_requests(edit self, call: Syscall, accepted: Int) {
+  for request in syscall.items(call.argument(2)).first_items(accepted) {
+    opcode = syscall.field(request, "aio_lio_opcode")?.strip_prefix("IOCB_CMD_")
+    if opcode is not some("PREAD" | "PREADV" | "PWRITE" | "PWRITEV") { continue }
+    target = call.target(syscall.field(request, "aio_fildes") else "")
+    if @folders.hold(target.path) and @pipe_of(call, target) is none { @lose(call) }
+  }
 }
 
 // Returns whether it's kept.
