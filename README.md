@@ -328,7 +328,11 @@ parsed. None shows that a trace is true to the pipeline, such as that a pause wa
 - For each read or write that `import` finds under a FOLDER, it either adds one call to the trace or
   counts one for the warning. For one on a named pipe, it does neither. These are only tested:
   finding them, telling a pipe from a file, judging whether a path is under a FOLDER, giving the
-  call the right descriptor, count and offset, and printing the trace and the warning.
+  call the right descriptor, count and offset, counting `io_submit`'s requests, and printing the
+  trace and the warning.
+- Giving `wait`s their idle time changes no other call and no `wait`'s end. It only makes a `wait`
+  start earlier, and never before its thread's earlier calls had ended. Finding the idle time, and
+  giving each `wait` the right amount, are only tested.
 - When `import` mends the `wait`s that `run` would warn of, it changes no other call, and makes none
   end later.
 

@@ -4,6 +4,8 @@ import ./trace { Call, Nanos, Thread, Trace }
 // A call in which a thread only idled, and which returned on this line of the log.
 pub data Idle { line: Int, thread: Thread, duration: Nanos }
 
+type TotalNanos = i128 where it >= 0
+
 // Starts each `wait` earlier by all of its thread's idle time since that thread's previous call.
 // The trace has just the calls that are kept. They and `idles` are in the order of their lines.
 pub fn start_waits_earlier(edit recording: Trace, idles: [Idle]) {
@@ -11,9 +13,18 @@ pub fn start_waits_earlier(edit recording: Trace, idles: [Idle]) {
   claim recording.calls.size == (old recording.calls).size
   claim every at, call in recording.calls { is_lengthened(call, (old recording.calls)[at]) }
 
-  var unspent = Map<Thread, i128>(), ahead = idles
+  // It never takes time that one of its thread's earlier calls took.
+  claim every at, call in recording.calls {
+    if call.start < (old recording.calls)[at].start {
+      had_ended_by((old recording.calls)[..at], call.thread, call.start)
+    }
+  }
+
+  var unspent = Map<Thread, TotalNanos>(), ahead = idles
   var thread_ends = List<Nanos>.filled(recording.threads.size, 0)
   for at in 0..recording.calls.size {
+    invariant every id, end in thread_ends { had_ended_by((old recording.calls)[..at], id, end) }
+
     edit call = recording.calls[at]
     while ahead.first() is some(idle) and idle.line < call.line {
       unspent.get_or_insert(idle.thread, 0) += idle.duration
@@ -38,4 +49,10 @@ spec fn is_lengthened(now: Call, was: Call) -> Bool {
     or (was.action is :wait(_)
       and now == Call { ..was, start: now.start }
       and now.start < was.start)
+}
+
+spec fn had_ended_by(calls: [Call], thread: Int, time: Int) -> Bool {
+  every call in calls {
+    if call.thread == thread { call.end <= time }
+  }
 }
