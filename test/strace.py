@@ -51,6 +51,7 @@ COMMANDS = [
     (["sh", "-c", "for i in 1 2 3; do cat in >> log & done; wait; wc log; echo x"], r"/log wca = "),
     ([sys.executable, "-c", THREADS], r" fork \d+/\d+$"),
     (["sh", "-c", "mkfifo fifo; cat in > fifo & wc < fifo; rm fifo"], r"\A(?!(?s:.*)/fifo)"),
+    (["sh", "-ec", f"truncate -s +28 in; head -c {len(INPUT)} in | wc"], r" ftruncate "),
     (["sh", "-ec", LINKS], r" rename \S+/work/out \S+/result$"),
     ([sys.executable, "-c", WAITS_AS_GO_DOES], r" (wait \d+)\n\S+ \S+ \d+ \1$"),
 ]
