@@ -40,13 +40,14 @@ pub fn convert(log: [u8], folders: Folders) -> Imported {
 fn lost_warning(log_lines: [[u8]], lost: Lost) -> Text {
   calls = if lost.count == 1 { "map, read or write is" } else { "maps, reads or writes are" }
   first = "line {lost.first}{beginning(log_lines, lost.first)}"
-  reason = "A mapped file can't be followed, nor can a descriptor whose open isn't in the log, or io_submit"
-  "{lost.count} {calls} left out, the first on {first}. {reason}"
+  reason = "A mapped file can't be followed, nor can a descriptor whose open isn't in the log"
+  "{lost.count} {calls} left out, the first on {first}. {reason}, or io_submit"
 }
 
 fn copies_warning(log_lines: [[u8]], copies: OneSided) -> Text {
   calls = if copies.count == 1 { "copy is" } else { "copies are" }
-  time = "{seconds(copies.duration)} seconds"
+  micros = copies.duration / 1000
+  time = "{micros / 1_000_000}.{Int(micros % 1_000_000).zero_pad(6)} seconds"
   first = "line {copies.first}{beginning(log_lines, copies.first)}"
   reason = "The log can't say how much of that the other side took, so the gain may be wrong"
   "{copies.count} {calls} only kept on one side, for {time}, the first on {first}. {reason}"
@@ -96,8 +97,8 @@ fn written(entry: Entry, start: Nanos, end: Nanos) -> Text {
   "{seconds(start)} {seconds(end - start)} {entry.thread} {entry.words}"
 }
 
-fn seconds(nanos: i128) -> Text {
-  "{nanos / 1_000_000_000}.{(Int(nanos % 1_000_000_000) / 1000).zero_pad(6)}"
+fn seconds(time: Nanos) -> Text {
+  "{time / 1_000_000_000}.{(time % 1_000_000_000 / 1000).zero_pad(6)}"
 }
 
 // Reads the lines and makes their calls, with the code that `run` uses.
