@@ -1,5 +1,8 @@
 # Reviews
 
+Since these were written, the first review's bug 1 and the second's bugs 1, 2 and 6 have been fixed,
+and the second's bug 3 gets a warning. README.md gives the limits that remain.
+
 ## 2027-01-09, at 5693ceb
 
 **Tried.** About 45 real strace recordings: git, make, cargo, Go, Java, Node, sqlite, tar, sort,

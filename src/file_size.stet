@@ -37,8 +37,8 @@ pub fn FileSize.slack(self) -> Int {
   if @has_start { @size - @appended } else { trace.max_bytes }
 }
 
-// The range is what the read got. If an append left its position, `slack` is the file's at the
-// time.
+// The range is what the read got. If it goes on from where an append ended, its position depends on
+// the start, and `slack` is the file's slack at that append.
 pub fn FileSize.read(edit self, range: Range, slack: Int?, line: Int) {
   if range.is_empty() { return }
   if range.end > trace.max_bytes { fail Errno.too_large }

@@ -119,7 +119,7 @@ type Files {
   opened: Map<Handle, FileId> = Map(),
   sizes: Map<FileId, FileSize> = Map(),  // For each file that has been opened.
   seen: Set<FileId> = Set(),             // What a look has found, unless it showed a folder.
-  slacks: Map<Handle, Int> = Map(),      // For each position that an append left, its file's then.
+  slacks: Map<Handle, Int> = Map(),      // The file's slack, if an append left the position.
   freed: List<Sighting> = [],            // Where a freed name led, just before it was opened.
 }
 
