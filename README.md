@@ -393,5 +393,5 @@ replayed on the four devices too.
   and no other time. A `restart_syscall` gives the same trace as making its call again.
 - The starting files explain the calls, and each is needed. In a trace that agrees with itself, no
   call is left out as contradicted. A starting size is the smallest that leaves its file's reads the
-  fewest holes. How calls are translated and which thread a blocked call waits for are tested on
-  examples.
+  fewest holes, apart from reads that go on from where an append ended. How calls are translated and
+  which thread a blocked call waits for are tested on examples.
