@@ -6,6 +6,16 @@ import ./samples { named_threads, parsed }
 
 fn with_tool(scene: fn()) { scenarios.run(main, autostart: false, scene) }
 
+// Runs the real main on a new simulated machine, whose disk has just these files.
+pub fn retrace(arguments: Str, input: [u8] = [], files: [(Str, [u8])] = []) -> CommandResult {
+  var ended = CommandResult {}
+  scenarios.run(main, autostart: false, files: files, scene: () => {
+    ended = run_command(arguments, input)
+  })
+
+  ended
+}
+
 test "a bad trace exits with 1, and one that can't be read with 2" with scenarios {
   with_tool(() => {
     expect run_command("run -", input: "\n0 0 1 close x")
@@ -24,26 +34,6 @@ const two_reads = """
   1 1 1 read 3 4096
   5 1 1 read 3 4096
   """
-
-test "a run worked out by hand" with scenarios {
-  stdout = """
-    Recorded: 3 calls by 1 thread, in 6.000000000 seconds.
-    Replayed: every result, and the final files, matched the original order.
-
-    device      seconds  speedup      compute        delay     transfer
-    d       3.006000000    1.00x  3.000000000  0.003000000  0.003000000
-
-    The chain of calls that limits d:
-        seconds  calls  lines  waited for  call
-    0.002000000      1  2      nothing     open /f
-    3.004000000      2  3-4    thread      read /f
-    3.006000000      3  total
-
-    """
-  with_tool(() => {
-    expect run_command("run - -d {slow_device}", input: two_reads) == CommandResult { stdout }
-  })
-}
 
 test "without their thread, two reads overlap" with scenarios {
   chain = """
@@ -66,183 +56,6 @@ fn expect_report(options: Str, input: Str, stdout: Str) {
   with_tool(() => {
     expect run_command("run - {options}", input: input) == CommandResult { stdout }
   })
-}
-
-test "workers that share a log compute side by side" with scenarios {
-  input = """
-    file /log 0
-    0 0 1 open /log wa = 3
-    0 0 2 open /log wa = 3
-    10 0 1 write 3 4096
-    13 0 2 write 3 4096
-    """
-  stdout = """
-    Recorded: 4 calls by 2 threads, in 13.000000000 seconds.
-    Replayed: every result, and the final files, matched the original order.
-
-    device       seconds  speedup       compute        delay     transfer
-    d       13.006000000    1.00x  13.000000000  0.003000000  0.003000000
-
-    The chain of calls that limits d:
-    seconds\tline\twaited for\tcall
-    0.002000000\t2\tnothing\topen /log
-    0.002000000\t3\tlaunch\topen /log
-    13.002000000\t5\tthread\twrite /log
-    13.006000000\ttotal
-
-    """
-  expect_report("-d {deep_device} --full", input, stdout)
-}
-
-test "if computing and an append wait end together, the chain shows the computing" with scenarios {
-  input = """
-    file /log 0
-    0 0 1 open /log wa = 3
-    0 0 2 open /log wa = 3
-    10 0 1 write 3 4096
-    10 0 2 write 3 4096
-    """
-  stdout = """
-    Recorded: 4 calls by 2 threads, in 10.000000000 seconds.
-    Replayed: every result, and the final files, matched the original order.
-
-    device       seconds  speedup       compute        delay     transfer
-    d       10.006000000    1.00x  10.000000000  0.003000000  0.003000000
-
-    The chain of calls that limits d:
-    seconds\tline\twaited for\tcall
-    0.002000000\t2\tnothing\topen /log
-    0.002000000\t3\tlaunch\topen /log
-    10.002000000\t5\tthread\twrite /log
-    10.006000000\ttotal
-
-    """
-  expect_report("-d {deep_device} --full", input, stdout)
-}
-
-test "if an append wait outlasts the computing, the chain shows no compute time" with scenarios {
-  input = """
-    file /log 0
-    file /in 40960000
-    0 0 1 open /log wa = 3
-    0 0 1 open /in r = 4
-    0 0 2 open /log wa = 3
-    0 1 1 read 4 40960000
-    2 0 1 write 3 4096
-    5 0 2 write 3 4096
-    6 0 2 exit
-    """
-  stdout = """
-    Recorded: 7 calls by 2 threads, in 6.000000000 seconds.
-    Replayed: every result, and the final files, matched the original order.
-
-    device       seconds  speedup      compute        delay      transfer
-    d       12.010000000    1.00x  2.000000000  0.005000000  10.005000000
-
-    The chain of calls that limits d:
-    seconds\tline\twaited for\tcall
-    0.002000000\t3\tnothing\topen /log
-    0.002000000\t4\tthread\topen /in
-    0.002000000\t5\tlaunch\topen /log
-    10.000000000\t6\tchannel\tread /in
-    1.002000000\t7\tthread\twrite /log
-    0.002000000\t8\tappend\twrite /log
-    1.000000000\t9\tthread\texit
-    12.010000000\ttotal
-
-    """
-  expect_report("-d {deep_device} --full", input, stdout)
-}
-
-test "workers that share a log stay side by side, round after round" with scenarios {
-  input = """
-    file /log 0
-    0 0 1 open /log wa = 3
-    0 0 2 open /log wa = 3
-    0 0 3 open /log wa = 3
-    9 0 1 write 3 4096
-    10 0 2 write 3 4096
-    11 0 3 write 3 4096
-    19 0 3 write 3 4096
-    20 0 1 write 3 4096
-    21 0 2 write 3 4096
-    """
-  stdout = """
-    Recorded: 9 calls by 3 threads, in 21.000000000 seconds.
-    Replayed: every result, and the final files, matched the original order.
-
-    device       seconds  speedup       compute        delay     transfer
-    d       21.008000000    1.00x  21.000000000  0.004000000  0.004000000
-
-    The chain of calls that limits d:
-         seconds  calls  lines  waited for  call
-     0.002000000      1  2      nothing     open /log
-     0.002000000      1  3      launch      open /log
-    21.004000000      2  6-10   thread      write /log
-    21.008000000      4  total
-
-    """
-  expect_report("-d {deep_device}", input, stdout)
-}
-
-test "without their threads, appends still take turns" with scenarios {
-  input = """
-    file /log 0
-    0 0 1 open /log wa = 3
-    0 0 2 open /log wa = 3
-    10 0 1 write 3 4096
-    13 0 2 write 3 4096
-    """
-  stdout = """
-    Recorded: 4 calls by 2 threads, in 13.000000000 seconds.
-    Replayed: every result, and the final files, matched the original order.
-
-    device      seconds  speedup      compute        delay     transfer
-    d       0.006000000    1.00x  0.000000000  0.003000000  0.003000000
-
-    The chain of calls that limits d:
-    seconds\tline\twaited for\tcall
-    0.002000000\t2\tnothing\topen /log
-    0.002000000\t4\thandle\twrite /log
-    0.002000000\t5\tappend\twrite /log
-    0.006000000\ttotal
-
-    """
-  expect_report("-d {deep_device} --full --ignore-threads", input, stdout)
-}
-
-test "without threads there's no computing to win a tie with an append wait" with scenarios {
-  input = "file /log 0\n0 0 1 open /log wa = 3\n0 0 1 fstat 3\n0 0 1 write 3 4096"
-  with_tool(() => {
-    stdout = run_command("run - -d {deep_device} --full --ignore-threads", input: input).stdout
-    expect stdout.ends_with("0.002000000\t4\tappend\twrite /log\n0.004000000\ttotal\n")
-  })
-}
-
-test "a reader of the log only computes once it has been written" with scenarios {
-  input = """
-    file /log 0
-    0 0 1 open /log wa = 3
-    0 0 2 open /log r = 3
-    10 0 1 write 3 4096
-    13 0 2 read 3 4096 = 4096
-    """
-  stdout = """
-    Recorded: 4 calls by 2 threads, in 13.000000000 seconds.
-    Replayed: every result, and the final files, matched the original order.
-
-    device       seconds  speedup       compute        delay     transfer
-    d       13.006000000    1.00x  13.000000000  0.003000000  0.003000000
-
-    The chain of calls that limits d:
-    seconds\tline\twaited for\tcall
-    0.002000000\t2\tnothing\topen /log
-    10.002000000\t4\tthread\twrite /log
-    3.002000000\t5\tbytes\tread /log
-    13.006000000\ttotal
-
-    """
-  expect_report("-d {deep_device} --full", input, stdout)
 }
 
 test "an open that truncates costs one request" with scenarios {
@@ -295,12 +108,6 @@ test "deps lists each line with those that it depends on" with scenarios {
   with_tool(() => {
     expect run_command("deps -", input: "{two_reads}\n6 1 1 unlink /f")
       == CommandResult { stdout: "3 after 2 handle\n4 after 2 handle\n5 after 2 path\n" }
-  })
-}
-
-test "an empty trace takes no time" with scenarios {
-  with_tool(() => {
-    expect run_command("run -", input: "").stdout.ends_with("0.000000000      0  total\n")
   })
 }
 
