@@ -1,6 +1,7 @@
 // These tests run the real main on a simulated machine.
 import random
 import server/scenarios { CommandResult, run_command }
+import ./run_tests/helpers { advice, example }
 import ./sample_logs { idle_calls, random_log }
 import ./samples { named_threads, parsed }
 
@@ -129,20 +130,6 @@ test "a bad device, and a trace that's too large or too slow, are refused" with 
   })
 }
 
-const example: [u8] = embed "../examples/pipeline.trace"
-
-test "the example's merge is only forked once its slower aligner has exited" with scenarios {
-  handover = """
-    0.090000000\t27\tthread\texit
-    0.000000000\t30\tthread\twait
-    0.000000000\t31\tthread\tfork
-    """
-  with_tool(() => {
-    scenarios.write_file("trace", example)
-    expect run_command("run trace -d nvme --full").stdout.contains(handover)
-  })
-}
-
 test "each of the example's waits is listed below all the calls that it waited for" {
   recording = parsed(example)
   calls = recording.calls
@@ -234,166 +221,6 @@ test "a process that reuses a number doesn't follow the one that exited" with sc
   })
 }
 
-test "a worker's computing after its last call is replayed" with scenarios {
-  input = """
-    file /in 4096
-    0 0 1 open /in r = 3
-    1 0 1 fork 1/2
-    1 1 1/2 read 3 4096
-    1 61 1 wait 1/2
-    63 0 1 exit
-    """
-  stdout = """
-    Recorded: 5 calls by 2 threads, in 63.000000000 seconds.
-    Replayed: every result, and the final files, matched the original order.
-
-    device       seconds  speedup       compute        delay     transfer
-    d       62.004000000    1.00x  62.000000000  0.002000000  0.002000000
-
-    The chain of calls that limits d:
-    seconds\tline\twaited for\tcall
-    0.002000000\t2\tnothing\topen /in
-    1.000000000\t3\tthread\tfork
-    0.002000000\t4\tthread\tread /in
-    60.000000000\t5\tthread\twait
-    1.000000000\t6\tthread\texit
-    62.004000000\ttotal
-
-    """
-  expect_report("-d {deep_device} --full", input, stdout)
-}
-
-test "a wait on the last line lasts until its remainder is over" with scenarios {
-  input = """
-    0 0 1 fork 1/2
-    5 55 1 wait 1/2
-    """
-  stdout = """
-    Recorded: 2 calls by 2 threads, in 60.000000000 seconds.
-    Replayed: every result, and the final files, matched the original order.
-
-    device       seconds  speedup       compute        delay     transfer
-    d       60.000000000    1.00x  60.000000000  0.000000000  0.000000000
-
-    The chain of calls that limits d:
-    seconds\tline\twaited for\tcall
-    0.000000000\t1\tnothing\tfork
-    60.000000000\t2\tthread\twait
-    60.000000000\ttotal
-
-    """
-  expect_report("-d {deep_device} --full", input, stdout)
-}
-
-test "a wait that took no time has no remainder" with scenarios {
-  input = """
-    file /in 4096
-    0 0 1 open /in r = 3
-    1 0 1 fork 1/2
-    2 0 1/2 fstat 3 = 4096
-    1 49 1 read 3 4096
-    50 0 1 wait 1/2
-    51 0 1 exit
-    """
-  stdout = """
-    Recorded: 6 calls by 2 threads, in 51.000000000 seconds.
-    Replayed: every result, and the final files, matched the original order.
-
-    device      seconds  speedup      compute        delay     transfer
-    d       3.002000000    1.00x  3.000000000  0.001000000  0.001000000
-
-    The chain of calls that limits d:
-    seconds\tline\twaited for\tcall
-    0.002000000\t2\tnothing\topen /in
-    1.000000000\t3\tthread\tfork
-    1.000000000\t4\tthread\tfstat /in
-    1.000000000\t7\tthread\texit
-    3.002000000\ttotal
-
-    """
-  expect_report("-d {deep_device} --full", input, stdout)
-}
-
-test "each of two waits in a row has its own remainder" with scenarios {
-  input = """
-    0 0 1 fork 1/2
-    1 0 1 fork 1/3
-    2 28 1 wait 1/2
-    30 10 1 wait 1/3
-    41 0 1 exit
-    """
-  stdout = """
-    Recorded: 5 calls by 3 threads, in 41.000000000 seconds.
-    Replayed: every result, and the final files, matched the original order.
-
-    device       seconds  speedup       compute        delay     transfer
-    d       41.000000000    1.00x  41.000000000  0.000000000  0.000000000
-
-    The chain of calls that limits d:
-    seconds\tline\twaited for\tcall
-    0.000000000\t1\tnothing\tfork
-    1.000000000\t2\tthread\tfork
-    29.000000000\t3\tthread\twait
-    10.000000000\t4\tthread\twait
-    1.000000000\t5\tthread\texit
-    41.000000000\ttotal
-
-    """
-  expect_report("-d {deep_device} --full", input, stdout)
-}
-
-test "a wait for a waiter, and a launch after it, follow the remainders" with scenarios {
-  input = """
-    0 0 1 fork 2
-    1 0 2 fork 2/3
-    2 9 2 wait 2/3
-    0 14 1 wait 2
-    15 0 4 mkdir /d
-    """
-  stdout = """
-    Recorded: 5 calls by 4 threads, in 15.000000000 seconds.
-    Replayed: every result, and the final files, matched the original order.
-
-    device       seconds  speedup       compute        delay     transfer
-    d       15.002000000    1.00x  15.000000000  0.001000000  0.001000000
-
-    The chain of calls that limits d:
-    seconds\tline\twaited for\tcall
-    0.000000000\t1\tnothing\tfork
-    1.000000000\t2\tthread\tfork
-    10.000000000\t3\tthread\twait
-    3.000000000\t4\tthread\twait
-    1.002000000\t5\tlaunch\tmkdir /d
-    15.002000000\ttotal
-
-    """
-  expect_report("-d {deep_device} --full", input, stdout)
-}
-
-test "if a wait is made just as its thread finishes, its row keeps the pause before it"
-    with scenarios {
-  input = """
-    0 0 1 fork 2
-    5 0 2 exit
-    5 3 1 wait 2
-    """
-  stdout = """
-    Recorded: 3 calls by 2 threads, in 8.000000000 seconds.
-    Replayed: every result, and the final files, matched the original order.
-
-    device      seconds  speedup      compute        delay     transfer
-    d       8.000000000    1.00x  8.000000000  0.000000000  0.000000000
-
-    The chain of calls that limits d:
-    seconds\tline\twaited for\tcall
-    0.000000000\t1\tnothing\tfork
-    8.000000000\t3\tthread\twait
-    8.000000000\ttotal
-
-    """
-  expect_report("-d {deep_device} --full", input, stdout)
-}
-
 test "a wait that's listed too early counts as compute time" with scenarios {
   input = """
     0 0 1 fork 2
@@ -417,109 +244,6 @@ test "a wait that's listed too early counts as compute time" with scenarios {
 
     """
   expect_report("-d {deep_device} --full", input, stdout)
-}
-
-test "without threads, a wait has no remainder" with scenarios {
-  input = """
-    file /in 4096
-    0 0 1 open /in r = 3
-    1 0 1 fork 1/2
-    1 1 1/2 read 3 4096
-    1 61 1 wait 1/2
-    63 0 1 exit
-    """
-  stdout = """
-    Recorded: 5 calls by 2 threads, in 63.000000000 seconds.
-    Replayed: every result, and the final files, matched the original order.
-
-    device      seconds  speedup      compute        delay     transfer
-    d       0.004000000    1.00x  0.000000000  0.002000000  0.002000000
-
-    The chain of calls that limits d:
-    seconds\tline\twaited for\tcall
-    0.002000000\t2\tnothing\topen /in
-    0.002000000\t4\thandle\tread /in
-    0.004000000\ttotal
-
-    """
-  expect_report("-d {deep_device} --full --ignore-threads", input, stdout)
-}
-
-test "a wait for a process waits for all of its threads" with scenarios {
-  input = """
-    file /in 4096
-    0 0 1 fork 2
-    0 0 2 open /in r = 3
-    1 0 2 fork 2/3
-    1 98 2/3 read 3 4096
-    100 0 2/3 exit
-    0 100 1 wait 2
-    101 0 1 exit
-    """
-  stdout = """
-    Recorded: 7 calls by 3 threads, in 101.000000000 seconds.
-    Replayed: every result, and the final files, matched the original order.
-
-    device      seconds  speedup      compute        delay     transfer
-    d       3.004000000    1.00x  3.000000000  0.002000000  0.002000000
-
-    The chain of calls that limits d:
-    seconds\tline\twaited for\tcall
-    0.000000000\t2\tnothing\tfork
-    0.002000000\t3\tthread\topen /in
-    1.000000000\t4\tthread\tfork
-    0.002000000\t5\tthread\tread /in
-    1.000000000\t6\tthread\texit
-    1.000000000\t8\tthread\texit
-    3.004000000\ttotal
-
-    """
-  expect_report("-d {deep_device} --full", input, stdout)
-}
-
-test "a wait within a process only waits for one thread" with scenarios {
-  input = """
-    file /in 4096
-    0 0 1 open /in r = 3
-    1 0 1 fork 1/2
-    2 0 1 fork 1/3
-    3 50 1/3 read 3 4096
-    3 57 1/2 wait 1
-    """
-  stdout = """
-    Recorded: 5 calls by 3 threads, in 60.000000000 seconds.
-    Replayed: every result, and the final files, matched the original order.
-
-    device       seconds  speedup       compute        delay     transfer
-    d       60.002000000    1.00x  60.000000000  0.001000000  0.001000000
-
-    The chain of calls that limits d:
-    seconds\tline\twaited for\tcall
-    0.002000000\t2\tnothing\topen /in
-    1.000000000\t3\tthread\tfork
-    59.000000000\t6\tthread\twait
-    60.002000000\ttotal
-
-    """
-  expect_report("-d {deep_device} --full", input, stdout)
-}
-
-test "a wait names a process even if only an earlier one had a first thread" with scenarios {
-  (awaited, total) = each(("2", "4.004"), ("2/2", "4.004"), ("2/3", "4.004"), ("2/4", "102.000"))
-  input = """
-    file /in 4096
-    0 0 2 exit
-    0 0 1 fork 2/3
-    0 0 2/3 open /in r = 3
-    1 98 2/3 read 3 4096
-    100 0 2/3 exit
-    0 100 1 wait {awaited}
-    102 0 1 exit
-    """
-  with_tool(() => {
-    stdout = run_command("run - -d {deep_device} --full", input: input).stdout
-    expect stdout.ends_with("\n{total}000000\ttotal\n")
-  })
 }
 
 test "being last to close a shared descriptor doesn't hide computing" with scenarios {
@@ -668,8 +392,6 @@ test "skew is cut in a trace with no remainder too" with scenarios {
     """
   expect_report("-d {deep_device} --full", input, stdout)
 }
-
-const advice = "A wait belongs where it returned, below the calls that it waited for"
 
 test "a wait that's listed too early gets a warning, and the same report" with scenarios {
   input = """

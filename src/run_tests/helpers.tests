@@ -51,3 +51,7 @@ fn short(time: Str) -> Text {
   expect time.cut('.').1?.size == 9
   time.without_trailing_zeros()
 }
+
+pub const example: [u8] = embed "../../examples/pipeline.trace"
+
+pub const advice = "A wait belongs where it returned, below the calls that it waited for"
