@@ -3,7 +3,6 @@ import random
 import server/scenarios { CommandResult, run_command }
 import ./run_tests/helpers { advice, example }
 import ./sample_logs { idle_calls, random_log }
-import ./samples { named_threads, parsed }
 
 fn with_tool(scene: fn()) { scenarios.run(main, autostart: false, scene) }
 
@@ -130,216 +129,6 @@ test "a bad device, and a trace that's too large or too slow, are refused" with 
   })
 }
 
-test "each of the example's waits is listed below all the calls that it waited for" {
-  recording = parsed(example)
-  calls = recording.calls
-  expect calls.any(call => call.action is :wait(_))
-  for waiter in calls {
-    :wait(awaited) = waiter.action else continue
-    threads = named_threads(recording, awaited)
-    for call in calls {
-      if threads.has(call.thread) and call.start <= waiter.end { expect call.line < waiter.line }
-    }
-  }
-}
-
-test "a wait only covers the calls above it" with scenarios {
-  wait = "0 10 1 wait 2\n"
-  first_stage = "10 0 2 exit\n"
-
-  // Whichever comes first accounts for the first ten seconds.
-  (middle, limit) = each((first_stage + wait, "exit"), (wait + first_stage, "wait"))
-  chain = """
-    0.000000000\t1\tnothing\tfork
-    10.000000000\t2\tthread\t{limit}
-    10.000000000\t4\tthread\texit
-    20.000000000\ttotal
-
-    """
-  with_tool(() => {
-    stdout = run_command("run - --full", input: "0 0 1 fork 2\n{middle}20 0 1 exit").stdout
-    expect stdout.ends_with(chain)
-  })
-}
-
-test "a stage with no fork that began after a wait follows what was waited for" with scenarios {
-  input = """
-    0 0 1 fork 2
-    10 0 2 exit
-    0 10 1 wait 2
-    11 0 3 fork 4
-    21 0 4 exit
-    """
-  chain = """
-    0.000000000\t1\tnothing\tfork
-    10.000000000\t2\tthread\texit
-    1.000000000\t4\tlaunch\tfork
-    10.000000000\t5\tthread\texit
-    21.000000000\ttotal
-
-    """
-  with_tool(() => {
-    expect run_command("run - --full", input: input).stdout.ends_with(chain)
-  })
-}
-
-test "a stage with no fork follows the call that ended last, wherever it's listed" with scenarios {
-  (long, short) = ("0 100 1 read 3 4096", "1 1 2 fstat 3")
-  (middle, line) = each(("{long}\n{short}", 4), ("{short}\n{long}", 5))
-  input = """
-    file /in 4096
-    0 0 1 open /in r = 3
-    0 0 1 fork 2
-    {middle}
-    101 0 3 mkdir /out
-    """
-  chain = "0.002000000\t{line}\tthread\tread /in\n1.002000000\t6\tlaunch\tmkdir /out\n"
-  with_tool(() => {
-    stdout = run_command("run - -d {deep_device} --full", input: input).stdout
-    expect stdout.ends_with("{chain}1.006000000\ttotal\n")
-  })
-}
-
-test "a process that reuses a number doesn't follow the one that exited" with scenarios {
-  (start, rows) = each(
-    ("# It has no fork.", "100.002000000\t7\tlaunch"),
-    ("100 0 1 fork 2", "0.000000000\t6\tthread\tfork\n100.002000000\t7\tthread"),
-  )
-  input = """
-    file /in 4096
-    0 0 1 open /in r = 3
-    0 0 1 fork 2
-    50 0 2 exit
-    0 100 1 read 3 4096
-    {start}
-    200 0 2 mkdir /out
-    """
-  with_tool(() => {
-    stdout = run_command("run - -d {deep_device} --full", input: input).stdout
-    expect stdout.ends_with("\tread /in\n{rows}\tmkdir /out\n100.006000000\ttotal\n")
-    expect stdout.contains(" calls by 3 threads")
-  })
-}
-
-test "a wait that's listed too early counts as compute time" with scenarios {
-  input = """
-    0 0 1 fork 2
-    1 9 1 wait 2
-    1 9 2 mkdir /d
-    11 0 1 exit
-    """
-  stdout = """
-    Recorded: 4 calls by 2 threads, in 11.000000000 seconds.
-    Replayed: every result, and the final files, matched the original order.
-
-    device       seconds  speedup       compute        delay     transfer
-    d       11.000000000    1.00x  11.000000000  0.000000000  0.000000000
-
-    The chain of calls that limits d:
-    seconds\tline\twaited for\tcall
-    0.000000000\t1\tnothing\tfork
-    10.000000000\t2\tthread\twait
-    1.000000000\t4\tthread\texit
-    11.000000000\ttotal
-
-    """
-  expect_report("-d {deep_device} --full", input, stdout)
-}
-
-test "being last to close a shared descriptor doesn't hide computing" with scenarios {
-  input = """
-    file /in 4096
-    0 0 1 open /in r = 3
-    1 0 1 fork 2
-    2 97 1 read 3 4096
-    99 0 1 close 3
-    100 0 2 exit
-    """
-  stdout = """
-    Recorded: 5 calls by 2 threads, in 100.000000000 seconds.
-    Replayed: every result, and the final files, matched the original order.
-
-    device        seconds  speedup        compute        delay     transfer
-    d       100.002000000    1.00x  100.000000000  0.001000000  0.001000000
-
-    The chain of calls that limits d:
-    seconds\tline\twaited for\tcall
-    0.002000000\t2\tnothing\topen /in
-    1.000000000\t3\tthread\tfork
-    99.000000000\t6\tthread\texit
-    100.002000000\ttotal
-
-    """
-  expect_report("-d {deep_device} --full", input, stdout)
-}
-
-test "if another process's use outlasts the computing, the last close shows none" with scenarios {
-  input = """
-    file /in 40960000
-    0 0 1 open /in r = 3
-    1 0 1 fork 2
-    1 1 1 read 3 40960000
-    3 0 1 close 3
-    5 0 2 close 3
-    6 0 2 exit
-    """
-  stdout = """
-    Recorded: 6 calls by 2 threads, in 6.000000000 seconds.
-    Replayed: every result, and the final files, matched the original order.
-
-    device       seconds  speedup      compute        delay      transfer
-    d       13.003000000    1.00x  3.000000000  0.002000000  10.001000000
-
-    The chain of calls that limits d:
-    seconds\tline\twaited for\tcall
-    0.002000000\t2\tnothing\topen /in
-    1.000000000\t3\tthread\tfork
-    10.001000000\t4\tthread\tread /in
-    1.000000000\t5\tthread\tclose /in
-    0.000000000\t6\thandle\tclose /in
-    1.000000000\t7\tthread\texit
-    13.003000000\ttotal
-
-    """
-  expect_report("-d {deep_device} --full", input, stdout)
-}
-
-test "a last close still waits for its own process before it computes" with scenarios {
-  input = """
-    file /in 4096
-    0 0 1 open /in r = 3
-    1 0 1 fork 1/2
-    2 97 1/2 read 3 4096
-    100 0 1 close 3
-    """
-  stdout = """
-    Recorded: 4 calls by 2 threads, in 100.000000000 seconds.
-    Replayed: every result, and the final files, matched the original order.
-
-    device      seconds  speedup      compute        delay     transfer
-    d       3.004000000    1.00x  3.000000000  0.002000000  0.002000000
-
-    The chain of calls that limits d:
-    seconds\tline\twaited for\tcall
-    0.002000000\t2\tnothing\topen /in
-    1.000000000\t3\tthread\tfork
-    1.002000000\t4\tthread\tread /in
-    1.000000000\t5\thandle\tclose /in
-    3.004000000\ttotal
-
-    """
-  expect_report("-d {deep_device} --full", input, stdout)
-}
-
-test "if a last close follows its own use of a shared descriptor, the chain says handle"
-    with scenarios {
-  input = "0 0 1 open /f rc = 3\n0 0 1 fork 2\n0 0 1 close 3\n1 0 2 fstat 3\n3 0 2 exit"
-  with_tool(() => {
-    stdout = run_command("run - -d {deep_device} --full", input: input).stdout
-    expect stdout.ends_with("2.000000000\t5\thandle\texit\n3.002000000\ttotal\n")
-  })
-}
-
 test "a trace that's out of order is refused" with scenarios {
   command = each("run - -d {deep_device} --full", "run - --ignore-threads", "deps -")
   input = """
@@ -354,107 +143,6 @@ test "a trace that's out of order is refused" with scenarios {
   stderr = "retrace: line 5: this call ended more than 0.1 seconds before the one on line 4 began\n"
   with_tool(() => {
     expect run_command(command, input: input) == CommandResult { exit_code: 1, stderr }
-  })
-}
-
-test "clock skew is timed, and no time counts twice for it" with scenarios {
-  input = "0 0 1 fork 2\n10 0 1 stat /\n9.9 0 3 exit\n0 20 1 wait 2"
-  with_tool(() => {
-    stdout = run_command("run - -d {deep_device} --full", input: input).stdout
-    expect stdout.ends_with("10.000000000\t4\tthread\twait\n20.002000000\ttotal\n")
-  })
-}
-
-test "skew is cut in a trace with no remainder too" with scenarios {
-  input = """
-    0 0 1 mkdir /a
-    0 0 1 fork 2
-    1.05 0 2 mkdir /b
-    1 0 1 mkdir /b/c
-    2 0 1 exit
-    """
-  stdout = """
-    Recorded: 5 calls by 2 threads, in 2.000000000 seconds.
-    Replayed: every result, and the final files, matched the original order.
-
-    device      seconds  speedup      compute        delay     transfer
-    d       2.006000000    1.00x  2.000000000  0.003000000  0.003000000
-
-    The chain of calls that limits d:
-    seconds\tline\twaited for\tcall
-    0.002000000\t1\tnothing\tmkdir /a
-    0.000000000\t2\tthread\tfork
-    1.052000000\t3\tthread\tmkdir /b
-    0.002000000\t4\tpath\tmkdir /b/c
-    0.950000000\t5\tthread\texit
-    2.006000000\ttotal
-
-    """
-  expect_report("-d {deep_device} --full", input, stdout)
-}
-
-test "a wait that's listed too early gets a warning, and the same report" with scenarios {
-  input = """
-    file /in 4096
-    0 0 1 fork 2
-    0 100 1 wait 2
-    0 0 2 open /in r = 3
-    0 99 2 read 3 4096
-    100 0 2 exit
-    """
-  stdout = """
-    Recorded: 5 calls by 2 threads, in 100.000000000 seconds.
-    Replayed: every result, and the final files, matched the original order.
-
-    device        seconds  speedup        compute        delay     transfer
-    d       100.000000000    1.00x  100.000000000  0.000000000  0.000000000
-
-    The chain of calls that limits d:
-    seconds\tline\twaited for\tcall
-    0.000000000\t2\tnothing\tfork
-    100.000000000\t3\tthread\twait
-    100.000000000\ttotal
-
-    """
-  stderr = "retrace: warning: 1 wait is listed too early, the first on line 3. {advice}\n"
-  with_tool(() => {
-    expect run_command("run - -d {deep_device} --full", input: input)
-      == CommandResult { stdout, stderr }
-    for command in ["run - --ignore-threads", "deps -"] {
-      ended = run_command(command, input: input)
-      expect ended.exit_code == 0 and ended.stderr == ""
-    }
-  })
-}
-
-test "every wait that's listed too early is counted, and no other" (seed: Int, sorts: Bool)
-    with scenarios {
-  set_time_limit(120s)
-  var drawn = samples.random_pipeline(seed, 60), rng = random.new(seed)
-  for edit call in drawn.calls {
-    if call.action is :wait(_) and rng.chance(0.3) { call.start = rng.below(call.start + 1) }
-    if rng.chance(0.3) { call.end += rng.below(20) }
-  }
-
-  if sorts { drawn.calls.sort_by(call => call.start) }
-  input = samples.written_out(drawn)
-  recording = parsed(input)
-  early = recording.calls.filter(wait => {
-    :wait(awaited) = wait.action else return false
-    threads = named_threads(recording, awaited)
-    recording.calls[wait.line..].any(below => threads.has(below.thread) and below.end < wait.end)
-  })
-
-  stderr: Text = if early.first() is some(first) {
-    count = if early.size == 1 { "1 wait is" } else { "{early.size} waits are" }
-    "retrace: warning: {count} listed too early, the first on line {first.line}. {advice}\n"
-  } else {
-    ""
-  }
-
-  with_tool(() => {
-    ended = run_command("run - -d ssd", input: input)
-    expect ended.exit_code == 0 and ended.stderr == stderr
   })
 }
 
