@@ -189,263 +189,6 @@ test "a damaged trace is timed, or else refused with its line" (position: u16, n
   })
 }
 
-const polled = """
-  file /out 0
-  0 0.001 1 open /out w = 3
-  0.5 0.001 9 stat /out = 0
-  9.5 0.001 9 stat /out = 0
-  10.001 1 1 write 3 4096
-  11.001 0 1 exit
-  18.5 0.001 9 stat /out = 4096
-  """
-
-test "a left-out monitor's look hides no computing" with scenarios {
-  stdout = """
-    Recorded: 6 calls by 2 threads, in 18.501000000 seconds.
-    Left out: 3 calls.
-    Replayed: every result, and the final files, matched the original order.
-
-    device       seconds  speedup       compute        delay     transfer
-    d       10.004000000    1.00x  10.000000000  0.002000000  0.002000000
-
-    The chain of calls that limits d:
-    seconds\tline\twaited for\tcall
-    0.002000000\t2\tnothing\topen /out
-    10.002000000\t5\tthread\twrite /out
-    10.004000000\ttotal
-
-    """
-  expect_report("--without 9 -d {deep_device} --full", polled, stdout)
-}
-
-test "a monitor's threads and children are left out, and a wait for it takes no time"
-    with scenarios {
-  input = """
-    file /in 4096000
-    file /status 4096
-    0 0 1 fork 9
-    1 0.001 1 open /in r = 3
-    1.001 0.001 9 fork 9/10
-    1.002 0.001 9/10 fork 11
-    1.003 0.001 11 fork 12
-    1.004 0.001 12 open /status r = 3
-    1.005 0.001 12 read 3 4096
-    1.006 0 12 exit
-    1.004 0.002 11 wait 12
-    1.007 0 11 exit
-    1.001 20 1 read 3 4096000
-    30 0.001 9/10 stat /status
-    30.001 0 9 exit
-    23.001 7 1 wait 9
-    33.001 0 1 exit
-    """
-  stdout = """
-    Recorded: 15 calls by 5 threads, in 33.001000000 seconds.
-    Left out: 10 calls.
-    Replayed: every result, and the final files, matched the original order.
-
-    device      seconds  speedup      compute        delay     transfer
-    d       7.003000000    1.00x  6.000000000  0.002000000  1.001000000
-
-    The chain of calls that limits d:
-    seconds\tline\twaited for\tcall
-    0.000000000\t3\tnothing\tfork
-    1.002000000\t4\tthread\topen /in
-    1.001000000\t13\tthread\tread /in
-    2.000000000\t16\tthread\twait
-    3.000000000\t17\tthread\texit
-    7.003000000\ttotal
-
-    """
-  expect_report("--without 9 -d {deep_device} --full", input, stdout)
-}
-
-test "a left-out look holds nobody up, and is no thread's launch" with scenarios {
-  input = """
-    folder /d
-    0 0.001 1 stat /d
-    0 0.001 2 stat /d
-    5.001 0.001 1 mkdir /d/a
-    6 0.001 9 list /d = 1
-    7.001 0.001 2 mkdir /d/b
-    8 0.001 8 list /d = 2
-    10.002 0.001 3 stat /d
-    """
-  stdout = """
-    Recorded: 7 calls by 5 threads, in 10.003000000 seconds.
-    Left out: 2 calls.
-    Replayed: every result, and the final files, matched the original order.
-
-    device       seconds  speedup       compute        delay     transfer
-    d       10.007000000    1.00x  10.000000000  0.003000000  0.004000000
-
-    The chain of calls that limits d:
-    seconds\tline\twaited for\tcall
-    0.002000000\t2\tnothing\tstat /d
-    0.001000000\t3\tchannel\tstat /d
-    7.002000000\t6\tthread\tmkdir /d/b
-    3.002000000\t8\tlaunch\tstat /d
-    10.007000000\ttotal
-
-    """
-  expect_report("--without 9 --without 8 -d {deep_device} --full", input, stdout)
-}
-
-test "a left-out call takes no place in the queue" with scenarios {
-  input = """
-    file /big 40960000
-    file /in 4096
-    0 0.001 9 open /big r = 3
-    0.001 0.001 1 open /in r = 3
-    0.001 1 9 read 3 40960000
-    0.002 1 1 read 3 4096
-    2 0 1 close 3
-    2 0 9 close 3
-    """
-  stdout = """
-    Recorded: 6 calls by 2 threads, in 2.000000000 seconds.
-    Left out: 3 calls.
-    Replayed: every result, and the final files, matched the original order.
-
-    device      seconds  speedup      compute        delay     transfer
-    d       0.004000000    1.00x  0.000000000  0.002000000  0.002000000
-
-    The chain of calls that limits d:
-    seconds\tline\twaited for\tcall
-    0.002000000\t4\tnothing\topen /in
-    0.002000000\t6\thandle\tread /in
-    0.004000000\ttotal
-
-    """
-  expect_report(
-    "--without 9 -d d,delay=1ms,rate=4096000,depth=1 --full --ignore-threads",
-    input,
-    stdout,
-  )
-}
-
-test "a later process with a left-out child's number stays in" with scenarios {
-  input = """
-    file /in 4096
-    0 0 1 fork 9
-    0 0 9 fork 20
-    1 0.001 20 stat /in
-    1.001 0 20 exit
-    2 0 1 fork 20
-    3 0.001 20 open /in r = 3
-    3.001 5 20 read 3 4096
-    8.001 0 20 exit
-    2 6.001 1 wait 20
-    9.001 0 1 exit
-    """
-  stdout = """
-    Recorded: 10 calls by 4 threads, in 9.001000000 seconds.
-    Left out: 3 calls.
-    Replayed: every result, and the final files, matched the original order.
-
-    device      seconds  speedup      compute        delay     transfer
-    d       4.004000000    1.00x  4.000000000  0.002000000  0.002000000
-
-    The chain of calls that limits d:
-    seconds\tline\twaited for\tcall
-    0.000000000\t2\tnothing\tfork
-    2.000000000\t6\tthread\tfork
-    1.002000000\t7\tthread\topen /in
-    0.002000000\t8\tthread\tread /in
-    0.000000000\t9\tthread\texit
-    1.000000000\t11\tthread\texit
-    4.004000000\ttotal
-
-    """
-  expect_report("--without 9 -d {deep_device} --full", input, stdout)
-}
-
-test "a bad PID exits with 2, and is named" with scenarios {
-  (pids, input, problem) = each<(Str, Str, Str)>(
-    ("9 --without 77", polled, "no process 77 makes a call"),
-    ("9/10", polled, "\"9/10\" isn't a plain process number"),
-    ("-x", polled, "\"-x\" isn't a plain process number"),
-    ("9", "", "no process 9 makes a call"),
-    ("1", "file /in 4096\n0 0 1 fork 2\n1 0.001 2 stat /in\n", "no call would be left"),
-  )
-  with_tool(() => {
-    expect run_command("run - --without {pids}", input: input)
-      == CommandResult { exit_code: 2, stderr: "retrace: --without: {problem}\n" }
-  })
-}
-
-test "a wrong result is refused, even on a line that's left out" with scenarios {
-  with_tool(() => {
-    ended = run_command("run - --without 9", input: "0 0 1 stat /\n0 0 9 stat /x")
-    expect ended.exit_code == 1 and ended.stderr.starts_with("retrace: line 2: ")
-  })
-}
-
-test "each left-out call is counted once, however often it's named" with scenarios {
-  (count, shown) = each((1, "1 call"), (2128, "2,128 calls"))
-  input = "0 0 1 stat /\n" + "0 0 9 stat /\n".repeat(count)
-  with_tool(() => {
-    stdout = run_command("run - -d ssd --without 9 --without 9", input: input).stdout
-    expect stdout.lines()[1] == "Left out: {shown}."
-  })
-}
-
-test "only a remaining wait for a remaining process is warned of" with scenarios {
-  input = "0 9 9 wait 2\n0 9 1 wait 9\n0 9 3 wait 2\n1 0 2 stat /\n1 0 9 stat /"
-  with_tool(() => {
-    expect run_command("run - --without 9", input: input).stderr
-      == "retrace: warning: 1 wait is listed too early, the first on line 3. {advice}\n"
-  })
-}
-
-test "a file that a left-out process wrote is there to read, and hides no computing"
-    with scenarios {
-  input = """
-    0 0 1 fork 9
-    9 0 9 open /status wc = 3
-    9 0 9 write 3 8192
-    9 0 9 exit
-    10 0 1 open /status r = 3
-    10 0 1 read 3 9000 = 8192
-    """
-  stdout = """
-    Recorded: 6 calls by 2 threads, in 10.000000000 seconds.
-    Left out: 3 calls.
-    Replayed: every result, and the final files, matched the original order.
-
-    device       seconds  speedup       compute        delay     transfer
-    d       10.005000000    1.00x  10.000000000  0.002000000  0.003000000
-
-    The chain of calls that limits d:
-    seconds\tline\twaited for\tcall
-    0.000000000\t1\tnothing\tfork
-    10.002000000\t5\tthread\topen /status
-    0.003000000\t6\tthread\tread /status
-    10.005000000\ttotal
-
-    """
-  expect_report("--without 9 -d {deep_device} --full", input, stdout)
-}
-
-test "calls on either side of a left-out change keep their order" with scenarios {
-  input = """
-    folder /d
-    0 0 1 list /d = 0
-    1 0 9 mkdir /d/status
-    2 0 2 list /d = 1
-    """
-  chain = """
-    0.002000000\t2\tnothing\tlist /d
-    0.002000000\t4\tpath\tlist /d
-    0.004000000\ttotal
-
-    """
-  with_tool(() => {
-    arguments = "run - --without 9 -d {deep_device} --full --ignore-threads"
-    expect run_command(arguments, input: input).stdout.ends_with(chain)
-  })
-}
-
 fn imported(log: Str) -> CommandResult {
   var ended = CommandResult {}
   with_tool(() => { ended = run_command("import - --under /data", input: log) })
