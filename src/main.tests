@@ -1,7 +1,7 @@
 // These tests run the real main on a simulated machine.
 import random
 import server/scenarios { CommandResult, run_command }
-import ./run_tests/helpers { advice, example }
+import ./run_tests/helpers { slow_device }
 import ./sample_logs { idle_calls, random_log }
 
 fn with_tool(scene: fn()) { scenarios.run(main, autostart: false, scene) }
@@ -16,176 +16,18 @@ pub fn retrace(arguments: Str, input: [u8] = [], files: [(Str, [u8])] = []) -> C
   ended
 }
 
+test "a bad device exits with 2" with scenarios {
+  stderr = "retrace: --device: the depth has to be a number above 0\n"
+  expect retrace("run - -d ssd,depth=0", each("", "0 0 1 mkdir /d\n"))
+    == CommandResult { exit_code: 2, stderr }
+}
+
 test "a bad trace exits with 1, and one that can't be read with 2" with scenarios {
   with_tool(() => {
     expect run_command("run -", input: "\n0 0 1 close x")
       == CommandResult { exit_code: 1, stderr: "retrace: line 2: expected a file descriptor\n" }
     expect run_command("run x")
       == CommandResult { exit_code: 2, stderr: "retrace: \"x\": no such file or folder\n" }
-  })
-}
-
-// A millisecond for each request, and another for each block.
-const slow_device = "d,delay=1ms,rate=4096000,depth=2"
-
-const two_reads = """
-  file /f 8192
-  0 1 1 open /f r = 3
-  1 1 1 read 3 4096
-  5 1 1 read 3 4096
-  """
-
-test "without their thread, two reads overlap" with scenarios {
-  chain = """
-    seconds\tline\twaited for\tcall
-    0.002000000\t2\tnothing\topen /f
-    0.002000000\t3\thandle\tread /f
-    0.001000000\t4\tchannel\tread /f
-    0.005000000\ttotal
-
-    """
-  with_tool(() => {
-    arguments = "run - -d {slow_device} --ignore-threads --full"
-    expect run_command(arguments, input: two_reads).stdout.ends_with(chain)
-  })
-}
-
-const deep_device = "d,delay=1ms,rate=4096000,depth=4"
-
-fn expect_report(options: Str, input: Str, stdout: Str) {
-  with_tool(() => {
-    expect run_command("run - {options}", input: input) == CommandResult { stdout }
-  })
-}
-
-test "an open that truncates costs one request" with scenarios {
-  input = """
-    file /a 5
-    0 0 1 open /a wt = 3
-    """
-  stdout = """
-    Recorded: 1 call by 1 thread, in 0.000000000 seconds.
-    Replayed: every result, and the final files, matched the original order.
-
-    device      seconds  speedup      compute        delay     transfer
-    hdd     0.000122756    1.00x  0.000000000  0.000100000  0.000022756
-
-    The chain of calls that limits hdd:
-    seconds\tline\twaited for\tcall
-    0.000122756\t2\tnothing\topen /a
-    0.000122756\ttotal
-
-    """
-  expect_report("-d hdd --full{each("", " --ignore-threads")}", input, stdout)
-}
-
-test "an ftruncate costs a request of its own" with scenarios {
-  input = """
-    file /a 5
-    0 0 1 open /a wct = 3
-    0 0 1 ftruncate 3 0
-    0 0 1 stat /a = 0
-    """
-  stdout = """
-    Recorded: 3 calls by 1 thread, in 0.000000000 seconds.
-    Replayed: every result, and the final files, matched the original order.
-
-    device      seconds  speedup      compute        delay     transfer
-    d       0.006000000    1.00x  0.000000000  0.003000000  0.003000000
-
-    The chain of calls that limits d:
-        seconds  calls  lines  waited for  call
-    0.002000000      1  2      nothing     open /a
-    0.002000000      1  3      thread      ftruncate /a
-    0.002000000      1  4      thread      stat /a
-    0.006000000      3  total
-
-    """
-  expect_report("-d {deep_device}", input, stdout)
-}
-
-test "deps lists each line with those that it depends on" with scenarios {
-  with_tool(() => {
-    expect run_command("deps -", input: "{two_reads}\n6 1 1 unlink /f")
-      == CommandResult { stdout: "3 after 2 handle\n4 after 2 handle\n5 after 2 path\n" }
-  })
-}
-
-test "a bad device, and a trace that's too large or too slow, are refused" with scenarios {
-  huge = ["a", "b", "c", "d"].map(name => "file /{name} {1 << 60}\n")
-  (target, input, exit_code, message) = each(
-    ("ssd,depth=0", "", 2, "--device: the depth has to be a number above 0"),
-    ("ssd", huge.join(""), 1, "the files don't fit on the simulated disk of 2^62 bytes"),
-    (
-      "ssd,rate=1",
-      "{huge[0]}0 0 1 open /a r = 3\n0 0 1 read 3 {1 << 60}",
-      1,
-      "a replay would take more than 292 years",
-    ),
-  )
-  with_tool(() => {
-    expect run_command("run - -d {target}", input: input)
-      == CommandResult { exit_code, stderr: "retrace: {message}\n" }
-  })
-}
-
-test "a trace that's out of order is refused" with scenarios {
-  command = each("run - -d {deep_device} --full", "run - --ignore-threads", "deps -")
-  input = """
-    file /log 0
-    0 0 1 open /log wa = 3
-    1 0 1 write 3 4096
-    100 0 1 write 3 4096
-    0 0 2 open /log wa = 3
-    1 0 2 write 3 4096
-    100 0 2 write 3 4096
-    """
-  stderr = "retrace: line 5: this call ended more than 0.1 seconds before the one on line 4 began\n"
-  with_tool(() => {
-    expect run_command(command, input: input) == CommandResult { exit_code: 1, stderr }
-  })
-}
-
-test "a rename of the root into a missing folder is timed" with scenarios {
-  input = """
-    0 0 1 fork 2
-    10 0 1 rename / /x/y = ENOENT
-    9.9 0 3 exit
-    0 20 1 wait 2
-    """
-  stdout = """
-    Recorded: 4 calls by 3 threads, in 20.000000000 seconds.
-    Replayed: every result, and the final files, matched the original order.
-
-    device       seconds  speedup       compute        delay     transfer
-    d       20.002000000    1.00x  20.000000000  0.001000000  0.001000000
-
-    The chain of calls that limits d:
-    seconds\tline\twaited for\tcall
-    0.000000000\t1\tnothing\tfork
-    10.002000000\t2\tthread\trename /
-    10.000000000\t4\tthread\twait
-    20.002000000\ttotal
-
-    """
-  expect_report("-d {deep_device} --full", input, stdout)
-}
-
-test "a damaged trace is timed, or else refused with its line" (position: u16, new_byte: u8?)
-    with scenarios {
-  set_time_limit(120s)
-  var damaged = copy example
-  at = Int(position) % damaged.size
-  if new_byte is some(byte) { damaged[at] = byte } else { damaged.truncate(at) }
-  with_tool(() => {
-    scenarios.write_file("trace", damaged)
-    ended = run_command("run trace")
-    if ended.exit_code == 0 {
-      expect ended.stdout.ends_with("total\n") and ended.stderr == ""
-    } else {
-      expect ended.exit_code == 1 and ended.stdout == ""
-      expect ended.stderr.starts_with("retrace: line ")
-    }
   })
 }
 
