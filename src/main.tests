@@ -1,7 +1,8 @@
 // These tests run the real main on a simulated machine.
 import random
 import server/scenarios { CommandResult, run_command }
-import ./run_tests/helpers { slow_device }
+import ./import_tests/helpers { imported, why_lost }
+import ./run_tests/helpers as runs { slow_device }
 import ./sample_logs { idle_calls, random_log }
 
 fn with_tool(scene: fn()) { scenarios.run(main, autostart: false, scene) }
@@ -29,12 +30,6 @@ test "a bad trace exits with 1, and one that can't be read with 2" with scenario
     expect run_command("run x")
       == CommandResult { exit_code: 2, stderr: "retrace: \"x\": no such file or folder\n" }
   })
-}
-
-fn imported(log: Str) -> CommandResult {
-  var ended = CommandResult {}
-  with_tool(() => { ended = run_command("import - --under /data", input: log) })
-  ended
 }
 
 test "a log becomes a trace, with its starting files first" with scenarios {
@@ -113,9 +108,6 @@ test "a log that was made without -y is refused" with scenarios {
   problem = "expected a descriptor with its path, as strace -f -ttt -T -y writes it"
   expect imported(log) == CommandResult { exit_code: 1, stderr: "retrace: line 1: {problem}\n" }
 }
-
-const why_lost =
-  "A mapped file can't be followed, nor can a descriptor whose open isn't in the log, or io_submit"
 
 test "a log whose only call under a FOLDER is lost gets a warning" with scenarios {
   log = "10 1.000000 write(1</data/out>, \"a\", 1) = 1 <0.000001>"
