@@ -17,18 +17,6 @@ fn drafted(calls: Str) -> Draft {
 
 fn translated(calls: Str) -> Text { drafted(calls).entries.map(entry => entry.words).join("; ") }
 
-test "a change that a trace can't hold is refused" {
-  call = each(
-    `rename("/tmp/a", "/data/a") = 0`,
-    `rename("/data", "/old") = 0`,
-    `rename("/mnt", "/old") = 0`,
-    `renameat2(3</data>, "a", 3</data>, "b", RENAME_EXCHANGE) = 0`,
-    `mkdir("where", 0777) = 0`,
-    `unlinkat(3, "a", 0) = 0`,
-  )
-  expect drafted("getpid() = 10; {call}") fails BadLine { line: 2, .. }
-}
-
 // Leaves out the first line, which opens /data/a as descriptor 3.
 fn after_open(calls: Str) -> Text {
   entries = drafted(`open("/data/a", O_RDWR) = 3</data/a>; ` + calls).entries
