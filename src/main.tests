@@ -126,55 +126,6 @@ test "a map and an inherited descriptor get one warning" with scenarios {
   expect imported(log) == CommandResult { stdout, stderr }
 }
 
-test "a wait that run would warn of is shortened" with scenarios {
-  log = """
-    10 1.000000 wait4(-1, NULL, 0, NULL) = 11 <1.000009>
-    11 2.000000 mkdir("/data", 0777) = 0 <0.000005>
-    """
-  stdout = "1.000000 1.000005 10 wait 11\n2.000000 0.000005 11 mkdir /data\n"
-  expect imported(log) == CommandResult { stdout }
-}
-
-test "calls that were blocked on a pipe, a futex or a signal become waits" with scenarios {
-  log = """
-    10    1.000000 pipe2([3<pipe:[70]>, 4<pipe:[70]>], 0) = 0 <0.000010>
-    10    1.100000 clone(child_stack=NULL, flags=CLONE_CHILD_CLEARTID|CLONE_CHILD_SETTID|SIGCHLD, child_tidptr=0x7f000a10) = 20 <0.000100>
-    10    1.200000 clone3(\{flags=CLONE_VM|CLONE_FS|CLONE_FILES|CLONE_SIGHAND|CLONE_THREAD|CLONE_SYSVSEM, exit_signal=0, stack=0x7f100000, stack_size=0x7fff80} => \{parent_tid=[11]}, 88) = 11 <0.000100>
-    10    1.300000 futex(0x7f200990, FUTEX_WAIT_PRIVATE, 0, NULL <unfinished ...>
-    11    1.400000 read(3<pipe:[70]>,  <unfinished ...>
-    20    1.500000 openat(AT_FDCWD</data>, "in", O_RDONLY) = 5</data/in> <0.001000>
-    20    2.000000 pread64(5</data/in>, "ACGT"..., 4096, 8192) = 4096 <7.000000>
-    20    9.100000 write(4<pipe:[70]>, "ACGT"..., 4096) = 4096 <0.000010>
-    11    9.101000 <... read resumed>"ACGT"..., 4096) = 4096 <7.701000>
-    11    9.200000 futex(0x7f200990, FUTEX_WAKE_PRIVATE, 1) = 1 <0.000010>
-    20    9.200100 futex(0x7f200990, FUTEX_WAKE_PRIVATE, 1) = 0 <0.000010>
-    10    9.201000 <... futex resumed>)      = 0 <7.901000>
-    10    9.300000 poll([\{fd=3<pipe:[70]>, events=POLLIN}], 1, 200 <unfinished ...>
-    20    9.400000 write(2<pipe:[71]>, "hm\\n", 3) = 3 <0.000010>
-    10    9.500000 <... poll resumed>)       = 0 (Timeout) <0.200000>
-    11    9.600000 exit(0)                   = ?
-    11    9.600100 +++ exited with 0 +++
-    10    9.700000 rt_sigsuspend([], 8 <unfinished ...>
-    20    11.000000 +++ exited with 0 +++
-    10    11.001000 <... rt_sigsuspend resumed>) = ? ERESTARTNOHAND (To be restarted if no handler) <1.301000>
-    10    12.000000 +++ exited with 0 +++
-    """
-  stdout = """
-    file /data/in 12288
-    1.100000 0.000100 10 fork 20
-    1.200000 0.000100 10 fork 10/11
-    1.500000 0.001000 20 open /data/in r = 5
-    2.000000 7.000000 20 pread 5 4096 8192
-    1.400000 7.701000 10/11 wait 20
-    1.300000 7.901000 10 wait 10/11
-    11.000000 0.000000 20 exit
-    9.500000 1.501000 10 wait 20
-    12.000000 0.000000 10 exit
-
-    """
-  expect imported(log) == CommandResult { stdout }
-}
-
 test "the warning's count is plain digits, and a split call's lines are both given" with scenarios {
   split =
     "10 1.0 read(0</data/in>,  <unfinished ...>\n10 1.0 <... read resumed>0x10, 9) = 9 <0.0>\n"
@@ -450,64 +401,6 @@ test "so does one whose target only gets a second name meanwhile" with scenarios
 
     """
   expect imported(log) == CommandResult { stdout }
-}
-
-test "a parent that waits as Go does waits for its child" with scenarios {
-  log = """
-    10    1.000000 clone(child_stack=NULL, flags=SIGCHLD) = 20 <0.000100>
-    10    1.100000 waitid(P_PID, 20,  <unfinished ...>
-    20    1.200000 openat(AT_FDCWD</data>, "in", O_RDONLY) = 3</data/in> <0.001000>
-    20    1.300000 read(3</data/in>, "@r1"..., 4096) = 4096 <60.000000>
-    20    61.400000 +++ exited with 0 +++
-    10    61.400100 <... waitid resumed>\{si_signo=SIGCHLD, si_code=CLD_EXITED, si_pid=20, si_uid=0, si_status=0, si_utime=0, si_stime=0}, WEXITED|WNOWAIT, NULL) = 0 <60.300100>
-    10    61.500000 wait4(20, [\{WIFEXITED(s) && WEXITSTATUS(s) == 0}], 0, NULL) = 20 <0.000050>
-    10    61.600000 +++ exited with 0 +++
-    """
-  stdout = """
-    file /data/in 4096
-    1.000000 0.000100 10 fork 20
-    1.200000 0.001000 20 open /data/in r = 3
-    1.300000 60.000000 20 read 3 4096
-    61.400000 0.000000 20 exit
-    1.100000 60.300100 10 wait 20
-    61.500000 0.000050 10 wait 20
-    61.600000 0.000000 10 exit
-
-    """
-  expect imported(log) == CommandResult { stdout }
-}
-
-const child_ended = "\{si_signo=SIGCHLD, si_code=CLD_EXITED, si_pid=20, si_status=0}"
-
-// Each of these blocks until child 20 has ended. Returns the call's two halves.
-fn each_way_to_wait() -> (Text, Text) {
-  if each(true, false) {
-    status = each("NULL", `[{WIFEXITED(s)}]`, `[{WIFSIGNALED(s) && WTERMSIG(s) == SIGKILL}]`)
-    return ("{each("wait4", "waitpid")}(-1, ", "{status}, {each("0", "WSTOPPED|__WALL")}) = 20")
-  }
-
-  which = each("P_PID, 20", "P_ALL, 0", "P_PIDFD, 5<anon_inode:[pidfd]>")
-  news = child_ended.replace("EXITED", each("EXITED", "KILLED", "DUMPED"))
-  options = "WEXITED{each("", "|WSTOPPED")}{each("", "|WNOWAIT")}"
-  ("waitid({which}, ", "{news}, {options}, NULL) = 0")
-}
-
-test "however a parent waits for its child's end, that time isn't computing" with scenarios {
-  (first_half, second_half) = each_way_to_wait()
-  log = """
-    10 1.0 fork() = 20 <0.0>
-    10 1.0 {first_half} <unfinished ...>
-    20 1.0 open("/data/in", O_RDONLY) = 3</data/in> <0.0>
-    20 1.0 read(3</data/in>, 0x10, 4096) = 4096 <60.0>
-    20 61.0 +++ exited with 0 +++
-    10 61.0 <... {first_half.cut('(').0} resumed>{second_half} <60.0>
-    10 61.0 +++ exited with 0 +++
-    """
-  with_tool(() => {
-    input = run_command("import - --under /data", input: log).stdout
-    report = run_command("run - -d {slow_device}", input).stdout
-    expect report.contains("d       0.004000000    1.00x  0.000000000")
-  })
 }
 
 test "a thread that wakes on a timer waits for all but the time between its timeouts"

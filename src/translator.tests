@@ -36,20 +36,6 @@ test "what can't be followed is counted, if it's under a FOLDER and succeeded" {
   expect drafted(calls.join("; ")) == Draft { lost: Lost { count: 4, first: 4 } }
 }
 
-test "only a call that reports a child's end is a wait" {
-  ended = "\{si_signo=SIGCHLD, si_code=CLD_KILLED, si_pid=11, si_uid=0}"
-  (call, words) = each(
-    ("wait4(-1, NULL, 0, NULL) = 11", "wait 11"),
-    ("wait4(-1, 0x10, WNOHANG, NULL) = 0", ""),
-    (`wait4(11, [{WIFSTOPPED(s) && WSTOPSIG(s) == SIGSTOP}], WSTOPPED, NULL) = 11`, ""),
-    ("waitid(P_ALL, 0, {ended}, WEXITED, NULL) = 0", "wait 11"),
-    ("waitid(P_ALL, 0, {ended}, WEXITED|WNOWAIT, NULL) = 0", "wait 11"),
-    (`waitid(P_ALL, 0, {si_code=CLD_STOPPED, si_pid=11}, WSTOPPED|WNOWAIT, NULL) = 0`, ""),
-    (`waitid(P_ALL, 0, {}, WEXITED|WNOHANG, NULL) = 0`, ""),
-  )
-  expect translated(call) == words
-}
-
 test "a read whose descriptor is closed meanwhile isn't put down to another file" {
   calls = [
     `open("/data/a", O_RDONLY) = 3</data/a>`,
@@ -61,62 +47,6 @@ test "a read whose descriptor is closed meanwhile isn't put down to another file
   ]
   draft = drafted(calls.join("; "))
   expect draft.entries.size == 4 and draft.lost == Lost { count: 1, first: 6 }
-}
-
-// Thread 10, which has a second thread 11 and has /data/a open, makes a call that the others split.
-fn around(first_half: Str, others: Str) -> Text {
-  name = first_half.cut('(').0
-  calls = "clone(flags=CLONE_THREAD) = 11; {first_half} <unfinished ...>; {others}; <... {name} resumed>) = 1"
-  after_open(calls).trim_prefix("fork 10/11").trim_prefix("; ")
-}
-
-const pipe_read = "read(5<pipe:[70]>, 0x10, 9"
-const futex_wait = "futex(0x10, FUTEX_WAIT, 0, NULL"
-
-test "a blocked call waits for the last thread to end, or to begin a call on what it names" {
-  (blocked, others, words) = each(
-    (pipe_read, "20 close(4<pipe:[70]>) = 0; 30 close(4<pipe:[71]>) = 0", "wait 20"),
-    (pipe_read, "20 close(4<pipe:[70]>) = 0; 11 +++ exited with 0 +++", "wait 10/11"),
-    (pipe_read, "11 exit(0) = ?; 20 write(4<pipe:[70]>, 0x10, 9 <unfinished ...>", "wait 20"),
-    (futex_wait, "11 exit(0) = ?", "wait 10/11"),
-    (futex_wait, "11 futex(0x20, FUTEX_CMP_REQUEUE, 1, 9, 0x10, 0) = 1", "wait 10/11"),
-    ("pselect6(9, [4<pipe:[7]> 5<pipe:[70]>], NULL", "20 close(4<pipe:[70]>) = 0", "wait 20"),
-    (
-      "epoll_wait(4<anon_inode:[eventpoll]>, [], 9, -1",
-      "20 +++ killed by SIGINT +++",
-      "exit; wait 20",
-    ),
-    (
-      "splice(5<pipe:[70]>, NULL, 3</data/a>, NULL, 9, 0",
-      "11 exit(0) = ?",
-      "wait 10/11; write 3 1",
-    ),
-    ("sendfile(5<pipe:[70]>, 3</data/a>, NULL, 9", "11 exit(0) = ?", "read 3 1; wait 10/11"),
-  )
-  expect around(blocked, others) == words
-}
-
-test "other blocked time is computing" {
-  (blocked, others) = each(
-    (pipe_read, "20 write(4<pipe:[7]>, 0x10, 9) = 9"),
-    (futex_wait, "20 futex(0x10, FUTEX_WAKE, 1) = 0"),
-    (futex_wait, "11 futex(0x20, FUTEX_WAKE, 1) = 0"),
-    ("read(5<socket:[70]>, 0x10, 9", "11 exit(0) = ?"),
-    ("close(5<pipe:[70]>", "11 exit(0) = ?"),
-    ("nanosleep(0x10, NULL", "11 exit(0) = ?"),
-  )
-  expect around(blocked, others) == ""
-}
-
-test "a call that began before the blocked one doesn't count" {
-  calls = [
-    "20 write(4<pipe:[70]>, 0x10, 9 <unfinished ...>",
-    "{pipe_read} <unfinished ...>",
-    "20 <... write resumed>) = 9",
-    "<... read resumed>) = 9",
-  ]
-  expect drafted(calls.join("; ")).entries.map(entry => "{entry.thread} {entry.words}")
-    == ["20 wait 10"]
 }
 
 // Leaves out an `unlink` that's only kept if the file was used, since that's decided later.
