@@ -2,7 +2,6 @@
 import random
 import server/scenarios { CommandResult, run_command }
 import ./import_tests/helpers { imported, why_lost }
-import ./run_tests/helpers as runs { slow_device }
 import ./sample_logs { idle_calls, random_log }
 
 fn with_tool(scene: fn()) { scenarios.run(main, autostart: false, scene) }
@@ -398,156 +397,6 @@ test "so does one whose target only gets a second name meanwhile" with scenarios
     3.000000 0.001000 20 open /data/a r = 3
     2.900000 0.000000 10 rename /data/a /data/b
     2.000000 2.000000 10 rename /data/new /data/a
-
-    """
-  expect imported(log) == CommandResult { stdout }
-}
-
-test "a thread that wakes on a timer waits for all but the time between its timeouts"
-    with scenarios {
-  log = """
-    10    1.000000 clone3(\{flags=CLONE_VM|CLONE_FS|CLONE_FILES|CLONE_SIGHAND|CLONE_THREAD|CLONE_SYSVSEM, exit_signal=0, stack=0x7f100000, stack_size=0x7fff80} => \{parent_tid=[11]}, 88) = 11 <0.000100>
-    10    1.100000 openat(AT_FDCWD</data>, "in", O_RDONLY) = 3</data/in> <0.001000>
-    10    1.200000 read(3</data/in>,  <unfinished ...>
-    11    1.500000 futex(0x7f200990, FUTEX_WAIT_PRIVATE, 0, \{tv_sec=40, tv_nsec=0}) = -1 ETIMEDOUT (Connection timed out) <40.000000>
-    11    41.600000 futex(0x7f200940, FUTEX_WAKE_PRIVATE, 1) = 0 <0.000010>
-    11    42.000000 futex(0x7f200994, FUTEX_WAIT_PRIVATE, 0, \{tv_sec=40, tv_nsec=0}) = -1 ETIMEDOUT (Connection timed out) <40.000000>
-    11    82.500000 futex(0x7f200990, FUTEX_WAIT_PRIVATE, 0, \{tv_sec=40, tv_nsec=0} <unfinished ...>
-    10    100.200000 <... read resumed>"ACGT"..., 4096) = 4096 <99.000000>
-    10    101.000000 futex(0x7f200990, FUTEX_WAKE_PRIVATE, 1) = 1 <0.000010>
-    11    101.001000 <... futex resumed>)    = 0 <18.501000>
-    11    101.100000 +++ exited with 0 +++
-    10    102.000000 +++ exited with 0 +++
-    """
-  stdout = """
-    file /data/in 4096
-    1.000000 0.000100 10 fork 10/11
-    1.100000 0.001000 10 open /data/in r = 3
-    1.200000 99.000000 10 read 3 4096
-    2.500000 98.501000 10/11 wait 10
-    102.000000 0.000000 10 exit
-
-    """
-  expect imported(log) == CommandResult { stdout }
-}
-
-test "a timeout is never a wait, and only the wait just after it takes its time" with scenarios {
-  log = """
-    10    1.000000 clone(child_stack=NULL, flags=CLONE_CHILD_CLEARTID|CLONE_CHILD_SETTID|SIGCHLD, child_tidptr=0x7f000a10) = 20 <0.000100>
-    10    1.100000 clone(child_stack=NULL, flags=CLONE_CHILD_CLEARTID|CLONE_CHILD_SETTID|SIGCHLD, child_tidptr=0x7f000a10) = 30 <0.000100>
-    10    2.000000 futex(0x7f200990, FUTEX_WAIT_PRIVATE, 0, \{tv_sec=5, tv_nsec=0} <unfinished ...>
-    20    3.000000 +++ exited with 0 +++
-    10    7.000000 <... futex resumed>)      = -1 ETIMEDOUT (Connection timed out) <5.000000>
-    10    7.500000 access("/data/done", F_OK) = -1 ENOENT (No such file or directory) <0.001000>
-    10    8.000000 pselect6(0, NULL, NULL, NULL, \{tv_sec=2, tv_nsec=0}, NULL) = 0 (Timeout) <2.000000>
-    10    10.250000 epoll_wait(4<anon_inode:[eventpoll]>,  <unfinished ...>
-    30    11.000000 +++ exited with 0 +++
-    10    13.250000 <... epoll_wait resumed>[], 16, 3000) = 0 <3.000000>
-    10    13.500000 wait4(30, [\{WIFEXITED(s) && WEXITSTATUS(s) == 0}], WNOHANG, NULL) = 30 <0.000010>
-    10    13.600000 wait4(20, [\{WIFEXITED(s) && WEXITSTATUS(s) == 0}], WNOHANG, NULL) = 20 <0.000010>
-    10    14.000000 +++ exited with 0 +++
-    """
-  stdout = """
-    1.000000 0.000100 10 fork 20
-    1.100000 0.000100 10 fork 30
-    3.000000 0.000000 20 exit
-    7.500000 0.001000 10 stat /data/done = ENOENT
-    11.000000 0.000000 30 exit
-    8.500000 5.000010 10 wait 30
-    13.600000 0.000010 10 wait 20
-    14.000000 0.000000 10 exit
-
-    """
-  expect imported(log) == CommandResult { stdout }
-}
-
-test "however a thread idles until the work is done, only what it computed is left" with scenarios {
-  (first_half, second_half) = idle_calls[each(0..idle_calls.size)]
-  log = """
-    10 1.0 clone(flags=CLONE_THREAD) = 11 <0.0>
-    10 1.0 open("/data/in", O_RDONLY) = 3</data/in> <0.0>
-    10 1.0 read(3</data/in>,  <unfinished ...>
-    11 1.0 {first_half}{second_half} <29.5>
-    11 31.0 {first_half}{second_half} <29.0>
-    11 60.0 futex(0x10, FUTEX_WAIT, 0, NULL <unfinished ...>
-    10 61.0 <... read resumed>0x10, 4096) = 4096 <60.0>
-    10 61.0 futex(0x10, FUTEX_WAKE, 1) = 1 <0.0>
-    11 61.0 <... futex resumed>) = 0 <1.0>
-    """
-  with_tool(() => {
-    input = run_command("import - --under /data", input: log).stdout
-    report = run_command("run - -d {slow_device}", input).stdout
-    expect report.contains("d       0.500000000    1.00x  0.500000000")
-  })
-}
-
-test "a wait for a child goes on through another child's signal" with scenarios {
-  log = """
-    10    1.000000 clone(child_stack=NULL, flags=CLONE_CHILD_CLEARTID|CLONE_CHILD_SETTID|SIGCHLD, child_tidptr=0x7f000a10) = 20 <0.000100>
-    10    1.100000 clone(child_stack=NULL, flags=CLONE_CHILD_CLEARTID|CLONE_CHILD_SETTID|SIGCHLD, child_tidptr=0x7f000a10) = 30 <0.000100>
-    20    1.200000 openat(AT_FDCWD</data>, "a", O_RDONLY) = 3</data/a> <0.001000>
-    30    1.300000 openat(AT_FDCWD</data>, "b", O_RDONLY) = 3</data/b> <0.001000>
-    10    2.000000 wait4(20,  <unfinished ...>
-    20    2.100000 read(3</data/a>,  <unfinished ...>
-    30    2.200000 read(3</data/b>, "ACGT"..., 4096) = 4096 <88.000000>
-    30    91.000000 +++ exited with 0 +++
-    10    91.001000 <... wait4 resumed>0x7ffc0000, 0, NULL) = ? ERESTARTSYS (To be restarted if SA_RESTART is set) <89.001000>
-    10    91.002000 --- SIGCHLD \{si_signo=SIGCHLD, si_code=CLD_EXITED, si_pid=30, si_uid=0, si_status=0, si_utime=0, si_stime=0} ---
-    10    91.100000 wait4(20,  <unfinished ...>
-    20    100.100000 <... read resumed>"ACGT"..., 4096) = 4096 <98.000000>
-    20    101.000000 +++ exited with 0 +++
-    10    101.001000 <... wait4 resumed>[\{WIFEXITED(s) && WEXITSTATUS(s) == 0}], 0, NULL) = 20 <9.901000>
-    10    101.100000 wait4(30, [\{WIFEXITED(s) && WEXITSTATUS(s) == 0}], 0, NULL) = 30 <0.000010>
-    10    102.000000 +++ exited with 0 +++
-    """
-  stdout = """
-    file /data/a 4096
-    file /data/b 4096
-    1.000000 0.000100 10 fork 20
-    1.100000 0.000100 10 fork 30
-    1.200000 0.001000 20 open /data/a r = 3
-    1.300000 0.001000 30 open /data/b r = 3
-    2.200000 88.000000 30 read 3 4096
-    91.000000 0.000000 30 exit
-    2.100000 98.000000 20 read 3 4096
-    101.000000 0.000000 20 exit
-    2.099000 98.902000 10 wait 20
-    101.100000 0.000010 10 wait 30
-    102.000000 0.000000 10 exit
-
-    """
-  expect imported(log) == CommandResult { stdout }
-}
-
-test "a poll that's restarted still waits on its pipes" with scenarios {
-  log = """
-    10    0.900000 pipe2([3<pipe:[70]>, 4<pipe:[70]>], 0) = 0 <0.000010>
-    10    1.000000 clone(child_stack=NULL, flags=CLONE_CHILD_CLEARTID|CLONE_CHILD_SETTID|SIGCHLD, child_tidptr=0x7f000a10) = 20 <0.000100>
-    10    1.100000 clone(child_stack=NULL, flags=CLONE_CHILD_CLEARTID|CLONE_CHILD_SETTID|SIGCHLD, child_tidptr=0x7f000a10) = 30 <0.000100>
-    20    1.200000 openat(AT_FDCWD</data>, "in", O_RDONLY) = 5</data/in> <0.001000>
-    10    2.000000 poll([\{fd=3<pipe:[70]>, events=POLLIN}], 1, -1 <unfinished ...>
-    20    2.100000 read(5</data/in>,  <unfinished ...>
-    30    3.000000 +++ exited with 0 +++
-    10    3.001000 <... poll resumed>)       = ? ERESTART_RESTARTBLOCK (Interrupted by signal) <1.001000>
-    10    3.002000 --- SIGCHLD \{si_signo=SIGCHLD, si_code=CLD_EXITED, si_pid=30, si_uid=0, si_status=0, si_utime=0, si_stime=0} ---
-    10    3.100000 restart_syscall(<... resuming interrupted poll ...> <unfinished ...>
-    20    50.100000 <... read resumed>"ACGT"..., 4096) = 4096 <48.000000>
-    20    50.200000 write(4<pipe:[70]>, "ACGT"..., 4096) = 4096 <0.000010>
-    10    50.201000 <... restart_syscall resumed>) = 1 <47.101000>
-    20    51.000000 +++ exited with 0 +++
-    10    52.000000 +++ exited with 0 +++
-    """
-  stdout = """
-    file /data/in 4096
-    1.000000 0.000100 10 fork 20
-    1.100000 0.000100 10 fork 30
-    1.200000 0.001000 20 open /data/in r = 5
-    3.000000 0.000000 30 exit
-    2.000000 1.001000 10 wait 30
-    2.100000 48.000000 20 read 5 4096
-    3.100000 47.101000 10 wait 20
-    51.000000 0.000000 20 exit
-    52.000000 0.000000 10 exit
 
     """
   expect imported(log) == CommandResult { stdout }

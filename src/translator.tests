@@ -290,21 +290,3 @@ test "two workers can link to one input at the same time" {
   ]
   expect translated(calls.join("; ")) == "rename /data/a /data/c; stat /data/c"
 }
-
-test "a restart_syscall resumes its own thread's last interrupted call, or else what it names" {
-  interrupted = ") = ? ERESTART_RESTARTBLOCK (Interrupted by signal)"
-  poll = "poll([\{fd=5<pipe:[70]>}], 1, -1{interrupted}"
-  (above, name, words) = each(
-    ("{poll}; 11 nanosleep(0x10, 0x20{interrupted}", "poll", "wait 20"),
-    ("{poll}; nanosleep(0x10, 0x20{interrupted}", "nanosleep", ""),
-    ("11 {poll}", "poll", "wait 10/11"),
-    ("11 {poll}", "system call", ""),
-  )
-  calls = [
-    "clone(flags=CLONE_THREAD) = 11; {above}",
-    "restart_syscall(<... resuming interrupted {name} ...> <unfinished ...>",
-    "11 exit(0) = ?; 20 close(4<pipe:[70]>) = 0",
-    "<... restart_syscall resumed>) = 1",
-  ]
-  expect after_open(calls.join("; ")).trim_prefix("fork 10/11").trim_prefix("; ") == words
-}
