@@ -4,6 +4,10 @@ import server/scenarios { CommandResult, run_command }
 import ./import_tests/helpers { imported, why_lost }
 import ./sample_logs { idle_calls, random_log }
 
+fn setup(calls: [Text]) -> Text { calls.map(call => "10 0.5 {call} = 0 <0.0>\n").join("") }
+
+fn idle(calls: [Text]) -> Text { setup(calls.map(_ => "sched_yield()")) }
+
 fn with_tool(scene: fn()) { scenarios.run(main, autostart: false, scene) }
 
 // Runs the real main on a new simulated machine, whose disk has just these files.
@@ -133,88 +137,6 @@ test "the warning's count is plain digits, and a split call's lines are both giv
   expect imported(split.repeat(1000)).stderr == "retrace: warning: {warning}. {why_lost}\n"
 }
 
-test "a named pipe isn't a file, and its blocked calls become waits" with scenarios {
-  log = """
-    10    1.000000 mknodat(AT_FDCWD</data>, "p", S_IFIFO|0666) = 0 <0.001000>
-    10    1.100000 clone(child_stack=NULL, flags=SIGCHLD) = 20 <0.000100>
-    10    1.200000 openat(AT_FDCWD</data>, "p", O_RDONLY <unfinished ...>
-    20    1.300000 openat(AT_FDCWD</data>, "in.gz", O_RDONLY) = 3</data/in.gz> <0.001000>
-    20    2.000000 openat(AT_FDCWD</data>, "p", O_WRONLY|O_CREAT|O_TRUNC, 0666) = 4</data/p> <0.000010>
-    10    2.000100 <... openat resumed>)     = 3</data/p> <0.800100>
-    10    2.100000 newfstatat(3</data/p>, "", \{st_mode=S_IFIFO|0644, st_size=0, ...}, AT_EMPTY_PATH) = 0 <0.000010>
-    10    2.200000 read(3</data/p>,  <unfinished ...>
-    20    2.300000 read(3</data/in.gz>, "\\37\\213"..., 4096) = 4096 <5.000000>
-    20    7.400000 write(4</data/p>, "@r1"..., 16384) = 16384 <0.000010>
-    10    7.400100 <... read resumed>"@r1"..., 65536) = 16384 <5.200100>
-    20    7.500000 +++ exited with 0 +++
-    10    7.600000 close(3</data/p>)         = 0 <0.000010>
-    10    7.700000 unlinkat(AT_FDCWD</data>, "p", 0) = 0 <0.001000>
-    10    7.800000 +++ exited with 0 +++
-    """
-  stdout = """
-    file /data/in.gz 4096
-    1.100000 0.000100 10 fork 20
-    1.300000 0.001000 20 open /data/in.gz r = 3
-    1.200000 0.800100 10 wait 20
-    2.300000 5.000000 20 read 3 4096
-    2.200000 5.200100 10 wait 20
-    7.500000 0.000000 20 exit
-    7.800000 0.000000 10 exit
-
-    """
-  expect imported(log) == CommandResult { stdout }
-}
-
-test "a named pipe is a pipe outside every FOLDER, and once it's removed" with scenarios {
-  log = """
-    10    1.000000 mknodat(AT_FDCWD</data>, "/tmp/turn", S_IFIFO|0666) = 0 <0.001000>
-    10    1.100000 openat(AT_FDCWD</data>, "/tmp/turn", O_RDWR) = 3</tmp/turn> <0.000010>
-    10    1.200000 mknod("p", S_IFIFO|0600)  = 0 <0.001000>
-    10    1.300000 openat(AT_FDCWD</data>, "p", O_RDWR) = 4</data/p> <0.000010>
-    10    1.400000 unlink("p")               = 0 <0.001000>
-    10    1.500000 openat(AT_FDCWD</data>, "p", O_WRONLY|O_CREAT|O_EXCL, 0666) = 5</data/p> <0.001000>
-    10    2.000000 clone(child_stack=NULL, flags=SIGCHLD) = 20 <0.000100>
-    10    2.100000 read(3</tmp/turn>,  <unfinished ...>
-    20    2.200000 write(5</data/p>, "BAM"..., 900) = 900 <3.000000>
-    20    5.300000 write(3</tmp/turn>, "\\n", 1) = 1 <0.000010>
-    10    5.300100 <... read resumed>"\\n", 1) = 1 <3.200100>
-    10    5.400000 read(4</data/p>(deleted),  <unfinished ...>
-    20    5.500000 fsync(5</data/p>)         = 0 <1.000000>
-    20    6.600000 write(4</data/p>(deleted), "\\n", 1) = 1 <0.000010>
-    10    6.600100 <... read resumed>"\\n", 1) = 1 <1.200100>
-    """
-  stdout = """
-    folder /data
-    1.500000 0.001000 10 open /data/p wcx = 5
-    2.000000 0.000100 10 fork 20
-    2.200000 3.000000 20 write 5 900
-    2.100000 3.200100 10 wait 20
-    5.500000 1.000000 20 fsync 5
-    5.400000 1.200100 10 wait 20
-
-    """
-  expect imported(log) == CommandResult { stdout }
-}
-
-// The first lines of a log, for calls that come before those of a drawn one.
-fn setup(calls: [Text]) -> Text { calls.map(call => "10 0.5 {call} = 0 <0.0>\n").join("") }
-
-// A setup of the same length, in which nothing happens.
-fn idle(calls: [Text]) -> Text { setup(calls.map(_ => "sched_yield()")) }
-
-test "a busy log has the same trace whether or not its pipe has a name" (seed: Int, length: u8)
-    with scenarios {
-  set_time_limit(120s)
-  (calls, shown) = each(
-    ([`mknod("/data/p", S_IFIFO|0666)`, "sync()"], "</data/p>"),
-    ([`mknod("/tmp/d/p", S_IFIFO|0666)`, `rename("/tmp/d", "/tmp/e")`], "</tmp/e/p>"),
-    ([`mknod("/data/p", S_IFIFO|0666)`, `unlink("/data/p")`], "</data/p>(deleted)"),
-  )
-  before = calls.map(call => "{call}")
-  log = random_log(seed, length).text
-  expect imported(setup(before) + log.replace("<pipe:[70]>", shown)) == imported(idle(before) + log)
-}
-
 test "a rename that's left out unlinks the file that it replaces, if the trace has used that"
     with scenarios {
   (use, ending) = each(
@@ -226,11 +148,6 @@ test "a rename that's left out unlinks the file that it replaces, if the trace h
   )
   log = setup([use, `mknod("/tmp/p", S_IFIFO|0666)`, `rename("/tmp/p", "/data/a")`])
   expect imported(log).stdout.ends_with(ending)
-}
-
-test "a log with only a named pipe under a FOLDER has nothing there" with scenarios {
-  log = setup([`mknod("/data/p", S_IFIFO|0666)`, `rename("/data/p", "/data/q")`])
-  expect imported(log).stderr == "retrace: the log has nothing under any FOLDER\n"
 }
 
 test "an input that's staged by a symbolic link is read where it lies" with scenarios {

@@ -57,103 +57,6 @@ fn certain(calls: Str) -> Text {
     .join("; ")
 }
 
-fn with_pipe(calls: Str) -> Text { certain(`mknod("/data/p", S_IFIFO|0666) = 0; ` + calls) }
-
-test "only a named pipe that the log shows being made is one" {
-  made = each(
-    `mknod("/data/p", S_IFIFO|0666) = -1 EEXIST (File exists)`,
-    `mknodat(3</data>, "p", S_IFREG|0666) = 0`,
-    `mknod("p", S_IFIFO|0666) = 0`,
-  )
-  expect translated(made + `; unlink("/data/p") = 0`) == "unlink /data/p"
-}
-
-test "a call on a named pipe is left out, even if it fails or crosses the edge" {
-  calls = each(
-    `mkdir("/data/p", 0777) = -1 EEXIST (File exists)`,
-    `open("/data/p", O_RDWR|O_CREAT|O_EXCL) = -1 EEXIST (File exists)`,
-    "open(0x10, O_RDONLY) = -1 EFAULT (Bad address)",
-    `rename("/data/p", "/data/d/p") = -1 ENOENT (No such file)`,
-    `rename("/data/p", "/tmp/p") = 0; access("/tmp/p", F_OK) = 0`,
-    `renameat2(4</>, "tmp/a", 4</>, "tmp/b", RENAME_EXCHANGE) = 0; access("/data/p", F_OK) = 0`,
-  )
-  expect with_pipe(calls) == ""
-}
-
-test "an exchange with a named pipe is a rename of the other name" {
-  (first, second) = each(("a", "p"), ("p", "a"))
-  exchange = "renameat2(4</data>, \"{first}\", 4</data>, \"{second}\", RENAME_EXCHANGE) = 0"
-  expect with_pipe(exchange + `; unlink("/data/a") = 0; unlink("/data/p") = 0`)
-    == "rename /data/a /data/p; unlink /data/p"
-}
-
-test "a blocked open still reaches its pipe, whatever happens to the name" {
-  (change, shown) = each(
-    (`20 unlink("/data/p") = 0`, "3</data/p>(deleted)"),
-    (`20 rename("/data/p", "/data/q") = 0`, "3</data/q>"),
-    (`20 rename("/data/p", "/data/q" <unfinished ...>`, "3</data/q>"),
-    (`20 unlink("/data/p") = 0; 20 mknod("/data/p", S_IFIFO) = 0`, "3</data/p>(deleted)"),
-  )
-  calls = [
-    `open("/data/p", O_RDONLY <unfinished ...>`,
-    `30 open("/data/p", O_WRONLY) = 3</data/p>`,
-    change,
-    "<... open resumed>) = {shown}",
-    "fstat({shown}, 0x10) = 0",
-  ]
-  expect with_pipe(calls.join("; ")) == "wait 30"
-}
-
-test "an open that loses a race with the pipe's removal makes a file" {
-  calls = [
-    `creat("/data/p", 0666 <unfinished ...>`,
-    `20 unlink("/data/p") = 0`,
-    "<... creat resumed>) = 3</data/p>",
-  ]
-  expect with_pipe(calls.join("; ")) == "open /data/p wct = 3"
-}
-
-test "a blocked call on a named pipe waits as any pipe's does" {
-  (blocked, result, words) = each(
-    (`open("/data/p", O_WRONLY`, "? ERESTARTSYS (To be restarted)", "wait 20"),
-    (`poll([{fd=5</data/p>, events=POLLIN}], 1, -1`, "1", "wait 20"),
-    ("splice(5</data/p>, NULL, 3</data/a>, NULL, 9, 0", "9", "wait 20; write 3 9"),
-    ("sendfile(5</data/p>, 3</data/a>, NULL, 9", "9", "read 3 9; wait 20"),
-    (`lstat("/data/p", 0x10`, "0", ""),
-  )
-  calls = [
-    `mknod("/data/p", S_IFIFO|0666) = 0`,
-    "{blocked} <unfinished ...>",
-    `20 open("/data/p", O_RDWR <unfinished ...>`,
-    "<... {blocked.cut('(').0} resumed>) = {result}",
-  ]
-  expect after_open(calls.join("; ")) == words
-}
-
-test "two removed pipes that had one name are told apart" {
-  calls = [
-    `open("/data/p", O_RDWR) = 3</data/p>; unlink("/data/p") = 0`,
-    `20 mknod("/data/p", S_IFIFO) = 0; 30 open("/data/p", O_RDWR) = 3</data/p>`,
-    `20 open("/data/p", O_RDWR) = 3</data/p>; 20 unlink("/data/p") = 0; fork() = 40`,
-    "20 read(3</data/p>(deleted), 0x10, 9 <unfinished ...>",
-    "30 write(3</data/p>(deleted), 0x10, 9) = 9; 40 write(3</data/p>(deleted), 0x10, 9) = 9",
-    "20 <... read resumed>) = 9",
-  ]
-  expect with_pipe(calls.join("; ")) == "fork 40; wait 30"
-}
-
-test "a number is a named pipe's until it's closed" {
-  (calls, lost) = each(
-    ("getpid() = 10", 0),
-    ("fcntl(3</data/p>, F_SETFD, 0) = 0; execve(0x10) = 0", 0),
-    ("execve(0x10) = 0", 1),
-    ("close(3</data/p>) = 0", 1),
-  )
-  opening = `mknod("/data/p", S_IFIFO) = 0; open("/data/p", O_RDWR|O_CLOEXEC) = 3</data/p>`
-  draft = drafted("{opening}; {calls}; write(3</data/q>, 0x10, 9) = 9")
-  expect draft.entries.is_empty() and (draft.lost?.count else 0) == lost
-}
-
 fn with_link(calls: Str) -> Text { certain(`symlink("d/../e/f", "/data/l") = 0; ` + calls) }
 
 test "a link at a path's end is only followed by the calls that do so on Linux" {

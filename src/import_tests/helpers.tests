@@ -28,7 +28,8 @@ pub fn imported(log: [u8]) -> CommandResult {
 
 // Takes calls as `log_of` does, and returns the trace's in the same form, with no threads. It stops
 // before the starting files are worked out, so the calls needn't make sense together, and none is
-// dropped as contradicted. `after` has calls that come first, and whose own lines aren't returned.
+// dropped as contradicted. An `unlink` that may yet be dropped as needless ends in `if used`.
+// `after` has calls that come first, and whose own lines aren't returned.
 pub fn translated(calls: Str, after: Str = "") -> Text {
   above = log_of(after)
   log = above + log_of(calls)
@@ -43,3 +44,8 @@ pub const open_a = `open("/data/a", O_RDWR) = 3</data/a>`
 
 pub const why_lost =
   "A mapped file can't be followed, nor can a descriptor whose open isn't in the log, or io_submit"
+
+// As many lines as the calls take, in which nothing happens.
+pub fn padding_for(calls: Str) -> Text {
+  log_of("sched_yield() = 0;".repeat(log_of(calls).count("\n")))
+}
