@@ -1,12 +1,7 @@
 // These tests run the real main on a simulated machine.
 import random
 import server/scenarios { CommandResult, run_command }
-import ./import_tests/helpers { imported, why_lost }
-import ./sample_logs { idle_calls, random_log }
-
-fn setup(calls: [Text]) -> Text { calls.map(call => "10 0.5 {call} = 0 <0.0>\n").join("") }
-
-fn idle(calls: [Text]) -> Text { setup(calls.map(_ => "sched_yield()")) }
+import ./import_tests/helpers { imported, log_of, open_a, why_lost }
 
 fn with_tool(scene: fn()) { scenarios.run(main, autostart: false, scene) }
 
@@ -137,188 +132,6 @@ test "the warning's count is plain digits, and a split call's lines are both giv
   expect imported(split.repeat(1000)).stderr == "retrace: warning: {warning}. {why_lost}\n"
 }
 
-test "a rename that's left out unlinks the file that it replaces, if the trace has used that"
-    with scenarios {
-  (use, ending) = each(
-    (`access("/data/a", F_OK)`, "10 stat /data/a\n0.500000 0.000000 10 unlink /data/a\n"),
-    (`rename("/data/b", "/data/a")`, "/data/b /data/a\n0.500000 0.000000 10 unlink /data/a\n"),
-    (`access("/data/b", F_OK)`, "10 stat /data/b\n"),
-    (`unlink("/data/a")`, "file /data/a 0\n0.500000 0.000000 10 unlink /data/a\n"),
-    (`mkdir("/data/a/b", 0777)`, "10 mkdir /data/a/b\n"),  // It's a link from before the log.
-  )
-  log = setup([use, `mknod("/tmp/p", S_IFIFO|0666)`, `rename("/tmp/p", "/data/a")`])
-  expect imported(log).stdout.ends_with(ending)
-}
-
-test "an input that's staged by a symbolic link is read where it lies" with scenarios {
-  log = """
-    10    1.000000 mkdirat(AT_FDCWD</data>, "work", 0777) = 0 <0.001000>
-    10    1.100000 symlinkat("../lane1.fq", AT_FDCWD</data>, "work/in") = 0 <0.001000>
-    10    1.200000 newfstatat(AT_FDCWD</data>, "work/in", \{st_mode=S_IFLNK|0777, st_size=11, ...}, AT_SYMLINK_NOFOLLOW) = 0 <0.001000>
-    10    1.300000 newfstatat(AT_FDCWD</data>, "work/in", \{st_mode=S_IFREG|0644, st_size=700, ...}, 0) = 0 <0.001000>
-    10    1.400000 openat(AT_FDCWD</data>, "work/in", O_RDONLY) = 3</data/lane1.fq> <0.001000>
-    10    1.500000 read(3</data/lane1.fq>, "@r1"..., 4096) = 700 <0.100000>
-    10    2.000000 symlinkat("/data/lane2.fq", AT_FDCWD</data>, "work/in") = -1 EEXIST (File exists) <0.001000>
-    10    2.100000 symlinkat("/data/lane2.fq", AT_FDCWD</data>, "work/CuXf") = 0 <0.001000>
-    10    2.200000 renameat(AT_FDCWD</data>, "work/CuXf", AT_FDCWD</data>, "work/in") = 0 <0.001000>
-    10    2.300000 access("work/in", R_OK)   = -1 ENOENT (No such file or directory) <0.001000>
-    10    3.000000 unlinkat(AT_FDCWD</data>, "work/in", 0) = 0 <0.001000>
-    10    3.100000 unlinkat(AT_FDCWD</data>, "work", AT_REMOVEDIR) = 0 <0.001000>
-    """
-  stdout = """
-    file /data/lane1.fq 700
-    1.000000 0.001000 10 mkdir /data/work
-    1.300000 0.001000 10 stat /data/lane1.fq
-    1.400000 0.001000 10 open /data/lane1.fq r = 3
-    1.500000 0.100000 10 read 3 700
-    2.300000 0.001000 10 stat /data/lane2.fq = ENOENT
-    3.100000 0.001000 10 rmdir /data/work
-
-    """
-  expect imported(log) == CommandResult { stdout }
-}
-
-test "a path is judged by where its links lead" with scenarios {
-  log = """
-    10    1.000000 mkdirat(AT_FDCWD</data>, "v1", 0777) = 0 <0.001000>
-    10    1.100000 symlink("/data/v1", "/tmp/cur") = 0 <0.001000>
-    10    1.200000 mkdir("/tmp/cur/sub", 0777) = 0 <0.001000>
-    10    1.300000 openat(AT_FDCWD</data>, "/tmp/cur/sub/f", O_WRONLY|O_CREAT|O_EXCL, 0666) = 3</data/v1/sub/f> <0.001000>
-    10    1.400000 symlink("/ref/genome", "v1/sub/tmp") = 0 <0.001000>
-    10    1.500000 rename("/tmp/cur/sub", "/tmp/cur/done") = 0 <0.001000>
-    10    1.600000 rename("v1/done/tmp", "v1/done/f") = 0 <0.001000>
-    10    1.700000 access("v1/done/f/chr1", F_OK) = 0 <0.001000>
-    10    1.800000 chdir("/tmp/cur/done")    = 0 <0.000010>
-    10    1.900000 unlink("f")               = 0 <0.001000>
-    10    2.000000 rmdir("../done")          = 0 <0.001000>
-    """
-  stdout = """
-    folder /data
-    1.000000 0.001000 10 mkdir /data/v1
-    1.200000 0.001000 10 mkdir /data/v1/sub
-    1.300000 0.001000 10 open /data/v1/sub/f wcx = 3
-    1.500000 0.001000 10 rename /data/v1/sub /data/v1/done
-    1.600000 0.001000 10 unlink /data/v1/done/f
-    2.000000 0.001000 10 rmdir /data/v1/done
-
-    """
-  expect imported(log) == CommandResult { stdout }
-}
-
-test "a link that's removed twice is still refused" with scenarios {
-  log = """
-    10    1.000000 mkdirat(AT_FDCWD</data>, "work", 0777) = 0 <0.001000>
-    10    1.100000 symlinkat("../lane1.fq", AT_FDCWD</data>, "work/in") = 0 <0.001000>
-    10    1.200000 unlinkat(AT_FDCWD</data>, "work/in", 0) = 0 <0.001000>
-    10    1.300000 unlinkat(AT_FDCWD</data>, "work/in", 0) = 0 <0.001000>
-    """
-  problem = "this call succeeded, but after the lines above it would fail with ENOENT"
-  expect imported(log) == CommandResult { exit_code: 1, stderr: "retrace: line 4: {problem}\n" }
-}
-
-test "a file with several names is in the trace under its oldest" with scenarios {
-  log = """
-    10    1.000000 mkdirat(AT_FDCWD</data>, "work", 0777) = 0 <0.001000>
-    10    1.100000 linkat(AT_FDCWD</data>, "lane1.fq", AT_FDCWD</data>, "work/tmp", 0) = 0 <0.001000>
-    10    1.200000 rename("work/tmp", "work/in") = 0 <0.001000>
-    10    1.300000 access("work/in", R_OK)   = 0 <0.001000>
-    10    1.400000 openat(AT_FDCWD</data>, "work/in", O_RDONLY) = 3</data/work/in> <0.001000>
-    10    1.500000 read(3</data/work/in>, "@r1"..., 4096) = 700 <0.100000>
-    10    2.000000 openat(AT_FDCWD</data>, "work/out", O_WRONLY|O_CREAT|O_TRUNC, 0666) = 4</data/work/out> <0.001000>
-    10    2.100000 write(4</data/work/out>, "BAM"..., 300) = 300 <0.100000>
-    10    2.300000 link("work/out", "lane1.bam") = 0 <0.001000>
-    10    2.400000 link("lane1.bam", "latest.bam") = 0 <0.001000>
-    10    3.000000 unlink("work/in")         = 0 <0.001000>
-    10    3.100000 unlink("work/out")        = 0 <0.002000>
-    10    3.200000 rmdir("work")             = 0 <0.001000>
-    10    4.000000 openat(AT_FDCWD</data>, "latest.bam", O_RDONLY) = 5</data/latest.bam> <0.001000>
-    10    4.100000 read(5</data/latest.bam>, "BAM"..., 4096) = 300 <0.100000>
-    """
-  stdout = """
-    file /data/lane1.fq 700
-    1.000000 0.001000 10 mkdir /data/work
-    1.300000 0.001000 10 stat /data/lane1.fq
-    1.400000 0.001000 10 open /data/lane1.fq r = 3
-    1.500000 0.100000 10 read 3 700
-    2.000000 0.001000 10 open /data/work/out wct = 4
-    2.100000 0.100000 10 write 4 300
-    3.100000 0.002000 10 rename /data/work/out /data/lane1.bam
-    3.200000 0.001000 10 rmdir /data/work
-    4.000000 0.001000 10 open /data/lane1.bam r = 5
-    4.100000 0.100000 10 read 5 300
-
-    """
-  expect imported(log) == CommandResult { stdout }
-}
-
-test "a rename that replaces a file's oldest name comes after one to the next" with scenarios {
-  log = """
-    10    1.000000 linkat(AT_FDCWD</data>, "list", AT_FDCWD</data>, "list.old", 0) = 0 <0.001000>
-    10    1.100000 openat(AT_FDCWD</data>, "list.new", O_WRONLY|O_CREAT|O_EXCL, 0666) = 3</data/list.new> <0.001000>
-    10    1.200000 write(3</data/list.new>, "lane2\\n", 6) = 6 <0.001000>
-    10    1.300000 rename("list.new", "list") = 0 <0.002000>
-    10    1.400000 openat(AT_FDCWD</data>, "list.old", O_RDONLY) = 4</data/list.old> <0.001000>
-    10    1.500000 read(4</data/list.old>, "lane1"..., 4096) = 500 <0.001000>
-    """
-  stdout = """
-    file /data/list 500
-    1.100000 0.001000 10 open /data/list.new wcx = 3
-    1.200000 0.001000 10 write 3 6
-    1.300000 0.000000 10 rename /data/list /data/list.old
-    1.300000 0.002000 10 rename /data/list.new /data/list
-    1.400000 0.001000 10 open /data/list.old r = 4
-    1.500000 0.001000 10 read 4 500
-
-    """
-  expect imported(log) == CommandResult { stdout }
-}
-
-test "a busy log has the same trace whichever of its file's names it uses" (seed: Int, length: u8)
-    with scenarios {
-  set_time_limit(120s)
-  (making, shown) = each(("link", "</data/b>"), ("symlink", "</data/a>"))
-  before = ["{making}(\"/data/a\", \"/data/b\")"]
-  log = random_log(seed, length).text
-  renamed = log.replace(`"/data/a"`, `"/data/b"`).replace("</data/a>", shown)
-  expect imported(setup(before) + renamed) == imported(idle(before) + log)
-}
-
-test "a slow rename that replaces a file's oldest name keeps the trace in order" with scenarios {
-  log = """
-    10 1.000000 link("/data/a", "/data/b") = 0 <0.001000>
-    10 2.000000 rename("/data/new", "/data/a" <unfinished ...>
-    20 3.000000 open("/data/b", O_RDONLY) = 3</data/b> <0.001000>
-    10 4.000000 <... rename resumed>) = 0 <2.000000>
-    """
-  stdout = """
-    file /data/a 0
-    file /data/new 0
-    2.000000 0.000000 10 rename /data/a /data/b
-    3.000000 0.001000 20 open /data/b r = 3
-    2.000000 2.000000 10 rename /data/new /data/a
-
-    """
-  expect imported(log) == CommandResult { stdout }
-}
-
-test "so does one whose target only gets a second name meanwhile" with scenarios {
-  log = """
-    10 2.000000 rename("/data/new", "/data/a" <unfinished ...>
-    20 2.500000 link("/data/a", "/data/b") = 0 <0.001000>
-    20 3.000000 open("/data/b", O_RDONLY) = 3</data/b> <0.001000>
-    10 4.000000 <... rename resumed>) = 0 <2.000000>
-    """
-  stdout = """
-    file /data/a 0
-    file /data/new 0
-    3.000000 0.001000 20 open /data/a r = 3
-    2.900000 0.000000 10 rename /data/a /data/b
-    2.000000 2.000000 10 rename /data/new /data/a
-
-    """
-  expect imported(log) == CommandResult { stdout }
-}
-
 test "an input that's extended or shortened before it's read is still there at the start"
     with scenarios {
   log = """
@@ -431,9 +244,7 @@ const copy_sides: List<Text> = [
 test "every copy that's kept on just one side is warned of, and no other" (seed: Int, length: u8)
     with scenarios {
   set_time_limit(120s)
-  var log = setup([`mknod("/data/p", S_IFIFO|0666)`])
-  log.add("10 0.5 open(\"/data/a\", O_RDWR) = 3</data/a> <0.0>\n")
-
+  var log = log_of(`mknod("/data/p", S_IFIFO|0666) = 0; ` + open_a)
   var rng = random.new(seed), lines = List<Int>(), total = 0, has_lost = false
   for at in 0..Int(length) % 20 {
     [from, to] = List.filled_by(2, _ => rng.below(6) * rng.below(2)) else panic("there are two")
