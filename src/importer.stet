@@ -3,7 +3,6 @@ import ./device
 import ./early_waits
 import ./folders { Folders }
 import ./idle
-import ./infer
 import ./original
 import ./parse { Parser }
 import ./replay
@@ -12,6 +11,7 @@ import ./starting_files
 import ./strace_log
 import ./trace { BadLine, Nanos, Trace }
 import ./translator { Draft, Entry, Lost, OneSided }
+import ./workload { Workload }
 
 pub data Imported { lines: List<Text>, warnings: List<Text> }
 
@@ -128,8 +128,8 @@ fn is_vast(recording: Trace) -> Bool {
   bytes > 1 << 50 or recording.calls.any(call => call.end > 1 << 62)
 }
 
-fn replay_on_presets(recording: Trace) {
-  analysis = infer.analyze(recording)
-  plan = schedule.with_threads(recording, analysis.original.steps, analysis.graph)
-  for preset in device.presets { _ = replay.run(recording, analysis.original, plan, preset) }
+fn replay_on_presets(take recording: Trace) {
+  Workload { timed, script } = Workload(recording)
+  plan = schedule.with_threads(timed.recording, timed.steps, timed.graph)
+  for preset in device.presets { _ = replay.run(script, plan, preset) }
 }

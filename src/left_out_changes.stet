@@ -42,6 +42,10 @@ pub fn Changes.new(whole: Trace, steps: [Step], changed: [Bool], absent: LeftOut
   Changes { fates, handles, order: tracker.finish() }
 }
 
+pub fn Changes.with_nothing_left_out(call_count: Size) -> Changes {
+  Changes { fates: List.filled(call_count, Fate.remains), handles: Set(), order: Graph(call_count) }
+}
+
 // A change can be made after the remaining processes have all closed its file.
 pub fn Changes.keep_open(self, take step: Step) -> Step {
   if edit step.operation is :close(closed) { closed.retain(handle => not @handles.has(handle)) }
@@ -49,9 +53,10 @@ pub fn Changes.keep_open(self, take step: Step) -> Step {
 }
 
 // Adds the order to the remaining calls' graph, where a change is just a join of what it follows.
+// That graph goes by TimedId, so `nodes` has what stands there for each of the order's nodes.
 pub fn Changes.add_orderings(self, ids: [CallId], edit graph: Graph) {
   var nodes = List<Node?>.filled(@order.call_count, none)
-  for at, id in ids { nodes[id] = u32(at) }
+  for timed, id in ids { nodes[id] = u32(timed) }
   for edge in @order.edges {
     while nodes.size <= edge.before {
       (others, member) = @order.joins[nodes.size - @order.call_count]
@@ -60,8 +65,8 @@ pub fn Changes.add_orderings(self, ids: [CallId], edit graph: Graph) {
     }
 
     before = nodes[edge.before] else continue
-    if @fates[edge.call] is :remains and nodes[edge.call] is some(call) {
-      graph.add_ordering(Edge { before, call, reason: edge.reason })
+    if @fates[edge.call] is :remains and nodes[edge.call] is some(timed) {
+      graph.add_ordering(Edge { before, call: timed, reason: edge.reason })
     } else {
       nodes[edge.call] = graph.join(nodes[edge.call], before)
     }
@@ -71,6 +76,8 @@ pub fn Changes.add_orderings(self, ids: [CallId], edit graph: Graph) {
 // Returns, in order, the changes that the call needs and that no other has. `reached` starts empty,
 // and is kept from one call to the next.
 pub fn Changes.needed_by(self, call: CallId, edit reached: List<Bool>) -> List<CallId> {
+  if @order.edges.is_empty() { return [] }
+
   reached.grow_to(@order.node_count(), false)
   var needed = List<CallId>(), pending = List<Node>()
   @push_followed(call, edit pending)

@@ -12,12 +12,12 @@ import ./importer { NothingUnder }
 import ./infer
 import ./left_out { BadPid }
 import ./parse { Parser }
-import ./remaining { Remaining }
 import ./replay { Diverged }
 import ./report { Calls, Run }
 import ./schedule
 import ./timeline { TooLong }
-import ./trace { BadLine, Call, Process, Trace }
+import ./trace { BadLine, Call, Trace }
+import ./workload { Timed, Workload }
 
 // Replays a trace of file calls on simulated storage devices.
 type Command =
@@ -60,34 +60,25 @@ fn run(file: cli.FileOrDash, options: RunOptions) {
   }
 
   pids = options.without.map(word => left_out.parse_pid(word.text()))
-  recording = read_trace(file)
-  (infer.Analysis { original, graph }, rest) = analyze(recording, pids)
-  calls = if rest is some(kept) {
-    Calls { recording: kept.recording, steps: kept.steps }
-  } else {
-    Calls { recording, steps: original.steps }
-  }
-
+  Workload { timed, script } = Workload(read_trace(file), without: pids)
+  Timed { recording, steps, graph } = take timed
   plan = if options.ignore_threads {
     schedule.ignoring_threads(graph)
   } else {
-    schedule.with_threads(calls.recording, calls.steps, graph)
+    schedule.with_threads(recording, steps, graph)
   }
 
   runs = parallel.map(devices, target => Run {
     device: target.name,
-    chain: if rest is some(kept) {
-      replay.run_remaining(recording, original, kept, plan, target)
-    } else {
-      replay.run(recording, original, plan, target)
-    },
+    chain: replay.run(script, plan, target),
   })
 
-  if not options.ignore_threads { warn_of_early_waits(calls.recording) }
+  if not options.ignore_threads { warn_of_early_waits(recording) }
 
-  left_out_count = recording.calls.size - calls.recording.calls.size
+  calls = Calls { recording, steps }
+  left_out_count = script.recording.calls.size - recording.calls.size
   io.with_stdout(write => {
-    write("{report.overview(recording, left_out_count)}\n{report.totals(runs)}")
+    write("{report.overview(script.recording, left_out_count)}\n{report.totals(runs)}")
     for finished in runs {
       write("\nThe chain of calls that limits {finished.device}:\n")
       if options.full {
@@ -97,12 +88,6 @@ fn run(file: cli.FileOrDash, options: RunOptions) {
       }
     }
   })
-}
-
-fn analyze(recording: Trace, pids: [Process]) -> (infer.Analysis, Remaining?) {
-  if pids.is_empty() { return (infer.analyze(recording), none) }
-  (analysis, rest) = remaining.analyze(recording, pids)
-  (analysis, rest)
 }
 
 fn warn_of_early_waits(recording: Trace) {

@@ -11,10 +11,10 @@ import ./trace { Action, Call, Existing, FilePath, Mode, Thread }
 
 // Returns the lines that the last remaining call depends on.
 fn last_waits_for(lines: Str) -> List<Int> {
-  (analysis, rest) = analyze(untimed(lines), [9])
+  Timed { recording, graph, .. } = workload(untimed(lines), [9]).timed
   var found = List<Int>()
-  analysis.graph.each_pair(edge => {
-    if edge.call == rest.ids.size - 1 { found.push(rest.recording.calls[edge.before].line) }
+  graph.each_pair(edge => {
+    if edge.call == recording.calls.size - 1 { found.push(recording.calls[edge.before].line) }
   })
 
   found.sorted()
@@ -69,25 +69,24 @@ fn described(chain: Chain, recording: Trace) -> List<(Int, Link)> {
   chain.links.map(link => (recording.calls[link.call].line, Link { ..link, call: 0 }))
 }
 
-fn plan_for(recording: Trace, steps: [Step], graph: Graph, has_threads: Bool) -> Schedule {
+fn plan_for(timed: Timed, has_threads: Bool) -> Schedule {
   if has_threads {
-    schedule.with_threads(recording, steps, graph)
+    schedule.with_threads(timed.recording, timed.steps, timed.graph)
   } else {
-    schedule.ignoring_threads(graph)
+    schedule.ignoring_threads(timed.graph)
   }
 }
 
 fn chain_without(whole: Trace, pid: Process, has_threads: Bool, on: Device) -> List<(Int, Link)> {
-  (analysis, rest) = analyze(whole, [pid])
-  plan = plan_for(rest.recording, rest.steps, analysis.graph, has_threads)
-  described(replay.run_remaining(whole, analysis.original, rest, plan, on), rest.recording)
+  Workload { timed, script } = workload(whole, [pid])
+  described(replay.run(script, plan_for(timed, has_threads), on), timed.recording)
 }
 
 test "whatever is left out, results and files match, and no chain has it" (seed: Int, length: u8) {
   set_time_limit(120s)
   (whole, pid, is_out) = draw(seed, length) else return
   kept = whole.calls.filter(call => not is_out[call.thread]).map(call => call.line)
-  expect analyze(whole, [pid]).1.recording.calls.map(call => call.line) == kept
+  expect workload(whole, [pid]).timed.recording.calls.map(call => call.line) == kept
 
   chain = chain_without(whole, pid, each(true, false), device.presets[seed.floor_mod(4)])
   expect chain.all(((line, _)) => kept.has(line))
@@ -96,10 +95,10 @@ test "whatever is left out, results and files match, and no chain has it" (seed:
 test "with processes left out, a pause is never counted twice" (seed: Int, length: u8) {
   set_time_limit(120s)
   (whole, pid, _) = draw(seed, length) else return
-  (analysis, rest) = analyze(whole, [pid])
-  plan = schedule.with_threads(rest.recording, rest.steps, analysis.graph)
-  first = rest.recording.calls.map(call => call.start).min() else 0
-  last = rest.recording.calls.map(call => call.end).max() else 0
+  timed = workload(whole, [pid]).timed
+  plan = plan_for(timed, has_threads: true)
+  first = timed.recording.calls.map(call => call.start).min() else 0
+  last = timed.recording.calls.map(call => call.end).max() else 0
   expect simulation.run(plan, device.presets[0], _ => Work {}).total <= last - first
 }
 
@@ -170,10 +169,10 @@ test "the rest are timed as if the monitor had never run" (seed: Int, length: u8
   set_time_limit(120s)
   (plain, monitored) = plain_and_monitored(each(Shape.all).draw(seed, length), seed)
   has_threads = each(true, false)
-  analysis = infer.analyze(plain)
-  plan = plan_for(plain, analysis.original.steps, analysis.graph, has_threads)
+  Workload { timed, script } = Workload(plain)
+  plan = plan_for(timed, has_threads)
   for preset in device.presets[..2] {
-    chain = replay.run(plain, analysis.original, plan, preset)
+    chain = replay.run(script, plan, preset)
     expect chain_without(monitored, 99, has_threads, preset) == described(chain, plain)
   }
 }

@@ -1,17 +1,16 @@
 import random
 import ./disk { Work }
 import ./graph { Graph }
-import ./infer
 import ./samples { Shape, named_threads, planned, random_pipeline, renumbered, untimed }
+import ./trace { Trace }
+import ./workload { Workload }
 
 test "any trace replays with the same results on every device" (seed: Int, length: u8) {
   set_time_limit(120s)
   recording = each(Shape.all).draw(seed, length)
-  analysis = infer.analyze(recording)
-  for plan in [schedule.ignoring_threads(analysis.graph), planned(recording)] {
-    for preset in device.presets {
-      expect run(recording, analysis.original, plan, preset).total > 0
-    }
+  Workload { timed, script } = Workload(recording)
+  for plan in [schedule.ignoring_threads(timed.graph), planned(recording)] {
+    for preset in device.presets { expect run(script, plan, preset).total > 0 }
   }
 }
 
@@ -105,8 +104,7 @@ test "it makes no difference whether a process gets a new number or a used one" 
   target = device.parse("d,delay={each(0, 9)}ns,rate=4096G,depth=2")
   chains = [0, 100].map(step => {
     recording = renumbered(drawn, step)
-    analysis = infer.analyze(recording)
-    run(recording, analysis.original, planned(recording), target)
+    run(Workload(recording).script, planned(recording), target)
   })
 
   expect chains[0].links == chains[1].links
@@ -118,12 +116,7 @@ fn replay_swapped(lines: Str) -> Int {
   var wrong = Graph(3)
   wrong.add_edge(0, 1, :handle)
   wrong.add_edge(0, 2, :handle)
-  run(
-    recording,
-    infer.analyze(recording).original,
-    Schedule(wrong, [0, 1, 0]),
-    device.presets[0],
-  ).total
+  run(Workload(recording).script, Schedule(wrong, [0, 1, 0]), device.presets[0]).total
 }
 
 test "a missing edge is noticed, even if every count is the same" {
@@ -136,12 +129,7 @@ test "a missing edge is noticed, even if every count is the same" {
 test "a call that's left out is noticed, even if it changes no file" {
   recording = untimed("file /f 9; stat /f; stat /f")
   first_only = Schedule(Graph(1), [0])
-  expect run(
-    recording,
-    infer.analyze(recording).original,
-    first_only,
-    device.presets[0],
-  ) fails Diverged.call(3)
+  expect run(Workload(recording).script, first_only, device.presets[0]) fails Diverged.call(3)
 }
 
 // Makes the calls in the given order, by their positions, whatever they depend on.
@@ -150,7 +138,7 @@ fn replay_in_order(lines: Str, order: [u32]) -> Int {
   var forced = Graph(order.size)
   for at in 1..order.size { forced.add_edge(order[at - 1], order[at], :thread) }
   plan = schedule.ignoring_threads(forced)
-  run(recording, infer.analyze(recording).original, plan, device.presets[0]).total
+  run(Workload(recording).script, plan, device.presets[0]).total
 }
 
 test "a call that finds another file is noticed, though its answer is the same" {

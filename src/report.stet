@@ -1,7 +1,7 @@
 // Puts the results of the replays into words and tables.
 import unicode
 import ./timeline { Chain, Link, Wait, total_duration }
-import ./trace { CallId, Nanos, PathId, Trace }
+import ./trace { TimedId, Nanos, PathId, Trace }
 import ./original { Step }
 
 pub data Run { device: Text, chain: Chain }
@@ -66,7 +66,7 @@ fn totals_row(run: Run, first_total: Nanos) -> List<Text> {
 }
 
 // The links of a chain that make the same call on the same file, after the same kind of wait.
-data Group { first: CallId, last: CallId, wait: Wait, count: Int = 0, duration: Nanos = 0 }
+data Group { first: TimedId, last: TimedId, wait: Wait, count: Int = 0, duration: Nanos = 0 }
 
 // Returns the groups in the order in which the chain reaches them.
 fn Calls.groups(self, chain: Chain) -> List<Group> {
@@ -160,9 +160,9 @@ pub fn Calls.write_chain<E>(self, chain: Chain, write: fn([u8]) fails E) {
 // The claims above only see the rows that go through here.
 fn write_row<E>(first: Str, rest: Str, write: fn([u8]) fails E) { write("{first}\t{rest}\n") }
 
-fn Calls.line(self, call: CallId) -> Int { @recording.calls[call].line }
+fn Calls.line(self, call: TimedId) -> Int { @recording.calls[call].line }
 
-fn Calls.describe(self, call: CallId) -> Text {
+fn Calls.describe(self, call: TimedId) -> Text {
   verb = @recording.calls[call].action.verb()
   path = @steps[call].path else return verb
   "{verb} {@recording.paths[path].text}"

@@ -11,10 +11,10 @@ import ./disk { Work }
 import ./graph { Node }
 import ./schedule { Follower, Schedule }
 import ./timeline { Chain, Link, Timeline, Wait, later }
-import ./trace { CallId, Nanos }
+import ./trace { TimedId, Nanos }
 
 // Calls `perform` with each call at the moment that it's made, to learn what work it needs.
-pub fn run<E>(schedule: Schedule, device: Device, perform: fn(CallId) -> Work fails E) -> Chain {
+pub fn run<E>(schedule: Schedule, device: Device, perform: fn(TimedId) -> Work fails E) -> Chain {
   var state = Simulation {
     wait_counts: schedule.wait_counts,
     overlap_counts: schedule.overlap_counts,
@@ -53,7 +53,7 @@ type Simulation {
   wait_counts: List<u32>,
   overlap_counts: List<u32>,
   // The calls that began computing, and still have waits that overlap it.
-  held: Map<CallId, Flight> = Map(),
+  held: Map<TimedId, Flight> = Map(),
   done_nodes: List<Node> = [],  // Scratch space for `release_followers`.
   free_places: Int,
   backlog: Deque<Request> = Deque(),
@@ -66,13 +66,13 @@ type Simulation {
 data Flight { link: Link, after: Size? }
 data Request { flight: Flight, work: Work }
 
-data Event { time: Nanos, call: CallId, stage: Stage }
+data Event { time: Nanos, call: TimedId, stage: Stage }
 type Stage = made(Flight) | delayed(Flight) | finished(entry: Size, held_place: Bool)
 
 // A call has one event at a time, so the original order settles every tie.
 fn is_earlier(a: Event, b: Event) -> Bool { (a.time, a.call) < (b.time, b.call) }
 
-fn Simulation.add_event(edit self, time: Nanos, call: CallId, stage: Stage) {
+fn Simulation.add_event(edit self, time: Nanos, call: TimedId, stage: Stage) {
   @events.push(Event { time, call, stage }, is_earlier)
 }
 
@@ -155,7 +155,7 @@ fn Simulation.complete(edit self, flight: Flight, held_place: Bool) -> Size {
   entry
 }
 
-fn Simulation.release_followers(edit self, call: CallId, entry: Size, schedule: Schedule) {
+fn Simulation.release_followers(edit self, call: TimedId, entry: Size, schedule: Schedule) {
   @done_nodes.push(call)
   while @done_nodes.pop() is some(node) {
     for follower in schedule.followers_of(node) {

@@ -35,7 +35,7 @@ fn earlier_jobs(at: Int, distances: [Small]) -> List<Int> {
 
 // Returns the chain, and the order in which the calls were made.
 fn run_jobs(jobs: [Job], device: Device) -> (Chain, List<Int>) {
-  var graph = Graph(jobs.size), order = List<Int>(), remainders = Map<CallId, Nanos>()
+  var graph = Graph(jobs.size), order = List<Int>(), remainders = Map<TimedId, Nanos>()
   for at, job in jobs {
     var group: Node? = none
     for other in earlier_jobs(at, job.follows) { group = graph.join(group, u32(other)) }

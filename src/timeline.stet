@@ -1,13 +1,13 @@
 // When each call of a replay finished and why, and the chain of calls that limits the replay.
 import ./graph { Reason }
-import ./trace { CallId, Nanos }
+import ./trace { TimedId, Nanos }
 
 // The last thing that held a call up: an edge, a full queue, or another call's transfer.
 pub type Wait = nothing | edge(Reason) | queue | channel
 
 // The part of a call that comes after its last wait.
 pub data Link {
-  call: CallId,
+  call: TimedId,
   wait: Wait,
   compute: Nanos = 0,
   delay: Nanos = 0,

@@ -14,6 +14,10 @@ pub type Process = u32     // A process's number, which a later process may have
 pub type ProcessId = u32   // The id of the first of a process's threads to appear in the trace.
 pub type Descriptor = u32  // The number by which a process knows an open file.
 
+// A position among the calls that are timed, which differs from the call's position in the whole
+// trace if `--without` leaves some out. workload.stet says which goes where.
+pub type TimedId = u32
+
 pub data Trace {
   existing: List<Existing> = [],
   calls: List<Call> = [],
