@@ -5,10 +5,21 @@ import ./trace { CallId }
 // With joins, m calls that each wait for the same n calls take m + n entries, and not m * n.
 pub type Node = u32
 
-// Only a schedule has the last four. `shared` is a last close's `handle` wait that takes in other
-// processes' calls. The others aren't dependencies. They keep each thread's calls in order, and a
-// `wait`'s remainder after what it waited for.
-pub type Reason = path | handle | bytes | size | append | sync | shared | thread | launch | awaited
+pub type Reason =
+  // The dependencies, which are all that `deps` prints.
+  | path
+  | handle
+  | bytes
+  | size
+  | append
+  | sync
+  // A schedule renames a last close's `handle` dependency to this, if it takes in other processes.
+  | shared
+  // A schedule adds these three, which aren't dependencies. They keep each thread's calls in order,
+  // and a `wait`'s remainder after what it waited for.
+  | thread
+  | launch
+  | awaited
 
 pub data Edge { before: Node, call: CallId, reason: Reason }
 

@@ -40,5 +40,5 @@ test "a wait for what's left out waits for nothing, has no remainder and isn't w
     """))
   plan = planned(rest)
   expect plan.compute == [0, 0, 3_000_000_000, 2_000_000_000] and plan.remainder_of(2) == 0
-  expect plan.followers_of(1).is_empty() and early_waits.lines(rest).is_empty()
+  expect plan.followers.of(1).is_empty() and early_waits.lines(rest).is_empty()
 }

@@ -1,5 +1,6 @@
 import random
 import ./disk { Work }
+import ./followers { Followers }
 import ./graph { Graph }
 import ./samples { Shape, named_threads, planned, random_pipeline, renumbered, untimed }
 import ./trace { Trace }
@@ -116,7 +117,11 @@ fn replay_swapped(lines: Str) -> Int {
   var wrong = Graph(3)
   wrong.add_edge(0, 1, :handle)
   wrong.add_edge(0, 2, :handle)
-  run(Workload(recording).script, Schedule(wrong, [0, 1, 0]), device.presets[0]).total
+  run(
+    Workload(recording).script,
+    Schedule { followers: Followers(wrong), compute: [0, 1, 0] },
+    device.presets[0],
+  ).total
 }
 
 test "a missing edge is noticed, even if every count is the same" {
@@ -128,7 +133,7 @@ test "a missing edge is noticed, even if every count is the same" {
 
 test "a call that's left out is noticed, even if it changes no file" {
   recording = untimed("file /f 9; stat /f; stat /f")
-  first_only = Schedule(Graph(1), [0])
+  first_only = Schedule { followers: Followers(Graph(1)), compute: [0] }
   expect run(Workload(recording).script, first_only, device.presets[0]) fails Diverged.call(3)
 }
 

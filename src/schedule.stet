@@ -1,106 +1,38 @@
 // What a replay follows: who each call releases when it finishes, and how long its thread computes
 // before making it. One schedule serves every device.
 import sorted { SortedMap }
-import ./graph { Graph, Node, Reason }
+import ./followers { Followers, overlaps_computing }
+import ./graph { Graph, Node }
 import ./original { Step }
 import ./progress { Progress }
-import ./trace { Call, CallId, Nanos, ProcessId, ThreadId, Trace }
+import ./trace { Call, CallId, Nanos, ProcessId, ThreadId, TimedId, Trace }
 
-// A join has no reason of its own.
-pub data Follower { node: Node, reason: Reason?, is_ordering: Bool = false }
+pub data Schedule {
+  followers: Followers,
+  compute: List<Nanos>,                     // For each call.
+  remainders: Map<TimedId, Nanos> = Map(),  // For each `wait` that has one.
+} where compute.size == followers.overlap_counts.size
 
-pub type Schedule {
-  pub readonly compute: List<Nanos>,  // For each call.
-  remainders: Map<CallId, Nanos>,  // For each `wait` that has one.
-  pub readonly wait_counts: List<u32>,  // For each node, the waits that come before its computing.
-  pub readonly overlap_counts: List<u32>,  // For each call, the waits that it computes through.
-  has_threads: Bool,
-  followers: List<Follower>,  // Those of all the nodes, in order.
-  offsets: List<u32>,  // Where each node's followers begin, and then where the last one's end.
-}
-
-pub fn Schedule.new(
-  graph: Graph,
-  take compute: List<Nanos>,
-  take remainders: Map<CallId, Nanos> = Map(),
-  has_threads: Bool = true,
-) -> Schedule {
-  require compute.size == graph.call_count
-
-  var wait_counts = List.filled(graph.node_count(), u32(0))
-  var overlap_counts = List.filled(graph.call_count, u32(0))
-  var offsets = List.filled(graph.node_count() + 1, u32(0))
-  each_follower(graph, (before, follower) => {
-    if follower.overlaps(has_threads) {
-      overlap_counts[follower.node] += 1
-    } else {
-      wait_counts[follower.node] += 1
-    }
-
-    offsets[before] += 1
-  })
-
-  // This is a counting sort. Each offset starts at its node's end, and is moved back as it fills.
-  for node in 1..offsets.size { offsets[node] += offsets[node - 1] }
-  var followers = List.filled(offsets[graph.node_count()], Follower { node: 0, reason: none })
-  each_follower(graph, (before, follower) => {
-    offsets[before] -= 1
-    followers[offsets[before]] = follower
-  })
-
-  Schedule { compute, remainders, wait_counts, overlap_counts, has_threads, followers, offsets }
-}
-
-// Threads that append to one log land in some order, but they weren't waiting for each other. Nor
-// were processes that close a shared file, and nor is a thread waiting for another before it makes
-// its `wait`. The trace's pauses and the replay both go by this, or a pause would be counted twice.
-fn overlaps_computing(reason: Reason?) -> Bool { reason is some(:append | :shared | :awaited) }
-
-// An ordering has no part in the trace's pauses, and a chain only shows it if it holds the call up.
-fn Follower.overlaps(self, has_threads: Bool) -> Bool {
-  @is_ordering or (has_threads and overlaps_computing(@reason))
-}
-
-pub fn Schedule.computes_through(self, follower: Follower) -> Bool {
-  follower.overlaps(@has_threads)
-}
-
-// The computing that comes after all of the call's waits, even those that it computes through.
-pub fn Schedule.remainder_of(self, call: CallId) -> Nanos { @remainders.get(call) else 0 }
-
-fn each_follower(graph: Graph, visit: fn(Node, Follower)) {
-  for edge in reverse graph.edges {
-    visit(edge.before, Follower { node: edge.call, reason: edge.reason })
-  }
-
-  for edge in reverse graph.orderings {
-    visit(edge.before, Follower { node: edge.call, reason: edge.reason, is_ordering: true })
-  }
-
-  for at, (others, member) in graph.joins {
-    join = Follower { node: u32(graph.call_count + at), reason: none }
-    visit(others, join)
-    visit(member, join)
-  }
-}
-
-pub fn Schedule.followers_of(self, node: Node) -> [Follower] {
-  @followers[@offsets[node]..@offsets[node + 1]]
-}
+// The computing that comes after all of the call's waits, even those that overlap the rest of it.
+pub fn Schedule.remainder_of(self, call: TimedId) -> Nanos { @remainders.get(call) else 0 }
 
 // Every call is made as soon as its dependencies allow.
 pub fn ignoring_threads(graph: Graph) -> Schedule {
-  Schedule(graph, List<Nanos>.filled(graph.call_count, 0), has_threads: false)
+  Schedule {
+    followers: Followers(graph, has_threads: false),
+    compute: List.filled(graph.call_count, 0),
+  }
 }
 
 // Each thread also makes one call at a time, and computes between them as it did in the trace.
 pub fn with_threads(recording: Trace, steps: [Step], take graph: Graph) -> Schedule {
-  remainders = wait_remainders(recording)
+  var remainders = wait_remainders(recording)
   mark_shared_closes(recording, steps, edit graph)
   add_thread_order(recording, remainders, edit graph)
-  var schedule = Schedule(graph, compute_times(recording.calls, graph), remainders)
-  schedule.cut_time_counted_twice(recording.calls)
-  schedule
+  var compute = compute_times(recording.calls, graph)
+  followers = Followers(graph)
+  cut_time_counted_twice(recording.calls, followers, edit compute, edit remainders)
+  Schedule { followers, compute, remainders }
 }
 
 // A last close still waits for every use, but only its own process's come before its computing.
@@ -113,7 +45,9 @@ fn mark_shared_closes(recording: Trace, steps: [Step], edit graph: Graph) {
     own = users.filter(user => recording.process_of(user) == recording.process_of(edge.call))
     if own.size == users.size { continue }
 
-    // Even one call goes in a join, as it was. In a tie with `thread`, that decides a chain's word.
+    // The first call is joined with itself, so that even a single one is behind a join. A call's
+    // joins are released after its other followers, so in a tie with `thread`, a chain says
+    // `handle`.
     var group = own.first()
     for user in own { group = graph.join(group, user) }
     graph.add_edge(group, edge.call, :handle)
@@ -313,33 +247,37 @@ spec fn recorded_end(calls: [Call], graph: Graph, node: Int) -> Int {
 // those of its own thread. Its remainder and their pauses are then the same time. With skew, two
 // pauses can be too. So this follows a replay on storage that takes no time, and cuts any computing
 // that would end later than it did in the trace.
-fn Schedule.cut_time_counted_twice(edit self, calls: [Call]) {
+fn cut_time_counted_twice(
+  calls: [Call],
+  followers: Followers,
+  edit compute: [Nanos],
+  edit remainders: Map<CallId, Nanos>,
+) {
   first = calls.min_by(call => call.start) else return
 
   // For each node, when its waits are over, and once it's done, when it finished.
-  var times = List.filled(@wait_counts.size, first.start)
+  var times = List.filled(followers.wait_counts.size, first.start)
   var overlap_ends = List.filled(calls.size, first.start)
-  var wait_counts = copy @wait_counts, done_nodes = List<Node>()
+  var wait_counts = copy followers.wait_counts, done_nodes = List<Node>()
   for at, call in calls {
-    @compute[at] = min(@compute[at], max(call.start - times[at], 0))
-    times[at] = max(times[at] + @compute[at], overlap_ends[at])
-    if edit @remainders.get(u32(at)) is some(remainder) {
+    compute[at] = min(compute[at], max(call.start - times[at], 0))
+    times[at] = max(times[at] + compute[at], overlap_ends[at])
+    if edit remainders.get(u32(at)) is some(remainder) {
       remainder = min(remainder, max(call.end - times[at], 0))
       times[at] += remainder
     }
 
     done_nodes.push(u32(at))
     while done_nodes.pop() is some(node) {
-      for follower in @followers_of(node) {
-        if @computes_through(follower) {
-          overlap_ends[follower.node] = max(overlap_ends[follower.node], times[node])
-          continue
-        }
-
-        times[follower.node] = max(times[follower.node], times[node])
-        wait_counts[follower.node] -= 1
-        if follower.reason is none and wait_counts[follower.node] == 0 {
-          done_nodes.push(follower.node)
+      for follower in followers.of(node) {
+        match follower {
+          :overlapping(later, _) => overlap_ends[later] = max(overlap_ends[later], times[node])
+          :blocked(later, _) => times[later] = max(times[later], times[node])
+          :join(join) => {
+            times[join] = max(times[join], times[node])
+            wait_counts[join] -= 1
+            if wait_counts[join] == 0 { done_nodes.push(join) }
+          }
         }
       }
     }

@@ -1,7 +1,8 @@
 import random
 import ./device
 import ./disk { Work }
-import ./graph { Edge }
+import ./followers { Follower }
+import ./graph { Edge, Reason }
 import ./infer
 import ./original { Step }
 import ./samples { Shape, named_threads, parsed, planned }
@@ -69,9 +70,9 @@ test "waiting for a child isn't computing" {
     """)
   expect schedule.compute_seconds() == [0, 2, 46, 4, 1]
 
-  join = Follower { node: 5, reason: none }
-  expect schedule.followers_of(2) == [join] and schedule.followers_of(3) == [join]
-  expect schedule.followers_of(5) == [Follower { node: 4, reason: :thread }]
+  join = Follower.join(5)
+  expect schedule.followers.of(2) == [join] and schedule.followers.of(3) == [join]
+  expect schedule.followers.of(5) == [Follower.blocked(4, :thread)]
 }
 
 test "a wait for a process goes by each thread's latest call, whatever waited for it before" {
@@ -92,7 +93,7 @@ test "a thread with no fork follows the last call that had ended" {
     4 9 1 stat /
     8 1 2 stat /
     """)
-  expect schedule.followers_of(1).has(Follower { node: 3, reason: :launch })
+  expect schedule.followers.of(1).has(:blocked(3, :launch))
   expect schedule.compute_seconds() == [0, 1, 1, 5]
 }
 
@@ -357,7 +358,7 @@ test "a wait for another process outlasts all its calls, and takes none for comp
 test "many waits for a process with many threads make about n log n entries" {
   calls = List.filled_by(300, thread => "2/{thread + 3} stat /; wait 2")
   recording = samples.untimed(calls.join("; "))
-  expect planned(recording).wait_counts.size < 600 + 300 * 10
+  expect planned(recording).followers.wait_counts.size < 600 + 300 * 10
 }
 
 test "however late other processes' calls end, a last close computes for as long" (seed: Int) {

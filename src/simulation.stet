@@ -8,21 +8,21 @@
 // Places and the channel are first come, first served.
 import ./device { Device }
 import ./disk { Work }
-import ./graph { Node }
-import ./schedule { Follower, Schedule }
+import ./graph { Node, Reason }
+import ./schedule { Schedule }
 import ./timeline { Chain, Link, Timeline, Wait, later }
 import ./trace { TimedId, Nanos }
 
 // Calls `perform` with each call at the moment that it's made, to learn what work it needs.
 pub fn run<E>(schedule: Schedule, device: Device, perform: fn(TimedId) -> Work fails E) -> Chain {
   var state = Simulation {
-    wait_counts: schedule.wait_counts,
-    overlap_counts: schedule.overlap_counts,
+    wait_counts: schedule.followers.wait_counts,
+    overlap_counts: schedule.followers.overlap_counts,
     free_places: device.depth,
   }
 
   for call, compute in schedule.compute {
-    if schedule.wait_counts[call] == 0 {
+    if schedule.followers.wait_counts[call] == 0 {
       state.begin(Link { call: u32(call), wait: :nothing, compute }, none, schedule)
     }
   }
@@ -81,8 +81,13 @@ fn Simulation.begin(edit self, link: Link, after: Size?, schedule: Schedule) {
   if @overlap_counts[link.call] > 0 { @held[link.call] = flight } else { @make(flight, schedule) }
 }
 
-fn Simulation.end_overlapping_wait(edit self, follower: Follower, entry: Size, schedule: Schedule) {
-  call = follower.node
+fn Simulation.end_overlapping_wait(
+  edit self,
+  call: TimedId,
+  reason: Reason,
+  entry: Size,
+  schedule: Schedule,
+) {
   @overlap_counts[call] -= 1
   if @overlap_counts[call] > 0 { return }
 
@@ -90,11 +95,10 @@ fn Simulation.end_overlapping_wait(edit self, follower: Follower, entry: Size, s
   if @end_of_computing(computing) >= @now {
     @make(computing, schedule)
   } else {
-    wait: Wait = match follower.reason {
-      some(:shared) => :edge(:handle)
-      some(:awaited) => :edge(:thread)
-      some(reason) => :edge(reason)
-      none => panic("only a call computes through a wait")
+    wait: Wait = match reason {
+      :shared => :edge(:handle)
+      :awaited => :edge(:thread)
+      else => :edge(reason)
     }
 
     @make(Flight { link: Link { call, wait }, after: entry }, schedule)
@@ -158,21 +162,21 @@ fn Simulation.complete(edit self, flight: Flight, held_place: Bool) -> Size {
 fn Simulation.release_followers(edit self, call: TimedId, entry: Size, schedule: Schedule) {
   @done_nodes.push(call)
   while @done_nodes.pop() is some(node) {
-    for follower in schedule.followers_of(node) {
-      if schedule.computes_through(follower) {
-        @end_overlapping_wait(follower, entry, schedule)
-        continue
-      }
-
-      @wait_counts[follower.node] -= 1
-      if @wait_counts[follower.node] > 0 { continue }
-
-      if follower.reason is some(reason) {
-        compute = schedule.compute[follower.node]
-        @begin(Link { call: follower.node, wait: :edge(reason), compute }, entry, schedule)
-      } else {
-        @done_nodes.push(follower.node)
+    for follower in schedule.followers.of(node) {
+      match follower {
+        :join(join) => if @end_wait(join) { @done_nodes.push(join) }
+        :blocked(next, reason) => if @end_wait(next) {
+          link = Link { call: next, wait: :edge(reason), compute: schedule.compute[next] }
+          @begin(link, entry, schedule)
+        }
+        :overlapping(next, reason) => @end_overlapping_wait(next, reason, entry, schedule)
       }
     }
   }
+}
+
+// Returns whether that was the node's last.
+fn Simulation.end_wait(edit self, node: Node) -> Bool {
+  @wait_counts[node] -= 1
+  @wait_counts[node] == 0
 }

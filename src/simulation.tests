@@ -1,4 +1,5 @@
-import ./graph { Graph, Reason }
+import ./followers { Followers }
+import ./graph { Graph }
 import ./range_map { Range }
 
 type Small = Int where 0 <= it <= 9
@@ -47,7 +48,8 @@ fn run_jobs(jobs: [Job], device: Device) -> (Chain, List<Int>) {
     if job.remainder is some(time) { remainders[u32(at)] = time }
   }
 
-  chain = run(Schedule(graph, jobs.map(job => Nanos(job.compute)), remainders), device, call => {
+  compute = jobs.map(job => Nanos(job.compute))
+  chain = run(Schedule { followers: Followers(graph), compute, remainders }, device, call => {
     order.push(call)
     var work = Work { syncs: jobs[call].syncs }
     if jobs[call].bytes > 0 {
