@@ -2,7 +2,7 @@ import random
 import ./device
 import ./disk { Work }
 import ./followers { Follower }
-import ./graph { Edge, Reason }
+import ./graph { Edge, Node, Reason }
 import ./infer
 import ./original { Step }
 import ./samples { Shape, named_threads, parsed, planned }
