@@ -70,19 +70,19 @@ None.
 ### Importing calls
 - A refusal or a warning gives a split call's line as the one where it's listed, and says where it
   began if that's another.
-- A call with no duration in the log, such as one that never returned, is skipped. If it made a
+- A call with no duration in the log, such as one that never returned, is ignored. If it made a
   thread, that counts as a process with no `fork`.
 - The first working folder that a log shows, before any `chdir`, is where it began. While a working
-  folder is unknown, a relative `stat` or failed call is skipped, a link or a pipe that's made there
+  folder is unknown, a relative `stat` or failed call is ignored, a link or a pipe that's made there
   isn't followed, and a change is refused.
 - An open with `O_TMPFILE` creates the path that's shown, and then unlinks it in no time.
 - A `close` that fails, other than with EBADF, is a `close`, since Linux still frees the descriptor.
 - If an open returns a number that's still open, a `close` comes first where the log leaves room for
   one: the number was inherited in a split `fork`, or a `close` or `clone` above never returned.
 - A rename of a folder above a FOLDER crosses the edge, and a failed rename across the edge is
-  skipped. Exchanging two files or folders under a FOLDER is refused. Exchanging one with a symbolic
+  ignored. Exchanging two files or folders under a FOLDER is refused. Exchanging one with a symbolic
   link, a named pipe or a file's later name is a `rename` of it, and exchanging two of those is
-  skipped.
+  ignored.
 
 ### Importing waits
 - For a blocked call, a thread ends at its `exit` or `exit_group` call as well as at its `+++` line,
@@ -92,7 +92,7 @@ None.
 - A `restart_syscall` resumes its thread's last interrupted call. If the log has none, it's a call
   of the kind that strace names, on no pipe or futex.
 - A `wait` is first given its idle time, but never so much that it starts before its thread's
-  previous call ended. A call that's skipped or dropped is no previous call. Then, if `run` would
+  previous call ended. A call that's ignored or dropped is no previous call. Then, if `run` would
   warn of the `wait`, it ends when the call below it did.
 
 ### Importing links and named pipes
@@ -104,7 +104,7 @@ None.
   that's shown as deleted, it's the last pipe that was removed there, unless a file came after it.
 - The trace has used a file if a call above made, opened, renamed or found it. A file's oldest name
   is passed on by a `rename` even if it hasn't been used.
-- A rename between two names of one file is skipped, since Linux does nothing. A later name that's
+- A rename between two names of one file is ignored, since Linux does nothing. A later name that's
   renamed across the edge is no longer one of the file's.
 - If a `rename` that replaces an oldest name takes over 0.1 seconds, the `rename` to the next is
   listed where the call began. If it would still be out of order, it's made just late enough.

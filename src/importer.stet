@@ -70,7 +70,7 @@ fn arrange(draft: Draft) -> (List<Text>, List<Int>) {
   if draft.lost is none and not uses_storage(recording, draft) { fail NothingUnder {} }
 
   start = starting_files.infer(recording, draft.entries.map(entry => entry.detail))
-  kept = List.filled_by(draft.entries.size, id => u32(id)).filter(id => not start.left_out.has(id))
+  kept = List.filled_by(draft.entries.size, id => u32(id)).filter(id => not start.dropped.has(id))
   recording.calls = kept.map(id => recording.calls[id])
   idle.start_waits_earlier(edit recording, draft.idles)
   early_waits.shorten(edit recording)

@@ -4,7 +4,7 @@ import ./trace { Errno, Mode, Name }
 
 const root: FileId = 0
 
-pub type Kind = file | folder
+pub type FileKind = file | folder
 
 pub type LazyTree { nodes: List<Node> }
 
@@ -14,7 +14,7 @@ data Node {
   existed: Bool?,  // None until something shows whether it was there at the start.
   is_certain: Bool,  // Whether a call has used or made it, so that it has been there since.
   names: Map<Name, FileId?> = Map(),  // A name that was removed has none.
-  kind: Kind? = none,
+  kind: FileKind? = none,
   // What a rename replaced it with. That holds its kind from then on.
   same_kind_as: FileId? = none,
 }
@@ -24,7 +24,7 @@ pub fn LazyTree.new() -> LazyTree {
 }
 
 // Each of these calls succeeded, so it only fails here if no start could explain that.
-pub fn LazyTree.open(edit self, path: [Name], mode: Mode, kind: Kind?) -> FileId {
+pub fn LazyTree.open(edit self, path: [Name], mode: Mode, kind: FileKind?) -> FileId {
   if mode.is_exclusive { return @create(path, :file) }
   file = if mode.creates { @look_up(@slot_of(path)) else @create(path, :file) } else { @find(path) }
   @nodes[file].is_certain = true
@@ -33,13 +33,13 @@ pub fn LazyTree.open(edit self, path: [Name], mode: Mode, kind: Kind?) -> FileId
   file
 }
 
-pub fn LazyTree.create(edit self, path: [Name], kind: Kind) -> FileId {
+pub fn LazyTree.create(edit self, path: [Name], kind: FileKind) -> FileId {
   slot = @slot_of(path)
   if @look_up(slot) is some(other) { @rule_out(other, :exists) }
   @add(slot, Node { existed: false, is_certain: true, kind })
 }
 
-pub fn LazyTree.remove(edit self, path: [Name], kind: Kind) {
+pub fn LazyTree.remove(edit self, path: [Name], kind: FileKind) {
   file = @find(path)
   @require_kind(file, kind)
   @require_empty(file)
@@ -70,7 +70,7 @@ pub fn LazyTree.require_existed(edit self, file: FileId) {
   @nodes[file].existed = true
 }
 
-pub fn LazyTree.require_kind(edit self, file: FileId, kind: Kind) {
+pub fn LazyTree.require_kind(edit self, file: FileId, kind: FileKind) {
   if not @allows(file, kind) {
     fail if kind is :file { Errno.is_folder } else { Errno.not_folder }
   }
@@ -78,12 +78,12 @@ pub fn LazyTree.require_kind(edit self, file: FileId, kind: Kind) {
   @set_kind(file, kind)
 }
 
-fn LazyTree.set_kind(edit self, file: FileId, kind: Kind) {
+fn LazyTree.set_kind(edit self, file: FileId, kind: FileKind) {
   holder = @kind_holder(file)
   @nodes[holder].kind = kind
 }
 
-pub fn LazyTree.allows(edit self, file: FileId, kind: Kind) -> Bool {
+pub fn LazyTree.allows(edit self, file: FileId, kind: FileKind) -> Bool {
   holder = @kind_holder(file)
   (@nodes[holder].kind else kind) == kind
 }
@@ -163,7 +163,7 @@ pub fn LazyTree.sight(edit self, path: [Name]) -> Sighting {
 
 // Each `assume` is for after the last call. It returns false, and changes nothing, if what's known
 // by then says otherwise.
-pub fn LazyTree.assume_present(edit self, sighting: Sighting, kind: Kind?) -> Bool {
+pub fn LazyTree.assume_present(edit self, sighting: Sighting, kind: FileKind?) -> Bool {
   target = sighting.target else return false
   uncertain = @uncertain_part(sighting)
   if kind is some(shown) and not @allows(target, shown) { return false }
@@ -219,7 +219,7 @@ fn LazyTree.parent(self, file: FileId) -> FileId {
   (@nodes[file].origin else panic("an uncertain node has an origin")).folder
 }
 
-pub data Starter { path: Text, file: FileId, kind: Kind }
+pub data Starter { path: Text, file: FileId, kind: FileKind }
 
 // Lists what has to have existed, except for the folders that the rest implies. `spellings` has the
 // text of each name.

@@ -21,18 +21,23 @@ pub type Namespace {
 
 // One name, which stays the same node through renames.
 data Node {
-  kind: Kind,
+  kind: NodeKind,
   inode: Inode,
   slot: Slot? = none,                           // None for the root, or once it's removed.
   names: Map<List<u8>, List<Binding>> = Map(),  // Each name's history, in order.
 }
 
-pub type Kind = folder | file | pipe | symlink(target: List<u8>)
+pub type NodeKind = folder | file | pipe | symlink(target: List<u8>)
 
 data Slot { folder: NodeId, name: List<u8> }
 
 // From this line of the log on, the name is this node's.
 data Binding { line: Int, node: NodeId? }
+
+// When a name is looked up. A split call looks up its path as it begins, and others may change the
+// names before it returns. So with its first line, each name means what it did then, unless it was
+// free.
+pub type AsOf = now | call_began(line: Int)
 
 // Where a path leads.
 pub data Place { path: Absolute, node: NodeId? = none, role: Role = :plain }
@@ -49,7 +54,7 @@ pub fn Place.pipe(self) -> Inode? {
 }
 
 // Whether a trace goes without this name, and so without the calls that move or remove it.
-pub fn Place.is_left_out(self) -> Bool { @role is :pipe(_) | :symlink | :later_name(_) }
+pub fn Place.is_untraced(self) -> Bool { @role is :pipe(_) | :symlink | :later_name(_) }
 
 // Returns the path by which a trace knows what's here, if it can.
 pub fn Place.traced_path(self) -> Absolute? {
@@ -65,9 +70,8 @@ pub fn Namespace.new() -> Namespace { Namespace { nodes: [Node { kind: :folder, 
 pub fn Namespace.is_empty(self) -> Bool { @nodes.size == 1 }
 
 // Follows each link on the way, and one at the end if `follows`. `base` is where a relative path
-// starts. A split call looks up its path as it begins, and others may change the names before it
-// returns. So `began` is its first line, and each name means what it did then, unless it was free.
-pub fn Namespace.find(self, base: [u8], path: [u8], follows: Bool, began: Int) -> Place {
+// starts.
+pub fn Namespace.find(self, base: [u8], path: [u8], follows: Bool, as_of: AsOf) -> Place {
   if @is_empty() { return Place { path: resolve(base, path) } }
 
   var ahead = names_in(path).reversed()
@@ -82,7 +86,7 @@ pub fn Namespace.find(self, base: [u8], path: [u8], follows: Bool, began: Int) -
       continue
     }
 
-    node = if way[way.size - 1] is some(folder) { @look_up(folder, name, began) } else { none }
+    node = if way[way.size - 1] is some(folder) { @look_up(folder, name, as_of) } else { none }
     if node is some(link)
         and @nodes[link].kind is :symlink(target)
         and (follows or not ahead.is_empty())
@@ -106,11 +110,11 @@ pub fn Namespace.find(self, base: [u8], path: [u8], follows: Bool, began: Int) -
 fn names_in(path: [u8]) -> List<[u8]> { path.split('/').filter(name => not name.is_empty()) }
 
 // For a path that has no link on the way, such as one that's shown for a descriptor.
-pub fn Namespace.at(self, take path: Absolute, began: Int = Int.max_value()) -> Place {
+pub fn Namespace.at(self, take path: Absolute, as_of: AsOf = :now) -> Place {
   var node = root
   for name in path.split('/') {
     if name.is_empty() { continue }
-    node = @look_up(node, name, began) else return Place { path }
+    node = @look_up(node, name, as_of) else return Place { path }
   }
 
   @place(path, node)
@@ -134,10 +138,11 @@ pub fn Namespace.has_freed(self, path: Absolute) -> Bool {
 // A file has the path now, so it's the likelier one to be shown as deleted.
 pub fn Namespace.note_file(edit self, path: Absolute) { @last_removed.swap_remove(path) }
 
-fn Namespace.look_up(self, folder: NodeId, name: [u8], began: Int) -> NodeId? {
+fn Namespace.look_up(self, folder: NodeId, name: [u8], as_of: AsOf) -> NodeId? {
   history = try @nodes[folder].names.get(name)
-  earlier = history[..history.partition_point(binding => binding.line < began)]
-  earlier.last()?.node else history.last()?.node
+  latest = history.last()?.node
+  :call_began(line) = as_of else return latest
+  history[..history.partition_point(binding => binding.line < line)].last()?.node else latest
 }
 
 fn Namespace.place(self, take path: Absolute, node: NodeId) -> Place {
@@ -183,7 +188,7 @@ fn Namespace.path_of(self, node: NodeId) -> Absolute {
 }
 
 // In each of these changes, `line` is where the call returned.
-pub fn Namespace.make(edit self, path: Absolute, take kind: Kind, line: Int) {
+pub fn Namespace.make(edit self, path: Absolute, take kind: NodeKind, line: Int) {
   node = @add(kind)
   @move(node, path, line)
 }
@@ -243,7 +248,7 @@ pub fn Namespace.move(edit self, node: NodeId, path: Absolute, line: Int) {
   @bind(node, Slot { folder, name }, line)
 }
 
-fn Namespace.add(edit self, take kind: Kind) -> NodeId {
+fn Namespace.add(edit self, take kind: NodeKind) -> NodeId {
   node = @nodes.size
   @nodes.push(Node { kind, inode: node })
   node
@@ -253,7 +258,7 @@ fn Namespace.folder_at(edit self, path: [u8], line: Int) -> NodeId {
   var folder = root
   for name in path.split('/') {
     if name.is_empty() { continue }
-    folder = @look_up(folder, name, Int.max_value()) else {
+    folder = @look_up(folder, name, :now) else {
       added = @add(:folder)
       @bind(added, Slot { folder, name }, line)
       added

@@ -1,7 +1,7 @@
 // Works out what must have existed before a trace's first call, and which calls don't fit.
 import ./descriptors { Descriptors }
 import ./file_size { FileSize }
-import ./lazy_tree { Kind, LazyTree, Sighting }
+import ./lazy_tree { FileKind, LazyTree, Sighting }
 import ./operation { FileId, Handle, Operation }
 import ./syscall { Lines }
 import ./trace { Action, BadLine, Call, CallId, Errno, FilePath, Mode, Name, PathId, Trace }
@@ -9,17 +9,18 @@ import ./trace { Action, BadLine, Call, CallId, Errno, FilePath, Mode, Name, Pat
 // What a log says about a call, and a trace doesn't.
 pub data Detail {
   lines: Lines,
-  kind: Kind? = none,  // Of what the call found.
+  kind: FileKind? = none,  // Of what the call found.
   only_if_used: Bool = false,  // An `unlink` that's only kept if the calls above used a file there.
-  name_was_freed: Bool = false,  // An `open` of a name that a left-out call had freed.
+  name_was_freed: Bool = false,  // An `open` of a name that an ignored call had freed.
 }
 
-// `lines` are the trace's `file` and `folder` lines.
-pub data Start { lines: List<Text>, left_out: Set<CallId> }
+// `lines` are the trace's `file` and `folder` lines. `dropped` has the calls that the others
+// contradict, and each `unlink` that turned out not to be needed.
+pub data Start { lines: List<Text>, dropped: Set<CallId> }
 
-// What a `stat`, a `list` or a failed call saw. These change nothing, so they can be left out.
+// What a `stat`, a `list` or a failed call saw. These change nothing, so they can be dropped.
 type Look =
-  | present(Sighting, Kind?)
+  | present(Sighting, FileKind?)
   | taken(Sighting)  // By something that was in a `mkdir`'s way.
   | missing(Sighting)
   | rename_missing(from_folder: Sighting, from: Sighting, to_folder: Sighting)
@@ -57,9 +58,9 @@ pub fn infer(recording: Trace, details: [Detail]) -> Start {
     fail BadLine { line, problem: "this read got more than its file held after the lines above it" }
   }
 
-  left_out = settle(edit files.tree, looks).union(needless)
+  dropped = settle(edit files.tree, looks).union(needless)
   files.fill_holes()
-  Start { lines: files.starting_lines(), left_out }
+  Start { lines: files.starting_lines(), dropped }
 }
 
 // The other calls have had their say, so a look only adds what they left open. Returns the calls
@@ -138,8 +139,8 @@ fn Files.has_used(edit self, path: PathId) -> Bool {
   (@tree.is_present(sighting) or @seen.has(file)) and @tree.allows(file, :file)
 }
 
-// Returns none for a call that can't be left out.
-fn Files.look(edit self, call: Call, handle: Handle?, kind: Kind?) -> Look? {
+// Returns none for a call that can't be dropped.
+fn Files.look(edit self, call: Call, handle: Handle?, kind: FileKind?) -> Look? {
   paths = @paths
   if call.recorded is some(:error(errno)) { return @failure(call.action, errno) }
   match call.action {

@@ -74,7 +74,7 @@ test "a file that's read after it's extended existed, unless a call shows that i
     ("unlink /a", "file /a 0"),
   )
   found = inferred("{above}; open /a rwc = 3; ftruncate 3 9; read 3 9")
-  expect found.lines.join("; ") == start and found.left_out.is_empty()
+  expect found.lines.join("; ") == start and found.dropped.is_empty()
 }
 
 test "a read of bytes that its file can't have had is refused" {
@@ -99,7 +99,7 @@ test "a file that would pass the largest size is refused" {
 }
 
 test "a look adds to the start, unless other calls contradict it" {
-  (calls, start, left_out) = each(
+  (calls, start, dropped) = each(
     ("stat /a; open /a wc = 3", "file /a 0", ""),
     ("open /a wc = 3; stat /a", "", ""),
     ("stat /b; rename /a /b", "file /a 0; file /b 0", ""),
@@ -119,7 +119,7 @@ test "a look adds to the start, unless other calls contradict it" {
   )
   found = inferred(calls)
   expect found.lines.join("; ") == start
-  expect found.left_out.keys().sorted().map(id => "{id + 1}").join(" ") == left_out
+  expect found.dropped.keys().sorted().map(id => "{id + 1}").join(" ") == dropped
 }
 
 // Leaves what `import` would keep.
@@ -164,7 +164,7 @@ test "a true trace loses no call, and each read gets its bytes" (seed: Int, leng
   set_time_limit(120s)
   recording = drawn(each(Shape.all), seed, length)
   start = infer(recording, details_of(recording))
-  expect start.left_out.is_empty()
+  expect start.dropped.is_empty()
   _ = original.run(with_start(recording, start.lines), (_, _) => {})
 }
 
@@ -297,7 +297,7 @@ test "with calls missing, what's kept still fits its start, and needs all of it"
   start = infer(recording, details_of(recording)) catch BadLine(_) { return }
   var kept = Trace { ..recording, calls: [] }
   for id, call in recording.calls {
-    if not start.left_out.has(u32(id)) { kept.calls.push(call) }
+    if not start.dropped.has(u32(id)) { kept.calls.push(call) }
   }
 
   moved = bytes_on_disk(with_start(kept, start.lines)).sum()

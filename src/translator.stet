@@ -8,14 +8,14 @@ part translator_transfers
 
 import ./folders { Absolute, Folders, escaped, is_within, resolve }
 import ./idle { Idle }
-import ./lazy_tree { Kind }
-import ./namespace { Inode, Namespace, Place }
+import ./lazy_tree { FileKind }
+import ./namespace { AsOf, Inode, Namespace, Place }
 import ./parse { max_skew }
 import ./starting_files { Detail }
 import ./strace_log { Tid }
 import ./syscall { Lines, Syscall, Target }
 import ./trace { BadLine, Descriptor, Nanos, Process, Thread }
-import ./wakers { Wakers }
+import ./blocked_calls { BlockedCalls }
 
 // A line of the trace. `line` is where it's listed in the log, and `words` are as in `read 3 4096`.
 pub data Entry { line: Int, start: Nanos, end: Nanos, thread: Thread, words: Text, detail: Detail }
@@ -36,7 +36,7 @@ type Translator {
   later_threads: Map<Tid, Process> = Map(),  // Those that aren't their process's first.
   namespace: Namespace = Namespace(),
   makings: Map<Tid, Making> = Map(),  // Those that have begun, and aren't in the namespace yet.
-  wakers: Wakers = Wakers(),
+  blocked_calls: BlockedCalls = BlockedCalls(),
   may_miss_closes: Bool = false,
 }
 
@@ -68,7 +68,7 @@ fn Translator.process(edit self) -> edit ProcessState {
 fn Translator.begin(edit self, call: Syscall) {
   if call.working_folder() is some(shown) { @process().working_folder = resolve("", shown) }
   pipes = @named_pipes(call)
-  @wakers.note_start(@caller, call, pipes)
+  @blocked_calls.note_start(@caller, call, pipes)
   if call.name is "close" { @close(call) }
   @begin_making(call)
   if renaming_of(call.name) is some(renaming) { @begin_rename(call, renaming) }
@@ -84,7 +84,7 @@ fn Translator.finish(edit self, call: Syscall) {
   if call.outcome is :unknown { return }
 
   pipes = @named_pipes(call)
-  blocked = @wakers.blocked(@caller, call, pipes)
+  blocked = @blocked_calls.explain(@caller, call, pipes)
   if blocked is some(:idle) {
     duration = call.end - call.start
     return @draft.idles.push(Idle { line: call.lines.last, thread: @caller, duration })
@@ -112,7 +112,7 @@ fn Translator.translate_outcome(edit self, call: Syscall) {
 }
 
 // Lists the call where it returned, with its own times, and with its error if it failed.
-fn Translator.add(edit self, call: Syscall, take words: Text, kind: Kind? = none) {
+fn Translator.add(edit self, call: Syscall, take words: Text, kind: FileKind? = none) {
   if call.outcome is :failed(error) { words.add(" = {error.utf8_lossy()}") }
   @draft.entries.push(@entry(call, words, kind))
 }
@@ -126,7 +126,7 @@ fn Translator.add_at_end(edit self, call: Syscall, take words: Text) {
   @draft.entries.push(Entry { ..@entry(call, words), start: call.end })
 }
 
-fn Translator.entry(self, call: Syscall, take words: Text, kind: Kind? = none) -> Entry {
+fn Translator.entry(self, call: Syscall, take words: Text, kind: FileKind? = none) -> Entry {
   detail = Detail { lines: call.lines, kind }
   Entry { line: call.lines.last, start: call.start, end: call.end, thread: @caller, words, detail }
 }

@@ -56,9 +56,9 @@ fn Translator.asked_for(edit self, call: Syscall, opening: Opening) -> Place? {
   @place(call, opening.path, follows: not is_exclusive(call, opening) and not stops_at_link)
 }
 
-fn Translator.shown(self, target: Target, began: Int = Int.max_value()) -> Place {
+fn Translator.shown(self, target: Target, as_of: AsOf = :now) -> Place {
   path = resolve("", target.path)
-  if target.is_deleted { @namespace.removed_from(path) } else { @namespace.at(path, began) }
+  if target.is_deleted { @namespace.removed_from(path) } else { @namespace.at(path, as_of) }
 }
 
 fn Translator.open(edit self, call: Syscall, opening: Opening) {

@@ -1,4 +1,5 @@
-// The calls that make a link or a named pipe. They're left out, but change what later paths mean.
+// The calls that make a link or a named pipe. A trace ignores them, but they change what later
+// paths mean.
 part of translator
 
 // A call that succeeded, and began on line `began`.
@@ -40,7 +41,7 @@ fn Translator.finish_making(edit self, call: Syscall, maker: Tid) {
     :pipe => @namespace.make(path, :pipe, line)
     :symlink(target) => @namespace.make(path, :symlink(target), line)
     :hard_link(source) => {
-      from = @namespace.at(source, began)
+      from = @namespace.at(source, :call_began(began))
       if from.role is :pipe(_) | :symlink or (@folders.hold(source) and @folders.hold(path)) {
         @namespace.link(from, path, line)
       }

@@ -63,7 +63,7 @@ fn Translator.place(
     try (call.working_folder() else @process().working_folder)
   }
 
-  @namespace.find(base, path, follows, call.lines.first)
+  @namespace.find(base, path, follows, :call_began(call.lines.first))
 }
 
 // Returns the place's path in the trace, if it has one.
@@ -75,7 +75,7 @@ fn is_working_folder(call: Syscall, position: Size) -> Bool {
   call.argument(position).starts_with("AT_FDCWD")
 }
 
-// If a change were left out for want of its path, the trace would be wrong with nothing to show it.
+// If a change were ignored for want of its path, the trace would be wrong with nothing to show it.
 fn Translator.changed_place(edit self, call: Syscall, argument: PathArgument) -> Place? {
   place = @place(call, argument)
   if place is none and call.outcome is :succeeded(_) {
@@ -104,7 +104,7 @@ fn Translator.stat(edit self, call: Syscall, argument: PathArgument) {
   @add(call, "stat {escaped(path)}", if is_folder { :folder } else { kind_shown(call) })
 }
 
-fn kind_shown(call: Syscall) -> Kind? {
+fn kind_shown(call: Syscall) -> FileKind? {
   status = try call.arguments.find_where(argument => argument.starts_with("\{"))
   if call.has_flag(status, "S_IFDIR") { return :folder }
   if call.has_flag(status, "S_IFREG") { :file } else { none }
@@ -122,11 +122,11 @@ fn Translator.change(edit self, call: Syscall, verb: Str, argument: PathArgument
   if @folders.hold(place.path) { @add(call, "{verb} {escaped(place.path)}") }
 }
 
-// `only_if_used` is for a call that's left out, but took the name from whatever had it.
+// `only_if_used` is for a call that's ignored, but took the name from whatever had it.
 fn Translator.unlink(edit self, call: Syscall, place: Place, only_if_used: Bool = false) {
   if place.role is :oldest_name(some(next)) {
     @add(call, "rename {escaped(place.path)} {escaped(next)}")
-  } else if @folders.hold(place.path) and not place.is_left_out() {
+  } else if @folders.hold(place.path) and not place.is_untraced() {
     var entry = @entry(call, "unlink {escaped(place.path)}")
     entry.detail.only_if_used = only_if_used
     @draft.entries.push(entry)

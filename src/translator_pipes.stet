@@ -21,7 +21,7 @@ fn Translator.named_pipes(edit self, call: Syscall) -> List<Inode> {
 fn Translator.pipe_of(edit self, call: Syscall, target: Target) -> Inode? {
   if @namespace.is_empty() or not target.path.starts_with("/") { return none }
   if @held(call, target) is some(held) { return held.pipe }
-  @shown(target, call.lines.first).pipe()
+  @shown(target, :call_began(call.lines.first)).pipe()
 }
 
 // Whether the argument is a pipe's descriptor, with a name or without.

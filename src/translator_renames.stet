@@ -21,7 +21,7 @@ fn Translator.begin_rename(edit self, call: Syscall, renaming: Renaming) {
   if call.end - call.start <= max_skew { return }
   from = @place(call, renaming.source) else return
   to = @namespace.at(@place(call, renaming.target)?.path else return)
-  if not from.is_left_out() and not @namespace.is_same(from, to) {
+  if not from.is_untraced() and not @namespace.is_same(from, to) {
     @pass_on_name(call, to, line: call.lines.first)
   }
 }
@@ -47,7 +47,7 @@ fn Translator.rename(edit self, call: Syscall, renaming: Renaming) {
   named = @changed_place(call, renaming.target) else return
   to = @namespace.at(named.path)  // It replaces whatever has the name by now.
   if call.outcome is not :succeeded(_) {
-    if not from.is_left_out() and @folders.hold(from.path) and @kept_path(to) is some(path) {
+    if not from.is_untraced() and @folders.hold(from.path) and @kept_path(to) is some(path) {
       @add(call, "rename {escaped(from.path)} {escaped(path)}")
     }
 
@@ -56,7 +56,7 @@ fn Translator.rename(edit self, call: Syscall, renaming: Renaming) {
 
   // Linux leaves both names as they are.
   if @namespace.is_same(from, to) {
-    if from.path == to.path and not from.is_left_out() {
+    if from.path == to.path and not from.is_untraced() {
       @rename_in_trace(call, from.path, to.path)
     }
 
@@ -64,7 +64,7 @@ fn Translator.rename(edit self, call: Syscall, renaming: Renaming) {
   }
 
   if is_exchange(call) { return @exchange(call, from, to) }
-  if from.is_left_out() {
+  if from.is_untraced() {
     @unlink(call, to, only_if_used: true)
   } else {
     @pass_on_name(call, to, line: call.lines.last)
@@ -77,8 +77,8 @@ fn Translator.rename(edit self, call: Syscall, renaming: Renaming) {
 
 // If a trace goes without one of the two names, it only sees the other one move.
 fn Translator.exchange(edit self, call: Syscall, first: Place, second: Place) {
-  if not first.is_left_out() {
-    if not second.is_left_out() and @folders.hold(first.path) and @folders.hold(second.path) {
+  if not first.is_untraced() {
+    if not second.is_untraced() and @folders.hold(first.path) and @folders.hold(second.path) {
       fail BadLine {
         line: call.lines.last,
         problem: "a trace has no call that exchanges two names",
@@ -86,7 +86,7 @@ fn Translator.exchange(edit self, call: Syscall, first: Place, second: Place) {
     }
 
     @rename_in_trace(call, first.path, second.path)
-  } else if not second.is_left_out() {
+  } else if not second.is_untraced() {
     @rename_in_trace(call, second.path, first.path)
   }
 

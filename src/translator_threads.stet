@@ -30,7 +30,7 @@ fn tid_in(call: Syscall, text: [u8]) -> Tid {
 
 // Linux reports the end of a process's first thread only after all of its others.
 fn Translator.end_thread(edit self, line: Int, time: Nanos) {
-  @wakers.note_end(@caller, line)
+  @blocked_calls.note_end(@caller, line)
   if @later_threads.swap_remove(@caller.number) is not none { return }
   @processes.swap_remove(@caller.process)
   detail = Detail { lines: Lines { first: line, last: line } }

@@ -45,7 +45,7 @@ class Recording:
         self.root, self.rng = root, rng
         self.log = []
         self.kept = {}  # For each line that has to be in the trace, the result that it has to get.
-        self.left_out = set()
+        self.ignored = set()
         self.descriptors = {}  # Whether each is of a file under the FOLDER.
 
     def is_under(self, path, follows=True):
@@ -65,7 +65,7 @@ class Recording:
         if is_kept:
             self.kept[len(self.log)] = result
         else:
-            self.left_out.add(len(self.log))
+            self.ignored.add(len(self.log))
 
     def path(self):
         names = self.rng.choices("abd", k=self.rng.choice([1, 1, 1, 2, 2, 3]))
@@ -228,7 +228,7 @@ def check(recording):
             assert second in start, f"this never existed: {text}"
         else:
             lines.append(int(float(first)))
-            assert lines[-1] not in recording.left_out, f"this never reached the disk: {text}"
+            assert lines[-1] not in recording.ignored, f"this never reached the disk: {text}"
             if (result := recording.kept.get(lines[-1])) is not None:
                 text += f" = {result}"
         trace.append(text)

@@ -19,7 +19,7 @@ test "each usual form of a call on a name is kept" {
   expect translated(call) == words
 }
 
-test "other places, other errors and other calls are skipped" {
+test "other places, other errors and other calls are ignored" {
   call = each(
     `access("/database", F_OK) = 0`,
     `mkdir("/mnt", 0777) = -1 EEXIST (File exists)`,

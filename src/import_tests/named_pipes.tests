@@ -97,7 +97,7 @@ test "a log with only a named pipe under a FOLDER has nothing there" {
   expect imported(log).stderr == nothing_under
 }
 
-test "a call on a named pipe is skipped, even if it fails or crosses the edge" {
+test "a call on a named pipe is ignored, even if it fails or crosses the edge" {
   calls = each(
     `mkdir("/data/p", 0777) = -1 EEXIST (File exists)`,
     `open("/data/p", O_RDWR|O_CREAT|O_EXCL) = -1 EEXIST (File exists)`,

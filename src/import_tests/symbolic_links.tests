@@ -123,7 +123,7 @@ test "a split call goes through the link that was there when it began" {
   expect translated(calls, after: make_link) == "mkdir /data/e/f/g"
 }
 
-test "a rename that's skipped unlinks the file that it replaces, if the trace has used that" {
+test "a rename that's ignored unlinks the file that it replaces, if the trace has used that" {
   (use, ending) = each(
     (`access("/data/a", F_OK)`, "10 stat /data/a\n1.000000 0.000000 10 unlink /data/a\n"),
     (`rename("/data/b", "/data/a")`, "/data/b /data/a\n1.000000 0.000000 10 unlink /data/a\n"),

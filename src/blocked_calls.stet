@@ -1,34 +1,35 @@
-// Guesses which thread a blocked call was waiting for, from what happened between its two lines, or
-// that it only idled.
+// Says what a blocked call's time was. Either it only idled, or it was waiting for a thread, which
+// is guessed from what happened between the call's two lines.
 import ./namespace { Inode }
 import ./syscall { Outcome, Syscall }
 import ./trace { Process, Thread }
 
-pub type Wakers {
+pub type BlockedCalls {
   last_end: Waker? = none,
   last_calls: Map<Channel, Waker> = Map(),     // The last call to have begun on each.
   interrupted: Map<Thread, Blocking> = Map(),  // What a `restart_syscall` would resume.
 }
 
+// A thread that did something on this line, which may have woken another.
 data Waker { line: Int, thread: Thread }
 
 type Channel = pipe(List<u8>) | named_pipe(Inode) | futex(Process, address: List<u8>)
 
-// The calls that can block until another thread does something.
-type Kind = pipe | signal | poll | futex | child
+// What a call can block on, until another thread does something.
+type Cause = pipe | signal | poll | futex | child
 
-data Blocking { kind: Kind?, channels: List<Channel> = [] }
+data Blocking { cause: Cause?, channels: List<Channel> = [] }
 
 pub type Blocked = idle | waiting_for(Thread)
 
-pub fn Wakers.new() -> Wakers { Wakers {} }
+pub fn BlockedCalls.new() -> BlockedCalls { BlockedCalls {} }
 
-pub fn Wakers.note_end(edit self, thread: Thread, line: Int) {
+pub fn BlockedCalls.note_end(edit self, thread: Thread, line: Int) {
   @last_end = Waker { line, thread }
   @interrupted.swap_remove(thread)
 }
 
-pub fn Wakers.note_start(edit self, thread: Thread, call: Syscall, named_pipes: [Inode]) {
+pub fn BlockedCalls.note_start(edit self, thread: Thread, call: Syscall, named_pipes: [Inode]) {
   // A thread that joins this one is often woken before the `+++` line.
   if call.name is "exit" | "exit_group" { @note_end(thread, call.lines.first) }
   blocking = @blocking(thread, call, named_pipes)
@@ -40,34 +41,34 @@ pub fn Wakers.note_start(edit self, thread: Thread, call: Syscall, named_pipes: 
 }
 
 // This is for when the call returns. If it returns none, the call's time is computing.
-pub fn Wakers.blocked(self, thread: Thread, call: Syscall, named_pipes: [Inode]) -> Blocked? {
+pub fn BlockedCalls.explain(self, thread: Thread, call: Syscall, named_pipes: [Inode]) -> Blocked? {
   blocking = @blocking(thread, call, named_pipes)
-  kind = try blocking.kind
-  if is_idle(kind, call.outcome) { return :idle }
+  cause = try blocking.cause
+  if is_idle(cause, call.outcome) { return :idle }
 
   // A wait for a child says which one ended, so it needs no guess.
-  if kind is :child or call.lines.first == call.lines.last { return none }
+  if cause is :child or call.lines.first == call.lines.last { return none }
   var wakers = blocking.channels.filter_map(channel => copy @last_calls.get(channel))
   if @last_end is some(end) { wakers.push(end) }
   last = try wakers.max_by(waker => waker.line)
   if last.line > call.lines.first { :waiting_for(last.thread) } else { none }
 }
 
-fn Wakers.blocking(self, thread: Thread, call: Syscall, named_pipes: [Inode]) -> Blocking {
+fn BlockedCalls.blocking(self, thread: Thread, call: Syscall, named_pipes: [Inode]) -> Blocking {
   if call.name is "restart_syscall" {
     if @interrupted.get(thread) is some(resumed) { return resumed }
 
     // If the log began during the call, it only shows `<... resuming interrupted poll ...>`.
-    return Blocking { kind: kind_of(call.arguments[0].words().get(3) else "") }
+    return Blocking { cause: cause_of(call.arguments[0].words().get(3) else "") }
   }
 
   Blocking {
-    kind: kind_of(call.name, not call.pipes.is_empty(), not named_pipes.is_empty()),
+    cause: cause_of(call.name, not call.pipes.is_empty(), not named_pipes.is_empty()),
     channels: channels(thread, call, named_pipes),
   }
 }
 
-fn kind_of(name: [u8], has_unnamed_pipe: Bool = false, has_named_pipe: Bool = false) -> Kind? {
+fn cause_of(name: [u8], has_unnamed_pipe: Bool = false, has_named_pipe: Bool = false) -> Cause? {
   has_pipe = has_unnamed_pipe or has_named_pipe
   match name {
     "open" | "openat" | "openat2" | "creat" if has_named_pipe => :pipe
@@ -82,8 +83,8 @@ fn kind_of(name: [u8], has_unnamed_pipe: Bool = false, has_named_pipe: Bool = fa
 }
 
 // Nothing woke a call that timed out. A poll then returns 0, which strace may mark `(Timeout)`.
-fn is_idle(kind: Kind, outcome: Outcome) -> Bool {
-  match kind {
+fn is_idle(cause: Cause, outcome: Outcome) -> Bool {
+  match cause {
     :poll => outcome is :succeeded(value) and value.cut(' ').0 is "0"
     :futex => outcome is :failed("ETIMEDOUT")
     :child => is_interrupted(outcome)
