@@ -195,7 +195,7 @@ fn Files.perform(
       @tree.require_kind(file, :file)
       slack = if action is :read(_, _, none) { @slacks.get(handle) } else { none }
       @sizes[file].read(range, slack, detail.lines.last)
-      if @sizes[file].least > 0 { @tree.require_existed(file) }
+      if @sizes[file].min_start > 0 { @tree.require_existed(file) }
       return range.size()
     }
     :write(handle, range) => return @sizes[@opened[handle]].write(range)
