@@ -87,7 +87,7 @@ fn arrange(draft: Draft) -> (List<Text>, List<Int>) {
 fn uses_storage(recording: Trace, draft: Draft) -> Bool {
   for at, call in recording.calls {
     if call.action is :fork(_) | :wait(_) | :exit { continue }
-    if not draft.entries[at].detail.only_if_used { return true }
+    if draft.entries[at].detail.hint is not :unlink_if_used { return true }
   }
 
   false

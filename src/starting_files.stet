@@ -7,12 +7,13 @@ import ./syscall { Lines }
 import ./trace { Action, BadLine, Call, CallId, Errno, FilePath, Mode, Name, PathId, Trace }
 
 // What a log says about a call, and a trace doesn't.
-pub data Detail {
-  lines: Lines,
-  kind: FileKind? = none,  // Of what the call found.
-  only_if_used: Bool = false,  // An `unlink` that's only kept if the calls above used a file there.
-  name_was_freed: Bool = false,  // An `open` of a name that an ignored call had freed.
-}
+pub data Detail { lines: Lines, hint: Hint = :nothing }
+
+pub type Hint =
+  | nothing
+  | stat(found: FileKind?)  // An `fstat` has this too.
+  | open(found: FileKind?, name_was_freed: Bool)  // An ignored call may have freed its name.
+  | unlink_if_used  // It's dropped unless the calls above used a file there.
 
 // `lines` are the trace's `file` and `folder` lines. `dropped` has the calls that the others
 // contradict, and each `unlink` that turned out not to be needed.
@@ -33,13 +34,15 @@ pub fn infer(recording: Trace, details: [Detail]) -> Start {
   for at, call in recording.calls {
     (id, detail) = (u32(at), details[at])
     handle = descriptors.handle_of(recording.threads[call.thread].process, call.action)
-    if files.look(call, handle, detail.kind) is some(look) {
+    if files.look(call, handle, detail.hint) is some(look) {
       files.note_look(look)
       looks[id] = look
       continue
     }
 
-    if detail.only_if_used and call.action is :named(:unlink(path)) and not files.has_used(path) {
+    if detail.hint is :unlink_if_used
+        and call.action is :named(:unlink(path))
+        and not files.has_used(path) {
       needless.add(id)
       continue
     }
@@ -140,8 +143,9 @@ fn Files.has_used(edit self, path: PathId) -> Bool {
 }
 
 // Returns none for a call that can't be dropped.
-fn Files.look(edit self, call: Call, handle: Handle?, kind: FileKind?) -> Look? {
+fn Files.look(edit self, call: Call, handle: Handle?, hint: Hint) -> Look? {
   paths = @paths
+  kind = if hint is :stat(found) { found } else { none }
   if call.recorded is some(:error(errno)) { return @failure(call.action, errno) }
   match call.action {
     :named(:stat(path)) => :present(@tree.sight(paths[path].names), kind)
@@ -216,8 +220,8 @@ fn Files.perform(
 }
 
 fn Files.open(edit self, handle: Handle, path: [Name], mode: Mode, detail: Detail) {
-  if detail.name_was_freed { @freed.push(@tree.sight(path)) }
-  file = @tree.open(path, mode, detail.kind)
+  if detail.hint is :open(_, true) { @freed.push(@tree.sight(path)) }
+  file = @tree.open(path, mode, if detail.hint is :open(found, _) { found } else { none })
   @opened[handle] = file
   edit size = @sizes.get_or_insert(file, FileSize(@tree.may_have_existed(file)))
   if mode.truncates {

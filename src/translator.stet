@@ -11,7 +11,7 @@ import ./idle { Idle }
 import ./lazy_tree { FileKind }
 import ./namespace { AsOf, Inode, Namespace, Place }
 import ./parse { max_skew }
-import ./starting_files { Detail }
+import ./starting_files { Detail, Hint }
 import ./strace_log { Tid }
 import ./syscall { Lines, Syscall, Target }
 import ./trace { BadLine, Descriptor, Nanos, Process, Thread }
@@ -112,9 +112,9 @@ fn Translator.translate_outcome(edit self, call: Syscall) {
 }
 
 // Lists the call where it returned, with its own times, and with its error if it failed.
-fn Translator.add(edit self, call: Syscall, take words: Text, kind: FileKind? = none) {
+fn Translator.add(edit self, call: Syscall, take words: Text, hint: Hint = :nothing) {
   if call.outcome is :failed(error) { words.add(" = {error.utf8_lossy()}") }
-  @draft.entries.push(@entry(call, words, kind))
+  @draft.entries.push(@entry(call, words, hint))
 }
 
 fn Translator.add_at_start(edit self, call: Syscall, take words: Text) {
@@ -126,7 +126,7 @@ fn Translator.add_at_end(edit self, call: Syscall, take words: Text) {
   @draft.entries.push(Entry { ..@entry(call, words), start: call.end })
 }
 
-fn Translator.entry(self, call: Syscall, take words: Text, kind: FileKind? = none) -> Entry {
-  detail = Detail { lines: call.lines, kind }
+fn Translator.entry(self, call: Syscall, take words: Text, hint: Hint = :nothing) -> Entry {
+  detail = Detail { lines: call.lines, hint }
   Entry { line: call.lines.last, start: call.start, end: call.end, thread: @caller, words, detail }
 }

@@ -100,10 +100,8 @@ fn Translator.open(edit self, call: Syscall, opening: Opening) {
     @add_at_end(call, "unlink {name}")
   } else {
     is_folder = @folders.lie_in(path) or has_flag(call, flags, "O_DIRECTORY")
-    words = "open {escaped(path)} {mode} = {target.number}"
-    var entry = @entry(call, words, if is_folder { :folder } else { none })
-    entry.detail.name_was_freed = @namespace.has_freed(path)
-    @draft.entries.push(entry)
+    hint = Hint.open(if is_folder { :folder } else { none }, @namespace.has_freed(path))
+    @add(call, "open {escaped(path)} {mode} = {target.number}", hint)
   }
 
   @note_open(call, target.number, closes_on_exec)
@@ -202,7 +200,7 @@ fn Translator.add_use(edit self, call: Syscall, verb: Str, rest: Str) {
 
 fn Translator.fstat(edit self, call: Syscall) {
   target = @followed(call) else return
-  @add(call, "fstat {target.number}", kind_shown(call))
+  @add(call, "fstat {target.number}", :stat(kind_shown(call)))
 }
 
 fn Translator.dup(edit self, call: Syscall, value: [u8], closes_on_exec: Bool) {

@@ -101,7 +101,7 @@ fn Translator.stat(edit self, call: Syscall, argument: PathArgument) {
   place = @place(call, argument, follows: has_slash or not stops_at_link) else return
   path = @kept_path(place) else return
   is_folder = @folders.lie_in(path) or has_slash
-  @add(call, "stat {escaped(path)}", if is_folder { :folder } else { kind_shown(call) })
+  @add(call, "stat {escaped(path)}", :stat(if is_folder { :folder } else { kind_shown(call) }))
 }
 
 fn kind_shown(call: Syscall) -> FileKind? {
@@ -122,14 +122,12 @@ fn Translator.change(edit self, call: Syscall, verb: Str, argument: PathArgument
   if @folders.hold(place.path) { @add(call, "{verb} {escaped(place.path)}") }
 }
 
-// `only_if_used` is for a call that's ignored, but took the name from whatever had it.
-fn Translator.unlink(edit self, call: Syscall, place: Place, only_if_used: Bool = false) {
+// `:unlink_if_used` is for a call that's ignored, but took the name from whatever had it.
+fn Translator.unlink(edit self, call: Syscall, place: Place, hint: Hint = :nothing) {
   if place.role is :oldest_name(some(next)) {
     @add(call, "rename {escaped(place.path)} {escaped(next)}")
   } else if @folders.hold(place.path) and not place.is_untraced() {
-    var entry = @entry(call, "unlink {escaped(place.path)}")
-    entry.detail.only_if_used = only_if_used
-    @draft.entries.push(entry)
+    @add(call, "unlink {escaped(place.path)}", hint)
   }
 
   @namespace.remove(place, call.lines.last)
@@ -139,6 +137,6 @@ fn Translator.unlink(edit self, call: Syscall, place: Place, only_if_used: Bool 
 // removed it hasn't returned yet, or isn't in the log.
 fn Translator.clear_name(edit self, call: Syscall, path: Absolute) {
   place = @namespace.at(path)
-  if place.role is :oldest_name(_) { return @unlink(call, place, only_if_used: true) }
+  if place.role is :oldest_name(_) { return @unlink(call, place, :unlink_if_used) }
   @namespace.remove(place, call.lines.last)
 }

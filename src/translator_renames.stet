@@ -65,7 +65,7 @@ fn Translator.rename(edit self, call: Syscall, renaming: Renaming) {
 
   if is_exchange(call) { return @exchange(call, from, to) }
   if from.is_untraced() {
-    @unlink(call, to, only_if_used: true)
+    @unlink(call, to, :unlink_if_used)
   } else {
     @pass_on_name(call, to, line: call.lines.last)
     @rename_in_trace(call, from.path, to.path)

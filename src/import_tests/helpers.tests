@@ -36,7 +36,7 @@ pub fn translated(calls: Str, after: Str = "") -> Text {
   draft = translator.translate(log.bytes.lines(), Folders(under.map(folder => copy folder.bytes)))
   draft.entries
     .filter(entry => entry.line > above.count("\n"))
-    .map(entry => "{entry.words}{if entry.detail.only_if_used { " if used" } else { "" }}")
+    .map(entry => entry.words + if entry.detail.hint is :unlink_if_used { " if used" } else { "" })
     .join("; ")
 }
 
