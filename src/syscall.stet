@@ -26,6 +26,9 @@ pub type Outcome = succeeded(value: [u8]) | failed(error: [u8]) | unknown
 // A descriptor, with the path or the other target that -y shows for it.
 pub data Target { number: Descriptor, path: List<u8>, is_deleted: Bool }
 
+// Where a call's path is among its arguments. In calls such as `openat`, a folder comes before it.
+pub type PathArgument = plain(Size) | at(Size)
+
 pub fn malformed(line: Int, expected: Str) -> BadLine {
   BadLine { line, problem: "expected {expected}, as strace -f -ttt -T -y writes it" }
 }

@@ -2,6 +2,7 @@
 part translator_descriptors
 part translator_makings
 part translator_names
+part translator_opens
 part translator_pipes, translator_renames
 part translator_threads
 part translator_transfers
@@ -10,10 +11,11 @@ import ./folders { Absolute, Folders, escaped, is_within, resolve }
 import ./idle { Idle }
 import ./lazy_tree { FileKind }
 import ./namespace { AsOf, Inode, Namespace, Place }
+import ./opening { Opening, opening_of }
 import ./parse { max_skew }
 import ./starting_files { Detail, Hint }
 import ./strace_log { Tid }
-import ./syscall { Lines, Syscall, Target }
+import ./syscall { Lines, PathArgument, Syscall, Target }
 import ./trace { BadLine, Descriptor, Nanos, Process, Thread }
 import ./blocked_calls { BlockedCalls }
 

@@ -1,4 +1,4 @@
-// The calls that make, use or close a descriptor.
+// The calls that copy, use or close a descriptor.
 part of translator
 
 // A descriptor that the trace has open, or one of a named pipe.
@@ -7,125 +7,6 @@ data Held {
   closes_on_exec: Bool,
   pipe: Inode?,
   may_be_closed: Bool = false,  // Another thread may have closed it during the fork that copied it.
-}
-
-// `flags` is a position among the arguments. `creat` has none.
-data Opening { path: PathArgument, flags: Size? }
-
-fn opening_of(name: [u8]) -> Opening? {
-  match name {
-    "open" => Opening { path: :plain(0), flags: 1 }
-    "openat" | "openat2" => Opening { path: :at(1), flags: 2 }
-    "creat" => Opening { path: :plain(0), flags: none }
-    else => none
-  }
-}
-
-// Returns what an open reached, given the descriptor that it returned.
-fn Translator.opened(edit self, call: Syscall, opening: Opening, target: Target) -> Place {
-  shown = @shown(target)
-
-  // Only O_PATH opens a link itself. Otherwise its removal just hasn't returned yet.
-  if shown.role is :symlink and not has_flag(call, opening.flags, "O_PATH") {
-    return Place { path: shown.path }
-  }
-
-  if @namespace.is_empty() { return shown }
-
-  // What it asked for may have been removed meanwhile, and a pipe may have been renamed.
-  asked = @asked_for(call, opening) else return shown
-  is_asked = if target.is_deleted {
-    asked.role is not :plain or asked.path == shown.path
-  } else {
-    asked.role is :pipe(_) and asked.path != shown.path
-  }
-
-  if is_asked { asked } else { shown }
-}
-
-fn is_exclusive(call: Syscall, opening: Opening) -> Bool {
-  has_flag(call, opening.flags, "O_EXCL")
-    and has_flag(call, opening.flags, "O_CREAT")
-    and not has_flag(call, opening.flags, "O_PATH")
-}
-
-fn Translator.asked_for(edit self, call: Syscall, opening: Opening) -> Place? {
-  :plain(position) | :at(position) = opening.path
-  stops_at_link =
-    has_flag(call, opening.flags, "O_NOFOLLOW") and not call.string(position).ends_with("/")
-  @place(call, opening.path, follows: not is_exclusive(call, opening) and not stops_at_link)
-}
-
-fn Translator.shown(self, target: Target, as_of: AsOf = :now) -> Place {
-  path = resolve("", target.path)
-  if target.is_deleted { @namespace.removed_from(path) } else { @namespace.at(path, as_of) }
-}
-
-fn Translator.open(edit self, call: Syscall, opening: Opening) {
-  flags = opening.flags
-  mode = if flags is some(position) { mode_letters(call, position) } else { "wct" }
-  :succeeded(value) = call.outcome else {
-    asked = @asked_for(call, opening) else return
-    if @kept_path(asked) is some(path) { @add(call, "open {escaped(path)} {mode}") }
-    return
-  }
-
-  target = call.target(value)
-  if is_exclusive(call, opening) {
-    @clear_name(call, target.path)
-  } else {
-    @note_opened(call, target.path)
-  }
-
-  place = @opened(call, opening, target)
-  closes_on_exec = has_flag(call, flags, "O_CLOEXEC")
-  if place.pipe() is some(pipe) {
-    @close_at_end(call, [target.number])
-    return @note_open(call, target.number, closes_on_exec, pipe)
-  }
-
-  // If the number was a named pipe's, its close went unseen.
-  if @process().descriptors.get(target.number)?.pipe is not none { _ = @release(target.number) }
-  if not target.is_deleted { @namespace.note_file(place.path) }
-  if not @folders.hold(target.path) { return }
-  path = place.traced_path() else return
-  if @may_miss_closes or @process().descriptors.get(target.number)?.may_be_closed == true {
-    @close_at_end(call, [target.number])
-  }
-
-  if flags is some(position) and call.has_flag(position, "O_TMPFILE") {
-    // Its name is its inode's number, which the next such file may have too.
-    name = escaped(path.strip_suffix(" (deleted)") else path)
-    @add(call, "open {name} {mode} = {target.number}")
-    @add_at_end(call, "unlink {name}")
-  } else {
-    is_folder = @folders.lie_in(path) or has_flag(call, flags, "O_DIRECTORY")
-    hint = Hint.open(if is_folder { :folder } else { none }, @namespace.has_freed(path))
-    @add(call, "open {escaped(path)} {mode} = {target.number}", hint)
-  }
-
-  @note_open(call, target.number, closes_on_exec)
-}
-
-fn has_flag(call: Syscall, flags: Size?, flag: Str) -> Bool {
-  flags is some(position) and call.has_flag(position, flag)
-}
-
-fn mode_letters(call: Syscall, flags: Size) -> Text {
-  if call.has_flag(flags, "O_PATH") { return "r" }  // Linux ignores the other flags.
-
-  var letters = ""
-  if not call.has_flag(flags, "O_WRONLY") { letters.add("r") }
-  if not call.has_flag(flags, "O_RDONLY") { letters.add("w") }
-  if call.has_flag(flags, "O_TMPFILE") and call.outcome is :succeeded(_) {
-    letters.add("cx")
-  } else if call.has_flag(flags, "O_CREAT") {
-    letters.add(if call.has_flag(flags, "O_EXCL") { "cx" } else { "c" })
-  }
-
-  if call.has_flag(flags, "O_TRUNC") { letters.add("t") }
-  if call.has_flag(flags, "O_APPEND") { letters.add("a") }
-  letters
 }
 
 fn Translator.note_open(

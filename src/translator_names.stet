@@ -1,9 +1,6 @@
 // The calls that take a path, and each process's working folder.
 part of translator
 
-// Where a call's path is among its arguments. In calls such as `openat`, a folder comes before it.
-type PathArgument = plain(Size) | at(Size)
-
 data Found { folder: Absolute? }
 
 // Calls such as `access` don't show the working folder, and they may come before any that does.
