@@ -1,6 +1,8 @@
 // Says what a blocked call's time was. Either it only idled, or it was waiting for a thread, which
 // is guessed from what happened between the call's two lines.
+import ./child_waits { is_child_wait }
 import ./namespace { Inode }
+import ./opening { opening_of }
 import ./syscall { Outcome, Syscall }
 import ./trace { Process, Thread }
 
@@ -69,15 +71,16 @@ fn BlockedCalls.blocking(self, thread: Thread, call: Syscall, named_pipes: [Inod
 }
 
 fn cause_of(name: [u8], has_unnamed_pipe: Bool = false, has_named_pipe: Bool = false) -> Cause? {
+  if has_named_pipe and opening_of(name) is not none { return :pipe }
+  if is_child_wait(name) { return :child }
+
   has_pipe = has_unnamed_pipe or has_named_pipe
   match name {
-    "open" | "openat" | "openat2" | "creat" if has_named_pipe => :pipe
     "read" | "readv" | "preadv2" | "write" | "writev" | "pwritev2" if has_pipe => :pipe
     "splice" | "sendfile" | "sendfile64" | "tee" | "vmsplice" if has_pipe => :pipe
     "poll" | "ppoll" | "epoll_wait" | "epoll_pwait" | "epoll_pwait2" => :poll
     "select" | "_newselect" | "pselect6" => :poll
     "sigsuspend" | "rt_sigsuspend" => :signal
-    "wait4" | "waitpid" | "waitid" => :child
     else => if name.starts_with("futex") { :futex } else { none }
   }
 }

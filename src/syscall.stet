@@ -184,6 +184,10 @@ pub fn Syscall.number(self, text: [u8]) -> Int {
   text[..text.skip(0, digits)].parse_digits(10) else fail @expected("a number")
 }
 
+pub fn Syscall.thread_number(self, text: [u8]) -> u32 {
+  u32.of(@number(text)) else fail @expected("a thread's number")
+}
+
 // Reads `70`, or the first number of `[70] => [80]`. Returns none if the call uses the position.
 pub fn Syscall.offset(self, position: Size) -> Int? {
   text = @argument(position)

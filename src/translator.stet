@@ -7,6 +7,7 @@ part translator_pipes, translator_renames
 part translator_threads
 part translator_transfers
 
+import ./child_waits { ended_child }
 import ./folders { Absolute, Folders, escaped, is_within, resolve }
 import ./idle { Idle }
 import ./lazy_tree { FileKind }

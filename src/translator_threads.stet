@@ -8,7 +8,7 @@ fn Translator.thread(self, tid: Tid) -> Thread {
 // The child's own lines may come before the call returns, so this is for when it begins.
 fn Translator.fork(edit self, call: Syscall) {
   :succeeded(value) = call.outcome else return
-  child = tid_in(call, value)
+  child = call.thread_number(value)
   if call.arguments.any(argument => argument.contains("CLONE_THREAD")) {
     @later_threads[child] = @caller.process
   } else {
@@ -22,10 +22,6 @@ fn Translator.fork(edit self, call: Syscall) {
   }
 
   @add_at_start(call, "fork {@thread(child)}")
-}
-
-fn tid_in(call: Syscall, text: [u8]) -> Tid {
-  u32.of(call.number(text)) else fail call.expected("a thread's number")
 }
 
 // Linux reports the end of a process's first thread only after all of its others.
@@ -42,25 +38,6 @@ fn Translator.end_thread(edit self, line: Int, time: Nanos) {
     words: "exit",
     detail,
   })
-}
-
-// Returns the child whose end the call reports, whether or not it reaps that child.
-fn ended_child(call: Syscall, value: [u8]) -> Tid? {
-  match call.name {
-    "wait4" | "waitpid" => {
-      if value is "0" or call.has_flag(1, "WIFSTOPPED") or call.has_flag(1, "WIFCONTINUED") {
-        return none
-      }
-
-      tid_in(call, value)
-    }
-    "waitid" => {
-      has_ended = ["CLD_EXITED", "CLD_KILLED", "CLD_DUMPED"].any(code => call.has_flag(2, code))
-      if not has_ended { return none }
-      tid_in(call, call.argument(2).cut_bytes("si_pid=").1 else "")
-    }
-    else => none
-  }
 }
 
 // A wait shows no result, even if the call that it stands for failed.
