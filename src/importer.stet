@@ -10,7 +10,7 @@ import ./schedule
 import ./starting_files
 import ./strace_log
 import ./trace { BadLine, Nanos, Trace }
-import ./translator { Draft, Entry, Lost, OneSided }
+import ./translator { Draft, Entry, Tally }
 import ./workload { Workload }
 
 pub data Imported { lines: List<Text>, warnings: List<Text> }
@@ -28,29 +28,37 @@ pub fn convert(log: [u8], folders: Folders) -> Imported {
     draft = translator.translate(log_lines, folders)
     (lines, numbers) = arrange(draft)
     check(lines, numbers)
-    var warnings = List<Text>()
-    if draft.lost is some(lost) { warnings.push(lost_warning(log_lines, lost)) }
-    if draft.one_sided is some(copies) { warnings.push(copies_warning(log_lines, copies)) }
-    Imported { lines, warnings }
+    Imported { lines, warnings: warnings(log_lines, draft) }
   } catch BadLine(bad) {
     fail BadLine { ..bad, problem: "{bad.problem}{beginning(log_lines, bad.line)}" }
   }
 }
 
-fn lost_warning(log_lines: [[u8]], lost: Lost) -> Text {
-  calls = if lost.count == 1 { "map, read or write is" } else { "maps, reads or writes are" }
-  first = "line {lost.first}{beginning(log_lines, lost.first)}"
-  reason = "A mapped file can't be followed, nor can a descriptor whose open isn't in the log"
-  "{lost.count} {calls} left out, the first on {first}. {reason}, or io_submit"
+fn warnings(log_lines: [[u8]], draft: Draft) -> List<Text> {
+  lost = warning(
+    log_lines,
+    draft.lost,
+    one: "map, read or write is",
+    many: "maps, reads or writes are",
+    fate: "left out",
+    reason: "A mapped file can't be followed, nor can a descriptor whose open isn't in the log, "
+      + "or io_submit",
+  )
+  copies = warning(
+    log_lines,
+    draft.one_sided,
+    one: "copy is",
+    many: "copies are",
+    fate: "only kept on one side, for {seconds(draft.one_sided.duration)} seconds",
+    reason: "The log can't say how much of that the other side took, so the gain may be wrong",
+  )
+  [lost, copies].filter_map(text => text)
 }
 
-fn copies_warning(log_lines: [[u8]], copies: OneSided) -> Text {
-  calls = if copies.count == 1 { "copy is" } else { "copies are" }
-  micros = copies.duration / 1000
-  time = "{micros / 1_000_000}.{Int(micros % 1_000_000).zero_pad(6)} seconds"
-  first = "line {copies.first}{beginning(log_lines, copies.first)}"
-  reason = "The log can't say how much of that the other side took, so the gain may be wrong"
-  "{copies.count} {calls} only kept on one side, for {time}, the first on {first}. {reason}"
+fn warning(log_lines: [[u8]], tally: Tally, one: Str, many: Str, fate: Str, reason: Str) -> Text? {
+  first = try tally.first
+  calls = "{tally.count} {if tally.count == 1 { one } else { many }}"
+  "{calls} {fate}, the first on line {first}{beginning(log_lines, first)}. {reason}"
 }
 
 // A split call's arguments are on its other line.
@@ -67,7 +75,7 @@ fn arrange(draft: Draft) -> (List<Text>, List<Int>) {
   }
 
   var recording = parser.finish()
-  if draft.lost is none and not uses_storage(recording, draft) { fail NothingUnder {} }
+  if draft.lost.count == 0 and not uses_storage(recording, draft) { fail NothingUnder {} }
 
   start = starting_files.infer(recording, draft.entries.map(entry => entry.detail))
   kept = List.filled_by(draft.entries.size, id => u32(id)).filter(id => not start.dropped.has(id))
@@ -97,8 +105,15 @@ fn written(entry: Entry, start: Nanos, end: Nanos) -> Text {
   "{seconds(start)} {seconds(end - start)} {entry.thread} {entry.words}"
 }
 
-fn seconds(time: Nanos) -> Text {
-  "{time / 1_000_000_000}.{(time % 1_000_000_000 / 1000).zero_pad(6)}"
+// Only a total can outgrow an Int. Dividing an i128 is slow, and this runs twice for every call.
+fn seconds(time: i128) -> Text {
+  (whole, nanos) = if Int.of(time) is some(narrow) {
+    (narrow / 1_000_000_000, narrow % 1_000_000_000)
+  } else {
+    (Int(time / 1_000_000_000), Int(time % 1_000_000_000))
+  }
+
+  "{whole}.{(nanos / 1000).zero_pad(6)}"
 }
 
 // Reads the lines and makes their calls, with the code that `run` uses.

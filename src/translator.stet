@@ -7,6 +7,7 @@ part translator_pipes, translator_renames
 part translator_threads
 part translator_transfers
 
+import ./blocked_calls { BlockedCalls }
 import ./child_waits { ended_child }
 import ./folders { Absolute, Folders, escaped, is_within, resolve }
 import ./idle { Idle }
@@ -18,7 +19,6 @@ import ./starting_files { Detail, Hint }
 import ./strace_log { Tid }
 import ./syscall { Lines, PathArgument, Syscall, Target }
 import ./trace { BadLine, Descriptor, Nanos, Process, Thread }
-import ./blocked_calls { BlockedCalls }
 
 // A line of the trace. `line` is where it's listed in the log, and `words` are as in `read 3 4096`.
 pub data Entry { line: Int, start: Nanos, end: Nanos, thread: Thread, words: Text, detail: Detail }
@@ -26,8 +26,8 @@ pub data Entry { line: Int, start: Nanos, end: Nanos, thread: Thread, words: Tex
 pub data Draft {
   entries: List<Entry> = [],
   idles: List<Idle> = [],
-  lost: Lost? = none,
-  one_sided: OneSided? = none,
+  lost: Tally = Tally {},       // The maps, reads and writes that couldn't be followed.
+  one_sided: Tally = Tally {},  // The copies that have just one side kept.
 }
 
 type Translator {

@@ -1,11 +1,14 @@
 // Reads, writes and maps. Each one under a FOLDER is either kept or counted as lost.
 part of translator
 
-// What couldn't be followed. `first` is a line of the log.
-pub data Lost { count: Int, first: Int }
+// The calls that a warning tells of: how many, the first one's line, and how long they took in all.
+pub data Tally { count: Int = 0, first: Int? = none, duration: i128 = 0 }
 
-// The copies that have just one side kept, and how long they took in all.
-pub data OneSided { count: Int, first: Int, duration: i128 }
+fn Tally.add(edit self, call: Syscall) {
+  @count += 1
+  @first = @first else call.lines.last
+  @duration += call.end - call.start
+}
 
 // A read or a write, with the positions of its descriptor and its offset among a call's arguments.
 data Transfer { verb: Literal, descriptor: Size, offset: Size? = none }
@@ -36,9 +39,9 @@ fn Translator.move_bytes(edit self, call: Syscall, value: [u8]) {
     if @transfer(call, transfer, call.number(value), at_end: kept > 0) { kept += 1 }
   }
 
-  if 0 < kept < sides.size { @note_one_sided(call) }
+  if 0 < kept < sides.size { @draft.one_sided.add(call) }
   if call.name is "mmap" | "mmap2" and not call.has_flag(3, "MAP_ANONYMOUS") {
-    if @folders.hold(call.target(call.argument(4)).path) { @lose(call) }
+    if @folders.hold(call.target(call.argument(4)).path) { @draft.lost.add(call) }
   }
 
   if call.name is "io_submit" { @lose_requests(call, accepted: call.number(value)) }
@@ -49,7 +52,7 @@ fn Translator.lose_requests(edit self, call: Syscall, accepted: Int) {
     opcode = syscall.field(request, "aio_lio_opcode")?.strip_prefix("IOCB_CMD_")
     if opcode is not some("PREAD" | "PREADV" | "PWRITE" | "PWRITEV") { continue }
     target = call.target(syscall.field(request, "aio_fildes") else "")
-    if @folders.hold(target.path) and @pipe_of(call, target) is none { @lose(call) }
+    if @folders.hold(target.path) and @pipe_of(call, target) is none { @draft.lost.add(call) }
   }
 }
 
@@ -68,15 +71,15 @@ fn Translator.transfer(
       and last Translator.pipe_of returned pipe
       and last Folders.hold returned is_under
       and ((is_under and pipe is none) or not result)
-      and @draft.lost_count()
-        == (old @draft).lost_count() + if is_under and pipe is none and not result { 1 } else { 0 }
+      and @draft.lost.count
+        == (old @draft).lost.count + if is_under and pipe is none and not result { 1 } else { 0 }
   }
 
   target = call.target(call.argument(transfer.descriptor))
   is_named_pipe = @pipe_of(call, target) is not none
   if not @folders.hold(target.path) or is_named_pipe { return false }
   if @held(call, target) is none {
-    @lose(call)
+    @draft.lost.add(call)
     return false
   }
 
@@ -89,17 +92,3 @@ fn Translator.transfer(
   if at_end { @add_at_end(call, words) } else { @add(call, words) }
   true
 }
-
-fn Translator.lose(edit self, call: Syscall) {
-  earlier = @draft.lost else Lost { count: 0, first: call.lines.last }
-  @draft.lost = Lost { ..earlier, count: earlier.count + 1 }
-}
-
-fn Translator.note_one_sided(edit self, call: Syscall) {
-  var copies = @draft.one_sided else OneSided { count: 0, first: call.lines.last, duration: 0 }
-  copies.count += 1
-  copies.duration += call.end - call.start
-  @draft.one_sided = copies
-}
-
-spec fn Draft.lost_count(self) -> Int { @lost?.count else 0 }
