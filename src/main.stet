@@ -124,7 +124,7 @@ fn import_log(file: cli.FileOrDash, options: ImportOptions) {
   for warning in imported.warnings { warn(warning) }
   io.with_stdout(
     write => for line in imported.lines {
-      write(line)
+      write(line.text)
       write("\n")
     }
   )
