@@ -9,11 +9,13 @@ None.
 2. Reads of the same file never depend on one another. Nor do any calls just because they share a
    folder, a file or a handle's number.
 3. The limiting chain's durations add up exactly to its stated total, which is the run's time.
-4. A device never serves more calls at once than its queue depth, or moves bytes faster than its rate.
-5. A trace that's malformed, or that contradicts itself, is refused with its line, and is never timed.
+4. A device never serves more calls at once than its queue depth, or moves bytes faster than its
+   rate.
+5. A trace that's malformed, or that contradicts itself, is refused with its line, and is never
+   timed.
 6. No pause or idle time is counted twice, even with skew: if storage took no time at all, any trace
-   would replay in no more than its recorded time. It would take exactly that if no call ended before
-   one above it began, only its `wait` calls took time, and no process is left out.
+   would replay in no more than its recorded time. It would take exactly that if no call ended
+   before one above it began, only its `wait` calls took time, and no process is left out.
 7. Unless threads are ignored or that process is left out, nothing that follows a `wait` for another
    process overtakes any of that process's calls above the `wait`.
 8. Another process's use of a shared descriptor, even its `open`, never by itself shortens the
@@ -43,8 +45,8 @@ None.
 
 ### What a call waits for
 - Failed calls have dependencies too: a name that was missing stays missing until it has been seen.
-- Of calls that ended at the same instant, a thread's `launch` is the last that's listed. If that's a
-  `wait`, the thread also follows what the `wait` waited for.
+- Of calls that ended at the same instant, a thread's `launch` is the last that's listed. If that's
+  a `wait`, the thread also follows what the `wait` waited for.
 - For its remainder, a `wait` also waited for every `fork` of each named thread above it, and for
   whatever that thread's own `wait`s waited for.
 
@@ -58,8 +60,8 @@ None.
   transfer is never split, so a very large read or write holds up other calls until it ends.
 
 ### `--without`
-- It goes by processes as the trace has them. So one that a left-out process forks is left out whole,
-  even its calls above that `fork`.
+- It goes by processes as the trace has them. So one that a left-out process forks is left out
+  whole, even its calls above that `fork`.
 - The whole trace has to agree with itself, and that's checked before the PIDs are looked for.
 - The replay begins at the first remaining call. A left-out process's own `wait`s are never warned
   of, and it holds no descriptor, so the last close is the last among the remaining processes.

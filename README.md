@@ -1,11 +1,46 @@
 # retrace
 
-Would faster storage help your pipeline? `retrace` reads a trace of its file calls, works out which
-calls truly depend on each other, and replays them on a small extent-based file system over
-simulated devices. It prints each device's total time and the chain of calls that limits it. It
-touches no real file but the trace, or the log from strace that it makes one from.
+Would faster storage speed up your pipeline? `retrace` estimates that from one recording of it. It
+works out which of the recorded file calls had to wait for which, and replays them on simulated
+devices, from a hard disk to an NVMe drive. For each device it prints how long the job would take,
+and the chain of calls that limits it. The replay is all simulated, so it touches none of your data.
 
-Build it with `stet build -o tmp/retrace`, and then:
+## From a recording to a report
+
+You need Linux and strace. Run these commands from the top of this project. They build the program,
+record a small job that compresses a file, turn strace's log into a *trace*, and time that trace.
+
+    stet build -o tmp/retrace
+    mkdir -p tmp/demo
+    seq 10000000 > tmp/demo/numbers
+    strace -f -ttt -T -y -o tmp/demo.log sh -c 'gzip -1 < tmp/demo/numbers > tmp/demo/numbers.gz'
+    tmp/retrace import tmp/demo.log --under "$(pwd -P)/tmp/demo" > tmp/demo.trace
+    tmp/retrace run tmp/demo.trace
+
+The report begins like this, though your figures will differ:
+
+    Recorded: 2,508 calls by 2 threads, in 1.539701000 seconds.
+    Replayed: every result, and the final files, matched the original order.
+
+    device      seconds  speedup      compute        delay     transfer
+    hdd     3.567381770    1.00x  1.413128000  1.593400000  0.560853770
+    nas     4.008081431    0.89x  1.413128000  2.494000000  0.100953431
+    ssd     1.864434862    1.91x  1.413128000  0.249400000  0.201906862
+    nvme    1.488246359    2.40x  1.413128000  0.049880000  0.025238359
+
+Each row gives the job's time on one device, and its speedup over the first. The last three columns
+split that time into computing, waiting for the device to respond, and moving bytes. On nvme this
+job is nearly all compute, so nothing faster is worth buying for it.
+
+To record your own job, give strace exactly those flags, and put the whole job inside the quotes,
+with its redirections. Give `--under FOLDER` once for each folder on the storage in question. It has
+to be an absolute path with no link in it, since that's what strace shows. Time on any other storage
+counts as computing. Read "Limits" below before you spend money on the answer.
+
+## Finding what holds a job up
+
+Below its table, a report has the chain of calls that limits each device. This trace of a small
+sequencing pipeline comes with the project, and always gives the same report:
 
     $ tmp/retrace run examples/pipeline.trace
     Recorded: 32 calls by 4 threads, in 31.000000000 seconds.
@@ -33,43 +68,144 @@ Build it with `stet build -o tmp/retrace`, and then:
     30.987483118     24  total
     ...
 
-`compute`, `delay` and `transfer` split up the limiting chain. On nvme it's nearly all compute, so
-nothing faster is worth buying for this pipeline. A chain is shown as its ten longest groups of like
-calls, each with the compute time before it. `--full` lists every call, with tabs between columns.
+A row is a group of like calls, and its time includes the computing before each of them. The ten
+longest groups are shown. `lines` are the trace's, and `waited for` is the last thing that held
+those calls up, such as their own thread or the device's queue. On hdd, ten seconds go to reading
+the index, which the two aligners have to queue for.
 
-    tmp/retrace run examples/pipeline.trace -d ssd -d ssd,depth=1 --full
+You can ask other questions of the same trace:
+
+    tmp/retrace run examples/pipeline.trace -d ssd -d ssd,depth=1
     tmp/retrace run examples/pipeline.trace -d san,delay=300us,rate=2G,depth=64
+    tmp/retrace run examples/pipeline.trace --full
     tmp/retrace run examples/pipeline.trace --ignore-threads
+    tmp/retrace run examples/pipeline.trace --without 102
     tmp/retrace deps examples/pipeline.trace
 
-Normally each thread makes one call at a time, and computes between calls as it did in the trace.
-`--ignore-threads` makes every call as soon as its dependencies allow, which shows what the storage
-alone could do. `deps` prints the graph, in lines such as `34 after 25 bytes`. A trace named `-` is
-standard input.
+- `-d` chooses a device, changes its settings or describes one of your own.
+- `--full` lists every call of each chain, with tabs between the columns.
+- Normally each thread makes one call at a time, and computes between calls as it did in the trace.
+  `--ignore-threads` makes every call as soon as its dependencies allow, which shows what the
+  storage alone could do.
+- `--without` leaves out a process, such as a monitor that would otherwise hide the gain.
+- `deps` prints which calls depend on which, in lines such as `34 after 25 bytes`.
 
-It exits with 1 for a trace or a log that it refuses, 2 for a bad option or a failure to read or
-print, and 3 if a replay differs from the original order, which would be a bug. Five million calls
-take about 6 seconds on four devices and four cores, and 2.6 GB of memory, or 4.3 GB with
-`--ignore-threads`.
+A trace or a log named `-` is standard input. The program exits with 1 for a trace or a log that it
+refuses, 2 for a bad option or a failure to read or print, and 3 if a replay differs from the
+original order, which would be a bug.
 
-A read costs more for each write whose bytes it gets. So a log that's read again from its start
-after each of 10,000 appends takes 7 seconds and 2 GB, and twice as many take four times that.
-`deps` prints every pair, which for a file that's synced after each of 5,000 writes is 12 million
-lines.
+## How far to trust it
 
-## From a recording to a report
+Some rules are **proved** for every trace. A chain's durations add up exactly to its total, and a
+read never depends on a read. A transfer takes the shortest time that the device's rate allows, and
+each descriptor refers to the open file that it would on Linux, after every call that succeeds.
 
-Record the pipeline with exactly these flags, import the log, and run the trace:
+One rule is **checked on every run**: each replayed call has to return what it did in the original
+order, and the final files have to match. If they don't, no time is reported. Likewise, `import`
+checks that `run` accepts a trace before it prints it.
 
-    strace -f -ttt -T -y -o run.log sh -c 'align /data/lane1.fq | sort > /scratch/lane1.sam'
-    tmp/retrace import run.log --under /data --under /scratch > run.trace
-    tmp/retrace run run.trace
+Most of the rest is **only tested**, on examples, on random traces and against the real kernel. That
+includes finding all the dependencies, the device's queue, choosing the calls in a chain, and
+translating a log. The last section of the reference has the whole list.
 
-Each `--under FOLDER` is the storage in question. Give its absolute path, with no link in it, since
-that's what strace shows. Time on any other storage counts as computing. A log named `-` is standard
-input. A million lines take 2 to 6 seconds and under 1 GB. But to check its trace, `import` makes
-every call once, so as in `run`, it's slow if a long log file or a large folder is read again and
-again.
+Nothing proves that a trace is true to your pipeline, or a simulated device to a real one. These
+limits say where they may not be.
+
+## Limits
+
+**The devices are simple.**
+- Their figures are typical ones, and not measurements. There's no page cache, so a trace with many
+  small or repeated reads and writes shows more gain from a fast device than a real machine would.
+- A rate is always in bytes. `rate=10Gb` means ten gigabytes a second, which is eight times the
+  network link that's written that way.
+
+**Waiting can be taken for computing,** and then faster storage seems to gain less than it would.
+- A blocked call's `wait` is a guess. The last thread to do something may not be the one that woke
+  it. Other blocked time counts as computing. That includes sleeps, locks and sockets, waiting on an
+  eventfd, as Python's asyncio does, and polling by sleeps, as `subprocess.run` does if it has a
+  timeout.
+- A thread that wakes on a timer can hide the gain, if it makes a call or wakes another on each
+  tick.
+- strace slows every call, and some of that counts as computing. This matters most in a pipeline of
+  many small calls.
+
+**Time can be lost,** and then a job seems quicker than it would be.
+- A pause counts as waiting until the calls that the next one depends on have ended. So a monitor's
+  look at a file can hide its writer's computing, unless you leave the monitor out. An `fstat`
+  before a write to a shared log hides it too, and the C library makes one before `printf` first
+  writes.
+- A pipe's read that didn't block waits for nothing. So on a slower device, a stage can use its
+  input before that has been made.
+- Idle time is a guess. A deliberate timeout just before a `wait` can count as waiting.
+- A thread's computing after its last call only counts while another is waiting for it.
+- `--without` drops any blocked or idle time that went into a `wait` for a left-out process. So if
+  the job is blocked on a socket while a child of the monitor ends, that time vanishes with the
+  monitor.
+
+**A log doesn't show everything.**
+- A sparse file can be charged for its holes, since they're taken for the starting file's data.
+- A mapped file can't be followed, nor can a descriptor whose open isn't in the log, or a request by
+  `io_submit`. One warning on standard error says how many maps, reads and writes that loses under a
+  FOLDER, and the first one's line. So put a redirection inside the recorded command, as above. It
+  counts the requests that a call accepted and the log shows, and strace shows only the first 32.
+- The log can't say how a `sendfile`, `copy_file_range` or `splice` split its time between its two
+  sides. If just one is kept, the time is all put down to that one, so a slow target's is lost, and
+  faster storage seems to gain more than it would. `cp` and `shutil.copyfile` copy in such ways. A
+  `splice` from a file to a pipe can err the other way, since its time may also become a `wait`. A
+  separate warning says how many such calls there are, their total seconds and the first one's line.
+- Calls that a trace doesn't have are ignored, such as `truncate`, `fallocate` and `F_SETFL`, and a
+  log doesn't show io_uring's work at all. If a later call makes no sense without one, the log is
+  refused.
+- Links and named pipes that were made before the log aren't followed, except that a successful open
+  shows where it led. Such a pipe counts as a file under a FOLDER, and time that's blocked on it
+  elsewhere counts as computing. Such a link loses dependencies, since a file that's renamed by way
+  of it is taken for another, which was there at the start. So make them inside the recorded
+  command.
+- A hard link across the FOLDERs' edge isn't followed, nor is one that's made through /proc or to a
+  file that was opened with `O_TMPFILE`. The new name counts as a file of its own that was there at
+  the start, so the log is refused if it's opened or removed in a folder that the log made.
+- If a FOLDER is itself a link, its files' reads and writes are ignored. A `stat` by that path is
+  still kept, so you may get a report, with no warning, in which storage hardly matters.
+- `--under /` takes in /dev, so even a write to /dev/null is charged to the device.
+
+**A true log can be refused.**
+- That can happen if the job opens a removed file by way of /dev/fd, /dev/stdin or /dev/stdout, if
+  it seeks in a folder, as `tac *` may, or if it removes a socket's name from a folder that it
+  made.
+- So can a race, as when one process opens a file before the `rename` that puts it there has
+  returned. If such a log isn't refused, it can get a starting file that never existed.
+- If the clock is set back, or strace itself stalls in a split call, by more than 0.1 seconds, the
+  times can be out of order, and the log is then refused. So keep the log on a fast local disk.
+
+## Speed
+
+These times are from a shared machine with four cores, where they vary widely from run to run. `run`
+had its four usual devices, and the inputs came from the scripts in test/.
+
+| Job | Seconds | Memory |
+|-|-|-|
+| `import` of a million lines | 2 to 3 | 0.4 GB |
+| `run` of five million calls | 7 to 14 | 3 GB |
+| The same with `--ignore-threads` | 9 to 12 | 4.5 GB |
+| The same with `--without` | 8 to 19 | 3.5 GB |
+
+A read costs more for each write whose bytes it gets. So a log file that's read again from its start
+after each of 10,000 appends takes 3 seconds and 0.8 GB, and twice as many take 17 seconds and 3 GB.
+To check its trace, `import` makes every call once, so it too is slow if a long file or a large
+folder is read again and again. `deps` prints every pair, which for a file that's synced after each
+of 5,000 writes is 12 million lines.
+
+## Working on it
+
+`stet test` runs the tests, and .ci/run has all that a change has to pass. Start at src/main.stet,
+which leads to src/workload.stet for `run` and to src/importer.stet for `import`. A rule that a user
+can see is tested in src/run_tests/ or src/import_tests/, which have a file for each subject. A
+module's own workings are tested in the file beside it, and the scripts in test/ try the built
+program. NOTES.md has the rules that must always hold, and the finer ones that aren't given here.
+
+# Reference
+
+## What `import` keeps
 
 **Calls.** It keeps what's done to a FOLDER or anything in it, in each call's usual forms, such as
 `openat`, `readv`, `F_DUPFD` and `statx`.
@@ -78,7 +214,7 @@ again.
   `getdents64` that returns entries is a `list`.
 - `copy_file_range`, `sendfile` and `splice` are a read and a write. If both are kept, the write
   takes no time, at the read's end.
-- A kept descriptor that's closed by `execve`, `close_range` or a left-out `dup2` gets a `close`,
+- A kept descriptor that's closed by `execve`, `close_range` or an ignored `dup2` gets a `close`,
   which takes no time, at that call's end.
 - A new thread or process is a `fork`, a process's `+++` line is its `exit`, and reaping a child is
   a `wait`. So is a `waitid` with `WNOWAIT` that reports a child's end, which is how Go waits.
@@ -101,18 +237,18 @@ A `restart_syscall` counts as another call of the kind that it resumes, on the s
 so it can time out or become a `wait`.
 
 **Named pipes and links** are followed if the log shows them being made, by `mknod`, `symlink` or
-`link`, and through renames of them or their folders. Those calls themselves are left out.
+`link`, and through renames of them or their folders. Those calls themselves are ignored.
 - A named pipe is a pipe, wherever it is, and even once it's renamed or removed. No call on it is
   kept as a file's, or counted by the warning. An open is a call on it, and can become a `wait` too.
 - A path that passes through a symbolic link is replaced by where it leads, and only then judged to
   be under a FOLDER or not. So is one that ends at a link, if the call follows it, as `access`,
-  `chdir` and `stat` do. A call on the link itself, such as `lstat`, `unlink` or `rename`, is left
-  out.
+  `chdir` and `stat` do. A call on the link itself, such as `lstat`, `unlink` or `rename`, is
+  ignored.
 - A file with several names is in the trace under its oldest, which stays the oldest if it's
-  renamed. Removing or renaming a later name is left out. Unlinking the oldest is a `rename` to the
+  renamed. Removing or renaming a later name is ignored. Unlinking the oldest is a `rename` to the
   next oldest. If a kept `rename` replaces the oldest, the `rename` to the next comes first, at that
   call's start, and takes no time.
-- A `rename` that's left out, but replaces a file that the trace has used, is an `unlink` of it.
+- A `rename` that's ignored, but replaces a file that the trace has used, is an `unlink` of it.
 
 **Starting files** are whatever the kept calls need, under the name that it had then. Bytes that a
 read gets, and that no call above wrote, were in the starting file, even one that's opened with
@@ -121,38 +257,9 @@ the file was new or missing, or that those bytes were truncated away. A file tha
 `O_CREAT` is new if nothing shows otherwise.
 
 **What doesn't fit.** A `stat`, a `list` or a failed call that the other calls contradict, as after
-a race, is left out. These are refused, with the log's line and no output: any other contradiction,
+a race, is dropped. These are refused, with the log's line and no output: any other contradiction,
 a rename across the FOLDERs' edge, a malformed line, and a log that was made without those flags. So
 is a log with nothing under any FOLDER.
-
-**Limits**
-- A blocked call's `wait` is a guess. The last thread to do something may not be the one that woke
-  it. Other blocked time counts as computing, so faster storage won't shorten it. That includes
-  sleeps, locks and sockets.
-- Idle time is a guess too. A deliberate timeout just before a `wait` can count as waiting. And a
-  thread that makes a call or wakes another on each tick can still hide the gain.
-- A sparse file can be charged for its holes, since they're taken for the starting file's data.
-- A mapped file can't be followed, nor can a descriptor whose open isn't in the log, or a request by
-  `io_submit`. One warning on standard error says how many maps, reads and writes that loses under a
-  FOLDER, and the first one's line. So put a redirection inside the recorded command, as above. It
-  counts the requests that a call accepted and the log shows, and strace shows only the first 32.
-- The log can't say how a `sendfile`, `copy_file_range` or `splice` split its time between its two
-  sides. If just one is kept, the time is all put down to that one, so a slow target's is lost, and
-  faster storage seems to gain more than it would. `cp` and `shutil.copyfile` copy in such ways. A
-  separate warning says how many such calls there are, their total seconds and the first one's line.
-- Calls that a trace doesn't have are left out, such as `truncate`, `fallocate` and `F_SETFL`, and a
-  log doesn't show io_uring's work at all. If a later call makes no sense without one, the log is
-  refused.
-- Links and named pipes that were made before the log aren't followed, except that a successful open
-  shows where it led. Such a pipe counts as a file under a FOLDER, and time that's blocked on it
-  elsewhere counts as computing. So make them inside the recorded command.
-- A hard link across the FOLDERs' edge isn't followed, nor is one that's made through /proc or to a
-  file that was opened with `O_TMPFILE`. The new name counts as a file of its own that was there at
-  the start, so the log is refused if it's opened or removed in a folder that the log made.
-- strace slows every call, and some of that counts as computing. A pipeline of many small calls will
-  seem to gain less than it would.
-- If the clock is set back, or strace itself stalls in a split call, by more than 0.1 seconds, the
-  times can be out of order, and the log is then refused. So keep the log on a fast local disk.
 
 ## Traces
 
@@ -254,8 +361,6 @@ this way, so skew doesn't count twice either.
 
 ## Leaving out a monitor
 
-    tmp/retrace run run.trace --without 4242
-
 `--without PID` leaves out every process with that number, with all its threads, and every process
 that one of those forks, and so on down. A later process that only reuses a child's number stays in.
 It can be repeated, and works with the other options.
@@ -277,8 +382,6 @@ calls that the change depended on, even if it has since been undone. That call c
 as it would through an `append` wait. Changes to files and folders that no remaining call uses make
 no difference to the times.
 
-With `--without`, five million calls take 1.3 to 2 times as long, and up to 1 GB more memory.
-
 ## Devices
 
 A device serves up to `depth` calls at once. Each run of consecutive bytes on its disk costs a
@@ -291,9 +394,6 @@ take turns on one channel, at `rate` bytes a second. An `fsync` costs `sync`.
 | nas | 1ms | 0 | 5ms | 1G | 16 |
 | ssd | 100us | 0 | 1ms | 500M | 32 |
 | nvme | 20us | 0 | 100us | 4G | 256 |
-
-These are typical figures, and not measurements. There's no page cache, so a trace with many small
-or repeated reads and writes shows more gain from a fast device than a real machine would.
 
 ## What's proved, checked and tested
 
@@ -392,6 +492,6 @@ replayed on the four devices too.
   even if signals interrupt it. A `wait` gets all of its thread's idle time since its previous call,
   and no other time. A `restart_syscall` gives the same trace as making its call again.
 - The starting files explain the calls, and each is needed. In a trace that agrees with itself, no
-  call is left out as contradicted. A starting size is the smallest that leaves its file's reads the
+  call is dropped as contradicted. A starting size is the smallest that leaves its file's reads the
   fewest holes, apart from reads that go on from where an append ended. How calls are translated and
   which thread a blocked call waits for are tested on examples.
