@@ -1,4 +1,5 @@
-// Which calls have to wait for which.
+// Which calls have to wait for which. They go by their positions in the trace that the graph was
+// made for, so in a `Timed` each is a TimedId.
 import ./trace { CallId }
 
 // A node below `call_count` is a call. Any other is a join, which is done when both its parts are.

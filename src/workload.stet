@@ -14,7 +14,8 @@ import ./trace { CallId, Process, Trace }
 
 pub data Workload { timed: Timed, script: Script }
 
-// What's scheduled and reported.
+// What's scheduled and reported. The handles in these steps are the script's names for open files,
+// so they're no positions here.
 pub data Timed { recording: Frozen<Trace>, steps: Frozen<List<Step>>, graph: Graph }
 
 // What a replay does to the file system, and has to get back.

@@ -8,6 +8,11 @@ import ../translator
 
 const under: List<Text> = ["/data", "/mnt/scratch"]
 
+pub const open_a = `open("/data/a", O_RDWR) = 3</data/a>`
+
+pub const why_lost =
+  "A mapped file can't be followed, nor can a descriptor whose open isn't in the log, or io_submit"
+
 // Takes calls with ; between them. Each takes no time, and is thread 10's unless it names another.
 pub fn log_of(calls: Str) -> Text {
   var log = ""
@@ -20,6 +25,11 @@ pub fn log_of(calls: Str) -> Text {
   }
 
   log
+}
+
+// As many lines as the calls take, in which nothing happens.
+pub fn padding_for(calls: Str) -> Text {
+  log_of("sched_yield() = 0;".repeat(log_of(calls).count("\n")))
 }
 
 pub fn imported(log: [u8]) -> CommandResult {
@@ -38,14 +48,4 @@ pub fn translated(calls: Str, after: Str = "") -> Text {
     .filter(entry => entry.line > above.count("\n"))
     .map(entry => entry.words + if entry.detail.hint is :unlink_if_used { " if used" } else { "" })
     .join("; ")
-}
-
-pub const open_a = `open("/data/a", O_RDWR) = 3</data/a>`
-
-pub const why_lost =
-  "A mapped file can't be followed, nor can a descriptor whose open isn't in the log, or io_submit"
-
-// As many lines as the calls take, in which nothing happens.
-pub fn padding_for(calls: Str) -> Text {
-  log_of("sched_yield() = 0;".repeat(log_of(calls).count("\n")))
 }

@@ -8,6 +8,10 @@ import ../samples { parsed }
 pub const slow_device = "d,delay=1ms,rate=4096000,depth=2"
 pub const deep_device = "d,delay=1ms,rate=4096000,depth=4"
 
+pub const example: [u8] = embed "../../examples/pipeline.trace"
+
+pub const advice = "A wait belongs where it returned, below the calls that it waited for"
+
 // Runs the trace on one device, and returns what's particular to its report: any warning, any
 // `Left out:` line, how the time splits up, and the chain's rows. Those have seconds, a line, what
 // it waited for and the call. The rest of the report is checked here.
@@ -22,8 +26,10 @@ pub fn outline(input: Str, options: Str = "", device: Str = deep_device) -> Text
 
   name = device.cut(',').0
   [_, total, _, compute, delay, transfer] = totals.lines()[1].words().list() else panic("no totals")
-  expect totals.words().list().join(" ")
-    == "device seconds speedup compute delay transfer {name} {total} 1.00x {compute} {delay} {transfer}"
+  expect totals.lines().map(row => row.words().list().join(" ")) == [
+    "device seconds speedup compute delay transfer",
+    "{name} {total} 1.00x {compute} {delay} {transfer}",
+  ]
 
   heading = "The chain of calls that limits {name}:\nseconds\tline\twaited for\tcall\n"
   expect chain.starts_with(heading) and chain.ends_with("\n{total}\ttotal\n")
@@ -51,7 +57,3 @@ fn short(time: Str) -> Text {
   expect time.cut('.').1?.size == 9
   time.without_trailing_zeros()
 }
-
-pub const example: [u8] = embed "../../examples/pipeline.trace"
-
-pub const advice = "A wait belongs where it returned, below the calls that it waited for"
